@@ -1,0 +1,33 @@
+fn refusal(rows: Str) -> Text {
+  _ = parse("sample,barcode1,barcode2\n{rows}") catch e { return e.message }
+  "accepted"
+}
+
+test "a sheet from a spreadsheet" {
+  sheet = parse("\u{feff}Barcode2,Well, Sample ,barcode1\r\nttg,A1,水稻 1, ACGT \r\n,,,\r\n")
+  expect sheet.samples == [Sample { name: "水稻 1", first: "ACGT", second: "TTG" }]
+  expect sheet.length(:first) == 4 and sheet.length(:second) == 3
+}
+
+test refusal {
+  "a,AC,GT\nb,AC,GT"  => "accepted"
+  ""                  => "there are no samples"
+  ",AC,GT"            => "line 2: the sample has no name"
+  "../a,AC,GT"        => "line 2: a sample's name can't have a slash or a control character"
+  "\"a\nb\",AC,GT"    => "line 2: a sample's name can't have a slash or a control character"
+  "Undecided,AC,GT"   => "line 2: the name undecided is kept for the undecided pile"
+  "a,AC,GT\nA,CC,GG"  => "line 3: there's already a sample named A"
+  "a,AN,GT"           => "line 2: barcode1 has to be 1 to 254 of A, C, G and T"
+  "a,AC,"             => "line 2: barcode2 has to be 1 to 254 of A, C, G and T"
+  "a,AC,GT\nb,AC,GTT" => "line 3: the barcodes aren't the same lengths as a's"
+}
+
+test "the longest barcode" {
+  expect refusal("a,{"A".repeat(254)},C") == "accepted"
+  expect refusal("a,{"A".repeat(255)},C") != "accepted"
+}
+
+test "a sheet needs its header, and whole rows" {
+  expect parse("a,AC,GT\nb,CC,GG") fails InvalidSheet { message: "there's no column named sample" }
+  expect refusal("a,AC") == "a row has a different number of cells than the header, on line 2"
+}
