@@ -16,10 +16,12 @@ pub fn is_readable(letter: u8) -> Bool { letter is 'A' | 'C' | 'G' | 'T' }
 pub fn distance(a: [u8], b: [u8]) -> Size {
   require a.size == b.size
   claim result == differences(a, b, a.size)
+  claim (result == 0) == (a == b)
 
   var count: Size = 0
   for at in 0..a.size {
     invariant count == differences(a, b, at)
+    invariant (count == 0) == every i in 0..at { a[i] == b[i] }
 
     count += Int(a[at] != b[at])
   }

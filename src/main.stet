@@ -2,6 +2,7 @@
 import cli
 import io
 import system
+import ./check_report
 import ./sheet { Sheet }
 
 // Sorts sequencing reads into samples by their two barcodes.
@@ -11,6 +12,7 @@ type Command =
 Command is cli.Cli
 
 const exit_bad_input: u8 = 2
+const exit_cannot_write: u8 = 3
 
 // Ends the command with a message on standard error.
 data Stop { exit_code: u8, message: Text }
@@ -25,8 +27,14 @@ fn load_sheet(file: cli.File) -> Sheet {
   }
 }
 
+fn print(text: Str) {
+  io.write_stdout(text) catch e {
+    fail Stop { exit_code: exit_cannot_write, message: e.unquoted() }
+  }
+}
+
 fn check(file: cli.File) -> u8 {
-  Console.print(load_sheet(file).samples.size.with_noun("sample", "samples"))
+  print(check_report.tolerances(load_sheet(file)))
   0
 }
 

@@ -16,9 +16,18 @@ fn refused(exit_code: Int, message: Str) -> CommandResult {
   CommandResult { exit_code, stderr: "barsort: {message}\n" }
 }
 
-test "check reads the sheet" with scenarios {
+test "check says how many misread letters are safe" with scenarios {
   with_sheet(plants, () => {
-    expect run_command("check sheet.csv") == CommandResult { stdout: "3 samples\n" }
+    expect run_command("check sheet.csv") == CommandResult {
+      stdout: """
+        3 samples
+        barcode1: 3 different, safe with up to 2 misread letters
+          closest: AACCGG (rice) and CCAATT (maize), 6 letters apart
+        barcode2: 3 different, safe with up to 2 misread letters
+          closest: ACACAC (rice) and GTTGCA (maize), 6 letters apart
+
+        """,
+    }
   })
 }
 

@@ -23,6 +23,13 @@ pub fn has_same_lengths(a: Sample, b: Sample) -> Bool {
 
 pub fn Sheet.length(self, side: Side) -> barcode.Length { @samples[0].barcode(side).size }
 
+// Names the samples that have this barcode, as in "rice" or "rice and 23 more".
+pub fn Sheet.users_of(self, side: Side, letters: Str) -> Text {
+  users = @samples.filter(sample => sample.barcode(side) == letters)
+  first = users.first() else panic("the barcode comes from this sheet")
+  if users.size == 1 { first.name } else { "{first.name} and {users.size - 1} more" }
+}
+
 // The undecided pile's file is beside the samples', so no sample may take its name.
 pub const undecided_name = "undecided"
 
