@@ -36,6 +36,11 @@ pub spec fn differences(a: [u8], b: [u8], n: Int) -> Int {
   if n <= 0 { 0 } else { differences(a, b, n - 1) + Int(a.get(n - 1) != b.get(n - 1)) }
 }
 
+// Two barcodes are no further apart than their distances from any tag add up to.
+pub proof fn triangle(tag: [u8], a: [u8], b: [u8], n: Int) {
+  claim differences(a, b, n) <= differences(tag, a, n) + differences(tag, b, n)
+}
+
 test distance {
   "ACGT", "ACGT" => 0
   "ACGA", "TCGT" => 2

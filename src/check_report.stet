@@ -1,5 +1,7 @@
 // What `barsort check` prints.
+import ./barcode
 import ./panel { Panel }
+import ./sharing
 import ./sheet { Sheet, Side }
 
 pub fn tolerances(sheet: Sheet) -> Text {
@@ -11,11 +13,51 @@ pub fn tolerances(sheet: Sheet) -> Text {
     if column.closest() is some(pair) {
       (a, b) = (column.barcodes[pair.a], column.barcodes[pair.b])
       text.add("  closest: {a} ({sheet.users_of(side, a)}) and {b} ({sheet.users_of(side, b)}), ")
-      text.add("{pair.distance.with_noun("letter", "letters")} apart\n")
+      text.add("{apart(pair.distance)}\n")
     }
   }
 
   text
 }
+
+// Says whether the samples can share a run, and if they can't, why not and how to split them.
+pub fn verdict(sheet: Sheet, mismatches: u8, clashes: sharing.Clashes) -> Text {
+  if clashes.count == 0 {
+    return "All the samples can share a run, with {misread(mismatches)} in each tag.\n"
+  }
+
+  var text = "With {misread(mismatches)} in each tag, these can't share a run:\n"
+  for pair in clashes.examples { text.add("  {describe(sheet, pair)}\n") }
+  if clashes.count > clashes.examples.size {
+    text.add("  and {(clashes.count - clashes.examples.size).with_commas()} more\n")
+  }
+
+  text.add("\nOne safe way to split the samples:\n")
+  var names = Map<Size, List<Text>>()
+  for at, run in sharing.plan_runs(sheet, sharing.Tolerance {
+    first: mismatches,
+    second: mismatches,
+  }) {
+    names.get_or_insert(run, []).push(sheet.samples[at].name)
+  }
+
+  for run, members in names { text.add("  run {run + 1}: {members.join(", ")}\n") }
+  text
+}
+
+pub fn describe(sheet: Sheet, pair: sharing.ClashingPair) -> Text {
+  (a, b) = (sheet.samples[pair.a], sheet.samples[pair.b])
+  reason = match pair.clash {
+    :same_pair => "both are {a.first}+{a.second}"
+    :too_close(side) => {
+      (one, other) = (a.barcode(side), b.barcode(side))
+      "{side.column} {one} and {other} are {apart(barcode.distance(one, other))}"
+    }
+  }
+
+  "{a.name} and {b.name}: {reason}"
+}
+
+fn apart(count: Int) -> Text { "{count.with_noun("letter", "letters")} apart" }
 
 pub fn misread(count: Int) -> Text { count.with_noun("misread letter", "misread letters") }

@@ -26,8 +26,36 @@ test "check says how many misread letters are safe" with scenarios {
         barcode2: 3 different, safe with up to 2 misread letters
           closest: ACACAC (rice) and GTTGCA (maize), 6 letters apart
 
+        All the samples can share a run, with 1 misread letter in each tag.
+
         """,
     }
+  })
+}
+
+test "check names the samples that clash, and splits them" with scenarios {
+  with_sheet("{plants}\nmillet,AACCGG,ACACTT\nsoy,CCAATT,GTTGCA\n", () => {
+    expect run_command("check sheet.csv") == CommandResult {
+      exit_code: 1,
+      stdout: """
+        5 samples
+        barcode1: 3 different, safe with up to 2 misread letters
+          closest: AACCGG (rice and 1 more) and CCAATT (maize and 1 more), 6 letters apart
+        barcode2: 4 different, safe with up to 0 misread letters
+          closest: ACACAC (rice) and ACACTT (millet), 2 letters apart
+
+        With 1 misread letter in each tag, these can't share a run:
+          rice and millet: barcode2 ACACAC and ACACTT are 2 letters apart
+          maize and soy: both are CCAATT+GTTGCA
+
+        One safe way to split the samples:
+          run 1: rice, maize, wheat
+          run 2: millet, soy
+
+        """,
+    }
+
+    expect run_command("check sheet.csv -m 0").stdout.ends_with("millet\n  run 2: soy\n")
   })
 }
 

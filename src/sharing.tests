@@ -1,0 +1,27 @@
+fn clash_of(a: (Barcode, Barcode), b: (Barcode, Barcode)) -> Clash? {
+  clash(
+    Sample { name: "a", first: a.0, second: a.1 },
+    Sample { name: "b", first: b.0, second: b.1 },
+    Tolerance { first: 1, second: 0 },
+  )
+}
+
+test clash_of {
+  ("AAAA", "CC"), ("AAAA", "CC") => :same_pair
+  ("AAAA", "CC"), ("AAAA", "CG") => none
+  ("AAAA", "CC"), ("AATT", "GG") => :too_close(:first)
+  ("AAAA", "CC"), ("ATTT", "CC") => none
+}
+
+test "each sample goes in the first run that can take it" {
+  plate = sheet.parse("sample,barcode1,barcode2\na,AAA,CCC\nb,AAT,GGG\nc,GGG,GGG\nd,AAC,TTT\n")
+  expect plan_runs(plate, Tolerance { first: 1, second: 1 }) == [0, 1, 0, 2]
+  expect plan_runs(plate, Tolerance { first: 0, second: 0 }) == [0, 0, 0, 0]
+}
+
+test "every clash is counted, though only some are kept" {
+  rows = List.filled_by(20, i => "s{i},AAA,CCC\n").join("")
+  found =
+    find_clashes(sheet.parse("sample,barcode1,barcode2\n{rows}"), Tolerance { first: 0, second: 0 })
+  expect found.count == 190 and found.examples.size == max_examples
+}
