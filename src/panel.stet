@@ -21,6 +21,13 @@ pub fn Panel.new(sheet: Sheet, side: Side) -> Panel {
   Panel { length: sheet.length(side), barcodes }
 }
 
+pub fn Panel.place_of(self, wanted: Barcode) -> Size {
+  require @barcodes.has(wanted)
+  claim @barcodes.get(result) == wanted
+
+  @barcodes.find(wanted) else panic("the panel has this barcode")
+}
+
 // Two barcodes, by their places in a panel.
 pub data Closest { a: Size, b: Size, distance: Size }
 

@@ -1,0 +1,17 @@
+// The first two samples share a barcode, and the last two share both.
+fn verdict(first: Match, second: Match) -> Verdict {
+  pairs: List<Pair> = [(0, 0), (0, 1), (1, 2), (2, 3), (2, 3)]
+  Pairing(pairs).decide(first, second)
+}
+
+test verdict {
+  :found(0), :found(0) => :sample(0)
+  :found(0), :found(1) => :sample(1)
+  :found(1), :found(2) => :sample(2)
+  :found(1), :found(0) => :swap((1, 0))
+  :found(2), :found(3) => :tie
+  :tie, :found(2)      => :tie
+  :found(1), :tie      => :tie
+  :found(1), :unknown  => :unknown
+  :unknown, :tie       => :unknown
+}
