@@ -1,0 +1,111 @@
+// Sorts one chunk of reads into piles. Chunks don't depend on each other, so each core takes one.
+import ./classifier { Classifier }
+import ./fastq { Record }
+import ./pairing { Verdict }
+
+pub data Batch {
+  // The records of each sample, in the sheet's order, and last the undecided ones.
+  piles: List<List<u8>>,
+  counts: Counts,
+}
+
+pub data Counts {
+  by_sample: List<Int>,
+  swapped: Int = 0,
+  tied: Int = 0,
+  unknown: Int = 0,
+  untagged: Int = 0,
+}
+
+pub fn Counts.new(sample_count: Size) -> Counts {
+  Counts { by_sample: List.filled(sample_count, 0) }
+}
+
+pub fn Counts.undecided(self) -> Int { @swapped + @tied + @unknown + @untagged }
+
+pub fn Counts.total(self) -> Int { @by_sample.sum() + @undecided() }
+
+pub fn Counts.add(edit self, other: Counts) {
+  for sample, count in other.by_sample { @by_sample[sample] += count }
+  @swapped += other.swapped
+  @tied += other.tied
+  @unknown += other.unknown
+  @untagged += other.untagged
+}
+
+pub fn sort_chunk(classifier: Classifier, chunk: fastq.Chunk) -> Batch {
+  parsed = fastq.parse(chunk, classifier.first.length, classifier.second.length)
+  verdicts = classifier.classify(parsed.first_tags, parsed.second_tags)
+  sample_count = classifier.pairing.pairs.size
+
+  var counts = Counts(sample_count)
+  for at, verdict in verdicts {
+    match verdict {
+      :sample(sample) => counts.by_sample[sample] += 1
+      :swap(_) => counts.swapped += 1
+      :tie => counts.tied += 1
+      :unknown if parsed.records[at].has_tags => counts.unknown += 1
+      :unknown => counts.untagged += 1
+    }
+  }
+
+  Batch { piles: deal(chunk.bytes, parsed.records, verdicts, sample_count), counts }
+}
+
+fn pile_of(verdict: Verdict, sample_count: Size) -> Size {
+  match verdict {
+    :sample(sample) => sample
+    :swap(_) | :tie | :unknown => sample_count
+  }
+}
+
+// Copies each record to the pile that its verdict names.
+fn deal(bytes: [u8], records: [Record], verdicts: [Verdict], sample_count: Size) -> List<List<u8>> {
+  require verdicts.size == records.size
+  require every verdict in verdicts {
+    if verdict is :sample(sample) { sample < sample_count }
+  }
+
+  claim result.size == sample_count + 1
+  claim every pile in 0..result.size {
+    result[pile] == dealt(
+      bytes,
+      records,
+      verdicts,
+      if pile < sample_count { pile } else { none },
+      records.size,
+    )
+  }
+
+  var sizes = List.filled(sample_count + 1, 0)
+  for at, record in records {
+    sizes[pile_of(verdicts[at], sample_count)] += record.end - record.start
+  }
+
+  var piles = List.filled(sample_count + 1, List<u8>())
+  for pile, size in sizes { piles[pile].reserve_exact(size) }
+  for at, record in records {
+    invariant piles.size == sample_count + 1
+    invariant every pile in 0..piles.size {
+      piles[pile]
+        == dealt(bytes, records, verdicts, if pile < sample_count { pile } else { none }, at)
+    }
+
+    piles[pile_of(verdicts[at], sample_count)].extend(bytes[record.start..record.end])
+  }
+
+  piles
+}
+
+// Those of the first n records that were given to this sample, or to none, whole and in order.
+spec fn dealt(bytes: [u8], records: [Record], verdicts: [Verdict], owner: Int?, n: Int) -> [u8] {
+  record = records.get(n - 1) else return []
+  before = dealt(bytes, records, verdicts, owner, n - 1)
+  belongs = if verdicts.get(n - 1) is some(:sample(sample)) {
+    owner == sample
+  } else {
+    owner is none
+  }
+
+  if belongs { before + (bytes.slice(record.start, record.end) else []) } else { before }
+}
