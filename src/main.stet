@@ -3,19 +3,33 @@ import cli
 import io
 import system
 import ./check_report
+import ./classifier { Classifier }
+import ./fastq
+import ./output
+import ./panel { Panel }
+import ./pipeline
 import ./sharing { Tolerance }
-import ./sheet { Sheet }
+import ./sheet { Sheet, Side }
+import ./sort_report
 
 // Sorts sequencing reads into samples by their two barcodes.
 type Command =
   | check(sheet: cli.File, CheckOptions)  // say which samples can safely share a run
+  | sort(sheet: cli.File, reads: cli.FileOrDash, SortOptions)  // write the reads by sample
 
 data CheckOptions {
   mismatches: u8 = 1,  // the misread letters to allow for in each tag
 }
 
+data SortOptions {
+  out: cli.File,    // the results go in DIR/sorted
+  mismatches: u8?,  // the misread letters to allow in each tag, instead of the most that is safe
+  force: Bool,      // sort even if some samples clash, and leave their ties undecided
+}
+
 Command is cli.Cli
 CheckOptions is cli.Cli { mismatches as "-m --mismatches N" }
+SortOptions is cli.Cli { out as "-o --out DIR", mismatches as "-m --mismatches N" }
 
 const exit_unsafe: u8 = 1
 const exit_bad_input: u8 = 2
@@ -24,20 +38,19 @@ const exit_cannot_write: u8 = 3
 // Ends the command with a message on standard error.
 data Stop { exit_code: u8, message: Text }
 
-fn load_sheet(file: cli.File) -> Sheet {
-  text = io.read_text(file.path()) catch e {
-    fail Stop { exit_code: exit_bad_input, message: e.unquoted() }
-  }
+fn bad_input(message: Str) -> Stop { Stop { exit_code: exit_bad_input, message } }
 
-  sheet.parse(text) catch e {
-    fail Stop { exit_code: exit_bad_input, message: "{file.text()}: {e.message}" }
-  }
+fn cannot_write(e: io.Error) -> Stop {
+  Stop { exit_code: exit_cannot_write, message: e.unquoted() }
+}
+
+fn load_sheet(file: cli.File) -> Sheet {
+  text = io.read_text(file.path()) catch e { fail bad_input(e.unquoted()) }
+  sheet.parse(text) catch e { fail bad_input("{file.text()}: {e.message}") }
 }
 
 fn print(text: Str) {
-  io.write_stdout(text) catch e {
-    fail Stop { exit_code: exit_cannot_write, message: e.unquoted() }
-  }
+  io.write_stdout(text) catch e { fail cannot_write(e) }
 }
 
 fn check(file: cli.File, options: CheckOptions) -> u8 {
@@ -48,11 +61,67 @@ fn check(file: cli.File, options: CheckOptions) -> u8 {
   if clashes.count == 0 { 0 } else { exit_unsafe }
 }
 
-fn main() -> u8 {
-  command = cli.read<Command>("barsort") catch e { return cli.report(e) }
+fn column_tolerance(plate: Sheet, side: Side, asked: u8?) -> u8 {
+  mismatches = asked else return Panel(plate, side).safe_tolerance()
+  if 2 * Int(mismatches) >= plate.length(side) {
+    fail bad_input("--mismatches has to be less than half of {side.column}'s length")
+  }
+
+  mismatches
+}
+
+fn choose_tolerance(plate: Sheet, asked: u8?, force: Bool) -> Tolerance {
+  // Unless the user insists, reads are only sorted if no two samples clash.
+  claim if succeeds and not force { sharing.find_clashes(plate, result).count == 0 }
+
+  tolerance = Tolerance {
+    first: column_tolerance(plate, :first, asked),
+    second: column_tolerance(plate, :second, asked),
+  }
+
+  clashes = sharing.find_clashes(plate, tolerance)
+  if clashes.count > 0 and not force {
+    clash = check_report.describe(plate, clashes.examples[0])
+    message = "{clash}, so they can't share a run. To sort anyway, add --force"
+    fail Stop { exit_code: exit_unsafe, message }
+  }
+
+  tolerance
+}
+
+fn sort(sheet_file: cli.File, reads: cli.FileOrDash, options: SortOptions) -> u8 {
+  plate = load_sheet(sheet_file)
+  classifier = Classifier(plate, choose_tolerance(plate, options.mismatches, options.force))
+  report = output.save_folder(options.out.path(), folder => {
+    reader = io.reader_or_stdin(reads.path()) catch e { fail bad_input(e.unquoted()) }
+    counts = pipeline.sort_reads(plate, classifier, reader, folder)
+    text = sort_report.render(plate, classifier, counts)
+    io.save("{folder}/report.txt", text)
+    text
+  }) catch e {
+    fail match e {
+      Stop(stop) => stop
+      pipeline.Unreadable(failure) => bad_input(failure.message)
+      fastq.Damaged(damage) =>
+        bad_input("{reads.text()}: line {damage.line}: {damage.problem.message}")
+      io.Error(failure) => cannot_write(failure)
+    }
+  }
+
+  print(report)
+  0
+}
+
+fn run(command: Command) -> u8 {
   match command {
     :check(file, options) => check(file, options)
-  } catch stop {
+    :sort(file, reads, options) => sort(file, reads, options)
+  }
+}
+
+fn main() -> u8 {
+  command = cli.read<Command>("barsort") catch e { return cli.report(e) }
+  run(command) catch stop {
     io.report(stop.exit_code, "barsort: {system.unquoted_line(stop.message)}")
   }
 }

@@ -1,5 +1,5 @@
 // These tests run the real main on a simulated machine.
-import server/scenarios { CommandResult, run_command }
+import server/scenarios { CommandResult, read_file, run_command, write_file }
 
 const plants = """
   sample,barcode1,barcode2
@@ -64,5 +64,74 @@ test "a sheet that's missing or wrong is refused" with scenarios {
     expect run_command("check other.csv") == refused(2, "other.csv: no such file or folder")
     expect run_command("check sheet.csv")
       == refused(2, "sheet.csv: line 2: barcode1 has to be 1 to 254 of A, C, G and T")
+  })
+}
+
+fn reads_with(tags: Str) -> Text {
+  tags.words().map(each => "@r 1:N:0:{each}\nACGT\n+\nIIII\n").join("")
+}
+
+test "sort writes the reads by sample, and a report" with scenarios {
+  with_sheet(plants, () => {
+    write_file(
+      "in.fq",
+      reads_with("AACCGG+ACACAC CCAATT+ACACAC CCANTA+GTTGCA TTTTTT+TTTTTT AACCGG+ACACAG 5"),
+    )
+    report = """
+      Misread letters allowed: 2 in barcode1, 2 in barcode2
+
+      Reads                  6  100.00%
+        in a sample          3   50.00%
+        undecided            3   50.00%
+          swapped            1   16.67%
+          tied               0    0.00%
+          unknown tag        1   16.67%
+          no tags in header  1   16.67%
+
+      Samples
+        rice   2  33.33%
+        maize  1  16.67%
+        wheat  0   0.00%
+
+      """
+    expect run_command("sort sheet.csv in.fq -o run") == CommandResult { stdout: report }
+    expect read_file("run/sorted/report.txt") == report
+    expect read_file("run/sorted/rice.fastq") == reads_with("AACCGG+ACACAC AACCGG+ACACAG")
+    expect read_file("run/sorted/maize.fastq") == reads_with("CCANTA+GTTGCA")
+    expect read_file("run/sorted/wheat.fastq") == ""
+    expect read_file("run/sorted/undecided.fastq") == reads_with("CCAATT+ACACAC TTTTTT+TTTTTT 5")
+  })
+}
+
+test "samples that clash are only sorted by force, and a tie goes to neither" with scenarios {
+  with_sheet("sample,barcode1,barcode2\nrice,AAAA,CCC\nsoy,AATT,CCC\n", () => {
+    input = reads_with("AAAT+CCC AANA+CCC AANN+CCC")
+    expect run_command("sort sheet.csv - -o run -m 1", input: input) == refused(
+      1,
+      "rice and soy: barcode1 AAAA and AATT are 2 letters apart, so they can't share a run. To sort anyway, add --force",
+    )
+    expect run_command("sort sheet.csv - -o run -m 2 --force", input: input)
+      == refused(2, "--mismatches has to be less than half of barcode1's length")
+
+    expect run_command("sort sheet.csv - -o run -m 1 --force", input: input).exit_code == 0
+    expect read_file("run/sorted/rice.fastq") == reads_with("AANA+CCC")
+    expect read_file("run/sorted/soy.fastq") == ""
+    expect read_file("run/sorted/undecided.fastq") == reads_with("AAAT+CCC AANN+CCC")
+  })
+}
+
+test "damaged reads leave no results, and earlier results are kept" with scenarios {
+  with_sheet(plants, () => {
+    good = reads_with("AACCGG+ACACAC")
+    write_file("cut.fq", "{good}@r\nAC\n")
+    expect run_command("sort sheet.csv cut.fq -o run")
+      == refused(2, "cut.fq: line 5: the input ends in the middle of this read")
+    expect run_command("sort sheet.csv no.fq -o run") == refused(2, "no.fq: no such file or folder")
+    expect read_file("run/sorted/rice.fastq") is none
+    expect read_file("run/sorted.unfinished/rice.fastq") is none
+
+    expect run_command("sort sheet.csv - -o run", input: good).exit_code == 0
+    expect run_command("sort sheet.csv - -o run") == refused(3, "run/sorted: it already exists")
+    expect read_file("run/sorted/rice.fastq") == good
   })
 }
