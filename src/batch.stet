@@ -1,12 +1,17 @@
 // Sorts one chunk of reads into piles. Chunks don't depend on each other, so each core takes one.
 import ./classifier { Classifier }
 import ./fastq { Record }
-import ./pairing { Verdict }
+import ./pairing { Pair, Verdict }
 
 pub data Batch {
   // The records of each sample, in the sheet's order, and last the undecided ones.
   piles: List<List<u8>>,
   counts: Counts,
+  swaps: List<Pair>,
+
+  // The tags of the unknown and tied reads, as FIRST+SECOND, which takes `tags_size` bytes.
+  unknown_tags: List<u8>,
+  tags_size: Size,
 }
 
 pub data Counts {
@@ -34,22 +39,31 @@ pub fn Counts.add(edit self, other: Counts) {
 }
 
 pub fn sort_chunk(classifier: Classifier, chunk: fastq.Chunk) -> Batch {
-  parsed = fastq.parse(chunk, classifier.first.length, classifier.second.length)
+  (first_length, second_length) = (classifier.first.length, classifier.second.length)
+  parsed = fastq.parse(chunk, first_length, second_length)
   verdicts = classifier.classify(parsed.first_tags, parsed.second_tags)
   sample_count = classifier.pairing.pairs.size
 
-  var counts = Counts(sample_count)
+  var counts = Counts(sample_count), swaps = List<Pair>(), unknown_tags = List<u8>()
   for at, verdict in verdicts {
     match verdict {
       :sample(sample) => counts.by_sample[sample] += 1
-      :swap(_) => counts.swapped += 1
-      :tie => counts.tied += 1
-      :unknown if parsed.records[at].has_tags => counts.unknown += 1
-      :unknown => counts.untagged += 1
+      :swap(pair) => {
+        counts.swapped += 1
+        swaps.push(pair)
+      }
+      :unknown if not parsed.records[at].has_tags => counts.untagged += 1
+      :tie | :unknown => {
+        if verdict is :tie { counts.tied += 1 } else { counts.unknown += 1 }
+        unknown_tags.extend(parsed.first_tags.chunk(at, first_length))
+        unknown_tags.push('+')
+        unknown_tags.extend(parsed.second_tags.chunk(at, second_length))
+      }
     }
   }
 
-  Batch { piles: deal(chunk.bytes, parsed.records, verdicts, sample_count), counts }
+  piles = deal(chunk.bytes, parsed.records, verdicts, sample_count)
+  Batch { piles, counts, swaps, unknown_tags, tags_size: first_length + 1 + second_length }
 }
 
 fn pile_of(verdict: Verdict, sample_count: Size) -> Size {

@@ -14,5 +14,6 @@ test "each read goes to one pile, and is counted once" {
 
   expect sorted.piles.map(pile => pile.utf8_lossy())
     == [reads[2], reads[0] + reads[6], reads[1] + reads[3] + reads[4] + reads[5]]
+  expect sorted.swaps == [(0, 1)] and sorted.unknown_tags == "AAAT+CCCGGGG+CCC".bytes
   expect sorted.counts == Counts { by_sample: [1, 2], swapped: 1, tied: 1, unknown: 1, untagged: 1 }
 }

@@ -2,7 +2,7 @@
 import ./pairing { Pair, Pairing, Verdict }
 import ./panel { Panel }
 import ./sharing { Tolerance }
-import ./sheet { Sheet }
+import ./sheet { Sheet, Side }
 import ./tiles
 
 pub type Classifier {
@@ -24,6 +24,10 @@ pub fn Classifier.new(sheet: Sheet, tolerance: Tolerance) -> Classifier {
   pairs: List<Pair> =
     sheet.samples.map(sample => (first.place_of(sample.first), second.place_of(sample.second)))
   Classifier { first, second, tolerance, pairing: Pairing(pairs) }
+}
+
+pub fn Classifier.panel(self, side: Side) -> read Panel {
+  if side is :first { @first } else { @second }
 }
 
 // Each list has the tags of one column, one after another.

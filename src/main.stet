@@ -94,8 +94,8 @@ fn sort(sheet_file: cli.File, reads: cli.FileOrDash, options: SortOptions) -> u8
   classifier = Classifier(plate, choose_tolerance(plate, options.mismatches, options.force))
   report = output.save_folder(options.out.path(), folder => {
     reader = io.reader_or_stdin(reads.path()) catch e { fail bad_input(e.unquoted()) }
-    counts = pipeline.sort_reads(plate, classifier, reader, folder)
-    text = sort_report.render(plate, classifier, counts)
+    findings = pipeline.sort_reads(plate, classifier, reader, folder)
+    text = sort_report.render(plate, classifier, findings)
     io.save("{folder}/report.txt", text)
     text
   }) catch e {

@@ -88,6 +88,12 @@ test "sort writes the reads by sample, and a report" with scenarios {
           unknown tag        1   16.67%
           no tags in header  1   16.67%
 
+      Swapped barcode pairs (1 of 1)
+        CCAATT+ACACAC  1  16.67%  maize + rice
+
+      Frequent unknown tags
+        TTTTTT+TTTTTT  1  16.67%  (unknown) + (unknown)
+
       Samples
         rice   2  33.33%
         maize  1  16.67%
@@ -116,6 +122,9 @@ test "samples that clash are only sorted by force, and a tie goes to neither" wi
     expect run_command("sort sheet.csv - -o run -m 1 --force", input: input).exit_code == 0
     expect read_file("run/sorted/rice.fastq") == reads_with("AANA+CCC")
     expect read_file("run/sorted/soy.fastq") == ""
+    expect read_file("run/sorted/report.txt")
+        ?.contains("AAAT+CCC  1  33.33%  (tie) + rice and 1 more")
+      == true
     expect read_file("run/sorted/undecided.fastq") == reads_with("AAAT+CCC AANN+CCC")
   })
 }

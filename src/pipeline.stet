@@ -1,9 +1,10 @@
 // Streams the reads through all the cores, and adds each pile to its file in the input's order.
 import cores
 import io
-import ./batch { Counts }
+import ./batch
 import ./classifier { Classifier }
 import ./fastq
+import ./findings { Findings }
 import ./output
 import ./sheet { Sheet }
 
@@ -24,25 +25,25 @@ pub fn sort_reads(
   take reader: io.Reader,
   folder: Path,
   target_bytes: Size = chunk_bytes,
-) -> Counts {
+) -> Findings {
   var names = plate.samples.map(sample => sample.name)
   names.push(sheet.undecided_name)
   for name in names { output.create_pile(folder, name) }
 
-  (counts, _) = cores.fold_stream(
+  (findings, _) = cores.fold_stream(
     Input { reader, chunker: fastq.Chunker(target_bytes) },
     Input.next,
     :in_order,
-    Counts(plate.samples.size),
+    Findings(plate.samples.size),
     chunk => batch.sort_chunk(classifier, chunk),
-    (edit counts, take sorted) => {
+    (edit so_far, take sorted) => {
       for at, pile in sorted.piles {
         if not pile.is_empty() { output.add_reads(folder, names[at], pile) }
       }
 
-      counts.add(sorted.counts)
+      so_far.add(sorted)
     },
   )
 
-  counts
+  findings
 }

@@ -5,6 +5,10 @@ import ./sheet { Sample, Sheet, Side, has_same_lengths }
 // How many misread letters are allowed in each of a read's tags.
 pub data Tolerance { first: u8, second: u8 }
 
+pub fn Tolerance.of_side(self, side: Side) -> u8 {
+  if side is :first { @first } else { @second }
+}
+
 pub type Clash = same_pair | too_close(Side)
 
 // Says why two samples can't share a run, if they can't. Each tag has to be recognized by itself,

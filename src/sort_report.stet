@@ -2,17 +2,24 @@
 import unicode
 import ./batch { Counts }
 import ./classifier { Classifier }
-import ./sheet { Sheet }
+import ./findings { Findings }
+import ./matching
+import ./sheet { Sheet, Side }
 
-pub fn render(plate: Sheet, classifier: Classifier, counts: Counts) -> Text {
+// How many of the most frequent swaps and unknown tags are listed.
+const listed = 20
+
+pub fn render(plate: Sheet, classifier: Classifier, findings: Findings) -> Text {
   tolerance = classifier.tolerance
   sections = [
     "Misread letters allowed: {tolerance.first} in barcode1, {tolerance.second} in barcode2\n",
-    summary(counts),
-    samples(plate, counts),
+    summary(findings.counts),
+    swaps(plate, classifier, findings),
+    unknown_tags(plate, classifier, findings),
+    samples(plate, findings.counts),
   ]
 
-  sections.join("\n")
+  sections.filter(section => not section.is_empty()).join("\n")
 }
 
 fn summary(counts: Counts) -> Text {
@@ -28,6 +35,49 @@ fn summary(counts: Counts) -> Text {
   ]
 
   counted_table(rows)
+}
+
+fn swaps(plate: Sheet, classifier: Classifier, findings: Findings) -> Text {
+  if findings.swaps.is_empty() { return "" }
+  total = findings.counts.total()
+  frequent = findings.swaps.entry_list().sorted_by(entry => (-entry.value, entry.key))
+  rows = frequent.first_items(listed).map(entry => {
+    first = classifier.first.barcodes[entry.key.0]
+    second = classifier.second.barcodes[entry.key.1]
+    users = "{plate.users_of(:first, first)} + {plate.users_of(:second, second)}"
+    counted("  {first}+{second}", entry.value, total) + [users]
+  })
+
+  "Swapped barcode pairs ({rows.size} of {frequent.size.with_commas()})\n{counted_table(rows)}"
+}
+
+fn unknown_tags(plate: Sheet, classifier: Classifier, findings: Findings) -> Text {
+  total = findings.counts.total()
+  rows = findings.unknown.most_frequent(listed).map(((tags, count)) => {
+    first = meaning(plate, classifier, :first, tags[..classifier.first.length])
+    second = meaning(plate, classifier, :second, tags[classifier.first.length + 1..])
+    counted("  {tags.utf8_lossy()}", count, total) + ["{first} + {second}"]
+  })
+
+  if rows.is_empty() { return "" }
+  shortfall = findings.unknown.max_shortfall
+  caveat = if shortfall == 0 {
+    ""
+  } else {
+    " (a count may be up to {shortfall.with_commas()} too low)"
+  }
+
+  "Frequent unknown tags{caveat}\n{counted_table(rows)}"
+}
+
+// Says whose barcode one tag is, if anyone's.
+fn meaning(plate: Sheet, classifier: Classifier, side: Side, tag: [u8]) -> Text {
+  column = classifier.panel(side)
+  match matching.match_tag(column, tag, classifier.tolerance.of_side(side)) {
+    :found(place) => plate.users_of(side, column.barcodes[place])
+    :tie => "(tie)"
+    :unknown => "(unknown)"
+  }
 }
 
 fn samples(plate: Sheet, counts: Counts) -> Text {
