@@ -109,6 +109,15 @@ test "sort writes the reads by sample, and a report" with scenarios {
   })
 }
 
+test "the report says how to mend a barcode that was entered backward" with scenarios {
+  with_sheet(plants, () => {
+    input = reads_with("CCAATT+TGCAAC ".repeat(12))
+    expect run_command("sort sheet.csv - -o run", input: input).stdout.contains(
+      "Probably entered backward\n  maize  12  100.00%  barcode2 may be TGCAAC (reverse complement)\n\n"
+    )
+  })
+}
+
 test "samples that clash are only sorted by force, and a tie goes to neither" with scenarios {
   with_sheet("sample,barcode1,barcode2\nrice,AAAA,CCC\nsoy,AATT,CCC\n", () => {
     input = reads_with("AAAT+CCC AANA+CCC AANN+CCC")

@@ -1,5 +1,6 @@
 // What `barsort sort` prints, and saves beside the reads.
 import unicode
+import ./backward
 import ./batch { Counts }
 import ./classifier { Classifier }
 import ./findings { Findings }
@@ -14,6 +15,7 @@ pub fn render(plate: Sheet, classifier: Classifier, findings: Findings) -> Text 
   sections = [
     "Misread letters allowed: {tolerance.first} in barcode1, {tolerance.second} in barcode2\n",
     summary(findings.counts),
+    backward_barcodes(plate, classifier, findings),
     swaps(plate, classifier, findings),
     unknown_tags(plate, classifier, findings),
     samples(plate, findings.counts),
@@ -35,6 +37,22 @@ fn summary(counts: Counts) -> Text {
   ]
 
   counted_table(rows)
+}
+
+fn backward_barcodes(plate: Sheet, classifier: Classifier, findings: Findings) -> Text {
+  total = findings.counts.total()
+  rows = backward.find_suspects(plate, classifier, findings).map(suspect => {
+    sample = plate.samples[suspect.sample]
+    var advice = List<Text>()
+    for (side, flip) in [(Side.first, suspect.first), (Side.second, suspect.second)] {
+      if flip is :as_entered { continue }
+      advice.push("{side.column} may be {flip.apply(sample.barcode(side))} ({flip.words})")
+    }
+
+    counted("  {sample.name}", suspect.reads, total) + [advice.join(", ")]
+  })
+
+  if rows.is_empty() { "" } else { "Probably entered backward\n{counted_table(rows)}" }
 }
 
 fn swaps(plate: Sheet, classifier: Classifier, findings: Findings) -> Text {

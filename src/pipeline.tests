@@ -1,0 +1,110 @@
+// Compares whole runs with a plain version, which is written from the spec and shares no code with
+// the program.
+import random
+import system { FakeDisk }
+import ./sharing { Tolerance }
+
+type Place = sample(Int) | swap | undecided
+
+// The barcode that's strictly nearest to the tag, if it's near enough.
+fn plain_barcode(tag: Str, barcodes: [Text], tolerance: Int) -> Text? {
+  for allowed in 0..=tolerance {
+    near = Set.of(barcodes.filter(each => {
+      var wrong = 0
+      for at, letter in each.bytes {
+        if tag.upper_ascii().get(at) != letter { wrong += 1 }
+      }
+
+      wrong <= allowed
+    })).keys()
+
+    if near.size > 1 { return none }
+    if near.size == 1 { return near[0] }
+  }
+
+  none
+}
+
+fn plain_place(tags: (Text, Text), samples: [(Text, Text)], tolerance: (Int, Int)) -> Place {
+  first = plain_barcode(tags.0, samples.map(each => each.0), tolerance.0) else return :undecided
+  second = plain_barcode(tags.1, samples.map(each => each.1), tolerance.1) else return :undecided
+  at = samples.find((first, second)) else return :swap
+  if samples.count(each => each == (first, second)) > 1 { :undecided } else { :sample(at) }
+}
+
+fn letters(edit rng: random.Rng, from: Str, length: Int) -> Text {
+  var text = ""
+  for _ in 0..length { text.push_char(Char(from[rng.below(from.size)])) }
+  text
+}
+
+fn misread(edit rng: random.Rng, barcode: Str) -> Text {
+  var tag = ""
+  for c in barcode.chars {
+    if rng.below(6) == 0 { tag.add(letters(edit rng, "ACGTN.g", 1)) } else { tag.push_char(c) }
+  }
+
+  match rng.below(10) {
+    0 => tag.first_bytes(tag.size - 1)
+    1 => "{tag}AT"
+    else => tag
+  }
+}
+
+type SampleCount = Int where 1 <= it <= 6
+
+// Barcodes this short often clash, so the runs have ties, shared barcodes and repeated pairs.
+test "every read lands where the plain version puts it" (
+  seed: u32,
+  sample_count: SampleCount,
+  read_count: u8,
+  target_bytes: u16,
+) with Fs, Disk, FileInfo, FileControl = FakeDisk.new() {
+  var rng = random.new(seed)
+  lengths = (1 + rng.below(6), 1 + rng.below(6))
+  tolerance = (rng.below((lengths.0 + 1) / 2), rng.below((lengths.1 + 1) / 2))
+  samples = List.filled_by(
+    sample_count,
+    _ => (letters(edit rng, "ACGT", lengths.0), letters(edit rng, "ACGT", lengths.1)),
+  )
+
+  var input = "", expected = Map<Text, Text>(), places = List<Place>()
+  for id in 0..read_count {
+    source = rng.below(sample_count)
+    partner = if rng.below(4) == 0 { rng.below(sample_count) } else { source }
+    tags = (misread(edit rng, samples[source].0), misread(edit rng, samples[partner].1))
+    size = rng.below(5)
+    lines = [
+      "@r{id} 1:N:0:{tags.0}+{tags.1}",
+      letters(edit rng, "ACGT", size),
+      "+",
+      letters(edit rng, "@+I", size),
+      "",
+    ]
+    record = lines.join(if rng.below(8) == 0 { "\r\n" } else { "\n" })
+
+    place = plain_place(tags, samples, tolerance)
+    expected.get_or_insert(if place is :sample(at) { "s{at}" } else { "undecided" }, "").add(record)
+    places.push(place)
+    input.add(record)
+  }
+
+  rows = List.filled_by(sample_count, at => "s{at},{samples[at].0},{samples[at].1}\n")
+  plate = sheet.parse("sample,barcode1,barcode2\n{rows.join("")}")
+  Fs.files["in"] = input.bytes
+  io.make_folders("out")
+  sorter = Classifier(plate, Tolerance { first: u8(tolerance.0), second: u8(tolerance.1) })
+  found = sort_reads(plate, sorter, io.reader("in"), "out", target_bytes)
+
+  expect io.list_names("out").size == sample_count + 1
+  expect io.read_text("out/undecided.fastq") == (expected.get("undecided") else "")
+  for at in 0..sample_count {
+    name = "s{at}"
+    expect io.read_text("out/{name}.fastq") == (expected.get(name) else "")
+    expect found.counts.by_sample[at] == places.count(place => place == :sample(at))
+  }
+
+  expect found.counts.total() == read_count
+  expect found.counts.swapped == places.count(place => place is :swap)
+  expect found.swaps.values().sum() == found.counts.swapped
+}
