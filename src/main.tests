@@ -1,5 +1,7 @@
 // These tests run the real main on a simulated machine.
-import server/scenarios { CommandResult, read_file, run_command, write_file }
+import server/scenarios {
+  CommandResult, check_all_or_nothing, check_concurrent, read_file, run_command, write_file,
+}
 
 const plants = """
   sample,barcode1,barcode2
@@ -151,5 +153,21 @@ test "damaged reads leave no results, and earlier results are kept" with scenari
     expect run_command("sort sheet.csv - -o run", input: good).exit_code == 0
     expect run_command("sort sheet.csv - -o run") == refused(3, "run/sorted: it already exists")
     expect read_file("run/sorted/rice.fastq") == good
+  })
+}
+
+test "whatever fails, the results are whole or absent" with scenarios {
+  set_time_limit(120s)
+  with_sheet(plants, () => {
+    write_file("in.fq", reads_with("AACCGG+ACACAC CCAATT+ACACAC"))
+    check_all_or_nothing("sort sheet.csv in.fq -o run")
+  })
+}
+
+test "two runs into one folder don't mix their reads" with scenarios {
+  with_sheet(plants, () => {
+    write_file("a.fq", reads_with("AACCGG+ACACAC"))
+    write_file("b.fq", reads_with("CCAATT+GTTGCA"))
+    check_concurrent("sort sheet.csv a.fq -o run", "sort sheet.csv b.fq -o run", busy: ["busy"])
   })
 }
