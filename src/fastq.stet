@@ -16,43 +16,51 @@ pub data Damaged { line: Int, problem: Problem }
 // Whole lines, the first of which should start a record.
 pub data Chunk { bytes: List<u8>, lines_before: Int }
 
+pub type ChunkSize = Size where it > 0
+
 pub type Chunker {
-  target_bytes: Size,
+  chunk_bytes: ChunkSize,
   pending: List<u8> = [],
   lines_before: Int = 0,
   has_ended: Bool = false,
 }
 
-pub fn Chunker.new(target_bytes: Size) -> Chunker { Chunker { target_bytes } }
+pub fn Chunker.new(chunk_bytes: ChunkSize) -> Chunker { Chunker { chunk_bytes } }
 
-// Returns about `target_bytes` of whole records, or all that's left, or none at the end.
+// Returns up to `chunk_bytes` of whole records, or more if one record needs it, or none at the end.
+// The last chunk has whatever is left, with a newline added if it lacks one.
 pub fn Chunker.next<E>(edit self, source: fn() -> List<u8>? fails E) -> Chunk? fails E {
-  if @has_ended { return none }
-  var bytes = @pending.take()
-  var lines = count_lines(bytes)
-  bytes.reserve(@target_bytes + @target_bytes / 8)
-  while bytes.size < @target_bytes or lines < 4 {
-    piece = source() else {
-      @has_ended = true
-      if bytes.last() is some(last) and last != '\n' { bytes.push('\n') }
+  var bytes = @pending.take(), limit: Size = @chunk_bytes
+  loop {
+    bytes.reserve(limit + limit / 8)
+    while bytes.size <= limit and not @has_ended {
+      if source() is some(piece) { bytes.extend(piece) } else { @has_ended = true }
+    }
+
+    if bytes.size <= limit {
+      if try bytes.last() != '\n' { bytes.push('\n') }
       return Chunk { bytes, lines_before: @lines_before }
     }
 
-    lines += count_lines(piece)
-    bytes.extend(piece)
+    if whole_records(bytes[..limit]) is some((size, lines)) {
+      lines_before = @lines_before
+      @lines_before += lines
+      @pending = bytes.split_off(size)
+      return Chunk { bytes, lines_before }
+    }
+
+    limit *= 2
   }
+}
+
+// Returns how many of the bytes, and how many lines, make up whole records, if any do.
+fn whole_records(bytes: [u8]) -> (Size, Int)? {
+  lines = count_lines(bytes)
 
   // Step back over the unfinished line, and the lines of the unfinished record.
-  var end = bytes.size
-  for _ in 0..=lines % 4 {
-    end = bytes[..end].find_last('\n') else panic("the lines were counted")
-  }
-
-  @pending = bytes.split_off(end + 1)
-
-  lines_before = @lines_before
-  @lines_before += lines - lines % 4
-  Chunk { bytes, lines_before }
+  var newline = bytes.size
+  for _ in 0..=lines % 4 { newline = try bytes[..newline].find_last('\n') }
+  (newline + 1, lines - lines % 4)
 }
 
 simd fn count_lines(bytes: [u8]) -> Int { bytes.count(byte => byte == '\n') }

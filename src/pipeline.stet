@@ -8,15 +8,26 @@ import ./findings { Findings }
 import ./output
 import ./sheet { Sheet }
 
-// Large enough that each of hundreds of files gets a worthwhile write from every chunk.
-pub const chunk_bytes = 8 << 20
+// A chunk is read and sorted on one core, and is small enough to stay in its cache. A round of them
+// is then written together, so that each of hundreds of files gets one large write.
+pub data Sizes { chunk_bytes: fastq.ChunkSize = 1 << 20, chunks_per_round: Size = 64 }
+  where chunks_per_round > 0
 
 pub data Unreadable { message: Text }
 
-type Input { reader: io.Reader, chunker: fastq.Chunker }
+type Input { reader: io.Reader, chunker: fastq.Chunker, left_in_round: Size = 0 }
 
 fn Input.next(edit self) -> fastq.Chunk? {
+  if @left_in_round == 0 { return none }
+  @left_in_round -= 1
   @chunker.next(() => @reader.next()) catch e { fail Unreadable { message: e.unquoted() } }
+}
+
+type Round { findings: Findings, piles_by_chunk: List<List<List<u8>>> = [] }
+
+fn Round.add(edit self, take sorted: batch.Batch) {
+  @findings.add(sorted)
+  @piles_by_chunk.push(take sorted.piles)
 }
 
 pub fn sort_reads(
@@ -24,26 +35,37 @@ pub fn sort_reads(
   classifier: Classifier,
   take reader: io.Reader,
   folder: Path,
-  target_bytes: Size = chunk_bytes,
+  sizes: Sizes = Sizes {},
 ) -> Findings {
   var names = plate.samples.map(sample => sample.name)
   names.push(sheet.undecided_name)
   for name in names { output.create_pile(folder, name) }
 
-  (findings, _) = cores.fold_stream(
-    Input { reader, chunker: fastq.Chunker(target_bytes) },
-    Input.next,
-    :in_order,
-    Findings(plate.samples.size),
-    chunk => batch.sort_chunk(classifier, chunk),
-    (edit so_far, take sorted) => {
-      for at, pile in sorted.piles {
-        if not pile.is_empty() { output.add_reads(folder, names[at], pile) }
-      }
+  var input = Input { reader, chunker: fastq.Chunker(sizes.chunk_bytes) }
+  var so_far = Findings(plate.samples.size)
+  loop {
+    input.left_in_round = sizes.chunks_per_round
+    (round, rest) = cores.fold_stream(
+      input,
+      Input.next,
+      :in_order,
+      Round { findings: so_far },
+      chunk => batch.sort_chunk(classifier, chunk),
+      Round.add,
+    )
 
-      so_far.add(sorted)
-    },
-  )
+    write_round(folder, names, round.piles_by_chunk)
+    if round.piles_by_chunk.size < sizes.chunks_per_round { return take round.findings }
+    (input, so_far) = (rest, take round.findings)
+  }
+}
 
-  findings
+// Each file is written by one core, so its reads keep their order.
+fn write_round(folder: Path, names: [Text], piles_by_chunk: [List<List<u8>>]) {
+  _ = cores.map(List.filled_by(names.size, pile => pile), pile => {
+    var reads = List<u8>()
+    reads.reserve_exact(piles_by_chunk.sum(piles => piles[pile].size))
+    for piles in piles_by_chunk { reads.extend(piles[pile]) }
+    if not reads.is_empty() { output.add_reads(folder, names[pile], reads) }
+  })
 }

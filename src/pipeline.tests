@@ -51,14 +51,16 @@ fn misread(edit rng: random.Rng, barcode: Str) -> Text {
   }
 }
 
-type SampleCount = Int where 1 <= it <= 6
+type Few = Int where 1 <= it <= 6
+type ChunkBytes = Int where 1 <= it <= 10_000
 
 // Barcodes this short often clash, so the runs have ties, shared barcodes and repeated pairs.
 test "every read lands where the plain version puts it" (
   seed: u32,
-  sample_count: SampleCount,
+  sample_count: Few,
   read_count: u8,
-  target_bytes: u16,
+  chunk_bytes: ChunkBytes,
+  chunks_per_round: Few,
 ) with Fs, Disk, FileInfo, FileControl = FakeDisk.new() {
   var rng = random.new(seed)
   lengths = (1 + rng.below(6), 1 + rng.below(6))
@@ -94,7 +96,7 @@ test "every read lands where the plain version puts it" (
   Fs.files["in"] = input.bytes
   io.make_folders("out")
   sorter = Classifier(plate, Tolerance { first: u8(tolerance.0), second: u8(tolerance.1) })
-  found = sort_reads(plate, sorter, io.reader("in"), "out", target_bytes)
+  found = sort_reads(plate, sorter, io.reader("in"), "out", Sizes { chunk_bytes, chunks_per_round })
 
   expect io.list_names("out").size == sample_count + 1
   expect io.read_text("out/undecided.fastq") == (expected.get("undecided") else "")
