@@ -5,6 +5,7 @@ import system
 import ./check_report
 import ./classifier { Classifier }
 import ./fastq
+import ./input
 import ./output
 import ./panel { Panel }
 import ./pipeline
@@ -93,15 +94,13 @@ fn sort(sheet_file: cli.File, reads: cli.FileOrDash, options: SortOptions) -> u8
   plate = load_sheet(sheet_file)
   classifier = Classifier(plate, choose_tolerance(plate, options.mismatches, options.force))
   report = output.save_folder(options.out.path(), folder => {
-    reader = io.reader_or_stdin(reads.path()) catch e { fail bad_input(e.unquoted()) }
-    findings = pipeline.sort_reads(plate, classifier, reader, folder)
+    findings = pipeline.sort_reads(plate, classifier, input.open(reads.path()), folder)
     text = sort_report.render(plate, classifier, findings)
     io.save("{folder}/report.txt", text)
     text
   }) catch e {
     fail match e {
-      Stop(stop) => stop
-      pipeline.Unreadable(failure) => bad_input(failure.message)
+      input.Unreadable(failure) => bad_input("{reads.text()}: {failure.reason}")
       fastq.Damaged(damage) =>
         bad_input("{reads.text()}: line {damage.line}: {damage.problem.message}")
       io.Error(failure) => cannot_write(failure)

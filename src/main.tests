@@ -1,4 +1,5 @@
 // These tests run the real main on a simulated machine.
+import gzip
 import server/scenarios {
   CommandResult, check_all_or_nothing, check_concurrent, read_file, run_command, write_file,
 }
@@ -153,6 +154,23 @@ test "damaged reads leave no results, and earlier results are kept" with scenari
     expect run_command("sort sheet.csv - -o run", input: good).exit_code == 0
     expect run_command("sort sheet.csv - -o run") == refused(3, "run/sorted: it already exists")
     expect read_file("run/sorted/rice.fastq") == good
+  })
+}
+
+fn gzipped(text: Str) -> List<u8> {
+  var packed = List<u8>()
+  gzip.Compressor.new(:gzip).compress_to(piece => packed.extend(piece), add => add(text))
+  packed
+}
+
+test "gzipped reads are unpacked, and refused if they're cut short" with scenarios {
+  with_sheet(plants, () => {
+    good = reads_with("AACCGG+ACACAC")
+    joined = gzipped(good) + gzipped(good)
+    expect run_command("sort sheet.csv - -o run", input: joined[..joined.size - 1])
+      == refused(2, "-: the gzip data is truncated")
+    expect run_command("sort sheet.csv - -o run", input: joined).exit_code == 0
+    expect read_file("run/sorted/rice.fastq") == good + good
   })
 }
 

@@ -1,10 +1,10 @@
 // Streams the reads through all the cores, and adds each pile to its file in the input's order.
 import cores
-import io
 import ./batch
 import ./classifier { Classifier }
 import ./fastq
 import ./findings { Findings }
+import ./input { Input }
 import ./output
 import ./sheet { Sheet }
 
@@ -13,14 +13,12 @@ import ./sheet { Sheet }
 pub data Sizes { chunk_bytes: fastq.ChunkSize = 1 << 20, chunks_per_round: Size = 64 }
   where chunks_per_round > 0
 
-pub data Unreadable { message: Text }
+type Chunks { reads: Input, chunker: fastq.Chunker, left_in_round: Size = 0 }
 
-type Input { reader: io.Reader, chunker: fastq.Chunker, left_in_round: Size = 0 }
-
-fn Input.next(edit self) -> fastq.Chunk? {
+fn Chunks.next(edit self) -> fastq.Chunk? {
   if @left_in_round == 0 { return none }
   @left_in_round -= 1
-  @chunker.next(() => @reader.next()) catch e { fail Unreadable { message: e.unquoted() } }
+  @chunker.next(() => @reads.next())
 }
 
 type Round { findings: Findings, piles_by_chunk: List<List<List<u8>>> = [] }
@@ -33,7 +31,7 @@ fn Round.add(edit self, take sorted: batch.Batch) {
 pub fn sort_reads(
   plate: Sheet,
   classifier: Classifier,
-  take reader: io.Reader,
+  take reads: Input,
   folder: Path,
   sizes: Sizes = Sizes {},
 ) -> Findings {
@@ -41,13 +39,13 @@ pub fn sort_reads(
   names.push(sheet.undecided_name)
   for name in names { output.create_pile(folder, name) }
 
-  var input = Input { reader, chunker: fastq.Chunker(sizes.chunk_bytes) }
+  var chunks = Chunks { reads, chunker: fastq.Chunker(sizes.chunk_bytes) }
   var so_far = Findings(plate.samples.size)
   loop {
-    input.left_in_round = sizes.chunks_per_round
+    chunks.left_in_round = sizes.chunks_per_round
     (round, rest) = cores.fold_stream(
-      input,
-      Input.next,
+      chunks,
+      Chunks.next,
       :in_order,
       Round { findings: so_far },
       chunk => batch.sort_chunk(classifier, chunk),
@@ -56,7 +54,7 @@ pub fn sort_reads(
 
     write_round(folder, names, round.piles_by_chunk)
     if round.piles_by_chunk.size < sizes.chunks_per_round { return take round.findings }
-    (input, so_far) = (rest, take round.findings)
+    (chunks, so_far) = (rest, take round.findings)
   }
 }
 

@@ -1,5 +1,6 @@
 // Compares whole runs with a plain version, which is written from the spec and shares no code with
 // the program.
+import io
 import random
 import system { FakeDisk }
 import ./sharing { Tolerance }
@@ -70,7 +71,7 @@ test "every read lands where the plain version puts it" (
     _ => (letters(edit rng, "ACGT", lengths.0), letters(edit rng, "ACGT", lengths.1)),
   )
 
-  var input = "", expected = Map<Text, Text>(), places = List<Place>()
+  var reads = "", expected = Map<Text, Text>(), places = List<Place>()
   for id in 0..read_count {
     source = rng.below(sample_count)
     partner = if rng.below(4) == 0 { rng.below(sample_count) } else { source }
@@ -88,15 +89,16 @@ test "every read lands where the plain version puts it" (
     place = plain_place(tags, samples, tolerance)
     expected.get_or_insert(if place is :sample(at) { "s{at}" } else { "undecided" }, "").add(record)
     places.push(place)
-    input.add(record)
+    reads.add(record)
   }
 
   rows = List.filled_by(sample_count, at => "s{at},{samples[at].0},{samples[at].1}\n")
   plate = sheet.parse("sample,barcode1,barcode2\n{rows.join("")}")
-  Fs.files["in"] = input.bytes
+  Fs.files["in"] = reads.bytes
   io.make_folders("out")
   sorter = Classifier(plate, Tolerance { first: u8(tolerance.0), second: u8(tolerance.1) })
-  found = sort_reads(plate, sorter, io.reader("in"), "out", Sizes { chunk_bytes, chunks_per_round })
+  found =
+    sort_reads(plate, sorter, input.open("in"), "out", Sizes { chunk_bytes, chunks_per_round })
 
   expect io.list_names("out").size == sample_count + 1
   expect io.read_text("out/undecided.fastq") == (expected.get("undecided") else "")
