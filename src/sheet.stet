@@ -14,8 +14,8 @@ pub fn Sample.barcode(self, side: Side) -> read Barcode {
   if side is :first { @first } else { @second }
 }
 
-pub type Sheet { pub readonly samples: List<Sample> }
-  where not samples.is_empty(), samples.all(sample => has_same_lengths(sample, samples[0]))
+pub type Sheet { pub readonly samples: List<Sample> } where not samples.is_empty()
+  claim every sample in @samples { has_same_lengths(sample, @samples[0]) }
 
 pub fn has_same_lengths(a: Sample, b: Sample) -> Bool {
   a.first.size == b.first.size and a.second.size == b.second.size
