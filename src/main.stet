@@ -54,32 +54,35 @@ fn print(text: Str) {
   io.write_stdout(text) catch e { fail cannot_write(e) }
 }
 
+// Uses the tolerance that was asked for, or else the most that's safe in each column.
+fn tolerance_for(plate: Sheet, asked: u8?) -> Tolerance {
+  mismatches = asked else return Tolerance {
+    first: Panel(plate, :first).safe_tolerance(),
+    second: Panel(plate, :second).safe_tolerance(),
+  }
+
+  for side in Side.all {
+    if 2 * Int(mismatches) >= plate.length(side) {
+      fail bad_input("--mismatches has to be less than half of {side.column}'s length")
+    }
+  }
+
+  Tolerance { first: mismatches, second: mismatches }
+}
+
 fn check(file: cli.File, options: CheckOptions) -> u8 {
   plate = load_sheet(file)
   mismatches = options.mismatches
-  clashes = sharing.find_clashes(plate, Tolerance { first: mismatches, second: mismatches })
+  clashes = sharing.find_clashes(plate, tolerance_for(plate, mismatches))
   print("{check_report.tolerances(plate)}\n{check_report.verdict(plate, mismatches, clashes)}")
   if clashes.count == 0 { 0 } else { exit_unsafe }
-}
-
-fn column_tolerance(plate: Sheet, side: Side, asked: u8?) -> u8 {
-  mismatches = asked else return Panel(plate, side).safe_tolerance()
-  if 2 * Int(mismatches) >= plate.length(side) {
-    fail bad_input("--mismatches has to be less than half of {side.column}'s length")
-  }
-
-  mismatches
 }
 
 fn choose_tolerance(plate: Sheet, asked: u8?, force: Bool) -> Tolerance {
   // Unless the user insists, reads are only sorted if no two samples clash.
   claim if succeeds and not force { sharing.find_clashes(plate, result).count == 0 }
 
-  tolerance = Tolerance {
-    first: column_tolerance(plate, :first, asked),
-    second: column_tolerance(plate, :second, asked),
-  }
-
+  tolerance = tolerance_for(plate, asked)
   clashes = sharing.find_clashes(plate, tolerance)
   if clashes.count > 0 and not force {
     clash = check_report.describe(plate, clashes.examples[0])

@@ -58,6 +58,8 @@ test "check names the samples that clash, and splits them" with scenarios {
         """,
     }
 
+    expect run_command("check sheet.csv -m 3")
+      == refused(2, "--mismatches has to be less than half of barcode1's length")
     expect run_command("check sheet.csv -m 0").stdout.ends_with("millet\n  run 2: soy\n")
   })
 }
