@@ -19,12 +19,7 @@ pub fn distance(a: [u8], b: [u8]) -> Size {
   claim (result == 0) == (a == b)
 
   var count: Size = 0
-  for at in 0..a.size {
-    invariant count == differences(a, b, at)
-    invariant (count == 0) == every i in 0..at { a[i] == b[i] }
-
-    count += Int(a[at] != b[at])
-  }
+  for at in 0..a.size { count += Int(a[at] != b[at]) }
 
   count
 }

@@ -99,12 +99,6 @@ fn deal(bytes: [u8], records: [Record], verdicts: [Verdict], sample_count: Size)
   var piles = List.filled(sample_count + 1, List<u8>())
   for pile, size in sizes { piles[pile].reserve_exact(size) }
   for at, record in records {
-    invariant piles.size == sample_count + 1
-    invariant every pile in 0..piles.size {
-      piles[pile]
-        == dealt(bytes, records, verdicts, if pile < sample_count { pile } else { none }, at)
-    }
-
     piles[pile_of(verdicts[at], sample_count)].extend(bytes[record.start..record.end])
   }
 

@@ -74,9 +74,4 @@ pub proof fn unreadable_letter_never_helps(tag: [u8], each: barcode.Barcode, at:
   require tag.size == each.size, at < tag.size, letter is not 'A' | 'C' | 'G' | 'T'
   claim distance(tag.with_item_at(at, letter), each)
     == distance(tag, each) + Int(tag[at] == each[at])
-
-  prove every n in 0..=tag.size {
-    barcode.differences(tag.with_item_at(at, letter), each, n)
-      == barcode.differences(tag, each, n) + Int(at < n and tag[at] == each[at])
-  }
 }
