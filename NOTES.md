@@ -23,3 +23,28 @@ SPEC.md is a brief, so these were decided without the owner.
 6. Samples that I'm told can share a run can be told apart.
 7. A run that fails or is killed never leaves reads that look complete, and no run overwrites
    earlier results.
+
+## Other rules
+- A barcode has 1 to 254 of A, C, G and T, in either case. The limit lets a distance fit in a byte.
+- The sheet is UTF-8. Its columns may be in any order, and other columns and empty rows are ignored.
+- Sample names become file names. They can't have a slash, a backslash or a control character, be
+  `undecided`, or differ from one another only by ASCII case.
+- In a tag, case is ignored, and anything but A, C, G or T is unreadable and counts as misread. A tag
+  that's too long is cut to its barcodes' length, and one that's too short is padded as unreadable.
+- A tag with a tolerated misreading is a valid barcode, so it can be half of a swap.
+- Swaps, ties, unknown tags and reads with no tags in their header all go to `undecided.fastq`. A read
+  with one tied tag and one unknown tag is counted as unknown.
+- `--mismatches` has to be less than half of each column's length, even with `--force`.
+- Without `--mismatches`, sort goes ahead even if the safe tolerance is 0, though one misread letter
+  may then turn one barcode into another. check refuses such a sheet, since it asks for 1.
+- Two samples with the same pair of barcodes always clash. With `--force`, their reads are ties.
+- A FASTQ record has exactly four lines. A damaged one stops the run, and nothing is saved. A missing
+  last newline is added, and blank lines at the end are ignored.
+- sort refuses to start if `DIR/sorted` exists. It works in `DIR/sorted.unfinished`, which a killed
+  run leaves behind and the next run removes. A sample with no reads gets an empty file.
+- check lists the first 50 clashes. Its split is safe, but may not have the fewest runs.
+- The report lists the 20 most frequent swaps, and the 20 most frequent unknown or tied tags. Past
+  100,000 different unknown tags their counts may be a little low, and the report says by how much.
+- A sample is reported as backward if flipping one or both of its barcodes explains at least 10
+  undecided reads, and more than the sample got. If those reads look like swaps, they also have to
+  reach 1% of an average sample's share. A flipped pair that matches another sample isn't noticed.
