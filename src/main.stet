@@ -97,7 +97,8 @@ fn sort(sheet_file: cli.File, reads: cli.FileOrDash, options: SortOptions) -> u8
   plate = load_sheet(sheet_file)
   classifier = Classifier(plate, choose_tolerance(plate, options.mismatches, options.force))
   report = output.save_folder(options.out.path(), folder => {
-    findings = pipeline.sort_reads(plate, classifier, input.open(reads.path()), folder)
+    source = input.open(reads.path())
+    findings = pipeline.sort_reads(plate, classifier, source, folder, pipeline.sizes_for(plate))
     text = sort_report.render(plate, classifier, findings)
     io.save("{folder}/report.txt", text)
     text

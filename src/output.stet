@@ -1,5 +1,8 @@
 // The output folder, which appears whole or not at all.
+import cores
 import io
+import unix { Process }
+import ./piles { Block }
 
 // Calls `fill` with an empty folder, which becomes `{out}/sorted` once all of it is on the disk.
 pub fn save_folder<T: Owned, E>(out: Path, fill: fn(Path) -> T fails E | io.Error) -> T
@@ -23,14 +26,34 @@ pub fn save_folder<T: Owned, E>(out: Path, fill: fn(Path) -> T fails E | io.Erro
   answer
 }
 
-// No file is kept open, since there may be more samples than a process can have open files.
-pub fn add_reads(folder: Path, name: Str, reads: [u8]) {
-  file = io.open_to_write("{folder}/{name}.fastq", create: false)
-  file.add(reads)
+// Each pile's file. There may be more samples than a process can have open files, so those that
+// aren't in `open` are opened for each block.
+pub type PileFiles { folder: Path, names: List<Text>, open: List<io.File> }
+
+// On a disk that takes two names to be the same, this fails instead of mixing two samples.
+pub fn PileFiles.create(folder: Path, take names: List<Text>, max_open: Size) -> PileFiles {
+  var open = List<io.File>()
+  for name in names {
+    file = io.create_new("{folder}/{name}.fastq", replacing: none)
+    if open.size < max_open { open.push(file) } else { file.close() }
+  }
+
+  PileFiles { folder, names, open }
+}
+
+pub fn PileFiles.write(self, block: Block) {
+  if @open.get(block.pile) is some(file) { return file.write_at(block.offset, block.bytes) }
+  file = io.open_to_write("{@folder}/{@names[block.pile]}.fastq", create: false)
+  file.write_at(block.offset, block.bytes)
   file.close()
 }
 
-// On a disk that takes two names to be the same, this fails instead of mixing two samples.
-pub fn create_pile(folder: Path, name: Str) {
-  io.create_new("{folder}/{name}.fastq", replacing: none).close()
+pub fn PileFiles.close(take self) {
+  for file in take @open { file.close() }
+}
+
+// How many files can stay open, with plenty left for the cores' own use.
+pub fn spare_files() -> Size {
+  :ok(limit, _) = Process.resource_limit(:files) else return 0
+  max(limit / 2 - 8 * cores.count(), 0)
 }

@@ -61,7 +61,8 @@ test "every read lands where the plain version puts it" (
   sample_count: Few,
   read_count: u8,
   chunk_bytes: ChunkBytes,
-  chunks_per_round: Few,
+  block_bytes: ChunkBytes,
+  max_open_files: Few,
 ) with Fs, Disk, FileInfo, FileControl = FakeDisk.new() {
   var rng = random.new(seed)
   lengths = (1 + rng.below(6), 1 + rng.below(6))
@@ -97,8 +98,11 @@ test "every read lands where the plain version puts it" (
   Fs.files["in"] = reads.bytes
   io.make_folders("out")
   sorter = Classifier(plate, Tolerance { first: u8(tolerance.0), second: u8(tolerance.1) })
-  found =
-    sort_reads(plate, sorter, input.open("in"), "out", Sizes { chunk_bytes, chunks_per_round })
+  found = sort_reads(plate, sorter, input.open("in"), "out", Sizes {
+    chunk_bytes,
+    block_bytes,
+    max_open_files,
+  })
 
   expect io.list_names("out").size == sample_count + 1
   expect io.read_text("out/undecided.fastq") == (expected.get("undecided") else "")
