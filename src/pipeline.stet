@@ -7,23 +7,38 @@ import ./findings { Findings }
 import ./input { Input }
 import ./output { PileFiles }
 import ./piles { Piles }
+import ./schedule { Cutter, Dealer, Outcome, Schedule }
 import ./sheet { Sheet }
 
-pub data Sizes { chunk_bytes: fastq.ChunkSize, block_bytes: piles.BlockSize, max_open_files: Size }
+// The steps that go in order can't keep more cores than this busy.
+const max_workers = 8
+
+type Workers = Int where 1 <= it <= max_workers
+
+pub data Sizes {
+  chunk_bytes: fastq.ChunkSize,
+  block_bytes: piles.BlockSize,
+  max_open_files: Size,
+  workers: Workers,
+}
 
 pub fn sizes_for(plate: Sheet) -> Sizes {
   Sizes {
     chunk_bytes: 256 << 10,  // This stays in a core's cache from being read to being dealt.
     block_bytes: piles.block_size_for(plate.samples.size),
     max_open_files: output.spare_files(),
+    workers: min(cores.count(), max_workers),
   }
 }
 
-type Chunks { reads: Input, chunker: fastq.Chunker }
-
-fn Chunks.next(edit self) -> fastq.Chunk? { @chunker.next(() => @reads.next()) }
-
-type Dealer { piles: Piles, findings: Findings }
+locked port Jobs = Schedule {
+  next_job,
+  return_cutter,
+  end_input,
+  add_outcome,
+  return_dealer,
+  finish,
+}
 
 pub fn sort_reads(
   plate: Sheet,
@@ -37,20 +52,43 @@ pub fn sort_reads(
   files = PileFiles.create(folder, names, sizes.max_open_files)
 
   sample_count = plate.samples.size
-  (dealt, _) = cores.fold_stream(
-    Chunks { reads, chunker: fastq.Chunker(sizes.chunk_bytes) },
-    Chunks.next,
-    :in_order,
-    Dealer { piles: Piles(sample_count, sizes.block_bytes), findings: Findings(sample_count) },
-    chunk => batch.judge(classifier, chunk),
-    (edit dealer, take judged) => {
-      dealer.findings.add(judged)
-      full = dealer.piles.deal(judged.bytes, judged.records, judged.verdicts)
-      for block in full { files.write(block) }
-    },
-  )
+  first_cutter = Cutter { reads, chunker: fastq.Chunker(sizes.chunk_bytes) }
+  first_dealer = Dealer {
+    piles: Piles(sample_count, sizes.block_bytes),
+    findings: Findings(sample_count),
+  }
 
-  for block in (take dealt.piles).finish() { files.write(block) }
-  files.close()
-  take dealt.findings
+  with Jobs = Schedule(first_cutter, first_dealer, max_chunks: sizes.workers + 1) {
+    cores.each(sizes.workers, _ => work(classifier, files))
+    dealer = Jobs.finish() else panic("only a failure stops the cores early")
+    for block in (take dealer.piles).finish() { files.write(block) }
+    files.close()
+    take dealer.findings
+  }
+}
+
+fn work(classifier: Classifier, files: PileFiles) {
+  while schedule.changed.wait_for_item(() => Jobs.next_job()) is :ok(job) {
+    match take job {
+      :cut(cutter, number) => cut_and_judge(cutter, number, classifier)
+      :deal(dealer, :judged(judged)) => deal_and_write(dealer, judged, files)
+      :deal(_, :damaged(damage)) => fail damage
+      :deal(_, :unreadable(reason)) => fail reason
+      :stop => return
+    }
+  }
+}
+
+fn cut_and_judge(take cutter: Cutter, number: Size, classifier: Classifier) {
+  next = cutter.chunker.next(() => cutter.reads.next()) catch e { return Jobs.end_input(e) }
+  chunk = next else return Jobs.end_input(none)
+  Jobs.return_cutter(cutter)
+  Jobs.add_outcome(number, Outcome.judged(batch.judge(classifier, chunk)) catch e { :damaged(e) })
+}
+
+fn deal_and_write(take dealer: Dealer, take judged: batch.Batch, files: PileFiles) {
+  dealer.findings.add(judged)
+  full = dealer.piles.deal(judged.bytes, judged.records, judged.verdicts)
+  Jobs.return_dealer(dealer)
+  for block in full { files.write(block) }
 }

@@ -63,6 +63,7 @@ test "every read lands where the plain version puts it" (
   chunk_bytes: ChunkBytes,
   block_bytes: ChunkBytes,
   max_open_files: Few,
+  workers: Few,
 ) with Fs, Disk, FileInfo, FileControl = FakeDisk.new() {
   var rng = random.new(seed)
   lengths = (1 + rng.below(6), 1 + rng.below(6))
@@ -102,6 +103,7 @@ test "every read lands where the plain version puts it" (
     chunk_bytes,
     block_bytes,
     max_open_files,
+    workers,
   })
 
   expect io.list_names("out").size == sample_count + 1
