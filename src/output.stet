@@ -48,6 +48,8 @@ pub fn PileFiles.write(self, block: Block) {
   file.close()
 }
 
+pub fn PileFiles.sync(self) { io.sync_tree(@folder) }
+
 pub fn PileFiles.close(take self) {
   for file in take @open { file.close() }
 }

@@ -19,6 +19,7 @@ pub data Sizes {
   chunk_bytes: fastq.ChunkSize,
   block_bytes: piles.BlockSize,
   max_open_files: Size,
+  bytes_per_sync: fastq.ChunkSize,
   workers: Workers,
 }
 
@@ -27,6 +28,7 @@ pub fn sizes_for(plate: Sheet) -> Sizes {
     chunk_bytes: 256 << 10,  // This stays in a core's cache from being read to being dealt.
     block_bytes: piles.block_size_for(plate.samples.size),
     max_open_files: output.spare_files(),
+    bytes_per_sync: 32 << 20,
     workers: min(cores.count(), max_workers),
   }
 }
@@ -37,6 +39,7 @@ locked port Jobs = Schedule {
   end_input,
   add_outcome,
   return_dealer,
+  end_sync,
   finish,
 }
 
@@ -58,8 +61,9 @@ pub fn sort_reads(
     findings: Findings(sample_count),
   }
 
-  with Jobs = Schedule(first_cutter, first_dealer, max_chunks: sizes.workers + 1) {
-    cores.each(sizes.workers, _ => work(classifier, files))
+  with Jobs = Schedule(first_cutter, first_dealer, sizes.workers + 1, sizes.bytes_per_sync) {
+    // One of the threads is usually waiting for the disk.
+    cores.each(sizes.workers + 1, _ => work(classifier, files))
     dealer = Jobs.finish() else panic("only a failure stops the cores early")
     for block in (take dealer.piles).finish() { files.write(block) }
     files.close()
@@ -74,6 +78,10 @@ fn work(classifier: Classifier, files: PileFiles) {
       :deal(dealer, :judged(judged)) => deal_and_write(dealer, judged, files)
       :deal(_, :damaged(damage)) => fail damage
       :deal(_, :unreadable(reason)) => fail reason
+      :sync => {
+        files.sync()
+        Jobs.end_sync()
+      }
       :stop => return
     }
   }
@@ -89,6 +97,6 @@ fn cut_and_judge(take cutter: Cutter, number: Size, classifier: Classifier) {
 fn deal_and_write(take dealer: Dealer, take judged: batch.Batch, files: PileFiles) {
   dealer.findings.add(judged)
   full = dealer.piles.deal(judged.bytes, judged.records, judged.verdicts)
-  Jobs.return_dealer(dealer)
+  Jobs.return_dealer(dealer, judged.bytes.size)
   for block in full { files.write(block) }
 }

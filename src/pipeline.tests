@@ -63,6 +63,7 @@ test "every read lands where the plain version puts it" (
   chunk_bytes: ChunkBytes,
   block_bytes: ChunkBytes,
   max_open_files: Few,
+  bytes_per_sync: ChunkBytes,
   workers: Few,
 ) with Fs, Disk, FileInfo, FileControl = FakeDisk.new() {
   var rng = random.new(seed)
@@ -103,6 +104,7 @@ test "every read lands where the plain version puts it" (
     chunk_bytes,
     block_bytes,
     max_open_files,
+    bytes_per_sync,
     workers,
   })
 
