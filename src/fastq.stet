@@ -2,7 +2,9 @@
 //
 // A record has four lines. A line of qualities can start with @ too, so the only sure way to find
 // where a record starts is to count the lines before it.
+import masks
 import ./barcode { Length }
+import ./plain_fastq
 
 pub table Problem | message: Str {
   no_header       | "expected a header that starts with @"
@@ -72,54 +74,101 @@ pub data Record { start: Size, end: Size, has_tags: Bool }
 // cut or padded with N to the length of its column's barcodes.
 pub data Parsed { records: List<Record>, first_tags: List<u8>, second_tags: List<u8> }
 
-pub fn parse(chunk: Chunk, first_length: Length, second_length: Length) -> Parsed fails Damaged {
+pub simd fn parse(chunk: Chunk, first_length: Length, second_length: Length) -> Parsed
+    fails Damaged {
+  tested claim same as plain_fastq.parse
+
   bytes = chunk.bytes[..]
-  var records = List<Record>(), first_tags = List<u8>(), second_tags = List<u8>()
-  var at: Size = 0
-  while at < bytes.size {
-    start = at
+  var records = List<Record>(), first_tags = Tags(first_length), second_tags = Tags(second_length)
+  var start: Size = 0
+  while start < bytes.size {
     line = chunk.lines_before + 4 * records.size + 1
-    if bytes[at] != '@' {
-      if bytes[at..].trim().is_empty() { break }  // A file may end with blank lines.
+    if bytes[start] != '@' {
+      if bytes[start..].trim().is_empty() { break }  // A file may end with blank lines.
       fail Damaged { line, problem: :no_header }
     }
 
     cut_short = Damaged { line, problem: :cut_short }
-    header = next_line(bytes, edit at) else fail cut_short
-    sequence = next_line(bytes, edit at) else fail cut_short
-    plus = next_line(bytes, edit at) else fail cut_short
-    qualities = next_line(bytes, edit at) else fail cut_short
-    if plus.first() != '+' { fail Damaged { line: line + 2, problem: :no_plus } }
-    if qualities.size != sequence.size { fail Damaged { line: line + 3, problem: :wrong_size } }
+    sequence = after(bytes, start, '\n') else fail cut_short
+    plus = after(bytes, sequence, '\n') else fail cut_short
+    qualities = after(bytes, plus, '\n') else fail cut_short
+    end = after(bytes, qualities, '\n') else fail cut_short
+    if bytes[plus] != '+' { fail Damaged { line: line + 2, problem: :no_plus } }
+    if line_end(bytes, end) - qualities != line_end(bytes, plus) - sequence {
+      fail Damaged { line: line + 3, problem: :wrong_size }
+    }
 
-    tags = tags_of(header)
-    (first, second) = tags else ([], [])
-    add_tag(edit first_tags, first, first_length)
-    add_tag(edit second_tags, second, second_length)
-    records.push(Record { start, end: at, has_tags: tags is not none })
+    header_end = line_end(bytes, sequence)
+    tags = find_tags(bytes, start, header_end)
+    (first, second) = tags else (header_end + 1, header_end + 1)
+    first_tags.add(bytes, first, second - 1)
+    second_tags.add(bytes, second, header_end)
+    records.push(Record { start, end, has_tags: tags is not none })
+    start = end
   }
 
-  normalize(edit first_tags)
-  normalize(edit second_tags)
-  Parsed { records, first_tags, second_tags }
+  Parsed { records, first_tags: first_tags.finish(), second_tags: second_tags.finish() }
 }
 
-// Returns a line without its LF or CR LF.
-inline fn next_line(bytes: [u8], edit at: Size) -> [u8]? {
-  line = bytes[at..][..try bytes[at..].find('\n')]
-  at += line.size + 1
-  if line.last() == '\r' { line[..line.size - 1] } else { line }
+inline fn places_of(wanted: u8, bytes: [u8], at: Size) -> u32 {
+  require at + 32 <= bytes.size
+
+  masks.bitmask_x32(k => bytes[at + k] == wanted)
 }
 
-// The tags follow the header's last colon, with a + between them.
-inline fn tags_of(header: [u8]) -> ([u8], [u8])? {
-  (first, second) = header[try header.find_last(':') + 1..].cut('+')
-  (first, try second)
+// Returns the place after the first `wanted` at or beyond `from`.
+inline fn after(bytes: [u8], from: Size, wanted: u8) -> Size? {
+  var at = from
+  while at + 32 <= bytes.size {
+    found = places_of(wanted, bytes, at)
+    if found != 0 { return at + found.trailing_zeros() + 1 }
+    at += 32
+  }
+
+  at + try bytes[at..].find(wanted) + 1
 }
 
-inline fn add_tag(edit tags: List<u8>, tag: [u8], length: Length) {
-  tags.extend(tag.first_items(length))
-  if tag.size < length { tags.grow_by(length - tag.size, 'N') }
+// Where the line before `next` ends, without its LF or CR LF.
+inline fn line_end(bytes: [u8], next: Size) -> Size { next - 1 - Int(bytes[next - 2] == '\r') }
+
+// Returns where a header's two tags start. They follow its last colon, with a + between them.
+inline fn find_tags(bytes: [u8], start: Size, end: Size) -> (Size, Size)? {
+  if end - start >= 32 {
+    colons = places_of(':', bytes, end - 32)
+    if colons != 0 {
+      first = end - colons.leading_zeros()
+      pluses = u64(places_of('+', bytes, end - 32)) >> colons.bit_width()
+      return if pluses == 0 { none } else { (first, first + pluses.trailing_zeros() + 1) }
+    }
+  }
+
+  first = start + try bytes[start..end].find_last(':') + 1
+  (first, first + try bytes[first..end].find('+') + 1)
+}
+
+// One column's tags are `letters[..size]`. The rest is room to copy a whole vector at a time.
+type Tags { length: Length, letters: List<u8> = [], size: Size = 0 }
+
+fn Tags.new(length: Length) -> Tags { Tags { length } }
+
+inline fn Tags.add(edit self, bytes: [u8], start: Size, end: Size) {
+  if @letters.size < @size + @length + 16 { @letters.grow_by(@size + 4096, 0) }
+  if @length <= 16 and end - start >= @length and start + 16 <= bytes.size {
+    @letters[@size..][..16].copy_from(bytes[start..][..16])
+  } else {
+    for k in 0..@length {
+      @letters[@size + k] = if start + k < end { bytes[start + k] } else { 'N' }
+    }
+  }
+
+  @size += @length
+}
+
+fn Tags.finish(take self) -> List<u8> {
+  var letters = take @letters
+  letters.truncate(@size)
+  normalize(edit letters)
+  letters
 }
 
 simd fn normalize(edit tags: [u8]) {

@@ -1,3 +1,5 @@
+import random
+
 fn parse_text(text: Str) -> Parsed { parse(Chunk { bytes: text.bytes, lines_before: 0 }, 4, 3) }
 
 fn tags_in(header: Str) -> Text? {
@@ -52,4 +54,42 @@ test "chunks keep every byte, and each starts at a record" (
 
   if not input.is_empty() and not input.ends_with("\n") { input.push('\n') }
   expect seen == input
+}
+
+fn some_of(edit rng: random.Rng, from: Str, count: Int) -> List<u8> {
+  List.filled_by(count, _ => from[rng.below(from.size)])
+}
+
+type TagLength = Int where 1 <= it <= 20
+
+test "records of every shape are read as the plain version reads them" (
+  seed: u32,
+  first_length: TagLength,
+  second_length: TagLength,
+) {
+  var rng = random.new(seed), bytes = List<u8>()
+  for _ in 0..1 + rng.below(6) {
+    size = rng.below(100)
+    name = some_of(edit rng, "M12:+ ", rng.below(50))
+    first = some_of(edit rng, "ACGTACGTNg.", rng.below(24))
+    second = some_of(edit rng, "ACGTACGTNg+", rng.below(24))
+    for line in [
+      concat(["@", name, ":", first, "+", second]),
+      some_of(edit rng, "ACGT", size),
+      concat(["+", name.first_items(rng.below(2) * 40)]),
+      some_of(edit rng, "@+:F", size),
+    ] {
+      bytes.extend(line)
+      bytes.extend(if rng.below(8) == 0 { "\r\n" } else { "\n" })
+    }
+  }
+
+  for _ in 0..rng.below(3) { bytes[rng.below(bytes.size)] = "\r\n@+:A"[rng.below(6)] }
+  chunk = Chunk { bytes, lines_before: 8 }
+  expect outcome(() => parse(chunk, first_length, second_length))
+    == outcome(() => plain_fastq.parse(chunk, first_length, second_length))
+}
+
+fn outcome(read_chunk: fn() -> Parsed fails Damaged) -> (Parsed?, Damaged?) {
+  (read_chunk() catch damage { return (none, damage) }, none)
 }
