@@ -15,45 +15,60 @@ pub table Problem | message: Str {
 
 pub data Damaged { line: Int, problem: Problem }
 
-// Whole lines, the first of which should start a record.
-pub data Chunk { bytes: List<u8>, lines_before: Int }
+// `bytes[start..]` is whole lines, the first of which should start a record.
+pub data Chunk { bytes: List<u8>, start: Size = 0, lines_before: Int } where start <= bytes.size
 
 pub type ChunkSize = Size where it > 0
 
 pub type Chunker {
   chunk_bytes: ChunkSize,
-  pending: List<u8> = [],
-  lines_before: Int = 0,
+  history_bytes: Size,
+  pending: Chunk = Chunk { bytes: [], lines_before: 0 },
   has_ended: Bool = false,
 }
 
-pub fn Chunker.new(chunk_bytes: ChunkSize) -> Chunker { Chunker { chunk_bytes } }
+// The source is always shown the last `history_bytes` that it gave, as unpacking gzip needs.
+pub fn Chunker.new(chunk_bytes: ChunkSize, history_bytes: Size) -> Chunker {
+  Chunker { chunk_bytes, history_bytes }
+}
 
 // Returns up to `chunk_bytes` of whole records, or more if one record needs it, or none at the end.
-// The last chunk has whatever is left, with a newline added if it lacks one.
-pub fn Chunker.next<E>(edit self, source: fn() -> List<u8>? fails E) -> Chunk? fails E {
-  var bytes = @pending.take(), limit: Size = @chunk_bytes
+// The last chunk has whatever is left, with a newline added if it lacks one. The source adds to a
+// list until it has at least the given size, or else returns false because the input has ended.
+pub fn Chunker.next<E>(edit self, source: fn(edit List<u8>, Size) -> Bool fails E) -> Chunk?
+    fails E {
+  Chunk { bytes: earlier, start, lines_before } =
+    replace(edit @pending, Chunk { bytes: [], lines_before: 0 })
+  var bytes = List<u8>(), limit: Size = start + @chunk_bytes
+  bytes.reserve_exact(limit + spare_bytes)
+  bytes.extend(earlier)
   loop {
-    bytes.reserve(limit + limit / 8)
-    while bytes.size <= limit and not @has_ended {
-      if source() is some(piece) { bytes.extend(piece) } else { @has_ended = true }
-    }
-
+    if bytes.size <= limit and not @has_ended { @has_ended = not source(edit bytes, limit + 1) }
     if bytes.size <= limit {
-      if try bytes.last() != '\n' { bytes.push('\n') }
-      return Chunk { bytes, lines_before: @lines_before }
+      if bytes.size == start { return none }
+      if bytes.last() != '\n' { bytes.push('\n') }
+      return Chunk { bytes, start, lines_before }
     }
 
-    if whole_records(bytes[..limit]) is some((size, lines)) {
-      lines_before = @lines_before
-      @lines_before += lines
-      @pending = bytes.split_off(size)
-      return Chunk { bytes, lines_before }
+    if whole_records(bytes[start..limit]) is some((size, lines)) {
+      end = start + size
+      kept = min(end, max(bytes.size - @history_bytes, 0))
+      @pending = Chunk {
+        bytes: bytes[kept..],
+        start: end - kept,
+        lines_before: lines_before + lines,
+      }
+
+      bytes.truncate(end)
+      return Chunk { bytes, start, lines_before }
     }
 
     limit *= 2
   }
 }
+
+// Room for a source that goes a little past the size that it's asked for.
+const spare_bytes = 512
 
 // Returns how many of the bytes, and how many lines, make up whole records, if any do.
 fn whole_records(bytes: [u8]) -> (Size, Int)? {
@@ -80,7 +95,7 @@ pub simd fn parse(chunk: Chunk, first_length: Length, second_length: Length) -> 
 
   bytes = chunk.bytes[..]
   var records = List<Record>(), first_tags = Tags(first_length), second_tags = Tags(second_length)
-  var start: Size = 0
+  var start = chunk.start
   while start < bytes.size {
     line = chunk.lines_before + 4 * records.size + 1
     if bytes[start] != '@' {

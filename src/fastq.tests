@@ -40,16 +40,26 @@ test "chunks keep every byte, and each starts at a record" (
   letters: List<Letter>,
   target: PieceSize,
   piece_size: PieceSize,
+  history: PieceSize,
 ) {
   var input = letters.map(letter => "@+\n"[Int(letter)])
   var pieces = input.chunks(piece_size).map(piece => copy piece)
   pieces.reverse()
 
-  var chunker = Chunker(target), seen = List<u8>()
-  while chunker.next(() => pieces.pop()) is some(chunk) {
+  var chunker = Chunker(target, history), given = List<u8>(), seen = List<u8>()
+  while chunker.next((edit bytes, size) => {
+    expect bytes.ends_with(given.last_items(history))
+    while bytes.size < size {
+      piece = pieces.pop() else return false
+      bytes.extend(piece)
+      given.extend(piece)
+    }
+
+    true
+  }) is some(chunk) {
     expect chunk.lines_before == seen.count(byte => byte == '\n') and chunk.lines_before % 4 == 0
     expect seen.is_empty() or seen.ends_with("\n")
-    seen.extend(chunk.bytes)
+    seen.extend(chunk.bytes[chunk.start..])
   }
 
   if not input.is_empty() and not input.ends_with("\n") { input.push('\n') }

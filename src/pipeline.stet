@@ -55,7 +55,8 @@ pub fn sort_reads(
   files = PileFiles.create(folder, names, sizes.max_open_files)
 
   sample_count = plate.samples.size
-  first_cutter = Cutter { reads, chunker: fastq.Chunker(sizes.chunk_bytes) }
+  chunker = fastq.Chunker(sizes.chunk_bytes, reads.history_bytes())
+  first_cutter = Cutter { reads, chunker }
   first_dealer = Dealer {
     piles: Piles(sample_count, sizes.block_bytes),
     findings: Findings(sample_count),
@@ -88,7 +89,10 @@ fn work(classifier: Classifier, files: PileFiles) {
 }
 
 fn cut_and_judge(take cutter: Cutter, number: Size, classifier: Classifier) {
-  next = cutter.chunker.next(() => cutter.reads.next()) catch e { return Jobs.end_input(e) }
+  next = cutter.chunker.next((edit bytes, size) => cutter.reads.fill(edit bytes, size)) catch e {
+    return Jobs.end_input(e)
+  }
+
   chunk = next else return Jobs.end_input(none)
   Jobs.return_cutter(cutter)
   Jobs.add_outcome(number, Outcome.judged(batch.judge(classifier, chunk)) catch e { :damaged(e) })

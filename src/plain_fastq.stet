@@ -5,7 +5,7 @@ import ./fastq { Chunk, Damaged, Parsed, Record }
 pub fn parse(chunk: Chunk, first_length: Length, second_length: Length) -> Parsed fails Damaged {
   bytes = chunk.bytes[..]
   var records = List<Record>(), first_tags = List<u8>(), second_tags = List<u8>()
-  var at: Size = 0
+  var at = chunk.start
   while at < bytes.size {
     start = at
     line = chunk.lines_before + 4 * records.size + 1
