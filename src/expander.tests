@@ -1,63 +1,18 @@
 // Compares the whole of unpacking with the standard library's, which shares no code with it.
-import gzip
 import random
-import system
+import ./members { Segment }
+import ./samples { Unpacked, any_content, gzipped, plain_unpack }
 
-type Unpacked = bytes(List<u8>) | refused(Text)
-
-fn plain_unpack(packed: [u8]) -> Unpacked {
-  var unpacker = gzip.Decompressor.new(:gzip, system.no_limit), out = List<u8>()
-  var pieces: List<List<u8>> = [packed]
-  while (unpacker.next(() => pieces.pop()) catch e { return :refused("{e}") }) is some(piece) {
-    out.extend(piece)
-  }
-
-  :bytes(out)
-}
-
+// Cuts the data anywhere, and guesses at random that blocks start there.
 fn unpack(packed: [u8], piece_size: Size, step: Size) -> Unpacked {
-  var decoder = members.Decoder(), expanding = Expander(), out = List<u8>(), rest = packed
-  {
-    while expanding.fill(edit out, out.size + step, () => {
-      loop {
-        if decoder.next() is some(part) { return part }
-        if rest.is_empty() { return none }
-        decoder.push(rest.first_items(piece_size))
-        rest = rest[min(piece_size, rest.size)..]
-      }
-    }) {}
-
-    decoder.finish()
-  } catch problem {
-    return :refused(problem.message)
+  var segments = List<Segment>(), rng = random.new(step)
+  for at in 0..packed.size by piece_size {
+    guess: Size? = if at > 0 and rng.below(2) == 0 { rng.below(8) } else { none }
+    start = if (guess else 0) > 0 { at - 1 } else { at }
+    segments.push(Segment(packed[start..min(at + piece_size, packed.size)], guess))
   }
 
-  :bytes(out)
-}
-
-pub fn gzipped(bytes: [u8]) -> List<u8> {
-  var packed = List<u8>()
-  gzip.Compressor.new(:gzip).compress_to(piece => packed.extend(piece), add => add(bytes))
-  packed
-}
-
-// Has letters, noise, runs, and copies of every length from near and far.
-pub fn any_content(edit rng: random.Rng, size: Int) -> List<u8> {
-  var bytes = List<u8>()
-  noise = rng.below(4) == 0
-  while bytes.size < size {
-    count = 1 + rng.below(1 << rng.below(10))
-    if noise or rng.below(50) == 0 {
-      for _ in 0..count { bytes.push(u8(rng.below(256))) }
-    } else if bytes.is_empty() or rng.below(2) == 0 {
-      for _ in 0..count { bytes.push("ACGT"[rng.below(4)]) }
-    } else {
-      back = 1 + rng.below(min(bytes.size, 1 << rng.below(16)))
-      for _ in 0..count { bytes.push(bytes[bytes.size - back]) }
-    }
-  }
-
-  bytes
+  samples.unpack_segments(segments, step)
 }
 
 // Gives a member some of the header's optional fields.

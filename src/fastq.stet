@@ -24,30 +24,26 @@ pub type Chunker {
   chunk_bytes: ChunkSize,
   history_bytes: Size,
   pending: Chunk = Chunk { bytes: [], lines_before: 0 },
-  has_ended: Bool = false,
+  wanted: Size,  // `chunk_bytes`, or more if that has turned out to be less than a record
 }
 
 // The source is always shown the last `history_bytes` that it gave, as unpacking gzip needs.
 pub fn Chunker.new(chunk_bytes: ChunkSize, history_bytes: Size) -> Chunker {
-  Chunker { chunk_bytes, history_bytes }
+  Chunker { chunk_bytes, history_bytes, wanted: chunk_bytes }
 }
 
-// Returns up to `chunk_bytes` of whole records, or more if one record needs it, or none at the end.
-// The last chunk has whatever is left, with a newline added if it lacks one. The source adds to a
-// list until it has at least the given size, or else returns false because the input has ended.
+// Returns up to `chunk_bytes` of whole records, or more if one record needs it. The source adds to
+// a list until it has at least the given size, or else returns false, and then this returns none.
 pub fn Chunker.next<E>(edit self, source: fn(edit List<u8>, Size) -> Bool fails E) -> Chunk?
     fails E {
-  Chunk { bytes: earlier, start, lines_before } =
-    replace(edit @pending, Chunk { bytes: [], lines_before: 0 })
-  var bytes = List<u8>(), limit: Size = start + @chunk_bytes
-  bytes.reserve_exact(limit + spare_bytes)
-  bytes.extend(earlier)
+  (start, lines_before) = (@pending.start, @pending.lines_before)
+  var bytes = @take_pending()
   loop {
-    if bytes.size <= limit and not @has_ended { @has_ended = not source(edit bytes, limit + 1) }
-    if bytes.size <= limit {
-      if bytes.size == start { return none }
-      if bytes.last() != '\n' { bytes.push('\n') }
-      return Chunk { bytes, start, lines_before }
+    limit = start + @wanted
+    bytes.reserve_exact(limit + spare_bytes - bytes.size)
+    if bytes.size < limit and not source(edit bytes, limit) {
+      @pending = Chunk { bytes, start, lines_before }
+      return none
     }
 
     if whole_records(bytes[start..limit]) is some((size, lines)) {
@@ -59,12 +55,25 @@ pub fn Chunker.next<E>(edit self, source: fn(edit List<u8>, Size) -> Bool fails 
         lines_before: lines_before + lines,
       }
 
+      @wanted = @chunk_bytes
       bytes.truncate(end)
       return Chunk { bytes, start, lines_before }
     }
 
-    limit *= 2
+    @wanted *= 2
   }
+}
+
+// Returns whatever is left at the input's end, with a newline added if it lacks one.
+pub fn Chunker.finish(edit self) -> Chunk {
+  (start, lines_before) = (@pending.start, @pending.lines_before)
+  var bytes = @take_pending()
+  if bytes.size > start and bytes.last() != '\n' { bytes.push('\n') }
+  Chunk { bytes, start, lines_before }
+}
+
+fn Chunker.take_pending(edit self) -> List<u8> {
+  replace(edit @pending, Chunk { bytes: [], lines_before: 0 }).bytes
 }
 
 // Room for a source that goes a little past the size that it's asked for.

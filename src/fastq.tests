@@ -46,17 +46,23 @@ test "chunks keep every byte, and each starts at a record" (
   var pieces = input.chunks(piece_size).map(piece => copy piece)
   pieces.reverse()
 
-  var chunker = Chunker(target, history), given = List<u8>(), seen = List<u8>()
-  while chunker.next((edit bytes, size) => {
-    expect bytes.ends_with(given.last_items(history))
-    while bytes.size < size {
-      piece = pieces.pop() else return false
-      bytes.extend(piece)
-      given.extend(piece)
+  var chunker = Chunker(target, history), given = List<u8>(), chunks = List<Chunk>()
+  while pieces.pop() is some(piece) {
+    var next: List<u8>? = piece
+    while chunker.next((edit bytes, size) => {
+      expect bytes.ends_with(given.last_items(history))
+      more = next.take() else return false
+      bytes.extend(more)
+      given.extend(more)
+      bytes.size >= size
+    }) is some(chunk) {
+      chunks.push(chunk)
     }
+  }
 
-    true
-  }) is some(chunk) {
+  chunks.push(chunker.finish())
+  var seen = List<u8>()
+  for chunk in chunks {
     expect chunk.lines_before == seen.count(byte => byte == '\n') and chunk.lines_before % 4 == 0
     expect seen.is_empty() or seen.ends_with("\n")
     seen.extend(chunk.bytes[chunk.start..])

@@ -1,60 +1,26 @@
-// The bytes of a FASTQ file or stream, which may be gzipped.
+// The bytes of a FASTQ file or stream, which may be gzipped, and the chunks that they're cut into.
 import io
 import ./deflate
 import ./expander { Expander }
-import ./members { Decoder, Part }
+import ./fastq { Chunk, Chunker }
+import ./members { Decoder, Segment }
+import ./splitter { Splitter }
 
 pub data Unreadable { reason: Text }
 
-data Unpacker { decoder: Decoder, expanding: Expander }
-
-pub type Input { reader: io.Reader, unpacker: Unpacker? }
+pub type Input { reader: io.Reader, is_gzipped: Bool }
 
 // Reads standard input if there's no path.
 pub fn open(path: Path?) -> Input fails Unreadable {
   var reader = io.reader_or_stdin(path) catch e { fail unreadable(e) }
   _ = reader.fill(2) catch e { fail unreadable(e) }
   is_gzipped = reader.buffered().starts_with(members.magic)
-  Input {
-    reader,
-    unpacker: if is_gzipped {
-      Unpacker { decoder: Decoder(), expanding: Expander() }
-    } else {
-      none
-    },
-  }
+  Input { reader, is_gzipped }
 }
 
-// How many of the bytes that it has given have to be at the end of the list that `fill` gets.
-pub fn Input.history_bytes(self) -> Size {
-  if @unpacker is none { 0 } else { deflate.window_bytes }
-}
+fn unreadable(e: io.Error) -> Unreadable { Unreadable { reason: "{e.reason}" } }
 
 // Adds to the bytes until there are at least `size`, or returns false at the end.
-pub fn Input.fill(edit self, edit bytes: List<u8>, size: Size) -> Bool fails Unreadable {
-  edit unpacker = @unpacker else return read_into(edit @reader, edit bytes, size)
-  unpacker.expanding.fill(
-    edit bytes,
-    size,
-    () => next_part(edit unpacker.decoder, edit @reader),
-  ) catch members.Problem(problem) {
-    fail Unreadable { reason: problem.message }
-  }
-}
-
-fn next_part(edit decoder: Decoder, edit reader: io.Reader) -> Part? {
-  loop {
-    if decoder.next() is some(part) { return part }
-    piece = reader.next() catch e { fail unreadable(e) }
-    if piece is none {
-      decoder.finish()
-      return none
-    }
-
-    decoder.push(try piece)
-  }
-}
-
 fn read_into(edit reader: io.Reader, edit bytes: List<u8>, size: Size) -> Bool fails Unreadable {
   while bytes.size < size {
     count = min(reader.fill(1) catch e { fail unreadable(e) }, size - bytes.size)
@@ -66,4 +32,67 @@ fn read_into(edit reader: io.Reader, edit bytes: List<u8>, size: Size) -> Bool f
   true
 }
 
-fn unreadable(e: io.Error) -> Unreadable { Unreadable { reason: "{e.reason}" } }
+// Plain input goes straight to the cutter. Gzipped input reaches it as a feeder's segments.
+pub fn Input.start(
+  take self,
+  chunk_bytes: fastq.ChunkSize,
+  segment_bytes: splitter.SegmentSize,
+) -> (Cutter, Feeder?) {
+  reader = take @reader
+  if not @is_gzipped {
+    return (Cutter { source: :plain(reader), chunker: Chunker(chunk_bytes, 0) }, none)
+  }
+
+  source = Source.gzipped(Decoder(), Expander())
+  cutter = Cutter { source, chunker: Chunker(chunk_bytes, deflate.window_bytes) }
+  (cutter, Feeder { reader, splitting: Splitter(segment_bytes) })
+}
+
+pub type Feeder { reader: io.Reader, splitting: Splitter }
+pub type Feed = segment(Segment) | end | failed(Unreadable)
+
+pub fn Feeder.next(edit self) -> Feed {
+  edit reader = @reader
+  next = @splitting.next((edit bytes, size) => read_into(edit reader, edit bytes, size)) catch e {
+    return :failed(e)
+  }
+
+  if take next is some(segment) { :segment(segment) } else { :end }
+}
+
+type Source = plain(io.Reader) | gzipped(Decoder, Expander)
+pub type Cutter { source: Source, chunker: Chunker }
+pub type Cut = chunk(Chunk) | needs_feed | last(Chunk)
+
+// `next_feed` returns none if the next one isn't ready.
+pub fn Cutter.next(edit self, next_feed: fn() -> Feed?) -> Cut fails Unreadable {
+  edit source = @source
+  loop {
+    next = @chunker.next((edit bytes, size) => source.fill(edit bytes, size))
+    if take next is some(chunk) { return :chunk(chunk) }
+    :gzipped(decoder, _) = edit source else break
+    match take (next_feed() else return :needs_feed) {
+      :segment(segment) => decoder.join(segment)
+      :failed(failure) => fail failure
+      :end => {
+        decoder.finish() catch problem { fail Unreadable { reason: problem.message } }
+        break
+      }
+    }
+  }
+
+  :last(@chunker.finish())
+}
+
+fn Source.fill(edit self, edit bytes: List<u8>, size: Size) -> Bool fails Unreadable {
+  match edit self {
+    :plain(reader) => read_into(edit reader, edit bytes, size)
+    :gzipped(decoder, expanding) => expanding.fill(
+      edit bytes,
+      size,
+      () => decoder.next(),
+    ) catch problem {
+      fail Unreadable { reason: problem.message }
+    }
+  }
+}

@@ -1,8 +1,8 @@
 // These tests run the real main on a simulated machine.
-import gzip
 import server/scenarios {
   CommandResult, check_all_or_nothing, check_concurrent, read_file, run_command, write_file,
 }
+import ./samples { gzipped }
 
 const plants = """
   sample,barcode1,barcode2
@@ -157,12 +157,6 @@ test "damaged reads leave no results, and earlier results are kept" with scenari
     expect run_command("sort sheet.csv - -o run") == refused(3, "run/sorted: it already exists")
     expect read_file("run/sorted/rice.fastq") == good
   })
-}
-
-fn gzipped(text: Str) -> List<u8> {
-  var packed = List<u8>()
-  gzip.Compressor.new(:gzip).compress_to(piece => packed.extend(piece), add => add(text))
-  packed
 }
 
 test "gzipped reads are unpacked, and refused if they're cut short" with scenarios {

@@ -29,15 +29,38 @@ const has_extra: u8 = 4
 const has_name: u8 = 8
 const has_comment: u8 = 16
 
-// `at` counts the bits of `input` that have been read.
-pub type Decoder { stage: Stage, input: List<u8> = [], at: Size = 0 }
+// `at` counts the bits of `input` that have been read. `ahead` has parts that are yet to be
+// returned.
+pub type Decoder { stage: Stage, input: List<u8> = [], at: Size = 0, ahead: Deque<Part> = Deque() }
 
 pub fn Decoder.new() -> Decoder { Decoder { stage: :between_members } }
 
-pub fn Decoder.push(edit self, bytes: [u8]) {
+// The next piece of the input. If there's a guess, its decoder takes a block to start at that bit
+// of the first byte. Unless that's bit 0, the byte is also the last of the segment before.
+pub type Segment { guess: Size?, decoder: Decoder }
+
+pub fn Segment.new(take bytes: List<u8>, guess: Size?) -> Segment {
+  Segment { guess, decoder: Decoder { stage: :block_header, input: bytes, at: guess else 0 } }
+}
+
+// Reads as much as it can without the earlier segments. A failure is left for `next` to find again.
+pub fn Segment.read_ahead(edit self) {
+  if @guess is none { return }
+  while (@decoder.read_part() catch _ { none }) is some(part) { @decoder.ahead.push_back(part) }
+}
+
+// Adds input, once `next` has returned none. What was read ahead is only used if this decoder has
+// come to a block at the very bit that was guessed, so that it would have read the same itself.
+pub fn Decoder.join(edit self, take segment: Segment) {
+  shared_bits = (8 - (segment.guess else 0)) % 8
+  if @stage is :block_header and @at + shared_bits == 8 * @input.size {
+    self = take segment.decoder
+    return
+  }
+
   @input.remove_range(0, @at / 8)
   @at %= 8
-  @input.extend(bytes)
+  @input.extend(segment.decoder.input[Int(shared_bits > 0)..])
 }
 
 // Call this once there's no more input, and `next` has returned none.
@@ -47,8 +70,11 @@ pub fn Decoder.finish(self) fails Problem {
 
 type Step = part(Part) | went_on | needs_input
 
-// Returns none if it needs more input. After a failure, it fails again in the same way.
-pub fn Decoder.next(edit self) -> Part? fails Problem {
+// Returns none if it needs more input.
+pub fn Decoder.next(edit self) -> Part? fails Problem { @ahead.pop_front() else @read_part() }
+
+// After a failure, this fails again in the same way.
+fn Decoder.read_part(edit self) -> Part? fails Problem {
   loop {
     match take @step() {
       :part(part) => return part

@@ -4,11 +4,12 @@ import ./batch
 import ./classifier { Classifier }
 import ./fastq
 import ./findings { Findings }
-import ./input { Input }
+import ./input { Cutter, Feeder, Input }
 import ./output { PileFiles }
 import ./piles { Piles }
-import ./schedule { Cutter, Dealer, Outcome, Schedule }
+import ./schedule { Dealer, Outcome, Schedule }
 import ./sheet { Sheet }
+import ./splitter
 
 // The steps that go in order can't keep more cores than this busy.
 const max_workers = 8
@@ -16,6 +17,7 @@ const max_workers = 8
 type Workers = Int where 1 <= it <= max_workers
 
 pub data Sizes {
+  segment_bytes: splitter.SegmentSize,
   chunk_bytes: fastq.ChunkSize,
   block_bytes: piles.BlockSize,
   max_open_files: Size,
@@ -25,6 +27,7 @@ pub data Sizes {
 
 pub fn sizes_for(plate: Sheet) -> Sizes {
   Sizes {
+    segment_bytes: 256 << 10,
     chunk_bytes: 256 << 10,  // This stays in a core's cache from being read to being dealt.
     block_bytes: piles.block_size_for(plate.samples.size),
     max_open_files: output.spare_files(),
@@ -35,8 +38,11 @@ pub fn sizes_for(plate: Sheet) -> Sizes {
 
 locked port Jobs = Schedule {
   next_job,
-  return_cutter,
-  end_input,
+  reserve_feed,
+  add_feed,
+  next_feed,
+  reserve_outcome,
+  return_idle_cutter,
   add_outcome,
   return_dealer,
   end_sync,
@@ -55,27 +61,28 @@ pub fn sort_reads(
   files = PileFiles.create(folder, names, sizes.max_open_files)
 
   sample_count = plate.samples.size
-  chunker = fastq.Chunker(sizes.chunk_bytes, reads.history_bytes())
-  first_cutter = Cutter { reads, chunker }
-  first_dealer = Dealer {
+  (cutter, feeder) = reads.start(sizes.chunk_bytes, sizes.segment_bytes)
+  dealer = Dealer {
     piles: Piles(sample_count, sizes.block_bytes),
     findings: Findings(sample_count),
   }
 
-  with Jobs = Schedule(first_cutter, first_dealer, sizes.workers + 1, sizes.bytes_per_sync) {
+  limits = schedule.Limits { max_waiting: sizes.workers + 1, bytes_per_sync: sizes.bytes_per_sync }
+  with Jobs = Schedule(feeder, cutter, dealer, limits) {
     // One of the threads is usually waiting for the disk.
     cores.each(sizes.workers + 1, _ => work(classifier, files))
-    dealer = Jobs.finish() else panic("only a failure stops the cores early")
-    for block in (take dealer.piles).finish() { files.write(block) }
+    dealt = Jobs.finish() else panic("only a failure stops the cores early")
+    for block in (take dealt.piles).finish() { files.write(block) }
     files.close()
-    take dealer.findings
+    take dealt.findings
   }
 }
 
 fn work(classifier: Classifier, files: PileFiles) {
   while schedule.changed.wait_for_item(() => Jobs.next_job()) is :ok(job) {
     match take job {
-      :cut(cutter, number) => cut_and_judge(cutter, number, classifier)
+      :feed(feeder) => split_and_read_ahead(feeder)
+      :cut(cutter) => cut_and_judge(cutter, classifier)
       :deal(dealer, :judged(judged)) => deal_and_write(dealer, judged, files)
       :deal(_, :damaged(damage)) => fail damage
       :deal(_, :unreadable(reason)) => fail reason
@@ -88,13 +95,24 @@ fn work(classifier: Classifier, files: PileFiles) {
   }
 }
 
-fn cut_and_judge(take cutter: Cutter, number: Size, classifier: Classifier) {
-  next = cutter.chunker.next((edit bytes, size) => cutter.reads.fill(edit bytes, size)) catch e {
-    return Jobs.end_input(e)
+fn split_and_read_ahead(take feeder: Feeder) {
+  var feed = feeder.next()
+  number = Jobs.reserve_feed(if feed is :segment(_) { feeder } else { none })
+  if edit feed is :segment(segment) { segment.read_ahead() }
+  Jobs.add_feed(number, feed)
+}
+
+fn cut_and_judge(take cutter: Cutter, classifier: Classifier) {
+  cut = cutter.next(() => Jobs.next_feed()) catch e {
+    return Jobs.add_outcome(Jobs.reserve_outcome(none), :unreadable(e))
   }
 
-  chunk = next else return Jobs.end_input(none)
-  Jobs.return_cutter(cutter)
+  (number, chunk) = match take cut {
+    :chunk(whole) => (Jobs.reserve_outcome(cutter), whole)
+    :last(rest) => (Jobs.reserve_outcome(none), rest)
+    :needs_feed => return Jobs.return_idle_cutter(cutter)
+  }
+
   Jobs.add_outcome(number, Outcome.judged(batch.judge(classifier, chunk)) catch e { :damaged(e) })
 }
 

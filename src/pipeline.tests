@@ -3,6 +3,7 @@
 import io
 import random
 import system { FakeDisk }
+import ./samples { gzipped }
 import ./sharing { Tolerance }
 
 type Place = sample(Int) | swap | undecided
@@ -60,6 +61,8 @@ test "every read lands where the plain version puts it" (
   seed: u32,
   sample_count: Few,
   read_count: u8,
+  is_gzipped: Bool,
+  segment_bytes: ChunkBytes,
   chunk_bytes: ChunkBytes,
   block_bytes: ChunkBytes,
   max_open_files: Few,
@@ -97,10 +100,11 @@ test "every read lands where the plain version puts it" (
 
   rows = List.filled_by(sample_count, at => "s{at},{samples[at].0},{samples[at].1}\n")
   plate = sheet.parse("sample,barcode1,barcode2\n{rows.join("")}")
-  Fs.files["in"] = reads.bytes
+  Fs.files["in"] = if is_gzipped { gzipped(reads) } else { reads.bytes }
   io.make_folders("out")
   sorter = Classifier(plate, Tolerance { first: u8(tolerance.0), second: u8(tolerance.1) })
   found = sort_reads(plate, sorter, input.open("in"), "out", Sizes {
+    segment_bytes,
     chunk_bytes,
     block_bytes,
     max_open_files,
