@@ -1,15 +1,21 @@
 // Gives each read its verdict, from its two tags.
+import ./matching { Match }
 import ./pairing { Pair, Pairing, Verdict }
 import ./panel { Panel }
 import ./sharing { Tolerance }
 import ./sheet { Sheet, Side }
-import ./tiles
+import ./tiles { Matcher }
 
 pub type Classifier {
   pub readonly first: Panel,
   pub readonly second: Panel,
   pub readonly tolerance: Tolerance,
   pub readonly pairing: Pairing,
+  matchers: (Matcher, Matcher),
+
+  // For each first barcode, a second one that a sample pairs it with, and their verdict. That's
+  // nearly every read's, and is quicker to find here than in the pairing.
+  partners: List<(Size, Verdict)>,
 }
 
 pub fn Classifier.new(sheet: Sheet, tolerance: Tolerance) -> Classifier {
@@ -23,7 +29,11 @@ pub fn Classifier.new(sheet: Sheet, tolerance: Tolerance) -> Classifier {
   (first, second) = (Panel(sheet, :first), Panel(sheet, :second))
   pairs: List<Pair> =
     sheet.samples.map(sample => (first.place_of(sample.first), second.place_of(sample.second)))
-  Classifier { first, second, tolerance, pairing: Pairing(pairs) }
+  paired = Pairing(pairs)
+  var partners = List.filled(first.barcodes.size, (Size(0), Verdict.unknown))
+  for (a, b) in pairs { partners[a] = (b, paired.decide(:found(a), :found(b))) }
+  matchers = (Matcher(first), Matcher(second))
+  Classifier { first, second, tolerance, pairing: paired, matchers, partners }
 }
 
 pub fn Classifier.panel(self, side: Side) -> read Panel {
@@ -32,9 +42,14 @@ pub fn Classifier.panel(self, side: Side) -> read Panel {
 
 // Each list has the tags of one column, one after another.
 pub fn Classifier.classify(self, first_tags: [u8], second_tags: [u8]) -> List<Verdict> {
-  firsts = tiles.match_tags(@first, first_tags, @tolerance.first)
-  seconds = tiles.match_tags(@second, second_tags, @tolerance.second)
-  List.filled_by(firsts.size, read_at => @pairing.decide(firsts[read_at], seconds[read_at]))
+  firsts = @matchers.0.match_tags(first_tags, @tolerance.first)
+  seconds = @matchers.1.match_tags(second_tags, @tolerance.second)
+  List.filled_by(firsts.size, read_at => @decide(firsts[read_at], seconds[read_at]))
+}
+
+inline fn Classifier.decide(self, first: Match, second: Match) -> Verdict {
+  if first is :found(a) and second is :found(b) and @partners[a].0 == b { return @partners[a].1 }
+  @pairing.decide(first, second)
 }
 
 test "each column has its own barcodes and tolerance" {

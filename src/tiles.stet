@@ -1,70 +1,32 @@
-// Matches many tags at once, with one tag in each lane of a vector.
+// Matches many tags at once, with one tag in each bit of a vector.
 //
-// A tile of tags is turned sideways, so that a row holds the same letter of all of them. For each
-// two neighboring rows, a table then holds every tag's mismatches against AA, AC, and so on to TT.
-// Comparing the whole tile with a barcode of ten letters takes just five additions of those rows.
+// A tile of tags is turned sideways, so that a row has a bit for each of them. For each two
+// neighboring letters, a table then says how many every tag gets wrong against AA, AC, and so on to
+// TT. Comparing the whole tile with a barcode of ten letters takes five additions of those rows.
+import masks
+import ./barcode
 import ./matching { Match }
 import ./panel { Panel }
 
-const lanes = 128  // This timed faster than 64 or 256, with both AVX2 and AVX-512.
+const words = 8
+const lanes = 64 * words
 const bases = "ACGT"
 
-// A lane keeps its nearest barcode's place in a byte, so the list is searched in blocks.
-const block_size = 256
+type Row = [u64; words]
+const no_lanes: Row = [0; words]
 
-// This is more than any distance.
-const far: u8 = 255
+// The tags that get one of two letters wrong, and those that get both wrong.
+data Misses { one: Row, both: Row }
 
-type Row = [u8; lanes]
+// `steps` has, for each barcode in turn, the rows of the table that add up to its distance.
+pub type Matcher { column: Panel, steps: List<u16> } where steps == steps_of(column)
 
-// For each lane, the least and the next least distance, and the first barcode with the least.
-data Nearest { least: Row, runner_up: Row, place: [Size; lanes] }
+pub fn Matcher.new(column: Panel) -> Matcher { Matcher { column, steps: steps_of(column) } }
 
-fn match_one_by_one(panel: Panel, tags: [u8], tolerance: u8) -> List<Match> {
-  require tags.size % panel.length == 0, tolerance < far
-
-  tags.chunks(panel.length).map(tag => matching.match_tag(panel, tag, tolerance))
-}
-
-// The tags come one after another, each as long as the panel's barcodes.
-pub fn match_tags(panel: Panel, tags: [u8], tolerance: u8) -> List<Match> {
-  require tags.size % panel.length == 0, tolerance < far
-  tested claim same as match_one_by_one
-
-  steps = steps_of(panel)
-  step_count = panel.length.ceil_div(2)
-
-  // An odd length is padded with an A, both here and in the steps.
-  var letters = List.filled(2 * step_count, [u8('A'); lanes])
-  var table = List.filled(16 * step_count, [u8(0); lanes])
-  var matches = List<Match>()
-  matches.reserve(tags.size / panel.length)
-  for tile in tags.chunks(lanes * panel.length) {
-    turn_sideways(tile, edit letters[..panel.length])
-    fill_table(letters, edit table)
-    nearest = search(table, steps, step_count)
-
-    // In a short last tile, the other lanes still hold earlier tags, and are ignored.
-    for lane in 0..tile.size / panel.length {
-      matches.push(
-        if nearest.least[lane] > tolerance {
-          :unknown
-        } else if nearest.least[lane] == nearest.runner_up[lane] {
-          :tie
-        } else {
-          :found(nearest.place[lane])
-        }
-      )
-    }
-  }
-
-  matches
-}
-
-// For each barcode in turn, the rows of the table that add up to its distance.
-fn steps_of(panel: Panel) -> List<u16> {
+// An odd length is padded with an A, both here and in the table.
+fn steps_of(column: Panel) -> List<u16> {
   var steps = List<u16>()
-  for each in panel.barcodes {
+  for each in column.barcodes {
     for at in 0..each.size by 2 {
       next = if at + 1 < each.size { code_of(each[at + 1]) } else { code_of('A') }
       steps.push(u16(16 * (at / 2) + 4 * code_of(each[at]) + next))
@@ -78,55 +40,151 @@ fn code_of(letter: u8) -> Int {
   bases.find(letter) else panic("a barcode has only these letters")
 }
 
-fn turn_sideways(tile: [u8], edit letters: [Row]) {
-  for lane in 0..tile.size / letters.size {
-    tag = tile[lane * letters.size..][..letters.size]
-    for at, letter in tag { letters[at][lane] = letter }
-  }
+fn Matcher.match_one_by_one(self, tags: [u8], tolerance: u8) -> List<Match> {
+  require tags.size % @column.length == 0
+
+  tags.chunks(@column.length).map(tag => matching.match_tag(@column, tag, tolerance))
 }
 
-simd fn fill_table(letters: [Row], edit table: [Row]) {
-  require table.size == 8 * letters.size
+// The tags come one after another, each as long as the panel's barcodes.
+pub fn Matcher.match_tags(self, tags: [u8], tolerance: u8) -> List<Match> {
+  require tags.size % @column.length == 0
+  tested claim same as Matcher.match_one_by_one
 
-  for step in 0..letters.size / 2 {
-    (left, right) = (letters[2 * step], letters[2 * step + 1])
-    for code in 0..16 {
-      (a, b) = (bases[code / 4], bases[code % 4])
-      var row = [u8(0); lanes]
-      for k in 0..lanes { row[k] = u8(left[k] != a) + u8(right[k] != b) }
-      table[16 * step + code] = row
+  length = @column.length
+  step_count = length.ceil_div(2)
+  var table = List.filled(16 * step_count, Misses { one: no_lanes, both: no_lanes })
+  var matches = List.filled(tags.size / length, Match.unknown)
+  for first in 0..matches.size by lanes {
+    count = min(lanes, matches.size - first)
+    fill_table(tags[first * length..][..count * length], length, edit table)
+
+    // A tag that's near several barcodes is a tie, unless it's near fewer at a lower tolerance.
+    for allowed in reverse 0..=tolerance {
+      hits = match allowed {
+        0..=1 => search<1>(table, @steps, step_count, allowed)
+        2..=3 => search<2>(table, @steps, step_count, allowed)
+        else => search<8>(table, @steps, step_count, allowed)
+      }
+
+      if not record(hits, edit matches[first..][..count]) { break }
+    }
+  }
+
+  matches
+}
+
+// In a short last tile, the other lanes hold zeros, and are ignored.
+simd fn fill_table(tile: [u8], length: barcode.Length, edit table: [Misses]) {
+  count = tile.size / length
+  for word in 0..words {
+    for start in 0..length by 8 {
+      // Eight letters of each of 64 tags.
+      var letters = [u64(0); 64]
+      for k in 0..(count - 64 * word).clamp(0, 64) {
+        at = (64 * word + k) * length + start
+        letters[k] = if at + 8 <= tile.size {
+          tile.load_le64(at)
+        } else {
+          tile[at..].load_le64_padded()
+        }
+      }
+
+      for at in start..min(start + 8, length) by 2 {
+        left = wrong_letters(letters, at % 8)
+        right = if at + 1 < length { wrong_letters(letters, at % 8 + 1) } else { [0; 4] }
+        edit rows = table[8 * at..][..16]
+        for code in 0..16 {
+          rows[code].one[word] = left[code / 4] ^ right[code % 4]
+          rows[code].both[word] = left[code / 4] & right[code % 4]
+        }
+      }
     }
   }
 }
 
-simd fn search(table: [Row], steps: [u16], step_count: Size) -> Nearest {
-  require step_count > 0
+// For each base, the tags that don't have it at this place.
+inline fn wrong_letters(letters: [u64; 64], place: Size) -> [u64; 4] {
+  require place < 8
 
-  var least = [far; lanes], runner_up = [far; lanes], place = [Size(0); lanes]
+  var row = [u8(0); 64], wrong = [u64(0); 4]
+  for k in 0..64 { row[k] = u8.wrap(letters[k] >> (8 * place)) }
+  for code in 0..4 { wrong[code] = masks.bitmask_x64(k => row[k] != bases[code]) }
+  wrong
+}
+
+// The tags that are near some barcode, and near several. Each row of `place` has one bit of the
+// barcode's place, for a tag that's near just one.
+data Hits { near_some: Row, several: Row, place: List<Row> }
+
+// Counts each tag's wrong letters in `bits` rows, starting so that one too many overflows them.
+simd fn search<bits>(table: [Misses], steps: [u16], step_count: Size, allowed: u8) -> Hits {
+  require step_count > 0, allowed < 1 << bits
+
   barcode_count = steps.size / step_count
-  for block in 0..barcode_count by block_size {
-    least_before = least
-    var offset = [u8(0); lanes]
-    for i in 0..min(block_size, barcode_count - block) {
-      var sum = [u8(0); lanes]
-      for step in steps[(block + i) * step_count..][..step_count] {
-        row = table[step]
+  var start = [no_lanes; bits]
+  for bit in 0..bits {
+    if (allowed >> bit) & 1 == 0 { start[bit] = [~u64(0); words] }
+  }
 
-        // This never wraps, since a sum is at most the barcode's length.
-        for k in 0..lanes { sum[k] +%= row[k] }
+  var near_some = no_lanes, several = no_lanes
+  var place = List.filled(barcode_count.bit_width(), no_lanes)
+  for at in reverse 0..barcode_count {
+    var sum = copy start, far = no_lanes
+    for step in steps[at * step_count..][..step_count] {
+      misses = table[step]
+      var carry = no_lanes
+      for k in 0..words {
+        carry[k] = misses.both[k] | (sum[0][k] & misses.one[k])
+        sum[0][k] ^= misses.one[k]
       }
 
-      for k in 0..lanes {
-        offset[k] = if sum[k] < least[k] { u8(i) } else { offset[k] }
-        runner_up[k] = min(runner_up[k], max(least[k], sum[k]))
-        least[k] = min(least[k], sum[k])
+      for bit in 1..bits {
+        for k in 0..words {
+          (sum[bit][k], carry[k]) = (sum[bit][k] ^ carry[k], sum[bit][k] & carry[k])
+        }
       }
+
+      for k in 0..words { far[k] |= carry[k] }
     }
 
-    for k in 0..lanes {
-      place[k] = if least[k] < least_before[k] { block + offset[k] } else { place[k] }
+    for k in 0..words {
+      several[k] |= near_some[k] & ~far[k]
+      near_some[k] |= ~far[k]
+    }
+
+    // A Gray code changes one bit from each number to the next. Every tag that has found its
+    // barcode follows those changes on down to 0, and so ends up with the Gray code of that
+    // barcode's place.
+    if at > 0 {
+      edit changing = place[at.trailing_zeros()]
+      for k in 0..words { changing[k] ^= near_some[k] }
     }
   }
 
-  Nearest { least, runner_up, place }
+  for bit in reverse 1..place.size {
+    for k in 0..words { place[bit - 1][k] ^= place[bit][k] }
+  }
+
+  Hits { near_some, several, place }
+}
+
+// Changes the matches of the tags that are near a barcode, and says if any of them is near several.
+simd fn record(hits: Hits, edit matches: [Match]) -> Bool {
+  var has_tie = false
+  for word in 0..matches.size.ceil_div(64) {
+    var places = [u64(0); 64]
+    for bit, row in hits.place {
+      for k in 0..64 { places[k] |= ((row[word] >> k) & 1) << bit }
+    }
+
+    edit part = matches.chunk_up_to(word, 64)
+    (near, several) = (hits.near_some[word], hits.several[word])
+    for k, edit each in part {
+      if (near >> k) & 1 == 1 { each = :found(Int(places[k])) }
+      if (several >> k) & 1 == 1 { (each, has_tie) = (:tie, true) }
+    }
+  }
+
+  has_tie
 }

@@ -26,6 +26,14 @@ fn misread_tags(edit rng: random.Rng, panel: Panel, count: Int) -> List<u8> {
   tags
 }
 
+fn match_tags(panel: Panel, tags: [u8], tolerance: u8) -> List<Match> {
+  Matcher(panel).match_tags(tags, tolerance)
+}
+
+fn match_one_by_one(panel: Panel, tags: [u8], tolerance: u8) -> List<Match> {
+  Matcher(panel).match_one_by_one(tags, tolerance)
+}
+
 type Small = Int where 1 <= it <= 12
 type TagCount = Int where 0 <= it <= 2 * lanes + 1
 
@@ -37,7 +45,8 @@ test "tiles agree with the plain rule" (seed: u32, length: Small, count: Small, 
   expect match_tags(panel, misread, tolerance) == match_one_by_one(panel, misread, tolerance)
 }
 
-test "a winner or a tie is found in any block of barcodes" {
+test "a winner or a tie is found anywhere in a long list of barcodes" {
+  block_size = 256
   var rng = random.new(1)
   panel = random_panel(edit rng, 7, 2 * block_size + 40)
   tags = misread_tags(edit rng, panel, 300)
