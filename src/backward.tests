@@ -10,7 +10,7 @@ fn suspects(reads: [(Str, Int)]) -> List<Suspect> {
   classifier = Classifier(plate, Tolerance { first: 1, second: 1 })
   text = reads.map(((tags, count)) => "@r:{tags}\n\n+\n\n".repeat(count)).join("")
   var run = Findings(plate.samples.size)
-  run.add(batch.judge(classifier, fastq.Chunk { bytes: text.bytes, lines_before: 0 }))
+  run.add(batch.judge(classifier, fastq.Chunk.of(text)))
   find_suspects(plate, classifier, run)
 }
 

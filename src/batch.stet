@@ -4,7 +4,7 @@ import ./fastq { Record }
 import ./pairing { Pair, Verdict }
 
 pub data Batch {
-  bytes: List<u8>,
+  bytes: List<u8>,  // the chunk's buffer
   records: List<Record>,
   verdicts: List<Verdict>,
   counts: Counts,
@@ -64,7 +64,7 @@ pub fn judge(classifier: Classifier, take chunk: fastq.Chunk) -> Batch {
   }
 
   Batch {
-    bytes: take chunk.bytes,
+    bytes: chunk.into_buffer(),
     records: take parsed.records,
     verdicts,
     counts,

@@ -8,10 +8,8 @@ test "each read goes to one pile, and is counted once" {
   plate = sheet.parse("sample,barcode1,barcode2\na,AAAA,CCC\nb,AATT,GGG")
   reads =
     ["AATT+GGG", "AAAA+GGG", "AAAA+CCN", "AAAT+CCC", "GGGG+CCC", "7", "CATT+GGG"].map(read_with)
-  sorted = judge(Classifier(plate, Tolerance { first: 1, second: 1 }), fastq.Chunk {
-    bytes: reads.join("").bytes,
-    lines_before: 0,
-  })
+  sorted =
+    judge(Classifier(plate, Tolerance { first: 1, second: 1 }), fastq.Chunk.of(reads.join("")))
 
   var heaps = piles.Piles(2, 4096)
   expect heaps.deal(sorted.bytes, sorted.records, sorted.verdicts) == []

@@ -188,12 +188,12 @@ inline fn Shortcuts.add_length(edit self, codes: Codes, bits: Size, count: Size,
   }
 }
 
-// Reads tokens into `out[count..]`, until one has no shortcut or the input or `out` is nearly used.
-inline fn Shortcuts.read(self, input: [u8], edit at: Size, edit out: [Token], edit count: Size) {
+// Adds tokens until one has no shortcut, or it's near the input's end or the limit.
+inline fn Shortcuts.read(self, input: [u8], edit at: Size, edit out: List<Token>, limit: Size) {
   var next = at / 8 + 7, held = 56 - at % 8
   if next + 8 > input.size { return }
   var bits = input.load_le64(next - 7) >> (at % 8), key = Int(bits % key_count)
-  while count + 2 <= out.size and next + 8 <= input.size {
+  while out.size + 2 <= limit and next + 8 <= input.size {
     // All 64 bits are now the input's, though `held` only counts those of whole bytes. Two tokens
     // leave enough of them for the next key, which so doesn't have to wait for this load.
     bits |= input.load_le64(next) <<% held
@@ -207,24 +207,22 @@ inline fn Shortcuts.read(self, input: [u8], edit at: Size, edit out: [Token], ed
       far = Int(bits % distance_key_count)
       size = @distances.sizes[far]
       if middle == 0 or size == 0 { break }
-      out[count] = @tokens.bases[key] + @distances.value(far, bits)
+      out.push(@tokens.bases[key] + @distances.value(far, bits))
       held -= middle
     } else {
-      out[count] = @tokens.value(key, bits)
+      out.push(@tokens.value(key, bits))
       bits >>= size
       key = Int(bits % key_count)
       held -= size
-      count += 1
 
       size = @tokens.sizes[key]
       if size == 0 { continue }
-      out[count] = @tokens.value(key, bits)
+      out.push(@tokens.value(key, bits))
     }
 
     bits >>= size
     key = Int(bits % key_count)
     held -= size
-    count += 1
   }
 
   at = 8 * next - held
@@ -249,31 +247,30 @@ pub fn Block.read(edit self, input: [u8], edit at: Size) -> (List<Token>, Stop) 
     @shortcuts = shortcuts
   }
 
-  var tokens = List.filled(if @shortcuts is none { short_block } else { max_tokens }, Token(0))
-  (count, stop) = @read_into(input, edit at, edit tokens)
-  tokens.truncate(count)
-  @tokens_read += count
+  limit = if @shortcuts is none { short_block } else { max_tokens }
+  (tokens, stop) = @read_up_to(limit, input, edit at)
+  @tokens_read += tokens.size
   (tokens, stop)
 }
 
-simd fn Block.read_into(self, input: [u8], edit place: Size, edit out: [Token]) -> (Size, Stop) {
-  var at = place, count: Size = 0
+simd fn Block.read_up_to(self, limit: Size, input: [u8], edit place: Size) -> (List<Token>, Stop) {
+  var at = place, out = List<Token>()
+  out.reserve_exact(limit)
   loop {
-    if @shortcuts is some(shortcuts) { shortcuts.read(input, edit at, edit out, edit count) }
+    if @shortcuts is some(shortcuts) { shortcuts.read(input, edit at, edit out, limit) }
     place = at
-    if count == out.size { return (count, :full) }
+    if out.size == limit { return (out, :full) }
     (item, size) = @codes.read(peek(input, at))
-    if at + size > 8 * input.size { return (count, :needs_input) }
+    if at + size > 8 * input.size { return (out, :needs_input) }
     match item {
-      :token(token) => out[count] = token
-      :invalid => return (count, :invalid)
+      :token(token) => out.push(token)
+      :invalid => return (out, :invalid)
       :end => {
         place = at + size
-        return (count, :end)
+        return (out, :end)
       }
     }
 
     at += size
-    count += 1
   }
 }

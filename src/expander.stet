@@ -4,8 +4,9 @@ import ./deflate { Token, distance_of, length_of }
 import ./members { Part, Problem }
 
 pub type Expander {
-  tokens: List<Token> = [],
-  tokens_done: Size = 0,
+  // The part that's being written, and how many of its tokens or bytes have been.
+  part: Part? = none,
+  done: Size = 0,
 
   // These cover what the current member has given so far.
   checksum: u32 = 0,
@@ -20,59 +21,54 @@ const stride = 32
 // How far past the limit a token may write.
 pub const overshoot = 258 + 2 * stride
 
-// Adds to `out` until it has `limit` bytes or a few more, and returns false if the parts ran out
-// first. `out` has to end with the last `deflate.window_bytes` that were added, or all of them.
+// Writes from `start` until it reaches `limit` or the parts run out, and returns where it got to.
+// `out[..start]` has to end with the last `deflate.window_bytes` that were written, or all of them.
 pub fn Expander.fill<E>(
   edit self,
-  edit out: List<u8>,
+  edit out: [u8],
+  start: Size,
   limit: Size,
   next_part: fn() -> Part? fails E | Problem,
-) -> Bool fails E | Problem {
-  var size: Size = out.size
-  has_more = @fill_room(edit out, edit size, limit, next_part)
-  out.truncate(size)
-  has_more
-}
+) -> Size fails E | Problem {
+  require limit + overshoot <= out.size
 
-// The bytes of `out` from `size` on are room to write in.
-fn Expander.fill_room<E>(
-  edit self,
-  edit out: List<u8>,
-  edit size: Size,
-  limit: Size,
-  next_part: fn() -> Part? fails E | Problem,
-) -> Bool fails E | Problem {
-  out.grow_to(limit + overshoot, 0)
-  while size < limit {
-    start = size
-    if @tokens_done < @tokens.size {
-      floor = max(start - @size, 0)
-      (count, end) =
-        expand(@tokens[@tokens_done..], edit out[floor..], start - floor, limit - floor)
-      @tokens_done += count
-      size = floor + end
-    } else {
-      part = next_part() else return false
-      match take part {
-        :tokens(tokens) => (@tokens, @tokens_done) = (tokens, 0)
-        :stored(bytes) => {
-          size += bytes.size
-          out.grow_to(size, 0)
-          out[start..size].copy_from(bytes)
-        }
-        :checksum(checksum) => if checksum != @checksum { fail Problem.wrong_checksum }
-        :size(expected) => {
-          if expected != u32.wrap(@size) { fail Problem.wrong_checksum }
-          (@checksum, @size) = (0, 0)
-        }
-      }
-    }
-
-    @checksum = crc.crc32(@checksum, out[start..size])
-    @size += size - start
+  var at = start
+  while at < limit {
+    if @part is none { (@part, @done) = (next_part() else break, 0) }
+    end = @fill_from_part(edit out, at, limit)
+    @checksum = crc.crc32(@checksum, out[at..end])
+    @size += end - at
+    at = end
   }
 
-  true
+  at
+}
+
+fn Expander.fill_from_part(edit self, edit out: [u8], at: Size, limit: Size) -> Size fails Problem {
+  var end = at, is_done = true
+  match @part else panic("there's a part") {
+    :tokens(tokens) => {
+      // A copy can't reach into an earlier member.
+      floor = max(at - @size, 0)
+      (count, size) = expand(tokens[@done..], edit out[floor..], at - floor, limit - floor)
+      (end, is_done) = (floor + size, @done + count == tokens.size)
+      @done += count
+    }
+    :stored(bytes) => {
+      count = min(bytes.size - @done, limit - at)
+      out[at..][..count].copy_from(bytes[@done..][..count])
+      (end, is_done) = (at + count, @done + count == bytes.size)
+      @done += count
+    }
+    :checksum(checksum) => if checksum != @checksum { fail Problem.wrong_checksum }
+    :size(size) => {
+      if size != u32.wrap(@size) { fail Problem.wrong_checksum }
+      (@checksum, @size) = (0, 0)
+    }
+  }
+
+  if is_done { @part = none }
+  end
 }
 
 // Writes from `start` until `limit` is reached. Returns how many tokens that took, and where it

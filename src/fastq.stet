@@ -15,15 +15,26 @@ pub table Problem | message: Str {
 
 pub data Damaged { line: Int, problem: Problem }
 
-// `bytes[start..]` is whole lines, the first of which should start a record.
-pub data Chunk { bytes: List<u8>, start: Size = 0, lines_before: Int } where start <= bytes.size
+// `buffer[start..end]` is whole lines, the first of which should start a record. A buffer keeps its
+// size, so that it can be used again without being cleared.
+pub data Chunk { buffer: List<u8>, start: Size = 0, end: Size, lines_before: Int }
+  where start <= end <= buffer.size
+
+pub fn Chunk.of(bytes: [u8], lines_before: Int = 0) -> Chunk {
+  Chunk { buffer: bytes, end: bytes.size, lines_before }
+}
+
+pub fn Chunk.into_buffer(take self) -> List<u8> {
+  Chunk { buffer, .. } = take self
+  buffer
+}
 
 pub type ChunkSize = Size where it > 0
 
 pub type Chunker {
   chunk_bytes: ChunkSize,
   history_bytes: Size,
-  pending: Chunk = Chunk { bytes: [], lines_before: 0 },
+  pending: Chunk = Chunk.of([]),
   wanted: Size,  // `chunk_bytes`, or more if that has turned out to be less than a record
 }
 
@@ -32,32 +43,40 @@ pub fn Chunker.new(chunk_bytes: ChunkSize, history_bytes: Size) -> Chunker {
   Chunker { chunk_bytes, history_bytes, wanted: chunk_bytes }
 }
 
-// Returns up to `chunk_bytes` of whole records, or more if one record needs it. The source adds to
-// a list until it has at least the given size, or else returns false, and then this returns none.
-pub fn Chunker.next<E>(edit self, source: fn(edit List<u8>, Size) -> Bool fails E) -> Chunk?
-    fails E {
-  (start, lines_before) = (@pending.start, @pending.lines_before)
-  var bytes = @take_pending()
+// How far past its limit a source may write.
+pub const slack = 512
+
+// Returns about `chunk_bytes` of whole records, or more if one record needs it. The source writes
+// in a buffer from one place up to another, and returns where it got to. If that's short of the
+// limit, this returns none. It takes `spare` for its buffer if it needs one.
+pub fn Chunker.next<E>(
+  edit self,
+  edit spare: List<u8>,
+  source: fn(edit [u8], Size, Size) -> Size fails E,
+) -> Chunk? fails E {
+  Chunk { buffer: earlier, start, end: filled, lines_before } = replace(edit @pending, Chunk.of([]))
+  var buffer = earlier, end = filled
   loop {
-    limit = start + @wanted
-    bytes.reserve_exact(limit + spare_bytes - bytes.size)
-    if bytes.size < limit and not source(edit bytes, limit) {
-      @pending = Chunk { bytes, start, lines_before }
+    limit = @history_bytes + @wanted
+    if buffer.size < limit + slack {
+      spare.reserve_exact(limit + slack - spare.size)
+      spare.grow_to(limit + slack, 0)
+      spare[..end].copy_from(buffer[..end])
+      buffer = spare.take()
+    }
+
+    if end < limit { end = source(edit buffer, end, limit) }
+    if end < limit {
+      @pending = Chunk { buffer, start, end, lines_before }
       return none
     }
 
-    if whole_records(bytes[start..limit]) is some((size, lines)) {
-      end = start + size
-      kept = min(end, max(bytes.size - @history_bytes, 0))
-      @pending = Chunk {
-        bytes: bytes[kept..],
-        start: end - kept,
-        lines_before: lines_before + lines,
-      }
-
+    if whole_records(buffer[start..end]) is some((size, lines)) {
+      cut = start + size
+      kept = min(cut, end - @history_bytes)
+      @pending = Chunk { ..Chunk.of(buffer[kept..end], lines_before + lines), start: cut - kept }
       @wanted = @chunk_bytes
-      bytes.truncate(end)
-      return Chunk { bytes, start, lines_before }
+      return Chunk { buffer, start, end: cut, lines_before }
     }
 
     @wanted *= 2
@@ -66,18 +85,12 @@ pub fn Chunker.next<E>(edit self, source: fn(edit List<u8>, Size) -> Bool fails 
 
 // Returns whatever is left at the input's end, with a newline added if it lacks one.
 pub fn Chunker.finish(edit self) -> Chunk {
-  (start, lines_before) = (@pending.start, @pending.lines_before)
-  var bytes = @take_pending()
-  if bytes.size > start and bytes.last() != '\n' { bytes.push('\n') }
-  Chunk { bytes, start, lines_before }
+  Chunk { buffer, start, end, lines_before } = replace(edit @pending, Chunk.of([]))
+  var bytes = buffer
+  bytes.truncate(end)
+  if end > start and bytes.last() != '\n' { bytes.push('\n') }
+  Chunk { start, end: bytes.size, buffer: bytes, lines_before }
 }
-
-fn Chunker.take_pending(edit self) -> List<u8> {
-  replace(edit @pending, Chunk { bytes: [], lines_before: 0 }).bytes
-}
-
-// Room for a source that goes a little past the size that it's asked for.
-const spare_bytes = 512
 
 // Returns how many of the bytes, and how many lines, make up whole records, if any do.
 fn whole_records(bytes: [u8]) -> (Size, Int)? {
@@ -102,7 +115,7 @@ pub simd fn parse(chunk: Chunk, first_length: Length, second_length: Length) -> 
     fails Damaged {
   tested claim same as plain_fastq.parse
 
-  bytes = chunk.bytes[..]
+  bytes = chunk.buffer[..chunk.end]
   var records = List<Record>(), first_tags = Tags(first_length), second_tags = Tags(second_length)
   var start = chunk.start
   while start < bytes.size {
@@ -144,6 +157,7 @@ inline fn places_of(wanted: u8, bytes: [u8], at: Size) -> u32 {
 inline fn after(bytes: [u8], from: Size, wanted: u8) -> Size? {
   var at = from
   while at + 32 <= bytes.size {
+    bytes.prefetch(at + 1024)
     found = places_of(wanted, bytes, at)
     if found != 0 { return at + found.trailing_zeros() + 1 }
     at += 32

@@ -1,6 +1,6 @@
 import random
 
-fn parse_text(text: Str) -> Parsed { parse(Chunk { bytes: text.bytes, lines_before: 0 }, 4, 3) }
+fn parse_text(text: Str) -> Parsed { parse(Chunk.of(text), 4, 3) }
 
 fn tags_in(header: Str) -> Text? {
   parsed = parse_text("{header}\nAC\n+\nII\n")
@@ -49,12 +49,13 @@ test "chunks keep every byte, and each starts at a record" (
   var chunker = Chunker(target, history), given = List<u8>(), chunks = List<Chunk>()
   while pieces.pop() is some(piece) {
     var next: List<u8>? = piece
-    while chunker.next((edit bytes, size) => {
-      expect bytes.ends_with(given.last_items(history))
-      more = next.take() else return false
-      bytes.extend(more)
+    var spare: List<u8> = "\n\n".bytes
+    while chunker.next(edit spare, (edit buffer, start, _) => {
+      expect buffer[..start].ends_with(given.last_items(history))
+      more = next.take() else return start
+      buffer[start..][..more.size].copy_from(more)
       given.extend(more)
-      bytes.size >= size
+      start + more.size
     }) is some(chunk) {
       chunks.push(chunk)
     }
@@ -65,7 +66,7 @@ test "chunks keep every byte, and each starts at a record" (
   for chunk in chunks {
     expect chunk.lines_before == seen.count(byte => byte == '\n') and chunk.lines_before % 4 == 0
     expect seen.is_empty() or seen.ends_with("\n")
-    seen.extend(chunk.bytes[chunk.start..])
+    seen.extend(chunk.buffer[chunk.start..chunk.end])
   }
 
   if not input.is_empty() and not input.ends_with("\n") { input.push('\n') }
@@ -101,7 +102,7 @@ test "records of every shape are read as the plain version reads them" (
   }
 
   for _ in 0..rng.below(3) { bytes[rng.below(bytes.size)] = "\r\n@+:A"[rng.below(6)] }
-  chunk = Chunk { bytes, lines_before: 8 }
+  chunk = Chunk.of(bytes, lines_before: 8)
   expect outcome(() => parse(chunk, first_length, second_length))
     == outcome(() => plain_fastq.parse(chunk, first_length, second_length))
 }

@@ -20,16 +20,19 @@ pub fn open(path: Path?) -> Input fails Unreadable {
 
 fn unreadable(e: io.Error) -> Unreadable { Unreadable { reason: "{e.reason}" } }
 
-// Adds to the bytes until there are at least `size`, or returns false at the end.
-fn read_into(edit reader: io.Reader, edit bytes: List<u8>, size: Size) -> Bool fails Unreadable {
-  while bytes.size < size {
-    count = min(reader.fill(1) catch e { fail unreadable(e) }, size - bytes.size)
-    if count == 0 { return false }
-    bytes.extend(reader.buffered()[..count])
-    reader.skip(count)
+// Passes on `count` bytes in pieces, or fewer at the end of the input, and returns how many.
+inline fn read_pieces(edit reader: io.Reader, count: Int, add: fn(Size, [u8])) -> Size
+    fails Unreadable {
+  var done: Size = 0
+  while done < count {
+    size = min(reader.fill(1) catch e { fail unreadable(e) }, count - done)
+    if size == 0 { break }
+    add(done, reader.buffered()[..size])
+    reader.skip(size)
+    done += size
   }
 
-  true
+  done
 }
 
 // Plain input goes straight to the cutter. Gzipped input reaches it as a feeder's segments.
@@ -53,7 +56,10 @@ pub type Feed = segment(Segment) | end | failed(Unreadable)
 
 pub fn Feeder.next(edit self) -> Feed {
   edit reader = @reader
-  next = @splitting.next((edit bytes, size) => read_into(edit reader, edit bytes, size)) catch e {
+  next = @splitting.next((edit bytes, size) => {
+    _ = read_pieces(edit reader, size - bytes.size, (_, piece) => bytes.extend(piece))
+    bytes.size >= size
+  }) catch e {
     return :failed(e)
   }
 
@@ -65,10 +71,14 @@ pub type Cutter { source: Source, chunker: Chunker }
 pub type Cut = chunk(Chunk) | needs_feed | last(Chunk)
 
 // `next_feed` returns none if the next one isn't ready.
-pub fn Cutter.next(edit self, next_feed: fn() -> Feed?) -> Cut fails Unreadable {
+pub fn Cutter.next(edit self, edit spare: List<u8>, next_feed: fn() -> Feed?) -> Cut
+    fails Unreadable {
   edit source = @source
   loop {
-    next = @chunker.next((edit bytes, size) => source.fill(edit bytes, size))
+    next = @chunker.next(
+      edit spare,
+      (edit buffer, start, limit) => source.fill(edit buffer, start, limit),
+    )
     if take next is some(chunk) { return :chunk(chunk) }
     :gzipped(decoder, _) = edit source else break
     match take (next_feed() else return :needs_feed) {
@@ -84,12 +94,15 @@ pub fn Cutter.next(edit self, next_feed: fn() -> Feed?) -> Cut fails Unreadable 
   :last(@chunker.finish())
 }
 
-fn Source.fill(edit self, edit bytes: List<u8>, size: Size) -> Bool fails Unreadable {
+fn Source.fill(edit self, edit buffer: [u8], start: Size, limit: Size) -> Size fails Unreadable {
   match edit self {
-    :plain(reader) => read_into(edit reader, edit bytes, size)
+    :plain(reader) => start + read_pieces(edit reader, limit - start, (at, piece) => {
+      buffer[start + at..][..piece.size].copy_from(piece)
+    })
     :gzipped(decoder, expanding) => expanding.fill(
-      edit bytes,
-      size,
+      edit buffer,
+      start,
+      limit,
       () => decoder.next(),
     ) catch problem {
       fail Unreadable { reason: problem.message }

@@ -22,19 +22,19 @@ pub fn block_size_for(sample_count: Size) -> BlockSize {
 }
 
 // `filling` has the block that each pile is in the middle of.
-pub type Piles { block_bytes: BlockSize, filling: List<Block> }
+pub type Piles { block_bytes: BlockSize, filling: List<Block>, spares: List<List<u8>> = [] }
   claim not @filling.is_empty()
   claim every at, block in @filling { block.pile == at and block.bytes.size < @block_bytes }
 
 pub fn Piles.new(sample_count: Size, block_bytes: BlockSize) -> Piles {
   Piles {
     block_bytes,
-    filling: List.filled_by(sample_count + 1, pile => empty_block(pile, 0, block_bytes)),
+    filling: List.filled_by(sample_count + 1, pile => empty_block(pile, 0, block_bytes, [])),
   }
 }
 
-fn empty_block(pile: Size, offset: Size, block_bytes: BlockSize) -> Block {
-  var bytes = List<u8>()
+fn empty_block(pile: Size, offset: Size, block_bytes: BlockSize, take bytes: List<u8>) -> Block {
+  bytes.clear()
   bytes.reserve_exact(block_bytes)
   Block { pile, offset, bytes }
 }
@@ -57,17 +57,17 @@ pub fn Piles.deal(edit self, bytes: [u8], records: [Record], verdicts: [Verdict]
       )
   }
 
-  undecided = @filling.size - 1
   var full = List<Block>()
   for at, record in records {
-    pile = if verdicts[at] is :sample(sample) { sample } else { undecided }
+    if verdicts.get(at + lookahead) is some(later) { @prefetch(later) }
+    pile = @pile_of(verdicts[at])
     edit block = @filling[pile]
     var rest = bytes[record.start..record.end]
     while block.bytes.size + rest.size >= @block_bytes {
       room = @block_bytes - block.bytes.size
       block.bytes.extend(rest[..room])
       rest = rest[room..]
-      next = empty_block(pile, block.offset + @block_bytes, @block_bytes)
+      next = empty_block(pile, block.offset + @block_bytes, @block_bytes, @spares.pop() else [])
       full.push(replace(edit block, next))
     }
 
@@ -75,6 +75,24 @@ pub fn Piles.deal(edit self, bytes: [u8], records: [Record], verdicts: [Verdict]
   }
 
   full
+}
+
+inline fn Piles.pile_of(self, verdict: Verdict) -> Size {
+  if verdict is :sample(sample) { sample } else { @filling.size - 1 }
+}
+
+// The blocks are too many for a core's cache, so a record's place is fetched this many records
+// early.
+const lookahead = 6
+
+inline fn Piles.prefetch(self, verdict: Verdict) {
+  bytes = @filling[@pile_of(verdict)].bytes
+  for line in 0..7 { bytes.prefetch(bytes.size + 64 * line) }
+}
+
+// Takes back blocks that have been written, to use their memory again.
+pub fn Piles.recycle(edit self, take written: List<Block>) {
+  for block in take written { @spares.push(take block.bytes) }
 }
 
 // Those of the first n records that were given to this sample, or to none, whole and in order.

@@ -1,6 +1,6 @@
 // Streams the reads through all the cores, and adds each pile to its file in the input's order.
 import cores
-import ./batch
+import ./batch { Batch }
 import ./classifier { Classifier }
 import ./fastq
 import ./findings { Findings }
@@ -78,12 +78,16 @@ pub fn sort_reads(
   }
 }
 
+// Memory that a thread has finished with, and keeps for its next job.
+data Spares { buffer: List<u8> = [], blocks: List<piles.Block> = [] }
+
 fn work(classifier: Classifier, files: PileFiles) {
+  var spares = Spares {}
   while schedule.changed.wait_for_item(() => Jobs.next_job()) is :ok(job) {
     match take job {
       :feed(feeder) => split_and_read_ahead(feeder)
-      :cut(cutter) => cut_and_judge(cutter, classifier)
-      :deal(dealer, :judged(judged)) => deal_and_write(dealer, judged, files)
+      :cut(cutter) => cut_and_judge(cutter, classifier, edit spares)
+      :deal(dealer, :judged(judged)) => deal_and_write(dealer, judged, files, edit spares)
       :deal(_, :damaged(damage)) => fail damage
       :deal(_, :unreadable(reason)) => fail reason
       :sync => {
@@ -102,8 +106,8 @@ fn split_and_read_ahead(take feeder: Feeder) {
   Jobs.add_feed(number, feed)
 }
 
-fn cut_and_judge(take cutter: Cutter, classifier: Classifier) {
-  cut = cutter.next(() => Jobs.next_feed()) catch e {
+fn cut_and_judge(take cutter: Cutter, classifier: Classifier, edit spares: Spares) {
+  cut = cutter.next(edit spares.buffer, () => Jobs.next_feed()) catch e {
     return Jobs.add_outcome(Jobs.reserve_outcome(none), :unreadable(e))
   }
 
@@ -116,9 +120,11 @@ fn cut_and_judge(take cutter: Cutter, classifier: Classifier) {
   Jobs.add_outcome(number, Outcome.judged(batch.judge(classifier, chunk)) catch e { :damaged(e) })
 }
 
-fn deal_and_write(take dealer: Dealer, take judged: batch.Batch, files: PileFiles) {
+fn deal_and_write(take dealer: Dealer, take judged: Batch, files: PileFiles, edit spares: Spares) {
   dealer.findings.add(judged)
+  dealer.piles.recycle(spares.blocks.take())
   full = dealer.piles.deal(judged.bytes, judged.records, judged.verdicts)
   Jobs.return_dealer(dealer, judged.bytes.size)
   for block in full { files.write(block) }
+  spares = Spares { buffer: take judged.bytes, blocks: full }
 }

@@ -3,7 +3,7 @@ import ./barcode { Length }
 import ./fastq { Chunk, Damaged, Parsed, Record }
 
 pub fn parse(chunk: Chunk, first_length: Length, second_length: Length) -> Parsed fails Damaged {
-  bytes = chunk.bytes[..]
+  bytes = chunk.buffer[..chunk.end]
   var records = List<Record>(), first_tags = List<u8>(), second_tags = List<u8>()
   var at = chunk.start
   while at < bytes.size {

@@ -49,7 +49,13 @@ pub fn unpack_segments(take segments: List<Segment>, step: Size) -> Unpacked {
       var ahead = segment
       ahead.read_ahead()
       decoder.join(ahead)
-      while expanding.fill(edit out, out.size + step, () => decoder.next()) {}
+      loop {
+        (start, limit) = (out.size, out.size + step)
+        out.grow_to(limit + expander.overshoot, '?')
+        end = expanding.fill(edit out, start, limit, () => decoder.next())
+        out.truncate(end)
+        if end < limit { break }
+      }
     }
 
     decoder.finish()
