@@ -8,14 +8,18 @@ import ./huffman { Code, CodeLength }
 // How far back a copy may start.
 pub const window_bytes = 32_768
 
-// A length times 65,536, plus a distance. A length of 1 is a literal, which is the lowest byte.
+// The longest copy that's expanded in one move.
+pub const short_copy = 32
+
+// A length times 65,536, plus a distance less 1. A length of 1 is a literal byte. Its distance is
+// how far that is from the end of a list of all the bytes, so that it can be copied like anything
+// else.
 pub type Token = u32
 
 pub inline fn length_of(token: Token) -> Size { token >> 16 }
-pub inline fn distance_of(token: Token) -> Size { token & 0xffff }
+pub inline fn distance_of(token: Token) -> Size { 1 + Int(token % window_bytes) }
 
-// A literal has a harmless distance too, so that it can be treated as a copy and then corrected.
-inline fn literal(byte: Size) -> Token { u32((1 << 16) + 1024 + byte) }
+inline fn literal(byte: Size) -> Token { u32((1 << 16) + 255 - byte) }
 
 // Returns at least 57 bits.
 pub inline fn peek(input: [u8], at: Size) -> u64 {
@@ -38,7 +42,7 @@ const distance_symbols = 30
 data Range { base: u16, extra_bits: CodeLength }
 
 const lengths = ranges(first: 3, per_step: 4, count: 28) + [Range { base: 258, extra_bits: 0 }]
-const distances = ranges(first: 1, per_step: 2, count: distance_symbols)
+const distances = ranges(first: 0, per_step: 2, count: distance_symbols)
 
 fn ranges(first: u16, per_step: Int, count: Int) -> List<Range> {
   var base = first
@@ -179,6 +183,7 @@ fn Shortcuts.fill(edit self, codes: Codes) {
 
 inline fn Shortcuts.add_length(edit self, codes: Codes, bits: Size, count: Size, base: Size) {
   @tokens.set(bits, count, 0, base)
+  if length_of(u32(base)) > short_copy { return }
   for far in codes.distances.words {
     both = count + far.size
     if both > key_bits { break }
@@ -207,7 +212,7 @@ inline fn Shortcuts.read(self, input: [u8], edit at: Size, edit out: List<Token>
       far = Int(bits % distance_key_count)
       size = @distances.sizes[far]
       if middle == 0 or size == 0 { break }
-      out.push(@tokens.bases[key] + @distances.value(far, bits))
+      push_halves_if_long(edit out, @tokens.bases[key] + @distances.value(far, bits))
       held -= middle
     } else {
       out.push(@tokens.value(key, bits))
@@ -226,6 +231,15 @@ inline fn Shortcuts.read(self, input: [u8], edit at: Size, edit out: List<Token>
   }
 
   at = 8 * next - held
+}
+
+// Two short copies are quicker to expand than one long one. This has no branch to guess wrong.
+inline fn push_halves_if_long(edit out: List<Token>, token: Token) {
+  is_long = length_of(token) > short_copy
+  half = if is_long { (token >> 17) << 16 } else { 0 }
+  out.push(token - half)
+  out.push(half + (token & 0xffff))
+  out.truncate(out.size - Int(not is_long))
 }
 
 // A block that's being read.

@@ -16,10 +16,12 @@ pub type Expander {
 pub fn Expander.new() -> Expander { Expander {} }
 
 // A short copy always moves this many bytes, and those that weren't wanted are written over later.
-const stride = 32
+const stride = deflate.short_copy
 
-// How far past the limit a token may write.
-pub const overshoot = 258 + 2 * stride
+// The room that's needed past the limit, for the last token, and then for a list of all the bytes.
+const token_room = 258 + stride
+pub const overshoot = token_room + 256 + stride
+const all_bytes: List<u8> = List.filled_by(256, byte => u8(byte))
 
 // Writes from `start` until it reaches `limit` or the parts run out, and returns where it got to.
 // `out[..start]` has to end with the last `deflate.window_bytes` that were written, or all of them.
@@ -77,29 +79,25 @@ simd fn expand(tokens: [Token], edit out: [u8], start: Size, limit: Size) -> (Si
     fails Problem {
   require limit + overshoot <= out.size
 
+  literals_end = limit + token_room + 256
+  out[literals_end - 256..literals_end].copy_from(all_bytes)
+
   var at = start, count: Size = 0
   loop {
-    // This many short tokens can't pass the limit.
-    if at >= deflate.window_bytes {
-      for token in tokens[count..].first_items(max(limit - at, 0) / stride) {
-        (length, distance) = (length_of(token), distance_of(token))
-        if length > stride or length > distance { break }
-        out.copy32(at - distance, at)
-
-        // This is the literal, if the length is 1. Otherwise it's past the end of the copy.
-        out[at + 2 * length - 2] = u8.wrap(token)
-        at += length
-        count += 1
-      }
+    if deflate.window_bytes <= at < limit {
+      count += copy_short(tokens[count..], edit out, edit at, limit, literals_end)
     }
 
     if count == tokens.size or at >= limit { return (count, at) }
     token = tokens[count]
     (length, distance) = (length_of(token), distance_of(token))
     if length == 1 {
-      out[at] = u8.wrap(token)
+      out[at] = out[literals_end - distance]
     } else if distance > at {
       fail Problem.corrupt
+    } else if distance == 1 {
+      run = [out[at - 1]; stride]
+      for done in 0..length by stride { out[at + done..][..stride].copy_from(run) }
     } else {
       // A copy that overlaps itself repeats, so each step can reach back twice as far as the last.
       var done = 0, back = distance
@@ -113,4 +111,28 @@ simd fn expand(tokens: [Token], edit out: [u8], start: Size, limit: Size) -> (Si
     at += length
     count += 1
   }
+}
+
+// Does the tokens that take just one stride, up to the first that doesn't, and returns how many.
+inline fn copy_short(
+  tokens: [Token],
+  edit out: [u8],
+  edit at: Size,
+  limit: Size,
+  literals_end: Size,
+) -> Size {
+  require deflate.window_bytes <= at < limit <= literals_end, literals_end + stride <= out.size
+
+  start = at
+  batch = tokens.first_items((limit - at) / stride)
+  for count, token in batch {
+    invariant start <= at <= start + stride * count
+
+    (length, distance) = (length_of(token), distance_of(token))
+    if length > stride or length > distance { return count }
+    out.copy32((if length == 1 { literals_end } else { at }) - distance, at)
+    at += length
+  }
+
+  batch.size
 }

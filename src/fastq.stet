@@ -44,7 +44,7 @@ pub fn Chunker.new(chunk_bytes: ChunkSize, history_bytes: Size) -> Chunker {
 }
 
 // How far past its limit a source may write.
-pub const slack = 512
+pub const slack = 1024
 
 // Returns about `chunk_bytes` of whole records, or more if one record needs it. The source writes
 // in a buffer from one place up to another, and returns where it got to. If that's short of the

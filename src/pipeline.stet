@@ -6,7 +6,7 @@ import ./fastq
 import ./findings { Findings }
 import ./input { Cutter, Feeder, Input }
 import ./output { PileFiles }
-import ./piles { Piles }
+import ./piles { Block, Piles }
 import ./schedule { Dealer, Outcome, Schedule }
 import ./sheet { Sheet }
 import ./splitter
@@ -41,8 +41,8 @@ locked port Jobs = Schedule {
   reserve_feed,
   add_feed,
   next_feed,
-  reserve_outcome,
-  return_idle_cutter,
+  return_cutter,
+  fail_input,
   add_outcome,
   return_dealer,
   end_sync,
@@ -67,7 +67,13 @@ pub fn sort_reads(
     findings: Findings(sample_count),
   }
 
-  limits = schedule.Limits { max_waiting: sizes.workers + 1, bytes_per_sync: sizes.bytes_per_sync }
+  limits = schedule.Limits {
+    max_feeds: sizes.workers + 1,
+    low_feeds: 3,
+    max_chunks: 2 * sizes.workers,
+    bytes_per_sync: sizes.bytes_per_sync,
+  }
+
   with Jobs = Schedule(feeder, cutter, dealer, limits) {
     // One of the threads is usually waiting for the disk.
     cores.each(sizes.workers + 1, _ => work(classifier, files))
@@ -78,16 +84,14 @@ pub fn sort_reads(
   }
 }
 
-// Memory that a thread has finished with, and keeps for its next job.
-data Spares { buffer: List<u8> = [], blocks: List<piles.Block> = [] }
-
 fn work(classifier: Classifier, files: PileFiles) {
-  var spares = Spares {}
+  var written = List<Block>()
   while schedule.changed.wait_for_item(() => Jobs.next_job()) is :ok(job) {
     match take job {
       :feed(feeder) => split_and_read_ahead(feeder)
-      :cut(cutter) => cut_and_judge(cutter, classifier, edit spares)
-      :deal(dealer, :judged(judged)) => deal_and_write(dealer, judged, files, edit spares)
+      :cut(cutter, spare) => cut(cutter, spare)
+      :judge(number, chunk) => Jobs.add_outcome(number, judge(classifier, chunk))
+      :deal(dealer, :judged(judged)) => deal_and_write(dealer, judged, files, edit written)
       :deal(_, :damaged(damage)) => fail damage
       :deal(_, :unreadable(reason)) => fail reason
       :sync => {
@@ -106,25 +110,25 @@ fn split_and_read_ahead(take feeder: Feeder) {
   Jobs.add_feed(number, feed)
 }
 
-fn cut_and_judge(take cutter: Cutter, classifier: Classifier, edit spares: Spares) {
-  cut = cutter.next(edit spares.buffer, () => Jobs.next_feed()) catch e {
-    return Jobs.add_outcome(Jobs.reserve_outcome(none), :unreadable(e))
-  }
-
-  (number, chunk) = match take cut {
-    :chunk(whole) => (Jobs.reserve_outcome(cutter), whole)
-    :last(rest) => (Jobs.reserve_outcome(none), rest)
-    :needs_feed => return Jobs.return_idle_cutter(cutter)
-  }
-
-  Jobs.add_outcome(number, Outcome.judged(batch.judge(classifier, chunk)) catch e { :damaged(e) })
+fn cut(take cutter: Cutter, take spare: List<u8>) {
+  next = cutter.next(edit spare, () => Jobs.next_feed()) catch e { return Jobs.fail_input(e) }
+  Jobs.return_cutter(cutter, next, spare)
 }
 
-fn deal_and_write(take dealer: Dealer, take judged: Batch, files: PileFiles, edit spares: Spares) {
+fn judge(classifier: Classifier, take chunk: fastq.Chunk) -> Outcome {
+  :judged(batch.judge(classifier, chunk) catch damage { return :damaged(damage) })
+}
+
+// `written` keeps the blocks until this thread next has the dealer, which uses their memory again.
+fn deal_and_write(
+  take dealer: Dealer,
+  take judged: Batch,
+  files: PileFiles,
+  edit written: List<Block>,
+) {
   dealer.findings.add(judged)
-  dealer.piles.recycle(spares.blocks.take())
-  full = dealer.piles.deal(judged.bytes, judged.records, judged.verdicts)
-  Jobs.return_dealer(dealer, judged.bytes.size)
-  for block in full { files.write(block) }
-  spares = Spares { buffer: take judged.bytes, blocks: full }
+  dealer.piles.recycle(written.take())
+  written = dealer.piles.deal(judged.bytes, judged.records, judged.verdicts)
+  Jobs.return_dealer(dealer, take judged.bytes)
+  for block in written { files.write(block) }
 }

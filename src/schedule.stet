@@ -9,10 +9,10 @@
 // one more job is to sync what has been written so far.
 import tasks
 import ./batch { Batch }
-import ./fastq
+import ./fastq { Chunk }
 import ./findings { Findings }
 import ./in_order { InOrder }
-import ./input { Cutter, Feed, Feeder }
+import ./input { Cut, Cutter, Feed, Feeder }
 import ./piles { Piles }
 
 pub data Dealer { piles: Piles, findings: Findings }
@@ -20,13 +20,18 @@ pub data Dealer { piles: Piles, findings: Findings }
 // A failure waits its turn as a batch does, so that the one that's reported is the input's first.
 pub type Outcome = judged(Batch) | damaged(fastq.Damaged) | unreadable(input.Unreadable)
 
-pub type Job = feed(Feeder) | cut(Cutter) | deal(Dealer, Outcome) | sync | stop
+pub type Job =
+  | feed(Feeder)
+  | cut(Cutter, spare: List<u8>)
+  | judge(Size, Chunk)
+  | deal(Dealer, Outcome)
+  | sync
+  | stop
 
 pub const changed = tasks.Notify.new()
 
-// `max_waiting` limits the segments that are ahead of the cutter, and the chunks ahead of the
-// dealer.
-pub data Limits { max_waiting: Size, bytes_per_sync: Size }
+// These limit the segments that are ahead of the cutter, and the chunks ahead of the dealer.
+pub data Limits { max_feeds: Size, low_feeds: Size, max_chunks: Size, bytes_per_sync: Size }
 
 pub type Schedule {
   limits: Limits,
@@ -35,6 +40,8 @@ pub type Schedule {
   cutter: Cutter?,
   cutter_needs_feed: Bool = false,
   has_ended: Bool = false,
+  buffers: List<List<u8>> = [],  // from chunks that have been dealt
+  to_judge: Deque<(Size, Chunk)> = Deque(),
   outcomes: InOrder<Outcome> = InOrder(),
   dealer: Dealer?,
   is_syncing: Bool = false,
@@ -50,21 +57,27 @@ pub fn Schedule.new(
   Schedule { limits, feeder, cutter, dealer }
 }
 
-// Returns none if there's nothing to do until the schedule has `changed`.
+// Returns none if there's nothing to do until the schedule has `changed`. Cutting comes first,
+// since expanding gzip data is the longest of the steps that go in order.
 pub fn Schedule.next_job(edit self) -> Job? {
   if @is_done() { return :stop }
+  if @can_cut() and @cutter.take() is some(cutter) { return :cut(cutter, @buffers.pop() else []) }
   if not @is_syncing and @unsynced_bytes >= @limits.bytes_per_sync {
     (@is_syncing, @unsynced_bytes) = (true, 0)
     return :sync
   }
 
+  if @feeds.size() < @limits.low_feeds and @feeder.take() is some(feeder) { return :feed(feeder) }
   if @outcomes.is_ready() and @dealer.take() is some(dealer) {
     return :deal(dealer, @outcomes.pop() else panic("it's ready"))
   }
 
-  can_cut = @outcomes.size() < @limits.max_waiting and (@feeds.is_ready() or not @cutter_needs_feed)
-  if can_cut and @cutter.take() is some(cutter) { return :cut(cutter) }
-  if @feeds.size() < @limits.max_waiting { :feed(try @feeder.take()) } else { none }
+  if @to_judge.pop_front() is some((number, chunk)) { return :judge(number, chunk) }
+  if @feeds.size() < @limits.max_feeds { :feed(try @feeder.take()) } else { none }
+}
+
+fn Schedule.can_cut(self) -> Bool {
+  @outcomes.size() < @limits.max_chunks and (@feeds.is_ready() or not @cutter_needs_feed)
 }
 
 fn Schedule.is_done(self) -> Bool { @has_ended and @outcomes.size() == 0 }
@@ -86,17 +99,17 @@ pub fn Schedule.next_feed(edit self) -> Feed? {
   @feeds.pop()
 }
 
-// Takes the cutter back, unless the input has ended, and returns the number of its chunk.
-pub fn Schedule.reserve_outcome(edit self, take cutter: Cutter?) -> Size {
-  (@has_ended, @cutter_needs_feed) = (cutter is none, false)
-  @cutter = cutter
+pub fn Schedule.return_cutter(edit self, take cutter: Cutter, take cut: Cut, take spare: List<u8>) {
+  if not spare.is_empty() { @buffers.push(spare) }
+  (@has_ended, @cutter_needs_feed) = (cut is :last(_), cut is :needs_feed)
+  if not @has_ended { @cutter = cutter }
+  if take cut is :chunk(chunk) | :last(chunk) { @to_judge.push_back((@outcomes.reserve(), chunk)) }
   changed.wake_all()
-  @outcomes.reserve()
 }
 
-pub fn Schedule.return_idle_cutter(edit self, take cutter: Cutter) {
-  (@cutter, @cutter_needs_feed) = (cutter, true)
-  changed.wake_all()
+pub fn Schedule.fail_input(edit self, take reason: input.Unreadable) {
+  @has_ended = true
+  @add_outcome(@outcomes.reserve(), :unreadable(reason))
 }
 
 pub fn Schedule.add_outcome(edit self, number: Size, take outcome: Outcome) {
@@ -104,9 +117,10 @@ pub fn Schedule.add_outcome(edit self, number: Size, take outcome: Outcome) {
   changed.wake_all()
 }
 
-pub fn Schedule.return_dealer(edit self, take dealer: Dealer, dealt_bytes: Size) {
+pub fn Schedule.return_dealer(edit self, take dealer: Dealer, take buffer: List<u8>) {
   @dealer = dealer
-  @unsynced_bytes += dealt_bytes
+  @unsynced_bytes += buffer.size
+  @buffers.push(buffer)
   changed.wake_all()
 }
 
