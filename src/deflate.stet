@@ -3,7 +3,7 @@
 // That's most of the work of unpacking, and it needs nothing from earlier blocks. Places in the
 // input are counted in bits. A function may read past the input's end, where it finds zeros, and
 // its caller then waits for more input instead of using the answer.
-import ./huffman { Code, CodeLength }
+import ./huffman { Code, CodeLength, Word }
 
 // How far back a copy may start.
 pub const window_bytes = 32_768
@@ -138,11 +138,16 @@ type Table<n> {
   bases: [Base; n] = [0; n],
 }
 
-// Sets every key that starts with these `count` bits.
-inline fn Table.set(edit self, bits: Size, count: Size, size: Size, base: Size) {
-  for key in bits..n by 1 << count {
-    (@sizes[key], @extra_starts[key], @bases[key]) = (u8(size), u8(count), u32(base))
-  }
+// A table is built for keys of one bit, then of two, and so on. This makes it ready for `count`.
+inline fn Table.widen(edit self, count: Size) {
+  half = 1 << (count - 1)
+  @sizes.copy_items(0, half, half)
+  @extra_starts.copy_items(0, half, half)
+  @bases.copy_items(0, half, half)
+}
+
+inline fn Table.set(edit self, key: Size, count: Size, size: Size, base: Size) {
+  (@sizes[key], @extra_starts[key], @bases[key]) = (u8(size), u8(count), u32(base))
 }
 
 inline fn Table.value(self, key: Size, bits: u64) -> Token {
@@ -160,36 +165,43 @@ type Shortcuts {
 }
 
 fn Shortcuts.fill(edit self, codes: Codes) {
-  for far in codes.distances.words {
-    if far.size <= distance_key_bits and distances.get(far.symbol) is some(distance) {
-      @distances.set(far.bits, far.size, far.size + distance.extra_bits, distance.base)
+  for count in 1..=distance_key_bits {
+    @distances.widen(count)
+    for far in codes.distances.words_of_size(count) {
+      distance = distances.get(far.symbol) else continue
+      @distances.set(far.bits, count, count + distance.extra_bits, distance.base)
     }
   }
 
-  for word in codes.lengths.words {
-    if word.size > key_bits { break }
-    if word.symbol < end_of_block {
-      @tokens.set(word.bits, word.size, word.size, literal(word.symbol))
-    }
-
-    length = lengths.get(Int(word.symbol) - end_of_block - 1) else continue
-    middle = Int(word.size + length.extra_bits)
-    if middle > key_bits { continue }
-    for extra in 0..1 << length.extra_bits {
-      @add_length(codes, word.bits + (extra << word.size), middle, (length.base + extra) << 16)
+  for count in 1..=key_bits {
+    @tokens.widen(count)
+    for word in codes.lengths.words {
+      if word.size > count { break }
+      if word.symbol > end_of_block {
+        @add_copies(codes, word, count)
+      } else if word.symbol < end_of_block and word.size == count {
+        @tokens.set(word.bits, count, count, literal(word.symbol))
+      }
     }
   }
 }
 
-inline fn Shortcuts.add_length(edit self, codes: Codes, bits: Size, count: Size, base: Size) {
-  @tokens.set(bits, count, 0, base)
-  if length_of(u32(base)) > short_copy { return }
-  for far in codes.distances.words {
-    both = count + far.size
-    if both > key_bits { break }
-    distance = distances.get(far.symbol) else continue
-    all_bits = bits + (Int(far.bits) << count)
-    @tokens.set(all_bits, both, both + distance.extra_bits, base + distance.base)
+// Adds the copies that start with this length's word, and take `count` bits to tell.
+inline fn Shortcuts.add_copies(edit self, codes: Codes, word: Word, count: Size) {
+  length = lengths.get(word.symbol - end_of_block - 1) else return
+  middle = Int(word.size + length.extra_bits)
+  if middle > count { return }
+  for extra in 0..1 << length.extra_bits {
+    (key, base) = (word.bits + (extra << word.size), (length.base + extra) << 16)
+    if middle == count {
+      @tokens.set(key, count, 0, base)
+    } else if length.base + extra <= short_copy {
+      for far in codes.distances.words_of_size(count - middle) {
+        distance = distances.get(far.symbol) else continue
+        whole_key = key + (Int(far.bits) << middle)
+        @tokens.set(whole_key, count, count + distance.extra_bits, base + distance.base)
+      }
+    }
   }
 }
 

@@ -11,7 +11,7 @@ const table_bits = 9
 
 pub type Code {
   pub readonly words: List<Word>,  // shortest first
-  counts: [Size; max_bits + 1],    // how many there are of each size
+  ends: [Size; max_bits + 1],      // where those of each size end
   table: List<u16>,                // a symbol times 16, plus its size, or 0 for a longer word
 }
 
@@ -49,7 +49,13 @@ pub fn Code.of(sizes: [CodeLength]) -> Code? {
     }
   }
 
-  Code { words, counts, table }
+  Code { words, ends: places, table }
+}
+
+pub inline fn Code.words_of_size(self, size: Int) -> [Word] {
+  require 1 <= size <= max_bits
+
+  @words[@ends[size - 1]..@ends[size]]
 }
 
 // Returns the symbol that the bits start with, and its size.
@@ -60,12 +66,12 @@ pub inline fn Code.read(self, bits: u64) -> (Size, CodeLength)? {
 
 // The words of one size are consecutive numbers, if they're read from their highest bit.
 fn Code.read_long(self, bits: u64) -> (Size, CodeLength)? {
-  var rank = 0, place = 0
+  var rank = 0
   for size in 1..=max_bits {
     rank = 2 * rank + Int((bits >> (size - 1)) & 1)
-    if rank < @counts[size] { return (@words[place + rank].symbol, u8(size)) }
-    rank -= @counts[size]
-    place += @counts[size]
+    words = @words_of_size(size)
+    if words.get(rank) is some(word) { return (word.symbol, word.size) }
+    rank -= words.size
   }
 
   none

@@ -8,7 +8,12 @@ import ./members { Segment }
 pub type SegmentSize = Size where it > 0
 
 // `pending` is the start of the next segment, and `guess` is the bit at which it has a block.
-pub type Splitter { segment_bytes: SegmentSize, pending: List<u8> = [], guess: Size? = none }
+pub type Splitter {
+  segment_bytes: SegmentSize,
+  pending: List<u8> = [],
+  guess: Size? = none,
+  last_size: Size = 0,
+}
 
 pub fn Splitter.new(segment_bytes: SegmentSize) -> Splitter { Splitter { segment_bytes } }
 
@@ -19,9 +24,9 @@ const header_bytes = 600
 // adds to a list until it has the given size, or else returns false because the input has ended.
 pub fn Splitter.next<E>(edit self, source: fn(edit List<u8>, Size) -> Bool fails E) -> Segment?
     fails E {
-  var bytes = @pending.take(), searched: Size = @segment_bytes, found: Size? = none
-  bytes.reserve_exact(@segment_bytes + @segment_bytes / 2)
-  step = @segment_bytes.ceil_div(16)
+  step = @segment_bytes.ceil_div(32)
+  var bytes = @pending.take(), searched = @search_start(), found: Size? = none
+  bytes.reserve_exact(searched + 2 * step + header_bytes)
   while found is none and searched < 3 * @segment_bytes {
     if not source(edit bytes, searched + step + header_bytes) {
       return if bytes.is_empty() { none } else { Segment(bytes, @guess.take()) }
@@ -33,9 +38,20 @@ pub fn Splitter.next<E>(edit self, source: fn(edit List<u8>, Size) -> Bool fails
 
   // Two segments may share a byte.
   end = found else (8 * searched)
-  @pending = bytes[end / 8..]
+  (@pending, @last_size) = (bytes[end / 8..], end / 8)
   bytes.truncate(end.ceil_div(8))
   Segment(bytes, replace(edit @guess, found.map(bit => bit % 8)))
+}
+
+// A packer's blocks tend to be of nearly one size. So this segment can probably end where the last
+// one did, and looking from just before there saves searching half a block.
+fn Splitter.search_start(self) -> Size {
+  likely = @last_size - @last_size / 128
+  if @segment_bytes < likely < @segment_bytes + @segment_bytes / 2 {
+    likely
+  } else {
+    @segment_bytes
+  }
 }
 
 // Returns the first bit in `bytes[start..end]` at which there seems to be a block that has its own
