@@ -9,7 +9,7 @@ fn suspects(reads: [(Str, Int)]) -> List<Suspect> {
   plate = sheet.parse("sample,barcode1,barcode2\n{rows}")
   classifier = Classifier(plate, Tolerance { first: 1, second: 1 })
   text = reads.map(((tags, count)) => "@r:{tags}\n\n+\n\n".repeat(count)).join("")
-  var run = Findings(plate.samples.size)
+  var run = Findings(plate)
   run.add(batch.judge(classifier, fastq.Chunk.of(text)))
   find_suspects(plate, classifier, run)
 }

@@ -62,10 +62,7 @@ pub fn sort_reads(
 
   sample_count = plate.samples.size
   (cutter, feeder) = reads.start(sizes.chunk_bytes, sizes.segment_bytes)
-  dealer = Dealer {
-    piles: Piles(sample_count, sizes.block_bytes),
-    findings: Findings(sample_count),
-  }
+  dealer = Dealer { piles: Piles(sample_count, sizes.block_bytes), findings: Findings(plate) }
 
   limits = schedule.Limits {
     max_feeds: sizes.workers + 1,
