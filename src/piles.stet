@@ -10,8 +10,8 @@ pub data Block { pile: Size, offset: Size, bytes: List<u8> }
 
 pub type BlockSize = Size where it > 0
 
-// Smaller blocks are slower to write, and larger ones no faster.
-const usual_block_bytes = 32 << 10
+// A run took 4% longer with 32 KB, and no less with 128 KB.
+const usual_block_bytes = 64 << 10
 const page_bytes = 4 << 10
 const memory_to_aim_for = 64 << 20
 

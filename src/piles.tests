@@ -36,8 +36,8 @@ test "a pile's blocks follow one another, and all but the last are full" (
 }
 
 test block_size_for {
-  1       => 32_768
-  2048    => 32_768
-  2049    => 16_384
+  1       => 65_536
+  1024    => 65_536
+  1025    => 32_768
   100_000 => 4096
 }

@@ -27,8 +27,8 @@ pub data Sizes {
 
 pub fn sizes_for(plate: Sheet) -> Sizes {
   Sizes {
-    segment_bytes: 256 << 10,
-    chunk_bytes: 256 << 10,  // This stays in a core's cache from being read to being dealt.
+    segment_bytes: 256 << 10,  // This is several of a usual packer's blocks.
+    chunk_bytes: 320 << 10,    // This fits in a core's cache, with room to spare.
     block_bytes: piles.block_size_for(plate.samples.size),
     max_open_files: output.spare_files(),
     bytes_per_sync: 32 << 20,
@@ -65,8 +65,8 @@ pub fn sort_reads(
   dealer = Dealer { piles: Piles(sample_count, sizes.block_bytes), findings: Findings(plate) }
 
   limits = schedule.Limits {
-    max_feeds: sizes.workers + 1,
-    low_feeds: 3,
+    max_feeds: sizes.workers + 2,
+    low_feeds: sizes.workers / 2 + 1,
     max_chunks: 2 * sizes.workers,
     bytes_per_sync: sizes.bytes_per_sync,
   }
