@@ -7,6 +7,7 @@ pub data Batch {
   bytes: List<u8>,  // the chunk's buffer
   records: List<Record>,
   verdicts: List<Verdict>,
+  first_blank_line: Int?,  // if the chunk ends with blank lines
   counts: Counts,
   swaps: List<Pair>,
 
@@ -63,7 +64,9 @@ pub fn judge(classifier: Classifier, take chunk: fastq.Chunk) -> Batch {
     }
   }
 
+  ends_blank = (parsed.records.last()?.end else chunk.start) < chunk.end
   Batch {
+    first_blank_line: if ends_blank { chunk.lines_before + 4 * verdicts.size + 1 } else { none },
     bytes: chunk.into_buffer(),
     records: take parsed.records,
     verdicts,

@@ -1,13 +1,14 @@
 // Streams the reads through all the cores, and adds each pile to its file in the input's order.
 import cores
-import ./batch { Batch }
+import ./batch
 import ./classifier { Classifier }
+import ./dealing { Dealer, Outcome }
 import ./fastq
 import ./findings { Findings }
 import ./input { Cutter, Feeder, Input }
 import ./output { PileFiles }
 import ./piles { Block, Piles }
-import ./schedule { Dealer, Outcome, Schedule }
+import ./schedule { Schedule }
 import ./sheet { Sheet }
 import ./splitter
 
@@ -88,9 +89,7 @@ fn work(classifier: Classifier, files: PileFiles) {
       :feed(feeder) => split_and_read_ahead(feeder)
       :cut(cutter, spare) => cut(cutter, spare)
       :judge(number, chunk) => Jobs.add_outcome(number, judge(classifier, chunk))
-      :deal(dealer, :judged(judged)) => deal_and_write(dealer, judged, files, edit written)
-      :deal(_, :damaged(damage)) => fail damage
-      :deal(_, :unreadable(reason)) => fail reason
+      :deal(dealer, outcome) => deal_and_write(dealer, outcome, files, edit written)
       :sync => {
         files.sync()
         Jobs.end_sync()
@@ -119,11 +118,11 @@ fn judge(classifier: Classifier, take chunk: fastq.Chunk) -> Outcome {
 // `written` keeps the blocks until this thread next has the dealer, which uses their memory again.
 fn deal_and_write(
   take dealer: Dealer,
-  take judged: Batch,
+  take outcome: Outcome,
   files: PileFiles,
   edit written: List<Block>,
 ) {
-  dealer.findings.add(judged)
+  judged = dealer.accept(outcome)
   dealer.piles.recycle(written.take())
   written = dealer.piles.deal(judged.bytes, judged.records, judged.verdicts)
   Jobs.return_dealer(dealer, take judged.bytes)

@@ -124,3 +124,43 @@ test "every read lands where the plain version puts it" (
   expect found.counts.swapped == places.count(place => place is :swap)
   expect found.swaps.values().sum() == found.counts.swapped
 }
+
+fn small_sizes(chunk_bytes: Size) -> Sizes {
+  Sizes {
+    segment_bytes: 40,
+    chunk_bytes,
+    block_bytes: 16,
+    max_open_files: 1,
+    bytes_per_sync: 1,
+    workers: 3,
+  }
+}
+
+fn sort_file(chunk_bytes: Size) -> Findings {
+  plate = sheet.parse("sample,barcode1,barcode2\na,AA,CC\nb,GG,TT")
+  io.make_folders("out")
+  sorter = Classifier(plate, Tolerance { first: 0, second: 0 })
+  sort_reads(plate, sorter, input.open("in"), "out", small_sizes(chunk_bytes))
+}
+
+fn read_with(tags: Str) -> Text { "@r:{tags}\nA\n+\nI\n" }
+
+fn first_damage(reads: Str, chunk_bytes: Size) -> fastq.Damaged? {
+  io.save("in", reads)
+  _ = sort_file(chunk_bytes) catch fastq.Damaged(damage) { return damage }
+  none
+}
+
+test "wherever the chunks end, the first damage is the one reported"
+    with Fs, Disk, FileInfo, FileControl = FakeDisk.new() {
+  good = read_with("AA+CC")
+  expect first_damage("{good}{good}@r\nA\n-\nI\n{good}>r\n", each(1..40))
+    == fastq.Damaged { line: 11, problem: :no_plus }
+}
+
+test "wherever the chunks end, blank lines may only come last"
+    with Fs, Disk, FileInfo, FileControl = FakeDisk.new() {
+  (good, after) = (read_with("AA+CC"), each("", "@r\n", read_with("GG+TT")))
+  expect first_damage("{good}{"\n".repeat(8)}{after}", each(1..40))
+    == if after == "" { none } else { fastq.Damaged { line: 5, problem: :no_header } }
+}

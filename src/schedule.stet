@@ -8,17 +8,10 @@
 // The disk is slower than all of that, and the system wouldn't start on it until the final sync. So
 // one more job is to sync what has been written so far.
 import tasks
-import ./batch { Batch }
+import ./dealing { Dealer, Outcome }
 import ./fastq { Chunk }
-import ./findings { Findings }
 import ./in_order { InOrder }
 import ./input { Cut, Cutter, Feed, Feeder }
-import ./piles { Piles }
-
-pub data Dealer { piles: Piles, findings: Findings }
-
-// A failure waits its turn as a batch does, so that the one that's reported is the input's first.
-pub type Outcome = judged(Batch) | damaged(fastq.Damaged) | unreadable(input.Unreadable)
 
 pub type Job =
   | feed(Feeder)
