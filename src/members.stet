@@ -43,10 +43,16 @@ pub fn Segment.new(take bytes: List<u8>, guess: Size?) -> Segment {
   Segment { guess, decoder: Decoder { stage: :block_header, input: bytes, at: guess else 0 } }
 }
 
+// A segment of tiny blocks would take far more memory as parts, so the rest is read in its turn.
+const max_parts_ahead = 1024
+
 // Reads as much as it can without the earlier segments. A failure is left for `next` to find again.
 pub fn Segment.read_ahead(edit self) {
   if @guess is none { return }
-  while (@decoder.read_part() catch _ { none }) is some(part) { @decoder.ahead.push_back(part) }
+  for _ in 0..max_parts_ahead {
+    part = (@decoder.read_part() catch _ { return }) else return
+    @decoder.ahead.push_back(part)
+  }
 }
 
 // Adds input, once `next` has returned none. What was read ahead is only used if this decoder has

@@ -164,3 +164,20 @@ test "wherever the chunks end, blank lines may only come last"
   expect first_damage("{good}{"\n".repeat(8)}{after}", each(1..40))
     == if after == "" { none } else { fastq.Damaged { line: 5, problem: :no_header } }
 }
+
+fn try_to_sort() -> Findings? {
+  sort_file(20) catch _ { return none }
+}
+
+test "in any order of the cores, and whatever fails, a run that succeeds has every read"
+    with Fs, Disk, FileInfo, FileControl = FakeDisk.new() {
+  set_time_limit(120s)
+  (a, b, other) = (read_with("AA+CC"), read_with("GG+TT"), read_with("AA+TT"))
+  reads = "{a}{b}{other}{b}{a}"
+  io.save("in", if each(false, true) { gzipped(reads) } else { reads.bytes })
+  found = simulate(try_to_sort) else return
+
+  expect found.counts.by_sample == [2, 2] and found.counts.swapped == 1
+  expect ["a", "b", "undecided"].map(name => io.read_text("out/{name}.fastq"))
+    == [a + a, b + b, other]
+}

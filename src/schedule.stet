@@ -3,7 +3,8 @@
 // Three steps have to be done in order: splitting gzip data into segments, cutting the input into
 // chunks, and dealing those to the piles. A core takes the feeder, the cutter or the dealer out of
 // the schedule, and puts it back as soon as it can. It does the rest of its job beside other cores.
-// That's reading the segment's tokens, judging the chunk, or writing the blocks that have filled.
+// That's reading the segment's tokens, or writing the blocks that have filled. Any core can judge a
+// chunk that has been cut.
 //
 // The disk is slower than all of that, and the system wouldn't start on it until the final sync. So
 // one more job is to sync what has been written so far.
@@ -24,6 +25,7 @@ pub type Job =
 pub const changed = tasks.Notify.new()
 
 // These limit the segments that are ahead of the cutter, and the chunks ahead of the dealer.
+// With fewer than `low_feeds` segments, the cutter is about to run out, and feeding it is urgent.
 pub data Limits { max_feeds: Size, low_feeds: Size, max_chunks: Size, bytes_per_sync: Size }
 
 pub type Schedule {

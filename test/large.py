@@ -1,7 +1,7 @@
 #!/usr/bin/env python3
 """Sorts 400,000 reads among 1,536 samples with the built program, and checks every file.
 
-That's several rounds of chunks on all the cores, with the real vector instructions, and with more
+That's hundreds of chunks on all the cores, with the real vector instructions, and with more
 samples than the program may have open files.
 """
 import collections
