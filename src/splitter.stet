@@ -13,6 +13,7 @@ pub type Splitter {
   pending: List<u8> = [],
   guess: Size? = none,
   last_size: Size = 0,
+  misses: Size = 0,  // how many segments in a row have ended without a guess
 }
 
 pub fn Splitter.new(segment_bytes: SegmentSize) -> Splitter { Splitter { segment_bytes } }
@@ -24,6 +25,8 @@ const header_bytes = 600
 // adds to a list until it has the given size, or else returns false because the input has ended.
 pub fn Splitter.next<E>(edit self, source: fn(edit List<u8>, Size) -> Bool fails E) -> Segment?
     fails E {
+  // Some data has no blocks that can be found, such as what's stored without packing.
+  is_worth_searching = @misses < 2 or @misses % 16 == 0
   step = @segment_bytes.ceil_div(32)
   var bytes = @pending.take(), searched = @search_start(), found: Size? = none
   bytes.reserve_exact(searched + 2 * step + header_bytes)
@@ -32,9 +35,11 @@ pub fn Splitter.next<E>(edit self, source: fn(edit List<u8>, Size) -> Bool fails
       return if bytes.is_empty() { none } else { Segment(bytes, @guess.take()) }
     }
 
-    found = find_block(bytes, searched, searched + step)
+    if is_worth_searching { found = find_block(bytes, searched, searched + step) }
     searched += step
   }
+
+  @misses = if found is none { @misses + 1 } else { 0 }
 
   // Two segments may share a byte.
   end = found else (8 * searched)
