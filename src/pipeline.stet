@@ -46,7 +46,7 @@ locked port Jobs = Schedule {
   fail_input,
   add_outcome,
   return_dealer,
-  end_sync,
+  next_sync,
   finish,
 }
 
@@ -73,8 +73,10 @@ pub fn sort_reads(
   }
 
   with Jobs = Schedule(feeder, cutter, dealer, limits) {
-    // One of the threads is usually waiting for the disk.
-    cores.each(sizes.workers + 1, _ => work(classifier, files))
+    cores.each(sizes.workers + 1, thread => {
+      if thread < sizes.workers { work(classifier, files) } else { keep_syncing(files) }
+    })
+
     dealt = Jobs.finish() else panic("only a failure stops the cores early")
     for block in (take dealt.piles).finish() { files.write(block) }
     files.close()
@@ -90,13 +92,13 @@ fn work(classifier: Classifier, files: PileFiles) {
       :cut(cutter, spare) => cut(cutter, spare)
       :judge(number, chunk) => Jobs.add_outcome(number, judge(classifier, chunk))
       :deal(dealer, outcome) => deal_and_write(dealer, outcome, files, edit written)
-      :sync => {
-        files.sync()
-        Jobs.end_sync()
-      }
       :stop => return
     }
   }
+}
+
+fn keep_syncing(files: PileFiles) {
+  while schedule.sync_is_due.wait_for_item(() => Jobs.next_sync()) is :ok(true) { files.sync() }
 }
 
 fn split_and_read_ahead(take feeder: Feeder) {

@@ -7,7 +7,7 @@
 // chunk that has been cut.
 //
 // The disk is slower than all of that, and the system wouldn't start on it until the final sync. So
-// one more job is to sync what has been written so far.
+// one more thread does nothing but sync what has been written so far.
 import tasks
 import ./dealing { Dealer, Outcome }
 import ./fastq { Chunk }
@@ -19,10 +19,10 @@ pub type Job =
   | cut(Cutter, spare: List<u8>)
   | judge(Size, Chunk)
   | deal(Dealer, Outcome)
-  | sync
   | stop
 
 pub const changed = tasks.Notify.new()
+pub const sync_is_due = tasks.Notify.new()
 
 // These limit the segments that are ahead of the cutter, and the chunks ahead of the dealer.
 // With fewer than `low_feeds` segments, the cutter is about to run out, and feeding it is urgent.
@@ -39,7 +39,6 @@ pub type Schedule {
   to_judge: Deque<(Size, Chunk)> = Deque(),
   outcomes: InOrder<Outcome> = InOrder(),
   dealer: Dealer?,
-  is_syncing: Bool = false,
   unsynced_bytes: Size = 0,
 }
 
@@ -57,11 +56,6 @@ pub fn Schedule.new(
 pub fn Schedule.next_job(edit self) -> Job? {
   if @is_done() { return :stop }
   if @can_cut() and @cutter.take() is some(cutter) { return :cut(cutter, @buffers.pop() else []) }
-  if not @is_syncing and @unsynced_bytes >= @limits.bytes_per_sync {
-    (@is_syncing, @unsynced_bytes) = (true, 0)
-    return :sync
-  }
-
   if @feeds.size() < @limits.low_feeds and @feeder.take() is some(feeder) { return :feed(feeder) }
   if @outcomes.is_ready() and @dealer.take() is some(dealer) {
     return :deal(dealer, @outcomes.pop() else panic("it's ready"))
@@ -116,10 +110,17 @@ pub fn Schedule.return_dealer(edit self, take dealer: Dealer, take buffer: List<
   @dealer = dealer
   @unsynced_bytes += buffer.size
   @buffers.push(buffer)
+  if @unsynced_bytes >= @limits.bytes_per_sync or @is_done() { sync_is_due.wake_all() }
   changed.wake_all()
 }
 
-pub fn Schedule.end_sync(edit self) { @is_syncing = false }
+// Returns true to sync, false to stop, or none to wait until a `sync_is_due`.
+pub fn Schedule.next_sync(edit self) -> Bool? {
+  if @is_done() { return false }
+  if @unsynced_bytes < @limits.bytes_per_sync { return none }
+  @unsynced_bytes = 0
+  true
+}
 
 // Returns the dealer, if it has been given the whole input.
 pub fn Schedule.finish(edit self) -> Dealer? {
