@@ -17,6 +17,7 @@ pub type Classifier {
   // nearly every read's, and is quicker to find here than in the pairing.
   partners: List<(Size, Verdict)>,
 }
+  claim every a, partner in @partners { partner.1 == @pairing.decide(:found(a), :found(partner.0)) }
 
 pub fn Classifier.new(sheet: Sheet, tolerance: Tolerance) -> Classifier {
   // Each sample's pair stands for the barcodes that the sheet gives it.
@@ -30,8 +31,10 @@ pub fn Classifier.new(sheet: Sheet, tolerance: Tolerance) -> Classifier {
   pairs: List<Pair> =
     sheet.samples.map(sample => (first.place_of(sample.first), second.place_of(sample.second)))
   paired = Pairing(pairs)
-  var partners = List.filled(first.barcodes.size, (Size(0), Verdict.unknown))
-  for (a, b) in pairs { partners[a] = (b, paired.decide(:found(a), :found(b))) }
+  var seconds = List.filled(first.barcodes.size, Size(0))
+  for (a, b) in pairs { seconds[a] = b }
+  partners =
+    List.filled_by(seconds.size, a => (seconds[a], paired.decide(:found(a), :found(seconds[a]))))
   matchers = (Matcher(first), Matcher(second))
   Classifier { first, second, tolerance, pairing: paired, matchers, partners }
 }
@@ -48,6 +51,8 @@ pub fn Classifier.classify(self, first_tags: [u8], second_tags: [u8]) -> List<Ve
 }
 
 inline fn Classifier.decide(self, first: Match, second: Match) -> Verdict {
+  claim result == @pairing.decide(first, second)
+
   if first is :found(a) and second is :found(b) and @partners[a].0 == b { return @partners[a].1 }
   @pairing.decide(first, second)
 }

@@ -46,35 +46,65 @@ pub fn Piles.deal(edit self, bytes: [u8], records: [Record], verdicts: [Verdict]
     if verdict is :sample(sample) { sample < @filling.size - 1 }
   }
 
-  tested claim @filling.size == old @filling.size and every pile in 0..@filling.size {
-    joined(result, pile, result.size) + @filling[pile].bytes
-      == (old @filling)[pile].bytes + dealt(
-        bytes,
-        records,
-        verdicts,
-        if pile < @filling.size - 1 { pile } else { none },
-        records.size,
-      )
+  claim @filling.size == old @filling.size and every pile in 0..@filling.size {
+    contents(result, @filling, pile)
+      == (old @filling)[pile].bytes + dealt(bytes, records, verdicts, @owner(pile), records.size)
   }
 
   var full = List<Block>()
   for at, record in records {
-    if verdicts.get(at + lookahead) is some(later) { @prefetch(later) }
-    pile = @pile_of(verdicts[at])
-    edit block = @filling[pile]
-    var rest = bytes[record.start..record.end]
-    while block.bytes.size + rest.size >= @block_bytes {
-      room = @block_bytes - block.bytes.size
-      block.bytes.extend(rest[..room])
-      rest = rest[room..]
-      next = empty_block(pile, block.offset + @block_bytes, @block_bytes, @spares.pop() else [])
-      full.push(replace(edit block, next))
+    invariant @filling.size == old @filling.size
+    invariant every pile in 0..@filling.size {
+      contents(full, @filling, pile)
+        == (old @filling)[pile].bytes + dealt(bytes, records, verdicts, @owner(pile), at)
     }
 
-    block.bytes.extend(rest)
+    if verdicts.get(at + lookahead) is some(later) { @prefetch(later) }
+    @add(@pile_of(verdicts[at]), bytes[record.start..record.end], edit full)
   }
 
   full
+}
+
+inline fn Piles.add(edit self, pile: Size, record: [u8], edit full: List<Block>) {
+  require pile < @filling.size
+  claim @filling.size == old @filling.size
+  claim contents(full, @filling, pile) == contents(old full, old @filling, pile) + record
+  claim every other in 0..@filling.size {
+    other == pile or contents(full, @filling, other) == contents(old full, old @filling, other)
+  }
+
+  var rest = record
+  while @filling[pile].bytes.size + rest.size >= @block_bytes {
+    invariant @filling.size == old @filling.size
+    invariant contents(full, @filling, pile) + rest
+      == contents(old full, old @filling, pile) + record
+    invariant every other in 0..@filling.size {
+      other == pile or contents(full, @filling, other) == contents(old full, old @filling, other)
+    }
+
+    room = @block_bytes - @filling[pile].bytes.size
+    @finish_block(pile, rest[..room], edit full)
+    rest = rest[room..]
+  }
+
+  @filling[pile].bytes.extend(rest)
+}
+
+fn Piles.finish_block(edit self, pile: Size, end: [u8], edit full: List<Block>) {
+  require pile < @filling.size
+  claim @filling.size == old @filling.size
+  claim contents(full, @filling, pile) == contents(old full, old @filling, pile) + end
+  claim every other in 0..@filling.size {
+    other == pile or contents(full, @filling, other) == contents(old full, old @filling, other)
+  }
+
+  next =
+    empty_block(pile, @filling[pile].offset + @block_bytes, @block_bytes, @spares.pop() else [])
+  var block = replace(edit @filling[pile], next)
+  block.bytes.extend(end)
+  full.push(block)
+  prove full[..full.size - 1] == old full
 }
 
 inline fn Piles.pile_of(self, verdict: Verdict) -> Size {
@@ -108,10 +138,19 @@ spec fn dealt(bytes: [u8], records: [Record], verdicts: [Verdict], owner: Int?, 
   if belongs { before + (bytes.slice(record.start, record.end) else []) } else { before }
 }
 
-// The bytes of those of the first n blocks that belong to this pile.
-spec fn joined(blocks: [Block], pile: Int, n: Int) -> [u8] {
-  block = blocks.get(n - 1) else return []
-  before = joined(blocks, pile, n - 1)
+spec fn Piles.owner(self, pile: Int) -> Int? {
+  if pile < @filling.size - 1 { pile } else { none }
+}
+
+// The bytes of a pile's full blocks, and then of the one that it's filling.
+spec fn contents(full: [Block], filling: [Block], pile: Int) -> [u8] {
+  block = filling.get(pile) else return []
+  joined(full, pile) + block.bytes
+}
+
+spec fn joined(blocks: [Block], pile: Int) -> [u8] {
+  block = blocks.last() else return []
+  before = joined(blocks[..blocks.size - 1], pile)
   if block.pile == pile { before + block.bytes } else { before }
 }
 
