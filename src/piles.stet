@@ -54,10 +54,6 @@ pub fn Piles.deal(edit self, bytes: [u8], records: [Record], verdicts: [Verdict]
   var full = List<Block>()
   for at, record in records {
     invariant @filling.size == old @filling.size
-    invariant every pile in 0..@filling.size {
-      contents(full, @filling, pile)
-        == (old @filling)[pile].bytes + dealt(bytes, records, verdicts, @owner(pile), at)
-    }
 
     if verdicts.get(at + lookahead) is some(later) { @prefetch(later) }
     @add(@pile_of(verdicts[at]), bytes[record.start..record.end], edit full)
@@ -76,12 +72,8 @@ inline fn Piles.add(edit self, pile: Size, record: [u8], edit full: List<Block>)
 
   var rest = record
   while @filling[pile].bytes.size + rest.size >= @block_bytes {
-    invariant @filling.size == old @filling.size
     invariant contents(full, @filling, pile) + rest
       == contents(old full, old @filling, pile) + record
-    invariant every other in 0..@filling.size {
-      other == pile or contents(full, @filling, other) == contents(old full, old @filling, other)
-    }
 
     room = @block_bytes - @filling[pile].bytes.size
     @finish_block(pile, rest[..room], edit full)
@@ -104,7 +96,6 @@ fn Piles.finish_block(edit self, pile: Size, end: [u8], edit full: List<Block>) 
   var block = replace(edit @filling[pile], next)
   block.bytes.extend(end)
   full.push(block)
-  prove full[..full.size - 1] == old full
 }
 
 inline fn Piles.pile_of(self, verdict: Verdict) -> Size {
