@@ -39,7 +39,11 @@ SPEC.md is a brief, so these were decided without the owner.
   may then turn one barcode into another. check refuses such a sheet, since it asks for 1.
 - Two samples with the same pair of barcodes always clash. With `--force`, their reads are ties.
 - A FASTQ record has exactly four lines. A damaged one stops the run, and nothing is saved. A missing
-  last newline is added, and blank lines at the end are ignored.
+  last newline is added, and blank lines at the end are ignored. Between records they're damage.
+- A gzip file may have several members, and zeros or blanks after the last. Anything else there, or
+  a wrong checksum, stops the run.
+- sort uses up to eight cores, or fewer if `STET_CORES` says so. It syncs its output as it goes, and
+  with more than about 30 samples that syncs the whole file system, including what others wrote.
 - sort refuses to start if `DIR/sorted` exists. It works in `DIR/sorted.unfinished`, which a killed
   run leaves behind and the next run removes. A sample with no reads gets an empty file.
 - check lists the first 50 clashes. Its split is safe, but may not have the fewest runs.

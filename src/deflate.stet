@@ -11,9 +11,8 @@ pub const window_bytes = 32_768
 // The longest copy that's expanded in one move.
 pub const short_copy = 32
 
-// A length times 65,536, plus a distance less 1. A length of 1 is a literal byte. Its distance is
-// how far that is from the end of a list of all the bytes, so that it can be copied like anything
-// else.
+// A length times 65,536, plus a distance less 1. A length of 1 is a literal byte, whose distance is
+// counted from the end of a list of all the bytes, so that it can be copied like anything else.
 pub type Token = u32
 
 pub inline fn length_of(token: Token) -> Size { token >> 16 }

@@ -73,7 +73,7 @@ fn Expander.fill_from_part(edit self, edit out: [u8], at: Size, limit: Size) -> 
   end
 }
 
-// Writes from `start` until `limit` is reached. Returns how many tokens that took, and where it
+// Writes from `start` until it reaches `limit`. Returns how many tokens it used, and where it
 // ended.
 simd fn expand(tokens: [Token], edit out: [u8], start: Size, limit: Size) -> (Size, Size)
     fails Problem {

@@ -111,6 +111,7 @@ pub data Record { start: Size, end: Size, has_tags: Bool }
 // cut or padded with N to the length of its column's barcodes.
 pub data Parsed { records: List<Record>, first_tags: List<u8>, second_tags: List<u8> }
 
+// Works 32 bytes at a time. plain_fastq.stet is the easier one to read.
 pub simd fn parse(chunk: Chunk, first_length: Length, second_length: Length) -> Parsed
     fails Damaged {
   tested claim same as plain_fastq.parse

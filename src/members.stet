@@ -29,8 +29,7 @@ const has_extra: u8 = 4
 const has_name: u8 = 8
 const has_comment: u8 = 16
 
-// `at` counts the bits of `input` that have been read. `ahead` has parts that are yet to be
-// returned.
+// `at` counts the bits of `input` that have been read. `ahead` has parts that were read early.
 pub type Decoder { stage: Stage, input: List<u8> = [], at: Size = 0, ahead: Deque<Part> = Deque() }
 
 pub fn Decoder.new() -> Decoder { Decoder { stage: :between_members } }

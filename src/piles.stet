@@ -21,7 +21,7 @@ pub fn block_size_for(sample_count: Size) -> BlockSize {
   size
 }
 
-// `filling` has the block that each pile is in the middle of.
+// `filling` has the block that each pile is in the middle of, and `spares` is memory to use again.
 pub type Piles { block_bytes: BlockSize, filling: List<Block>, spares: List<List<u8>> = [] }
   claim not @filling.is_empty()
   claim every at, block in @filling { block.pile == at and block.bytes.size < @block_bytes }
@@ -102,8 +102,7 @@ inline fn Piles.pile_of(self, verdict: Verdict) -> Size {
   if verdict is :sample(sample) { sample } else { @filling.size - 1 }
 }
 
-// The blocks are too many for a core's cache, so a record's place is fetched this many records
-// early.
+// The blocks don't fit in a core's cache, so a record's place is fetched this many records early.
 const lookahead = 6
 
 inline fn Piles.prefetch(self, verdict: Verdict) {

@@ -1,4 +1,4 @@
-// Reads a chunk as plainly as it can be read. `parse` is compared with this.
+// Reads a chunk as plainly as it can be read. `fastq.parse` is compared with this.
 import ./barcode { Length }
 import ./fastq { Chunk, Damaged, Parsed, Record }
 
