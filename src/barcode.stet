@@ -31,6 +31,15 @@ pub spec fn differences(a: [u8], b: [u8], n: Int) -> Int {
   if n <= 0 { 0 } else { differences(a, b, n - 1) + Int(a.get(n - 1) != b.get(n - 1)) }
 }
 
+// One of the tags that come one after another in a list.
+pub spec fn tag_at(tags: [u8], length: Length, number: Int) -> [u8] {
+  opaque
+
+  claim if 0 <= number < tags.size / length { result.size == length }
+
+  tags.slice(number * length, number * length + length) else []
+}
+
 // Two barcodes are no further apart than their distances from any tag add up to.
 pub proof fn triangle(tag: [u8], a: [u8], b: [u8], n: Int) {
   claim differences(a, b, n) <= differences(tag, a, n) + differences(tag, b, n)

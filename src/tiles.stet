@@ -3,8 +3,10 @@
 // A tile of tags is turned sideways, so that a row has a bit for each of them. For each two
 // neighboring letters, a table then says how many every tag gets wrong against AA, AC, and so on to
 // TT. Comparing the whole tile with a barcode of ten letters takes five additions of those rows.
+part proofs/tiles
+
 import masks
-import ./barcode
+import ./barcode { Length, tag_at }
 import ./matching { Match }
 import ./panel { Panel }
 
@@ -75,37 +77,121 @@ pub fn Matcher.match_tags(self, tags: [u8], tolerance: u8) -> List<Match> {
 }
 
 // In a short last tile, the other lanes hold zeros, and are ignored.
-simd fn fill_table(tile: [u8], length: barcode.Length, edit table: [Misses]) {
-  count = tile.size / length
-  for word in 0..words {
-    for start in 0..length by 8 {
-      // Eight letters of each of 64 tags.
-      var letters = [u64(0); 64]
-      for k in 0..(count - 64 * word).clamp(0, 64) {
-        at = (64 * word + k) * length + start
-        letters[k] = if at + 8 <= tile.size {
-          tile.load_le64(at)
-        } else {
-          tile[at..].load_le64_padded()
-        }
-      }
+simd fn fill_table(tile: [u8], length: Length, edit table: [Misses]) {
+  proved require table.size == 16 * length.ceil_div(2)
+  claim every word in 0..words { is_filled(table, tile, length, word, table.size) }
 
-      for at in start..min(start + 8, length) by 2 {
-        left = wrong_letters(letters, at % 8)
-        right = if at + 1 < length { wrong_letters(letters, at % 8 + 1) } else { [0; 4] }
-        edit rows = table[8 * at..][..16]
-        for code in 0..16 {
-          rows[code].one[word] = left[code / 4] ^ right[code % 4]
-          rows[code].both[word] = left[code / 4] & right[code % 4]
+  for word in 0..words {
+    invariant every done in 0..word { is_filled(table, tile, length, done, table.size) }
+
+    for eighth in 0..length.ceil_div(8) {
+      invariant every done in 0..word { is_filled(table, tile, length, done, table.size) }
+      invariant is_filled(table, tile, length, word, 64 * eighth)
+
+      letters = load_letters(tile, length, word, 8 * eighth)
+      for pair in 4 * eighth..min(4 * eighth + 4, length.ceil_div(2)) {
+        invariant every done in 0..word { is_filled(table, tile, length, done, table.size) }
+        invariant is_filled(table, tile, length, word, 16 * pair)
+
+        place = 2 * (pair - 4 * eighth)
+        left = wrong_letters(letters, place)
+        right = if 2 * pair + 1 < length { wrong_letters(letters, place + 1) } else { [0; 4] }
+        prove marks_wrong(left, tile, length, word, 2 * pair)
+        proof zero_has_no_bits()
+        prove marks_wrong(right, tile, length, word, 2 * pair + 1)
+        prove every code in 0..16 {
+          has_misses(
+            left[code / 4] ^ right[code % 4],
+            left[code / 4] & right[code % 4],
+            tile,
+            length,
+            word,
+            16 * pair + code,
+          )
+        } by {
+          pair_has_misses(left, right, tile, length, word, pair, code)
         }
+
+        fill_rows(edit table, 16 * pair, word, left, right)
       }
     }
   }
 }
 
+inline fn fill_rows(
+  edit table: [Misses],
+  first: Size,
+  word: Size,
+  left: [u64; 4],
+  right: [u64; 4],
+) {
+  require word < words, first + 16 <= table.size
+  claim every row in 0..table.size {
+    every each in 0..words {
+      if first <= row < first + 16 and each == word {
+        table[row].one[each] == left[(row - first) / 4] ^ right[(row - first) % 4]
+          and table[row].both[each] == left[(row - first) / 4] & right[(row - first) % 4]
+      } else {
+        table[row].one[each] == (old table)[row].one[each]
+          and table[row].both[each] == (old table)[row].both[each]
+      }
+    }
+  }
+
+  for code in 0..16 {
+    invariant every row in 0..table.size {
+      every each in 0..words {
+        if first <= row < first + code and each == word {
+          table[row].one[each] == left[(row - first) / 4] ^ right[(row - first) % 4]
+            and table[row].both[each] == left[(row - first) / 4] & right[(row - first) % 4]
+        } else {
+          table[row].one[each] == (old table)[row].one[each]
+            and table[row].both[each] == (old table)[row].both[each]
+        }
+      }
+    }
+
+    table[first + code].one[word] = left[code / 4] ^ right[code % 4]
+    table[first + code].both[word] = left[code / 4] & right[code % 4]
+  }
+}
+
+// Eight letters of each of 64 tags.
+inline fn load_letters(tile: [u8], length: Length, word: Size, start: Size) -> [u64; 64] {
+  require word < words, start < length
+  claim has_letters(result, tile, length, word, start)
+
+  var letters = [u64(0); 64]
+  for k in 0..(tile.size / length - 64 * word).clamp(0, 64) {
+    invariant every j in 0..k {
+      holds_letters(letters[j], tag_at(tile, length, 64 * word + j), start)
+    }
+
+    letters[k] = letters_of(tile, length, 64 * word + k, start)
+  }
+
+  letters
+}
+
+inline fn letters_of(tile: [u8], length: Length, lane: Size, start: Size) -> u64 {
+  proved require lane < tile.size / length, start < length
+  claim holds_letters(result, tag_at(tile, length, lane), start)
+
+  proof unfold tag_at(tile, length, lane)
+  at = lane * length + start
+  if at + 8 > tile.size { return tile[at..].load_le64_padded() }
+  proof loaded_word_has_bytes(tile, at)
+  tile.load_le64(at)
+}
+
 // For each base, the tags that don't have it at this place.
 inline fn wrong_letters(letters: [u64; 64], place: Size) -> [u64; 4] {
   require place < 8
+  claim every code in 0..4 {
+    every k in 0..64 {
+      has_bit(result[code], k) == (byte_of(letters[k], place) != bases[code])
+    }
+  }
 
   var row = [u8(0); 64], wrong = [u64(0); 4]
   for k in 0..64 { row[k] = u8.wrap(letters[k] >> (8 * place)) }
