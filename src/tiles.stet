@@ -6,36 +6,44 @@
 part proofs/tiles
 
 import masks
-import ./barcode { Length, tag_at }
+import ./barcode { Barcode, Length, differences, tag_at }
 import ./matching { Match }
 import ./panel { Panel }
+import ./rows { Row, all_lanes, has_lane, lanes, no_lanes, number_in, words }
 
-const words = 8
-const lanes = 64 * words
 const bases = "ACGT"
-
-type Row = [u64; words]
-const no_lanes: Row = [0; words]
 
 // The tags that get one of two letters wrong, and those that get both wrong.
 data Misses { one: Row, both: Row }
 
 // `steps` has, for each barcode in turn, the rows of the table that add up to its distance.
-pub type Matcher { column: Panel, steps: List<u16> } where steps == steps_of(column)
+pub type Matcher { pub readonly column: Panel, steps: List<u16> } where steps == steps_of(column)
 
 pub fn Matcher.new(column: Panel) -> Matcher { Matcher { column, steps: steps_of(column) } }
 
-// An odd length is padded with an A, both here and in the table.
 fn steps_of(column: Panel) -> List<u16> {
+  claim are_steps_of(result, column, column.barcodes.size)
+
+  step_count = column.length.ceil_div(2)
   var steps = List<u16>()
-  for each in column.barcodes {
-    for at in 0..each.size by 2 {
-      next = if at + 1 < each.size { code_of(each[at + 1]) } else { code_of('A') }
-      steps.push(u16(16 * (at / 2) + 4 * code_of(each[at]) + next))
-    }
+  for at, each in column.barcodes {
+    invariant are_steps_of(steps, column, at)
+
+    spec before = steps
+    steps.extend(List.filled_by(step_count, pair => step_for(each, pair)))
+    proof steps_grow(before, steps, column, at)
   }
 
   steps
+}
+
+// An odd length is padded with an A, both here and in the table.
+fn step_for(letters: Barcode, pair: Size) -> u16 {
+  require 2 * pair < letters.size
+  claim is_step(result, letters.bytes, pair)
+
+  next = letters.get(2 * pair + 1) else 'A'
+  u16(16 * pair + 4 * code_of(letters[2 * pair]) + code_of(next))
 }
 
 fn code_of(letter: u8) -> Int {
@@ -59,14 +67,15 @@ pub fn Matcher.match_tags(self, tags: [u8], tolerance: u8) -> List<Match> {
   var matches = List.filled(tags.size / length, Match.unknown)
   for first in 0..matches.size by lanes {
     count = min(lanes, matches.size - first)
-    fill_table(tags[first * length..][..count * length], length, edit table)
+    tile = tags[first * length..][..count * length]
+    fill_table(tile, length, edit table)
 
     // A tag that's near several barcodes is a tie, unless it's near fewer at a lower tolerance.
     for allowed in reverse 0..=tolerance {
       hits = match allowed {
-        0..=1 => search<1>(table, @steps, step_count, allowed)
-        2..=3 => search<2>(table, @steps, step_count, allowed)
-        else => search<8>(table, @steps, step_count, allowed)
+        0..=1 => @search<1>(table, allowed, proof_only(tile))
+        2..=3 => @search<2>(table, allowed, proof_only(tile))
+        else => @search<8>(table, allowed, proof_only(tile))
       }
 
       if not record(hits, edit matches[first..][..count]) { break }
@@ -78,8 +87,8 @@ pub fn Matcher.match_tags(self, tags: [u8], tolerance: u8) -> List<Match> {
 
 // In a short last tile, the other lanes hold zeros, and are ignored.
 simd fn fill_table(tile: [u8], length: Length, edit table: [Misses]) {
-  proved require table.size == 16 * length.ceil_div(2)
-  claim every word in 0..words { is_filled(table, tile, length, word, table.size) }
+  proved require table.size == 16 * length.ceil_div(2), tile.size / length <= lanes
+  claim is_table_of(table, tile, length)
 
   for word in 0..words {
     invariant every done in 0..word { is_filled(table, tile, length, done, table.size) }
@@ -116,6 +125,8 @@ simd fn fill_table(tile: [u8], length: Length, edit table: [Misses]) {
       }
     }
   }
+
+  proof words_make_table(table, tile, length)
 }
 
 inline fn fill_rows(
@@ -203,56 +214,184 @@ inline fn wrong_letters(letters: [u64; 64], place: Size) -> [u64; 4] {
 // barcode's place, for a tag that's near just one.
 data Hits { near_some: Row, several: Row, place: List<Row> }
 
-// Counts each tag's wrong letters in `bits` rows, starting so that one too many overflows them.
-simd fn search<bits>(table: [Misses], steps: [u16], step_count: Size, allowed: u8) -> Hits {
-  require step_count > 0, allowed < 1 << bits
-
-  barcode_count = steps.size / step_count
-  var start = [no_lanes; bits]
-  for bit in 0..bits {
-    if (allowed >> bit) & 1 == 0 { start[bit] = [~u64(0); words] }
+// Finds the barcodes that each tag of the tile is within `allowed` letters of.
+simd fn Matcher.search<bits>(
+  self,
+  table: [Misses],
+  allowed: u8,
+  tile: ProofOnly<List<u8>>,
+) -> Hits {
+  require allowed < 1 << bits
+  proved require is_table_of(table, tile, @column.length)
+  spec length = @column.length
+  claim result.place.size <= 56
+  claim every lane in 0..tile.size / length {
+    shows(result, lane, near_ones(@column, tag_at(tile, length, lane), allowed, 0))
   }
 
+  (steps, step_count) = (@steps[..], @column.length.ceil_div(2))
+  barcode_count = @column.barcodes.size
+  start = counter_for<bits>(allowed)
   var near_some = no_lanes, several = no_lanes
   var place = List.filled(barcode_count.bit_width(), no_lanes)
+  proof rows.constant_rows()
   for at in reverse 0..barcode_count {
-    var sum = copy start, far = no_lanes
-    for step in steps[at * step_count..][..step_count] {
-      misses = table[step]
-      var carry = no_lanes
-      for k in 0..words {
-        carry[k] = misses.both[k] | (sum[0][k] & misses.one[k])
-        sum[0][k] ^= misses.one[k]
-      }
-
-      for bit in 1..bits {
-        for k in 0..words {
-          (sum[bit][k], carry[k]) = (sum[bit][k] ^ carry[k], sum[bit][k] & carry[k])
-        }
-      }
-
-      for k in 0..words { far[k] |= carry[k] }
+    invariant place.size == barcode_count.bit_width()
+    invariant every lane in 0..tile.size / length {
+      has_found(
+        has_lane(near_some, lane),
+        has_lane(several, lane),
+        near_ones(@column, tag_at(tile, length, lane), allowed, at),
+      )
     }
 
-    for k in 0..words {
-      several[k] |= near_some[k] & ~far[k]
-      near_some[k] |= ~far[k]
+    invariant every lane in 0..tile.size / length {
+      follows_code(place, lane, near_ones(@column, tag_at(tile, length, lane), allowed, at), at)
     }
+
+    spec before = place
+    own_steps = steps[at * step_count..][..step_count]
+    proof own_steps_add_up(steps, @column, at, table, tile)
+    near = rows.negated(too_far<bits>(table, own_steps, start, proof_only(tile.size / length)))
+    prove every lane in 0..tile.size / length {
+      has_lane(near, lane) == is_near(@column, tag_at(tile, length, lane), allowed, at)
+    }
+
+    several = rows.either(several, rows.both(near_some, near))
+    near_some = rows.either(near_some, near)
 
     // A Gray code changes one bit from each number to the next. Every tag that has found its
     // barcode follows those changes on down to 0, and so ends up with the Gray code of that
     // barcode's place.
     if at > 0 {
+      proof code_changes_one_bit(at, barcode_count)
       edit changing = place[at.trailing_zeros()]
-      for k in 0..words { changing[k] ^= near_some[k] }
+      changing = rows.differ(changing, near_some)
+    }
+
+    prove every lane in 0..tile.size / length {
+      follows_code(place, lane, near_ones(@column, tag_at(tile, length, lane), allowed, at), at)
+    } by {
+      code_step(before, place, near_some, lane, @column, tag_at(tile, length, lane), allowed, at)
     }
   }
 
-  for bit in reverse 1..place.size {
-    for k in 0..words { place[bit - 1][k] ^= place[bit][k] }
+  spec coded = place
+  decode_gray(edit place)
+  prove every lane in 0..tile.size / length {
+    if near_ones(@column, tag_at(tile, length, lane), allowed, 0) is :found(i) {
+      number_in(place, lane, place.size) == i
+    }
+  } by {
+    if near_ones(@column, tag_at(tile, length, lane), allowed, 0) is :found(i) {
+      decodes_to(coded, place, lane, i, barcode_count)
+    }
   }
 
   Hits { near_some, several, place }
+}
+
+// Each tag's wrong letters are counted in `bits` rows, starting so that one too many overflows
+// them.
+inline fn counter_for<bits>(allowed: u8) -> [Row; bits] {
+  require allowed < 1 << bits
+  claim every lane in 0..lanes { number_in(result, lane, bits) == (1 << bits) - 1 - allowed }
+
+  first = (u64(1) << bits) - 1 - allowed
+  var start = [no_lanes; bits]
+  for bit in 0..bits {
+    invariant every done in 0..bit {
+      start[done] == if has_bit(first, done) { all_lanes } else { no_lanes }
+    }
+
+    start[bit] = if (first >> bit) & 1 == 1 { all_lanes } else { no_lanes }
+  }
+
+  proof rows.constant_rows()
+  prove every lane in 0..lanes { number_in(start, lane, bits) == first } by {
+    rows.bits_make_number(start, lane, first, bits)
+  }
+
+  start
+}
+
+// The tags whose count overflows on these steps.
+inline fn too_far<bits>(
+  table: [Misses],
+  steps: [u16],
+  start: [Row; bits],
+  count: ProofOnly<Int>,
+) -> Row {
+  proved require count <= lanes, every step in steps { step < table.size }
+  proved require every row in table {
+    every lane in 0..count { row.count(lane) <= 2 }
+  }
+
+  claim every lane in 0..count {
+    has_lane(result, lane)
+      == (number_in(start, lane, bits) + total(table, steps, lane, steps.size) >= 1 << bits)
+  }
+
+  var sum = copy start, far = no_lanes
+  proof rows.constant_rows()
+  for at, step in steps {
+    invariant every lane in 0..count {
+      has_lane(far, lane)
+        == (number_in(start, lane, bits) + total(table, steps, lane, at) >= 1 << bits)
+    }
+
+    invariant every lane in 0..count {
+      has_lane(far, lane)
+        or number_in(sum, lane, bits)
+          == number_in(start, lane, bits) + total(table, steps, lane, at)
+    }
+
+    far = rows.either(far, add_misses<bits>(edit sum, table[step]))
+  }
+
+  far
+}
+
+// Returns the tags whose count has overflowed.
+inline fn add_misses<bits>(edit sum: [Row; bits], misses: Misses) -> Row {
+  claim every lane in 0..lanes {
+    if misses.count(lane) <= 2 {
+      number_in(sum, lane, bits) + (if has_lane(result, lane) { 1 << bits } else { 0 })
+        == number_in(old sum, lane, bits) + misses.count(lane)
+    }
+  }
+
+  var carry = rows.either(misses.both, rows.both(sum[0], misses.one))
+  sum[0] = rows.differ(sum[0], misses.one)
+  for bit in 1..bits {
+    invariant every later in bit..bits { sum[later] == (old sum)[later] }
+    invariant every lane in 0..lanes {
+      if misses.count(lane) <= 2 {
+        number_in(sum, lane, bit) + (if has_lane(carry, lane) { 1 << bit } else { 0 })
+          == number_in(old sum, lane, bit) + misses.count(lane)
+      }
+    }
+
+    spec before = sum
+    (sum[bit], carry) = (rows.differ(sum[bit], carry), rows.both(sum[bit], carry))
+    prove every lane in 0..lanes { number_in(sum, lane, bit) == number_in(before, lane, bit) } by {
+      rows.same_low_rows(sum, before, lane, bit)
+    }
+  }
+
+  carry
+}
+
+// Each bit of a number is the parity of its Gray code's bits from there up.
+inline fn decode_gray(edit place: [Row]) {
+  claim every bit in 0..place.size { is_decoded(old place, place, bit) }
+
+  for bit in reverse 1..place.size {
+    invariant every done in max(bit - 1, 0)..place.size { is_decoded(old place, place, done) }
+    invariant every left in 0..bit - 1 { place[left] == (old place)[left] }
+
+    place[bit - 1] = rows.differ(place[bit - 1], place[bit])
+  }
 }
 
 // Changes the matches of the tags that are near a barcode, and says if any of them is near several.

@@ -1,0 +1,122 @@
+// Rows of 512 bits, with one bit, or lane, for each tag of a tile.
+
+pub const words = 8
+pub const lanes = 64 * words
+
+pub type Row = [u64; words]
+pub const no_lanes: Row = [0; words]
+pub const all_lanes: Row = [~u64(0); words]
+
+pub spec fn has_lane(row: Row, lane: Int) -> Bool {
+  opaque
+
+  0 <= lane < lanes and has_bit(row[lane / 64], lane % 64)
+}
+
+// The number in one lane of the first n rows. The first row has its lowest bit.
+pub spec fn number_in(rows: [Row], lane: Int, n: Int) -> Int {
+  claim 0 <= result < 1 << max(n, 0)
+
+  if n <= 0 { return 0 }
+  is_set = rows.get(n - 1) is some(row) and has_lane(row, lane)
+  number_in(rows, lane, n - 1) + if is_set { 1 << (n - 1) } else { 0 }
+}
+
+pub inline fn both(a: Row, b: Row) -> Row {
+  claim every lane in 0..lanes {
+    has_lane(result, lane) == (has_lane(a, lane) and has_lane(b, lane))
+  }
+
+  var row = no_lanes
+  for k in 0..words { row[k] = a[k] & b[k] }
+  prove every lane in 0..lanes {
+    has_lane(row, lane) == (has_lane(a, lane) and has_lane(b, lane))
+  } by {
+    bits_of(a[lane / 64], b[lane / 64])
+  }
+
+  row
+}
+
+pub inline fn either(a: Row, b: Row) -> Row {
+  claim every lane in 0..lanes {
+    has_lane(result, lane) == (has_lane(a, lane) or has_lane(b, lane))
+  }
+
+  var row = no_lanes
+  for k in 0..words { row[k] = a[k] | b[k] }
+  prove every lane in 0..lanes {
+    has_lane(row, lane) == (has_lane(a, lane) or has_lane(b, lane))
+  } by {
+    bits_of(a[lane / 64], b[lane / 64])
+  }
+
+  row
+}
+
+pub inline fn differ(a: Row, b: Row) -> Row {
+  claim every lane in 0..lanes {
+    has_lane(result, lane) == (has_lane(a, lane) != has_lane(b, lane))
+  }
+
+  var row = no_lanes
+  for k in 0..words { row[k] = a[k] ^ b[k] }
+  prove every lane in 0..lanes {
+    has_lane(row, lane) == (has_lane(a, lane) != has_lane(b, lane))
+  } by {
+    bits_of(a[lane / 64], b[lane / 64])
+  }
+
+  row
+}
+
+pub inline fn negated(a: Row) -> Row {
+  claim every lane in 0..lanes { has_lane(result, lane) == not has_lane(a, lane) }
+
+  var row = no_lanes
+  for k in 0..words { row[k] = ~a[k] }
+  prove every lane in 0..lanes { has_lane(row, lane) == not has_lane(a, lane) } by {
+    bits_of(a[lane / 64], a[lane / 64])
+  }
+
+  row
+}
+
+pub proof fn bits_of(a: u64, b: u64) {
+  claim every k in 0..64 { has_bit(a ^ b, k) == (has_bit(a, k) != has_bit(b, k)) }
+  claim every k in 0..64 { has_bit(a & b, k) == (has_bit(a, k) and has_bit(b, k)) }
+  claim every k in 0..64 { has_bit(a | b, k) == (has_bit(a, k) or has_bit(b, k)) }
+  claim every k in 0..64 { has_bit(~a, k) == not has_bit(a, k) }
+}
+
+pub proof fn constant_rows() {
+  claim every lane in 0..lanes { has_lane(all_lanes, lane) and not has_lane(no_lanes, lane) }
+
+  zero_has_no_bits()
+  bits_of(0, 0)
+}
+
+pub proof fn same_low_rows(a: [Row], b: [Row], lane: Int, n: Int) {
+  require n <= a.size, n <= b.size, every bit in 0..n { a[bit] == b[bit] }
+  claim number_in(a, lane, n) == number_in(b, lane, n)
+}
+
+pub proof fn bits_make_number(rows: [Row], lane: Int, number: u64, n: Size) {
+  require n <= rows.size, n < 64
+  require every bit in 0..n { has_lane(rows[bit], lane) == has_bit(number, bit) }
+  claim number_in(rows, lane, n) == number & ((u64(1) << n) - 1)
+  claim if number < 1 << n { number_in(rows, lane, n) == number }
+
+  if n > 0 {
+    bits_make_number(rows, lane, number, n - 1)
+    one_more_bit(number, n - 1)
+  }
+
+  prove if number < 1 << n { number & ((u64(1) << n) - 1) == number } by bits
+}
+
+proof fn one_more_bit(number: u64, n: Size) {
+  require n < 63
+  claim number & ((u64(1) << (n + 1)) - 1)
+    == (number & ((u64(1) << n) - 1)) + if has_bit(number, n) { 1 << n } else { 0 } by bits
+}
