@@ -17,6 +17,7 @@ pub type Classifier {
   // nearly every read's, and is quicker to find here than in the pairing.
   partners: List<(Size, Verdict)>,
 }
+  claim @matchers.0.column == @first and @matchers.1.column == @second
   claim every a, partner in @partners { partner.1 == @pairing.decide(:found(a), :found(partner.0)) }
 
 pub fn Classifier.new(sheet: Sheet, tolerance: Tolerance) -> Classifier {
@@ -45,6 +46,8 @@ pub fn Classifier.panel(self, side: Side) -> read Panel {
 
 // Each list has the tags of one column, one after another.
 pub fn Classifier.classify(self, first_tags: [u8], second_tags: [u8]) -> List<Verdict> {
+  require first_tags.size % @first.length == 0, second_tags.size % @second.length == 0
+
   firsts = @matchers.0.match_tags(first_tags, @tolerance.first)
   seconds = @matchers.1.match_tags(second_tags, @tolerance.second)
   List.filled_by(firsts.size, read_at => @decide(firsts[read_at], seconds[read_at]))

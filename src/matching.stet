@@ -17,6 +17,8 @@ pub spec fn is_sole_nearest(panel: Panel, tag: [u8], tolerance: Int, i: Int) -> 
 
 pub fn match_tag(panel: Panel, tag: [u8], tolerance: u8) -> Match {
   require tag.size == panel.length
+  claim never panics
+  claim terminates
   claim if result is :found(i) { is_sole_nearest(panel, tag, tolerance, i) }
   claim every i in 0..panel.barcodes.size {
     if is_sole_nearest(panel, tag, tolerance, i) { result is :found(found) and found == i }

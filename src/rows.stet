@@ -82,6 +82,42 @@ pub inline fn negated(a: Row) -> Row {
   row
 }
 
+// Turns the 64 lanes of one word the right way up.
+pub inline fn numbers_in_word(rows: [Row], word: Size) -> [u64; 64] {
+  require word < words
+  proved require rows.size <= 56
+  claim every k in 0..64 {
+    result[k] == number_in(rows, 64 * word + k, rows.size) < 1 << 56
+  }
+
+  var numbers = [u64(0); 64]
+  for bit, row in rows {
+    invariant every j in 0..64 { numbers[j] == number_in(rows, 64 * word + j, bit) }
+
+    for k in 0..64 {
+      invariant every j in 0..64 {
+        numbers[j] == number_in(rows, 64 * word + j, bit + Int(j < k))
+      }
+
+      proof lane_in_word(row, word, k)
+      proof sets_next_bit(numbers[k], row[word] >> k, bit)
+      numbers[k] |= ((row[word] >> k) & 1) << bit
+    }
+  }
+
+  numbers
+}
+
+proof fn sets_next_bit(number: u64, source: u64, bit: Size) {
+  require bit < 56, number < 1 << bit
+  claim number | ((source & 1) << bit) == number + if source & 1 == 1 { 1 << bit } else { 0 }
+}
+
+pub proof fn lane_in_word(row: Row, word: Size, k: Size) {
+  require word < words, k < 64
+  claim has_lane(row, 64 * word + k) == has_bit(row[word], k)
+}
+
 pub proof fn bits_of(a: u64, b: u64) {
   claim every k in 0..64 { has_bit(a ^ b, k) == (has_bit(a, k) != has_bit(b, k)) }
   claim every k in 0..64 { has_bit(a & b, k) == (has_bit(a, k) and has_bit(b, k)) }

@@ -7,7 +7,7 @@ part proofs/tiles
 
 import masks
 import ./barcode { Barcode, Length, differences, tag_at }
-import ./matching { Match }
+import ./matching { Match, match_tag }
 import ./panel { Panel }
 import ./rows { Row, all_lanes, has_lane, lanes, no_lanes, number_in, words }
 
@@ -53,36 +53,80 @@ fn code_of(letter: u8) -> Int {
 fn Matcher.match_one_by_one(self, tags: [u8], tolerance: u8) -> List<Match> {
   require tags.size % @column.length == 0
 
-  tags.chunks(@column.length).map(tag => matching.match_tag(@column, tag, tolerance))
+  length = @column.length
+  List.filled_by(tags.size / length, at => match_tag(@column, tags.chunk(at, length), tolerance))
 }
 
 // The tags come one after another, each as long as the panel's barcodes.
 pub fn Matcher.match_tags(self, tags: [u8], tolerance: u8) -> List<Match> {
   require tags.size % @column.length == 0
-  tested claim same as Matcher.match_one_by_one
-
-  length = @column.length
-  step_count = length.ceil_div(2)
-  var table = List.filled(16 * step_count, Misses { one: no_lanes, both: no_lanes })
-  var matches = List.filled(tags.size / length, Match.unknown)
-  for first in 0..matches.size by lanes {
-    count = min(lanes, matches.size - first)
-    tile = tags[first * length..][..count * length]
-    fill_table(tile, length, edit table)
-
-    // A tag that's near several barcodes is a tie, unless it's near fewer at a lower tolerance.
-    for allowed in reverse 0..=tolerance {
-      hits = match allowed {
-        0..=1 => @search<1>(table, allowed, proof_only(tile))
-        2..=3 => @search<2>(table, allowed, proof_only(tile))
-        else => @search<8>(table, allowed, proof_only(tile))
-      }
-
-      if not record(hits, edit matches[first..][..count]) { break }
-    }
+  claim same as Matcher.match_one_by_one
+  claim result.size == tags.size / @column.length
+  claim every at, each in result {
+    each == match_tag(@column, tag_at(tags, @column.length, at), tolerance)
   }
 
+  length = @column.length
+  var table = List.filled(16 * length.ceil_div(2), Misses { one: no_lanes, both: no_lanes })
+  var matches = List.filled(tags.size / length, Match.unknown)
+  for number in 0..matches.size.ceil_div(lanes) {
+    invariant every at in 0..min(number * lanes, matches.size) {
+      matches[at] == match_tag(@column, tag_at(tags, length, at), tolerance)
+    }
+
+    invariant every at in number * lanes..matches.size { matches[at] is :unknown }
+
+    first = number * lanes
+    count = min(lanes, matches.size - first)
+    proof tile_has_its_tags(tags, length, first, count)
+    tile = tags[first * length..][..count * length]
+    @match_tile(tile, tolerance, edit table, edit matches[first..][..count])
+  }
+
+  proof chunks_are_tags(tags, length)
   matches
+}
+
+inline fn Matcher.match_tile(
+  self,
+  tile: [u8],
+  tolerance: u8,
+  edit table: [Misses],
+  edit matches: [Match],
+) {
+  spec length = @column.length
+  proved require table.size == 16 * length.ceil_div(2), matches.size == tile.size / length <= lanes
+  proved require every each in matches { each is :unknown }
+  claim every lane, each in matches {
+    each == match_tag(@column, tag_at(tile, length, lane), tolerance)
+  }
+
+  fill_table(tile, @column.length, edit table)
+
+  // A tag that's near several barcodes is a tie, unless it's near fewer at a lower tolerance.
+  for allowed in reverse 0..Int(tolerance) + 1 {
+    invariant every lane, each in matches {
+      is_narrowed(each, @column, tag_at(tile, length, lane), tolerance, allowed)
+    }
+
+    hits = match allowed {
+      0..=1 => @search<1>(table, u8(allowed), proof_only(tile))
+      2..=3 => @search<2>(table, u8(allowed), proof_only(tile))
+      else => @search<8>(table, u8(allowed), proof_only(tile))
+    }
+
+    spec before = matches
+    has_tie = record(hits, edit matches)
+    prove every lane, each in matches {
+      is_narrowed(each, @column, tag_at(tile, length, lane), tolerance, allowed)
+        and (has_tie and allowed > 0
+          or each == match_tag(@column, tag_at(tile, length, lane), tolerance))
+    } by {
+      narrowing(before[lane], each, @column, tag_at(tile, length, lane), tolerance, allowed)
+    }
+
+    if not has_tie or allowed == 0 { return }
+  }
 }
 
 // In a short last tile, the other lanes hold zeros, and are ignored.
@@ -396,18 +440,38 @@ inline fn decode_gray(edit place: [Row]) {
 
 // Changes the matches of the tags that are near a barcode, and says if any of them is near several.
 simd fn record(hits: Hits, edit matches: [Match]) -> Bool {
+  proved require matches.size <= lanes, hits.place.size <= 56
+  claim every lane, each in matches { is_recorded(hits, lane, (old matches)[lane], each) }
+  claim result or every lane in 0..matches.size { not has_lane(hits.several, lane) }
+
   var has_tie = false
   for word in 0..matches.size.ceil_div(64) {
-    var places = [u64(0); 64]
-    for bit, row in hits.place {
-      for k in 0..64 { places[k] |= ((row[word] >> k) & 1) << bit }
+    invariant every lane, each in matches {
+      if lane < 64 * word {
+        is_recorded(hits, lane, (old matches)[lane], each)
+          and (has_tie or not has_lane(hits.several, lane))
+      } else {
+        each == (old matches)[lane]
+      }
     }
 
-    edit part = matches.chunk_up_to(word, 64)
+    places = rows.numbers_in_word(hits.place, word)
     (near, several) = (hits.near_some[word], hits.several[word])
-    for k, edit each in part {
-      if (near >> k) & 1 == 1 { each = :found(Int(places[k])) }
-      if (several >> k) & 1 == 1 { (each, has_tie) = (:tie, true) }
+    for k in 0..min(64, matches.size - 64 * word) {
+      invariant every lane, each in matches {
+        if lane < 64 * word + k {
+          is_recorded(hits, lane, (old matches)[lane], each)
+            and (has_tie or not has_lane(hits.several, lane))
+        } else {
+          each == (old matches)[lane]
+        }
+      }
+
+      proof rows.lane_in_word(hits.near_some, word, k)
+      proof rows.lane_in_word(hits.several, word, k)
+      edit changing = matches[64 * word + k]
+      if (near >> k) & 1 == 1 { changing = :found(Int(places[k])) }
+      if (several >> k) & 1 == 1 { (changing, has_tie) = (:tie, true) }
     }
   }
 

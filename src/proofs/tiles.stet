@@ -319,3 +319,99 @@ proof fn decodes_from(coded: [Row], place: [Row], lane: Int, i: Size, from: Size
     unfold gray_bit(i, from)
   }
 }
+
+spec fn is_recorded(hits: Hits, lane: Int, before: Match, after: Match) -> Bool {
+  if has_lane(hits.several, lane) {
+    after is :tie
+  } else if has_lane(hits.near_some, lane) {
+    after is :found(i) and i == number_in(hits.place, lane, hits.place.size)
+  } else {
+    after == before
+  }
+}
+
+// What's known of a tag's match once it has been searched for at each tolerance down to `allowed`.
+spec fn is_narrowed(so_far: Match, column: Panel, tag: [u8], tolerance: u8, allowed: Int) -> Bool {
+  if tag.size != column.length { return false }
+  if allowed > tolerance { return so_far is :unknown }
+  if near_ones(column, tag, allowed, 0) is :tie { return so_far is :tie }
+  so_far == match_tag(column, tag, tolerance)
+}
+
+proof fn near_ones_are_near(column: Panel, tag: [u8], allowed: Int, from: Size) {
+  decreases column.barcodes.size - from
+
+  spec near = near_ones(column, tag, allowed, from)
+  claim (near is :unknown)
+    == every j in from..column.barcodes.size { not is_near(column, tag, allowed, j) }
+  claim every i in from..column.barcodes.size {
+    (near is :found(found) and found == i)
+      == (is_near(column, tag, allowed, i) and every j in from..column.barcodes.size {
+        j == i or not is_near(column, tag, allowed, j)
+      })
+  }
+
+  if from < column.barcodes.size { near_ones_are_near(column, tag, allowed, from + 1) }
+}
+
+proof fn narrowing(
+  before: Match,
+  after: Match,
+  column: Panel,
+  tag: [u8],
+  tolerance: u8,
+  allowed: Size,
+) {
+  require allowed <= tolerance, is_narrowed(before, column, tag, tolerance, allowed + 1)
+
+  spec near = near_ones(column, tag, allowed, 0)
+
+  require after == if near is :unknown { before } else { near }
+
+  claim is_narrowed(after, column, tag, tolerance, allowed)
+  claim if near is not :tie or allowed == 0 { after == match_tag(column, tag, tolerance) }
+
+  near_ones_are_near(column, tag, allowed, 0)
+  near_ones_are_near(column, tag, allowed + 1, 0)
+  prove every j in 0..column.barcodes.size {
+    barcode.distance(tag, column.barcodes[j])
+      == differences(tag, column.barcodes[j].bytes, column.length)
+  }
+
+  plain = match_tag(column, tag, tolerance)
+  if near is :found(i) { prove matching.is_sole_nearest(column, tag, tolerance, i) }
+  if plain is :found(i) {
+    prove matching.is_sole_nearest(column, tag, tolerance, i)
+    prove is_near(column, tag, allowed, i) or near is :unknown
+  }
+}
+
+proof fn tile_has_its_tags(tags: [u8], length: Length, first: Size, count: Size) {
+  require first + count <= tags.size / length
+  claim first * length + count * length <= tags.size, count * length / length == count
+  claim every at in first..first + count {
+    tag_at(tags[first * length..][..count * length], length, at - first) == tag_at(tags, length, at)
+  }
+
+  prove first * length + count * length <= tags.size
+
+  tile = tags[first * length..][..count * length]
+  prove every at in first..first + count {
+    tag_at(tile, length, at - first) == tag_at(tags, length, at)
+  } by {
+    prove (at - first) * length + length <= count * length
+    unfold tag_at(tile, length, at - first)
+    unfold tag_at(tags, length, at)
+  }
+}
+
+proof fn chunks_are_tags(tags: [u8], length: Length) {
+  require tags.size % length == 0
+  claim every at in 0..tags.size / length { tags.chunk(at, length) == tag_at(tags, length, at) }
+
+  prove every at in 0..tags.size / length {
+    tags.chunk(at, length) == tag_at(tags, length, at)
+  } by {
+    unfold tag_at(tags, length, at)
+  }
+}
