@@ -1,12 +1,17 @@
 // Gives each read its verdict, from its two tags.
-import ./matching { Match }
+part proofs/classifier
+
+import ./barcode { distance, tag_at }
+import ./matching { Match, match_tag }
 import ./pairing { Pair, Pairing, Verdict }
 import ./panel { Panel }
+import ./rules
 import ./sharing { Tolerance }
-import ./sheet { Sheet, Side }
+import ./sheet { Sample, Sheet, Side }
 import ./tiles { Matcher }
 
 pub type Classifier {
+  pub readonly sheet: ProofOnly<Sheet>,
   pub readonly first: Panel,
   pub readonly second: Panel,
   pub readonly tolerance: Tolerance,
@@ -17,16 +22,18 @@ pub type Classifier {
   // nearly every read's, and is quicker to find here than in the pairing.
   partners: List<(Size, Verdict)>,
 }
+  claim @first.is_column_of(@sheet, :first) and @second.is_column_of(@sheet, :second)
+  // Each sample's pair stands for the barcodes that the sheet gives it.
+  claim @pairing.pairs.size == @sheet.samples.size and every at, pair in @pairing.pairs {
+    @first.barcodes.get(pair.0) == @sheet.samples[at].first
+      and @second.barcodes.get(pair.1) == @sheet.samples[at].second
+  }
+
   claim @matchers.0.column == @first and @matchers.1.column == @second
   claim every a, partner in @partners { partner.1 == @pairing.decide(:found(a), :found(partner.0)) }
 
 pub fn Classifier.new(sheet: Sheet, tolerance: Tolerance) -> Classifier {
-  // Each sample's pair stands for the barcodes that the sheet gives it.
-  claim result.pairing.pairs.size == sheet.samples.size
-  claim every at, pair in result.pairing.pairs {
-    result.first.barcodes.get(pair.0) == sheet.samples[at].first
-      and result.second.barcodes.get(pair.1) == sheet.samples[at].second
-  }
+  claim result.sheet == sheet and result.tolerance == tolerance
 
   (first, second) = (Panel(sheet, :first), Panel(sheet, :second))
   pairs: List<Pair> =
@@ -37,20 +44,63 @@ pub fn Classifier.new(sheet: Sheet, tolerance: Tolerance) -> Classifier {
   partners =
     List.filled_by(seconds.size, a => (seconds[a], paired.decide(:found(a), :found(seconds[a]))))
   matchers = (Matcher(first), Matcher(second))
-  Classifier { first, second, tolerance, pairing: paired, matchers, partners }
+  Classifier {
+    sheet: proof_only(sheet),
+    first,
+    second,
+    tolerance,
+    pairing: paired,
+    matchers,
+    partners,
+  }
 }
 
 pub fn Classifier.panel(self, side: Side) -> read Panel {
   if side is :first { @first } else { @second }
 }
 
+// Each tag is matched by the plain rule, with its own column and tolerance.
+pub spec fn Classifier.plain_verdict(self, first: [u8], second: [u8]) -> Verdict {
+  if first.size != @first.length or second.size != @second.length { return :unknown }
+  @pairing.decide(
+    match_tag(@first, first, @tolerance.first),
+    match_tag(@second, second, @tolerance.second),
+  )
+}
+
+// The verdict is the plain one, and the one that the sheet calls for.
+pub spec fn Classifier.gives(self, verdict: Verdict, first: [u8], second: [u8]) -> Bool {
+  verdict == @plain_verdict(first, second)
+    and rules.is_right(verdict, @sheet, @tolerance, first, second)
+}
+
 // Each list has the tags of one column, one after another.
 pub fn Classifier.classify(self, first_tags: [u8], second_tags: [u8]) -> List<Verdict> {
   require first_tags.size % @first.length == 0, second_tags.size % @second.length == 0
+  require first_tags.size / @first.length == second_tags.size / @second.length
+  claim result.size == first_tags.size / @first.length
+  claim every at, verdict in result {
+    @gives(verdict, tag_at(first_tags, @first.length, at), tag_at(second_tags, @second.length, at))
+  }
+
+  claim every verdict in result {
+    if verdict is :sample(sample) { sample < @sheet.samples.size }
+  }
 
   firsts = @matchers.0.match_tags(first_tags, @tolerance.first)
   seconds = @matchers.1.match_tags(second_tags, @tolerance.second)
-  List.filled_by(firsts.size, read_at => @decide(firsts[read_at], seconds[read_at]))
+  verdicts = List.filled_by(firsts.size, read_at => @decide(firsts[read_at], seconds[read_at]))
+  prove every at, verdict in verdicts {
+    @gives(verdict, tag_at(first_tags, @first.length, at), tag_at(second_tags, @second.length, at))
+  } by {
+    verdict_is_right(
+      self,
+      tag_at(first_tags, @first.length, at),
+      tag_at(second_tags, @second.length, at),
+    )
+  }
+
+  verdicts
 }
 
 inline fn Classifier.decide(self, first: Match, second: Match) -> Verdict {

@@ -9,12 +9,16 @@ pub type Panel { pub readonly length: Length, pub readonly barcodes: List<Barcod
     every i in 0..j { @barcodes[i] != @barcodes[j] }
   }
 
+pub spec fn Panel.is_column_of(self, sheet: Sheet, side: Side) -> Bool {
+  @length == sheet.length(side)
+    and (every sample in sheet.samples { @barcodes.has(sample.barcode(side)) })
+    and every each in @barcodes {
+      any sample in sheet.samples { sample.barcode(side) == each }
+    }
+}
+
 pub fn Panel.new(sheet: Sheet, side: Side) -> Panel {
-  claim result.length == sheet.length(side)
-  claim every sample in sheet.samples { result.barcodes.has(sample.barcode(side)) }
-  claim every each in result.barcodes {
-    any sample in sheet.samples { sample.barcode(side) == each }
-  }
+  claim result.is_column_of(sheet, side)
 
   var barcodes = List<Barcode>()
   for sample in sheet.samples { barcodes.push_unique(sample.barcode(side)) }

@@ -60,13 +60,19 @@ pub const max_examples = 50
 
 // Counts the pairs that clash, and keeps the first few, since there can be millions.
 pub fn find_clashes(sheet: Sheet, tolerance: Tolerance) -> Clashes {
-  claim (result.count == 0) == every b in 0..sheet.samples.size {
-    every a in 0..b { can_share(sheet, tolerance, a, b) }
-  }
+  claim (result.count == 0) == can_all_share(sheet, tolerance)
 
   var count: Size = 0, examples = List<ClashingPair>()
   for b in 0..sheet.samples.size {
+    invariant (count == 0) == every j in 0..b {
+      every i in 0..j { can_share(sheet, tolerance, i, j) }
+    }
+
+    spec earlier = count
     for a in 0..b {
+      invariant count >= earlier
+      invariant (count == earlier) == every i in 0..a { can_share(sheet, tolerance, i, b) }
+
       reason = clash(sheet.samples[a], sheet.samples[b], tolerance) else continue
       count += 1
       if examples.size < max_examples { examples.push(ClashingPair { a, b, clash: reason }) }
@@ -123,6 +129,12 @@ fn first_open_run(sheet: Sheet, tolerance: Tolerance, runs: [Size]) -> Size {
   run
 }
 
-spec fn can_share(sheet: Sheet, tolerance: Tolerance, a: Int, b: Int) -> Bool {
+pub spec fn can_all_share(sheet: Sheet, tolerance: Tolerance) -> Bool {
+  every b in 0..sheet.samples.size {
+    every a in 0..b { can_share(sheet, tolerance, a, b) }
+  }
+}
+
+pub spec fn can_share(sheet: Sheet, tolerance: Tolerance, a: Int, b: Int) -> Bool {
   0 <= a < b < sheet.samples.size and clash(sheet.samples[a], sheet.samples[b], tolerance) is none
 }

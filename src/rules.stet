@@ -1,0 +1,116 @@
+// Where a read belongs, said in terms of the sheet and the read's own two tags.
+//
+// None of this is compiled. The classifier is proved to follow it, so it shares no code with that.
+import ./barcode { differences }
+import ./pairing { Verdict }
+import ./sharing { Tolerance }
+import ./sheet { Sample, Sheet, Side }
+
+pub spec fn misread(tag: [u8], sample: Sample, side: Side) -> Int {
+  letters = if side is :first { sample.first.bytes } else { sample.second.bytes }
+  differences(tag, letters, letters.size)
+}
+
+// The tag is within the tolerance of this sample's barcode, and nearer to it than to any other
+// barcode of the column.
+pub spec fn is_read_as(sheet: Sheet, side: Side, tag: [u8], tolerance: Int, own: Sample) -> Bool {
+  misread(tag, own, side) <= tolerance and every other in sheet.samples {
+    (if side is :first { other.first == own.first } else { other.second == own.second })
+      or misread(tag, own, side) < misread(tag, other, side)
+  }
+}
+
+pub spec fn belongs_to(
+  sheet: Sheet,
+  tolerance: Tolerance,
+  first: [u8],
+  second: [u8],
+  at: Int,
+) -> Bool {
+  own = sheet.samples.get(at) else return false
+  is_read_as(sheet, :first, first, tolerance.first, own)
+    and is_read_as(sheet, :second, second, tolerance.second, own)
+    and every place, other in sheet.samples {
+      place == at or other.first != own.first or other.second != own.second
+    }
+}
+
+// The tags are valid barcodes of two samples, and no sample has both.
+pub spec fn is_swap(sheet: Sheet, tolerance: Tolerance, first: [u8], second: [u8]) -> Bool {
+  any a in sheet.samples {
+    is_read_as(sheet, :first, first, tolerance.first, a) and any b in sheet.samples {
+      is_read_as(sheet, :second, second, tolerance.second, b)
+        and every other in sheet.samples { other.first != a.first or other.second != b.second }
+    }
+  }
+}
+
+pub spec fn is_right(
+  verdict: Verdict,
+  sheet: Sheet,
+  tolerance: Tolerance,
+  first: [u8],
+  second: [u8],
+) -> Bool {
+  opaque
+
+  (verdict is :swap(_)) == is_swap(sheet, tolerance, first, second)
+    and if verdict is :sample(at) {
+      belongs_to(sheet, tolerance, first, second, at)
+    } else {
+      every at in 0..sheet.samples.size { not belongs_to(sheet, tolerance, first, second, at) }
+    }
+}
+
+// Whatever the tolerance, a sample never gets a read that fits another sample just as well.
+pub proof fn tie_is_never_assigned(
+  sheet: Sheet,
+  tolerance: Tolerance,
+  first: [u8],
+  second: [u8],
+  chosen: Size,
+  rival: Size,
+) {
+  require chosen < sheet.samples.size, rival < sheet.samples.size, rival != chosen
+  require is_right(:sample(chosen), sheet, tolerance, first, second)
+
+  spec a = sheet.samples[chosen]
+  spec b = sheet.samples[rival]
+  claim misread(first, a, :first) + misread(second, a, :second)
+    < misread(first, b, :first) + misread(second, b, :second)
+
+  unfold is_right(:sample(chosen), sheet, tolerance, first, second)
+}
+
+// If no samples clash, a read with no more misread letters than the tolerance reaches its own.
+pub proof fn misread_read_reaches_its_sample(
+  verdict: Verdict,
+  sheet: Sheet,
+  tolerance: Tolerance,
+  first: [u8],
+  second: [u8],
+  own: Size,
+) {
+  require own < sheet.samples.size, sharing.can_all_share(sheet, tolerance)
+  require misread(first, sheet.samples[own], :first) <= tolerance.first
+  require misread(second, sheet.samples[own], :second) <= tolerance.second
+  require is_right(verdict, sheet, tolerance, first, second)
+  claim verdict == :sample(own)
+
+  sample = sheet.samples[own]
+  prove every at, other in sheet.samples {
+    at == own
+      or ((other.first != sample.first or other.second != sample.second)
+        and (other.first == sample.first or misread(first, other, :first) > tolerance.first)
+        and (other.second == sample.second or misread(second, other, :second) > tolerance.second))
+  } by {
+    prove at == own or sharing.can_share(sheet, tolerance, min(at, own), max(at, own))
+    barcode.triangle(first, sample.first, other.first, sample.first.size)
+    barcode.triangle(first, other.first, sample.first, sample.first.size)
+    barcode.triangle(second, sample.second, other.second, sample.second.size)
+    barcode.triangle(second, other.second, sample.second, sample.second.size)
+  }
+
+  prove belongs_to(sheet, tolerance, first, second, own)
+  unfold is_right(verdict, sheet, tolerance, first, second)
+}
