@@ -7,8 +7,9 @@ import ./classifier { Classifier }
 import ./fastq
 import ./input
 import ./output
-import ./panel { Panel }
+import ./panel
 import ./pipeline
+import ./rules
 import ./sharing { Tolerance }
 import ./sheet { Sheet, Side }
 import ./sort_report
@@ -56,9 +57,12 @@ fn print(text: Str) {
 
 // Uses the tolerance that was asked for, or else the most that's safe in each column.
 fn tolerance_for(plate: Sheet, asked: u8?) -> Tolerance {
+  claim if succeeds { is_tolerance_for(plate, asked, result) }
+  claim fails == (asked is some(n) and 2 * n >= min(plate.length(:first), plate.length(:second)))
+
   mismatches = asked else return Tolerance {
-    first: Panel(plate, :first).safe_tolerance(),
-    second: Panel(plate, :second).safe_tolerance(),
+    first: panel.safe_tolerance_of(plate, :first),
+    second: panel.safe_tolerance_of(plate, :second),
   }
 
   for side in Side.all {
@@ -70,7 +74,19 @@ fn tolerance_for(plate: Sheet, asked: u8?) -> Tolerance {
   Tolerance { first: mismatches, second: mismatches }
 }
 
+spec fn is_tolerance_for(plate: Sheet, asked: u8?, tolerance: Tolerance) -> Bool {
+  if asked is some(n) { return tolerance.first == n and tolerance.second == n }
+  rules.is_most_that_is_safe(plate, :first, tolerance.first)
+    and rules.is_most_that_is_safe(plate, :second, tolerance.second)
+}
+
 fn check(file: cli.File, options: CheckOptions) -> u8 {
+  // The exit code is 0 exactly when no two samples clash.
+  spec asked = Tolerance { first: options.mismatches, second: options.mismatches }
+  claim if succeeds {
+    any load_sheet(_) returned loaded { (result == 0) == sharing.can_all_share(loaded, asked) }
+  }
+
   plate = load_sheet(file)
   mismatches = options.mismatches
   clashes = sharing.find_clashes(plate, tolerance_for(plate, mismatches))
@@ -79,8 +95,8 @@ fn check(file: cli.File, options: CheckOptions) -> u8 {
 }
 
 fn choose_tolerance(plate: Sheet, asked: u8?, force: Bool) -> Tolerance {
-  // Unless the user insists, reads are only sorted if no two samples clash.
-  claim if succeeds and not force { sharing.find_clashes(plate, result).count == 0 }
+  claim if succeeds { is_tolerance_for(plate, asked, result) }
+  claim if succeeds and not force { sharing.can_all_share(plate, result) }
 
   tolerance = tolerance_for(plate, asked)
   clashes = sharing.find_clashes(plate, tolerance)
@@ -94,6 +110,15 @@ fn choose_tolerance(plate: Sheet, asked: u8?, force: Bool) -> Tolerance {
 }
 
 fn sort(sheet_file: cli.File, reads: cli.FileOrDash, options: SortOptions) -> u8 {
+  // Reads are judged by the sheet that was loaded, and by the tolerance that was asked for or else
+  // the safe one. Unless the user insists, they're only sorted if no two samples clash.
+  claim before pipeline.sort_reads(sheet_used, sorter, _, _, _) {
+    (any load_sheet(_) returned loaded { loaded == sheet_used })
+      and sorter.sheet == sheet_used
+      and is_tolerance_for(sheet_used, options.mismatches, sorter.tolerance)
+      and (options.force or sharing.can_all_share(sheet_used, sorter.tolerance))
+  }
+
   plate = load_sheet(sheet_file)
   classifier = Classifier(plate, choose_tolerance(plate, options.mismatches, options.force))
   report = output.save_folder(options.out.path(), folder => {

@@ -62,6 +62,19 @@ pub spec fn is_right(
     }
 }
 
+// No tag can be within this many letters of two barcodes, and most of a tag has to be right.
+pub spec fn is_safe(sheet: Sheet, side: Side, tolerance: Int) -> Bool {
+  2 * tolerance < sheet.length(side) and every a in sheet.samples {
+    every b in sheet.samples {
+      a.barcode(side) == b.barcode(side) or 2 * tolerance < misread(a.barcode(side).bytes, b, side)
+    }
+  }
+}
+
+pub spec fn is_most_that_is_safe(sheet: Sheet, side: Side, tolerance: Int) -> Bool {
+  is_safe(sheet, side, tolerance) and not is_safe(sheet, side, tolerance + 1)
+}
+
 // Whatever the tolerance, a sample never gets a read that fits another sample just as well.
 pub proof fn tie_is_never_assigned(
   sheet: Sheet,
