@@ -2,9 +2,11 @@
 //
 // A record has four lines. A line of qualities can start with @ too, so the only sure way to find
 // where a record starts is to count the lines before it.
+part proofs/fastq
+
 import masks
 import ./barcode { Length }
-import ./plain_fastq
+import ./plain_fastq { after_first, end_of_line, tidied, tidied_letter }
 
 pub table Problem | message: Str {
   no_header       | "expected a header that starts with @"
@@ -114,31 +116,30 @@ pub data Parsed { records: List<Record>, first_tags: List<u8>, second_tags: List
 // Works 32 bytes at a time. plain_fastq.stet is the easier one to read.
 pub simd fn parse(chunk: Chunk, first_length: Length, second_length: Length) -> Parsed
     fails Damaged {
-  tested claim same as plain_fastq.parse
+  claim same as plain_fastq.parse
 
   bytes = chunk.buffer[..chunk.end]
   var records = List<Record>(), first_tags = Tags(first_length), second_tags = Tags(second_length)
   var start = chunk.start
   while start < bytes.size {
+    spec plain = plain_fastq.parse.after(records.size)
+
+    invariant start == plain.start and records == plain.records
+    invariant first_tags.length == first_length and second_tags.length == second_length
+    invariant first_tags.tidied() == plain.first_tags and second_tags.tidied() == plain.second_tags
+
     line = chunk.lines_before + 4 * records.size + 1
     if bytes[start] != '@' {
       if bytes[start..].trim().is_empty() { break }  // A file may end with blank lines.
       fail Damaged { line, problem: :no_header }
     }
 
-    cut_short = Damaged { line, problem: :cut_short }
-    sequence = after(bytes, start, '\n') else fail cut_short
-    plus = after(bytes, sequence, '\n') else fail cut_short
-    qualities = after(bytes, plus, '\n') else fail cut_short
-    end = after(bytes, qualities, '\n') else fail cut_short
-    if bytes[plus] != '+' { fail Damaged { line: line + 2, problem: :no_plus } }
-    if line_end(bytes, end) - qualities != line_end(bytes, plus) - sequence {
-      fail Damaged { line: line + 3, problem: :wrong_size }
-    }
-
-    header_end = line_end(bytes, sequence)
+    (header_end, end) = read_record(bytes, start, line)
     tags = find_tags(bytes, start, header_end)
     (first, second) = tags else (header_end + 1, header_end + 1)
+    spec plain_tags = plain_fastq.tags_of(bytes[start..header_end]) else ([], [])
+    prove (bytes.slice(first, second - 1) else []) == plain_tags.0
+    prove (bytes.slice(second, header_end) else []) == plain_tags.1
     first_tags.add(bytes, first, second - 1)
     second_tags.add(bytes, second, header_end)
     records.push(Record { start, end, has_tags: tags is not none })
@@ -148,18 +149,45 @@ pub simd fn parse(chunk: Chunk, first_length: Length, second_length: Length) -> 
   Parsed { records, first_tags: first_tags.finish(), second_tags: second_tags.finish() }
 }
 
+inline fn read_record(bytes: [u8], start: Size, line: Int) -> (Size, Size) fails Damaged {
+  require bytes.get(start) == '@'
+  claim same as plain_fastq.read_record
+  claim if succeeds { start < result.0 < result.1 <= bytes.size }
+
+  cut_short = Damaged { line, problem: :cut_short }
+  sequence = after(bytes, start, '\n') else fail cut_short
+  plus = after(bytes, sequence, '\n') else fail cut_short
+  qualities = after(bytes, plus, '\n') else fail cut_short
+  end = after(bytes, qualities, '\n') else fail cut_short
+  if bytes[plus] != '+' { fail Damaged { line: line + 2, problem: :no_plus } }
+  if line_end(bytes, end) - qualities != line_end(bytes, plus) - sequence {
+    fail Damaged { line: line + 3, problem: :wrong_size }
+  }
+
+  (line_end(bytes, sequence), end)
+}
+
 inline fn places_of(wanted: u8, bytes: [u8], at: Size) -> u32 {
   require at + 32 <= bytes.size
+  claim every k in 0..32 { has_bit32(result, k) == (bytes[at + k] == wanted) }
 
   masks.bitmask_x32(k => bytes[at + k] == wanted)
 }
 
 // Returns the place after the first `wanted` at or beyond `from`.
 inline fn after(bytes: [u8], from: Size, wanted: u8) -> Size? {
+  proved require from <= bytes.size
+  claim result == after_first(bytes, from, wanted)
+
+  proof unfold after_first(bytes, from, wanted)
   var at = from
   while at + 32 <= bytes.size {
+    invariant from <= at <= bytes.size and every k in from..at { bytes[k] != wanted }
+
     bytes.prefetch(at + 1024)
     found = places_of(wanted, bytes, at)
+    proof lowest_bit(found)
+    prove every k in at..at + 32 { has_bit32(found, k - at) == (bytes[k] == wanted) }
     if found != 0 { return at + found.trailing_zeros() + 1 }
     at += 32
   }
@@ -172,30 +200,75 @@ inline fn line_end(bytes: [u8], next: Size) -> Size { next - 1 - Int(bytes[next 
 
 // Returns where a header's two tags start. They follow its last colon, with a + between them.
 inline fn find_tags(bytes: [u8], start: Size, end: Size) -> (Size, Size)? {
+  proved require start <= end <= bytes.size
+  claim if result is some((first, second)) {
+    start < first < second <= end
+      and plain_fastq.tags_of(bytes[start..end]) is some(tags)
+      and tags.0 == bytes[first..second - 1]
+      and tags.1 == bytes[second..end]
+  } else {
+    plain_fastq.tags_of(bytes[start..end]) is none
+  }
+
+  places = tag_places(bytes, start, end)
+  proof places_give_tags(bytes, start, end, places)
+  places
+}
+
+inline fn tag_places(bytes: [u8], start: Size, end: Size) -> (Size, Size)? {
+  proved require start <= end <= bytes.size
+  claim are_tag_places(bytes, start, end, result)
+
   if end - start >= 32 {
     colons = places_of(':', bytes, end - 32)
     if colons != 0 {
       first = end - colons.leading_zeros()
-      pluses = u64(places_of('+', bytes, end - 32)) >> colons.bit_width()
+      all_pluses = places_of('+', bytes, end - 32)
+      pluses = u64(all_pluses) >> colons.bit_width()
+      proof highest_bit(colons)
+      proof lowest_bit_from(all_pluses, colons.bit_width())
+      prove every k in end - 32..end { has_bit32(colons, k - (end - 32)) == (bytes[k] == ':') }
+      prove every k in end - 32..end { has_bit32(all_pluses, k - (end - 32)) == (bytes[k] == '+') }
+      prove follows_last_colon(bytes, start, end, first)
       return if pluses == 0 { none } else { (first, first + pluses.trailing_zeros() + 1) }
     }
   }
 
   first = start + try bytes[start..end].find_last(':') + 1
+  prove follows_last_colon(bytes, start, end, first)
   (first, first + try bytes[first..end].find('+') + 1)
 }
 
 // One column's tags are `letters[..size]`. The rest is room to copy a whole vector at a time.
 type Tags { length: Length, letters: List<u8> = [], size: Size = 0 }
+  claim @size <= @letters.size
+
+spec fn Tags.tidied(self) -> [u8] {
+  opaque
+
+  claim result.size == @size
+  claim every at, letter in result { letter == tidied_letter(@letters[at]) }
+
+  @letters[..@size].map(letter => tidied_letter(letter))
+}
 
 fn Tags.new(length: Length) -> Tags { Tags { length } }
 
 inline fn Tags.add(edit self, bytes: [u8], start: Size, end: Size) {
+  proved require end <= bytes.size
+  claim @length == old @length
+  claim @tidied() == (old self).tidied() + tidied(bytes.slice(start, end) else [], @length)
+
   if @letters.size < @size + @length + 16 { @letters.grow_by(@size + 4096, 0) }
   if @length <= 16 and end - start >= @length and start + 16 <= bytes.size {
     @letters[@size..][..16].copy_from(bytes[start..][..16])
   } else {
     for k in 0..@length {
+      invariant every j in 0..@size { @letters[j] == (old @letters)[j] }
+      invariant every j in 0..k {
+        @letters[@size + j] == if start + j < end { bytes[start + j] } else { 'N' }
+      }
+
       @letters[@size + k] = if start + k < end { bytes[start + k] } else { 'N' }
     }
   }
@@ -204,6 +277,8 @@ inline fn Tags.add(edit self, bytes: [u8], start: Size, end: Size) {
 }
 
 fn Tags.finish(take self) -> List<u8> {
+  claim result == @tidied()
+
   var letters = take @letters
   letters.truncate(@size)
   normalize(edit letters)
@@ -211,6 +286,8 @@ fn Tags.finish(take self) -> List<u8> {
 }
 
 simd fn normalize(edit tags: [u8]) {
+  claim every at, letter in tags { letter == tidied_letter((old tags)[at]) }
+
   for edit letter in tags {
     capital = letter & ~u8(0x20)
     letter = if barcode.is_readable(capital) { capital } else { 'N' }
