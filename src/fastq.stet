@@ -5,8 +5,10 @@
 part proofs/fastq
 
 import masks
-import ./barcode { Length }
+import ./barcode { Length, tag_at }
 import ./plain_fastq { after_first, end_of_line, tidied, tidied_letter }
+import ./rules
+import ./sheet { Side }
 
 pub table Problem | message: Str {
   no_header       | "expected a header that starts with @"
@@ -109,6 +111,38 @@ simd fn count_lines(bytes: [u8]) -> Int { bytes.count(byte => byte == '\n') }
 // A record is `start..end` of its chunk's bytes.
 pub data Record { start: Size, end: Size, has_tags: Bool }
 
+pub spec fn Record.text(self, bytes: [u8]) -> [u8] { bytes.slice(@start, @end) else [] }
+
+// The records are whole, and follow one another from `start` with nothing between them.
+pub spec fn are_in_a_row(records: [Record], bytes: [u8], start: Int) -> Bool {
+  every at, record in records {
+    record.start == (if at == 0 { start } else { records[at - 1].end })
+      and record.start < record.end <= bytes.size
+      and rules.is_record(record.text(bytes))
+  }
+}
+
+// Nothing but blanks comes after the records.
+pub spec fn cover(records: [Record], bytes: [u8], start: Int) -> Bool {
+  are_in_a_row(records, bytes, start)
+    and bytes.slice(records.last()?.end else start, bytes.size) is some(rest)
+    and rules.is_blank(rest)
+}
+
+pub spec fn are_tags_of(
+  tags: [u8],
+  records: [Record],
+  bytes: [u8],
+  side: Side,
+  length: Length,
+) -> Bool {
+  opaque
+
+  tags.size == records.size * length and every at, record in records {
+    tag_at(tags, length, at) == rules.tag_of(record.text(bytes), side, length)
+  }
+}
+
 // A chunk's records, and their tags. Each tag is in capitals, with N for what can't be read, and is
 // cut or padded with N to the length of its column's barcodes.
 pub data Parsed { records: List<Record>, first_tags: List<u8>, second_tags: List<u8> }
@@ -117,6 +151,16 @@ pub data Parsed { records: List<Record>, first_tags: List<u8>, second_tags: List
 pub simd fn parse(chunk: Chunk, first_length: Length, second_length: Length) -> Parsed
     fails Damaged {
   claim same as plain_fastq.parse
+  spec whole = chunk.buffer[..chunk.end]
+  claim if succeeds { cover(result.records, whole, chunk.start) }
+  claim if succeeds {
+    are_tags_of(result.first_tags, result.records, whole, :first, first_length)
+      and are_tags_of(result.second_tags, result.records, whole, :second, second_length)
+  }
+
+  claim if succeeds {
+    every record in result.records { record.has_tags == rules.has_tags(record.text(whole)) }
+  }
 
   bytes = chunk.buffer[..chunk.end]
   var records = List<Record>(), first_tags = Tags(first_length), second_tags = Tags(second_length)
@@ -127,6 +171,11 @@ pub simd fn parse(chunk: Chunk, first_length: Length, second_length: Length) -> 
     invariant start == plain.start and records == plain.records
     invariant first_tags.length == first_length and second_tags.length == second_length
     invariant first_tags.tidied() == plain.first_tags and second_tags.tidied() == plain.second_tags
+    invariant are_in_a_row(records, bytes, chunk.start)
+    invariant start == (records.last()?.end else chunk.start) <= bytes.size
+    invariant are_tags_of(first_tags.tidied(), records, bytes, :first, first_length)
+    invariant are_tags_of(second_tags.tidied(), records, bytes, :second, second_length)
+    invariant every record in records { record.has_tags == rules.has_tags(record.text(bytes)) }
 
     line = chunk.lines_before + 4 * records.size + 1
     if bytes[start] != '@' {
@@ -140,9 +189,14 @@ pub simd fn parse(chunk: Chunk, first_length: Length, second_length: Length) -> 
     spec plain_tags = plain_fastq.tags_of(bytes[start..header_end]) else ([], [])
     prove (bytes.slice(first, second - 1) else []) == plain_tags.0
     prove (bytes.slice(second, header_end) else []) == plain_tags.1
+    record = Record { start, end, has_tags: tags is not none }
+    proof own_tags(record.text(bytes), bytes[start..header_end], first_length, second_length)
+    proof one_more_tag(first_tags.tidied(), records, record, bytes, :first, first_length)
+    proof one_more_tag(second_tags.tidied(), records, record, bytes, :second, second_length)
+    proof one_more_record(records, record, bytes, chunk.start)
     first_tags.add(bytes, first, second - 1)
     second_tags.add(bytes, second, header_end)
-    records.push(Record { start, end, has_tags: tags is not none })
+    records.push(record)
     start = end
   }
 
@@ -153,6 +207,10 @@ inline fn read_record(bytes: [u8], start: Size, line: Int) -> (Size, Size) fails
   require bytes.get(start) == '@'
   claim same as plain_fastq.read_record
   claim if succeeds { start < result.0 < result.1 <= bytes.size }
+  claim if succeeds { rules.is_record(bytes[start..result.1]) }
+  claim if succeeds {
+    rules.header_of(bytes[start..result.1]) == bytes[start..result.0]
+  }
 
   cut_short = Damaged { line, problem: :cut_short }
   sequence = after(bytes, start, '\n') else fail cut_short
@@ -164,6 +222,7 @@ inline fn read_record(bytes: [u8], start: Size, line: Int) -> (Size, Size) fails
     fail Damaged { line: line + 3, problem: :wrong_size }
   }
 
+  proof four_lines(bytes, start, sequence, plus, qualities, end)
   (line_end(bytes, sequence), end)
 }
 

@@ -1,10 +1,51 @@
-// Where a read belongs, said in terms of the sheet and the read's own two tags.
+// What a read and its tags are, and where it belongs, said in terms of the sheet and its own text.
 //
-// None of this is compiled. The classifier is proved to follow it, so it shares no code with that.
-import ./barcode { differences }
+// None of this is compiled. The parser and the classifier are proved to follow it.
+import ./barcode { Length, differences }
 import ./pairing { Verdict }
+import ./plain_fastq { tidied }
 import ./sharing { Tolerance }
 import ./sheet { Sample, Sheet, Side }
+
+pub spec fn is_record(text: [u8]) -> Bool {
+  opaque
+
+  text.first() == '@' and text.last() == '\n' and text.count(byte => byte == '\n') == 4
+}
+
+pub spec fn is_blank(text: [u8]) -> Bool {
+  every byte in text { byte.is_space() }
+}
+
+pub spec fn header_of(record: [u8]) -> [u8] {
+  opaque
+
+  line = record[..record.find('\n') else record.size]
+  if line.last() == '\r' { line[..line.size - 1] } else { line }
+}
+
+// The tags follow the header's last colon, with a + between them.
+spec fn written_tags(record: [u8]) -> ([u8], [u8])? {
+  header = header_of(record)
+  tags = header[try header.find_last(':') + 1..]
+  plus = try tags.find('+')
+  (tags[..plus], tags[plus + 1..])
+}
+
+pub spec fn has_tags(record: [u8]) -> Bool {
+  opaque
+
+  written_tags(record) is not none
+}
+
+pub spec fn tag_of(record: [u8], side: Side, length: Length) -> [u8] {
+  opaque
+
+  claim result.size == length
+
+  (first, second) = written_tags(record) else ([], [])
+  tidied(if side is :first { first } else { second }, length)
+}
 
 pub spec fn misread(tag: [u8], sample: Sample, side: Side) -> Int {
   letters = if side is :first { sample.first.bytes } else { sample.second.bytes }
