@@ -2,18 +2,41 @@
 import ./classifier { Classifier }
 import ./fastq { Record }
 import ./pairing { Pair, Verdict }
+import ./rules { Read }
 
-pub data Batch {
-  bytes: List<u8>,  // the chunk's buffer
-  records: List<Record>,
-  verdicts: List<Verdict>,
-  first_blank_line: Int?,  // if the chunk ends with blank lines
-  counts: Counts,
-  swaps: List<Pair>,
+pub type Batch {
+  pub readonly bytes: List<u8>,  // the chunk's buffer
+  pub readonly records: List<Record>,
+  pub readonly verdicts: List<Verdict>,
+  pub readonly first_blank_line: Int?,  // if the chunk ends with blank lines
+  pub readonly counts: Counts,
+  pub readonly swaps: List<Pair>,
 
   // The tags of the unknown and tied reads, as FIRST+SECOND, which takes `tags_size` bytes.
-  unknown_tags: List<u8>,
-  tags_size: Size,
+  pub readonly unknown_tags: List<u8>,
+  pub readonly tags_size: Size,
+
+  // The chunk is these reads, and then these blanks.
+  pub readonly reads: ProofOnly<List<Read>>,
+  pub readonly blanks: ProofOnly<List<u8>>,
+}
+  claim @reads.size == @records.size == @verdicts.size and every at, each in @reads {
+    each.text == @records[at].text(@bytes) and each.verdict == @verdicts[at]
+  }
+
+  claim rules.is_blank(@blanks) and @blanks.is_empty() == (@first_blank_line is none)
+  claim @counts.describes(@reads)
+  claim every pair: Pair { @swaps.count(each => each == pair) == swaps_in(@reads, pair) }
+
+pub spec fn Batch.text(self) -> [u8] { rules.text_of(@reads) + @blanks }
+
+pub spec fn swaps_in(reads: [Read], pair: Pair) -> Int {
+  reads.count(each => each.verdict == :swap(pair))
+}
+
+pub fn Batch.into_buffer(take self) -> List<u8> {
+  Batch { bytes, .. } = take self
+  bytes
 }
 
 pub data Counts {
@@ -24,7 +47,23 @@ pub data Counts {
   untagged: Int = 0,
 }
 
+// Each count is that of the reads with its verdict, and together they count every read once.
+pub spec fn Counts.describes(self, reads: [Read]) -> Bool {
+  opaque
+
+  (every sample, count in @by_sample {
+    count == reads.count(each => each.verdict is :sample(given) and given == sample)
+  })
+    and @swapped == reads.count(each => each.verdict is :swap(_))
+    and @tied == reads.count(each => each.verdict is :tie)
+    and @unknown == reads.count(each => each.verdict is :unknown and rules.has_tags(each.text))
+    and @untagged == reads.count(each => each.verdict is :unknown and not rules.has_tags(each.text))
+    and @by_sample.sum() + @swapped + @tied + @unknown + @untagged == reads.size
+}
+
 pub fn Counts.new(sample_count: Size) -> Counts {
+  claim result.by_sample.size == sample_count and result.describes([])
+
   Counts { by_sample: List.filled(sample_count, 0) }
 }
 
@@ -41,13 +80,79 @@ pub fn Counts.add(edit self, other: Counts) {
 }
 
 pub fn judge(classifier: Classifier, take chunk: fastq.Chunk) -> Batch {
+  // The reads are all of the chunk but its last blanks, and each is judged by its own header.
+  claim if succeeds { result.text() == chunk.text() }
+  claim if succeeds {
+    every each in result.reads { rules.is_record(each.text) and is_judged(each, classifier) }
+  }
+
   (first_length, second_length) = (classifier.first.length, classifier.second.length)
   parsed = fastq.parse(chunk, first_length, second_length)
+  spec bytes = chunk.buffer[..chunk.end]
+  proof unfold fastq.are_tags_of(parsed.first_tags, parsed.records, bytes, :first, first_length)
+  proof unfold fastq.are_tags_of(parsed.second_tags, parsed.records, bytes, :second, second_length)
   verdicts = classifier.classify(parsed.first_tags, parsed.second_tags)
-  sample_count = classifier.pairing.pairs.size
+  prove verdicts.size == parsed.records.size
+  spec reads = range_list(0, verdicts.size)
+    .map(at => Read { text: parsed.records[at].text(bytes), verdict: verdicts[at] })
+  prove every at, each in reads {
+    each.text == parsed.records[at].text(bytes) and each.verdict == verdicts[at]
+  }
 
-  var counts = Counts(sample_count), swaps = List<Pair>(), unknown_tags = List<u8>()
+  prove every each in reads { rules.is_record(each.text) and is_judged(each, classifier) }
+  proof fastq.join_up(reads, parsed.records, bytes, chunk.start, reads.size)
+  (counts, swaps, unknown_tags) = count_up(classifier, parsed, verdicts, proof_only(reads))
+
+  records_end = parsed.records.last()?.end else chunk.start
+  ends_blank = records_end < chunk.end
+  Batch {
+    first_blank_line: if ends_blank { chunk.lines_before + 4 * verdicts.size + 1 } else { none },
+    reads: proof_only(reads),
+    blanks: proof_only(bytes[records_end..]),
+    bytes: chunk.into_buffer(),
+    records: take parsed.records,
+    verdicts,
+    counts,
+    swaps,
+    unknown_tags,
+    tags_size: first_length + 1 + second_length,
+  }
+}
+
+pub spec fn is_judged(each: Read, classifier: Classifier) -> Bool {
+  classifier.gives(
+    each.verdict,
+    rules.tag_of(each.text, :first, classifier.first.length),
+    rules.tag_of(each.text, :second, classifier.second.length),
+  )
+}
+
+// Returns the counts, the swaps and the unknown tags.
+fn count_up(
+  classifier: Classifier,
+  parsed: fastq.Parsed,
+  verdicts: [Verdict],
+  reads: ProofOnly<List<Read>>,
+) -> (Counts, List<Pair>, List<u8>) {
+  proved require reads.size == verdicts.size == parsed.records.size and every at, each in reads {
+    each.verdict == verdicts[at] and rules.has_tags(each.text) == parsed.records[at].has_tags
+  }
+
+  claim result.0.describes(reads)
+  claim every pair: Pair {
+    result.1.count(each => each == pair) == swaps_in(reads, pair)
+  }
+
+  var counts = Counts(classifier.pairing.pairs.size)
+  var swaps = List<Pair>()
+  var unknown_tags = List<u8>()
   for at, verdict in verdicts {
+    invariant counts.describes(reads[..at])
+    invariant every pair: Pair {
+      swaps.count(each => each == pair) == swaps_in(reads[..at], pair)
+    }
+
+    proof unfold counts.describes(reads[..at])
     match verdict {
       :sample(sample) => counts.by_sample[sample] += 1
       :swap(pair) => {
@@ -57,22 +162,14 @@ pub fn judge(classifier: Classifier, take chunk: fastq.Chunk) -> Batch {
       :unknown if not parsed.records[at].has_tags => counts.untagged += 1
       :tie | :unknown => {
         if verdict is :tie { counts.tied += 1 } else { counts.unknown += 1 }
-        unknown_tags.extend(parsed.first_tags.chunk(at, first_length))
+        unknown_tags.extend(parsed.first_tags.chunk(at, classifier.first.length))
         unknown_tags.push('+')
-        unknown_tags.extend(parsed.second_tags.chunk(at, second_length))
+        unknown_tags.extend(parsed.second_tags.chunk(at, classifier.second.length))
       }
     }
+
+    proof unfold counts.describes(reads[..at + 1])
   }
 
-  ends_blank = (parsed.records.last()?.end else chunk.start) < chunk.end
-  Batch {
-    first_blank_line: if ends_blank { chunk.lines_before + 4 * verdicts.size + 1 } else { none },
-    bytes: chunk.into_buffer(),
-    records: take parsed.records,
-    verdicts,
-    counts,
-    swaps,
-    unknown_tags,
-    tags_size: first_length + 1 + second_length,
-  }
+  (counts, swaps, unknown_tags)
 }

@@ -28,6 +28,8 @@ pub fn Chunk.of(bytes: [u8], lines_before: Int = 0) -> Chunk {
   Chunk { buffer: bytes, end: bytes.size, lines_before }
 }
 
+pub spec fn Chunk.text(self) -> [u8] { @buffer[@start..@end] }
+
 pub fn Chunk.into_buffer(take self) -> List<u8> {
   Chunk { buffer, .. } = take self
   buffer
@@ -119,6 +121,18 @@ pub spec fn are_in_a_row(records: [Record], bytes: [u8], start: Int) -> Bool {
     record.start == (if at == 0 { start } else { records[at - 1].end })
       and record.start < record.end <= bytes.size
       and rules.is_record(record.text(bytes))
+  }
+}
+
+pub proof fn join_up(reads: [rules.Read], records: [Record], bytes: [u8], start: Size, n: Size) {
+  require are_in_a_row(records, bytes, start), start <= bytes.size, n <= records.size == reads.size
+  require every at, each in reads { each.text == records[at].text(bytes) }
+  claim bytes.slice(start, if n == 0 { start } else { records[n - 1].end })
+    == rules.text_of(reads[..n])
+
+  if n > 0 {
+    join_up(reads, records, bytes, start, n - 1)
+    prove rules.text_of(reads[..n]) == rules.text_of(reads[..n - 1]) + reads[n - 1].text
   }
 }
 

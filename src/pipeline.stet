@@ -127,6 +127,6 @@ fn deal_and_write(
   judged = dealer.accept(outcome)
   dealer.piles.recycle(written.take())
   written = dealer.piles.deal(judged.bytes, judged.records, judged.verdicts)
-  Jobs.return_dealer(dealer, take judged.bytes)
+  Jobs.return_dealer(dealer, judged.into_buffer())
   for block in written { files.write(block) }
 }

@@ -7,6 +7,10 @@ import ./plain_fastq { tidied }
 import ./sharing { Tolerance }
 import ./sheet { Sample, Sheet, Side }
 
+pub spec data Read { text: List<u8>, verdict: Verdict }
+
+pub spec fn text_of(reads: [Read]) -> [u8] { reads.flat_map(each => each.text) }
+
 pub spec fn is_record(text: [u8]) -> Bool {
   opaque
 
