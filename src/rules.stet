@@ -11,6 +11,11 @@ pub spec data Read { text: List<u8>, verdict: Verdict }
 
 pub spec fn text_of(reads: [Read]) -> [u8] { reads.flat_map(each => each.text) }
 
+// The piles are the samples, in the sheet's order, and then the undecided one.
+pub spec fn pile_for(verdict: Verdict, sample_count: Int) -> Int {
+  if verdict is :sample(sample) { sample } else { sample_count }
+}
+
 pub spec fn is_record(text: [u8]) -> Bool {
   opaque
 
