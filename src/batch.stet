@@ -6,6 +6,9 @@ import ./rules { Read }
 
 pub type Batch {
   pub readonly bytes: List<u8>,  // the chunk's buffer
+  pub readonly start: Size,      // where the chunk is in the whole input
+  pub readonly end: Size,
+  pub readonly is_last: Bool,
   pub readonly records: List<Record>,
   pub readonly verdicts: List<Verdict>,
   pub readonly first_blank_line: Int?,  // if the chunk ends with blank lines
@@ -25,6 +28,7 @@ pub type Batch {
   }
 
   claim rules.is_blank(@blanks) and @blanks.is_empty() == (@first_blank_line is none)
+  claim @end - @start == rules.text_of(@reads).size + @blanks.size
   claim @counts.describes(@reads)
   claim every pair: Pair { @swaps.count(each => each == pair) == swaps_in(@reads, pair) }
 
@@ -69,9 +73,16 @@ pub fn Counts.new(sample_count: Size) -> Counts {
 
 pub fn Counts.undecided(self) -> Int { @swapped + @tied + @unknown + @untagged }
 
-pub fn Counts.total(self) -> Int { @by_sample.sum() + @undecided() }
+pub fn Counts.total(self) -> Int {
+  claim result == @by_sample.sum() + @swapped + @tied + @unknown + @untagged
+
+  @by_sample.sum() + @undecided()
+}
 
 pub fn Counts.add(edit self, other: Counts) {
+  require other.by_sample.size == @by_sample.size
+  claim @is_sum_of(old self, other)
+
   for sample, count in other.by_sample { @by_sample[sample] += count }
   @swapped += other.swapped
   @tied += other.tied
@@ -79,9 +90,32 @@ pub fn Counts.add(edit self, other: Counts) {
   @untagged += other.untagged
 }
 
+pub spec fn Counts.is_sum_of(self, a: Counts, b: Counts) -> Bool {
+  @by_sample.size == a.by_sample.size == b.by_sample.size
+    and (every at, count in @by_sample { count == a.by_sample[at] + b.by_sample[at] })
+    and @by_sample.sum() == a.by_sample.sum() + b.by_sample.sum()
+    and @swapped == a.swapped + b.swapped
+    and @tied == a.tied + b.tied
+    and @unknown == a.unknown + b.unknown
+    and @untagged == a.untagged + b.untagged
+}
+
+pub proof fn counts_add_up(sum: Counts, a: Counts, earlier: [Read], b: Counts, later: [Read]) {
+  require sum.is_sum_of(a, b), a.describes(earlier), b.describes(later)
+  claim sum.describes(earlier + later)
+
+  unfold a.describes(earlier)
+  unfold b.describes(later)
+  unfold sum.describes(earlier + later)
+}
+
 pub fn judge(classifier: Classifier, take chunk: fastq.Chunk) -> Batch {
   // The reads are all of the chunk but its last blanks, and each is judged by its own header.
   claim if succeeds { result.text() == chunk.text() }
+  claim if succeeds {
+    result.start == chunk.bytes_before and result.is_last == chunk.is_last
+  }
+
   claim if succeeds {
     every each in result.reads { rules.is_record(each.text) and is_judged(each, classifier) }
   }
@@ -107,6 +141,9 @@ pub fn judge(classifier: Classifier, take chunk: fastq.Chunk) -> Batch {
   ends_blank = records_end < chunk.end
   Batch {
     first_blank_line: if ends_blank { chunk.lines_before + 4 * verdicts.size + 1 } else { none },
+    start: chunk.bytes_before,
+    end: chunk.bytes_before + chunk.end - chunk.start,
+    is_last: chunk.is_last,
     reads: proof_only(reads),
     blanks: proof_only(bytes[records_end..]),
     bytes: chunk.into_buffer(),

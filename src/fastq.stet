@@ -21,8 +21,14 @@ pub data Damaged { line: Int, problem: Problem }
 
 // `buffer[start..end]` is whole lines, the first of which should start a record. A buffer keeps its
 // size, so that it can be used again without being cleared.
-pub data Chunk { buffer: List<u8>, start: Size = 0, end: Size, lines_before: Int }
-  where start <= end <= buffer.size
+pub data Chunk {
+  buffer: List<u8>,
+  start: Size = 0,
+  end: Size,
+  lines_before: Int,
+  bytes_before: Size = 0,
+  is_last: Bool = false,
+} where start <= end <= buffer.size
 
 pub fn Chunk.of(bytes: [u8], lines_before: Int = 0) -> Chunk {
   Chunk { buffer: bytes, end: bytes.size, lines_before }
@@ -60,7 +66,8 @@ pub fn Chunker.next<E>(
   edit spare: List<u8>,
   source: fn(edit [u8], Size, Size) -> Size fails E,
 ) -> Chunk? fails E {
-  Chunk { buffer: earlier, start, end: filled, lines_before } = replace(edit @pending, Chunk.of([]))
+  Chunk { buffer: earlier, start, end: filled, lines_before, bytes_before, .. } =
+    replace(edit @pending, Chunk.of([]))
   var buffer = earlier, end = filled
   loop {
     limit = @history_bytes + @wanted
@@ -73,16 +80,21 @@ pub fn Chunker.next<E>(
 
     if end < limit { end = source(edit buffer, end, limit) }
     if end < limit {
-      @pending = Chunk { buffer, start, end, lines_before }
+      @pending = Chunk { buffer, start, end, lines_before, bytes_before }
       return none
     }
 
     if whole_records(buffer[start..end]) is some((size, lines)) {
       cut = start + size
       kept = min(cut, end - @history_bytes)
-      @pending = Chunk { ..Chunk.of(buffer[kept..end], lines_before + lines), start: cut - kept }
+      @pending = Chunk {
+        ..Chunk.of(buffer[kept..end], lines_before + lines),
+        start: cut - kept,
+        bytes_before: bytes_before + size,
+      }
+
       @wanted = @chunk_bytes
-      return Chunk { buffer, start, end: cut, lines_before }
+      return Chunk { buffer, start, end: cut, lines_before, bytes_before }
     }
 
     @wanted *= 2
@@ -91,11 +103,12 @@ pub fn Chunker.next<E>(
 
 // Returns whatever is left at the input's end, with a newline added if it lacks one.
 pub fn Chunker.finish(edit self) -> Chunk {
-  Chunk { buffer, start, end, lines_before } = replace(edit @pending, Chunk.of([]))
+  Chunk { buffer, start, end, lines_before, bytes_before, .. } =
+    replace(edit @pending, Chunk.of([]))
   var bytes = buffer
   bytes.truncate(end)
   if end > start and bytes.last() != '\n' { bytes.push('\n') }
-  Chunk { start, end: bytes.size, buffer: bytes, lines_before }
+  Chunk { start, end: bytes.size, buffer: bytes, lines_before, bytes_before, is_last: true }
 }
 
 // Returns how many of the bytes, and how many lines, make up whole records, if any do.

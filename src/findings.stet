@@ -1,6 +1,7 @@
 // What a whole run adds up to.
-import ./batch { Batch, Counts }
+import ./batch { Batch, Counts, swaps_in }
 import ./pairing { Pair }
+import ./rules { Read }
 import ./sheet { Sheet }
 import ./tally { Tally }
 
@@ -9,7 +10,14 @@ const unknown_capacity = 100_000
 
 pub data Findings { counts: Counts, swaps: Map<Pair, Int>, unknown: Tally }
 
+pub spec fn Findings.describes(self, reads: [Read]) -> Bool {
+  @counts.describes(reads)
+    and every pair: Pair { (@swaps.get(pair) else 0) == swaps_in(reads, pair) }
+}
+
 pub fn Findings.new(plate: Sheet) -> Findings {
+  claim result.describes([])
+
   tags_size = plate.length(:first) + 1 + plate.length(:second)
   Findings {
     counts: Counts(plate.samples.size),
@@ -20,7 +28,20 @@ pub fn Findings.new(plate: Sheet) -> Findings {
 
 // Tags are added one at a time and in order, so the tally doesn't depend on where chunks end.
 pub fn Findings.add(edit self, sorted: Batch) {
+  claim @counts.is_sum_of(old @counts, sorted.counts)
+  claim every pair: Pair {
+    (@swaps.get(pair) else 0) == ((old @swaps).get(pair) else 0) + swaps_in(sorted.reads, pair)
+  }
+
   @counts.add(sorted.counts)
-  for pair in sorted.swaps { @swaps.increment(pair) }
+  for at, swapped in sorted.swaps {
+    invariant every pair: Pair {
+      (@swaps.get(pair) else 0)
+        == ((old @swaps).get(pair) else 0) + sorted.swaps[..at].count(each => each == pair)
+    }
+
+    @swaps.get_or_insert(swapped, 0) += 1
+  }
+
   for tags in sorted.unknown_tags.chunks(sorted.tags_size) { @unknown.add(tags) }
 }

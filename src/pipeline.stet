@@ -7,7 +7,7 @@ import ./fastq
 import ./findings { Findings }
 import ./input { Cutter, Feeder, Input }
 import ./output { PileFiles }
-import ./piles { Block, Piles }
+import ./piles { Block }
 import ./schedule { Schedule }
 import ./sheet { Sheet }
 import ./splitter
@@ -61,9 +61,8 @@ pub fn sort_reads(
   names.push(sheet.undecided_name)
   files = PileFiles.create(folder, names, sizes.max_open_files)
 
-  sample_count = plate.samples.size
   (cutter, feeder) = reads.start(sizes.chunk_bytes, sizes.segment_bytes)
-  dealer = Dealer { piles: Piles(sample_count, sizes.block_bytes), findings: Findings(plate) }
+  dealer = Dealer(plate, sizes.block_bytes)
 
   limits = schedule.Limits {
     max_feeds: sizes.workers + 2,
@@ -78,9 +77,10 @@ pub fn sort_reads(
     })
 
     dealt = Jobs.finish() else panic("only a failure stops the cores early")
-    for block in (take dealt.piles).finish() { files.write(block) }
+    (last_blocks, found) = dealt.finish()
+    for block in last_blocks { files.write(block) }
     files.close()
-    take dealt.findings
+    found
   }
 }
 
@@ -125,8 +125,7 @@ fn deal_and_write(
   edit written: List<Block>,
 ) {
   judged = dealer.accept(outcome)
-  dealer.piles.recycle(written.take())
-  written = dealer.piles.deal(judged.bytes, judged.records, judged.verdicts)
+  written = dealer.deal(judged, written.take())
   Jobs.return_dealer(dealer, judged.into_buffer())
   for block in written { files.write(block) }
 }

@@ -16,6 +16,11 @@ pub spec fn pile_for(verdict: Verdict, sample_count: Int) -> Int {
   if verdict is :sample(sample) { sample } else { sample_count }
 }
 
+// What a pile's file should hold: its reads, whole and in their order.
+pub spec fn file_of(reads: [Read], pile: Int, sample_count: Int) -> [u8] {
+  text_of(reads.filter(each => pile_for(each.verdict, sample_count) == pile))
+}
+
 pub spec fn is_record(text: [u8]) -> Bool {
   opaque
 
