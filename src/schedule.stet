@@ -40,7 +40,15 @@ pub type Schedule {
   outcomes: InOrder<Outcome> = InOrder(),
   dealer: Dealer?,
   unsynced_bytes: Size = 0,
+
+  // What the cutter has given, by its number. That's none where it couldn't read the input.
+  chunks: ProofOnly<List<Chunk?>> = proof_only([]),
 }
+  // There's one place for each chunk's outcome, in the order that they were cut.
+  claim @outcomes.history.size == @chunks.size
+  claim every waiting in @to_judge.items() { @chunks.get(waiting.0) == some(some(waiting.1)) }
+  // An outcome only leaves by being handed out to be dealt.
+  claim every method except [next_job] { @outcomes.first == old @outcomes.first }
 
 pub fn Schedule.new(
   take feeder: Feeder?,
@@ -54,6 +62,17 @@ pub fn Schedule.new(
 // Returns none if there's nothing to do until the schedule has `changed`. Cutting comes first,
 // since expanding gzip data is the longest of the steps that go in order.
 pub fn Schedule.next_job(edit self) -> Job? {
+  // A chunk is judged under its own number, and the outcomes are dealt once each and in order.
+  claim if result is some(:judge(number, chunk)) { @chunks.get(number) == some(some(chunk)) }
+  claim if result is some(:deal(_, outcome)) {
+    @outcomes.history.get(old @outcomes.first) == some(some(outcome))
+      and @outcomes.first == old @outcomes.first + 1
+  } else {
+    @outcomes.first == old @outcomes.first
+  }
+
+  claim @chunks == old @chunks and @outcomes.history == old @outcomes.history
+
   if @is_done() { return :stop }
   if @can_cut() and @cutter.take() is some(cutter) { return :cut(cutter, @buffers.pop() else []) }
   if @feeds.size() < @limits.low_feeds and @feeder.take() is some(feeder) { return :feed(feeder) }
@@ -89,19 +108,36 @@ pub fn Schedule.next_feed(edit self) -> Feed? {
 }
 
 pub fn Schedule.return_cutter(edit self, take cutter: Cutter, take cut: Cut, take spare: List<u8>) {
+  claim if cut is :chunk(chunk) | :last(chunk) {
+    @chunks == old @chunks + [some(chunk)]
+      and @to_judge.items() == (old @to_judge).items() + [(old @chunks.size, chunk)]
+  } else {
+    @chunks == old @chunks
+  }
+
+  claim @has_ended == (cut is :last(_))
+
   if not spare.is_empty() { @buffers.push(spare) }
   (@has_ended, @cutter_needs_feed) = (cut is :last(_), cut is :needs_feed)
   if not @has_ended { @cutter = cutter }
-  if take cut is :chunk(chunk) | :last(chunk) { @to_judge.push_back((@outcomes.reserve(), chunk)) }
+  if take cut is :chunk(chunk) | :last(chunk) {
+    @chunks = proof_only(@chunks + [some(chunk)])
+    @to_judge.push_back((@outcomes.reserve(), chunk))
+  }
+
   changed.wake_all()
 }
 
 pub fn Schedule.fail_input(edit self, take reason: input.Unreadable) {
   @has_ended = true
-  @add_outcome(@outcomes.reserve(), :unreadable(reason))
+  @chunks = proof_only(@chunks + [none])
+  number = @outcomes.reserve()
+  @add_outcome(number, :unreadable(reason))
 }
 
 pub fn Schedule.add_outcome(edit self, number: Size, take outcome: Outcome) {
+  claim @outcomes.history.get(number) == some(some(outcome))
+
   @outcomes.fill(number, outcome)
   changed.wake_all()
 }
@@ -124,5 +160,7 @@ pub fn Schedule.next_sync(edit self) -> Bool? {
 
 // Returns the dealer, if it has been given the whole input.
 pub fn Schedule.finish(edit self) -> Dealer? {
+  claim if result is not none { @has_ended and @outcomes.first == @chunks.size }
+
   if @is_done() { @dealer.take() } else { none }
 }
