@@ -110,15 +110,7 @@ pub proof fn counts_add_up(sum: Counts, a: Counts, earlier: [Read], b: Counts, l
 }
 
 pub fn judge(classifier: Classifier, take chunk: fastq.Chunk) -> Batch {
-  // The reads are all of the chunk but its last blanks, and each is judged by its own header.
-  claim if succeeds { result.text() == chunk.text() }
-  claim if succeeds {
-    result.start == chunk.bytes_before and result.is_last == chunk.is_last
-  }
-
-  claim if succeeds {
-    every each in result.reads { rules.is_record(each.text) and is_judged(each, classifier) }
-  }
+  claim if succeeds { result.is_from(chunk, classifier) }
 
   (first_length, second_length) = (classifier.first.length, classifier.second.length)
   parsed = fastq.parse(chunk, first_length, second_length)
@@ -156,7 +148,15 @@ pub fn judge(classifier: Classifier, take chunk: fastq.Chunk) -> Batch {
   }
 }
 
-pub spec fn is_judged(each: Read, classifier: Classifier) -> Bool {
+// The reads are all of the chunk but its last blanks, and each is judged by its own header.
+pub spec fn Batch.is_from(self, chunk: fastq.Chunk, classifier: Classifier) -> Bool {
+  @text() == chunk.text()
+    and @start == chunk.bytes_before
+    and @is_last == chunk.is_last
+    and every each in @reads { rules.is_record(each.text) and is_judged(each, classifier) }
+}
+
+spec fn is_judged(each: Read, classifier: Classifier) -> Bool {
   classifier.gives(
     each.verdict,
     rules.tag_of(each.text, :first, classifier.first.length),

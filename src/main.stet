@@ -119,6 +119,14 @@ fn sort(sheet_file: cli.File, reads: cli.FileOrDash, options: SortOptions) -> u8
       and (options.force or sharing.can_all_share(sheet_used, sorter.tolerance))
   }
 
+  // The results only get their name once the sort has succeeded, and they're on the disk.
+  claim before io.rename_new(from, _, _) {
+    pipeline.sort_reads returned _
+      and after pipeline.sort_reads returned _ { io.sync_tree(from) returned _ }
+  }
+
+  claim if succeeds { io.rename_new returned _ }
+
   plate = load_sheet(sheet_file)
   classifier = Classifier(plate, choose_tolerance(plate, options.mismatches, options.force))
   report = output.save_folder(options.out.path(), folder => {

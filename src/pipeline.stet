@@ -57,6 +57,18 @@ pub fn sort_reads(
   folder: Path,
   sizes: Sizes,
 ) -> Findings {
+  // A run only succeeds if the dealer has finished, and its last blocks are written.
+  claim if succeeds {
+    any Dealer.finish(_) returned finished {
+      identical(finished.1, result) and are_written(finished.0)
+    }
+  }
+
+  claim before work(sorter, _) { sorter == classifier }
+  claim before PileFiles.create(_, file_names, _) {
+    file_names == plate.samples.map(sample => sample.name) + [sheet.undecided_name]
+  }
+
   var names = plate.samples.map(sample => sample.name)
   names.push(sheet.undecided_name)
   files = PileFiles.create(folder, names, sizes.max_open_files)
@@ -73,24 +85,34 @@ pub fn sort_reads(
 
   with Jobs = Schedule(feeder, cutter, dealer, limits) {
     cores.each(sizes.workers + 1, thread => {
+      claim if succeeds { work never failed }
+
       if thread < sizes.workers { work(classifier, files) } else { keep_syncing(files) }
     })
 
     dealt = Jobs.finish() else panic("only a failure stops the cores early")
     (last_blocks, found) = dealt.finish()
-    for block in last_blocks { files.write(block) }
+    write_all(files, last_blocks)
     files.close()
     found
   }
 }
 
+spec fn are_written(blocks: [Block]) -> Bool {
+  every block in blocks { PileFiles.write(block: block) returned _ }
+}
+
 fn work(classifier: Classifier, files: PileFiles) {
+  claim if succeeds { deal_and_write never failed }
+
   var written = List<Block>()
   while schedule.changed.wait_for_item(() => Jobs.next_job()) is :ok(job) {
+    invariant deal_and_write never failed
+
     match take job {
       :feed(feeder) => split_and_read_ahead(feeder)
       :cut(cutter, spare) => cut(cutter, spare)
-      :judge(number, chunk) => Jobs.add_outcome(number, judge(classifier, chunk))
+      :judge(number, chunk) => judge(classifier, number, chunk)
       :deal(dealer, outcome) => deal_and_write(dealer, outcome, files, edit written)
       :stop => return
     }
@@ -113,8 +135,19 @@ fn cut(take cutter: Cutter, take spare: List<u8>) {
   Jobs.return_cutter(cutter, next, spare)
 }
 
-fn judge(classifier: Classifier, take chunk: fastq.Chunk) -> Outcome {
-  :judged(batch.judge(classifier, chunk) catch damage { return :damaged(damage) })
+fn judge(classifier: Classifier, number: Size, take chunk: fastq.Chunk) {
+  // An outcome is filed under the number of the chunk that it came from.
+  claim before Jobs.add_outcome(filed_as, filed) {
+    filed_as == number and if filed is :judged(sorted) { sorted.is_from(chunk, classifier) }
+  }
+
+  claim Jobs.add_outcome.calls.size == 1
+
+  judged = batch.judge(classifier, chunk) catch damage {
+    return Jobs.add_outcome(number, :damaged(damage))
+  }
+
+  Jobs.add_outcome(number, :judged(judged))
 }
 
 // `written` keeps the blocks until this thread next has the dealer, which uses their memory again.
@@ -124,8 +157,27 @@ fn deal_and_write(
   files: PileFiles,
   edit written: List<Block>,
 ) {
+  // It writes all the blocks that this chunk has filled, and no others.
+  claim if succeeds {
+    any Dealer.deal(_, _, _) returned full { are_written(full) }
+  }
+
+  claim before PileFiles.write(_, block) {
+    any Dealer.deal(_, _, _) returned full { full.has(block) }
+  }
+
   judged = dealer.accept(outcome)
   written = dealer.deal(judged, written.take())
   Jobs.return_dealer(dealer, judged.into_buffer())
-  for block in written { files.write(block) }
+  write_all(files, written)
+}
+
+fn write_all(files: PileFiles, blocks: [Block]) {
+  claim if succeeds { are_written(blocks) }
+
+  for at, block in blocks {
+    invariant are_written(blocks[..at])
+
+    files.write(block)
+  }
 }

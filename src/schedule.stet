@@ -132,7 +132,8 @@ pub fn Schedule.fail_input(edit self, take reason: input.Unreadable) {
   @has_ended = true
   @chunks = proof_only(@chunks + [none])
   number = @outcomes.reserve()
-  @add_outcome(number, :unreadable(reason))
+  @outcomes.fill(number, :unreadable(reason))
+  changed.wake_all()
 }
 
 pub fn Schedule.add_outcome(edit self, number: Size, take outcome: Outcome) {
