@@ -3,7 +3,7 @@ import io
 import ./deflate
 import ./expander { Expander }
 import ./fastq { Chunk, Chunker }
-import ./members { Decoder, Segment }
+import ./members { Segment }
 import ./splitter { Splitter }
 
 pub data Unreadable { reason: Text }
@@ -46,7 +46,7 @@ pub fn Input.start(
     return (Cutter { source: :plain(reader), chunker: Chunker(chunk_bytes, 0) }, none)
   }
 
-  source = Source.gzipped(Decoder(), Expander())
+  source = Source.gzipped(Expander())
   cutter = Cutter { source, chunker: Chunker(chunk_bytes, deflate.window_bytes) }
   (cutter, Feeder { reader, splitting: Splitter(segment_bytes) })
 }
@@ -66,7 +66,7 @@ pub fn Feeder.next(edit self) -> Feed {
   if take next is some(segment) { :segment(segment) } else { :end }
 }
 
-type Source = plain(io.Reader) | gzipped(Decoder, Expander)
+type Source = plain(io.Reader) | gzipped(Expander)
 pub type Cutter { source: Source, chunker: Chunker }
 pub type Cut = chunk(Chunk) | needs_feed | last(Chunk)
 
@@ -80,12 +80,12 @@ pub fn Cutter.next(edit self, edit spare: List<u8>, next_feed: fn() -> Feed?) ->
       (edit buffer, start, limit) => source.fill(edit buffer, start, limit),
     )
     if take next is some(chunk) { return :chunk(chunk) }
-    :gzipped(decoder, _) = edit source else break
+    :gzipped(expanding) = edit source else break
     match take (next_feed() else return :needs_feed) {
-      :segment(segment) => decoder.join(segment)
+      :segment(segment) => expanding.join(segment)
       :failed(failure) => fail failure
       :end => {
-        decoder.finish() catch problem { fail Unreadable { reason: problem.message } }
+        expanding.finish() catch problem { fail Unreadable { reason: problem.message } }
         break
       }
     }
@@ -99,12 +99,7 @@ fn Source.fill(edit self, edit buffer: [u8], start: Size, limit: Size) -> Size f
     :plain(reader) => start + read_pieces(edit reader, limit - start, (at, piece) => {
       buffer[start + at..][..piece.size].copy_from(piece)
     })
-    :gzipped(decoder, expanding) => expanding.fill(
-      edit buffer,
-      start,
-      limit,
-      () => decoder.next(),
-    ) catch problem {
+    :gzipped(expanding) => expanding.fill(edit buffer, start, limit) catch problem {
       fail Unreadable { reason: problem.message }
     }
   }

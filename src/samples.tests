@@ -3,7 +3,7 @@ import gzip
 import random
 import system
 import ./expander { Expander }
-import ./members { Decoder, Segment }
+import ./members { Segment }
 
 pub fn gzipped(bytes: [u8]) -> List<u8> {
   var packed = List<u8>()
@@ -43,22 +43,22 @@ pub fn plain_unpack(packed: [u8]) -> Unpacked {
 }
 
 pub fn unpack_segments(take segments: List<Segment>, step: Size) -> Unpacked {
-  var decoder = Decoder(), expanding = Expander(), out = List<u8>()
+  var expanding = Expander(), out = List<u8>()
   {
     for segment in take segments {
       var ahead = segment
       ahead.read_ahead()
-      decoder.join(ahead)
+      expanding.join(ahead)
       loop {
         (start, limit) = (out.size, out.size + step)
         out.grow_to(limit + expander.overshoot, '?')
-        end = expanding.fill(edit out, start, limit, () => decoder.next())
+        end = expanding.fill(edit out, start, limit)
         out.truncate(end)
         if end < limit { break }
       }
     }
 
-    decoder.finish()
+    expanding.finish()
   } catch problem {
     return :refused(problem.message)
   }
