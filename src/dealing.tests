@@ -1,20 +1,34 @@
 import sim
 import tasks
 import ./classifier { Classifier }
-import ./fastq { Chunk }
+import ./fastq { Chunk, Chunker }
 import ./sharing { Tolerance }
 import ./sheet
 
 const record = "@r:A+C\n\n+\n\n"
 
-// Deals some of an input's three chunks, and returns how many reads were counted.
+// An input of two records has a chunk for each, and an empty last one.
+fn three_chunks() -> List<Chunk> {
+  var chunker = Chunker(record.size, 0), spare = List<u8>(), chunks = List<Chunk>()
+  for _ in 0..2 {
+    _ = chunker.fill(edit spare, (edit buffer, start, limit) => {
+      buffer[start..limit].copy_from(record)
+      limit
+    })
+
+    chunks.push(chunker.cut() else panic("it has a whole record"))
+  }
+
+  chunks + [chunker.finish()]
+}
+
+// Deals some of those chunks, and returns how many reads were counted.
 fn deal_in(order: [Size]) -> Int {
   plate = sheet.parse("sample,barcode1,barcode2\na,A,C")
   sorter = Classifier(plate, Tolerance { first: 0, second: 0 })
   var dealer = Dealer(plate, 16)
   for at in order {
-    chunk = Chunk { ..Chunk.of(record), bytes_before: at * record.size, is_last: at == 2 }
-    _ = dealer.deal(dealer.accept(:judged(batch.judge(sorter, chunk))), [])
+    _ = dealer.deal(dealer.accept(:judged(batch.judge(sorter, three_chunks()[at]))), [])
   }
 
   dealer.finish().1.counts.total()
@@ -26,10 +40,10 @@ fn reads_counted(order: [Size]) -> Int? {
 
 test "a run stops if a chunk is lost, repeated or out of order" {
   sim.allow_panics(5)
-  expect reads_counted([0, 1, 2]) == 3
+  expect reads_counted([0, 1, 2]) == 2
   expect reads_counted([0, 2]) is none
   expect reads_counted([0, 1]) is none
   expect reads_counted([0, 0, 1, 2]) is none
   expect reads_counted([1, 0, 2]) is none
-  expect reads_counted([0, 1, 2, 3]) is none
+  expect reads_counted([0, 1, 2, 2]) is none
 }

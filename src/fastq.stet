@@ -21,13 +21,13 @@ pub data Damaged { line: Int, problem: Problem }
 
 // `buffer[start..end]` is whole lines, the first of which should start a record. A buffer keeps its
 // size, so that it can be used again without being cleared.
-pub data Chunk {
-  buffer: List<u8>,
-  start: Size = 0,
-  end: Size,
-  lines_before: Int,
-  bytes_before: Size = 0,
-  is_last: Bool = false,
+pub type Chunk {
+  pub readonly buffer: List<u8>,
+  pub readonly start: Size = 0,
+  pub readonly end: Size,
+  pub readonly lines_before: Int,
+  pub readonly bytes_before: Size = 0,
+  pub readonly is_last: Bool = false,  // only `Chunker.finish` sets this
 } where start <= end <= buffer.size
 
 pub fn Chunk.of(bytes: [u8], lines_before: Int = 0) -> Chunk {
@@ -52,72 +52,111 @@ pub type Chunker {
 
 // The source is always shown the last `history_bytes` that it gave, as unpacking gzip needs.
 pub fn Chunker.new(chunk_bytes: ChunkSize, history_bytes: Size) -> Chunker {
+  claim result.held().is_empty() and result.position() == 0
+
   Chunker { chunk_bytes, history_bytes, wanted: chunk_bytes }
 }
 
 // How far past its limit a source may write.
 pub const slack = 1024
 
-// Returns about `chunk_bytes` of whole records, or more if one record needs it. The source writes
-// in a buffer from one place up to another, and returns where it got to. If that's short of the
-// limit, this returns none. It takes `spare` for its buffer if it needs one.
-pub fn Chunker.next<E>(
+// What the source has given that isn't in a chunk yet, and how much came before that.
+pub spec fn Chunker.held(self) -> [u8] { @pending.text() }
+pub spec fn Chunker.position(self) -> Int { @pending.bytes_before }
+
+// Gets about `chunk_bytes` ready to cut. The source writes in a buffer from one place up to
+// another, and returns where it got to. If that's short of the limit, this returns false. It takes
+// `spare` for its buffer if it needs one.
+pub inline fn Chunker.fill<E>(
   edit self,
   edit spare: List<u8>,
   source: fn(edit [u8], Size, Size) -> Size fails E,
-) -> Chunk? fails E {
-  Chunk { buffer: earlier, start, end: filled, lines_before, bytes_before, .. } =
-    replace(edit @pending, Chunk.of([]))
-  var buffer = earlier, end = filled
-  loop {
-    limit = @history_bytes + @wanted
-    if buffer.size < limit + slack {
-      spare.reserve_exact(limit + slack - spare.size)
-      spare.grow_to(limit + slack, 0)
-      spare[..end].copy_from(buffer[..end])
-      buffer = spare.take()
-    }
+) -> Bool fails E {
+  limit = @history_bytes + @wanted
+  @make_room(limit + slack, edit spare)
+  end = @pending.end
+  if end < limit { @pending.end = source(edit @pending.buffer, end, limit) }
+  @pending.end >= limit
+}
 
-    if end < limit { end = source(edit buffer, end, limit) }
-    if end < limit {
-      @pending = Chunk { buffer, start, end, lines_before, bytes_before }
-      return none
-    }
+fn Chunker.make_room(edit self, size: Size, edit spare: List<u8>) {
+  claim @held() == (old self).held() and @position() == (old self).position()
+  claim @pending.buffer.size >= size
 
-    if whole_records(buffer[start..end]) is some((size, lines)) {
-      cut = start + size
-      kept = min(cut, end - @history_bytes)
-      @pending = Chunk {
-        ..Chunk.of(buffer[kept..end], lines_before + lines),
-        start: cut - kept,
-        bytes_before: bytes_before + size,
-      }
+  if @pending.buffer.size >= size { return }
+  spare.reserve_exact(size - spare.size)
+  spare.grow_to(size, 0)
+  spare[..@pending.end].copy_from(@pending.buffer[..@pending.end])
+  @pending.buffer = spare.take()
+}
 
-      @wanted = @chunk_bytes
-      return Chunk { buffer, start, end: cut, lines_before, bytes_before }
-    }
-
-    @wanted *= 2
+// Call this once `fill` has returned true. It returns the whole records, or none if one record
+// needs more than there is, and then `fill` gets more.
+pub fn Chunker.cut(edit self) -> Chunk? {
+  claim if result is some(chunk) {
+    chunk.text() + @held() == (old self).held()
+      and chunk.bytes_before == (old self).position()
+      and @position() == chunk.bytes_before + chunk.text().size
+      and not chunk.is_last
+      and ends_a_record(chunk.text())
+  } else {
+    @held() == (old self).held() and @position() == (old self).position()
   }
+
+  (size, lines) = whole_records(@pending.buffer[@pending.start..@pending.end]) else {
+    @wanted *= 2
+    return none
+  }
+
+  cut = @pending.start + size
+  kept = min(cut, @pending.end - @history_bytes)
+  rest = Chunk {
+    ..Chunk.of(@pending.buffer[kept..@pending.end], @pending.lines_before + lines),
+    start: cut - kept,
+    bytes_before: @pending.bytes_before + size,
+  }
+
+  var chunk = replace(edit @pending, rest)
+  (chunk.end, chunk.is_last) = (cut, false)
+  @wanted = @chunk_bytes
+  chunk
 }
 
 // Returns whatever is left at the input's end, with a newline added if it lacks one.
-pub fn Chunker.finish(edit self) -> Chunk {
-  Chunk { buffer, start, end, lines_before, bytes_before, .. } =
-    replace(edit @pending, Chunk.of([]))
+pub fn Chunker.finish(take self) -> Chunk {
+  claim result.text() == rules.with_last_newline(@held())
+  claim result.bytes_before == @position() and result.is_last
+
+  Chunk { buffer, start, end, lines_before, bytes_before, .. } = take @pending
   var bytes = buffer
   bytes.truncate(end)
   if end > start and bytes.last() != '\n' { bytes.push('\n') }
   Chunk { start, end: bytes.size, buffer: bytes, lines_before, bytes_before, is_last: true }
 }
 
+pub spec fn ends_a_record(text: [u8]) -> Bool {
+  text.last() == '\n' and text.count(byte => byte == '\n') % 4 == 0
+}
+
 // Returns how many of the bytes, and how many lines, make up whole records, if any do.
 fn whole_records(bytes: [u8]) -> (Size, Int)? {
+  claim if result is some((size, count)) {
+    size <= bytes.size
+      and ends_a_record(bytes[..size])
+      and count == bytes[..size].count(byte => byte == '\n')
+  }
+
   lines = count_lines(bytes)
 
   // Step back over the unfinished line, and the lines of the unfinished record.
   var newline = bytes.size
-  for _ in 0..=lines % 4 { newline = try bytes[..newline].find_last('\n') }
+  for passed in 0..lines % 4 + 1 {
+    invariant newline <= bytes.size and (passed == 0 or bytes.get(newline) == '\n')
+    invariant bytes[..newline].count(byte => byte == '\n') == lines - passed
+
+    newline = try bytes[..newline].find_last('\n')
+  }
+
   (newline + 1, lines - lines % 4)
 }
 

@@ -50,14 +50,14 @@ test "chunks keep every byte, and each starts at a record" (
   while pieces.pop() is some(piece) {
     var next: List<u8>? = piece
     var spare: List<u8> = "\n\n".bytes
-    while chunker.next(edit spare, (edit buffer, start, _) => {
+    while chunker.fill(edit spare, (edit buffer, start, _) => {
       expect buffer[..start].ends_with(given.last_items(history))
       more = next.take() else return start
       buffer[start..][..more.size].copy_from(more)
       given.extend(more)
       start + more.size
-    }) is some(chunk) {
-      chunks.push(chunk)
+    }) {
+      if chunker.cut() is some(chunk) { chunks.push(chunk) }
     }
   }
 

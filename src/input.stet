@@ -4,6 +4,7 @@ import ./deflate
 import ./expander { Expander }
 import ./fastq { Chunk, Chunker }
 import ./members { Segment }
+import ./rules
 import ./splitter { Splitter }
 
 pub data Unreadable { reason: Text }
@@ -20,19 +21,43 @@ pub fn open(path: Path?) -> Input fails Unreadable {
 
 fn unreadable(e: io.Error) -> Unreadable { Unreadable { reason: "{e.reason}" } }
 
-// Passes on `count` bytes in pieces, or fewer at the end of the input, and returns how many.
-inline fn read_pieces(edit reader: io.Reader, count: Int, add: fn(Size, [u8])) -> Size
+// Fills the buffer from `start` up to `limit`, or to the input's end, and returns where it got to.
+fn read_into(edit reader: io.Reader, edit buffer: [u8], start: Size, limit: Size) -> Size
     fails Unreadable {
-  var done: Size = 0
-  while done < count {
-    size = min(reader.fill(1) catch e { fail unreadable(e) }, count - done)
-    if size == 0 { break }
-    add(done, reader.buffered()[..size])
-    reader.skip(size)
-    done += size
+  require start <= limit <= buffer.size
+  spec from = (old reader).position()
+  claim never uses files except [files.read]
+  claim if succeeds {
+    start <= result <= limit and buffer[..start] == (old buffer)[..start]
   }
 
-  done
+  claim if succeeds { reader.position() == from + result - start }
+  claim every contents: List<u8> {
+    if succeeds and io.holds(reader.name, contents) and from <= contents.size <= reader.end {
+      contents.slice(from, reader.position()) == buffer[start..result]
+        and (result == limit or reader.position() == contents.size)
+    }
+  }
+
+  var at = start
+  while at < limit {
+    invariant start <= at <= limit and buffer[..start] == (old buffer)[..start]
+    invariant reader.name == old reader.name and reader.end == old reader.end
+    invariant reader.position() == from + at - start
+    invariant every contents: List<u8> {
+      if io.holds(reader.name, contents) and from <= contents.size <= reader.end {
+        contents.slice(from, reader.position()) == buffer[start..at]
+      }
+    }
+
+    size = min(reader.fill(1) catch e { fail unreadable(e) }, limit - at)
+    if size == 0 { break }
+    buffer[at..][..size].copy_from(reader.buffered()[..size])
+    reader.skip(size)
+    at += size
+  }
+
+  at
 }
 
 // Plain input goes straight to the cutter. Gzipped input reaches it as a feeder's segments.
@@ -41,9 +66,14 @@ pub fn Input.start(
   chunk_bytes: fastq.ChunkSize,
   segment_bytes: splitter.SegmentSize,
 ) -> (Cutter, Feeder?) {
+  claim result.0.given().is_empty()
+
   reader = take @reader
   if not @is_gzipped {
-    return (Cutter { source: :plain(reader), chunker: Chunker(chunk_bytes, 0) }, none)
+    return (
+      Cutter { source: :plain(reader, proof_only([])), chunker: Chunker(chunk_bytes, 0) },
+      none,
+    )
   }
 
   source = Source.gzipped(Expander())
@@ -57,7 +87,10 @@ pub type Feed = segment(Segment) | end | failed(Unreadable)
 pub fn Feeder.next(edit self) -> Feed {
   edit reader = @reader
   next = @splitting.next((edit bytes, size) => {
-    _ = read_pieces(edit reader, size - bytes.size, (_, piece) => bytes.extend(piece))
+    start = bytes.size
+    bytes.grow_to(size, 0)
+    end = read_into(edit reader, edit bytes, start, max(start, size))
+    bytes.truncate(end)
     bytes.size >= size
   }) catch e {
     return :failed(e)
@@ -66,22 +99,74 @@ pub fn Feeder.next(edit self) -> Feed {
   if take next is some(segment) { :segment(segment) } else { :end }
 }
 
-type Source = plain(io.Reader) | gzipped(Expander)
-pub type Cutter { source: Source, chunker: Chunker }
-pub type Cut = chunk(Chunk) | needs_feed | last(Chunk)
+// Beside a plain reader is all that has been taken from it.
+type Source = plain(io.Reader, ProofOnly<List<u8>>) | gzipped(Expander)
+
+spec fn Source.given(self) -> [u8] {
+  match self {
+    :plain(_, taken) => taken
+    :gzipped(expanding) => expanding.output()
+  }
+}
+
+pub type Cutter {
+  source: Source,
+  chunker: Chunker,
+  pub readonly in_chunks: ProofOnly<List<u8>> = proof_only([]),  // the text of the chunks so far
+}
+  // No byte is lost or repeated.
+  claim @in_chunks + @chunker.held() == @source.given() and @chunker.position() == @in_chunks.size
+
+// All that has been read from a plain input, or unpacked from a gzipped one.
+pub spec fn Cutter.given(self) -> [u8] { @source.given() }
+
+// Gzipped input has ended between members, and all of them were intact.
+pub spec fn Cutter.is_all_checked(self) -> Bool {
+  if @source is :gzipped(expanding) { expanding.is_all_checked() }
+}
+
+// The cutter comes back unless the input has ended.
+pub type Cut = chunk(Cutter, Chunk) | needs_feed(Cutter) | last(Chunk)
 
 // `next_feed` returns none if the next one isn't ready.
-pub fn Cutter.next(edit self, edit spare: List<u8>, next_feed: fn() -> Feed?) -> Cut
+pub fn Cutter.next(take self, edit spare: List<u8>, next_feed: fn() -> Feed?) -> Cut
     fails Unreadable {
-  edit source = @source
+  // Each chunk starts where the one before it ended.
+  spec earlier = old @in_chunks
+  claim if succeeds {
+    match result {
+      :chunk(rest, chunk) => rest.in_chunks == earlier + chunk.text()
+        and chunk.bytes_before == earlier.size
+        and not chunk.is_last
+      :needs_feed(rest) => rest.in_chunks == earlier
+      :last(chunk) => chunk.bytes_before == earlier.size and chunk.is_last
+    }
+  }
+
+  claim before Cutter.finish(_) {
+    any Source.fill(_, _, _, limit) returned end { end < limit }
+  }
+
+  Cutter { source: first_source, chunker: first_chunker, in_chunks } = take self
+  var source = first_source, chunker = first_chunker
   loop {
-    next = @chunker.next(
+    invariant in_chunks + chunker.held() == source.given() and chunker.position() == in_chunks.size
+
+    is_full = chunker.fill(
       edit spare,
       (edit buffer, start, limit) => source.fill(edit buffer, start, limit),
     )
-    if take next is some(chunk) { return :chunk(chunk) }
+    prove in_chunks + chunker.held() == source.given()
+    if is_full {
+      chunk = chunker.cut() else continue
+      return :chunk(
+        Cutter { source, chunker, in_chunks: proof_only(in_chunks + chunk.text()) },
+        chunk,
+      )
+    }
+
     :gzipped(expanding) = edit source else break
-    match take (next_feed() else return :needs_feed) {
+    match take (next_feed() else return :needs_feed(Cutter { source, chunker, in_chunks })) {
       :segment(segment) => expanding.join(segment)
       :failed(failure) => fail failure
       :end => {
@@ -91,14 +176,35 @@ pub fn Cutter.next(edit self, edit spare: List<u8>, next_feed: fn() -> Feed?) ->
     }
   }
 
-  :last(@chunker.finish())
+  :last(Cutter { source, chunker, in_chunks }.finish())
+}
+
+// A run can't succeed without this last chunk.
+fn Cutter.finish(take self) -> Chunk {
+  proved require @is_all_checked()
+  claim @given().slice(@in_chunks.size, @given().size) is some(rest)
+    and result.text() == rules.with_last_newline(rest)
+  claim result.bytes_before == @in_chunks.size and result.is_last
+
+  Cutter { chunker, .. } = take self
+  chunker.finish()
 }
 
 fn Source.fill(edit self, edit buffer: [u8], start: Size, limit: Size) -> Size fails Unreadable {
+  proved require start <= limit, limit + fastq.slack <= buffer.size
+  claim if succeeds {
+    start <= result <= buffer.size and buffer[..start] == (old buffer)[..start]
+  }
+
+  claim if succeeds { @given() == (old self).given() + buffer[start..result] }
+  claim if succeeds and result < limit and self is :gzipped(expanding) { expanding.is_drained() }
+
   match edit self {
-    :plain(reader) => start + read_pieces(edit reader, limit - start, (at, piece) => {
-      buffer[start + at..][..piece.size].copy_from(piece)
-    })
+    :plain(reader, taken) => {
+      end = read_into(edit reader, edit buffer, start, limit)
+      taken = proof_only(taken + buffer[start..end])
+      end
+    }
     :gzipped(expanding) => expanding.fill(edit buffer, start, limit) catch problem {
       fail Unreadable { reason: problem.message }
     }

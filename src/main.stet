@@ -33,6 +33,10 @@ Command is cli.Cli
 CheckOptions is cli.Cli { mismatches as "-m --mismatches N" }
 SortOptions is cli.Cli { out as "-o --out DIR", mismatches as "-m --mismatches N" }
 
+// Only the cutter can say that the input has ended, which it does once any gzip data has been
+// checked.
+claim never uses fastq.Chunker.finish except [input.Cutter.finish]
+
 const exit_unsafe: u8 = 1
 const exit_bad_input: u8 = 2
 const exit_cannot_write: u8 = 3

@@ -132,7 +132,7 @@ fn split_and_read_ahead(take feeder: Feeder) {
 
 fn cut(take cutter: Cutter, take spare: List<u8>) {
   next = cutter.next(edit spare, () => Jobs.next_feed()) catch e { return Jobs.fail_input(e) }
-  Jobs.return_cutter(cutter, next, spare)
+  Jobs.return_cutter(next, spare)
 }
 
 fn judge(classifier: Classifier, number: Size, take chunk: fastq.Chunk) {

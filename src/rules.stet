@@ -27,6 +27,10 @@ pub spec fn is_record(text: [u8]) -> Bool {
   text.first() == '@' and text.last() == '\n' and text.count(byte => byte == '\n') == 4
 }
 
+pub spec fn with_last_newline(text: [u8]) -> [u8] {
+  if text.is_empty() or text.last() == '\n' { text } else { text + ['\n'] }
+}
+
 pub spec fn is_blank(text: [u8]) -> Bool {
   every byte in text { byte.is_space() }
 }

@@ -107,8 +107,8 @@ pub fn Schedule.next_feed(edit self) -> Feed? {
   @feeds.pop()
 }
 
-pub fn Schedule.return_cutter(edit self, take cutter: Cutter, take cut: Cut, take spare: List<u8>) {
-  claim if cut is :chunk(chunk) | :last(chunk) {
+pub fn Schedule.return_cutter(edit self, take cut: Cut, take spare: List<u8>) {
+  claim if cut is :chunk(_, chunk) | :last(chunk) {
     @chunks == old @chunks + [some(chunk)]
       and @to_judge.items() == (old @to_judge).items() + [(old @chunks.size, chunk)]
   } else {
@@ -118,14 +118,22 @@ pub fn Schedule.return_cutter(edit self, take cutter: Cutter, take cut: Cut, tak
   claim @has_ended == (cut is :last(_))
 
   if not spare.is_empty() { @buffers.push(spare) }
-  (@has_ended, @cutter_needs_feed) = (cut is :last(_), cut is :needs_feed)
-  if not @has_ended { @cutter = cutter }
-  if take cut is :chunk(chunk) | :last(chunk) {
-    @chunks = proof_only(@chunks + [some(chunk)])
-    @to_judge.push_back((@outcomes.reserve(), chunk))
+  (@has_ended, @cutter_needs_feed) = (cut is :last(_), cut is :needs_feed(_))
+  match take cut {
+    :needs_feed(cutter) => @cutter = cutter
+    :chunk(cutter, chunk) => {
+      @cutter = cutter
+      @add_chunk(chunk)
+    }
+    :last(chunk) => @add_chunk(chunk)
   }
 
   changed.wake_all()
+}
+
+fn Schedule.add_chunk(edit self, take chunk: Chunk) {
+  @chunks = proof_only(@chunks + [some(chunk)])
+  @to_judge.push_back((@outcomes.reserve(), chunk))
 }
 
 pub fn Schedule.fail_input(edit self, take reason: input.Unreadable) {
