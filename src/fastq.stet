@@ -25,12 +25,12 @@ pub type Chunk {
   pub readonly buffer: List<u8>,
   pub readonly start: Size = 0,
   pub readonly end: Size,
-  pub readonly lines_before: Int,
+  pub readonly lines_before: Size,
   pub readonly bytes_before: Size = 0,
   pub readonly is_last: Bool = false,  // only `Chunker.finish` sets this
 } where start <= end <= buffer.size
 
-pub fn Chunk.of(bytes: [u8], lines_before: Int = 0) -> Chunk {
+pub fn Chunk.of(bytes: [u8], lines_before: Size = 0) -> Chunk {
   Chunk { buffer: bytes, end: bytes.size, lines_before }
 }
 
@@ -270,7 +270,7 @@ pub simd fn parse(chunk: Chunk, first_length: Length, second_length: Length) -> 
 }
 
 inline fn read_record(bytes: [u8], start: Size, line: Int) -> (Size, Size) fails Damaged {
-  require bytes.get(start) == '@'
+  require bytes.get(start) == '@', line < 1 << 60
   claim same as plain_fastq.read_record
   claim if succeeds { start < result.0 < result.1 <= bytes.size }
   claim if succeeds { rules.is_record(bytes[start..result.1]) }

@@ -28,39 +28,40 @@ pub fn save_folder<T: Owned, E>(out: Path, fill: fn(Path) -> T fails E | io.Erro
 
 // Each pile's file. There may be more samples than a process can have open files, so those that
 // aren't in `open` are opened for each block.
-pub type PileFiles { folder: Path, names: List<Text>, open: List<io.File> }
-  claim @open.size <= @names.size
-    and every pile, file in @open { file.name == path_of(@folder, @names[pile]).display() }
+pub type PileFiles { folder: Path, paths: List<Path>, open: List<io.File> }
+  claim @open.size <= @paths.size
+  claim every pile, file in @open { file.name == @paths[pile].display() }
 
 fn path_of(folder: Path, name: Str) -> Path { "{folder}/{name}.fastq" }
 
 // On a disk that takes two names to be the same, this fails instead of mixing two samples.
-pub fn PileFiles.create(folder: Path, take names: List<Text>, max_open: Size) -> PileFiles {
-  claim if succeeds { result.names == names }
+pub fn PileFiles.create(folder: Path, names: [Text], max_open: Size) -> PileFiles {
+  claim if succeeds {
+    identical(result.paths, names.map(name => path_of(folder, name)))
+  }
 
+  paths = names.map(name => path_of(folder, name))
   var open = List<io.File>()
-  for at, name in names {
+  for at, path in paths {
     invariant open.size == min(at, max_open)
-    invariant every pile, file in open { file.name == path_of(folder, names[pile]).display() }
+    invariant every pile, file in open { file.name == paths[pile].display() }
 
-    file = io.create_new(path_of(folder, name), replacing: none)
+    file = io.create_new(path, replacing: none)
     if open.size < max_open { open.push(file) } else { file.close() }
   }
 
-  PileFiles { folder, names, open }
+  PileFiles { folder, paths, open }
 }
 
 pub fn PileFiles.write(self, block: Block) {
-  require block.pile < @names.size
+  require block.pile < @paths.size
   claim if succeeds { io.File.write_at returned _ }
   claim before io.File.write_at(target, at, bytes) {
-    target.name == path_of(@folder, @names[block.pile]).display()
-      and at == block.offset
-      and bytes == block.bytes
+    target.name == @paths[block.pile].display() and at == block.offset and bytes == block.bytes
   }
 
   if @open.get(block.pile) is some(file) { return file.write_at(block.offset, block.bytes) }
-  file = io.open_to_write(path_of(@folder, @names[block.pile]), create: false)
+  file = io.open_to_write(@paths[block.pile], create: false)
   file.write_at(block.offset, block.bytes)
   file.close()
 }

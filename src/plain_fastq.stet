@@ -3,6 +3,9 @@ import ./barcode { Length }
 import ./fastq { Chunk, Damaged, Parsed, Record }
 
 pub fn parse(chunk: Chunk, first_length: Length, second_length: Length) -> Parsed fails Damaged {
+  claim never panics
+  claim terminates
+
   bytes = chunk.buffer[..chunk.end]
   var records = List<Record>(), first_tags = List<u8>(), second_tags = List<u8>()
   var start = chunk.start
@@ -27,7 +30,9 @@ pub fn parse(chunk: Chunk, first_length: Length, second_length: Length) -> Parse
 
 // Returns where a record's header ends, and where the record does.
 pub fn read_record(bytes: [u8], start: Size, line: Int) -> (Size, Size) fails Damaged {
-  require bytes.get(start) == '@'
+  require bytes.get(start) == '@', line < 1 << 60
+  claim never panics
+  claim if succeeds { start <= result.0 < result.1 <= bytes.size }
 
   var at = start
   cut_short = Damaged { line, problem: :cut_short }
