@@ -68,3 +68,28 @@ test "only zeros and blanks may follow the last member" {
   packed = gzipped("abc") + [u8(each(0..256)), 0]
   expect unpack(packed, 99, 99) == plain_unpack(packed)
 }
+
+test "every member's checksum and size are checked, even if it's empty" {
+  var packed = [gzipped("abc"), gzipped(""), gzipped("ACGT".repeat(20))]
+  edit damaged = packed[each(0..3)]
+  damaged[damaged.size - 1 - each(0..8)] ^= 1
+  expect unpack(concat([packed[0], packed[1], packed[2]]), each(1, 999), each(1, 999))
+    == :refused(Problem.wrong_checksum.message)
+}
+
+test "data that's cut anywhere but between members is refused" {
+  (first, second) = (gzipped("abc"), gzipped("def"))
+  size = each(1..first.size + second.size)
+  expect unpack((first + second)[..size], 7, 2)
+    == if size == first.size { :bytes("abc".bytes) } else { :refused(Problem.truncated.message) }
+}
+
+// Random bits soon reach the lengths and distances that the fixed codes have but don't allow.
+test "noise in a fixed block gives what the standard library gives" (seed: u32) {
+  var rng = random.new(seed)
+  for _ in 0..20 {
+    var packed = gzipped("")[..10] + List.filled_by(40, _ => u8(rng.below(256)))
+    packed[10] = (packed[10] & 0xf8) | 0b011
+    expect unpack(packed, 99, 99) == plain_unpack(packed)
+  }
+}

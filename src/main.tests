@@ -114,6 +114,55 @@ test "sort writes the reads by sample, and a report" with scenarios {
   })
 }
 
+// No two of these numbers are the same, so none can be printed in another's place.
+test "the report has each count on its own line" with scenarios {
+  with_sheet("sample,barcode1,barcode2\nrice,AAAA,CCC\nsoy,AATT,GGG\n", () => {
+    kinds = [
+      ("AAAA+CCC ", 7),
+      ("AATT+GGG ", 6),
+      ("AAAA+GGG ", 2),
+      ("AAAT+CCC ", 3),
+      ("GGGG+CCC ", 4),
+      ("1 ", 5),
+    ]
+    input = reads_with(kinds.map(((tags, count)) => tags.repeat(count)).join(""))
+    expect run_command("sort sheet.csv - -o run -m 1 --force", input: input).stdout == """
+      Misread letters allowed: 1 in barcode1, 1 in barcode2
+
+      Reads                  27  100.00%
+        in a sample          13   48.15%
+        undecided            14   51.85%
+          swapped             2    7.41%
+          tied                3   11.11%
+          unknown tag         4   14.81%
+          no tags in header   5   18.52%
+
+      Swapped barcode pairs (1 of 1)
+        AAAA+GGG  2  7.41%  rice + soy
+
+      Frequent unknown tags
+        GGGG+CCC  4  14.81%  (unknown) + rice
+        AAAT+CCC  3  11.11%  (tie) + rice
+
+      Samples
+        rice  7  25.93%
+        soy   6  22.22%
+
+      """
+  })
+}
+
+test "by default, each column has its own safe tolerance" with scenarios {
+  with_sheet("sample,barcode1,barcode2\nrice,AAAAA,CCCCC\nsoy,GGGGG,CCTTT\n", () => {
+    (kept, lost) = (reads_with("AAATT+CCCCA"), reads_with("AAAAA+CCCAA AATTT+CCCCC"))
+    report = run_command("sort sheet.csv - -o run", input: kept + lost).stdout
+    expect report.starts_with("Misread letters allowed: 2 in barcode1, 1 in barcode2\n")
+    expect report.contains("AAAAA+CCCAA  1  33.33%  rice + (unknown)\n")
+    expect read_file("run/sorted/rice.fastq") == kept
+    expect read_file("run/sorted/undecided.fastq") == lost
+  })
+}
+
 test "the report says how to mend a barcode that was entered backward" with scenarios {
   with_sheet(plants, () => {
     input = reads_with("CCAATT+TGCAAC ".repeat(12))
