@@ -45,10 +45,6 @@ pub proof fn triangle(tag: [u8], a: [u8], b: [u8], n: Int) {
   claim differences(a, b, n) <= differences(tag, a, n) + differences(tag, b, n)
 }
 
-pub proof fn either_way(a: [u8], b: [u8], n: Int) {
-  claim differences(a, b, n) == differences(b, a, n)
-}
-
 test distance {
   "ACGT", "ACGT" => 0
   "ACGA", "TCGT" => 2

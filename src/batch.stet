@@ -115,8 +115,6 @@ pub fn judge(classifier: Classifier, take chunk: fastq.Chunk) -> Batch {
   (first_length, second_length) = (classifier.first.length, classifier.second.length)
   parsed = fastq.parse(chunk, first_length, second_length)
   spec bytes = chunk.buffer[..chunk.end]
-  proof unfold fastq.are_tags_of(parsed.first_tags, parsed.records, bytes, :first, first_length)
-  proof unfold fastq.are_tags_of(parsed.second_tags, parsed.records, bytes, :second, second_length)
   verdicts = classifier.classify(parsed.first_tags, parsed.second_tags)
   prove verdicts.size == parsed.records.size
   spec reads = range_list(0, verdicts.size)
@@ -185,9 +183,6 @@ fn count_up(
   var unknown_tags = List<u8>()
   for at, verdict in verdicts {
     invariant counts.describes(reads[..at])
-    invariant every pair: Pair {
-      swaps.count(each => each == pair) == swaps_in(reads[..at], pair)
-    }
 
     proof unfold counts.describes(reads[..at])
     match verdict {
@@ -204,8 +199,6 @@ fn count_up(
         unknown_tags.extend(parsed.second_tags.chunk(at, classifier.second.length))
       }
     }
-
-    proof unfold counts.describes(reads[..at + 1])
   }
 
   (counts, swaps, unknown_tags)

@@ -51,7 +51,6 @@ pub spec fn Expander.is_drained(self) -> Bool { @part is none and @decoder.is_dr
 pub fn Expander.new() -> Expander {
   claim result.output().is_empty() and result.is_drained()
 
-  proof crc.crc32_of_concatenation(0, [], [])
   Expander {}
 }
 
@@ -100,7 +99,6 @@ pub fn Expander.fill(edit self, edit out: [u8], start: Size, limit: Size) -> Siz
   var at = start
   while at < limit {
     invariant start <= at <= out.size and out[..start] == (old out)[..start]
-    invariant @output() == (old self).output() + out[start..at]
 
     if @part is none { (@part, @done) = (@decoder.next() else break, 0) }
     at = @fill_from_part(edit out, at, limit)
@@ -141,6 +139,7 @@ fn Expander.fill_from_part(edit self, edit out: [u8], at: Size, limit: Size) -> 
     }
   }
 
+  // Going on from the checksum so far gives that of the whole member.
   proof crc.crc32_of_concatenation(0, @current, out[at..end])
   @checksum = crc.crc32(@checksum, out[at..end])
   @size += end - at
@@ -163,8 +162,6 @@ simd fn expand(tokens: [Token], edit out: [u8], start: Size, limit: Size) -> (Si
 
   var at = start, count: Size = 0
   loop {
-    invariant start <= at <= out.size and every k in 0..start { out[k] == (old out)[k] }
-
     if deflate.window_bytes <= at < limit {
       count += copy_short(tokens[count..], edit out, edit at, limit, literals_end)
     }
@@ -209,7 +206,6 @@ inline fn copy_short(
   batch = tokens.first_items((limit - at) / stride)
   for count, token in batch {
     invariant start <= at <= start + stride * count
-    invariant every k in 0..start { out[k] == (old out)[k] }
 
     (length, distance) = (length_of(token), distance_of(token))
     if length > stride or length > distance { return count }

@@ -182,10 +182,7 @@ pub proof fn join_up(reads: [rules.Read], records: [Record], bytes: [u8], start:
   claim bytes.slice(start, if n == 0 { start } else { records[n - 1].end })
     == rules.text_of(reads[..n])
 
-  if n > 0 {
-    join_up(reads, records, bytes, start, n - 1)
-    prove rules.text_of(reads[..n]) == rules.text_of(reads[..n - 1]) + reads[n - 1].text
-  }
+  if n > 0 { join_up(reads, records, bytes, start, n - 1) }
 }
 
 // Nothing but blanks comes after the records.
@@ -304,15 +301,12 @@ inline fn after(bytes: [u8], from: Size, wanted: u8) -> Size? {
   proved require from <= bytes.size
   claim result == after_first(bytes, from, wanted)
 
-  proof unfold after_first(bytes, from, wanted)
   var at = from
   while at + 32 <= bytes.size {
     invariant from <= at <= bytes.size and every k in from..at { bytes[k] != wanted }
 
     bytes.prefetch(at + 1024)
     found = places_of(wanted, bytes, at)
-    proof lowest_bit(found)
-    prove every k in at..at + 32 { has_bit32(found, k - at) == (bytes[k] == wanted) }
     if found != 0 { return at + found.trailing_zeros() + 1 }
     at += 32
   }
@@ -335,9 +329,7 @@ inline fn find_tags(bytes: [u8], start: Size, end: Size) -> (Size, Size)? {
     plain_fastq.tags_of(bytes[start..end]) is none
   }
 
-  places = tag_places(bytes, start, end)
-  proof places_give_tags(bytes, start, end, places)
-  places
+  tag_places(bytes, start, end)
 }
 
 inline fn tag_places(bytes: [u8], start: Size, end: Size) -> (Size, Size)? {
@@ -351,16 +343,11 @@ inline fn tag_places(bytes: [u8], start: Size, end: Size) -> (Size, Size)? {
       all_pluses = places_of('+', bytes, end - 32)
       pluses = u64(all_pluses) >> colons.bit_width()
       proof highest_bit(colons)
-      proof lowest_bit_from(all_pluses, colons.bit_width())
-      prove every k in end - 32..end { has_bit32(colons, k - (end - 32)) == (bytes[k] == ':') }
-      prove every k in end - 32..end { has_bit32(all_pluses, k - (end - 32)) == (bytes[k] == '+') }
-      prove follows_last_colon(bytes, start, end, first)
       return if pluses == 0 { none } else { (first, first + pluses.trailing_zeros() + 1) }
     }
   }
 
   first = start + try bytes[start..end].find_last(':') + 1
-  prove follows_last_colon(bytes, start, end, first)
   (first, first + try bytes[first..end].find('+') + 1)
 }
 
@@ -389,11 +376,6 @@ inline fn Tags.add(edit self, bytes: [u8], start: Size, end: Size) {
     @letters[@size..][..16].copy_from(bytes[start..][..16])
   } else {
     for k in 0..@length {
-      invariant every j in 0..@size { @letters[j] == (old @letters)[j] }
-      invariant every j in 0..k {
-        @letters[@size + j] == if start + j < end { bytes[start + j] } else { 'N' }
-      }
-
       @letters[@size + k] = if start + k < end { bytes[start + k] } else { 'N' }
     }
   }

@@ -41,8 +41,6 @@ fn read_into(edit reader: io.Reader, edit buffer: [u8], start: Size, limit: Size
 
   var at = start
   while at < limit {
-    invariant start <= at <= limit and buffer[..start] == (old buffer)[..start]
-    invariant reader.name == old reader.name and reader.end == old reader.end
     invariant reader.position() == from + at - start
     invariant every contents: List<u8> {
       if io.holds(reader.name, contents) and from <= contents.size <= reader.end {
@@ -150,6 +148,7 @@ pub fn Cutter.next(take self, edit spare: List<u8>, next_feed: fn() -> Feed?) ->
   Cutter { source: first_source, chunker: first_chunker, in_chunks } = take self
   var source = first_source, chunker = first_chunker
   loop {
+    // The cutter's own claim holds of its parts each time around.
     invariant in_chunks + chunker.held() == source.given() and chunker.position() == in_chunks.size
 
     is_full = chunker.fill(

@@ -44,7 +44,6 @@ pub fn PileFiles.create(folder: Path, names: [Text], max_open: Size) -> PileFile
   var open = List<io.File>()
   for at, path in paths {
     invariant open.size == min(at, max_open)
-    invariant every pile, file in open { file.name == paths[pile].display() }
 
     file = io.create_new(path, replacing: none)
     if open.size < max_open { open.push(file) } else { file.close() }

@@ -84,24 +84,10 @@ pub fn safe_tolerance_of(sheet: Sheet, side: Side) -> u8 {
   column = Panel(sheet, side)
   tolerance = column.safe_tolerance()
   proof safe_for_sheet(column, sheet, side, tolerance)
-  proof safe_for_sheet(column, sheet, side, tolerance + 1)
   tolerance
 }
 
 proof fn safe_for_sheet(column: Panel, sheet: Sheet, side: Side, tolerance: Int) {
   require column.is_column_of(sheet, side)
   claim column.is_safe(tolerance) == rules.is_safe(sheet, side, tolerance)
-
-  prove every a in sheet.samples {
-    every b in sheet.samples {
-      rules.misread(a.barcode(side).bytes, b, side) == distance(a.barcode(side), b.barcode(side))
-        and rules.misread(a.barcode(side).bytes, b, side)
-          == distance(b.barcode(side), a.barcode(side))
-    }
-  } by {
-    barcode.either_way(a.barcode(side).bytes, b.barcode(side).bytes, column.length)
-  }
-
-  prove if column.is_safe(tolerance) { rules.is_safe(sheet, side, tolerance) }
-  prove if rules.is_safe(sheet, side, tolerance) { column.is_safe(tolerance) }
 }

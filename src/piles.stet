@@ -107,7 +107,6 @@ pub fn Piles.deal(edit self, bytes: [u8], records: [Record], verdicts: [Verdict]
 
   var full = List<Block>()
   for at, record in records {
-    invariant @filling.size == old @filling.size and @given == old @given + full
     invariant every pile in 0..@filling.size {
       @contents(pile)
         == (old self).contents(pile) + dealt(bytes, records, verdicts, pile, @sample_count(), at)
@@ -129,7 +128,6 @@ inline fn Piles.add(edit self, pile: Size, record: [u8], edit full: List<Block>)
   while @filling[pile].bytes.size + rest.size >= @block_bytes {
     invariant rest.size <= record.size and rest == record[record.size - rest.size..]
     invariant @has_added(old self, pile, record[..record.size - rest.size])
-    invariant (old full).is_prefix_of(full) and @given == old @given + full[(old full).size..]
 
     room = @block_bytes - @filling[pile].bytes.size
     full.push(@finish_block(pile, rest[..room]))
@@ -214,9 +212,5 @@ proof fn last_blocks(given: [Block], filling: [Block], n: Size) {
     joined(all, pile) == joined(given, pile) + if pile < n { block.bytes } else { [] }
   }
 
-  if n > 0 {
-    last_blocks(given, filling, n - 1)
-    earlier = given + filling[..n - 1].filter(block => not block.bytes.is_empty())
-    prove all == if filling[n - 1].bytes.is_empty() { earlier } else { earlier + [filling[n - 1]] }
-  }
+  if n > 0 { last_blocks(given, filling, n - 1) }
 }

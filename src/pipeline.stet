@@ -107,8 +107,6 @@ fn work(classifier: Classifier, files: PileFiles) {
 
   var written = List<Block>()
   while schedule.changed.wait_for_item(() => Jobs.next_job()) is :ok(job) {
-    invariant deal_and_write never failed
-
     match take job {
       :feed(feeder) => split_and_read_ahead(feeder)
       :cut(cutter, spare) => cut(cutter, spare)
@@ -175,9 +173,5 @@ fn deal_and_write(
 fn write_all(files: PileFiles, blocks: [Block]) {
   claim if succeeds { are_written(blocks) }
 
-  for at, block in blocks {
-    invariant are_written(blocks[..at])
-
-    files.write(block)
-  }
+  for block in blocks { files.write(block) }
 }

@@ -54,7 +54,6 @@ fn next_line(bytes: [u8], edit at: Size) -> [u8]? {
     result is none
   }
 
-  proof unfold after_first(bytes, at, '\n')
   line = bytes[at..][..try bytes[at..].find('\n')]
   at += line.size + 1
   if line.last() == '\r' { line[..line.size - 1] } else { line }
@@ -70,8 +69,6 @@ fn add_tag(edit tags: List<u8>, tag: [u8], length: Length) {
   claim tags == old tags + tidied(tag, length)
 
   for at in 0..length {
-    invariant tags == old tags + tidied(tag, length)[..at]
-
     capital = (tag.get(at) else 'N') & ~u8(0x20)
     tags.push(if barcode.is_readable(capital) { capital } else { 'N' })
   }

@@ -31,8 +31,6 @@ pub inline fn both(a: Row, b: Row) -> Row {
   for k in 0..words { row[k] = a[k] & b[k] }
   prove every lane in 0..lanes {
     has_lane(row, lane) == (has_lane(a, lane) and has_lane(b, lane))
-  } by {
-    bits_of(a[lane / 64], b[lane / 64])
   }
 
   row
@@ -47,8 +45,6 @@ pub inline fn either(a: Row, b: Row) -> Row {
   for k in 0..words { row[k] = a[k] | b[k] }
   prove every lane in 0..lanes {
     has_lane(row, lane) == (has_lane(a, lane) or has_lane(b, lane))
-  } by {
-    bits_of(a[lane / 64], b[lane / 64])
   }
 
   row
@@ -99,7 +95,6 @@ pub inline fn numbers_in_word(rows: [Row], word: Size) -> [u64; 64] {
         numbers[j] == number_in(rows, 64 * word + j, bit + Int(j < k))
       }
 
-      proof lane_in_word(row, word, k)
       proof sets_next_bit(numbers[k], row[word] >> k, bit)
       numbers[k] |= ((row[word] >> k) & 1) << bit
     }
@@ -113,28 +108,11 @@ proof fn sets_next_bit(number: u64, source: u64, bit: Size) {
   claim number | ((source & 1) << bit) == number + if source & 1 == 1 { 1 << bit } else { 0 }
 }
 
-pub proof fn lane_in_word(row: Row, word: Size, k: Size) {
-  require word < words, k < 64
-  claim has_lane(row, 64 * word + k) == has_bit(row[word], k)
-}
-
 pub proof fn bits_of(a: u64, b: u64) {
   claim every k in 0..64 { has_bit(a ^ b, k) == (has_bit(a, k) != has_bit(b, k)) }
   claim every k in 0..64 { has_bit(a & b, k) == (has_bit(a, k) and has_bit(b, k)) }
   claim every k in 0..64 { has_bit(a | b, k) == (has_bit(a, k) or has_bit(b, k)) }
   claim every k in 0..64 { has_bit(~a, k) == not has_bit(a, k) }
-}
-
-pub proof fn constant_rows() {
-  claim every lane in 0..lanes { has_lane(all_lanes, lane) and not has_lane(no_lanes, lane) }
-
-  zero_has_no_bits()
-  bits_of(0, 0)
-}
-
-pub proof fn same_low_rows(a: [Row], b: [Row], lane: Int, n: Int) {
-  require n <= a.size, n <= b.size, every bit in 0..n { a[bit] == b[bit] }
-  claim number_in(a, lane, n) == number_in(b, lane, n)
 }
 
 pub proof fn bits_make_number(rows: [Row], lane: Int, number: u64, n: Size) {
@@ -147,8 +125,6 @@ pub proof fn bits_make_number(rows: [Row], lane: Int, number: u64, n: Size) {
     bits_make_number(rows, lane, number, n - 1)
     one_more_bit(number, n - 1)
   }
-
-  prove if number < 1 << n { number & ((u64(1) << n) - 1) == number } by bits
 }
 
 proof fn one_more_bit(number: u64, n: Size) {

@@ -150,8 +150,6 @@ pub proof fn tie_is_never_assigned(
   spec b = sheet.samples[rival]
   claim misread(first, a, :first) + misread(second, a, :second)
     < misread(first, b, :first) + misread(second, b, :second)
-
-  unfold is_right(:sample(chosen), sheet, tolerance, first, second)
 }
 
 // If no samples clash, a read with no more misread letters than the tolerance reaches its own.
@@ -176,13 +174,9 @@ pub proof fn misread_read_reaches_its_sample(
         and (other.first == sample.first or misread(first, other, :first) > tolerance.first)
         and (other.second == sample.second or misread(second, other, :second) > tolerance.second))
   } by {
-    prove at == own or sharing.can_share(sheet, tolerance, min(at, own), max(at, own))
     barcode.triangle(first, sample.first, other.first, sample.first.size)
     barcode.triangle(first, other.first, sample.first, sample.first.size)
     barcode.triangle(second, sample.second, other.second, sample.second.size)
     barcode.triangle(second, other.second, sample.second, sample.second.size)
   }
-
-  prove belongs_to(sheet, tolerance, first, second, own)
-  unfold is_right(verdict, sheet, tolerance, first, second)
 }

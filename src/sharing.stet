@@ -64,13 +64,8 @@ pub fn find_clashes(sheet: Sheet, tolerance: Tolerance) -> Clashes {
 
   var count: Size = 0, examples = List<ClashingPair>()
   for b in 0..sheet.samples.size {
-    invariant (count == 0) == every j in 0..b {
-      every i in 0..j { can_share(sheet, tolerance, i, j) }
-    }
-
     spec earlier = count
     for a in 0..b {
-      invariant count >= earlier
       invariant (count == earlier) == every i in 0..a { can_share(sheet, tolerance, i, b) }
 
       reason = clash(sheet.samples[a], sheet.samples[b], tolerance) else continue

@@ -27,8 +27,6 @@ fn steps_of(column: Panel) -> List<u16> {
   step_count = column.length.ceil_div(2)
   var steps = List<u16>()
   for at, each in column.barcodes {
-    invariant are_steps_of(steps, column, at)
-
     spec before = steps
     steps.extend(List.filled_by(step_count, pair => step_for(each, pair)))
     proof steps_grow(before, steps, column, at)
@@ -135,35 +133,20 @@ simd fn fill_table(tile: [u8], length: Length, edit table: [Misses]) {
   claim is_table_of(table, tile, length)
 
   for word in 0..words {
+    // Each word is filled in every row before the next one is begun.
     invariant every done in 0..word { is_filled(table, tile, length, done, table.size) }
 
     for eighth in 0..length.ceil_div(8) {
       invariant every done in 0..word { is_filled(table, tile, length, done, table.size) }
-      invariant is_filled(table, tile, length, word, 64 * eighth)
 
       letters = load_letters(tile, length, word, 8 * eighth)
       for pair in 4 * eighth..min(4 * eighth + 4, length.ceil_div(2)) {
-        invariant every done in 0..word { is_filled(table, tile, length, done, table.size) }
         invariant is_filled(table, tile, length, word, 16 * pair)
 
         place = 2 * (pair - 4 * eighth)
         left = wrong_letters(letters, place)
         right = if 2 * pair + 1 < length { wrong_letters(letters, place + 1) } else { [0; 4] }
-        prove marks_wrong(left, tile, length, word, 2 * pair)
-        proof zero_has_no_bits()
         prove marks_wrong(right, tile, length, word, 2 * pair + 1)
-        prove every code in 0..16 {
-          has_misses(
-            left[code / 4] ^ right[code % 4],
-            left[code / 4] & right[code % 4],
-            tile,
-            length,
-            word,
-            16 * pair + code,
-          )
-        } by {
-          pair_has_misses(left, right, tile, length, word, pair, code)
-        }
 
         fill_rows(edit table, 16 * pair, word, left, right)
       }
@@ -194,18 +177,6 @@ inline fn fill_rows(
   }
 
   for code in 0..16 {
-    invariant every row in 0..table.size {
-      every each in 0..words {
-        if first <= row < first + code and each == word {
-          table[row].one[each] == left[(row - first) / 4] ^ right[(row - first) % 4]
-            and table[row].both[each] == left[(row - first) / 4] & right[(row - first) % 4]
-        } else {
-          table[row].one[each] == (old table)[row].one[each]
-            and table[row].both[each] == (old table)[row].both[each]
-        }
-      }
-    }
-
     table[first + code].one[word] = left[code / 4] ^ right[code % 4]
     table[first + code].both[word] = left[code / 4] & right[code % 4]
   }
@@ -218,10 +189,6 @@ inline fn load_letters(tile: [u8], length: Length, word: Size, start: Size) -> [
 
   var letters = [u64(0); 64]
   for k in 0..(tile.size / length - 64 * word).clamp(0, 64) {
-    invariant every j in 0..k {
-      holds_letters(letters[j], tag_at(tile, length, 64 * word + j), start)
-    }
-
     letters[k] = letters_of(tile, length, 64 * word + k, start)
   }
 
@@ -232,10 +199,8 @@ inline fn letters_of(tile: [u8], length: Length, lane: Size, start: Size) -> u64
   proved require lane < tile.size / length, start < length
   claim holds_letters(result, tag_at(tile, length, lane), start)
 
-  proof unfold tag_at(tile, length, lane)
   at = lane * length + start
   if at + 8 > tile.size { return tile[at..].load_le64_padded() }
-  proof loaded_word_has_bytes(tile, at)
   tile.load_le64(at)
 }
 
@@ -278,9 +243,7 @@ simd fn Matcher.search<bits>(
   start = counter_for<bits>(allowed)
   var near_some = no_lanes, several = no_lanes
   var place = List.filled(barcode_count.bit_width(), no_lanes)
-  proof rows.constant_rows()
   for at in reverse 0..barcode_count {
-    invariant place.size == barcode_count.bit_width()
     invariant every lane in 0..tile.size / length {
       has_found(
         has_lane(near_some, lane),
@@ -344,14 +307,9 @@ inline fn counter_for<bits>(allowed: u8) -> [Row; bits] {
   first = (u64(1) << bits) - 1 - allowed
   var start = [no_lanes; bits]
   for bit in 0..bits {
-    invariant every done in 0..bit {
-      start[done] == if has_bit(first, done) { all_lanes } else { no_lanes }
-    }
-
     start[bit] = if (first >> bit) & 1 == 1 { all_lanes } else { no_lanes }
   }
 
-  proof rows.constant_rows()
   prove every lane in 0..lanes { number_in(start, lane, bits) == first } by {
     rows.bits_make_number(start, lane, first, bits)
   }
@@ -377,7 +335,6 @@ inline fn too_far<bits>(
   }
 
   var sum = copy start, far = no_lanes
-  proof rows.constant_rows()
   for at, step in steps {
     invariant every lane in 0..count {
       has_lane(far, lane)
@@ -408,7 +365,6 @@ inline fn add_misses<bits>(edit sum: [Row; bits], misses: Misses) -> Row {
   var carry = rows.either(misses.both, rows.both(sum[0], misses.one))
   sum[0] = rows.differ(sum[0], misses.one)
   for bit in 1..bits {
-    invariant every later in bit..bits { sum[later] == (old sum)[later] }
     invariant every lane in 0..lanes {
       if misses.count(lane) <= 2 {
         number_in(sum, lane, bit) + (if has_lane(carry, lane) { 1 << bit } else { 0 })
@@ -416,11 +372,7 @@ inline fn add_misses<bits>(edit sum: [Row; bits], misses: Misses) -> Row {
       }
     }
 
-    spec before = sum
     (sum[bit], carry) = (rows.differ(sum[bit], carry), rows.both(sum[bit], carry))
-    prove every lane in 0..lanes { number_in(sum, lane, bit) == number_in(before, lane, bit) } by {
-      rows.same_low_rows(sum, before, lane, bit)
-    }
   }
 
   carry
@@ -467,8 +419,6 @@ simd fn record(hits: Hits, edit matches: [Match]) -> Bool {
         }
       }
 
-      proof rows.lane_in_word(hits.near_some, word, k)
-      proof rows.lane_in_word(hits.several, word, k)
       edit changing = matches[64 * word + k]
       if (near >> k) & 1 == 1 { changing = :found(Int(places[k])) }
       if (several >> k) & 1 == 1 { (changing, has_tie) = (:tie, true) }

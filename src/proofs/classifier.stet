@@ -32,19 +32,6 @@ proof fn nearest_is_read_as(
   require panel.barcodes.get(place) == sample.barcode(side)
   claim rules.is_read_as(sheet, side, tag, tolerance, sample)
     == matching.is_sole_nearest(panel, tag, tolerance, place)
-
-  prove every other in sheet.samples {
-    rules.misread(tag, other, side) == distance(tag, other.barcode(side))
-  }
-
-  prove rules.misread(tag, sample, side) == distance(tag, panel.barcodes[place])
-  prove if rules.is_read_as(sheet, side, tag, tolerance, sample) {
-    matching.is_sole_nearest(panel, tag, tolerance, place)
-  }
-
-  prove if matching.is_sole_nearest(panel, tag, tolerance, place) {
-    rules.is_read_as(sheet, side, tag, tolerance, sample)
-  }
 }
 
 proof fn counted_once(pairs: [Pair], at: Size) {

@@ -55,29 +55,6 @@ spec fn marks_wrong(wrong: [u64; 4], tile: [u8], length: Length, word: Int, at: 
   }
 }
 
-proof fn pair_has_misses(
-  left: [u64; 4],
-  right: [u64; 4],
-  tile: [u8],
-  length: Length,
-  word: Int,
-  pair: Size,
-  code: Size,
-) {
-  require code < 16
-  require marks_wrong(left, tile, length, word, 2 * pair)
-  require marks_wrong(right, tile, length, word, 2 * pair + 1)
-
-  spec a = left[code / 4]
-  spec b = right[code % 4]
-  claim has_misses(a ^ b, a & b, tile, length, word, 16 * pair + code)
-
-  rows.bits_of(a, b)
-  prove (16 * pair + code) / 16 == pair and (16 * pair + code) % 16 == code
-  prove (16 * pair + code) % 4 == code % 4
-  unfold has_misses(a ^ b, a & b, tile, length, word, 16 * pair + code)
-}
-
 spec fn Misses.count(self, lane: Int) -> Int {
   Int(has_lane(@one, lane)) + 2 * Int(has_lane(@both, lane))
 }
@@ -96,19 +73,6 @@ proof fn words_make_table(table: [Misses], tile: [u8], length: Length) {
   require table.size == 16 * length.ceil_div(2), tile.size / length <= lanes
   require every word in 0..words { is_filled(table, tile, length, word, table.size) }
   claim is_table_of(table, tile, length)
-
-  prove every row in 0..table.size {
-    every lane in 0..tile.size / length {
-      table[row].count(lane) == wrong_in_row(tag_at(tile, length, lane), row)
-    }
-  } by {
-    word = lane / 64
-    prove is_filled(table, tile, length, word, table.size)
-    unfold has_misses(table[row].one[word], table[row].both[word], tile, length, word, row)
-    unfold has_lane(table[row].one, lane)
-    unfold has_lane(table[row].both, lane)
-    prove 64 * word + lane % 64 == lane
-  }
 }
 
 // This is the row of the table for one pair of a barcode's letters.
@@ -141,15 +105,6 @@ proof fn steps_grow(before: [u16], steps: [u16], column: Panel, n: Size) {
   require n < column.barcodes.size, are_steps_of(before, column, n), before.is_prefix_of(steps)
   require are_own_steps(steps[before.size..], column.barcodes[n].bytes)
   claim are_steps_of(steps, column, n + 1)
-
-  count = column.length.ceil_div(2)
-  prove every at in 0..n { steps_at(steps, count, at) == steps_at(before, count, at) } by {
-    prove at * count + count <= n * count
-    unfold steps_at(steps, count, at)
-    unfold steps_at(before, count, at)
-  }
-
-  prove steps_at(steps, count, n) == steps[before.size..] by { unfold steps_at(steps, count, n) }
 }
 
 // What one lane adds up to over the first n steps.
@@ -174,12 +129,7 @@ proof fn total_is_distance(
   require every row in 0..table.size { table[row].count(lane) == wrong_in_row(tag, row) }
   claim total(table, steps, lane, n) == differences(tag, letters, min(2 * n, tag.size))
 
-  if n > 0 {
-    total_is_distance(table, steps, lane, tag, letters, n - 1)
-    prove is_step(steps[n - 1], letters, n - 1)
-    prove table[steps[n - 1]].count(lane) == wrong_in_row(tag, steps[n - 1])
-    unfold differences(tag, letters, min(2 * n, tag.size)) 2
-  }
+  if n > 0 { total_is_distance(table, steps, lane, tag, letters, n - 1) }
 }
 
 proof fn own_steps_add_up(steps: [u16], column: Panel, at: Size, table: [Misses], tile: [u8]) {
@@ -194,11 +144,8 @@ proof fn own_steps_add_up(steps: [u16], column: Panel, at: Size, table: [Misses]
       == differences(tag_at(tile, column.length, lane), column.barcodes[at].bytes, column.length)
   }
 
-  prove at * count + count <= steps.size
   own = steps[at * count..][..count]
   letters = column.barcodes[at].bytes
-  prove own == steps_at(steps, count, at) by { unfold steps_at(steps, count, at) }
-  prove are_own_steps(own, letters)
   prove every lane in 0..tile.size / column.length {
     total(table, own, lane, count)
       == differences(tag_at(tile, column.length, lane), letters, column.length)
@@ -280,8 +227,6 @@ proof fn code_step(
   claim follows_code(place, lane, near_ones(column, tag, allowed, at), at)
 
   if at > 0 { code_changes_one_bit(at, column.barcodes.size) }
-  unfold follows_code(before, lane, near_ones(column, tag, allowed, at + 1), at + 1)
-  unfold follows_code(place, lane, near_ones(column, tag, allowed, at), at)
 }
 
 spec fn is_decoded(coded: [Row], place: [Row], bit: Int) -> Bool {
@@ -297,11 +242,6 @@ proof fn decodes_to(coded: [Row], place: [Row], lane: Int, i: Size, count: Size)
   require every bit in 0..place.size { is_decoded(coded, place, bit) }
   claim number_in(place, lane, place.size) == i
 
-  unfold follows_code(coded, lane, :found(i), 0)
-  zero_has_no_bits()
-  prove i < 1 << place.size
-  prove not has_bit(u64(i), place.size)
-  prove every bit in 0..place.size { has_lane(coded[bit], lane) == gray_bit(i, bit) }
   decodes_from(coded, place, lane, i, 0)
   rows.bits_make_number(place, lane, u64(i), place.size)
 }
@@ -313,11 +253,7 @@ proof fn decodes_from(coded: [Row], place: [Row], lane: Int, i: Size, from: Size
   decreases place.size - from
   claim every bit in from..place.size { has_lane(place[bit], lane) == has_bit(u64(i), bit) }
 
-  if from < place.size {
-    decodes_from(coded, place, lane, i, from + 1)
-    prove is_decoded(coded, place, from)
-    unfold gray_bit(i, from)
-  }
+  if from < place.size { decodes_from(coded, place, lane, i, from + 1) }
 }
 
 spec fn is_recorded(hits: Hits, lane: Int, before: Match, after: Match) -> Bool {
@@ -373,17 +309,8 @@ proof fn narrowing(
 
   near_ones_are_near(column, tag, allowed, 0)
   near_ones_are_near(column, tag, allowed + 1, 0)
-  prove every j in 0..column.barcodes.size {
-    barcode.distance(tag, column.barcodes[j])
-      == differences(tag, column.barcodes[j].bytes, column.length)
-  }
 
-  plain = match_tag(column, tag, tolerance)
   if near is :found(i) { prove matching.is_sole_nearest(column, tag, tolerance, i) }
-  if plain is :found(i) {
-    prove matching.is_sole_nearest(column, tag, tolerance, i)
-    prove is_near(column, tag, allowed, i) or near is :unknown
-  }
 }
 
 proof fn tile_has_its_tags(tags: [u8], length: Length, first: Size, count: Size) {
@@ -392,26 +319,9 @@ proof fn tile_has_its_tags(tags: [u8], length: Length, first: Size, count: Size)
   claim every at in first..first + count {
     tag_at(tags[first * length..][..count * length], length, at - first) == tag_at(tags, length, at)
   }
-
-  prove first * length + count * length <= tags.size
-
-  tile = tags[first * length..][..count * length]
-  prove every at in first..first + count {
-    tag_at(tile, length, at - first) == tag_at(tags, length, at)
-  } by {
-    prove (at - first) * length + length <= count * length
-    unfold tag_at(tile, length, at - first)
-    unfold tag_at(tags, length, at)
-  }
 }
 
 proof fn chunks_are_tags(tags: [u8], length: Length) {
   require tags.size % length == 0
   claim every at in 0..tags.size / length { tags.chunk(at, length) == tag_at(tags, length, at) }
-
-  prove every at in 0..tags.size / length {
-    tags.chunk(at, length) == tag_at(tags, length, at)
-  } by {
-    unfold tag_at(tags, length, at)
-  }
 }
