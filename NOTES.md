@@ -23,6 +23,8 @@ SPEC.md is a brief, so these were decided without the owner.
 6. Samples that I'm told can share a run can be told apart.
 7. A run that fails or is killed never leaves reads that look complete, and no run overwrites
    earlier results.
+8. The report's counts match where the reads went, and add up to the number of reads.
+9. A run on gzipped reads only succeeds if every member matched its checksum and its size.
 
 ## Other rules
 - A barcode has 1 to 254 of A, C, G and T, in either case. The limit lets a distance fit in a byte.

@@ -50,27 +50,62 @@ needs to write and sync that much, which was 2.3 to 2.5 s. `bench/make_lane.py` 
   each sample takes 25 MB of the memory.
 
 ## What's proved
-- The plain rule for one tag gives it a barcode exactly when that barcode is within the tolerance
-  and nearer than every other, so never on a tie. An unreadable letter matches no barcode.
+`src/rules.stet` says what a read is and where it belongs. The proofs are of the code that a run uses.
+
+**Where a read goes**
+- The vector code gives every tag the match that the plain rule gives it. That's a barcode exactly
+  when it's within the tolerance and nearer than every other. An unreadable letter matches no barcode.
+- A read's verdict follows from the two tags in its own header, each with its own column and
+  tolerance. It goes to a sample exactly when it has both of that sample's barcodes and no other
+  sample has both. It's a swap exactly when it has two valid barcodes that no sample has together.
+- Even with `--force`, a sample never gets a read that fits another sample just as well.
+- If no samples clash, a read with no more misread letters than the tolerance reaches its own sample.
+
+**The tolerance**
 - The safe tolerance is the largest at which no two barcodes of a column are within twice that many
-  letters, and most of a tag has to be right. By the plain rule, a tag with no more misread letters
-  than that finds its own barcode.
-- Once its tags are matched, a read is given to a sample exactly when it has both of that sample's
-  barcodes and no other sample has both. Two valid barcodes that no sample has together are a swap.
-- Each record of a chunk is copied, whole and in order, to the one pile that its verdict names.
-  Putting a pile's blocks in the right places in its file is only tested.
-- If two samples don't clash, no read is within the tolerance of both. A sheet is found to have no
-  clashes only if it has none, and no run in the suggested split has any.
+  letters, and most of a tag has to be right. A tag with no more misread letters than that finds its
+  own barcode.
+- sort judges reads by the sheet that it loaded, and by `--mismatches` or else each column's safe
+  tolerance. Without `--force`, it only sorts if no samples clash.
+- If two samples don't clash, no read is within the tolerance of both. Unless it stops with an error,
+  check exits with 0 exactly when no samples clash. No run in the suggested split has a clash.
+
+**Every read, once**
+- The chunks hold every byte that was read or unpacked, once and in order, with a last newline added
+  if it's missing. A plain file is read to its end, provided that it doesn't change meanwhile.
+- The vector parser gives the plain one's records, tags and errors. A chunk that it accepts is whole
+  records of four lines, one after another, and then nothing but blanks.
+- The schedule numbers the chunks as they're cut, and hands out their results once each, in that order.
+- Each pile is just the reads dealt so far whose verdict names it, whole and in order. Its blocks,
+  including the last unfilled one, cover that with no gap or overlap. Dealing a chunk, or ending the
+  run, only succeeds once each of its blocks has been written, at its offset in its pile's file.
+- The counts for each sample, each swapped pair and each kind of undecided read are those of the
+  verdicts, and they add up to the number of reads.
+
+**Ending a run**
+- Gzipped input only gets a last chunk if it ends between members, and every byte that was unpacked
+  is in a member that matched its checksum and its size. That holds wherever blocks were guessed.
+- The results only get the name `sorted` after the sort has succeeded and the folder has been synced.
+
+**Where the proofs stop.** They cover each step, but don't follow a value from one core to another.
+That the next core gets the chunk, the result or the failure that the last one handed in is only
+tested, apart from the checks below. They don't say that a run ends, or that good input is accepted.
+They trust the standard library, including its CRC-32, and the disk.
+
+## What's checked on every run
+A run stops, and saves nothing, unless each chunk that's dealt starts where the one before it ended,
+no chunk has two results, and the input's last chunk has been dealt. So it can't succeed without
+the gzip checks above.
 
 ## What's only tested
-- **That the vector code agrees with the plain rule.** It's the vector code that sorts the reads.
-- That the vector parser agrees with the plain one.
-- Unpacking gzip. It's compared with the standard library's on whole and damaged data, and tried on
-  13 kinds of file that zlib makes. Every member's checksum and size are checked on every run.
+- That gzip data is cut into segments and unpacked rightly. The checksums can't notice the loss of a
+  whole member. It's compared with the standard library's on whole and damaged data, and tried on
+  13 kinds of file that zlib makes.
 - Whole runs, from parsing to the files and the counts. They're compared with a separate plain
   version on generated inputs, and with another in Python on 400,000 reads from 1,536 samples.
   A small run is also simulated with faults, and with the cores in different orders.
-- Reading the sheet, the wording of the reports, the counts of unknown tags, and finding backward
-  barcodes.
+- Which damage the plain parser refuses, and that the first in the input is the one reported.
+- Reading the sheet, printing the right numbers and names in the reports, the counts of each unknown
+  tag, and finding backward barcodes.
 - That the results are whole or absent after a kill, a power cut or a disk fault, that earlier
   results are kept, and that two runs into one folder don't mix.
