@@ -137,16 +137,34 @@ simd fn fill_table(tile: [u8], length: Length, edit table: [Misses]) {
     invariant every done in 0..word { is_filled(table, tile, length, done, table.size) }
 
     for eighth in 0..length.ceil_div(8) {
+      // Eight letters fill 64 rows, and leave the earlier words alone.
       invariant every done in 0..word { is_filled(table, tile, length, done, table.size) }
+      invariant is_filled(table, tile, length, word, 64 * eighth)
 
       letters = load_letters(tile, length, word, 8 * eighth)
       for pair in 4 * eighth..min(4 * eighth + 4, length.ceil_div(2)) {
+        // Two letters fill 16.
+        invariant every done in 0..word { is_filled(table, tile, length, done, table.size) }
         invariant is_filled(table, tile, length, word, 16 * pair)
 
         place = 2 * (pair - 4 * eighth)
         left = wrong_letters(letters, place)
         right = if 2 * pair + 1 < length { wrong_letters(letters, place + 1) } else { [0; 4] }
         prove marks_wrong(right, tile, length, word, 2 * pair + 1)
+
+        // The xor and the and of two masks are the two bits of their sum.
+        prove every code in 0..16 {
+          has_misses(
+            left[code / 4] ^ right[code % 4],
+            left[code / 4] & right[code % 4],
+            tile,
+            length,
+            word,
+            16 * pair + code,
+          )
+        } by {
+          pair_has_misses(left, right, tile, length, word, pair, code)
+        }
 
         fill_rows(edit table, 16 * pair, word, left, right)
       }

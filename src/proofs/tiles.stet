@@ -55,6 +55,29 @@ spec fn marks_wrong(wrong: [u64; 4], tile: [u8], length: Length, word: Int, at: 
   }
 }
 
+proof fn pair_has_misses(
+  left: [u64; 4],
+  right: [u64; 4],
+  tile: [u8],
+  length: Length,
+  word: Int,
+  pair: Size,
+  code: Size,
+) {
+  require code < 16
+  require marks_wrong(left, tile, length, word, 2 * pair)
+  require marks_wrong(right, tile, length, word, 2 * pair + 1)
+
+  spec a = left[code / 4]
+  spec b = right[code % 4]
+  claim has_misses(a ^ b, a & b, tile, length, word, 16 * pair + code)
+
+  rows.bits_of(a, b)
+  prove (16 * pair + code) / 16 == pair and (16 * pair + code) % 16 == code
+  prove (16 * pair + code) % 4 == code % 4
+  unfold has_misses(a ^ b, a & b, tile, length, word, 16 * pair + code)
+}
+
 spec fn Misses.count(self, lane: Int) -> Int {
   Int(has_lane(@one, lane)) + 2 * Int(has_lane(@both, lane))
 }
