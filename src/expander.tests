@@ -1,4 +1,5 @@
 // Compares the whole of unpacking with the standard library's, which shares no code with it.
+import codec
 import random
 import ./members { Segment }
 import ./samples { Unpacked, any_content, gzipped, plain_unpack }
@@ -90,6 +91,23 @@ test "noise in a fixed block gives what the standard library gives" (seed: u32) 
   for _ in 0..20 {
     var packed = gzipped("")[..10] + List.filled_by(40, _ => u8(rng.below(256)))
     packed[10] = (packed[10] & 0xf8) | 0b011
+    if ends_in_invalid_code(packed) { packed.push(0) }
     expect unpack(packed, 99, 99) == plain_unpack(packed)
   }
+}
+
+// Such data is both truncated and corrupt. Like zlib, the program waits for the rest of the code,
+// and the standard library doesn't.
+fn ends_in_invalid_code(packed: [u8]) -> Bool {
+  unpack(packed, 99, 99) == :refused(Problem.truncated.message)
+    and plain_unpack(packed) == :refused(Problem.corrupt.message)
+    and plain_unpack(packed[..packed.size - 1]) == :refused(Problem.truncated.message)
+}
+
+test "data that ends a bit short of an invalid distance is refused" {
+  packed = codec.from_hex(
+    "1f8b08000000000000ffe316f48a8975b3106c9bb9b5ae537f9f104326277bc98af6c05392cab30eba4b7a4ed2b769d6c7f6"
+  ) else panic("it's hex")
+  expect ends_in_invalid_code(packed)
+  expect unpack(packed + [0], 99, 99) == :refused(Problem.corrupt.message)
 }
