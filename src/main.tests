@@ -208,6 +208,16 @@ test "damaged reads leave no results, and earlier results are kept" with scenari
   })
 }
 
+test "reads that a killed run left behind aren't removed by sorting them" with scenarios {
+  with_sheet(plants, () => {
+    (left, reads) = ("run/sorted.unfinished/undecided.fastq", reads_with("AACCGG+ACACAC"))
+    write_file(left, reads)
+    outcome = run_command("sort sheet.csv {left} -o run")
+    expect read_file(left) == reads
+    expect outcome == refused(2, "{left} is an input, and sort would remove it. Move it first")
+  })
+}
+
 test "gzipped reads are unpacked, and refused if they're cut short" with scenarios {
   with_sheet(plants, () => {
     good = reads_with("AACCGG+ACACAC")
