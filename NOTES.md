@@ -22,7 +22,7 @@ SPEC.md is a brief, so these were decided without the owner.
 5. An unreadable letter never counts in favor of a barcode.
 6. Samples that I'm told can share a run can be told apart.
 7. A run that fails or is killed never leaves reads that look complete, and no run overwrites
-   earlier results.
+   earlier results or removes a file that it was given.
 8. The report's counts match where the reads went, and add up to the number of reads.
 9. A run on gzipped reads only succeeds if every member matched its checksum and its size.
 
@@ -47,7 +47,9 @@ SPEC.md is a brief, so these were decided without the owner.
 - sort uses up to eight cores, or fewer if `STET_CORES` says so. It syncs its output as it goes, and
   with more than about 30 samples that syncs the whole file system, including what others wrote.
 - sort refuses to start if `DIR/sorted` exists. It works in `DIR/sorted.unfinished`, which a killed
-  run leaves behind and the next run removes. A sample with no reads gets an empty file.
+  run leaves behind and the next run removes. If the sheet or the reads are in there, it refuses to
+  start, though it can't tell where a pipe's reads come from.
+- A sample with no reads gets an empty file.
 - check lists the first 50 clashes. Its split is safe, but may not have the fewest runs.
 - The report lists the 20 most frequent swaps, and the 20 most frequent unknown or tied tags. Past
   100,000 different unknown tags their counts may be a little low, and the report says by how much.

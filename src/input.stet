@@ -9,14 +9,18 @@ import ./splitter { Splitter }
 
 pub data Unreadable { reason: Text }
 
-pub type Input { reader: io.Reader, is_gzipped: Bool }
+// There's no file if it's standard input, and that can only be read in order.
+pub type Input { file: io.File?, pub readonly when_opened: io.Stat? }
 
-// Reads standard input if there's no path.
+// Opens standard input if there's no path.
 pub fn open(path: Path?) -> Input fails Unreadable {
-  var reader = io.reader_or_stdin(path) catch e { fail unreadable(e) }
-  _ = reader.fill(2) catch e { fail unreadable(e) }
-  is_gzipped = reader.buffered().starts_with(members.magic)
-  Input { reader, is_gzipped }
+  {
+    file: io.File? = if path is some(named) { io.open(named) } else { io.open_stdin() }
+    when_opened = file?.stat()
+    Input { file, when_opened }
+  } catch e {
+    fail unreadable(e)
+  }
 }
 
 fn unreadable(e: io.Error) -> Unreadable { Unreadable { reason: "{e.reason}" } }
@@ -60,14 +64,15 @@ fn read_into(edit reader: io.Reader, edit buffer: [u8], start: Size, limit: Size
 
 // Plain input goes straight to the cutter. Gzipped input reaches it as a feeder's segments.
 pub fn Input.start(
-  take self,
+  self,
   chunk_bytes: fastq.ChunkSize,
   segment_bytes: splitter.SegmentSize,
-) -> (Cutter, Feeder?) {
-  claim result.0.given().is_empty()
+) -> (Cutter, Feeder?) fails Unreadable {
+  claim if succeeds { result.0.given().is_empty() }
 
-  reader = take @reader
-  if not @is_gzipped {
+  var reader = if @file is some(file) { file.reader() } else { io.stdin() }
+  _ = reader.fill(2) catch e { fail unreadable(e) }
+  if not reader.buffered().starts_with(members.magic) {
     return (
       Cutter { source: :plain(reader, proof_only([])), chunker: Chunker(chunk_bytes, 0) },
       none,

@@ -46,6 +46,10 @@ data Stop { exit_code: u8, message: Text }
 
 fn bad_input(message: Str) -> Stop { Stop { exit_code: exit_bad_input, message } }
 
+fn unreadable(reads: cli.FileOrDash, e: input.Unreadable) -> Stop {
+  bad_input("{reads.text()}: {e.reason}")
+}
+
 fn cannot_write(e: io.Error) -> Stop {
   Stop { exit_code: exit_cannot_write, message: e.unquoted() }
 }
@@ -133,17 +137,21 @@ fn sort(sheet_file: cli.File, reads: cli.FileOrDash, options: SortOptions) -> u8
 
   plate = load_sheet(sheet_file)
   classifier = Classifier(plate, choose_tolerance(plate, options.mismatches, options.force))
-  report = output.save_folder(options.out.path(), folder => {
-    source = input.open(reads.path())
+  source = input.open(reads.path()) catch e { fail unreadable(reads, e) }
+  sheet_stat = io.stat(sheet_file.path()) catch e { fail bad_input(e.unquoted()) }
+  inputs = [sheet_stat, source.when_opened].filter_map(stat => stat)
+  report = output.save_folder(options.out.path(), inputs, folder => {
     findings = pipeline.sort_reads(plate, classifier, source, folder, pipeline.sizes_for(plate))
     text = sort_report.render(plate, classifier, findings)
     io.save("{folder}/report.txt", text)
     text
   }) catch e {
     fail match e {
-      input.Unreadable(failure) => bad_input("{reads.text()}: {failure.reason}")
+      input.Unreadable(failure) => unreadable(reads, failure)
       fastq.Damaged(damage) =>
         bad_input("{reads.text()}: line {damage.line}: {damage.problem.message}")
+      output.InputInTheWay(file) =>
+        bad_input("{file.path} is an input, and sort would remove it. Move it first")
       io.Error(failure) => cannot_write(failure)
     }
   }

@@ -4,9 +4,14 @@ import io
 import unix { Process }
 import ./piles { Block }
 
+pub data InputInTheWay { path: Text }
+
 // Calls `fill` with an empty folder, which becomes `{out}/sorted` once all of it is on the disk.
-pub fn save_folder<T: Owned, E>(out: Path, fill: fn(Path) -> T fails E | io.Error) -> T
-    fails E | io.Error {
+pub fn save_folder<T: Owned, E>(
+  out: Path,
+  inputs: [io.Stat],
+  fill: fn(Path) -> T fails E | io.Error,
+) -> T fails E | io.Error | InputInTheWay {
   io.make_folders(out)
   _lock = io.lock("{out}/", 0s)
   finished: Path = "{out}/sorted"
@@ -14,7 +19,7 @@ pub fn save_folder<T: Owned, E>(out: Path, fill: fn(Path) -> T fails E | io.Erro
 
   // A run that was killed leaves this behind.
   unfinished: Path = "{out}/sorted.unfinished"
-  io.remove_tree(unfinished)
+  remove_leftovers(unfinished, inputs)
   io.make_folders(unfinished)
   answer = fill(unfinished) catch e {
     io.remove_tree(unfinished) catch _ {}  // The first failure is the one to report.
@@ -24,6 +29,21 @@ pub fn save_folder<T: Owned, E>(out: Path, fill: fn(Path) -> T fails E | io.Erro
   io.sync_tree(unfinished)
   io.rename_new(unfinished, finished)
   answer
+}
+
+// Files are compared by what they are, since a link or a descriptor can give one any name.
+fn remove_leftovers(path: Path, inputs: [io.Stat]) {
+  top = io.stat_no_follow(path) else return
+  var leftovers: List<(Path, io.Stat)> = [(path, top)]
+  if top.kind is :folder {
+    for entry in io.walk(path, _ => true) { leftovers.push((entry.path, entry.stat)) }
+  }
+
+  for (place, stat) in leftovers {
+    if inputs.any(each => each.is_same_file(stat)) { fail InputInTheWay { path: place.display() } }
+  }
+
+  io.remove_tree(path)
 }
 
 // Each pile's file. There may be more samples than a process can have open files, so those that

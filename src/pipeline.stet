@@ -53,7 +53,7 @@ locked port Jobs = Schedule {
 pub fn sort_reads(
   plate: Sheet,
   classifier: Classifier,
-  take reads: Input,
+  reads: Input,
   folder: Path,
   sizes: Sizes,
 ) -> Findings {
