@@ -2,6 +2,7 @@
 import server/scenarios {
   CommandResult, check_all_or_nothing, check_concurrent, read_file, run_command, write_file,
 }
+import sim
 import ./samples { gzipped }
 
 const plants = """
@@ -242,5 +243,22 @@ test "two runs into one folder don't mix their reads" with scenarios {
     write_file("a.fq", reads_with("AACCGG+ACACAC"))
     write_file("b.fq", reads_with("CCAATT+GTTGCA"))
     check_concurrent("sort sheet.csv a.fq -o run", "sort sheet.csv b.fq -o run", busy: ["busy"])
+  })
+}
+
+test "reads that are added during a run aren't lost without a word" with scenarios {
+  with_sheet(plants, () => {
+    good = reads_with("AACCGG+ACACAC")
+    write_file("in.fq", good)
+
+    // By this operation, the run has begun to read.
+    (outcome, _) = sim.pause_at_file_operation(
+      35,
+      1m,
+      () => run_command("sort sheet.csv in.fq -o run"),
+      _ => write_file("in.fq", good + good),
+    )
+
+    expect outcome == refused(2, "in.fq: it changed while it was being read")
   })
 }
