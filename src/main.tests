@@ -262,3 +262,47 @@ test "reads that are added during a run aren't lost without a word" with scenari
     expect outcome == refused(2, "in.fq: it changed while it was being read")
   })
 }
+
+test "whenever and however the reads change, a run sorts what's there or saves nothing"
+    with scenarios {
+  set_time_limit(120s)
+  with_sheet(plants, () => {
+    (rice, maize) = (reads_with("AACCGG+ACACAC"), reads_with("CCAATT+GTTGCA"))
+    is_gzipped = each(false, true)
+    changes: List<List<Text>> = [[rice, rice, rice], [rice], [maize, rice]]
+    (first, later) = ([rice, rice], changes[each(0..3)])
+    write_file("in", file_of(first, is_gzipped))
+
+    operation = each(1..=60)
+    (outcome, was_in_time) = sim.pause_at_file_operation(
+      operation,
+      1m,
+      () => run_command("sort sheet.csv in -o run"),
+      _ => {
+        scenarios.wait(1s)
+        write_file("in", file_of(later, is_gzipped))
+
+        // Once the piles are written, the run has no more to do with its input.
+        maize_and_rice("run/sorted") is none
+          and (maize_and_rice("run/sorted.unfinished") else "") == ""
+      },
+    )
+
+    if operation == 60 { expect was_in_time is none }  // So no operation was left out.
+    if outcome.exit_code == 0 {
+      expect maize_and_rice("run/sorted")
+        == (if was_in_time == true { later } else { first }).join("")
+    } else {
+      expect outcome == refused(2, "in: it changed while it was being read")
+      expect was_in_time is not none and maize_and_rice("run/sorted") is none
+    }
+  })
+}
+
+fn file_of(reads: [Text], is_gzipped: Bool) -> List<u8> {
+  reads.flat_map(one => if is_gzipped { gzipped(one) } else { copy one.bytes })
+}
+
+fn maize_and_rice(folder: Str) -> Text? {
+  (try read_file("{folder}/maize.fastq")) + try read_file("{folder}/rice.fastq")
+}
