@@ -44,6 +44,7 @@ SPEC.md is a brief, so these were decided without the owner.
   last newline is added, and blank lines at the end are ignored. Between records they're damage.
 - A gzip file may have several members, and zeros or blanks after the last. Anything else there, or
   a wrong checksum, stops the run.
+- If the size or the time of the reads' file changes during a run, it stops and saves nothing.
 - sort uses up to eight cores, or fewer if `STET_CORES` says so. It syncs its output as it goes, and
   with more than about 30 samples that syncs the whole file system, including what others wrote.
 - sort refuses to start if `DIR/sorted` exists. It works in `DIR/sorted.unfinished`, which a killed

@@ -23,6 +23,16 @@ pub fn open(path: Path?) -> Input fails Unreadable {
   }
 }
 
+// Reading stops at the size that a file had at first, so call this once it's all been read.
+pub fn Input.check_unchanged(self) fails Unreadable {
+  (some(file), some(earlier)) = (@file, @when_opened) else return
+  if earlier.kind is not :file { return }
+  now = file.stat() catch e { fail unreadable(e) }
+  if now.size != earlier.size or now.modified != earlier.modified {
+    fail Unreadable { reason: "it changed while it was being read" }
+  }
+}
+
 fn unreadable(e: io.Error) -> Unreadable { Unreadable { reason: "{e.reason}" } }
 
 // Fills the buffer from `start` up to `limit`, or to the input's end, and returns where it got to.

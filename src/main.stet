@@ -141,7 +141,13 @@ fn sort(sheet_file: cli.File, reads: cli.FileOrDash, options: SortOptions) -> u8
   sheet_stat = io.stat(sheet_file.path()) catch e { fail bad_input(e.unquoted()) }
   inputs = [sheet_stat, source.when_opened].filter_map(stat => stat)
   report = output.save_folder(options.out.path(), inputs, folder => {
-    findings = pipeline.sort_reads(plate, classifier, source, folder, pipeline.sizes_for(plate))
+    sizes = pipeline.sizes_for(plate)
+    findings = pipeline.sort_reads(plate, classifier, source, folder, sizes) catch e {
+      source.check_unchanged()  // A file that's changing may look damaged.
+      fail e
+    }
+
+    source.check_unchanged()
     text = sort_report.render(plate, classifier, findings)
     io.save("{folder}/report.txt", text)
     text

@@ -246,23 +246,6 @@ test "two runs into one folder don't mix their reads" with scenarios {
   })
 }
 
-test "reads that are added during a run aren't lost without a word" with scenarios {
-  with_sheet(plants, () => {
-    good = reads_with("AACCGG+ACACAC")
-    write_file("in.fq", good)
-
-    // By this operation, the run has begun to read.
-    (outcome, _) = sim.pause_at_file_operation(
-      35,
-      1m,
-      () => run_command("sort sheet.csv in.fq -o run"),
-      _ => write_file("in.fq", good + good),
-    )
-
-    expect outcome == refused(2, "in.fq: it changed while it was being read")
-  })
-}
-
 test "whenever and however the reads change, a run sorts what's there or saves nothing"
     with scenarios {
   set_time_limit(120s)
@@ -273,7 +256,7 @@ test "whenever and however the reads change, a run sorts what's there or saves n
     (first, later) = ([rice, rice], changes[each(0..3)])
     write_file("in", file_of(first, is_gzipped))
 
-    operation = each(1..=60)
+    operation = each(1..=110)
     (outcome, was_in_time) = sim.pause_at_file_operation(
       operation,
       1m,
@@ -288,7 +271,7 @@ test "whenever and however the reads change, a run sorts what's there or saves n
       },
     )
 
-    if operation == 60 { expect was_in_time is none }  // So no operation was left out.
+    if operation == 110 { expect was_in_time is none }  // So no operation was left out.
     if outcome.exit_code == 0 {
       expect maize_and_rice("run/sorted")
         == (if was_in_time == true { later } else { first }).join("")
