@@ -39,3 +39,7 @@ test "a backward barcode that looks like a swap is found, but ordinary swaps are
 test "samples that tie with each other aren't called backward" {
   expect suspects([("GTGAG+GGATT", 50)]) == []
 }
+
+test "a backward barcode is found even if one letter is unreadable in every read" {
+  expect suspects([("AANCC+CGGGT", 50)]) == only(0, :as_entered, :reverse_complement, 50)
+}
