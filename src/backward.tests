@@ -1,3 +1,4 @@
+import random
 import ./batch
 import ./fastq
 import ./sharing { Tolerance }
@@ -7,8 +8,12 @@ const rows = "a,AAACC,ACCCG\nb,CGCTA,TCCCA\nc,GTGAG,GGATT\nd,GTGAG,GGATT"
 
 fn suspects(reads: [(Str, Int)]) -> List<Suspect> {
   plate = sheet.parse("sample,barcode1,barcode2\n{rows}")
-  classifier = Classifier(plate, Tolerance { first: 1, second: 1 })
   text = reads.map(((tags, count)) => "@r:{tags}\n\n+\n\n".repeat(count)).join("")
+  suspects_in(plate, Tolerance { first: 1, second: 1 }, text)
+}
+
+fn suspects_in(plate: Sheet, tolerance: Tolerance, text: Str) -> List<Suspect> {
+  classifier = Classifier(plate, tolerance)
   var run = Findings(plate)
   run.add(batch.judge(classifier, fastq.Chunk.of(text)))
   find_suspects(plate, classifier, run)
@@ -42,4 +47,40 @@ test "samples that tie with each other aren't called backward" {
 
 test "a backward barcode is found even if one letter is unreadable in every read" {
   expect suspects([("AANCC+CGGGT", 50)]) == only(0, :as_entered, :reverse_complement, 50)
+}
+
+// Up to `count` letters are wrong or unreadable, or else the last is missing.
+fn misread(edit rng: random.Rng, letters: Str, count: Int) -> Text {
+  if rng.below(10) == 0 { return letters.first_bytes(letters.size - 1) }
+  var tag = copy letters.bytes
+  for _ in 0..count { tag[rng.below(tag.size)] = "ACGTN"[rng.below(5)] }
+  tag.utf8_lossy()
+}
+
+type Allowed = u8 where it <= 2
+
+test "the report gives the mend, and just the reads that it would bring the sample" (
+  seed: u32,
+  first: Flip,
+  second: Flip,
+  allowed: Allowed,
+) {
+  // However they're flipped, these barcodes are at least eight letters apart.
+  (real_first, real_second) = ("TTAATGGCGGGA", "GGGGCAGTGATG")
+  with_others = "sample,barcode1,barcode2\nother,CCGTTGCCAACC,TAGAGCATAGTA\n"
+  mended = sheet.parse("{with_others}own,{real_first},{real_second}")
+  entered = sheet.parse("{with_others}own,{first.apply(real_first)},{second.apply(real_second)}")
+
+  var rng = random.new(seed), text = ""
+  for _ in 0..rng.below(100) {
+    source = mended.samples[rng.below(2)]
+    tags = [source.first, source.second].map(letters => misread(edit rng, letters, rng.below(4)))
+    text.add("@r:{tags.join("+")}\n\n+\n\n")
+  }
+
+  tolerance = Tolerance { first: allowed, second: allowed }
+  gained = batch.judge(Classifier(mended, tolerance), fastq.Chunk.of(text)).counts.by_sample[1]
+  is_backward = first is not :as_entered or second is not :as_entered
+  expect suspects_in(entered, tolerance, text)
+    == if is_backward and gained >= 10 { only(1, first, second, gained) } else { [] }
 }
