@@ -54,6 +54,7 @@ SPEC.md is a brief, so these were decided without the owner.
 - check lists the first 50 clashes. Its split is safe, but may not have the fewest runs.
 - The report lists the 20 most frequent swaps, and the 20 most frequent unknown or tied tags. Past
   100,000 different unknown tags their counts may be a little low, and the report says by how much.
-- A sample is reported as backward if flipping one or both of its barcodes explains at least 10
-  undecided reads, and more than the sample got. If those reads look like swaps, they also have to
-  reach 1% of an average sample's share. A flipped pair that matches another sample isn't noticed.
+- A sample is reported as backward if flipping one or both of its barcodes would match at least 10
+  undecided reads, within the tolerance, and more than the sample got. Swaps and misread tags can
+  fit by chance, so if it takes those to get there, the reads also have to reach 1% of an average
+  sample's share. A flipped pair that matches another sample isn't noticed.

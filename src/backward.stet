@@ -1,8 +1,11 @@
 // Finds the samples whose barcodes were probably entered backward.
-import ./barcode { Barcode }
 import ./classifier { Classifier }
 import ./findings { Findings }
-import ./sheet { Sample, Sheet }
+import ./matching { Match }
+import ./pairing { Pair }
+import ./sheet { Sheet, Side }
+import ./tally { Tally }
+import ./tiles { Matcher }
 
 pub table Flip       | words: Str {
   as_entered         | "as entered"
@@ -10,10 +13,10 @@ pub table Flip       | words: Str {
   reversed           | "reversed"
 }
 
-pub fn Flip.apply(self, entered: Barcode) -> Text {
-  if self is :as_entered { return entered }
+pub fn Flip.apply(self, letters: [u8]) -> Text {
+  if self is :as_entered { return letters.utf8_lossy() }
   var flipped = ""
-  for letter in reverse entered.bytes {
+  for letter in reverse letters {
     flipped.push_char(Char(if self is :reversed { letter } else { complement(letter) }))
   }
 
@@ -28,7 +31,7 @@ table complement(letter: u8) -> u8 {
   else => 'N'
 }
 
-// `reads` is the number of undecided reads that have the sample's barcodes, once they're flipped.
+// `reads` is the number of undecided reads that match the sample's barcodes, once they're flipped.
 pub data Suspect { sample: Size, first: Flip, second: Flip, reads: Int }
 
 // Fewer reads than this could be chance.
@@ -47,36 +50,67 @@ pub fn find_suspects(plate: Sheet, classifier: Classifier, findings: Findings) -
     }
   }
 
-  // Every run has a few swaps of each kind. They only count if they come near a sample's share.
-  min_swaps = findings.counts.total() / plate.samples.size / 100
+  // Swaps and misread tags can fit by chance, so they have to come near a sample's share.
+  beyond_chance = findings.counts.total() / plate.samples.size / 100
+  fitting = count_fitting(classifier, findings.unknown)
 
-  var best = Map<Size, Suspect>()
+  var best = Map<Size, Suspect>(), best_ranks = Map<Size, (Int, Int)>()
   for at, verdict in classifier.classify(first_tags, second_tags) {
+    if verdict is :sample(_) { continue }
     guess = guesses[at]
     sample = plate.samples[guess.sample]
-    reads = match verdict {
-      :sample(_) => continue
-      :tie if is_unchanged(sample, guess) => continue
-      :tie | :unknown => findings.unknown.count(
-        "{guess.first.apply(sample.first)}+{guess.second.apply(sample.second)}"
-      )
+    exact = findings.unknown.count(
+      "{guess.first.apply(sample.first)}+{guess.second.apply(sample.second)}"
+    )
 
-      // A flipped barcode may happen to look like another sample's.
-      :swap(pair) => {
-        swaps = findings.swaps.get(pair) else 0
-        if swaps < min_swaps { continue }
-        swaps
-      }
+    // A flipped barcode may happen to look like another sample's.
+    swaps = if verdict is :swap(pair) { findings.swaps.get(pair) else 0 } else { 0 }
+    own_pair = classifier.pairing.pairs[guess.sample]
+    reads = swaps + (fitting.get((own_pair, guess.first, guess.second)) else 0)
+
+    needed = max(min_reads, findings.counts.by_sample[guess.sample] + 1)
+    if reads < needed or (exact < needed and reads < beyond_chance) { continue }
+
+    // Reads that are only near a flip may be another sample's, so they just break ties.
+    rank = (exact + swaps, reads)
+    if rank > (best_ranks.get(guess.sample) else (0, 0)) {
+      best[guess.sample] = Suspect { ..guess, reads }
+      best_ranks[guess.sample] = rank
     }
-
-    to_beat = best.get(guess.sample)?.reads else findings.counts.by_sample[guess.sample]
-    if reads >= min_reads and reads > to_beat { best[guess.sample] = Suspect { ..guess, reads } }
   }
 
   best.values()
 }
 
-fn is_unchanged(sample: Sample, guess: Suspect) -> Bool {
-  guess.first.apply(sample.first) == sample.first
-    and guess.second.apply(sample.second) == sample.second
+// Counts the unknown and tied reads that would match a pair of barcodes if those were flipped.
+fn count_fitting(classifier: Classifier, unknown: Tally) -> Map<(Pair, Flip, Flip), Int> {
+  firsts = Flip.all.map(flip => match_flipped(classifier, unknown, :first, flip))
+  seconds = Flip.all.map(flip => match_flipped(classifier, unknown, :second, flip))
+
+  var fitting = Map<(Pair, Flip, Flip), Int>()
+  for at, count in unknown.counts {
+    as_entered = (firsts[Int(Flip.as_entered)][at], seconds[Int(Flip.as_entered)][at])
+    for first in Flip.all {
+      for second in Flip.all {
+        matches = (firsts[Int(first)][at], seconds[Int(second)][at])
+        if matches != as_entered and matches is (:found(a), :found(b)) {
+          fitting.get_or_insert(((a, b), first, second), 0) += count
+        }
+      }
+    }
+  }
+
+  fitting
+}
+
+// A flipped tag is just as near to a barcode as the tag is to the flipped barcode.
+fn match_flipped(classifier: Classifier, unknown: Tally, side: Side, flip: Flip) -> List<Match> {
+  column = classifier.panel(side)
+  start = if side is :first { 0 } else { classifier.first.length + 1 }
+  var tags = List<u8>()
+  for place in 0..unknown.counts.size {
+    tags.extend(flip.apply(unknown.key(place)[start..][..column.length]))
+  }
+
+  Matcher(column).match_tags(tags, classifier.tolerance.of_side(side))
 }

@@ -41,6 +41,14 @@ test "a backward barcode that looks like a swap is found, but ordinary swaps are
   expect suspects([("CGCTA+ACCCG", 10), ("AAACC+ACCCG", 5000)]) == []
 }
 
+test "misread tags only count if they come near a sample's share, or exact ones are enough" {
+  others = ("CGCTA+TCCCA", 8000)
+  expect suspects([others, ("AANCC+CGGGT", 19)]) == []
+  expect suspects([others, ("AANCC+CGGGT", 20)]) == only(0, :as_entered, :reverse_complement, 20)
+  expect suspects([others, ("AANCC+CGGGT", 5), ("AAACC+CGGGT", 10)])
+    == only(0, :as_entered, :reverse_complement, 15)
+}
+
 test "samples that tie with each other aren't called backward" {
   expect suspects([("GTGAG+GGATT", 50)]) == []
 }
@@ -83,4 +91,11 @@ test "the report gives the mend, and just the reads that it would bring the samp
   is_backward = first is not :as_entered or second is not :as_entered
   expect suspects_in(entered, tolerance, text)
     == if is_backward and gained >= 10 { only(1, first, second, gained) } else { [] }
+}
+
+test "a flip that fits exactly comes before one that's only near a larger sample's reads" {
+  plate = sheet.parse("sample,barcode1,barcode2\nlarge,AAACC,ACCCG\nsmall,AAACC,TGGGA")
+  text = "@r:AAACC+CGGGT\n\n+\n\n".repeat(50) + "@r:AAACC+TCCCA\n\n+\n\n".repeat(20)
+  expect suspects_in(plate, Tolerance { first: 1, second: 1 }, text)
+    == only(0, :as_entered, :reverse_complement, 50) + only(1, :as_entered, :reverse_complement, 20)
 }

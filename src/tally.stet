@@ -10,7 +10,7 @@ pub type Tally {
   capacity: Capacity,
   tags_size: TagsSize,
   keys: List<u8> = [],
-  counts: List<Int> = [],
+  pub readonly counts: List<Int> = [],
   slots: List<u32>,  // an entry's place plus 1, or 0 if the slot is free
 
   // No count is too high, or too low by more than this. It's 0 until the tally overflows.
@@ -24,7 +24,8 @@ pub fn Tally.new(capacity: Capacity, tags_size: TagsSize) -> Tally {
   tally
 }
 
-fn Tally.key(self, place: Size) -> [u8] { @keys.chunk(place, @tags_size) }
+// The tags that `counts[place]` is for.
+pub fn Tally.key(self, place: Size) -> [u8] { @keys.chunk(place, @tags_size) }
 
 // Returns the slot that has these tags, or the free one where they belong.
 fn Tally.slot_of(self, tags: [u8]) -> Size {
