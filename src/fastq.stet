@@ -43,12 +43,17 @@ pub fn Chunk.into_buffer(take self) -> List<u8> {
 
 pub type ChunkSize = Size where it > 0
 
+// The longest reads that have been sequenced take an eighth of this.
+const max_record_bytes = 64 << 20
+
 pub type Chunker {
   chunk_bytes: ChunkSize,
   history_bytes: Size,
   pending: Chunk = Chunk.of([]),
   wanted: Size,  // `chunk_bytes`, or more if that has turned out to be less than a record
 }
+  // Whatever the input is, there's a limit to how much of it is gathered at once.
+  claim @wanted <= max(@chunk_bytes, max_record_bytes)
 
 // The source is always shown the last `history_bytes` that it gave, as unpacking gzip needs.
 pub fn Chunker.new(chunk_bytes: ChunkSize, history_bytes: Size) -> Chunker {
