@@ -42,6 +42,7 @@ SPEC.md is a brief, so these were decided without the owner.
 - Two samples with the same pair of barcodes always clash. With `--force`, their reads are ties.
 - A FASTQ record has exactly four lines. A damaged one stops the run, and nothing is saved. A missing
   last newline is added, and blank lines at the end are ignored. Between records they're damage.
+- A record may take up to 64 MB, so that damaged input with no newlines can't use up the memory.
 - A gzip file may have several members, and zeros or blanks after the last. Anything else there, or
   a wrong checksum, stops the run.
 - If the size or the time of the reads' file changes during a run, it stops and saves nothing.

@@ -15,6 +15,7 @@ pub table Problem | message: Str {
   no_plus         | "expected a line that starts with +"
   wrong_size      | "the qualities aren't as long as the sequence"
   cut_short       | "the input ends in the middle of this read"
+  too_long        | "this read doesn't end within 64 MB"
 }
 
 pub data Damaged { line: Int, problem: Problem }
@@ -97,8 +98,12 @@ fn Chunker.make_room(edit self, size: Size, edit spare: List<u8>) {
 
 // Call this once `fill` has returned true. It returns the whole records, or none if one record
 // needs more than there is, and then `fill` gets more.
-pub fn Chunker.cut(edit self) -> Chunk? {
-  claim if result is some(chunk) {
+pub fn Chunker.cut(edit self) -> Chunk? fails Damaged {
+  claim if fails {
+    @held().size >= max_record_bytes and @held().count(byte => byte == '\n') < 4
+  }
+
+  claim if succeeds and result is some(chunk) {
     chunk.text() + @held() == (old self).held()
       and chunk.bytes_before == (old self).position()
       and @position() == chunk.bytes_before + chunk.text().size
@@ -109,7 +114,11 @@ pub fn Chunker.cut(edit self) -> Chunk? {
   }
 
   (size, lines) = whole_records(@pending.buffer[@pending.start..@pending.end]) else {
-    @wanted *= 2
+    if @pending.end - @pending.start >= max_record_bytes {
+      fail Damaged { line: @pending.lines_before + 1, problem: :too_long }
+    }
+
+    @wanted = min(2 * @wanted, max_record_bytes)
     return none
   }
 
@@ -149,6 +158,8 @@ fn whole_records(bytes: [u8]) -> (Size, Int)? {
     size <= bytes.size
       and ends_a_record(bytes[..size])
       and count == bytes[..size].count(byte => byte == '\n')
+  } else {
+    bytes.count(byte => byte == '\n') < 4
   }
 
   lines = count_lines(bytes)

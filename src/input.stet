@@ -143,7 +143,7 @@ pub type Cut = chunk(Cutter, Chunk) | needs_feed(Cutter) | last(Chunk)
 
 // `next_feed` returns none if the next one isn't ready.
 pub fn Cutter.next(take self, edit spare: List<u8>, next_feed: fn() -> Feed?) -> Cut
-    fails Unreadable {
+    fails Unreadable | fastq.Damaged {
   // Each chunk starts where the one before it ended.
   spec earlier = old @in_chunks
   claim if succeeds {

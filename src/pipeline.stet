@@ -129,7 +129,13 @@ fn split_and_read_ahead(take feeder: Feeder) {
 }
 
 fn cut(take cutter: Cutter, take spare: List<u8>) {
-  next = cutter.next(edit spare, () => Jobs.next_feed()) catch e { return Jobs.fail_input(e) }
+  next = cutter.next(edit spare, () => Jobs.next_feed()) catch e {
+    return Jobs.fail_input(match e {
+      input.Unreadable(reason) => :unreadable(reason)
+      fastq.Damaged(damage) => :damaged(damage)
+    })
+  }
+
   Jobs.return_cutter(next, spare)
 }
 

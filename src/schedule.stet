@@ -136,11 +136,13 @@ fn Schedule.add_chunk(edit self, take chunk: Chunk) {
   @to_judge.push_back((@outcomes.reserve(), chunk))
 }
 
-pub fn Schedule.fail_input(edit self, take reason: input.Unreadable) {
+pub fn Schedule.fail_input(edit self, take failure: Outcome) {
+  require failure is not :judged(_)
+
   @has_ended = true
   @chunks = proof_only(@chunks + [none])
   number = @outcomes.reserve()
-  @outcomes.fill(number, :unreadable(reason))
+  @outcomes.fill(number, failure)
   changed.wake_all()
 }
 

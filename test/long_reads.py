@@ -1,5 +1,6 @@
 #!/usr/bin/env python3
-"""Gives the built program input in which a read never ends."""
+"""Gives the built program the longest read that it takes, and input in which a read never ends."""
+import gzip
 import os
 import pathlib
 import subprocess
@@ -29,3 +30,17 @@ TOO_LONG = "barsort: -: line 5: this read doesn't end within 64 MB\n"
 # A download that was interrupted may end in gigabytes of zeros. They mustn't all be held.
 outcome = sort("zeros", [GOOD, b"@r"] + [bytes(MB)] * 256)
 assert outcome == (2, TOO_LONG, False), outcome
+outcome = sort("packed", [gzip.compress(GOOD + b"@r" + bytes(65 * MB), 1)])
+assert outcome[:2] == (2, TOO_LONG), outcome
+
+header = b"@r 1:N:0:AAAA+CCCC\n"
+letters = b"A" * ((64 * MB - len(header) - 5) // 2)
+longest = b"%s%s\n+r\n%s\n" % (header, letters, letters)
+assert len(longest) == 64 * MB
+reads = GOOD + longest + GOOD
+for out, data in [("longest", reads), ("longest_packed", gzip.compress(reads, 1))]:
+    assert sort(out, [data]) == (0, "", True), out
+    assert pathlib.Path(f"{out}/sorted/a.fastq").read_bytes() == reads, out
+
+outcome = sort("longer", [reads.replace(b"+r", b"+rr")])
+assert outcome[:2] == (2, TOO_LONG), outcome
