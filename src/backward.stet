@@ -13,14 +13,16 @@ pub table Flip       | words: Str {
   reversed           | "reversed"
 }
 
-pub fn Flip.apply(self, letters: [u8]) -> Text {
-  if self is :as_entered { return letters.utf8_lossy() }
-  var flipped = ""
-  for letter in reverse letters {
-    flipped.push_char(Char(if self is :reversed { letter } else { complement(letter) }))
-  }
+pub fn Flip.apply(self, entered: Str) -> Text { @of_letters(entered).utf8_lossy() }
 
-  flipped
+fn Flip.of_letters(self, letters: [u8]) -> List<u8> {
+  claim result.size == letters.size
+
+  match self {
+    :as_entered => letters
+    :reverse_complement => letters.reversed().map(letter => complement(letter))
+    :reversed => letters.reversed()
+  }
 }
 
 table complement(letter: u8) -> u8 {
@@ -109,7 +111,9 @@ fn match_flipped(classifier: Classifier, unknown: Tally, side: Side, flip: Flip)
   start = if side is :first { 0 } else { classifier.first.length + 1 }
   var tags = List<u8>()
   for place in 0..unknown.counts.size {
-    tags.extend(flip.apply(unknown.key(place)[start..][..column.length]))
+    invariant tags.size == place * column.length
+
+    tags.extend(flip.of_letters(unknown.key(place)[start..][..column.length]))
   }
 
   Matcher(column).match_tags(tags, classifier.tolerance.of_side(side))
