@@ -31,3 +31,12 @@ test "a sheet needs its header, and whole rows" {
   expect parse("a,AC,GT\nb,CC,GG") fails InvalidSheet { message: "there's no column named sample" }
   expect refusal("a,AC") == "a row has a different number of cells than the header, on line 2"
 }
+
+test "other columns may share a name, and an empty row may come first or be short" {
+  text = each(
+    "sample,notes,barcode1,barcode2,Notes\na,,AC,GT,",
+    ",,\nsample,barcode1,barcode2\na,AC,GT",
+    "sample,barcode1,barcode2\na,AC,GT\n \n",
+  )
+  expect parse(text).samples == [Sample { name: "a", first: "AC", second: "GT" }]
+}
