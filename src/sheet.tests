@@ -1,3 +1,5 @@
+import random
+
 fn refusal(rows: Str) -> Text {
   _ = parse("sample,barcode1,barcode2\n{rows}") catch e { return e.message }
   "accepted"
@@ -39,4 +41,26 @@ test "other columns may share a name, and an empty row may come first or be shor
     "sample,barcode1,barcode2\na,AC,GT\n \n",
   )
   expect parse(text).samples == [Sample { name: "a", first: "AC", second: "GT" }]
+}
+
+test "other columns and empty rows make no difference, wherever they are" (seed: u32) {
+  var rng = random.new(seed)
+  var columns: List<[Str; 3]> = [
+    ["sample", "a", "b"],
+    ["barcode1", "AC", "CC"],
+    ["barcode2", "GT", "TT"],
+  ]
+  others = ["", " ", "notes", "Notes", "\"1,\n2\""]
+  for _ in 0..rng.below(4) {
+    columns.push([others[rng.below(5)], others[rng.below(5)], others[rng.below(5)]])
+  }
+
+  rng.shuffle(edit columns)
+  var lines = List.filled_by(3, row => columns.map(cells => cells[row]).join(","))
+  for _ in 0..rng.below(4) {
+    empty = List.filled_by(rng.below(8), _ => others[rng.below(2)]).join(",")
+    lines.insert(rng.below(lines.size + 1), empty)
+  }
+
+  expect parse(lines.join("\n")) == parse("sample,barcode1,barcode2\na,AC,GT\nb,CC,TT")
 }
