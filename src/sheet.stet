@@ -42,18 +42,21 @@ pub fn parse(text: Str) -> Sheet fails InvalidSheet {
 }
 
 fn parse_samples(text: Str) -> List<Sample> {
-  var rows = csv.named_reader(text, ',')
-  rows.rename_columns(name => name.trim().lower_ascii())
+  // A named reader would hold the other columns and the empty rows to its rules too.
+  var rows = csv.reader(text, ',')
+  if not next_filled_row(edit rows) { return [] }
+  header = rows.row.map(name => name.trim().lower_ascii())
 
   var samples = List<Sample>(), names = Set<Text>()
-  while rows.next() {
-    // A spreadsheet writes an empty row as a line of commas.
-    if rows.row.all(cell => cell.is_blank()) { continue }
+  while next_filled_row(edit rows) {
+    if rows.row.size != header.size {
+      fail csv.ParseError { line: rows.line, kind: :wrong_cell_count }
+    }
 
     sample = Sample {
-      name: parse_name(rows),
-      first: parse_barcode(rows, :first),
-      second: parse_barcode(rows, :second),
+      name: parse_name(rows, header),
+      first: parse_barcode(rows, header, :first),
+      second: parse_barcode(rows, header, :second),
     }
 
     // Names become files, and some disks ignore case.
@@ -74,8 +77,17 @@ fn parse_samples(text: Str) -> List<Sample> {
   samples
 }
 
-fn parse_name(rows: csv.Reader) -> Text {
-  name = cell(rows, "sample")
+// A spreadsheet writes an empty row as a line of commas.
+fn next_filled_row(edit rows: csv.Reader) -> Bool {
+  while rows.next() {
+    if not rows.row.all(cell => cell.is_blank()) { return true }
+  }
+
+  false
+}
+
+fn parse_name(rows: csv.Reader, header: [Text]) -> Text {
+  name = cell(rows, header, "sample")
   if name.is_empty() { fail invalid(rows, "the sample has no name") }
   if name.chars.any(c => c is '/' | '\\' or c.is_unsafe_to_print() or Int(c) < 32) {
     fail invalid(rows, "a sample's name can't have a slash or a control character")
@@ -88,14 +100,19 @@ fn parse_name(rows: csv.Reader) -> Text {
   name
 }
 
-fn parse_barcode(rows: csv.Reader, side: Side) -> Barcode {
-  Barcode.of(cell(rows, side.column).upper_ascii())
+fn parse_barcode(rows: csv.Reader, header: [Text], side: Side) -> Barcode {
+  Barcode.of(cell(rows, header, side.column).upper_ascii())
     else fail invalid(rows, "{side.column} has to be 1 to {barcode.max_length} of A, C, G and T")
 }
 
-fn cell(rows: csv.Reader, column: Str) -> Text {
-  text = rows.get(column) else fail InvalidSheet { message: "there's no column named {column}" }
-  text.trim()
+fn cell(rows: csv.Reader, header: [Text], column: Str) -> Text {
+  at = header.find_where(name => name == column)
+    else fail InvalidSheet { message: "there's no column named {column}" }
+  if header.count(name => name == column) > 1 {
+    fail InvalidSheet { message: "there's more than one column named {column}" }
+  }
+
+  rows.row[at].trim()
 }
 
 fn invalid(rows: csv.Reader, problem: Str) -> InvalidSheet {

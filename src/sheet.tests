@@ -32,6 +32,10 @@ test "the longest barcode" {
 test "a sheet needs its header, and whole rows" {
   expect parse("a,AC,GT\nb,CC,GG") fails InvalidSheet { message: "there's no column named sample" }
   expect refusal("a,AC") == "a row has a different number of cells than the header, on line 2"
+  expect refusal("a,AC,GT,") == refusal("a,AC")
+  expect parse("sample,barcode1,barcode2,Barcode1\na,AC,GT,CC") fails InvalidSheet {
+    message: "there's more than one column named barcode1",
+  }
 }
 
 test "other columns may share a name, and an empty row may come first or be short" {
