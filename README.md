@@ -54,7 +54,7 @@ needs to write and sync that much, which was 2.3 to 2.5 s. `bench/make_lane.py` 
 
 **Where a read goes**
 - The vector code gives every tag the match that the plain rule gives it. That's a barcode exactly
-  when it's within the tolerance and nearer than every other. An unreadable letter matches no barcode.
+  when it's within the tolerance and nearer than every other. An unreadable letter counts as misread.
 - A read's verdict follows from the two tags in its own header, each with its own column and
   tolerance. It goes to a sample exactly when it has both of that sample's barcodes and no other
   sample has both. It's a swap exactly when it has two valid barcodes that no sample has together.
@@ -95,7 +95,7 @@ They trust the standard library, including its CRC-32, and the disk.
 ## What's checked on every run
 A run stops, and saves nothing, unless each chunk that's dealt starts where the one before it ended,
 no chunk has two results, and the input's last chunk has been dealt. So it can't succeed without
-the gzip checks above.
+the gzip checks above. It also stops if the size or the time of the reads' file has changed.
 
 ## What's only tested
 - That gzip data is cut into segments and unpacked rightly. The checksums can't notice the loss of a
@@ -104,8 +104,11 @@ the gzip checks above.
 - Whole runs, from parsing to the files and the counts. They're compared with a separate plain
   version on generated inputs, and with another in Python on 400,000 reads from 1,536 samples.
   A small run is also simulated with faults, and with the cores in different orders.
-- Which damage the plain parser refuses, and that the first in the input is the one reported.
+- That samples which are said to clash really do. The proofs would allow a check that's too strict.
+- Whether a read that's neither a sample's nor a swap is counted as tied or as unknown.
+- Which damage the plain parser refuses, and that the first in the input is the one reported. That
+  a read of 64 MB is sorted, and that one which never ends is refused.
 - Reading the sheet, printing the right numbers and names in the reports, the counts of each unknown
   tag, and finding backward barcodes.
 - That the results are whole or absent after a kill, a power cut or a disk fault, that earlier
-  results are kept, and that two runs into one folder don't mix.
+  results and the inputs are kept, and that two runs into one folder don't mix.
