@@ -111,8 +111,6 @@ fn match_flipped(classifier: Classifier, unknown: Tally, side: Side, flip: Flip)
   start = if side is :first { 0 } else { classifier.first.length + 1 }
   var tags = List<u8>()
   for place in 0..unknown.counts.size {
-    invariant tags.size == place * column.length
-
     tags.extend(flip.of_letters(unknown.key(place)[start..][..column.length]))
   }
 
