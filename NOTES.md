@@ -1,35 +1,7 @@
 # Notes
 
 ## Open questions
-SPEC.md is a brief, so these were decided without the owner.
-
-- **Where are a read's tags?** They're taken from the end of its FASTQ header, as in
-  `@name 1:N:0:ACGTACGT+TTGACCAA`. Tags in separate index files, or inside the read, aren't supported.
-  A lane with headers like MGI's is counted as having no tags, and sort still exits with 0.
-- **May the two tags be judged together?** No. Each is matched against its own column of barcodes,
-  since a swap can only be seen that way. So two samples whose first barcodes are nearly the same
-  clash, however far apart their second ones are. Sharing a barcode exactly is fine.
-- **What does "entered backward" mean?** Both reversed and reverse-complemented are looked for.
-- **Can barcodes of different lengths be mixed?** Not within a column. The two columns may differ.
-
-In each of these, reads can reach the wrong sample, or be missing, with no warning.
-
-- **Should sort go ahead by default when the safe tolerance is 0?** It does. With first barcodes
-  `AAAAAAAA` and `AAAAAAAT` and a shared second one, one misread letter puts a read in the other
-  sample, and check refuses that sheet. sort could ask for `--mismatches 0`.
-- **Should the default tolerance have a cap?** It has none, and is only safe among the samples that
-  are listed. A sheet with one sample of eight letters allows three misread in each tag, so that
-  sample takes the reads of any unlisted one that's so near. A cap of 1 would be the usual choice.
-- **Should check warn of swaps that can't be seen?** It doesn't. If the sheet has A+X, B+Y and A+Y, a
-  swap between the first two is counted as a read of the third.
-- **Should check warn if one sample's flipped pair is another's?** It doesn't. If the first was
-  entered backward, the second gets the reads of both, and the only sign is a sample with none.
-- **With `--force`, may unreadable letters decide between two samples?** They can. With barcodes
-  `AAAAA` and `ATTTA` and `--mismatches 2`, `ATTAA` goes to the second, but `ANNAA` to the first. It
-  could be a tie instead. This can't happen if no samples clash.
-- **Should input that ends early but cleanly be refused?** It isn't. An empty file or a pipe whose
-  writer died gives results that look whole, if it ends between reads, and for gzip between members.
-  sort could refuse empty input, and bgzip data that lacks its end marker.
+None.
 
 ## Rules that must always hold
 1. Every read lands in exactly one sample or the undecided pile, unchanged and in its order, just
@@ -45,19 +17,26 @@ In each of these, reads can reach the wrong sample, or be missing, with no warni
    earlier results or removes a file that it was given.
 8. The report's counts match where the reads went, and add up to the number of reads.
 9. A run on gzipped reads only succeeds if every member matched its checksum and its size.
+10. If a swap between two listed samples could land in a third, I'm warned.
 
 ## Other rules
 - A barcode has 1 to 254 of A, C, G and T, in either case. The limit lets a distance fit in a byte.
+  All the barcodes of a column have one length, but the two columns may differ.
 - The sheet is UTF-8. Its columns may be in any order, and other columns and empty rows are ignored.
 - Sample names become file names. They can't have a slash, a backslash or a control character, be
   `undecided`, or differ from one another only by ASCII case. One that's too long for the disk
   passes check, and stops sort as it starts.
+- Each tag is judged in its own column, since a swap can only be seen that way. So two samples whose
+  first barcodes are nearly the same clash, however far apart their second ones are. Sharing a
+  barcode exactly is no clash.
 - In a tag, case is ignored, and anything but A, C, G or T is unreadable and counts as misread. A tag
   that's too long is cut to its barcodes' length, and one that's too short is padded as unreadable.
 - A tag with a tolerated misreading is a valid barcode, so it can be half of a swap.
 - Swaps, ties, unknown tags and reads with no tags in their header all go to `undecided.fastq`. A read
   with one tied tag and one unknown tag is counted as unknown.
 - `--mismatches` has to be less than half of each column's length, even with `--force`.
+- With `--force`, the nearest barcode wins, whatever letters are unreadable. With barcodes `AAAAA`
+  and `ATTTA` and `--mismatches 2`, `ATTAA` goes to the second, but `ANNAA` to the first.
 - Two samples with the same pair of barcodes always clash. With `--force`, their reads are ties.
 - A FASTQ record has exactly four lines. A damaged one stops the run, and nothing is saved. A missing
   last newline is added, and blank lines at the end are ignored. Between records they're damage.
@@ -73,9 +52,15 @@ In each of these, reads can reach the wrong sample, or be missing, with no warni
 - A sample with no reads gets an empty file.
 - If only printing the report fails, sort exits with 3, and the results are whole.
 - check lists the first 50 clashes. Its split is safe, but may not have the fewest runs.
+- Whatever the options, sort's report warns if a column's two closest barcodes are one or two
+  letters apart. The pair and the names are those of check's "closest" line.
+- The warning of unseen swaps counts the samples each of whose barcodes is also used, in the same
+  column, by a sample with a different pair. check prints it directly after its lines on barcode2.
+- In sort's report, warnings come directly under the first line, in the order barcode1, barcode2,
+  swaps. No warning changes an exit code or where a read goes.
 - The report lists the 20 most frequent swaps, and the 20 most frequent unknown or tied tags. Past
   100,000 different unknown tags their counts may be a little low, and the report says by how much.
 - A sample is reported as backward if flipping one or both of its barcodes would match at least 10
   undecided reads, within the tolerance, and more than the sample got. Swaps and misread tags can
   fit by chance, so if it takes those to get there, the reads also have to reach 1% of an average
-  sample's share.
+  sample's share. A flip is a reversal or a reverse complement.
