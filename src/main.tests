@@ -164,6 +164,56 @@ test "by default, each column has its own safe tolerance" with scenarios {
   })
 }
 
+test "a sample only gets an unlisted neighbor's reads if I allow that many misread letters"
+    with scenarios {
+  with_sheet("sample,barcode1,barcode2\nrice,TCCGGAGA,TATAGCCT\n", () => {
+    (own, misread) = ("TCCGGAGA+TATAGCCT", "TCCGGAGT+TATNGCCT")
+    (foreign, other) = ("TCCGCGAA+TATAGCCT", "TCCGGAGA+TATAGCAA")
+    write_file("in.fq", reads_with("{own} {foreign} {misread} {foreign} {foreign} {other} {own}"))
+    outcome = run_command("sort sheet.csv in.fq --out run")
+    expect read_file("run/sorted/rice.fastq") == reads_with("{own} {misread} {own}")
+    expect outcome == CommandResult {
+      stdout: """
+        Misread letters allowed: 1 in barcode1, 1 in barcode2
+
+        Reads                  7  100.00%
+          in a sample          3   42.86%
+          undecided            4   57.14%
+            swapped            0    0.00%
+            tied               0    0.00%
+            unknown tag        4   57.14%
+            no tags in header  0    0.00%
+
+        Frequent unknown tags
+          TCCGCGAA+TATAGCCT  3  42.86%  (unknown) + rice
+          TCCGGAGA+TATAGCAA  1  14.29%  rice + (unknown)
+
+        Samples
+          rice  3  42.86%
+
+        """,
+    }
+
+    expect run_command("sort sheet.csv in.fq --out wide --mismatches 3") == CommandResult {
+      stdout: """
+        Misread letters allowed: 3 in barcode1, 3 in barcode2
+
+        Reads                  7  100.00%
+          in a sample          7  100.00%
+          undecided            0    0.00%
+            swapped            0    0.00%
+            tied               0    0.00%
+            unknown tag        0    0.00%
+            no tags in header  0    0.00%
+
+        Samples
+          rice  7  100.00%
+
+        """,
+    }
+  })
+}
+
 test "the report says how to mend a barcode that was entered backward" with scenarios {
   with_sheet(plants, () => {
     input = reads_with("CCAATT+TGCAAC ".repeat(12))
