@@ -127,6 +127,11 @@ fn sort(sheet_file: cli.File, reads: cli.FileOrDash, options: SortOptions) -> u8
       and (options.force or sharing.can_all_share(sheet_used, sorter.tolerance))
   }
 
+  // Unless the user asks for more, no read reaches a sample with two misread letters in a tag.
+  claim before pipeline.sort_reads(_, sorter, _, _, _) {
+    rules.only_takes_reads_within(sorter.sheet, sorter.tolerance, options.mismatches else 1)
+  }
+
   // The results only get their name once the sort has succeeded, and they're on the disk.
   claim before io.rename_new(from, _, _) {
     pipeline.sort_reads returned _

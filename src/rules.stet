@@ -134,6 +134,20 @@ pub spec fn is_most_that_is_safe(sheet: Sheet, side: Side, tolerance: Int) -> Bo
   is_safe(sheet, side, tolerance) and not is_safe(sheet, side, tolerance + 1)
 }
 
+// No read that reaches a sample has more than `limit` misread letters in either tag. That goes for
+// any tags at all, including those of samples that aren't listed.
+pub spec fn only_takes_reads_within(sheet: Sheet, tolerance: Tolerance, limit: Int) -> Bool {
+  every first: List<u8> {
+    every second: List<u8> {
+      every at, sample in sheet.samples {
+        if belongs_to(sheet, tolerance, first, second, at) {
+          misread(first, sample, :first) <= limit and misread(second, sample, :second) <= limit
+        }
+      }
+    }
+  }
+}
+
 // Whatever the tolerance, a sample never gets a read that fits another sample just as well.
 pub proof fn tie_is_never_assigned(
   sheet: Sheet,
