@@ -18,6 +18,7 @@ None.
 8. The report's counts match where the reads went, and add up to the number of reads.
 9. A run on gzipped reads only succeeds if every member matched its checksum and its size.
 10. If a swap between two listed samples could land in a third, I'm warned.
+11. Unless I ask for more, no read reaches a sample with more than one misread letter in either tag.
 
 ## Other rules
 - A barcode has 1 to 254 of A, C, G and T, in either case. The limit lets a distance fit in a byte.

@@ -15,10 +15,14 @@ gzipped, from a file or from `-`. Each header ends with the read's two tags, as 
 some samples can't be told apart with one misread letter in each tag (or `--mismatches N`), it names
 them, and suggests how to split the samples into runs.
 
-**sort** allows the most misread letters that's safe, or `--mismatches N`. It refuses samples that
-clash, unless you add `--force`. In `DIR/sorted` it writes a FASTQ file for each sample,
-`undecided.fastq` and `report.txt`, which it also prints. Reads keep their order, so for paired ends,
-sort each file into its own folder, and the mates stay in step. The example's report includes:
+"Safe" only covers the listed samples. If the lane holds others too, the more misread letters you
+allow, the more of their reads can reach yours.
+
+**sort** allows one misread letter in each column where that's safe, and else none, unless you give
+`--mismatches N`. It refuses samples that clash, unless you add `--force`. In `DIR/sorted` it writes
+a FASTQ file for each sample, `undecided.fastq` and `report.txt`, which it also prints. Reads keep
+their order, so for paired ends, sort each file into its own folder, and the mates stay in step. The
+example's report includes:
 
     Probably entered backward
       soy  10  33.33%  barcode2 may be AGACTTGA (reverse complement)
@@ -65,8 +69,10 @@ needs to write and sync that much, which was 2.3 to 2.5 s. `bench/make_lane.py` 
 - The safe tolerance is the largest at which no two barcodes of a column are within twice that many
   letters, and most of a tag has to be right. A tag with no more misread letters than that finds its
   own barcode.
-- sort judges reads by the sheet that it loaded, and by `--mismatches` or else each column's safe
-  tolerance. Without `--force`, it only sorts if no samples clash.
+- sort judges reads by the sheet that it loaded, and by `--mismatches` or else one misread letter in
+  each column where that's safe, and none elsewhere. Without `--force`, it only sorts if no samples
+  clash.
+- Unless you ask for more, no read reaches a sample with more than one misread letter in either tag.
 - If two samples don't clash, no read is within the tolerance of both. Unless it stops with an error,
   check exits with 0 exactly when no samples clash. No run in the suggested split has a clash.
 

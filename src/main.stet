@@ -20,13 +20,19 @@ type Command =
   | sort(sheet: cli.File, reads: cli.FileOrDash, SortOptions)  // write the reads by sample
 
 data CheckOptions {
-  mismatches: u8 = 1,  // the misread letters to allow for in each tag
+  // the misread letters to allow for in each tag. "Safe" only covers the
+  // listed samples
+  mismatches: u8 = 1,
 }
 
 data SortOptions {
-  out: cli.File,    // the results go in DIR/sorted
-  mismatches: u8?,  // the misread letters to allow in each tag, instead of the most that is safe
-  force: Bool,      // sort even if some samples clash, and leave their ties undecided
+  out: cli.File,  // the results go in DIR/sorted
+
+  // the misread letters to allow in each tag (by default 1 if that's safe,
+  // and else 0). "Safe" only covers the listed samples, so allowing more
+  // may let in the reads of unlisted ones
+  mismatches: u8?,
+  force: Bool,  // sort even if some samples clash, and leave their ties undecided
 }
 
 Command is cli.Cli
@@ -63,14 +69,14 @@ fn print(text: Str) {
   io.write_stdout(text) catch e { fail cannot_write(e) }
 }
 
-// Uses the tolerance that was asked for, or else the most that's safe in each column.
+// Uses the tolerance that was asked for, or else each column's default.
 fn tolerance_for(plate: Sheet, asked: u8?) -> Tolerance {
   claim if succeeds { is_tolerance_for(plate, asked, result) }
   claim fails == (asked is some(n) and 2 * n >= min(plate.length(:first), plate.length(:second)))
 
   mismatches = asked else return Tolerance {
-    first: panel.safe_tolerance_of(plate, :first),
-    second: panel.safe_tolerance_of(plate, :second),
+    first: panel.default_tolerance_of(plate, :first),
+    second: panel.default_tolerance_of(plate, :second),
   }
 
   for side in Side.all {
@@ -84,8 +90,8 @@ fn tolerance_for(plate: Sheet, asked: u8?) -> Tolerance {
 
 spec fn is_tolerance_for(plate: Sheet, asked: u8?, tolerance: Tolerance) -> Bool {
   if asked is some(n) { return tolerance.first == n and tolerance.second == n }
-  rules.is_most_that_is_safe(plate, :first, tolerance.first)
-    and rules.is_most_that_is_safe(plate, :second, tolerance.second)
+  tolerance.first == rules.default_tolerance(plate, :first)
+    and tolerance.second == rules.default_tolerance(plate, :second)
 }
 
 fn check(file: cli.File, options: CheckOptions) -> u8 {
@@ -119,7 +125,7 @@ fn choose_tolerance(plate: Sheet, asked: u8?, force: Bool) -> Tolerance {
 
 fn sort(sheet_file: cli.File, reads: cli.FileOrDash, options: SortOptions) -> u8 {
   // Reads are judged by the sheet that was loaded, and by the tolerance that was asked for or else
-  // the safe one. Unless the user insists, they're only sorted if no two samples clash.
+  // the default. Unless the user insists, they're only sorted if no two samples clash.
   claim before pipeline.sort_reads(sheet_used, sorter, _, _, _) {
     (any load_sheet(_) returned loaded { loaded == sheet_used })
       and sorter.sheet == sheet_used

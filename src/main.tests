@@ -65,6 +65,13 @@ test "check names the samples that clash, and splits them" with scenarios {
   })
 }
 
+test "the help says what safe covers" with scenarios {
+  with_sheet(plants, () => {
+    help = run_command("{each("check", "sort")} --help").stdout
+    expect help.words().list().join(" ").contains(`"Safe" only covers the listed samples`)
+  })
+}
+
 test "a sheet that's missing or wrong is refused" with scenarios {
   with_sheet("sample,barcode1,barcode2\nrice,AXC,GG\n", () => {
     expect run_command("check other.csv") == refused(2, "other.csv: no such file or folder")
@@ -106,7 +113,7 @@ test "sort writes the reads by sample, and a report" with scenarios {
         wheat  0   0.00%
 
       """
-    expect run_command("sort sheet.csv in.fq -o run") == CommandResult { stdout: report }
+    expect run_command("sort sheet.csv in.fq -o run -m 2") == CommandResult { stdout: report }
     expect read_file("run/sorted/report.txt") == report
     expect read_file("run/sorted/rice.fastq") == reads_with("AACCGG+ACACAC AACCGG+ACACAG")
     expect read_file("run/sorted/maize.fastq") == reads_with("CCANTA+GTTGCA")
@@ -153,12 +160,12 @@ test "the report has each count on its own line" with scenarios {
   })
 }
 
-test "by default, each column has its own safe tolerance" with scenarios {
-  with_sheet("sample,barcode1,barcode2\nrice,AAAAA,CCCCC\nsoy,GGGGG,CCTTT\n", () => {
-    (kept, lost) = (reads_with("AAATT+CCCCA"), reads_with("AAAAA+CCCAA AATTT+CCCCC"))
+test "by default, each column allows one misread letter if that's safe" with scenarios {
+  with_sheet("sample,barcode1,barcode2\nrice,AAAAA,CCCCC\nsoy,GGGGG,CCCTT\n", () => {
+    (kept, lost) = (reads_with("AAAAT+CCCCC"), reads_with("AAAAA+CCCCA AAATT+CCCCC"))
     report = run_command("sort sheet.csv - -o run", input: kept + lost).stdout
-    expect report.starts_with("Misread letters allowed: 2 in barcode1, 1 in barcode2\n")
-    expect report.contains("AAAAA+CCCAA  1  33.33%  rice + (unknown)\n")
+    expect report.starts_with("Misread letters allowed: 1 in barcode1, 0 in barcode2\n")
+    expect report.contains("AAAAA+CCCCA  1  33.33%  rice + (unknown)\n")
     expect read_file("run/sorted/rice.fastq") == kept
     expect read_file("run/sorted/undecided.fastq") == lost
   })

@@ -78,13 +78,14 @@ pub fn Panel.safe_tolerance(self) -> u8 {
   u8((apart - 1) / 2)
 }
 
-pub fn safe_tolerance_of(sheet: Sheet, side: Side) -> u8 {
-  claim rules.is_most_that_is_safe(sheet, side, result)
+// More than one letter may be safe among the listed samples, but a lane can hold others too.
+pub fn default_tolerance_of(sheet: Sheet, side: Side) -> u8 {
+  claim result == rules.default_tolerance(sheet, side) and rules.is_safe(sheet, side, result)
 
   column = Panel(sheet, side)
-  tolerance = column.safe_tolerance()
-  proof safe_for_sheet(column, sheet, side, tolerance)
-  tolerance
+  proof safe_for_sheet(column, sheet, side, 0)
+  proof safe_for_sheet(column, sheet, side, 1)
+  min(column.safe_tolerance(), 1)
 }
 
 proof fn safe_for_sheet(column: Panel, sheet: Sheet, side: Side, tolerance: Int) {

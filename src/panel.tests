@@ -1,8 +1,10 @@
-fn panel_of(barcodes: Str) -> Panel {
+fn sheet_of(barcodes: Str) -> Sheet {
   var text = "sample,barcode1,barcode2\n"
   for i, each in barcodes.words().list() { text.add("s{i},{each},A\n") }
-  Panel(sheet.parse(text) catch e { panic("{e.message}") }, :first)
+  sheet.parse(text) catch e { panic("{e.message}") }
 }
+
+fn panel_of(barcodes: Str) -> Panel { Panel(sheet_of(barcodes), :first) }
 
 fn tolerance_of(barcodes: Str) -> u8 { panel_of(barcodes).safe_tolerance() }
 
@@ -16,6 +18,17 @@ test tolerance_of {
   "AAAAAA CCCCCC AAAAAA"        => 2
   "AAAAAAAA"                    => 3
   "A"                           => 0
+}
+
+fn default_of(barcodes: Str) -> u8 { default_tolerance_of(sheet_of(barcodes), :first) }
+
+test default_of {
+  "AAAAAA AAAACC" => 0
+  "AAAAAA AAACCC" => 1
+  "AAAAAA CCCCCC" => 1
+  "AAAAAAAA"      => 1
+  "AAA"           => 1
+  "AA"            => 0
 }
 
 test "the closest pair is named" {

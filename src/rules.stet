@@ -130,8 +130,8 @@ pub spec fn is_safe(sheet: Sheet, side: Side, tolerance: Int) -> Bool {
   }
 }
 
-pub spec fn is_most_that_is_safe(sheet: Sheet, side: Side, tolerance: Int) -> Bool {
-  is_safe(sheet, side, tolerance) and not is_safe(sheet, side, tolerance + 1)
+pub spec fn default_tolerance(sheet: Sheet, side: Side) -> Int {
+  if is_safe(sheet, side, 1) { 1 } else { 0 }
 }
 
 // No read that reaches a sample has more than `limit` misread letters in either tag. That goes for
