@@ -266,6 +266,49 @@ test "damaged reads leave no results, and earlier results are kept" with scenari
   })
 }
 
+const rice_and_maize = "sample,barcode1,barcode2\nrice,ATCACGTT,AGGCTATA\nmaize,CGATGTAC,GCCTCTAT\n"
+const no_reads = "there are no reads"
+const no_tags = "the reads have no tags. A header should look like @read1 1:N:0:ATCACGTT+AGGCTATA"
+
+test "an empty pipe isn't a success" with scenarios {
+  with_sheet(rice_and_maize, () => {
+    expect run_command("sort sheet.csv - --out run", input: "") == refused(2, "-: {no_reads}")
+    expect read_file("run/sorted/rice.fastq") is none
+  })
+}
+
+test "a lane with no tags is refused, but one read with unknown tags is enough" with scenarios {
+  with_sheet(rice_and_maize, () => {
+    untagged = [1, 2].map(n => "@V300012345L1C001R001000000{n}/1\nACGT\n+\nFFFF\n").join("")
+    write_file("in.fq", untagged)
+    expect run_command("sort sheet.csv in.fq --out run --force") == refused(2, "in.fq: {no_tags}")
+    expect read_file("run/sorted/undecided.fastq") is none
+
+    write_file("mixed.fq", untagged + reads_with("GGGGGGGG+GGGGGGGG"))
+    expect run_command("sort sheet.csv mixed.fq --out run") == CommandResult {
+      stdout: """
+        Misread letters allowed: 1 in barcode1, 1 in barcode2
+
+        Reads                  3  100.00%
+          in a sample          0    0.00%
+          undecided            3  100.00%
+            swapped            0    0.00%
+            tied               0    0.00%
+            unknown tag        1   33.33%
+            no tags in header  2   66.67%
+
+        Frequent unknown tags
+          GGGGGGGG+GGGGGGGG  1  33.33%  (unknown) + (unknown)
+
+        Samples
+          rice   0  0.00%
+          maize  0  0.00%
+
+        """,
+    }
+  })
+}
+
 test "reads that a killed run left behind aren't removed by sorting them" with scenarios {
   with_sheet(plants, () => {
     (left, reads) = ("run/sorted.unfinished/undecided.fastq", reads_with("AACCGG+ACACAC"))
