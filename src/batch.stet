@@ -1,6 +1,7 @@
 // Judges one chunk of reads. Chunks don't depend on each other, so each core takes one.
 import ./classifier { Classifier }
 import ./fastq { Record }
+import ./matching
 import ./pairing { Pair, Verdict }
 import ./rules { Read }
 
@@ -160,6 +161,24 @@ spec fn is_judged(each: Read, classifier: Classifier) -> Bool {
     rules.tag_of(each.text, :first, classifier.first.length),
     rules.tag_of(each.text, :second, classifier.second.length),
   )
+}
+
+// Missing tags are matched as unreadable ones, but that never puts their reads in another count.
+pub proof fn reads_without_tags_are_untagged(counts: Counts, reads: [Read], sorter: Classifier) {
+  require sorter.tolerance.first < sorter.first.length, counts.describes(reads)
+  require every each in reads { is_judged(each, sorter) and not rules.has_tags(each.text) }
+  claim counts.untagged == counts.total()
+
+  unfold counts.describes(reads)
+  prove every each in reads { each.verdict is :unknown } by {
+    unfold rules.has_tags(each.text)
+    unfold rules.tag_of(each.text, :first, sorter.first.length)
+    matching.unreadable_tag_is_unknown(
+      sorter.first,
+      rules.tag_of(each.text, :first, sorter.first.length),
+      sorter.tolerance.first,
+    )
+  }
 }
 
 // Returns the counts, the swaps and the unknown tags.

@@ -144,6 +144,13 @@ fn sort(sheet_file: cli.File, reads: cli.FileOrDash, options: SortOptions) -> u8
       and after pipeline.sort_reads returned _ { io.sync_tree(from) returned _ }
   }
 
+  // A run in which no read has tags never leaves results.
+  claim before io.rename_new(_, _, _) {
+    any pipeline.sort_reads(_, _, _, _, _) returned found {
+      found.counts.untagged < found.counts.total()
+    }
+  }
+
   claim if succeeds { io.rename_new returned _ }
 
   plate = load_sheet(sheet_file)

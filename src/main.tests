@@ -1,6 +1,7 @@
 // These tests run the real main on a simulated machine.
 import server/scenarios {
-  CommandResult, check_all_or_nothing, check_concurrent, read_file, run_command, write_file,
+  CommandResult, check_all_or_nothing, check_concurrent, main_host, read_file, run_command,
+  write_file,
 }
 import sim
 import ./samples { gzipped }
@@ -305,6 +306,58 @@ test "a lane with no tags is refused, but one read with unknown tags is enough" 
           maize  0  0.00%
 
         """,
+    }
+  })
+}
+
+table Header    | text: Str                    | has_tags: Bool {
+  name_only     | "@V300012345L1C001R001/1"    | false
+  sample_number | "@r 1:N:0:5"                 | false
+  one_tag       | "@r 1:N:0:ATCACGTT"          | false
+  known         | "@r 1:N:0:ATCACGTT+AGGCTATA" | true
+  swapped       | "@r 1:N:0:ATCACGTT+GCCTCTAT" | true
+  unreadable    | "@r 1:N:0:NNNNNNNN+NNNNNNNN" | true
+}
+
+type Headers = List<Header> where it.size <= 3
+type Ending = whole | blank_lines | cut_short
+
+test "a run leaves results exactly when nothing is damaged and some read has tags" (
+  headers: Headers,
+  ending: Ending,
+  is_gzipped: Bool,
+  is_piped: Bool,
+  is_forced: Bool,
+) with scenarios {
+  with_sheet(rice_and_maize, () => {
+    reads = headers.map(header => "{header.text}\nACGT\n+\nIIII\n")
+    last: Text = match ending {
+      :whole => ""
+      :blank_lines => "\n \n"
+      :cut_short => "@r\nAC\n"
+    }
+
+    input = file_of(reads + [last], is_gzipped)
+    write_file("in", input)
+    (name, options) =
+      (if is_piped { "-" } else { "in" }, if is_forced { " -m 3 --force" } else { "" })
+    outcome = run_command("sort sheet.csv {name} -o run{options}", input: input)
+
+    problem: Text? = if ending is :cut_short {
+      "line {4 * reads.size + 1}: the input ends in the middle of this read"
+    } else if headers.any(header => header.has_tags) {
+      none
+    } else if headers.is_empty() {
+      no_reads
+    } else {
+      no_tags
+    }
+
+    saved = main_host().edit_disk(disk => disk.files.count((path, _) => path.contains("run/")))
+    if problem is some(message) {
+      expect outcome == refused(2, "{name}: {message}") and saved == 0
+    } else {
+      expect outcome.exit_code == 0 and saved == 4
     }
   })
 }

@@ -77,3 +77,8 @@ pub proof fn unreadable_letter_never_helps(tag: [u8], each: barcode.Barcode, at:
   claim distance(tag.with_item_at(at, letter), each)
     == distance(tag, each) + Int(tag[at] == each[at])
 }
+
+pub proof fn unreadable_tag_is_unknown(panel: Panel, tag: [u8], tolerance: u8) {
+  require tolerance < tag.size == panel.length, every letter in tag { letter == 'N' }
+  claim match_tag(panel, tag, tolerance) is :unknown
+}
