@@ -19,6 +19,7 @@ None.
 9. A run on gzipped reads only succeeds if every member matched its checksum and its size.
 10. If a swap between two listed samples could land in a third, I'm warned.
 11. Unless I ask for more, no read reaches a sample with more than one misread letter in either tag.
+12. A run in which no read has tags never leaves results.
 
 ## Other rules
 - A barcode has 1 to 254 of A, C, G and T, in either case. The limit lets a distance fit in a byte.
@@ -30,6 +31,8 @@ None.
 - Each tag is judged in its own column, since a swap can only be seen that way. So two samples whose
   first barcodes are nearly the same clash, however far apart their second ones are. Sharing a
   barcode exactly is no clash.
+- A header has tags if there's a `+` after its last colon. One read with tags, even unknown or
+  unreadable ones, is enough for a run to go on. Damage is reported before "no reads" or "no tags".
 - In a tag, case is ignored, and anything but A, C, G or T is unreadable and counts as misread. A tag
   that's too long is cut to its barcodes' length, and one that's too short is padded as unreadable.
 - A tag with a tolerated misreading is a valid barcode, so it can be half of a swap.

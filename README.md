@@ -35,6 +35,7 @@ example's report includes:
       GGGGGGGG+GGGGGGGG   1   3.33%  (unknown) + (unknown)
 
 The exit code is 1 if samples clash, 2 for a bad option or input, and 3 if the output can't be written.
+If there are no reads, or none has tags, sort exits with 2 and saves nothing, even with `--force`.
 
 ## Speed
 On four cores, a lane of 10 million reads (3.7 GB) from 384 samples takes about as long as the disk
@@ -92,6 +93,7 @@ needs to write and sync that much, which was 2.3 to 2.5 s. `bench/make_lane.py` 
 - Gzipped input only gets a last chunk if it ends between members, and every byte that was unpacked
   is in a member that matched its checksum and its size. That holds wherever blocks were guessed.
 - The results only get the name `sorted` after the sort has succeeded and the folder has been synced.
+  They never get it if no read has tags.
 
 **Where the proofs stop.** They cover each step, but don't follow a value from one core to another.
 That the next core gets the chunk, the result or the failure that the last one handed in is only

@@ -2,6 +2,7 @@
 import cli
 import io
 import system
+import ./batch { Counts }
 import ./check_report
 import ./classifier { Classifier }
 import ./fastq
@@ -123,6 +124,13 @@ fn choose_tolerance(plate: Sheet, asked: u8?, force: Bool) -> Tolerance {
   tolerance
 }
 
+fn check_some_read_has_tags(reads: cli.FileOrDash, counts: Counts) {
+  if counts.untagged < counts.total() { return }
+  if counts.total() == 0 { fail bad_input("{reads.text()}: there are no reads") }
+  advice = "A header should look like @read1 1:N:0:ATCACGTT+AGGCTATA"
+  fail bad_input("{reads.text()}: the reads have no tags. {advice}")
+}
+
 fn sort(sheet_file: cli.File, reads: cli.FileOrDash, options: SortOptions) -> u8 {
   // Reads are judged by the sheet that was loaded, and by the tolerance that was asked for or else
   // the default. Unless the user insists, they're only sorted if no two samples clash.
@@ -166,11 +174,13 @@ fn sort(sheet_file: cli.File, reads: cli.FileOrDash, options: SortOptions) -> u8
     }
 
     source.check_unchanged()
+    check_some_read_has_tags(reads, findings.counts)
     text = sort_report.render(plate, classifier, findings)
     io.save("{folder}/report.txt", text)
     text
   }) catch e {
     fail match e {
+      Stop(stop) => stop
       input.Unreadable(failure) => unreadable(reads, failure)
       fastq.Damaged(damage) =>
         bad_input("{reads.text()}: line {damage.line}: {damage.problem.message}")

@@ -108,8 +108,9 @@ fn samples(plate: Sheet, counts: Counts) -> Text {
 }
 
 fn counted(label: Str, count: Int, total: Int) -> List<Text> {
-  share = if total == 0 { "-" } else { "{(100.0 * F64(count) / F64(total)).to_fixed(2)}%" }
-  [label, count.with_commas(), share]
+  require total > 0
+
+  [label, count.with_commas(), "{(100.0 * F64(count) / F64(total)).to_fixed(2)}%"]
 }
 
 fn counted_table(rows: [List<Text>]) -> Text { unicode.format_table(rows, [:left, :right, :right]) }
