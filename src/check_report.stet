@@ -1,6 +1,6 @@
 // What `barsort check` prints.
 import ./barcode
-import ./panel { Panel }
+import ./panel { Closest, Panel }
 import ./sharing
 import ./sheet { Sheet, Side }
 
@@ -11,13 +11,24 @@ pub fn tolerances(sheet: Sheet) -> Text {
     text.add("{side.column}: {column.barcodes.size} different, ")
     text.add("safe with up to {misread(column.safe_tolerance())}\n")
     if column.closest() is some(pair) {
-      (a, b) = (column.barcodes[pair.a], column.barcodes[pair.b])
-      text.add("  closest: {a} ({sheet.users_of(side, a)}) and {b} ({sheet.users_of(side, b)}), ")
-      text.add("{apart(pair.distance)}\n")
+      text.add("  closest: {name_pair(sheet, side, column, pair)}, {apart(pair.distance)}\n")
     }
   }
 
   text
+}
+
+// This is empty unless two of the column's barcodes are too close for any misread letter.
+pub fn closeness_warning(sheet: Sheet, side: Side, column: Panel) -> Text {
+  pair = column.closest() else return ""
+  if pair.distance > 2 { return "" }
+  names = name_pair(sheet, side, column, pair)
+  "Warning: {side.column} {names} are only {apart(pair.distance)}\n"
+}
+
+fn name_pair(sheet: Sheet, side: Side, column: Panel, pair: Closest) -> Text {
+  (a, b) = (column.barcodes[pair.a], column.barcodes[pair.b])
+  "{a} ({sheet.users_of(side, a)}) and {b} ({sheet.users_of(side, b)})"
 }
 
 // Says whether the samples can share a run, and if they can't, why not and how to split them.

@@ -137,6 +137,7 @@ test "the report has each count on its own line" with scenarios {
     input = reads_with(kinds.map(((tags, count)) => tags.repeat(count)).join(""))
     expect run_command("sort sheet.csv - -o run -m 1 --force", input: input).stdout == """
       Misread letters allowed: 1 in barcode1, 1 in barcode2
+      Warning: barcode1 AAAA (rice) and AATT (soy) are only 2 letters apart
 
       Reads                  27  100.00%
         in a sample          13   48.15%
@@ -219,6 +220,38 @@ test "a sample only gets an unlisted neighbor's reads if I allow that many misre
 
         """,
     }
+  })
+}
+
+test "sort goes ahead with close barcodes, and warns of them whatever the options" with scenarios {
+  with_sheet("sample,barcode1,barcode2\na,AAAAAAAA,CCCCCCCC\nb,AAAAAAAT,CCCCCCCC\n", () => {
+    write_file("in.fq", reads_with("AAAAAAAA+CCCCCCCG AAAAAAAT+CCCCCCCC AAAAAAAT+CCCCCCGG"))
+    warning = "Warning: barcode1 AAAAAAAA (a) and AAAAAAAT (b) are only 1 letter apart"
+    expect run_command("sort sheet.csv in.fq --out run") == CommandResult {
+      stdout: """
+        Misread letters allowed: 0 in barcode1, 1 in barcode2
+        {warning}
+
+        Reads                  3  100.00%
+          in a sample          2   66.67%
+          undecided            1   33.33%
+            swapped            0    0.00%
+            tied               0    0.00%
+            unknown tag        1   33.33%
+            no tags in header  0    0.00%
+
+        Frequent unknown tags
+          AAAAAAAT+CCCCCCGG  1  33.33%  b + (unknown)
+
+        Samples
+          a  1  33.33%
+          b  1  33.33%
+
+        """,
+    }
+
+    other = run_command("sort sheet.csv in.fq --out other {each("-m 0", "-m 3 --force")}")
+    expect other.exit_code == 0 and other.stdout.contains(" in barcode2\n{warning}\n\nReads")
   })
 }
 

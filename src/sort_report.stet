@@ -2,6 +2,7 @@
 import unicode
 import ./backward
 import ./batch { Counts }
+import ./check_report
 import ./classifier { Classifier }
 import ./findings { Findings }
 import ./matching
@@ -11,9 +12,8 @@ import ./sheet { Sheet, Side }
 const listed = 20
 
 pub fn render(plate: Sheet, classifier: Classifier, findings: Findings) -> Text {
-  tolerance = classifier.tolerance
   sections = [
-    "Misread letters allowed: {tolerance.first} in barcode1, {tolerance.second} in barcode2\n",
+    heading(plate, classifier),
     summary(findings.counts),
     backward_barcodes(plate, classifier, findings),
     swaps(plate, classifier, findings),
@@ -22,6 +22,17 @@ pub fn render(plate: Sheet, classifier: Classifier, findings: Findings) -> Text 
   ]
 
   sections.filter(section => not section.is_empty()).join("\n")
+}
+
+fn heading(plate: Sheet, classifier: Classifier) -> Text {
+  tolerance = classifier.tolerance
+  lines = [
+    "Misread letters allowed: {tolerance.first} in barcode1, {tolerance.second} in barcode2\n",
+    check_report.closeness_warning(plate, :first, classifier.first),
+    check_report.closeness_warning(plate, :second, classifier.second),
+  ]
+
+  lines.join("")
 }
 
 fn summary(counts: Counts) -> Text {
