@@ -1,6 +1,7 @@
-// What `barsort check` prints.
+// What `barsort check` prints, and the warnings about a sheet.
 import ./barcode
 import ./panel { Closest, Panel }
+import ./rules
 import ./sharing
 import ./sheet { Sheet, Side }
 
@@ -15,7 +16,7 @@ pub fn tolerances(sheet: Sheet) -> Text {
     }
   }
 
-  text
+  text + swap_warning(sheet)
 }
 
 // This is empty unless two of the column's barcodes are too close for any misread letter.
@@ -29,6 +30,31 @@ pub fn closeness_warning(sheet: Sheet, side: Side, column: Panel) -> Text {
 fn name_pair(sheet: Sheet, side: Side, column: Panel, pair: Closest) -> Text {
   (a, b) = (column.barcodes[pair.a], column.barcodes[pair.b])
   "{a} ({sheet.users_of(side, a)}) and {b} ({sheet.users_of(side, b)})"
+}
+
+// This is empty if every swap can be seen.
+pub fn swap_warning(sheet: Sheet) -> Text {
+  count = sharing.count_open_to_swaps(sheet)
+  if count == 0 { return "" }
+  reached = "{count.with_commas()} of {sheet.samples.size.with_commas()} samples"
+  "Warning: swaps can reach {reached} unseen, as both their barcodes are shared\n"
+}
+
+// There's a warning if a read with a's first barcode and b's second could land in a third sample.
+pub proof fn unseen_swap_is_warned_of(
+  sheet: Sheet,
+  tolerance: sharing.Tolerance,
+  first: [u8],
+  second: [u8],
+  a: Size,
+  b: Size,
+  third: Size,
+) {
+  require a < sheet.samples.size, b < sheet.samples.size, third != a, third != b
+  require rules.is_read_as(sheet, :first, first, tolerance.first, sheet.samples[a])
+  require rules.is_read_as(sheet, :second, second, tolerance.second, sheet.samples[b])
+  require rules.belongs_to(sheet, tolerance, first, second, third)
+  claim not swap_warning(sheet).is_empty()
 }
 
 // Says whether the samples can share a run, and if they can't, why not and how to split them.

@@ -13,6 +13,8 @@ const plants = """
   wheat,GTGTAC,TGCATG
   """
 
+const rice_and_maize = "sample,barcode1,barcode2\nrice,ATCACGTT,AGGCTATA\nmaize,CGATGTAC,GCCTCTAT\n"
+
 fn with_sheet(text: Str, scene: fn()) {
   scenarios.run(main, autostart: false, files: [("sheet.csv", text)], scene)
 }
@@ -63,6 +65,24 @@ test "check names the samples that clash, and splits them" with scenarios {
     expect run_command("check sheet.csv -m 3")
       == refused(2, "--mismatches has to be less than half of barcode1's length")
     expect run_command("check sheet.csv -m 0").stdout.ends_with("millet\n  run 2: soy\n")
+  })
+}
+
+test "check warns of swaps that would land in a third sample" with scenarios {
+  with_sheet("{rice_and_maize}wheat,ATCACGTT,GCCTCTAT\n", () => {
+    expect run_command("check sheet.csv") == CommandResult {
+      stdout: """
+        3 samples
+        barcode1: 2 different, safe with up to 3 misread letters
+          closest: ATCACGTT (rice and 1 more) and CGATGTAC (maize), 8 letters apart
+        barcode2: 2 different, safe with up to 3 misread letters
+          closest: AGGCTATA (rice) and GCCTCTAT (maize and 1 more), 8 letters apart
+        Warning: swaps can reach 1 of 3 samples unseen, as both their barcodes are shared
+
+        All the samples can share a run, with 1 misread letter in each tag.
+
+        """,
+    }
   })
 }
 
@@ -255,6 +275,47 @@ test "sort goes ahead with close barcodes, and warns of them whatever the option
   })
 }
 
+test "sort's warnings are on barcode1, barcode2 and swaps, in that order" with scenarios {
+  rows = """
+    sample,barcode1,barcode2
+    a,AAAAAAAA,CCCCCCCC
+    b,AAAAAATT,CCCCCCCG
+    c,AAAAAAAA,CCCCCCCG
+    d,AAAAAATT,CCCCCCCC
+    e,GTGTGTGT,CCCCCCCC
+    """
+  with_sheet(rows, () => {
+    input = reads_with("AAAAAAAA+CCCCCCCG GTGTGTGT+CCCCCCCG GTGTGTGT+CCCCCCCC AAAAAATT+CCCCCCCC")
+    expect run_command("sort sheet.csv - --out run --mismatches 0", input: input) == CommandResult {
+      stdout: """
+        Misread letters allowed: 0 in barcode1, 0 in barcode2
+        Warning: barcode1 AAAAAAAA (a and 1 more) and AAAAAATT (b and 1 more) are only 2 letters apart
+        Warning: barcode2 CCCCCCCC (a and 2 more) and CCCCCCCG (b and 1 more) are only 1 letter apart
+        Warning: swaps can reach 4 of 5 samples unseen, as both their barcodes are shared
+
+        Reads                  4  100.00%
+          in a sample          3   75.00%
+          undecided            1   25.00%
+            swapped            1   25.00%
+            tied               0    0.00%
+            unknown tag        0    0.00%
+            no tags in header  0    0.00%
+
+        Swapped barcode pairs (1 of 1)
+          GTGTGTGT+CCCCCCCG  1  25.00%  e + b and 1 more
+
+        Samples
+          a  0   0.00%
+          b  0   0.00%
+          c  1  25.00%
+          d  1  25.00%
+          e  1  25.00%
+
+        """,
+    }
+  })
+}
+
 test "the report says how to mend a barcode that was entered backward" with scenarios {
   with_sheet(plants, () => {
     input = reads_with("CCAATT+TGCAAC ".repeat(12))
@@ -300,7 +361,6 @@ test "damaged reads leave no results, and earlier results are kept" with scenari
   })
 }
 
-const rice_and_maize = "sample,barcode1,barcode2\nrice,ATCACGTT,AGGCTATA\nmaize,CGATGTAC,GCCTCTAT\n"
 const no_reads = "there are no reads"
 const no_tags = "the reads have no tags. A header should look like @read1 1:N:0:ATCACGTT+AGGCTATA"
 

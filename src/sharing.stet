@@ -133,3 +133,11 @@ pub spec fn can_all_share(sheet: Sheet, tolerance: Tolerance) -> Bool {
 pub spec fn can_share(sheet: Sheet, tolerance: Tolerance, a: Int, b: Int) -> Bool {
   0 <= a < b < sheet.samples.size and clash(sheet.samples[a], sheet.samples[b], tolerance) is none
 }
+
+// Counts the samples whose pair of barcodes can be made by a swap between two others.
+pub fn count_open_to_swaps(sheet: Sheet) -> Size {
+  sheet.samples.count(own => {
+    sheet.samples.any(other => other.first == own.first and other.second != own.second)
+      and sheet.samples.any(other => other.second == own.second and other.first != own.first)
+  })
+}

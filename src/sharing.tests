@@ -25,3 +25,20 @@ test "every clash is counted, though only some are kept" {
     find_clashes(sheet.parse("sample,barcode1,barcode2\n{rows}"), Tolerance { first: 0, second: 0 })
   expect found.count == 190 and found.examples.size == max_examples
 }
+
+fn open_to_swaps(pairs: Str) -> Size {
+  var text = "sample,barcode1,barcode2\n"
+  for i, pair in pairs.words().list() { text.add("s{i},{pair}\n") }
+  count_open_to_swaps(sheet.parse(text) catch e { panic("{e.message}") })
+}
+
+test open_to_swaps {
+  "A,G"             => 0
+  "A,G G,A"         => 0
+  "A,G A,T A,C"     => 0
+  "A,G A,G A,T"     => 0
+  "A,G A,G C,G"     => 0
+  "A,T A,G C,T"     => 1
+  "A,G C,T A,T A,T" => 2
+  "A,G C,T A,T C,G" => 4
+}

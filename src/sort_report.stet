@@ -30,6 +30,7 @@ fn heading(plate: Sheet, classifier: Classifier) -> Text {
     "Misread letters allowed: {tolerance.first} in barcode1, {tolerance.second} in barcode2\n",
     check_report.closeness_warning(plate, :first, classifier.first),
     check_report.closeness_warning(plate, :second, classifier.second),
+    check_report.swap_warning(plate),
   ]
 
   lines.join("")

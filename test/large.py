@@ -97,6 +97,8 @@ def sort(source, out, **options):
 
 report = sort("reads.fastq", "from_file")
 sections = {part.split()[0]: part.splitlines() for part in report.split("\n\n")}
+[warning] = sections["Misread"][1:]  # Only the backward sample has a barcode of its own.
+assert warning.startswith("Warning: swaps can reach 1,535 of 1,536 samples unseen"), report
 assert sections["Reads"][0].split()[1] == f"{READS:,}", report
 assert sections["Reads"][3].split()[:2] == ["swapped", f"{swaps:,}"], report
 assert sections["Frequent"][0].endswith("(a count may be up to 1 too low)"), report
