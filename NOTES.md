@@ -1,7 +1,9 @@
 # Notes
 
 ## Open questions
-None.
+- **Should empty tags count as tags?** They do, as they always have in the report. So a lane whose
+  headers all end in `:+` is sorted with exit 0, and every read has an unknown tag. It could be
+  refused as having no tags.
 
 ## Rules that must always hold
 1. Every read lands in exactly one sample or the undecided pile, unchanged and in its order, just

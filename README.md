@@ -34,8 +34,17 @@ example's report includes:
       GACCTAGG+AGACTTGA  10  33.33%  soy + (unknown)
       GGGGGGGG+GGGGGGGG   1   3.33%  (unknown) + (unknown)
 
+The report warns if a column's two closest barcodes are only one or two letters apart. Both commands
+warn of swaps that can't be seen: with samples A+X, B+Y and A+Y, a swap between the first two is a
+read of the third.
+
 The exit code is 1 if samples clash, 2 for a bad option or input, and 3 if the output can't be written.
 If there are no reads, or none has tags, sort exits with 2 and saves nothing, even with `--force`.
+
+## Limits
+- Input that ends early, but between reads, can't be noticed. For gzip, that's only so if it also
+  ends between members.
+- Nor can a backward entry whose true pair is another sample's. That sample gets the reads of both.
 
 ## Speed
 On four cores, a lane of 10 million reads (3.7 GB) from 384 samples takes about as long as the disk
@@ -65,6 +74,8 @@ needs to write and sync that much, which was 2.3 to 2.5 s. `bench/make_lane.py` 
   sample has both. It's a swap exactly when it has two valid barcodes that no sample has together.
 - Even with `--force`, a sample never gets a read that fits another sample just as well.
 - If no samples clash, a read with no more misread letters than the tolerance reaches its own sample.
+- If a read with one sample's first barcode and another's second could land in a third, the sheet
+  gets a warning. That both commands print it, and its numbers, are only tested.
 
 **The tolerance**
 - The safe tolerance is the largest at which no two barcodes of a column are within twice that many
@@ -116,6 +127,9 @@ the gzip checks above. It also stops if the size or the time of the reads' file 
 - Whether a read that's neither a sample's nor a swap is counted as tied or as unknown.
 - Which damage the plain parser refuses, and that the first in the input is the one reported. That
   a read of 64 MB is sorted, and that one which never ends is refused.
+- That one read with tags is enough for a run, and that a run with none prints no report, exits
+  with 2 and removes its unfinished files.
+- The warning of close barcodes, and that a sheet with no unseen swaps gets no warning of them.
 - Reading the sheet, printing the right numbers and names in the reports, the counts of each unknown
   tag, and finding backward barcodes.
 - That the results are whole or absent after a kill, a power cut or a disk fault, that earlier
