@@ -169,9 +169,7 @@ pub proof fn reads_without_tags_are_untagged(counts: Counts, reads: [Read], sort
   require every each in reads { is_judged(each, sorter) and not rules.has_tags(each.text) }
   claim counts.untagged == counts.total()
 
-  unfold counts.describes(reads)
   prove every each in reads { each.verdict is :unknown } by {
-    unfold rules.has_tags(each.text)
     unfold rules.tag_of(each.text, :first, sorter.first.length)
     matching.unreadable_tag_is_unknown(
       sorter.first,

@@ -83,8 +83,10 @@ pub fn default_tolerance_of(sheet: Sheet, side: Side) -> u8 {
   claim result == rules.default_tolerance(sheet, side) and rules.is_safe(sheet, side, result)
 
   column = Panel(sheet, side)
-  proof safe_for_sheet(column, sheet, side, 0)
+
+  // Either answer is safe for the panel exactly when it's safe for the sheet.
   proof safe_for_sheet(column, sheet, side, 1)
+  proof safe_for_sheet(column, sheet, side, 0)
   min(column.safe_tolerance(), 1)
 }
 
