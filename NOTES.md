@@ -1,13 +1,13 @@
 # Notes
 
 ## Open questions
-- **Should empty tags count as tags?** They do, as they always have in the report. So a lane whose
-  headers all end in `:+` is sorted with exit 0, and every read has an unknown tag. It could be
-  refused as having no tags.
+- **Is a final `/1` or `/2` part of a header's tags?** The ticket only takes it off the name, and
+  asks for tags of the same text. So mates in the old style, `@r:ACGT+TTGA/1` and `@r:ACGT+TTGA/2`,
+  are refused as out of step. It could be left out of that comparison too.
 
 ## Rules that must always hold
-1. Every read lands in exactly one sample or the undecided pile, unchanged and in its order, just
-   where a plain version would put it.
+1. Every read lands in exactly one sample or the undecided pile, in its order, just where a plain
+   version would put it.
 2. A tie is never assigned to a sample.
 3. Two valid barcodes that belong to different samples are counted as a swap, and the read goes to
    neither sample.
@@ -22,6 +22,11 @@
 10. If a swap between two listed samples could land in a third, I'm warned.
 11. Unless I ask for more, no read reaches a sample with more than one misread letter in either tag.
 12. A run in which no read has tags never leaves results.
+13. Two mates always land in the same sample, or both in undecided, at the same place in its two
+    files.
+14. Files that are out of step never leave results.
+15. A sample's read loses only its tags' letters and their qualities, and an undecided read loses
+    nothing.
 
 ## Other rules
 - A barcode has 1 to 254 of A, C, G and T, in either case. The limit lets a distance fit in a byte.
@@ -33,12 +38,18 @@
 - Each tag is judged in its own column, since a swap can only be seen that way. So two samples whose
   first barcodes are nearly the same clash, however far apart their second ones are. Sharing a
   barcode exactly is no clash.
-- A header has tags if there's a `+` after its last colon. One read with tags, even unknown or
-  unreadable ones, is enough for a run to go on. Damage is reported before "no reads" or "no tags".
+- A header has tags if there's a `+` after its last colon, and that's not all there is. One read with
+  tags, even unknown or unreadable ones, is enough for a run to go on. Damage is reported before "no
+  reads" or "no tags".
+- Mates' names and tags are compared byte for byte, so case counts there. If only read 2's header
+  has tags, the pair has none. With `--tag1` and `--tag2`, only the names are compared.
+- Of a damaged read and a pair that's out of step, the earlier is reported. Within one pair, damage
+  comes first, and read 1's before read 2's.
+- Two inputs are the same if they're one file or one pipe. Two pipes that carry one file aren't.
 - In a tag, case is ignored, and anything but A, C, G or T is unreadable and counts as misread. A tag
   that's too long is cut to its barcodes' length, and one that's too short is padded as unreadable.
 - A tag with a tolerated misreading is a valid barcode, so it can be half of a swap.
-- Swaps, ties, unknown tags and reads with no tags in their header all go to `undecided.fastq`. A read
+- Swaps, ties, unknown tags and reads with no tags all go to the undecided pile. A read
   with one tied tag and one unknown tag is counted as unknown.
 - `--mismatches` has to be less than half of each column's length, even with `--force`.
 - With `--force`, the nearest barcode wins, whatever letters are unreadable. With barcodes `AAAAA`
@@ -49,7 +60,7 @@
 - A record may take up to 64 MB, so that damaged input with no newlines can't use up the memory.
 - A gzip file may have several members, and zeros or blanks after the last. Anything else there, or
   a wrong checksum, stops the run.
-- If the size or the time of the reads' file changes during a run, it stops and saves nothing.
+- If the size or the time of a file of reads changes during a run, it stops and saves nothing.
 - sort uses up to eight cores, or fewer if `STET_CORES` says so. It syncs its output as it goes, and
   with more than about 30 samples that syncs the whole file system, including what others wrote.
 - sort refuses to start if `DIR/sorted` exists. It works in `DIR/sorted.unfinished`, which a killed
