@@ -345,7 +345,8 @@ inline fn find_tags(bytes: [u8], start: Size, end: Size) -> (Size, Size)? {
     plain_fastq.tags_of(bytes[start..end]) is none
   }
 
-  tag_places(bytes, start, end)
+  (first, second) = try tag_places(bytes, start, end)
+  if end - first == 1 { none } else { (first, second) }
 }
 
 inline fn tag_places(bytes: [u8], start: Size, end: Size) -> (Size, Size)? {

@@ -13,7 +13,10 @@ test tags_in {
   "@r:ACGTAA+TTGCC"       => "ACGT+TTG"
   "@r:AC+T\r"             => "ACNN+TNN"
   "@r:ac.t+!Ng"           => "ACNT+NNG"
-  "@r:+"                  => "NNNN+NNN"
+  "@r:A+"                 => "ANNN+NNN"
+  "@r:+T"                 => "NNNN+TNN"
+  "@r:+"                  => none
+  "@r:+\r"                => none
   "@r 1:N:0:ACGT"         => none
   "@ACGT+TTG"             => none
 }

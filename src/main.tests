@@ -403,13 +403,15 @@ test "a lane with no tags is refused, but one read with unknown tags is enough" 
   })
 }
 
-table Header    | text: Str                    | has_tags: Bool {
-  name_only     | "@V300012345L1C001R001/1"    | false
-  sample_number | "@r 1:N:0:5"                 | false
-  one_tag       | "@r 1:N:0:ATCACGTT"          | false
-  known         | "@r 1:N:0:ATCACGTT+AGGCTATA" | true
-  swapped       | "@r 1:N:0:ATCACGTT+GCCTCTAT" | true
-  unreadable    | "@r 1:N:0:NNNNNNNN+NNNNNNNN" | true
+table Header    | text: Str                              | has_tags: Bool {
+  name_only     | "@V300012345L1C001R001/1"              | false
+  sample_number | "@r 1:N:0:5"                           | false
+  one_tag       | "@r 1:N:0:ATCACGTT"                    | false
+  empty_tags    | "@A00123:456:HXYZ2DSX5:1:1101 1:N:0:+" | false
+  one_empty_tag | "@r 1:N:0:ATCACGTT+"                   | true
+  known         | "@r 1:N:0:ATCACGTT+AGGCTATA"           | true
+  swapped       | "@r 1:N:0:ATCACGTT+GCCTCTAT"           | true
+  unreadable    | "@r 1:N:0:NNNNNNNN+NNNNNNNN"           | true
 }
 
 type Headers = List<Header> where it.size <= 3

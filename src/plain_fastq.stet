@@ -59,10 +59,11 @@ fn next_line(bytes: [u8], edit at: Size) -> [u8]? {
   if line.last() == '\r' { line[..line.size - 1] } else { line }
 }
 
-// The tags follow the header's last colon, with a + between them.
+// The tags follow the header's last colon, with a + between them. At most one may be empty.
 pub fn tags_of(header: [u8]) -> ([u8], [u8])? {
-  (first, second) = header[try header.find_last(':') + 1..].cut('+')
-  (first, try second)
+  (first, rest) = header[try header.find_last(':') + 1..].cut('+')
+  second = try rest
+  if first.is_empty() and second.is_empty() { none } else { (first, second) }
 }
 
 fn add_tag(edit tags: List<u8>, tag: [u8], length: Length) {

@@ -42,11 +42,12 @@ pub spec fn header_of(record: [u8]) -> [u8] {
   if line.last() == '\r' { line[..line.size - 1] } else { line }
 }
 
-// The tags follow the header's last colon, with a + between them.
+// The tags follow the header's last colon, with a + between them. At most one may be empty.
 spec fn written_tags(record: [u8]) -> ([u8], [u8])? {
   header = header_of(record)
   tags = header[try header.find_last(':') + 1..]
   plus = try tags.find('+')
+  if tags.size == 1 { return none }
   (tags[..plus], tags[plus + 1..])
 }
 
