@@ -18,6 +18,12 @@ pub table Problem | message: Str {
   too_long        | "this read doesn't end within 64 MB"
 }
 
+// The two reads of a pair, and their files. A single read counts as read 1.
+pub table Mate | number: Int {
+  read1        | 1
+  read2        | 2
+}
+
 pub data Damaged { line: Int, problem: Problem }
 
 // `buffer[start..end]` is whole lines, the first of which should start a record. A buffer keeps its
@@ -182,6 +188,14 @@ simd fn count_lines(bytes: [u8]) -> Int { bytes.count(byte => byte == '\n') }
 pub data Record { start: Size, end: Size, has_tags: Bool }
 
 pub spec fn Record.text(self, bytes: [u8]) -> [u8] { bytes.slice(@start, @end) else [] }
+
+// Returns the first line, without its LF or CR LF.
+pub fn first_line(text: [u8]) -> [u8] {
+  claim result == rules.header_of(text)
+
+  line = text[..text.find('\n') else text.size]
+  if line.last() == '\r' { line[..line.size - 1] } else { line }
+}
 
 // The records are whole, and follow one another from `start` with nothing between them.
 pub spec fn are_in_a_row(records: [Record], bytes: [u8], start: Int) -> Bool {

@@ -3,6 +3,8 @@
 // None of this is compiled. The parser and the classifier are proved to follow it.
 import ./barcode { Length, differences }
 import ./pairing { Verdict }
+import ./fastq { Mate }
+import ./places { Place, Places }
 import ./plain_fastq { tidied }
 import ./sharing { Tolerance }
 import ./sheet { Sample, Sheet, Side }
@@ -64,6 +66,54 @@ pub spec fn tag_of(record: [u8], side: Side, length: Length) -> [u8] {
 
   (first, second) = written_tags(record) else ([], [])
   tidied(if side is :first { first } else { second }, length)
+}
+
+// The first line, with its ending.
+pub spec fn whole_line(text: [u8]) -> [u8] {
+  opaque
+
+  claim result.size <= text.size
+
+  if text.find('\n') is some(newline) { text[..newline + 1] } else { text }
+}
+
+pub spec fn after_line(text: [u8]) -> [u8] { text[whole_line(text).size..] }
+
+// A tag inside a read has to fit wholly in the letters, which are the record's second line.
+pub spec fn tag_inside(place: Place, read1: [u8], read2: [u8]) -> [u8]? {
+  letters = header_of(after_line(if place.mate is :read1 { read1 } else { read2 }))
+  letters.slice(place.start, place.start + place.length)
+}
+
+pub spec fn tags_inside(inside: Places, read1: [u8], read2: [u8]) -> ([u8], [u8])? {
+  opaque
+
+  (try tag_inside(inside.first, read1, read2), try tag_inside(inside.second, read1, read2))
+}
+
+pub spec fn is_in_tag(place: Place, mate: Mate, at: Int) -> Bool {
+  place.mate == mate and place.start <= at < place.start + place.length
+}
+
+// Every byte of a line whose position isn't in a tag, in order.
+pub spec fn outside_tags(line: [u8], inside: Places, mate: Mate) -> [u8] {
+  last = line.last() else return []
+  at = line.size - 1
+  before = outside_tags(line[..at], inside, mate)
+  is_lost = is_in_tag(inside.first, mate, at) or is_in_tag(inside.second, mate, at)
+  if is_lost { before } else { before + [last] }
+}
+
+// Only the letters and the qualities lose anything.
+pub spec fn without_tags(record: [u8], inside: Places, mate: Mate) -> [u8] {
+  opaque
+
+  from_letters = after_line(record)
+  from_plus = after_line(from_letters)
+  whole_line(record)
+    + outside_tags(whole_line(from_letters), inside, mate)
+    + whole_line(from_plus)
+    + outside_tags(after_line(from_plus), inside, mate)
 }
 
 pub spec fn misread(tag: [u8], sample: Sample, side: Side) -> Int {

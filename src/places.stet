@@ -1,0 +1,99 @@
+// Tags that are letters of the reads themselves: where they are, and cutting them out.
+import ./barcode { Length }
+import ./fastq { Mate }
+import ./rules
+
+// Where a tag starts. It's written as READ:POSITION, which counts from 1, but `start` counts
+// from 0.
+pub data Position { mate: Mate, start: Size }
+
+pub Position is Shown {
+  fn text(self) -> Text { "{@mate.number}:{@start + 1}" }
+}
+
+pub Position is FromText {
+  misfit = "must be READ:POSITION, as in 2:151. READ is 1 or 2, and positions count from 1"
+
+  fn read(text: Str) -> Position? {
+    (number, rest) = text.cut(':')
+    mate = try Mate.all.first_where(each => "{each.number}" == number)
+    position = try Size.of(try (try rest).parse_digits(10))
+    Position { mate, start: try Size.of(position - 1) }
+  }
+}
+
+// The letters that one tag takes up.
+pub data Place { mate: Mate, start: Size, length: Length }
+
+pub fn Position.with_length(self, length: Length) -> Place {
+  Place { mate: @mate, start: @start, length }
+}
+
+pub fn Place.end(self) -> Int { @start + @length }
+
+// The places of the tags for barcode1 and barcode2.
+pub type Places { pub readonly first: Place, pub readonly second: Place }
+  claim not overlap(@first, @second)
+
+fn overlap(a: Place, b: Place) -> Bool {
+  a.mate == b.mate and a.start < b.end() and b.start < a.end()
+}
+
+// Returns none if the tags would share a letter.
+pub fn Places.of(first: Place, second: Place) -> Places? {
+  if overlap(first, second) { none } else { Places { first, second } }
+}
+
+// Returns the tags in a pair's records, if both fit. A single read's `read2` is empty.
+pub fn Places.tags_of(self, read1: [u8], read2: [u8]) -> ([u8], [u8])? {
+  claim result == rules.tags_inside(self, read1, read2)
+
+  (try @first.tag_of(read1, read2), try @second.tag_of(read1, read2))
+}
+
+fn Place.tag_of(self, read1: [u8], read2: [u8]) -> [u8]? {
+  claim result == rules.tag_inside(self, read1, read2)
+
+  (_, rest) = split_line(if @mate is :read1 { read1 } else { read2 })
+  fastq.first_line(rest).slice(@start, @end())
+}
+
+// Returns the first line, with its ending, and the rest.
+fn split_line(text: [u8]) -> ([u8], [u8]) {
+  claim result.0 == rules.whole_line(text) and result.1 == rules.after_line(text)
+
+  newline = text.find('\n') else return (text, [])
+  (text[..newline + 1], text[newline + 1..])
+}
+
+// Adds a record to `out`, without the letters and the qualities of the tags that are in it.
+pub fn Places.add_without_tags(self, edit out: List<u8>, record: [u8], mate: Mate) {
+  claim out == old out + rules.without_tags(record, self, mate)
+
+  (header, after_header) = split_line(record)
+  (letters, after_letters) = split_line(after_header)
+  (plus, qualities) = split_line(after_letters)
+  out.extend(header)
+  @add_line(edit out, letters, mate)
+  out.extend(plus)
+  @add_line(edit out, qualities, mate)
+}
+
+fn Places.add_line(self, edit out: List<u8>, line: [u8], mate: Mate) {
+  claim out == old out + rules.outside_tags(line, self, mate)
+
+  (earlier, later) = if @first.start < @second.start {
+    (@first, @second)
+  } else {
+    (@second, @first)
+  }
+
+  var done = 0
+  for place in [earlier, later] {
+    if place.mate != mate { continue }
+    out.extend(line[done..place.start])
+    done = place.end()
+  }
+
+  out.extend(line[done..])
+}
