@@ -1,47 +1,34 @@
 // Judges one chunk of reads. Chunks don't depend on each other, so each core takes one.
 import ./classifier { Classifier }
-import ./fastq { Record }
+import ./fastq { Chunk }
 import ./matching
 import ./pairing { Pair, Verdict }
+import ./places { Places }
 import ./rules { Read }
+import ./stretch { Stretch }
+import ./tagging { Tagged }
 
 pub type Batch {
-  pub readonly bytes: List<u8>,  // the chunk's buffer
-  pub readonly start: Size,      // where the chunk is in the whole input
-  pub readonly end: Size,
-  pub readonly is_last: Bool,
-  pub readonly records: List<Record>,
-  pub readonly verdicts: List<Verdict>,
-  pub readonly first_blank_line: Int?,  // if the chunk ends with blank lines
+  pub readonly read1: Stretch,
   pub readonly counts: Counts,
   pub readonly swaps: List<Pair>,
 
   // The tags of the unknown and tied reads, as FIRST+SECOND, which takes `tags_size` bytes.
   pub readonly unknown_tags: List<u8>,
   pub readonly tags_size: Size,
-
-  // The chunk is these reads, and then these blanks.
-  pub readonly reads: ProofOnly<List<Read>>,
-  pub readonly blanks: ProofOnly<List<u8>>,
 }
-  claim @reads.size == @records.size == @verdicts.size and every at, each in @reads {
-    each.text == @records[at].text(@bytes) and each.verdict == @verdicts[at]
+  claim @counts.describes(@read1.reads)
+  claim every pair: Pair {
+    @swaps.count(each => each == pair) == swaps_in(@read1.reads, pair)
   }
-
-  claim rules.is_blank(@blanks) and @blanks.is_empty() == (@first_blank_line is none)
-  claim @end - @start == rules.text_of(@reads).size + @blanks.size
-  claim @counts.describes(@reads)
-  claim every pair: Pair { @swaps.count(each => each == pair) == swaps_in(@reads, pair) }
-
-pub spec fn Batch.text(self) -> [u8] { rules.text_of(@reads) + @blanks }
 
 pub spec fn swaps_in(reads: [Read], pair: Pair) -> Int {
   reads.count(each => each.verdict == :swap(pair))
 }
 
 pub fn Batch.into_buffer(take self) -> List<u8> {
-  Batch { bytes, .. } = take self
-  bytes
+  Batch { read1, .. } = take self
+  read1.into_buffer()
 }
 
 pub data Counts {
@@ -61,8 +48,8 @@ pub spec fn Counts.describes(self, reads: [Read]) -> Bool {
   })
     and @swapped == reads.count(each => each.verdict is :swap(_))
     and @tied == reads.count(each => each.verdict is :tie)
-    and @unknown == reads.count(each => each.verdict is :unknown and rules.has_tags(each.text))
-    and @untagged == reads.count(each => each.verdict is :unknown and not rules.has_tags(each.text))
+    and @unknown == reads.count(each => each.verdict is :unknown and each.has_tags)
+    and @untagged == reads.count(each => each.verdict is :unknown and not each.has_tags)
     and @by_sample.sum() + @swapped + @tied + @unknown + @untagged == reads.size
 }
 
@@ -110,84 +97,82 @@ pub proof fn counts_add_up(sum: Counts, a: Counts, earlier: [Read], b: Counts, l
   unfold sum.describes(earlier + later)
 }
 
-pub fn judge(classifier: Classifier, take chunk: fastq.Chunk) -> Batch {
-  claim if succeeds { result.is_from(chunk, classifier) }
+// The tags are `inside` the reads, or else in their headers.
+pub fn judge(classifier: Classifier, inside: Places?, take chunk: Chunk) -> Batch {
+  claim if succeeds { result.is_from(chunk, classifier, inside) }
 
-  (first_length, second_length) = (classifier.first.length, classifier.second.length)
-  parsed = fastq.parse(chunk, first_length, second_length)
-  spec bytes = chunk.buffer[..chunk.end]
-  verdicts = classifier.classify(parsed.first_tags, parsed.second_tags)
-  prove verdicts.size == parsed.records.size
-  spec reads = range_list(0, verdicts.size)
-    .map(at => Read { text: parsed.records[at].text(bytes), verdict: verdicts[at] })
-  prove every at, each in reads {
-    each.text == parsed.records[at].text(bytes) and each.verdict == verdicts[at]
-  }
-
-  prove every each in reads { rules.is_record(each.text) and is_judged(each, classifier) }
-  proof fastq.join_up(reads, parsed.records, bytes, chunk.start, reads.size)
-  (counts, swaps, unknown_tags) = count_up(classifier, parsed, verdicts, proof_only(reads))
-
-  records_end = parsed.records.last()?.end else chunk.start
-  ends_blank = records_end < chunk.end
-  Batch {
-    first_blank_line: if ends_blank { chunk.lines_before + 4 * verdicts.size + 1 } else { none },
-    start: chunk.bytes_before,
-    end: chunk.bytes_before + chunk.end - chunk.start,
-    is_last: chunk.is_last,
-    reads: proof_only(reads),
-    blanks: proof_only(bytes[records_end..]),
-    bytes: chunk.into_buffer(),
-    records: take parsed.records,
-    verdicts,
-    counts,
-    swaps,
-    unknown_tags,
-    tags_size: first_length + 1 + second_length,
-  }
+  lengths = (classifier.first.length, classifier.second.length)
+  parsed = fastq.parse(chunk, lengths.0, lengths.1)
+  tags = tagging.find_tags(inside, lengths, chunk.buffer[..chunk.end], parsed, [], [])
+  verdicts = classifier.classify(tags.first, tags.second)
+  read1 = Stretch(chunk, take parsed.records, proof_only(tags.has_tags), verdicts, inside, :read1)
+  (counts, swaps, unknown_tags) = count_up(classifier, tags, read1.verdicts, read1.reads)
+  Batch { read1, counts, swaps, unknown_tags, tags_size: lengths.0 + 1 + lengths.1 }
 }
 
-// The reads are all of the chunk but its last blanks, and each is judged by its own header.
-pub spec fn Batch.is_from(self, chunk: fastq.Chunk, classifier: Classifier) -> Bool {
-  @text() == chunk.text()
-    and @start == chunk.bytes_before
-    and @is_last == chunk.is_last
-    and every each in @reads { rules.is_record(each.text) and is_judged(each, classifier) }
+// The reads are those of the chunk, and each is judged by its own tags.
+pub spec fn Batch.is_from(self, chunk: Chunk, classifier: Classifier, inside: Places?) -> Bool {
+  @read1.is_from(chunk, inside, :read1)
+    and every each in @read1.reads { is_judged(each, [], classifier, inside) }
 }
 
-spec fn is_judged(each: Read, classifier: Classifier) -> Bool {
-  classifier.gives(
-    each.verdict,
-    rules.tag_of(each.text, :first, classifier.first.length),
-    rules.tag_of(each.text, :second, classifier.second.length),
-  )
+spec fn is_judged(each: Read, mate: [u8], classifier: Classifier, inside: Places?) -> Bool {
+  each.has_tags == rules.pair_has_tags(inside, each.text, mate)
+    and classifier.gives(
+      each.verdict,
+      rules.tag_of_pair(inside, each.text, mate, :first, classifier.first.length),
+      rules.tag_of_pair(inside, each.text, mate, :second, classifier.second.length),
+    )
 }
 
 // Missing tags are matched as unreadable ones, but that never puts their reads in another count.
-pub proof fn reads_without_tags_are_untagged(counts: Counts, reads: [Read], sorter: Classifier) {
+proof fn read_without_tags_is_untagged(
+  each: Read,
+  mate: [u8],
+  sorter: Classifier,
+  inside: Places?,
+) {
+  require sorter.tolerance.first < sorter.first.length, is_judged(each, mate, sorter, inside)
+  require not rules.pair_has_tags(inside, each.text, mate)
+  claim each.verdict is :unknown and not each.has_tags
+
+  unfold rules.tag_of(each.text, :first, sorter.first.length)
+  matching.unreadable_tag_is_unknown(
+    sorter.first,
+    rules.tag_of_pair(inside, each.text, mate, :first, sorter.first.length),
+    sorter.tolerance.first,
+  )
+}
+
+pub proof fn reads_without_tags_are_untagged(
+  counts: Counts,
+  reads: [Read],
+  mates: [List<u8>],
+  sorter: Classifier,
+  inside: Places?,
+) {
   require sorter.tolerance.first < sorter.first.length, counts.describes(reads)
-  require every each in reads { is_judged(each, sorter) and not rules.has_tags(each.text) }
+  require mates.size == reads.size and every at, each in reads {
+    is_judged(each, mates[at], sorter, inside)
+      and not rules.pair_has_tags(inside, each.text, mates[at])
+  }
+
   claim counts.untagged == counts.total()
 
-  prove every each in reads { each.verdict is :unknown } by {
-    unfold rules.tag_of(each.text, :first, sorter.first.length)
-    matching.unreadable_tag_is_unknown(
-      sorter.first,
-      rules.tag_of(each.text, :first, sorter.first.length),
-      sorter.tolerance.first,
-    )
+  prove every at, each in reads { each.verdict is :unknown and not each.has_tags } by {
+    read_without_tags_is_untagged(each, mates[at], sorter, inside)
   }
 }
 
 // Returns the counts, the swaps and the unknown tags.
 fn count_up(
   classifier: Classifier,
-  parsed: fastq.Parsed,
+  tags: Tagged,
   verdicts: [Verdict],
   reads: ProofOnly<List<Read>>,
 ) -> (Counts, List<Pair>, List<u8>) {
-  proved require reads.size == verdicts.size == parsed.records.size and every at, each in reads {
-    each.verdict == verdicts[at] and rules.has_tags(each.text) == parsed.records[at].has_tags
+  proved require reads.size == verdicts.size == tags.has_tags.size and every at, each in reads {
+    each.verdict == verdicts[at] and each.has_tags == tags.has_tags[at]
   }
 
   claim result.0.describes(reads)
@@ -208,12 +193,12 @@ fn count_up(
         counts.swapped += 1
         swaps.push(pair)
       }
-      :unknown if not parsed.records[at].has_tags => counts.untagged += 1
+      :unknown if not tags.has_tags[at] => counts.untagged += 1
       :tie | :unknown => {
         if verdict is :tie { counts.tied += 1 } else { counts.unknown += 1 }
-        unknown_tags.extend(parsed.first_tags.chunk(at, classifier.first.length))
+        unknown_tags.extend(tags.first.chunk(at, classifier.first.length))
         unknown_tags.push('+')
-        unknown_tags.extend(parsed.second_tags.chunk(at, classifier.second.length))
+        unknown_tags.extend(tags.second.chunk(at, classifier.second.length))
       }
     }
   }

@@ -48,7 +48,8 @@ pub fn Dealer.accept(self, take outcome: Outcome) -> Batch {
   claim if outcome is :judged(judged) and @can_take(judged) { succeeds }
 
   // Only the input's end may be blank, and a chunk can't tell if that's where it is.
-  has_text = outcome is :damaged(_) or (outcome is :judged(next) and not next.records.is_empty())
+  has_text =
+    outcome is :damaged(_) or (outcome is :judged(next) and not next.read1.records.is_empty())
   if @first_blank_line is some(line) and has_text { fail Damaged { line, problem: :no_header } }
 
   match take outcome {
@@ -59,41 +60,44 @@ pub fn Dealer.accept(self, take outcome: Outcome) -> Batch {
 }
 
 pub spec fn Dealer.can_take(self, judged: Batch) -> Bool {
-  @blanks.is_empty() or judged.reads.is_empty()
+  @blanks.is_empty() or judged.read1.reads.is_empty()
 }
 
 // Counts the next chunk, deals its reads, and returns the blocks that have filled. It uses the
 // memory of those that have been `written` again.
 pub fn Dealer.deal(edit self, judged: Batch, take written: List<Block>) -> List<Block> {
   // Proofs can't follow a chunk from core to core, so its place is checked here and in `finish`.
-  require judged.start == @position and not @has_ended
+  require judged.read1.start == @position and not @has_ended
   proved require @can_take(judged)
-  claim @text() == (old self).text() + judged.text() and @reads == old @reads + judged.reads
-  claim @position == judged.end and @has_ended == judged.is_last
+  claim @text() == (old self).text() + judged.read1.text()
+    and @reads == old @reads + judged.read1.reads
+  claim @position == judged.read1.end and @has_ended == judged.read1.is_last
   claim @piles.given == old @piles.given + result
   claim @piles.sample_count() == (old @piles).sample_count()
 
   spec earlier = @findings.counts
   @findings.add(judged)
-  proof batch.counts_add_up(@findings.counts, earlier, @reads, judged.counts, judged.reads)
+  proof batch.counts_add_up(@findings.counts, earlier, @reads, judged.counts, judged.read1.reads)
   @piles.recycle(written)
-  full = @piles.deal(judged.bytes, judged.records, judged.verdicts)
+  full = @piles.deal(judged.read1.bytes, judged.read1.records, judged.read1.verdicts)
   prove every pile in 0..@piles.sample_count() + 1 {
-    @piles.contents(pile) == file_of(@reads + judged.reads, pile, @piles.sample_count())
+    @piles.contents(pile) == file_of(@reads + judged.read1.reads, pile, @piles.sample_count())
   } by {
-    dealt_is_file(judged, pile, @piles.sample_count(), judged.reads.size)
+    dealt_is_file(judged, pile, @piles.sample_count(), judged.read1.reads.size)
   }
 
-  @first_blank_line = @first_blank_line else judged.first_blank_line
-  (@position, @has_ended) = (judged.end, judged.is_last)
-  (@reads, @blanks) = (proof_only(@reads + judged.reads), proof_only(@blanks + judged.blanks))
+  @first_blank_line = @first_blank_line else judged.read1.first_blank_line
+  (@position, @has_ended) = (judged.read1.end, judged.read1.is_last)
+  (@reads, @blanks) =
+    (proof_only(@reads + judged.read1.reads), proof_only(@blanks + judged.read1.blanks))
   full
 }
 
 proof fn dealt_is_file(judged: Batch, pile: Int, sample_count: Int, n: Size) {
-  require n <= judged.reads.size
-  claim piles.dealt(judged.bytes, judged.records, judged.verdicts, pile, sample_count, n)
-    == file_of(judged.reads[..n], pile, sample_count)
+  require n <= judged.read1.reads.size
+  claim piles.dealt(
+    judged.read1.bytes, judged.read1.records, judged.read1.verdicts, pile, sample_count, n,
+  ) == file_of(judged.read1.reads[..n], pile, sample_count)
 
   if n > 0 { dealt_is_file(judged, pile, sample_count, n - 1) }
 }

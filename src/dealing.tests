@@ -28,7 +28,7 @@ fn deal_in(order: [Size]) -> Int {
   sorter = Classifier(plate, Tolerance { first: 0, second: 0 })
   var dealer = Dealer(plate, 16)
   for at in order {
-    _ = dealer.deal(dealer.accept(:judged(batch.judge(sorter, three_chunks()[at]))), [])
+    _ = dealer.deal(dealer.accept(:judged(batch.judge(sorter, none, three_chunks()[at]))), [])
   }
 
   dealer.finish().1.counts.total()

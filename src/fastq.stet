@@ -240,20 +240,24 @@ pub spec fn are_tags_of(
 // cut or padded with N to the length of its column's barcodes.
 pub data Parsed { records: List<Record>, first_tags: List<u8>, second_tags: List<u8> }
 
+pub spec fn Parsed.has_header_tags(
+  self,
+  bytes: [u8],
+  first_length: Length,
+  second_length: Length,
+) -> Bool {
+  are_tags_of(@first_tags, @records, bytes, :first, first_length)
+    and are_tags_of(@second_tags, @records, bytes, :second, second_length)
+    and every record in @records { record.has_tags == rules.has_tags(record.text(bytes)) }
+}
+
 // Works 32 bytes at a time. plain_fastq.stet is the easier one to read.
 pub simd fn parse(chunk: Chunk, first_length: Length, second_length: Length) -> Parsed
     fails Damaged {
   claim same as plain_fastq.parse
   spec whole = chunk.buffer[..chunk.end]
   claim if succeeds { cover(result.records, whole, chunk.start) }
-  claim if succeeds {
-    are_tags_of(result.first_tags, result.records, whole, :first, first_length)
-      and are_tags_of(result.second_tags, result.records, whole, :second, second_length)
-  }
-
-  claim if succeeds {
-    every record in result.records { record.has_tags == rules.has_tags(record.text(whole)) }
-  }
+  claim if succeeds { result.has_header_tags(whole, first_length, second_length) }
 
   bytes = chunk.buffer[..chunk.end]
   var records = List<Record>(), first_tags = Tags(first_length), second_tags = Tags(second_length)
@@ -383,10 +387,10 @@ inline fn tag_places(bytes: [u8], start: Size, end: Size) -> (Size, Size)? {
 }
 
 // One column's tags are `letters[..size]`. The rest is room to copy a whole vector at a time.
-type Tags { length: Length, letters: List<u8> = [], size: Size = 0 }
+pub type Tags { length: Length, letters: List<u8> = [], size: Size = 0 }
   claim @size <= @letters.size
 
-spec fn Tags.tidied(self) -> [u8] {
+pub spec fn Tags.tidied(self) -> [u8] {
   opaque
 
   claim result.size == @size
@@ -395,9 +399,9 @@ spec fn Tags.tidied(self) -> [u8] {
   @letters[..@size].map(letter => tidied_letter(letter))
 }
 
-fn Tags.new(length: Length) -> Tags { Tags { length } }
+pub fn Tags.new(length: Length) -> Tags { Tags { length } }
 
-inline fn Tags.add(edit self, bytes: [u8], start: Size, end: Size) {
+pub inline fn Tags.add(edit self, bytes: [u8], start: Size, end: Size) {
   proved require end <= bytes.size
   claim @length == old @length
   claim @tidied() == (old self).tidied() + tidied(bytes.slice(start, end) else [], @length)
@@ -414,7 +418,7 @@ inline fn Tags.add(edit self, bytes: [u8], start: Size, end: Size) {
   @size += @length
 }
 
-fn Tags.finish(take self) -> List<u8> {
+pub fn Tags.finish(take self) -> List<u8> {
   claim result == @tidied()
 
   var letters = take @letters

@@ -30,7 +30,8 @@ pub fn Findings.new(plate: Sheet) -> Findings {
 pub fn Findings.add(edit self, sorted: Batch) {
   claim @counts.is_sum_of(old @counts, sorted.counts)
   claim every pair: Pair {
-    (@swaps.get(pair) else 0) == ((old @swaps).get(pair) else 0) + swaps_in(sorted.reads, pair)
+    (@swaps.get(pair) else 0)
+      == ((old @swaps).get(pair) else 0) + swaps_in(sorted.read1.reads, pair)
   }
 
   @counts.add(sorted.counts)

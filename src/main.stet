@@ -10,6 +10,7 @@ import ./input
 import ./output
 import ./panel
 import ./pipeline
+import ./places { Places, Position }
 import ./rules
 import ./sharing { Tolerance }
 import ./sheet { Sheet, Side }
@@ -29,6 +30,11 @@ data CheckOptions {
 data SortOptions {
   out: cli.File,  // the results go in DIR/sorted
 
+  // where barcode1's tag starts, if the tags are letters of the reads.
+  // READ is 1 or 2, and positions count from 1
+  tag1: Position?,
+  tag2: Position?,  // the same for barcode2. Give both or neither
+
   // the misread letters to allow in each tag (by default 1 if that's safe,
   // and else 0). "Safe" only covers the listed samples, so allowing more
   // may let in the reads of unlisted ones
@@ -38,7 +44,13 @@ data SortOptions {
 
 Command is cli.Cli
 CheckOptions is cli.Cli { mismatches as "-m --mismatches N" }
-SortOptions is cli.Cli { out as "-o --out DIR", mismatches as "-m --mismatches N" }
+
+SortOptions is cli.Cli {
+  out as "-o --out DIR",
+  tag1 as "--tag1 READ:POSITION",
+  tag2 as "--tag2 READ:POSITION",
+  mismatches as "-m --mismatches N"
+}
 
 // Only the cutter can say that the input has ended, which it does once any gzip data has been
 // checked.
@@ -124,17 +136,39 @@ fn choose_tolerance(plate: Sheet, asked: u8?, force: Bool) -> Tolerance {
   tolerance
 }
 
-fn check_some_read_has_tags(reads: cli.FileOrDash, counts: Counts) {
+// Returns none if the tags are in the headers.
+fn choose_places(plate: Sheet, options: SortOptions) -> Places? {
+  if options.tag1 is none and options.tag2 is none { return none }
+  (some(first), some(second)) =
+    (options.tag1, options.tag2) else fail bad_input("give both --tag1 and --tag2, or neither")
+
+  if first.mate is :read2 or second.mate is :read2 {
+    fail bad_input("a tag can only be in read 2 if you give --mates")
+  }
+
+  lengths = (plate.length(:first), plate.length(:second))
+  Places.of(first.with_length(lengths.0), second.with_length(lengths.1)) else {
+    sizes = "{lengths.0} and {lengths.1} letters"
+    fail bad_input("--tag1 {first} and --tag2 {second} overlap, as the tags have {sizes}")
+  }
+}
+
+fn check_some_read_has_tags(reads: cli.FileOrDash, options: SortOptions, counts: Counts) {
   if counts.untagged < counts.total() { return }
   if counts.total() == 0 { fail bad_input("{reads.text()}: there are no reads") }
-  advice = "A header should look like @read1 1:N:0:ATCACGTT+AGGCTATA"
+  advice: Text = if options.tag1 is some(first) and options.tag2 is some(second) {
+    "They're all too short for the positions in --tag1 {first} and --tag2 {second}"
+  } else {
+    "A header should look like @read1 1:N:0:ATCACGTT+AGGCTATA"
+  }
+
   fail bad_input("{reads.text()}: the reads have no tags. {advice}")
 }
 
 fn sort(sheet_file: cli.File, reads: cli.FileOrDash, options: SortOptions) -> u8 {
   // Reads are judged by the sheet that was loaded, and by the tolerance that was asked for or else
   // the default. Unless the user insists, they're only sorted if no two samples clash.
-  claim before pipeline.sort_reads(sheet_used, sorter, _, _, _) {
+  claim before pipeline.sort_reads(sheet_used, sorter, _, _, _, _) {
     (any load_sheet(_) returned loaded { loaded == sheet_used })
       and sorter.sheet == sheet_used
       and is_tolerance_for(sheet_used, options.mismatches, sorter.tolerance)
@@ -142,7 +176,7 @@ fn sort(sheet_file: cli.File, reads: cli.FileOrDash, options: SortOptions) -> u8
   }
 
   // Unless the user asks for more, no read reaches a sample with two misread letters in a tag.
-  claim before pipeline.sort_reads(_, sorter, _, _, _) {
+  claim before pipeline.sort_reads(_, sorter, _, _, _, _) {
     rules.only_takes_reads_within(sorter.sheet, sorter.tolerance, options.mismatches else 1)
   }
 
@@ -154,7 +188,7 @@ fn sort(sheet_file: cli.File, reads: cli.FileOrDash, options: SortOptions) -> u8
 
   // A run in which no read has tags never leaves results.
   claim before io.rename_new(_, _, _) {
-    any pipeline.sort_reads(_, _, _, _, _) returned found {
+    any pipeline.sort_reads(_, _, _, _, _, _) returned found {
       found.counts.untagged < found.counts.total()
     }
   }
@@ -162,20 +196,22 @@ fn sort(sheet_file: cli.File, reads: cli.FileOrDash, options: SortOptions) -> u8
   claim if succeeds { io.rename_new returned _ }
 
   plate = load_sheet(sheet_file)
+  inside = choose_places(plate, options)
   classifier = Classifier(plate, choose_tolerance(plate, options.mismatches, options.force))
   source = input.open(reads.path()) catch e { fail unreadable(reads, e) }
   sheet_stat = io.stat(sheet_file.path()) catch e { fail bad_input(e.unquoted()) }
   inputs = [sheet_stat, source.when_opened].filter_map(stat => stat)
   report = output.save_folder(options.out.path(), inputs, folder => {
     sizes = pipeline.sizes_for(plate)
-    findings = pipeline.sort_reads(plate, classifier, source, folder, sizes) catch e {
+    findings = pipeline.sort_reads(plate, classifier, inside, source, folder, sizes) catch e {
       source.check_unchanged()  // A file that's changing may look damaged.
       fail e
     }
 
     source.check_unchanged()
-    check_some_read_has_tags(reads, findings.counts)
-    text = sort_report.render(plate, classifier, findings)
+    check_some_read_has_tags(reads, options, findings.counts)
+    kind = sort_report.Kind { has_tags_inside: inside is not none }
+    text = sort_report.render(plate, classifier, findings, kind)
     io.save("{folder}/report.txt", text)
     text
   }) catch e {

@@ -448,7 +448,7 @@ test "a run leaves results exactly when nothing is damaged and some read has tag
       no_tags
     }
 
-    saved = main_host().edit_disk(disk => disk.files.count((path, _) => path.contains("run/")))
+    saved = files_saved()
     if problem is some(message) {
       expect outcome == refused(2, "{name}: {message}") and saved == 0
     } else {
@@ -536,4 +536,74 @@ fn file_of(reads: [Text], is_gzipped: Bool) -> List<u8> {
 
 fn maize_and_rice(folder: Str) -> Text? {
   (try read_file("{folder}/maize.fastq")) + try read_file("{folder}/rice.fastq")
+}
+
+fn record(header: Str, letters: Str) -> Text {
+  "@{header}\n{letters}\n+\n{"ABCDEFGHI".repeat(3).first_bytes(letters.size)}\n"
+}
+
+test "tags inside reads are judged in place of the headers', and cut out of a sample's reads"
+    with scenarios {
+  with_sheet("sample,barcode1,barcode2\nrice,ATCACGTT,AGGCTA\nmaize,CGATGTAC,GCCTCT\n", () => {
+    reads = [
+      record("s1 1:N:0:CGATGTAC+GCCTCT", "AGGCTACCATCACGTTACGT"),
+      record("s2", "aggctaGGatcacgtt"),
+      record("s3", "GCCTCATTCGATGTACA"),
+      record("s4 1:N:0:ATCACGTT+AGGCTA", "AGGCTACC"),
+      record("s5", "AGNNTACCATCACGTTAC"),
+    ]
+    write_file("in.fq", reads.join(""))
+    expect run_command("sort sheet.csv in.fq --tag1 1:9 --tag2 1:1 --out run") == CommandResult {
+      stdout: """
+        Misread letters allowed: 1 in barcode1, 1 in barcode2
+
+        Reads                   5  100.00%
+          in a sample           3   60.00%
+          undecided             2   40.00%
+            swapped             0    0.00%
+            tied                0    0.00%
+            unknown tag         1   20.00%
+            too short for tags  1   20.00%
+
+        Frequent unknown tags
+          ATCACGTT+AGNNTA  1  20.00%  rice + (unknown)
+
+        Samples
+          rice   2  40.00%
+          maize  1  20.00%
+
+        """,
+    }
+
+    expect read_file("run/sorted/rice.fastq")
+      == "@s1 1:N:0:CGATGTAC+GCCTCT\nCCACGT\n+\nGHHIAB\n@s2\nGG\n+\nGH\n"
+    expect read_file("run/sorted/maize.fastq") == "@s3\nTTA\n+\nGHH\n"
+    expect read_file("run/sorted/undecided.fastq") == reads[3] + reads[4]
+
+    expect run_command("sort sheet.csv in.fq --tag1 1:6 --tag2 1:1 --out other")
+      == refused(2, "--tag1 1:6 and --tag2 1:1 overlap, as the tags have 8 and 6 letters")
+  })
+}
+
+fn files_saved() -> Int {
+  main_host().edit_disk(disk => disk.files.count((path, _) => path.contains("run/")))
+}
+
+test "wrong positions are refused" with scenarios {
+  with_sheet(rice_and_maize, () => {
+    write_file("in.fq", record("r 1:N:0:ATCACGTT+AGGCTATA", "ATCACGTTAGGCTATA"))
+    (options, message) = each(
+      ("--tag1 1:1", "give both --tag1 and --tag2"),
+      ("--tag2 1:9", "give both --tag1 and --tag2"),
+      ("--tag1 1:0 --tag2 1:9", "must be READ:POSITION"),
+      ("--tag1 1:1 --tag2 9", "must be READ:POSITION"),
+      ("--tag1 2:1 --tag2 1:9", "--mates"),
+      ("--tag1 1:1 --tag2 2:9", "--mates"),
+      ("--tag1 1:1 --tag2 1:8", "overlap"),
+      ("--tag1 1:1 --tag2 1:10", "no tags. They're all too short for the positions in --tag1 1:1"),
+    )
+    outcome = run_command("sort sheet.csv in.fq -o run --force {options}")
+    expect outcome.exit_code == 2 and outcome.stdout == "" and files_saved() == 0
+    expect outcome.stderr.contains(message)
+  })
 }

@@ -8,6 +8,7 @@ import ./findings { Findings }
 import ./input { Cutter, Feeder, Input }
 import ./output { PileFiles }
 import ./piles { Block }
+import ./places { Places }
 import ./schedule { Schedule }
 import ./sheet { Sheet }
 import ./splitter
@@ -53,6 +54,7 @@ locked port Jobs = Schedule {
 pub fn sort_reads(
   plate: Sheet,
   classifier: Classifier,
+  inside: Places?,
   reads: Input,
   folder: Path,
   sizes: Sizes,
@@ -64,7 +66,7 @@ pub fn sort_reads(
     }
   }
 
-  claim before work(sorter, _) { sorter == classifier }
+  claim before work(sorter, tags, _) { sorter == classifier and tags == inside }
   claim before PileFiles.create(_, file_names, _) {
     file_names == plate.samples.map(sample => sample.name) + [sheet.undecided_name]
   }
@@ -87,7 +89,7 @@ pub fn sort_reads(
     cores.each(sizes.workers + 1, thread => {
       claim if succeeds { work never failed }
 
-      if thread < sizes.workers { work(classifier, files) } else { keep_syncing(files) }
+      if thread < sizes.workers { work(classifier, inside, files) } else { keep_syncing(files) }
     })
 
     dealt = Jobs.finish() else panic("only a failure stops the cores early")
@@ -102,7 +104,7 @@ spec fn are_written(blocks: [Block]) -> Bool {
   every block in blocks { PileFiles.write(block: block) returned _ }
 }
 
-fn work(classifier: Classifier, files: PileFiles) {
+fn work(classifier: Classifier, inside: Places?, files: PileFiles) {
   claim if succeeds { deal_and_write never failed }
 
   var written = List<Block>()
@@ -110,7 +112,7 @@ fn work(classifier: Classifier, files: PileFiles) {
     match take job {
       :feed(feeder) => split_and_read_ahead(feeder)
       :cut(cutter, spare) => cut(cutter, spare)
-      :judge(number, chunk) => judge(classifier, number, chunk)
+      :judge(number, chunk) => judge(classifier, inside, number, chunk)
       :deal(dealer, outcome) => deal_and_write(dealer, outcome, files, edit written)
       :stop => return
     }
@@ -139,15 +141,15 @@ fn cut(take cutter: Cutter, take spare: List<u8>) {
   Jobs.return_cutter(next, spare)
 }
 
-fn judge(classifier: Classifier, number: Size, take chunk: fastq.Chunk) {
+fn judge(classifier: Classifier, inside: Places?, number: Size, take chunk: fastq.Chunk) {
   // An outcome is filed under the number of the chunk that it came from.
   claim before Jobs.add_outcome(filed_as, filed) {
-    filed_as == number and if filed is :judged(sorted) { sorted.is_from(chunk, classifier) }
+    filed_as == number and if filed is :judged(sorted) { sorted.is_from(chunk, classifier, inside) }
   }
 
   claim Jobs.add_outcome.calls.size == 1
 
-  judged = batch.judge(classifier, chunk) catch damage {
+  judged = batch.judge(classifier, inside, chunk) catch damage {
     return Jobs.add_outcome(number, :damaged(damage))
   }
 

@@ -103,7 +103,7 @@ test "every read lands where the plain version puts it" (
   Fs.files["in"] = if is_gzipped { gzipped(reads) } else { reads.bytes }
   io.make_folders("out")
   sorter = Classifier(plate, Tolerance { first: u8(tolerance.0), second: u8(tolerance.1) })
-  found = sort_reads(plate, sorter, input.open("in"), "out", Sizes {
+  found = sort_reads(plate, sorter, none, input.open("in"), "out", Sizes {
     segment_bytes,
     chunk_bytes,
     block_bytes,
@@ -140,7 +140,7 @@ fn sort_file(chunk_bytes: Size) -> Findings {
   plate = sheet.parse("sample,barcode1,barcode2\na,AA,CC\nb,GG,TT")
   io.make_folders("out")
   sorter = Classifier(plate, Tolerance { first: 0, second: 0 })
-  sort_reads(plate, sorter, input.open("in"), "out", small_sizes(chunk_bytes))
+  sort_reads(plate, sorter, none, input.open("in"), "out", small_sizes(chunk_bytes))
 }
 
 fn read_with(tags: Str) -> Text { "@r:{tags}\nA\n+\nI\n" }

@@ -9,7 +9,8 @@ import ./plain_fastq { tidied }
 import ./sharing { Tolerance }
 import ./sheet { Sample, Sheet, Side }
 
-pub spec data Read { text: List<u8>, verdict: Verdict }
+// `text` is the record in the input, and `saved` is what its pile gets.
+pub spec data Read { text: List<u8>, has_tags: Bool, verdict: Verdict, saved: List<u8> }
 
 pub spec fn text_of(reads: [Read]) -> [u8] { reads.flat_map(each => each.text) }
 
@@ -18,9 +19,9 @@ pub spec fn pile_for(verdict: Verdict, sample_count: Int) -> Int {
   if verdict is :sample(sample) { sample } else { sample_count }
 }
 
-// What a pile's file should hold: its reads, whole and in their order.
+// What a pile's file should hold: its reads, in their order.
 pub spec fn file_of(reads: [Read], pile: Int, sample_count: Int) -> [u8] {
-  text_of(reads.filter(each => pile_for(each.verdict, sample_count) == pile))
+  reads.filter(each => pile_for(each.verdict, sample_count) == pile).flat_map(each => each.saved)
 }
 
 pub spec fn is_record(text: [u8]) -> Bool {
@@ -114,6 +115,33 @@ pub spec fn without_tags(record: [u8], inside: Places, mate: Mate) -> [u8] {
     + outside_tags(whole_line(from_letters), inside, mate)
     + whole_line(from_plus)
     + outside_tags(after_line(from_plus), inside, mate)
+}
+
+// A sample's read loses the tags that are inside it, and an undecided one loses nothing.
+pub spec fn as_saved(record: [u8], verdict: Verdict, inside: Places?, mate: Mate) -> [u8] {
+  if verdict is :sample(_) and inside is some(tags) {
+    without_tags(record, tags, mate)
+  } else {
+    record
+  }
+}
+
+// A pair's tags are inside its reads, or else in read 1's header. A single read's `read2` is empty.
+pub spec fn pair_has_tags(inside: Places?, read1: [u8], read2: [u8]) -> Bool {
+  tags = inside else return has_tags(read1)
+  tags_inside(tags, read1, read2) is not none
+}
+
+pub spec fn tag_of_pair(
+  inside: Places?,
+  read1: [u8],
+  read2: [u8],
+  side: Side,
+  length: Length,
+) -> [u8] {
+  tags = inside else return tag_of(read1, side, length)
+  (first, second) = tags_inside(tags, read1, read2) else ([], [])
+  tidied(if side is :first { first } else { second }, length)
 }
 
 pub spec fn misread(tag: [u8], sample: Sample, side: Side) -> Int {

@@ -11,10 +11,13 @@ import ./sheet { Sheet, Side }
 // How many of the most frequent swaps and unknown tags are listed.
 const listed = 20
 
-pub fn render(plate: Sheet, classifier: Classifier, findings: Findings) -> Text {
+// What kind of lane was sorted, which decides the names of some rows.
+pub data Kind { has_tags_inside: Bool }
+
+pub fn render(plate: Sheet, classifier: Classifier, findings: Findings, kind: Kind) -> Text {
   sections = [
     heading(plate, classifier),
-    summary(findings.counts),
+    summary(findings.counts, kind),
     backward_barcodes(plate, classifier, findings),
     swaps(plate, classifier, findings),
     unknown_tags(plate, classifier, findings),
@@ -36,7 +39,8 @@ fn heading(plate: Sheet, classifier: Classifier) -> Text {
   lines.join("")
 }
 
-fn summary(counts: Counts) -> Text {
+fn summary(counts: Counts, kind: Kind) -> Text {
+  untagged = if kind.has_tags_inside { "too short for tags" } else { "no tags in header" }
   total = counts.total()
   rows = [
     counted("Reads", total, total),
@@ -45,7 +49,7 @@ fn summary(counts: Counts) -> Text {
     counted("    swapped", counts.swapped, total),
     counted("    tied", counts.tied, total),
     counted("    unknown tag", counts.unknown, total),
-    counted("    no tags in header", counts.untagged, total),
+    counted("    {untagged}", counts.untagged, total),
   ]
 
   counted_table(rows)
