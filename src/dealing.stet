@@ -1,14 +1,14 @@
 // The last step that goes in order: adding up each chunk's findings, and dealing its reads.
 import ./batch { Batch }
 import ./fastq { Damaged }
+import ./faults { Fault }
 import ./findings { Findings }
-import ./input
 import ./piles { Block, BlockSize, Piles }
 import ./rules { Read, file_of, text_of }
 import ./sheet { Sheet }
 
 // A failure waits its turn as a batch does, so that the one that's reported is the input's first.
-pub type Outcome = judged(Batch) | damaged(Damaged) | unreadable(input.Unreadable)
+pub type Outcome = judged(Batch) | failed(Fault)
 
 pub type Dealer {
   pub readonly piles: Piles,
@@ -48,13 +48,14 @@ pub fn Dealer.accept(self, take outcome: Outcome) -> Batch {
   claim if outcome is :judged(judged) and @can_take(judged) { succeeds }
 
   // Only the input's end may be blank, and a chunk can't tell if that's where it is.
-  has_text =
-    outcome is :damaged(_) or (outcome is :judged(next) and not next.read1.records.is_empty())
-  if @first_blank_line is some(line) and has_text { fail Damaged { line, problem: :no_header } }
+  has_text = outcome is :failed(:damaged(_, _))
+    or (outcome is :judged(next) and not next.read1.records.is_empty())
+  if @first_blank_line is some(line) and has_text {
+    fail Fault.damaged(:read1, Damaged { line, problem: :no_header })
+  }
 
   match take outcome {
-    :damaged(damage) => fail damage
-    :unreadable(reason) => fail reason
+    :failed(fault) => fail fault
     :judged(judged) => judged
   }
 }

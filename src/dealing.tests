@@ -16,7 +16,7 @@ fn three_chunks() -> List<Chunk> {
       limit
     })
 
-    chunks.push(chunker.cut() else panic("it has a whole record"))
+    chunks.push(chunker.cut(1))
   }
 
   chunks + [chunker.finish()]

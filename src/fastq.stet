@@ -43,6 +43,17 @@ pub fn Chunk.of(bytes: [u8], lines_before: Size = 0) -> Chunk {
 
 pub spec fn Chunk.text(self) -> [u8] { @buffer[@start..@end] }
 
+pub spec fn Chunk.bytes_through(self) -> Int { @bytes_before + @end - @start }
+
+// An empty chunk at this one's end. It has no lines to number.
+pub fn Chunk.empty_after(self) -> Chunk {
+  claim result.text().is_empty()
+    and result.bytes_before == @bytes_through()
+    and result.is_last == @is_last
+
+  Chunk { ..Chunk.of([]), bytes_before: @bytes_before + @end - @start, is_last: @is_last }
+}
+
 pub fn Chunk.into_buffer(take self) -> List<u8> {
   Chunk { buffer, .. } = take self
   buffer
@@ -57,10 +68,12 @@ pub type Chunker {
   chunk_bytes: ChunkSize,
   history_bytes: Size,
   pending: Chunk = Chunk.of([]),
+  pub readonly lines: Size = 0,  // how many whole lines are pending
   wanted: Size,  // `chunk_bytes`, or more if that has turned out to be less than a record
 }
   // Whatever the input is, there's a limit to how much of it is gathered at once.
   claim @wanted <= max(@chunk_bytes, max_record_bytes)
+  claim @lines == @pending.text().count(byte => byte == '\n')
 
 // The source is always shown the last `history_bytes` that it gave, as unpacking gzip needs.
 pub fn Chunker.new(chunk_bytes: ChunkSize, history_bytes: Size) -> Chunker {
@@ -88,6 +101,7 @@ pub inline fn Chunker.fill<E>(
   @make_room(limit + slack, edit spare)
   end = @pending.end
   if end < limit { @pending.end = source(edit @pending.buffer, end, limit) }
+  @lines += count_lines(@pending.buffer[end..@pending.end])
   @pending.end >= limit
 }
 
@@ -102,34 +116,44 @@ fn Chunker.make_room(edit self, size: Size, edit spare: List<u8>) {
   @pending.buffer = spare.take()
 }
 
-// Call this once `fill` has returned true. It returns the whole records, or none if one record
-// needs more than there is, and then `fill` gets more.
-pub fn Chunker.cut(edit self) -> Chunk? fails Damaged {
+// Call this if `fill` has returned true without a whole record, and then it gets more.
+pub fn Chunker.want_more(edit self) fails Damaged {
+  require @lines < 4
   claim if fails {
     @held().size >= max_record_bytes and @held().count(byte => byte == '\n') < 4
   }
 
-  claim if succeeds and result is some(chunk) {
-    chunk.text() + @held() == (old self).held()
-      and chunk.bytes_before == (old self).position()
-      and @position() == chunk.bytes_before + chunk.text().size
-      and not chunk.is_last
-      and ends_a_record(chunk.text())
+  claim @held() == (old self).held() and @position() == (old self).position()
+
+  if @pending.end - @pending.start >= max_record_bytes {
+    fail Damaged { line: @pending.lines_before + 1, problem: :too_long }
+  }
+
+  @wanted = min(2 * @wanted, max_record_bytes)
+}
+
+// How many whole records are held. Blank lines at the end don't count, as they may end the file.
+pub fn Chunker.read_count(self) -> Size {
+  held = @pending.buffer[@pending.start..@pending.end]
+  size = held.trim_end().size
+  if size == 0 {
+    0
   } else {
-    @held() == (old self).held() and @position() == (old self).position()
+    min(@lines / 4, (@lines - count_lines(held[size..])) / 4 + 1)
   }
+}
 
-  (size, lines) = whole_records(@pending.buffer[@pending.start..@pending.end]) else {
-    if @pending.end - @pending.start >= max_record_bytes {
-      fail Damaged { line: @pending.lines_before + 1, problem: :too_long }
-    }
+// Returns the next `count` records.
+pub fn Chunker.cut(edit self, count: Size) -> Chunk {
+  require 4 * count <= @lines
+  claim result.text() + @held() == (old self).held() and not result.is_last
+  claim result.bytes_before == (old self).position() and @position() == result.bytes_through()
+  claim is_whole_lines(result.text(), 4 * count)
 
-    @wanted = min(2 * @wanted, max_record_bytes)
-    return none
-  }
-
+  lines = 4 * count
+  size = end_of_lines(@pending.buffer[@pending.start..@pending.end], @lines, lines)
   cut = @pending.start + size
-  kept = min(cut, @pending.end - @history_bytes)
+  kept = min(cut, max(@pending.end - @history_bytes, 0))
   rest = Chunk {
     ..Chunk.of(@pending.buffer[kept..@pending.end], @pending.lines_before + lines),
     start: cut - kept,
@@ -138,7 +162,7 @@ pub fn Chunker.cut(edit self) -> Chunk? fails Damaged {
 
   var chunk = replace(edit @pending, rest)
   (chunk.end, chunk.is_last) = (cut, false)
-  @wanted = @chunk_bytes
+  (@lines, @wanted) = (@lines - lines, @chunk_bytes)
   chunk
 }
 
@@ -154,32 +178,26 @@ pub fn Chunker.finish(take self) -> Chunk {
   Chunk { start, end: bytes.size, buffer: bytes, lines_before, bytes_before, is_last: true }
 }
 
-pub spec fn ends_a_record(text: [u8]) -> Bool {
-  text.last() == '\n' and text.count(byte => byte == '\n') % 4 == 0
+pub spec fn is_whole_lines(text: [u8], count: Int) -> Bool {
+  (text.is_empty() or text.last() == '\n') and text.count(byte => byte == '\n') == count
 }
 
-// Returns how many of the bytes, and how many lines, make up whole records, if any do.
-fn whole_records(bytes: [u8]) -> (Size, Int)? {
-  claim if result is some((size, count)) {
-    size <= bytes.size
-      and ends_a_record(bytes[..size])
-      and count == bytes[..size].count(byte => byte == '\n')
-  } else {
-    bytes.count(byte => byte == '\n') < 4
-  }
+// Returns where the first `wanted` lines end. They're usually nearly all of the `lines`, so this
+// steps back over the others.
+fn end_of_lines(bytes: [u8], lines: Size, wanted: Size) -> Size {
+  proved require wanted <= lines and lines == bytes.count(byte => byte == '\n')
+  claim result <= bytes.size and is_whole_lines(bytes[..result], wanted)
 
-  lines = count_lines(bytes)
-
-  // Step back over the unfinished line, and the lines of the unfinished record.
+  if wanted == 0 { return 0 }
   var newline = bytes.size
-  for passed in 0..lines % 4 + 1 {
+  for passed in 0..lines - wanted + 1 {
     invariant newline <= bytes.size and (passed == 0 or bytes.get(newline) == '\n')
     invariant bytes[..newline].count(byte => byte == '\n') == lines - passed
 
-    newline = try bytes[..newline].find_last('\n')
+    newline = bytes[..newline].find_last('\n') else panic("the lines have been counted")
   }
 
-  (newline + 1, lines - lines % 4)
+  newline + 1
 }
 
 simd fn count_lines(bytes: [u8]) -> Int { bytes.count(byte => byte == '\n') }

@@ -60,7 +60,11 @@ test "chunks keep every byte, and each starts at a record" (
       given.extend(more)
       start + more.size
     }) {
-      if chunker.cut() is some(chunk) { chunks.push(chunk) }
+      if chunker.lines < 4 {
+        chunker.want_more()
+      } else {
+        chunks.push(chunker.cut(chunker.lines / 4))
+      }
     }
   }
 

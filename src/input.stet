@@ -122,45 +122,37 @@ spec fn Source.given(self) -> [u8] {
   }
 }
 
+// Why a cutter last stopped filling.
+pub type Supply = full | waiting | ended
+
 pub type Cutter {
   source: Source,
   chunker: Chunker,
+  pub readonly supply: Supply = :waiting,
   pub readonly in_chunks: ProofOnly<List<u8>> = proof_only([]),  // the text of the chunks so far
 }
   // No byte is lost or repeated.
   claim @in_chunks + @chunker.held() == @source.given() and @chunker.position() == @in_chunks.size
+  claim if @supply is :ended { @source.is_all_checked() }
 
 // All that has been read from a plain input, or unpacked from a gzipped one.
 pub spec fn Cutter.given(self) -> [u8] { @source.given() }
 
 // Gzipped input has ended between members, and all of them were intact.
-pub spec fn Cutter.is_all_checked(self) -> Bool {
-  if @source is :gzipped(expanding) { expanding.is_all_checked() }
+spec fn Source.is_all_checked(self) -> Bool {
+  if self is :gzipped(expanding) { expanding.is_all_checked() }
 }
 
-// The cutter comes back unless the input has ended.
-pub type Cut = chunk(Cutter, Chunk) | needs_feed(Cutter) | last(Chunk)
-
-// `next_feed` returns none if the next one isn't ready.
-pub fn Cutter.next(take self, edit spare: List<u8>, next_feed: fn() -> Feed?) -> Cut
+// Gets a chunk's worth ready to cut, if it can. `next_feed` returns none if the next isn't ready.
+pub fn Cutter.fill(take self, edit spare: List<u8>, next_feed: fn() -> Feed?) -> Cutter
     fails Unreadable | fastq.Damaged {
-  // Each chunk starts where the one before it ended.
-  spec earlier = old @in_chunks
-  claim if succeeds {
-    match result {
-      :chunk(rest, chunk) => rest.in_chunks == earlier + chunk.text()
-        and chunk.bytes_before == earlier.size
-        and not chunk.is_last
-      :needs_feed(rest) => rest.in_chunks == earlier
-      :last(chunk) => chunk.bytes_before == earlier.size and chunk.is_last
-    }
-  }
-
-  claim before Cutter.finish(_) {
+  claim if succeeds { result.in_chunks == old @in_chunks }
+  claim if succeeds and result.supply is :ended and (old @supply) is not :ended {
     any Source.fill(_, _, _, limit) returned end { end < limit }
   }
 
-  Cutter { source: first_source, chunker: first_chunker, in_chunks } = take self
+  if @supply is :ended { return self }
+  Cutter { source: first_source, chunker: first_chunker, in_chunks, .. } = take self
   var source = first_source, chunker = first_chunker
   loop {
     // The cutter's own claim holds of its parts each time around.
@@ -172,15 +164,13 @@ pub fn Cutter.next(take self, edit spare: List<u8>, next_feed: fn() -> Feed?) ->
     )
     prove in_chunks + chunker.held() == source.given()
     if is_full {
-      chunk = chunker.cut() else continue
-      return :chunk(
-        Cutter { source, chunker, in_chunks: proof_only(in_chunks + chunk.text()) },
-        chunk,
-      )
+      if chunker.lines >= 4 { return Cutter { source, chunker, supply: :full, in_chunks } }
+      chunker.want_more()
+      continue
     }
 
     :gzipped(expanding) = edit source else break
-    match take (next_feed() else return :needs_feed(Cutter { source, chunker, in_chunks })) {
+    match take (next_feed() else return Cutter { source, chunker, supply: :waiting, in_chunks }) {
       :segment(segment) => expanding.join(segment)
       :failed(failure) => fail failure
       :end => {
@@ -190,12 +180,39 @@ pub fn Cutter.next(take self, edit spare: List<u8>, next_feed: fn() -> Feed?) ->
     }
   }
 
-  :last(Cutter { source, chunker, in_chunks }.finish())
+  Cutter { source, chunker, supply: :ended, in_chunks }
+}
+
+// What a cutter can give, counted in records of four lines.
+pub type Stock =
+  | reads(Size)
+  | waiting(Size)  // It has room for more, once there's a feed.
+  | blanks(Size)   // It's full of blank lines.
+  | spent          // All that's left is the last chunk.
+
+pub fn Cutter.stock(self) -> Stock {
+  match (@supply, @chunker.read_count()) {
+    (:waiting, count) => :waiting(count)
+    (:full, 0) => :blanks(@chunker.lines / 4)
+    (:ended, 0) => :spent
+    (:full | :ended, count) => :reads(count)
+  }
+}
+
+pub fn Cutter.cut(edit self, count: Size) -> Chunk {
+  // Each chunk starts where the one before it ended.
+  claim @in_chunks == old @in_chunks + result.text() and result.bytes_before == old @in_chunks.size
+  claim not result.is_last and @supply == old @supply
+
+  chunk = @chunker.cut(count)
+  @in_chunks = proof_only(@in_chunks + chunk.text())
+  chunk
 }
 
 // A run can't succeed without this last chunk.
-fn Cutter.finish(take self) -> Chunk {
-  proved require @is_all_checked()
+pub fn Cutter.finish(take self) -> Chunk {
+  require @supply is :ended
+  claim @source.is_all_checked()
   claim @given().slice(@in_chunks.size, @given().size) is some(rest)
     and result.text() == rules.with_last_newline(rest)
   claim result.bytes_before == @in_chunks.size and result.is_last

@@ -6,6 +6,7 @@ import ./batch { Counts }
 import ./check_report
 import ./classifier { Classifier }
 import ./fastq
+import ./faults { Fault }
 import ./input
 import ./output
 import ./panel
@@ -218,7 +219,8 @@ fn sort(sheet_file: cli.File, reads: cli.FileOrDash, options: SortOptions) -> u8
     fail match e {
       Stop(stop) => stop
       input.Unreadable(failure) => unreadable(reads, failure)
-      fastq.Damaged(damage) =>
+      Fault(:unreadable(_, failure)) => unreadable(reads, failure)
+      Fault(:damaged(_, damage)) =>
         bad_input("{reads.text()}: line {damage.line}: {damage.problem.message}")
       output.InputInTheWay(file) =>
         bad_input("{file.path} is an input, and sort would remove it. Move it first")

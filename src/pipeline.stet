@@ -3,9 +3,11 @@ import cores
 import ./batch
 import ./classifier { Classifier }
 import ./dealing { Dealer, Outcome }
-import ./fastq
+import ./fastq { Mate }
+import ./faults { Fault }
 import ./findings { Findings }
-import ./input { Cutter, Feeder, Input }
+import ./input { Feeder, Input }
+import ./lockstep { Chunks, Lockstep }
 import ./output { PileFiles }
 import ./piles { Block }
 import ./places { Places }
@@ -75,7 +77,10 @@ pub fn sort_reads(
   names.push(sheet.undecided_name)
   files = PileFiles.create(folder, names, sizes.max_open_files)
 
-  (cutter, feeder) = reads.start(sizes.chunk_bytes, sizes.segment_bytes)
+  (cutter, feeder) = reads.start(sizes.chunk_bytes, sizes.segment_bytes) catch e {
+    fail Fault.unreadable(:read1, e)
+  }
+
   dealer = Dealer(plate, sizes.block_bytes)
 
   limits = schedule.Limits {
@@ -85,7 +90,7 @@ pub fn sort_reads(
     bytes_per_sync: sizes.bytes_per_sync,
   }
 
-  with Jobs = Schedule(feeder, cutter, dealer, limits) {
+  with Jobs = Schedule(feeder, none, Lockstep(cutter, none), dealer, limits) {
     cores.each(sizes.workers + 1, thread => {
       claim if succeeds { work never failed }
 
@@ -110,9 +115,9 @@ fn work(classifier: Classifier, inside: Places?, files: PileFiles) {
   var written = List<Block>()
   while schedule.changed.wait_for_item(() => Jobs.next_job()) is :ok(job) {
     match take job {
-      :feed(feeder) => split_and_read_ahead(feeder)
-      :cut(cutter, spare) => cut(cutter, spare)
-      :judge(number, chunk) => judge(classifier, inside, number, chunk)
+      :feed(mate, feeder) => split_and_read_ahead(mate, feeder)
+      :cut(cutter, spares) => cut(cutter, spares)
+      :judge(number, chunks) => judge(classifier, inside, number, chunks)
       :deal(dealer, outcome) => deal_and_write(dealer, outcome, files, edit written)
       :stop => return
     }
@@ -123,34 +128,32 @@ fn keep_syncing(files: PileFiles) {
   while schedule.sync_is_due.wait_for_item(() => Jobs.next_sync()) is :ok(true) { files.sync() }
 }
 
-fn split_and_read_ahead(take feeder: Feeder) {
+fn split_and_read_ahead(mate: Mate, take feeder: Feeder) {
   var feed = feeder.next()
-  number = Jobs.reserve_feed(if feed is :segment(_) { feeder } else { none })
+  number = Jobs.reserve_feed(mate, if feed is :segment(_) { feeder } else { none })
   if edit feed is :segment(segment) { segment.read_ahead() }
-  Jobs.add_feed(number, feed)
+  Jobs.add_feed(mate, number, feed)
 }
 
-fn cut(take cutter: Cutter, take spare: List<u8>) {
-  next = cutter.next(edit spare, () => Jobs.next_feed()) catch e {
-    return Jobs.fail_input(match e {
-      input.Unreadable(reason) => :unreadable(reason)
-      fastq.Damaged(damage) => :damaged(damage)
-    })
+fn cut(take cutter: Lockstep, take spares: List<List<u8>>) {
+  next = cutter.next(edit spares, mate => Jobs.next_feed(mate)) catch fault {
+    return Jobs.fail_input(fault)
   }
 
-  Jobs.return_cutter(next, spare)
+  Jobs.return_cutter(next, spares)
 }
 
-fn judge(classifier: Classifier, inside: Places?, number: Size, take chunk: fastq.Chunk) {
+fn judge(classifier: Classifier, inside: Places?, number: Size, take chunks: Chunks) {
   // An outcome is filed under the number of the chunk that it came from.
   claim before Jobs.add_outcome(filed_as, filed) {
-    filed_as == number and if filed is :judged(sorted) { sorted.is_from(chunk, classifier, inside) }
+    filed_as == number
+      and if filed is :judged(sorted) { sorted.is_from(chunks.read1, classifier, inside) }
   }
 
   claim Jobs.add_outcome.calls.size == 1
 
-  judged = batch.judge(classifier, inside, chunk) catch damage {
-    return Jobs.add_outcome(number, :damaged(damage))
+  judged = batch.judge(classifier, inside, take chunks.read1) catch damage {
+    return Jobs.add_outcome(number, :failed(:damaged(:read1, damage)))
   }
 
   Jobs.add_outcome(number, :judged(judged))

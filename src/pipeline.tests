@@ -147,7 +147,7 @@ fn read_with(tags: Str) -> Text { "@r:{tags}\nA\n+\nI\n" }
 
 fn first_damage(reads: Str, chunk_bytes: Size) -> fastq.Damaged? {
   io.save("in", reads)
-  _ = sort_file(chunk_bytes) catch fastq.Damaged(damage) { return damage }
+  _ = sort_file(chunk_bytes) catch Fault(:damaged(:read1, damage)) { return damage }
   none
 }
 

@@ -4,20 +4,23 @@
 // chunks, and dealing those to the piles. A core takes the feeder, the cutter or the dealer out of
 // the schedule, and puts it back as soon as it can. It does the rest of its job beside other cores.
 // That's reading the segment's tokens, or writing the blocks that have filled. Any core can judge a
-// chunk that has been cut.
+// chunk that has been cut. In a paired lane, each file has its own feeder, and from the cutter on,
+// a chunk and that of its mates go together.
 //
 // The disk is slower than all of that, and the system wouldn't start on it until the final sync. So
 // one more thread does nothing but sync what has been written so far.
 import tasks
 import ./dealing { Dealer, Outcome }
-import ./fastq { Chunk }
+import ./fastq { Mate }
+import ./faults { Fault }
 import ./in_order { InOrder }
-import ./input { Cut, Cutter, Feed, Feeder }
+import ./input { Feed, Feeder }
+import ./lockstep { Chunks, Cut, Lockstep }
 
 pub type Job =
-  | feed(Feeder)
-  | cut(Cutter, spare: List<u8>)
-  | judge(Size, Chunk)
+  | feed(Mate, Feeder)
+  | cut(Lockstep, spares: List<List<u8>>)
+  | judge(Size, Chunks)
   | deal(Dealer, Outcome)
   | stop
 
@@ -28,21 +31,23 @@ pub const sync_is_due = tasks.Notify.new()
 // With fewer than `low_feeds` segments, the cutter is about to run out, and feeding it is urgent.
 pub data Limits { max_feeds: Size, low_feeds: Size, max_chunks: Size, bytes_per_sync: Size }
 
+// One file's feeder, and what it has given that the cutter hasn't taken yet.
+type Intake { feeder: Feeder?, feeds: InOrder<Feed> = InOrder() }
+
 pub type Schedule {
   limits: Limits,
-  feeder: Feeder?,
-  feeds: InOrder<Feed> = InOrder(),
-  cutter: Cutter?,
+  intakes: List<Intake>,  // by mate
+  cutter: Lockstep?,
   cutter_needs_feed: Bool = false,
   has_ended: Bool = false,
   buffers: List<List<u8>> = [],  // from chunks that have been dealt
-  to_judge: Deque<(Size, Chunk)> = Deque(),
+  to_judge: Deque<(Size, Chunks)> = Deque(),
   outcomes: InOrder<Outcome> = InOrder(),
   dealer: Dealer?,
   unsynced_bytes: Size = 0,
 
   // What the cutter has given, by its number. That's none where it couldn't read the input.
-  chunks: ProofOnly<List<Chunk?>> = proof_only([]),
+  chunks: ProofOnly<List<Chunks?>> = proof_only([]),
 }
   // There's one place for each chunk's outcome, in the order that they were cut.
   claim @outcomes.history.size == @chunks.size
@@ -52,11 +57,12 @@ pub type Schedule {
 
 pub fn Schedule.new(
   take feeder: Feeder?,
-  take cutter: Cutter,
+  take mates_feeder: Feeder?,
+  take cutter: Lockstep,
   take dealer: Dealer,
   limits: Limits,
 ) -> Schedule {
-  Schedule { limits, feeder, cutter, dealer }
+  Schedule { limits, intakes: [Intake { feeder }, Intake { feeder: mates_feeder }], cutter, dealer }
 }
 
 // Returns none if there's nothing to do until the schedule has `changed`. Cutting comes first,
@@ -74,41 +80,57 @@ pub fn Schedule.next_job(edit self) -> Job? {
   claim @chunks == old @chunks and @outcomes.history == old @outcomes.history
 
   if @is_done() { return :stop }
-  if @can_cut() and @cutter.take() is some(cutter) { return :cut(cutter, @buffers.pop() else []) }
-  if @feeds.size() < @limits.low_feeds and @feeder.take() is some(feeder) { return :feed(feeder) }
+  if @can_cut() and @cutter.take() is some(cutter) { return :cut(cutter, @buffers.take()) }
+  if feed_job(edit @intakes, @limits.low_feeds) is some(job) { return job }
   if @outcomes.is_ready() and @dealer.take() is some(dealer) {
     return :deal(dealer, @outcomes.pop() else panic("it's ready"))
   }
 
   if @to_judge.pop_front() is some((number, chunk)) { return :judge(number, chunk) }
-  if @feeds.size() < @limits.max_feeds { :feed(try @feeder.take()) } else { none }
+  feed_job(edit @intakes, @limits.max_feeds)
+}
+
+fn feed_job(edit intakes: [Intake], limit: Size) -> Job? {
+  claim result is none | some(:feed(_, _))
+
+  for mate in Mate.all {
+    edit intake = intakes[Int(mate)]
+    if intake.feeds.size() < limit and intake.feeder.take() is some(feeder) {
+      return :feed(mate, feeder)
+    }
+  }
+
+  none
 }
 
 fn Schedule.can_cut(self) -> Bool {
-  @outcomes.size() < @limits.max_chunks and (@feeds.is_ready() or not @cutter_needs_feed)
+  cutter = @cutter else return false
+  has_feed =
+    Mate.all.any(mate => cutter.is_waiting_for(mate) and @intakes[Int(mate)].feeds.is_ready())
+  @outcomes.size() < @limits.max_chunks and (has_feed or not @cutter_needs_feed)
 }
 
 fn Schedule.is_done(self) -> Bool { @has_ended and @outcomes.size() == 0 }
 
 // Takes the feeder back, unless the input has ended, and returns the number of its feed.
-pub fn Schedule.reserve_feed(edit self, take feeder: Feeder?) -> Size {
-  @feeder = feeder
+pub fn Schedule.reserve_feed(edit self, mate: Mate, take feeder: Feeder?) -> Size {
+  @intakes[Int(mate)].feeder = feeder
   changed.wake_all()
-  @feeds.reserve()
+  @intakes[Int(mate)].feeds.reserve()
 }
 
-pub fn Schedule.add_feed(edit self, number: Size, take feed: Feed) {
-  @feeds.fill(number, feed)
+pub fn Schedule.add_feed(edit self, mate: Mate, number: Size, take feed: Feed) {
+  @intakes[Int(mate)].feeds.fill(number, feed)
   changed.wake_all()
 }
 
-pub fn Schedule.next_feed(edit self) -> Feed? {
+pub fn Schedule.next_feed(edit self, mate: Mate) -> Feed? {
   changed.wake_all()
-  @feeds.pop()
+  @intakes[Int(mate)].feeds.pop()
 }
 
-pub fn Schedule.return_cutter(edit self, take cut: Cut, take spare: List<u8>) {
-  claim if cut is :chunk(_, chunk) | :last(chunk) {
+pub fn Schedule.return_cutter(edit self, take cut: Cut, take spares: List<List<u8>>) {
+  claim if cut is :chunks(_, chunk) | :last(chunk) {
     @chunks == old @chunks + [some(chunk)]
       and @to_judge.items() == (old @to_judge).items() + [(old @chunks.size, chunk)]
   } else {
@@ -117,11 +139,12 @@ pub fn Schedule.return_cutter(edit self, take cut: Cut, take spare: List<u8>) {
 
   claim @has_ended == (cut is :last(_))
 
-  if not spare.is_empty() { @buffers.push(spare) }
+  @buffers.append(spares)
+  @buffers.truncate(Mate.all.size * @limits.max_chunks)  // Not every chunk takes a spare.
   (@has_ended, @cutter_needs_feed) = (cut is :last(_), cut is :needs_feed(_))
   match take cut {
     :needs_feed(cutter) => @cutter = cutter
-    :chunk(cutter, chunk) => {
+    :chunks(cutter, chunk) => {
       @cutter = cutter
       @add_chunk(chunk)
     }
@@ -131,18 +154,16 @@ pub fn Schedule.return_cutter(edit self, take cut: Cut, take spare: List<u8>) {
   changed.wake_all()
 }
 
-fn Schedule.add_chunk(edit self, take chunk: Chunk) {
+fn Schedule.add_chunk(edit self, take chunk: Chunks) {
   @chunks = proof_only(@chunks + [some(chunk)])
   @to_judge.push_back((@outcomes.reserve(), chunk))
 }
 
-pub fn Schedule.fail_input(edit self, take failure: Outcome) {
-  require failure is not :judged(_)
-
+pub fn Schedule.fail_input(edit self, take fault: Fault) {
   @has_ended = true
   @chunks = proof_only(@chunks + [none])
   number = @outcomes.reserve()
-  @outcomes.fill(number, failure)
+  @outcomes.fill(number, :failed(fault))
   changed.wake_all()
 }
 
