@@ -44,7 +44,7 @@
 - Mates' names and tags are compared byte for byte, so case counts there. If only read 2's header
   has tags, the pair has none. With `--tag1` and `--tag2`, only the names are compared.
 - Of a damaged read and a pair that's out of step, the earlier is reported. Within one pair, damage
-  comes first, and read 1's before read 2's.
+  comes first.
 - Two inputs are the same if they're one file or one pipe. Two pipes that carry one file aren't.
 - In a tag, case is ignored, and anything but A, C, G or T is unreadable and counts as misread. A tag
   that's too long is cut to its barcodes' length, and one that's too short is padded as unreadable.

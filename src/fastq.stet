@@ -54,6 +54,13 @@ pub fn Chunk.empty_after(self) -> Chunk {
   Chunk { ..Chunk.of([]), bytes_before: @bytes_before + @end - @start, is_last: @is_last }
 }
 
+// A copy that ends before the damaged record.
+pub fn Chunk.before(self, damage: Damaged) -> Chunk {
+  text = @buffer[@start..@end]
+  (lines, sound) = (count_lines(text), (damage.line - 1 - @lines_before) / 4 * 4)
+  Chunk { ..self, end: @start + end_of_lines(text, lines, sound), is_last: false }
+}
+
 pub fn Chunk.into_buffer(take self) -> List<u8> {
   Chunk { buffer, .. } = take self
   buffer
@@ -185,7 +192,8 @@ pub spec fn is_whole_lines(text: [u8], count: Int) -> Bool {
 // Returns where the first `wanted` lines end. They're usually nearly all of the `lines`, so this
 // steps back over the others.
 fn end_of_lines(bytes: [u8], lines: Size, wanted: Size) -> Size {
-  proved require wanted <= lines and lines == bytes.count(byte => byte == '\n')
+  require wanted <= lines
+  proved require lines == bytes.count(byte => byte == '\n')
   claim result <= bytes.size and is_whole_lines(bytes[..result], wanted)
 
   if wanted == 0 { return 0 }

@@ -2,4 +2,9 @@
 import ./fastq { Damaged, Mate }
 import ./input { Unreadable }
 
-pub type Fault = damaged(Mate, Damaged) | unreadable(Mate, Unreadable)
+// Pairs are numbered from 1.
+pub type Fault =
+  | damaged(Mate, Damaged)
+  | unreadable(Mate, Unreadable)
+  | not_mates(pair: Int, header: Text, mates_header: Text)
+  | ended(Mate, pair: Int)  // This file has no read for that pair.

@@ -70,6 +70,22 @@ fn unreadable(reads: cli.FileOrDash, e: input.Unreadable) -> Stop {
   bad_input("{reads.text()}: {e.reason}")
 }
 
+// `files` has the reads, and then any mates.
+fn at_fault(files: [cli.FileOrDash], fault: Fault) -> Stop {
+  match fault {
+    :unreadable(mate, failure) => unreadable(files[Int(mate)], failure)
+    :damaged(mate, damage) =>
+      bad_input("{files[Int(mate)].text()}: line {damage.line}: {damage.problem.message}")
+    :not_mates(pair, first, second) =>
+      out_of_step(pair, "{files[0].text()} has \"{first}\", but {files[1].text()} has \"{second}\"")
+    :ended(mate, pair) => out_of_step(pair, "{files[Int(mate)].text()} has ended")
+  }
+}
+
+fn out_of_step(pair: Int, reason: Str) -> Stop {
+  bad_input("the files are out of step at pair {pair}: {reason}")
+}
+
 fn cannot_write(e: io.Error) -> Stop {
   Stop { exit_code: exit_cannot_write, message: e.unquoted() }
 }
@@ -219,9 +235,7 @@ fn sort(sheet_file: cli.File, reads: cli.FileOrDash, options: SortOptions) -> u8
     fail match e {
       Stop(stop) => stop
       input.Unreadable(failure) => unreadable(reads, failure)
-      Fault(:unreadable(_, failure)) => unreadable(reads, failure)
-      Fault(:damaged(_, damage)) =>
-        bad_input("{reads.text()}: line {damage.line}: {damage.problem.message}")
+      Fault(fault) => at_fault([reads], fault)
       output.InputInTheWay(file) =>
         bad_input("{file.path} is an input, and sort would remove it. Move it first")
       io.Error(failure) => cannot_write(failure)

@@ -144,6 +144,22 @@ pub spec fn tag_of_pair(
   tidied(if side is :first { first } else { second }, length)
 }
 
+// A name is the header up to its first space or tab, less one final /1 or /2.
+pub spec fn name_of(header: [u8]) -> [u8] {
+  word = header[..header.find_where(byte => byte is ' ' | '\t') else header.size]
+  word.strip_suffix("/1") else word.strip_suffix("/2") else word
+}
+
+// Mates have the same name. If tags in headers count, and both have some, they're the same too.
+pub spec fn are_mates(read1: [u8], read2: [u8], compares_tags: Bool) -> Bool {
+  opaque
+
+  name_of(header_of(read1)) == name_of(header_of(read2))
+    and if compares_tags and has_tags(read1) and has_tags(read2) {
+      written_tags(read1) == written_tags(read2)
+    }
+}
+
 pub spec fn misread(tag: [u8], sample: Sample, side: Side) -> Int {
   letters = if side is :first { sample.first.bytes } else { sample.second.bytes }
   differences(tag, letters, letters.size)
