@@ -1,6 +1,7 @@
 import random
 import ./batch
 import ./fastq
+import ./lockstep { Chunks }
 import ./sharing { Tolerance }
 
 // The reverse of b's second barcode is one letter from a's, and c and d have the same pair.
@@ -15,7 +16,7 @@ fn suspects(reads: [(Str, Int)]) -> List<Suspect> {
 fn suspects_in(plate: Sheet, tolerance: Tolerance, text: Str) -> List<Suspect> {
   classifier = Classifier(plate, tolerance)
   var run = Findings(plate)
-  run.add(batch.judge(classifier, none, fastq.Chunk.of(text)))
+  run.add(batch.judge(classifier, none, Chunks { read1: fastq.Chunk.of(text) }))
   find_suspects(plate, classifier, run)
 }
 
@@ -87,8 +88,10 @@ test "the report gives the mend, and just the reads that it would bring the samp
   }
 
   tolerance = Tolerance { first: allowed, second: allowed }
-  gained =
-    batch.judge(Classifier(mended, tolerance), none, fastq.Chunk.of(text)).counts.by_sample[1]
+  gained = batch.judge(Classifier(mended, tolerance), none, Chunks {
+    read1: fastq.Chunk.of(text),
+  }).counts.by_sample[1]
+
   is_backward = first is not :as_entered or second is not :as_entered
   expect suspects_in(entered, tolerance, text)
     == if is_backward and gained >= 10 { only(1, first, second, gained) } else { [] }

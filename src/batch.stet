@@ -1,7 +1,10 @@
-// Judges one chunk of reads. Chunks don't depend on each other, so each core takes one.
+// Judges a chunk of reads, and any mates. Chunks are independent, so each core takes one.
 import ./classifier { Classifier }
 import ./fastq { Chunk }
+import ./faults { Fault }
+import ./lockstep { Chunks }
 import ./matching
+import ./mates
 import ./pairing { Pair, Verdict }
 import ./places { Places }
 import ./rules { Read }
@@ -10,6 +13,7 @@ import ./tagging { Tagged }
 
 pub type Batch {
   pub readonly read1: Stretch,
+  pub readonly read2: Stretch?,
   pub readonly counts: Counts,
   pub readonly swaps: List<Pair>,
 
@@ -17,6 +21,8 @@ pub type Batch {
   pub readonly unknown_tags: List<u8>,
   pub readonly tags_size: Size,
 }
+  claim if @read2 is some(second) { rules.are_paired(@read1.reads, second.reads) }
+  // A pair is counted once.
   claim @counts.describes(@read1.reads)
   claim every pair: Pair {
     @swaps.count(each => each == pair) == swaps_in(@read1.reads, pair)
@@ -98,22 +104,79 @@ pub proof fn counts_add_up(sum: Counts, a: Counts, earlier: [Read], b: Counts, l
 }
 
 // The tags are `inside` the reads, or else in their headers.
-pub fn judge(classifier: Classifier, inside: Places?, take chunk: Chunk) -> Batch {
-  claim if succeeds { result.is_from(chunk, classifier, inside) }
+pub fn judge(classifier: Classifier, inside: Places?, take chunks: Chunks) -> Batch fails Fault {
+  claim if succeeds { result.is_from(chunks, classifier, inside) }
+
+  Chunks { read1, read2 } = take chunks
+  if take read2 is some(second) {
+    judge_pairs(classifier, inside, read1, second)
+  } else {
+    judge_singles(classifier, inside, read1)
+  }
+}
+
+fn judge_singles(classifier: Classifier, inside: Places?, take chunk: Chunk) -> Batch fails Fault {
+  claim if succeeds { result.is_from(Chunks { read1: chunk }, classifier, inside) }
 
   lengths = (classifier.first.length, classifier.second.length)
-  parsed = fastq.parse(chunk, lengths.0, lengths.1)
+  parsed = fastq.parse(chunk, lengths.0, lengths.1) catch damage {
+    fail Fault.damaged(:read1, damage)
+  }
+
   tags = tagging.find_tags(inside, lengths, chunk.buffer[..chunk.end], parsed, [], [])
   verdicts = classifier.classify(tags.first, tags.second)
   read1 = Stretch(chunk, take parsed.records, proof_only(tags.has_tags), verdicts, inside, :read1)
-  (counts, swaps, unknown_tags) = count_up(classifier, tags, read1.verdicts, read1.reads)
-  Batch { read1, counts, swaps, unknown_tags, tags_size: lengths.0 + 1 + lengths.1 }
+  counted(classifier, tags, read1, none)
 }
 
-// The reads are those of the chunk, and each is judged by its own tags.
-pub spec fn Batch.is_from(self, chunk: Chunk, classifier: Classifier, inside: Places?) -> Bool {
-  @read1.is_from(chunk, inside, :read1)
-    and every each in @read1.reads { is_judged(each, [], classifier, inside) }
+fn judge_pairs(
+  classifier: Classifier,
+  inside: Places?,
+  take first: Chunk,
+  take second: Chunk,
+) -> Batch fails Fault {
+  claim if succeeds {
+    result.is_from(Chunks { read1: first, read2: second }, classifier, inside)
+  }
+
+  lengths = (classifier.first.length, classifier.second.length)
+  (firsts, seconds) = mates.parse_in_step(first, second, lengths, inside is none)
+  (bytes, mate_bytes) = (first.buffer[..first.end], second.buffer[..second.end])
+  tags = tagging.find_tags(inside, lengths, bytes, firsts, mate_bytes, seconds.records)
+  verdicts = classifier.classify(tags.first, tags.second)
+  read1 = Stretch(first, firsts.records, proof_only(tags.has_tags), verdicts, inside, :read1)
+  read2 = Stretch(second, seconds.records, proof_only(tags.has_tags), verdicts, inside, :read2)
+  counted(classifier, tags, read1, read2)
+}
+
+fn counted(
+  classifier: Classifier,
+  tags: Tagged,
+  take read1: Stretch,
+  take read2: Stretch?,
+) -> Batch {
+  proved require if read2 is some(second) { rules.are_paired(read1.reads, second.reads) }
+  proved require read1.reads.size == tags.has_tags.size
+    and every at, each in read1.reads { each.has_tags == tags.has_tags[at] }
+  claim result.read1 == read1 and result.read2 == read2
+
+  (counts, swaps, unknown_tags) = count_up(classifier, tags, read1.verdicts, read1.reads)
+  tags_size = classifier.first.length + 1 + classifier.second.length
+  Batch { read1, read2, counts, swaps, unknown_tags, tags_size }
+}
+
+// The reads are those of the chunks, mates agree, and each read or pair is judged by its own tags.
+pub spec fn Batch.is_from(self, chunks: Chunks, classifier: Classifier, inside: Places?) -> Bool {
+  @read1.is_from(chunks.read1, inside, :read1) and match (@read2, chunks.read2) {
+    (none, none) => every each in @read1.reads { is_judged(each, [], classifier, inside) }
+    (some(second), some(chunk)) => second.is_from(chunk, inside, :read2)
+      and every at, each in @read1.reads {
+        second.reads.get(at) is some(mate)
+          and rules.are_mates(each.text, mate.text, inside is none)
+          and is_judged(each, mate.text, classifier, inside)
+      }
+    else => false
+  }
 }
 
 spec fn is_judged(each: Read, mate: [u8], classifier: Classifier, inside: Places?) -> Bool {
@@ -147,20 +210,20 @@ proof fn read_without_tags_is_untagged(
 pub proof fn reads_without_tags_are_untagged(
   counts: Counts,
   reads: [Read],
-  mates: [List<u8>],
+  seconds: [List<u8>],
   sorter: Classifier,
   inside: Places?,
 ) {
   require sorter.tolerance.first < sorter.first.length, counts.describes(reads)
-  require mates.size == reads.size and every at, each in reads {
-    is_judged(each, mates[at], sorter, inside)
-      and not rules.pair_has_tags(inside, each.text, mates[at])
+  require seconds.size == reads.size and every at, each in reads {
+    is_judged(each, seconds[at], sorter, inside)
+      and not rules.pair_has_tags(inside, each.text, seconds[at])
   }
 
   claim counts.untagged == counts.total()
 
   prove every at, each in reads { each.verdict is :unknown and not each.has_tags } by {
-    read_without_tags_is_untagged(each, mates[at], sorter, inside)
+    read_without_tags_is_untagged(each, seconds[at], sorter, inside)
   }
 }
 

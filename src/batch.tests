@@ -8,11 +8,9 @@ test "each read goes to one pile, and is counted once" {
   plate = sheet.parse("sample,barcode1,barcode2\na,AAAA,CCC\nb,AATT,GGG")
   reads =
     ["AATT+GGG", "AAAA+GGG", "AAAA+CCN", "AAAT+CCC", "GGGG+CCC", "7", "CATT+GGG"].map(read_with)
-  sorted = judge(
-    Classifier(plate, Tolerance { first: 1, second: 1 }),
-    none,
-    fastq.Chunk.of(reads.join("")),
-  )
+  sorted = judge(Classifier(plate, Tolerance { first: 1, second: 1 }), none, Chunks {
+    read1: fastq.Chunk.of(reads.join("")),
+  })
 
   var heaps = piles.Piles(2, 4096)
   expect heaps.deal(sorted.read1.bytes, sorted.read1.records, sorted.read1.verdicts) == []
@@ -20,4 +18,17 @@ test "each read goes to one pile, and is counted once" {
     == [reads[2], reads[0] + reads[6], reads[1] + reads[3] + reads[4] + reads[5]]
   expect sorted.swaps == [(0, 1)] and sorted.unknown_tags == "AAAT+CCCGGGG+CCC".bytes
   expect sorted.counts == Counts { by_sample: [1, 2], swapped: 1, tied: 1, unknown: 1, untagged: 1 }
+}
+
+test "a pair has one verdict, from read 1's header, and is counted once" {
+  plate = sheet.parse("sample,barcode1,barcode2\na,AAAA,CCC\nb,AATT,GGG")
+  chunks = Chunks {
+    read1: Chunk.of("@p :AATT+GGG\nA\n+\nI\n@q\nA\n+\nI\n"),
+    read2: Chunk.of("@p\nCC\n+\nII\n@q :AAAA+CCC\nCC\n+\nII\n"),
+  }
+
+  sorted = judge(Classifier(plate, Tolerance { first: 0, second: 0 }), none, chunks)
+  expect sorted.read1.verdicts == [:sample(1), :unknown]
+  expect sorted.read2?.verdicts == sorted.read1.verdicts
+  expect sorted.counts == Counts { by_sample: [0, 1], untagged: 1 }
 }

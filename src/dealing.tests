@@ -2,6 +2,7 @@ import sim
 import tasks
 import ./classifier { Classifier }
 import ./fastq { Chunk, Chunker }
+import ./lockstep { Chunks }
 import ./sharing { Tolerance }
 import ./sheet
 
@@ -28,7 +29,10 @@ fn deal_in(order: [Size]) -> Int {
   sorter = Classifier(plate, Tolerance { first: 0, second: 0 })
   var dealer = Dealer(plate, 16)
   for at in order {
-    _ = dealer.deal(dealer.accept(:judged(batch.judge(sorter, none, three_chunks()[at]))), [])
+    _ = dealer.deal(
+      dealer.accept(:judged(batch.judge(sorter, none, Chunks { read1: three_chunks()[at] }))),
+      [],
+    )
   }
 
   dealer.finish().1.counts.total()

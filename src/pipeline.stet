@@ -147,13 +147,13 @@ fn judge(classifier: Classifier, inside: Places?, number: Size, take chunks: Chu
   // An outcome is filed under the number of the chunk that it came from.
   claim before Jobs.add_outcome(filed_as, filed) {
     filed_as == number
-      and if filed is :judged(sorted) { sorted.is_from(chunks.read1, classifier, inside) }
+      and if filed is :judged(sorted) { sorted.is_from(chunks, classifier, inside) }
   }
 
   claim Jobs.add_outcome.calls.size == 1
 
-  judged = batch.judge(classifier, inside, take chunks.read1) catch damage {
-    return Jobs.add_outcome(number, :failed(:damaged(:read1, damage)))
+  judged = batch.judge(classifier, inside, chunks) catch fault {
+    return Jobs.add_outcome(number, :failed(fault))
   }
 
   Jobs.add_outcome(number, :judged(judged))

@@ -19,9 +19,13 @@ pub spec fn pile_for(verdict: Verdict, sample_count: Int) -> Int {
   if verdict is :sample(sample) { sample } else { sample_count }
 }
 
+pub spec fn reads_in(reads: [Read], pile: Int, sample_count: Int) -> [Read] {
+  reads.filter(each => pile_for(each.verdict, sample_count) == pile)
+}
+
 // What a pile's file should hold: its reads, in their order.
 pub spec fn file_of(reads: [Read], pile: Int, sample_count: Int) -> [u8] {
-  reads.filter(each => pile_for(each.verdict, sample_count) == pile).flat_map(each => each.saved)
+  reads_in(reads, pile, sample_count).flat_map(each => each.saved)
 }
 
 pub spec fn is_record(text: [u8]) -> Bool {
@@ -158,6 +162,23 @@ pub spec fn are_mates(read1: [u8], read2: [u8], compares_tags: Bool) -> Bool {
     and if compares_tags and has_tags(read1) and has_tags(read2) {
       written_tags(read1) == written_tags(read2)
     }
+}
+
+// The nth reads of the two lists have the same name, and go to the same pile.
+pub spec fn are_paired(firsts: [Read], seconds: [Read]) -> Bool {
+  firsts.size == seconds.size and every at, each in firsts {
+    are_mates(each.text, seconds[at].text, false) and each.verdict == seconds[at].verdict
+  }
+}
+
+// So the nth reads of each pile's two files are mates too.
+pub proof fn mates_stay_together(firsts: [Read], seconds: [Read], pile: Int, sample_count: Int) {
+  require are_paired(firsts, seconds)
+  claim are_paired(reads_in(firsts, pile, sample_count), reads_in(seconds, pile, sample_count))
+
+  if firsts.size > 0 {
+    mates_stay_together(firsts[..firsts.size - 1], seconds[..seconds.size - 1], pile, sample_count)
+  }
 }
 
 pub spec fn misread(tag: [u8], sample: Sample, side: Side) -> Int {
