@@ -32,9 +32,11 @@ pub spec fn swaps_in(reads: [Read], pair: Pair) -> Int {
   reads.count(each => each.verdict == :swap(pair))
 }
 
-pub fn Batch.into_buffer(take self) -> List<u8> {
-  Batch { read1, .. } = take self
-  read1.into_buffer()
+pub fn Batch.into_buffers(take self) -> List<List<u8>> {
+  Batch { read1, read2, .. } = take self
+  var buffers: List<List<u8>> = [read1.into_buffer()]
+  if take read2 is some(second) { buffers.push(second.into_buffer()) }
+  buffers
 }
 
 pub data Counts {

@@ -1,42 +1,37 @@
 // The last step that goes in order: adding up each chunk's findings, and dealing its reads.
 import ./batch { Batch }
-import ./fastq { Damaged }
+import ./fastq { Damaged, Mate }
 import ./faults { Fault }
+import ./file_dealer { FileDealer }
 import ./findings { Findings }
-import ./piles { Block, BlockSize, Piles }
-import ./rules { Read, file_of, text_of }
+import ./piles { Block, BlockSize }
+import ./rules
 import ./sheet { Sheet }
 
 // A failure waits its turn as a batch does, so that the one that's reported is the input's first.
 pub type Outcome = judged(Batch) | failed(Fault)
 
+pub data Blocks { read1: List<Block> = [], read2: List<Block> = [] }
+
 pub type Dealer {
-  pub readonly piles: Piles,
+  pub readonly read1: FileDealer,
+  pub readonly read2: FileDealer?,
   findings: Findings,
-  first_blank_line: Int? = none,
-  pub readonly position: Size = 0,  // how much of the input has been dealt
-  pub readonly has_ended: Bool = false,
-
-  // That much of the input is these reads, and then these blanks.
-  pub readonly reads: ProofOnly<List<Read>> = proof_only([]),
-  pub readonly blanks: ProofOnly<List<u8>> = proof_only([]),
 }
-  claim @position == text_of(@reads).size + @blanks.size
-  claim rules.is_blank(@blanks) and @blanks.is_empty() == (@first_blank_line is none)
-  // Every read so far is in the one pile that its verdict names, and has been counted once.
-  claim every pile in 0..@piles.sample_count() + 1 {
-    @piles.contents(pile) == file_of(@reads, pile, @piles.sample_count())
+  // The two files are in step so far, and mates have gone to the same pile.
+  claim if @read2 is some(second) { rules.are_paired(@read1.reads, second.reads) }
+  // Every read or pair so far has been counted once.
+  claim @findings.describes(@read1.reads)
+
+pub fn Dealer.new(plate: Sheet, is_paired: Bool, block_bytes: BlockSize) -> Dealer {
+  claim result.read1.is_new(plate.samples.size) and is_paired == (result.read2 is not none)
+  claim if result.read2 is some(second) { second.is_new(plate.samples.size) }
+
+  Dealer {
+    read1: FileDealer(plate.samples.size, block_bytes),
+    read2: if is_paired { FileDealer(plate.samples.size, block_bytes) } else { none },
+    findings: Findings(plate),
   }
-
-  claim @findings.describes(@reads)
-
-pub spec fn Dealer.text(self) -> [u8] { text_of(@reads) + @blanks }
-
-pub fn Dealer.new(plate: Sheet, block_bytes: BlockSize) -> Dealer {
-  claim result.text().is_empty() and result.piles.given.is_empty() and not result.has_ended
-  claim result.piles.sample_count() == plate.samples.size
-
-  Dealer { piles: Piles(plate.samples.size, block_bytes), findings: Findings(plate) }
 }
 
 // Returns the outcome's batch, or fails with what's wrong with the input.
@@ -47,72 +42,77 @@ pub fn Dealer.accept(self, take outcome: Outcome) -> Batch {
 
   claim if outcome is :judged(judged) and @can_take(judged) { succeeds }
 
-  // Only the input's end may be blank, and a chunk can't tell if that's where it is.
-  has_text = outcome is :failed(:damaged(_, _))
-    or (outcome is :judged(next) and not next.read1.records.is_empty())
-  if @first_blank_line is some(line) and has_text {
-    fail Fault.damaged(:read1, Damaged { line, problem: :no_header })
-  }
-
+  check_blank_lines(@read1, :read1, outcome)
+  if @read2 is some(second) { check_blank_lines(second, :read2, outcome) }
   match take outcome {
     :failed(fault) => fail fault
     :judged(judged) => judged
   }
 }
 
+// Only a file's end may be blank, and a chunk can't tell if that's where it is.
+fn check_blank_lines(file: FileDealer, mate: Mate, next: Outcome) {
+  if file.first_blank_line is some(line) and has_text(next, mate) {
+    fail Fault.damaged(mate, Damaged { line, problem: :no_header })
+  }
+}
+
+fn has_text(outcome: Outcome, mate: Mate) -> Bool {
+  match outcome {
+    :judged(next) => not next.read1.records.is_empty()
+    :failed(:damaged(file, _)) => file == mate
+    :failed(:ended(file, _)) => file != mate
+    :failed(:not_mates(_, _, _)) => true
+    :failed(:unreadable(_, _)) => false
+  }
+}
+
 pub spec fn Dealer.can_take(self, judged: Batch) -> Bool {
-  @blanks.is_empty() or judged.read1.reads.is_empty()
+  @read1.can_take(judged.read1)
+    and if @read2 is some(second) and judged.read2 is some(next) { second.can_take(next) }
 }
 
 // Counts the next chunk, deals its reads, and returns the blocks that have filled. It uses the
 // memory of those that have been `written` again.
-pub fn Dealer.deal(edit self, judged: Batch, take written: List<Block>) -> List<Block> {
-  // Proofs can't follow a chunk from core to core, so its place is checked here and in `finish`.
-  require judged.read1.start == @position and not @has_ended
+pub fn Dealer.deal(edit self, judged: Batch, take written: Blocks) -> Blocks {
+  require (judged.read2 is none) == (@read2 is none) and not @has_ended()
   proved require @can_take(judged)
-  claim @text() == (old self).text() + judged.read1.text()
-    and @reads == old @reads + judged.read1.reads
-  claim @position == judged.read1.end and @has_ended == judged.read1.is_last
-  claim @piles.given == old @piles.given + result
-  claim @piles.sample_count() == (old @piles).sample_count()
+  claim @read1.has_dealt(old @read1, judged.read1, result.read1)
+  claim if (old @read2) is some(before) and judged.read2 is some(next) {
+    @read2 is some(second) and second.has_dealt(before, next, result.read2)
+  } else {
+    @read2 is none and result.read2.is_empty()
+  }
 
   spec earlier = @findings.counts
   @findings.add(judged)
-  proof batch.counts_add_up(@findings.counts, earlier, @reads, judged.counts, judged.read1.reads)
-  @piles.recycle(written)
-  full = @piles.deal(judged.read1.bytes, judged.read1.records, judged.read1.verdicts)
-  prove every pile in 0..@piles.sample_count() + 1 {
-    @piles.contents(pile) == file_of(@reads + judged.read1.reads, pile, @piles.sample_count())
-  } by {
-    dealt_is_file(judged, pile, @piles.sample_count(), judged.read1.reads.size)
+  proof batch.counts_add_up(
+    @findings.counts, earlier, @read1.reads, judged.counts, judged.read1.reads,
+  )
+  Blocks { read1: spares, read2: mates_spares } = take written
+  var full = Blocks { read1: @read1.deal(judged.read1, spares) }
+  if edit @read2 is some(second) and judged.read2 is some(next) {
+    full.read2 = second.deal(next, mates_spares)
   }
 
-  @first_blank_line = @first_blank_line else judged.read1.first_blank_line
-  (@position, @has_ended) = (judged.read1.end, judged.read1.is_last)
-  (@reads, @blanks) =
-    (proof_only(@reads + judged.read1.reads), proof_only(@blanks + judged.read1.blanks))
   full
 }
 
-proof fn dealt_is_file(judged: Batch, pile: Int, sample_count: Int, n: Size) {
-  require n <= judged.read1.reads.size
-  claim piles.dealt(
-    judged.read1.bytes, judged.read1.records, judged.read1.verdicts, pile, sample_count, n,
-  ) == file_of(judged.read1.reads[..n], pile, sample_count)
-
-  if n > 0 { dealt_is_file(judged, pile, sample_count, n - 1) }
-}
+pub fn Dealer.has_ended(self) -> Bool { @read1.has_ended and (@read2?.has_ended else true) }
 
 // Returns the blocks that never filled, and the findings.
-pub fn Dealer.finish(take self) -> (List<Block>, Findings) {
-  require @has_ended
-  spec blocks = (old @piles).given + result.0
-  claim piles.are_in_place(blocks) and every pile in 0..@piles.sample_count() + 1 {
-    piles.joined(blocks, pile) == file_of(@reads, pile, @piles.sample_count())
+pub fn Dealer.finish(take self) -> (Blocks, Findings) {
+  claim @read1.is_finished_by(result.0.read1) and result.1.describes(@read1.reads)
+
+  // Both files have been dealt to their ends, and were in step all the way.
+  claim if @read2 is some(second) {
+    second.is_finished_by(result.0.read2) and rules.are_paired(@read1.reads, second.reads)
+  } else {
+    result.0.read2.is_empty()
   }
 
-  claim result.1.describes(@reads)
-
-  Dealer { piles: heaps, findings, .. } = take self
-  (heaps.finish(), findings)
+  Dealer { read1, read2, findings } = take self
+  var last = Blocks { read1: read1.finish() }
+  if take read2 is some(second) { last.read2 = second.finish() }
+  (last, findings)
 }

@@ -185,7 +185,7 @@ fn check_some_read_has_tags(reads: cli.FileOrDash, options: SortOptions, counts:
 fn sort(sheet_file: cli.File, reads: cli.FileOrDash, options: SortOptions) -> u8 {
   // Reads are judged by the sheet that was loaded, and by the tolerance that was asked for or else
   // the default. Unless the user insists, they're only sorted if no two samples clash.
-  claim before pipeline.sort_reads(sheet_used, sorter, _, _, _, _) {
+  claim before pipeline.sort_reads(sheet_used, sorter, _, _, _, _, _) {
     (any load_sheet(_) returned loaded { loaded == sheet_used })
       and sorter.sheet == sheet_used
       and is_tolerance_for(sheet_used, options.mismatches, sorter.tolerance)
@@ -193,7 +193,7 @@ fn sort(sheet_file: cli.File, reads: cli.FileOrDash, options: SortOptions) -> u8
   }
 
   // Unless the user asks for more, no read reaches a sample with two misread letters in a tag.
-  claim before pipeline.sort_reads(_, sorter, _, _, _, _) {
+  claim before pipeline.sort_reads(_, sorter, _, _, _, _, _) {
     rules.only_takes_reads_within(sorter.sheet, sorter.tolerance, options.mismatches else 1)
   }
 
@@ -205,7 +205,7 @@ fn sort(sheet_file: cli.File, reads: cli.FileOrDash, options: SortOptions) -> u8
 
   // A run in which no read has tags never leaves results.
   claim before io.rename_new(_, _, _) {
-    any pipeline.sort_reads(_, _, _, _, _, _) returned found {
+    any pipeline.sort_reads(_, _, _, _, _, _, _) returned found {
       found.counts.untagged < found.counts.total()
     }
   }
@@ -219,8 +219,8 @@ fn sort(sheet_file: cli.File, reads: cli.FileOrDash, options: SortOptions) -> u8
   sheet_stat = io.stat(sheet_file.path()) catch e { fail bad_input(e.unquoted()) }
   inputs = [sheet_stat, source.when_opened].filter_map(stat => stat)
   report = output.save_folder(options.out.path(), inputs, folder => {
-    sizes = pipeline.sizes_for(plate)
-    findings = pipeline.sort_reads(plate, classifier, inside, source, folder, sizes) catch e {
+    sizes = pipeline.sizes_for(plate, 1)
+    findings = pipeline.sort_reads(plate, classifier, inside, source, none, folder, sizes) catch e {
       source.check_unchanged()  // A file that's changing may look damaged.
       fail e
     }

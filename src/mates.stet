@@ -64,8 +64,8 @@ pub fn parse_in_step(
     fail Fault.damaged(:read2, damage)
   }
 
-  if seconds.records.size > count { fail missing_read(:read1, read1, pair_number(read2, count)) }
-  if firsts.records.size > count { fail missing_read(:read2, read2, pair_number(read1, count)) }
+  if seconds.records.size > count { fail missing_read(:read1, read1, read2, count) }
+  if firsts.records.size > count { fail missing_read(:read2, read2, read1, count) }
   (firsts, seconds)
 }
 
@@ -74,9 +74,9 @@ fn pair_number(chunk: Chunk, at: Size) -> Int { chunk.lines_before / 4 + at + 1 
 fn shown_header(record: [u8]) -> Text { fastq.first_line(record).utf8_lossy() }
 
 // Blank lines only face reads in a file's last chunk, or else if more text comes after them.
-fn missing_read(mate: Mate, chunk: Chunk, pair: Int) -> Fault {
-  if chunk.is_last { return :ended(mate, pair) }
-  :damaged(mate, Damaged { line: 4 * (pair - 1) + 1, problem: :no_header })
+fn missing_read(mate: Mate, chunk: Chunk, other: Chunk, at: Size) -> Fault {
+  if chunk.is_last { return :ended(mate, pair_number(other, at)) }
+  :damaged(mate, Damaged { line: chunk.lines_before + 4 * at + 1, problem: :no_header })
 }
 
 pub spec fn is_parse_of(parsed: Parsed, chunk: Chunk, lengths: (Length, Length)) -> Bool {

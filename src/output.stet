@@ -2,6 +2,7 @@
 import cores
 import io
 import unix { Process }
+import ./fastq { Mate }
 import ./piles { Block }
 
 pub data InputInTheWay { path: Text }
@@ -46,21 +47,30 @@ fn remove_leftovers(path: Path, inputs: [io.Stat]) {
   io.remove_tree(path)
 }
 
-// Each pile's file. There may be more samples than a process can have open files, so those that
-// aren't in `open` are opened for each block.
-pub type PileFiles { folder: Path, paths: List<Path>, open: List<io.File> }
+// Each pile's file, and then each one's file of mates, if there are any. There may be more than a
+// process can have open, so those that aren't in `open` are opened for each block.
+pub type PileFiles { folder: Path, pile_count: Size, paths: List<Path>, open: List<io.File> }
   claim @open.size <= @paths.size
   claim every pile, file in @open { file.name == @paths[pile].display() }
 
+fn paths_of(folder: Path, names: [Text], is_paired: Bool) -> List<Path> {
+  if not is_paired { return names.map(name => path_of(folder, name)) }
+  names.map(name => path_of(folder, "{name}_R1")) + names.map(name => path_of(folder, "{name}_R2"))
+}
+
 fn path_of(folder: Path, name: Str) -> Path { "{folder}/{name}.fastq" }
 
+fn PileFiles.place_of(self, mate: Mate, pile: Size) -> Int {
+  if mate is :read1 { pile } else { @pile_count + pile }
+}
+
 // On a disk that takes two names to be the same, this fails instead of mixing two samples.
-pub fn PileFiles.create(folder: Path, names: [Text], max_open: Size) -> PileFiles {
+pub fn PileFiles.create(folder: Path, names: [Text], is_paired: Bool, max_open: Size) -> PileFiles {
   claim if succeeds {
-    identical(result.paths, names.map(name => path_of(folder, name)))
+    identical(result.paths, paths_of(folder, names, is_paired)) and result.pile_count == names.size
   }
 
-  paths = names.map(name => path_of(folder, name))
+  paths = paths_of(folder, names, is_paired)
   var open = List<io.File>()
   for at, path in paths {
     invariant open.size == min(at, max_open)
@@ -69,18 +79,21 @@ pub fn PileFiles.create(folder: Path, names: [Text], max_open: Size) -> PileFile
     if open.size < max_open { open.push(file) } else { file.close() }
   }
 
-  PileFiles { folder, paths, open }
+  PileFiles { folder, pile_count: names.size, paths, open }
 }
 
-pub fn PileFiles.write(self, block: Block) {
-  require block.pile < @paths.size
+pub fn PileFiles.write(self, mate: Mate, block: Block) {
+  require block.pile < @pile_count, @place_of(mate, block.pile) < @paths.size
   claim if succeeds { io.File.write_at returned _ }
   claim before io.File.write_at(target, at, bytes) {
-    target.name == @paths[block.pile].display() and at == block.offset and bytes == block.bytes
+    target.name == @paths[@place_of(mate, block.pile)].display()
+      and at == block.offset
+      and bytes == block.bytes
   }
 
-  if @open.get(block.pile) is some(file) { return file.write_at(block.offset, block.bytes) }
-  file = io.open_to_write(@paths[block.pile], create: false)
+  place = @place_of(mate, block.pile)
+  if @open.get(place) is some(file) { return file.write_at(block.offset, block.bytes) }
+  file = io.open_to_write(@paths[place], create: false)
   file.write_at(block.offset, block.bytes)
   file.close()
 }

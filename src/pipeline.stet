@@ -2,14 +2,14 @@
 import cores
 import ./batch
 import ./classifier { Classifier }
-import ./dealing { Dealer, Outcome }
+import ./dealing { Blocks, Dealer, Outcome }
 import ./fastq { Mate }
 import ./faults { Fault }
 import ./findings { Findings }
-import ./input { Feeder, Input }
+import ./input { Cutter, Feeder, Input }
 import ./lockstep { Chunks, Lockstep }
 import ./output { PileFiles }
-import ./piles { Block }
+import ./piles
 import ./places { Places }
 import ./schedule { Schedule }
 import ./sheet { Sheet }
@@ -29,11 +29,11 @@ pub data Sizes {
   workers: Workers,
 }
 
-pub fn sizes_for(plate: Sheet) -> Sizes {
+pub fn sizes_for(plate: Sheet, file_count: Size) -> Sizes {
   Sizes {
     segment_bytes: 256 << 10,  // This is several of a usual packer's blocks.
     chunk_bytes: 320 << 10,    // This fits in a core's cache, with room to spare.
-    block_bytes: piles.block_size_for(plate.samples.size),
+    block_bytes: piles.block_size_for(file_count * plate.samples.size),
     max_open_files: output.spare_files(),
     bytes_per_sync: 32 << 20,
     workers: min(cores.count(), max_workers),
@@ -58,6 +58,7 @@ pub fn sort_reads(
   classifier: Classifier,
   inside: Places?,
   reads: Input,
+  mates: Input?,
   folder: Path,
   sizes: Sizes,
 ) -> Findings {
@@ -69,19 +70,19 @@ pub fn sort_reads(
   }
 
   claim before work(sorter, tags, _) { sorter == classifier and tags == inside }
-  claim before PileFiles.create(_, file_names, _) {
+  claim before PileFiles.create(_, file_names, is_paired, _) {
     file_names == plate.samples.map(sample => sample.name) + [sheet.undecided_name]
+      and is_paired == (mates is not none)
   }
 
   var names = plate.samples.map(sample => sample.name)
   names.push(sheet.undecided_name)
-  files = PileFiles.create(folder, names, sizes.max_open_files)
+  files = PileFiles.create(folder, names, mates is not none, sizes.max_open_files)
 
-  (cutter, feeder) = reads.start(sizes.chunk_bytes, sizes.segment_bytes) catch e {
-    fail Fault.unreadable(:read1, e)
-  }
-
-  dealer = Dealer(plate, sizes.block_bytes)
+  (cutter, feeder) = start(reads, :read1, sizes)
+  var mates_cutter: Cutter? = none, mates_feeder: Feeder? = none
+  if mates is some(source) { (mates_cutter, mates_feeder) = start(source, :read2, sizes) }
+  dealer = Dealer(plate, mates is not none, sizes.block_bytes)
 
   limits = schedule.Limits {
     max_feeds: sizes.workers + 2,
@@ -90,7 +91,7 @@ pub fn sort_reads(
     bytes_per_sync: sizes.bytes_per_sync,
   }
 
-  with Jobs = Schedule(feeder, none, Lockstep(cutter, none), dealer, limits) {
+  with Jobs = Schedule(feeder, mates_feeder, Lockstep(cutter, mates_cutter), dealer, limits) {
     cores.each(sizes.workers + 1, thread => {
       claim if succeeds { work never failed }
 
@@ -105,14 +106,19 @@ pub fn sort_reads(
   }
 }
 
-spec fn are_written(blocks: [Block]) -> Bool {
-  every block in blocks { PileFiles.write(block: block) returned _ }
+fn start(source: Input, mate: Mate, sizes: Sizes) -> (Cutter, Feeder?) {
+  source.start(sizes.chunk_bytes, sizes.segment_bytes) catch e { fail Fault.unreadable(mate, e) }
+}
+
+spec fn are_written(blocks: Blocks) -> Bool {
+  (every block in blocks.read1 { PileFiles.write(mate: Mate.read1, block: block) returned _ })
+    and every block in blocks.read2 { PileFiles.write(mate: Mate.read2, block: block) returned _ }
 }
 
 fn work(classifier: Classifier, inside: Places?, files: PileFiles) {
   claim if succeeds { deal_and_write never failed }
 
-  var written = List<Block>()
+  var written = Blocks {}
   while schedule.changed.wait_for_item(() => Jobs.next_job()) is :ok(job) {
     match take job {
       :feed(mate, feeder) => split_and_read_ahead(mate, feeder)
@@ -164,25 +170,28 @@ fn deal_and_write(
   take dealer: Dealer,
   take outcome: Outcome,
   files: PileFiles,
-  edit written: List<Block>,
+  edit written: Blocks,
 ) {
   // It writes all the blocks that this chunk has filled, and no others.
   claim if succeeds {
     any Dealer.deal(_, _, _) returned full { are_written(full) }
   }
 
-  claim before PileFiles.write(_, block) {
-    any Dealer.deal(_, _, _) returned full { full.has(block) }
+  claim before PileFiles.write(_, mate, block) {
+    any Dealer.deal(_, _, _) returned full {
+      (if mate is :read1 { full.read1 } else { full.read2 }).has(block)
+    }
   }
 
   judged = dealer.accept(outcome)
-  written = dealer.deal(judged, written.take())
-  Jobs.return_dealer(dealer, judged.into_buffer())
+  written = dealer.deal(judged, replace(edit written, Blocks {}))
+  Jobs.return_dealer(dealer, judged.into_buffers())
   write_all(files, written)
 }
 
-fn write_all(files: PileFiles, blocks: [Block]) {
+fn write_all(files: PileFiles, blocks: Blocks) {
   claim if succeeds { are_written(blocks) }
 
-  for block in blocks { files.write(block) }
+  for block in blocks.read1 { files.write(:read1, block) }
+  for block in blocks.read2 { files.write(:read2, block) }
 }

@@ -103,7 +103,7 @@ test "every read lands where the plain version puts it" (
   Fs.files["in"] = if is_gzipped { gzipped(reads) } else { reads.bytes }
   io.make_folders("out")
   sorter = Classifier(plate, Tolerance { first: u8(tolerance.0), second: u8(tolerance.1) })
-  found = sort_reads(plate, sorter, none, input.open("in"), "out", Sizes {
+  found = sort_reads(plate, sorter, none, input.open("in"), none, "out", Sizes {
     segment_bytes,
     chunk_bytes,
     block_bytes,
@@ -140,7 +140,7 @@ fn sort_file(chunk_bytes: Size) -> Findings {
   plate = sheet.parse("sample,barcode1,barcode2\na,AA,CC\nb,GG,TT")
   io.make_folders("out")
   sorter = Classifier(plate, Tolerance { first: 0, second: 0 })
-  sort_reads(plate, sorter, none, input.open("in"), "out", small_sizes(chunk_bytes))
+  sort_reads(plate, sorter, none, input.open("in"), none, "out", small_sizes(chunk_bytes))
 }
 
 fn read_with(tags: Str) -> Text { "@r:{tags}\nA\n+\nI\n" }
@@ -180,4 +180,106 @@ test "in any order of the cores, and whatever fails, a run that succeeds has eve
   expect found.counts.by_sample == [2, 2] and found.counts.swapped == 1
   expect ["a", "b", "undecided"].map(name => io.read_text("out/{name}.fastq"))
     == [a + a, b + b, other]
+}
+
+// Sorts the files "in" and "mates".
+fn sort_pairs(chunk_bytes: Size) -> Findings {
+  plate = sheet.parse("sample,barcode1,barcode2\na,AA,CC\nb,GG,TT")
+  io.make_folders("out")
+  sorter = Classifier(plate, Tolerance { first: 0, second: 0 })
+  sort_reads(
+    plate,
+    sorter,
+    none,
+    input.open("in"),
+    input.open("mates"),
+    "out",
+    small_sizes(chunk_bytes),
+  )
+}
+
+fn try_to_sort_pairs() -> Findings? {
+  sort_pairs(30) catch _ { return none }
+}
+
+fn save_reads(path: Path, reads: Str, is_gzipped: Bool) {
+  io.save(path, if is_gzipped { gzipped(reads) } else { reads.bytes })
+}
+
+test "in any order of the cores, and whatever fails, a run that succeeds has every pair"
+    with Fs, Disk, FileInfo, FileControl = FakeDisk.new() {
+  set_time_limit(120s)
+  tags = ["AA+CC", "GG+TT", "AA+TT", "AA+CC"]
+  (reads, mates) = (tags.map(read_with), tags.map(each => "@r:{each}\nGGGGG\n+\nFFFFF\n"))
+  save_reads("in", reads.join(""), each(false, true))
+  save_reads("mates", mates.join(""), true)
+  found = simulate(try_to_sort_pairs) else return
+
+  expect found.counts.by_sample == [2, 1] and found.counts.swapped == 1
+  for (end, given) in [("R1", reads), ("R2", mates)] {
+    expect ["a", "b", "undecided"].map(name => io.read_text("out/{name}_{end}.fastq"))
+      == [given[0] + given[3], given[1], given[2]]
+  }
+}
+
+type Flaw = other_name | other_tags | ended | ended_with_blanks | blank_lines | no_plus
+
+// The file has five reads, and the flaw is at the one numbered `pair`.
+fn flawed(letters: Str, pair: Int, flaw: Flaw) -> Text {
+  var text = ""
+  for number in 1..=5 {
+    record = "@r{number} :AA+CC\n{letters}\n+\n{letters}\n"
+    text.add(
+      if number != pair {
+        record
+      } else {
+        match flaw {
+          :other_name => record.replace("@r", "@{letters}")
+          :other_tags => record.replace("+CC", "+{letters}")
+          :ended => return text
+          :ended_with_blanks => return text + "\n".repeat(50)
+          :blank_lines => "\n".repeat(50) + record
+          :no_plus => record.replace("\n+", "\n-")
+        }
+      }
+    )
+  }
+
+  text
+}
+
+type Early = Int where 1 <= it <= 4
+type SmallChunk = Int where 1 <= it <= 300
+
+test "wherever the chunks end, the first pair with a fault is the one reported" (
+  mate: Mate,
+  pair: Early,
+  flaw: Flaw,
+  later_flaw: Flaw,
+  is_gzipped: (Bool, Bool),
+  chunk_bytes: SmallChunk,
+) with Fs, Disk, FileInfo, FileControl = FakeDisk.new() {
+  (own, other) = (flawed("A", pair, flaw), flawed("GGGGGGGGG", pair + 1, later_flaw))
+  save_reads("in", if mate is :read1 { own } else { other }, is_gzipped.0)
+  save_reads("mates", if mate is :read1 { other } else { own }, is_gzipped.1)
+
+  good = "@r{pair} :AA+CC"
+  bad = if flaw is :other_name { "@A{pair} :AA+CC" } else { "@r{pair} :AA+A" }
+  expected: Fault = match flaw {
+    :other_name | :other_tags => if mate is :read1 {
+      :not_mates(pair, bad, good)
+    } else {
+      :not_mates(pair, good, bad)
+    }
+    :ended | :ended_with_blanks => :ended(mate, pair)
+    :blank_lines => :damaged(mate, fastq.Damaged { line: 4 * pair - 3, problem: :no_header })
+    :no_plus => :damaged(mate, fastq.Damaged { line: 4 * pair - 1, problem: :no_plus })
+  }
+
+  expect fault_of_pairs(chunk_bytes) == expected
+}
+
+fn fault_of_pairs(chunk_bytes: Size) -> Fault? {
+  _ = sort_pairs(chunk_bytes) catch Fault(fault) { return fault }
+  none
 }

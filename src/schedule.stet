@@ -174,10 +174,10 @@ pub fn Schedule.add_outcome(edit self, number: Size, take outcome: Outcome) {
   changed.wake_all()
 }
 
-pub fn Schedule.return_dealer(edit self, take dealer: Dealer, take buffer: List<u8>) {
+pub fn Schedule.return_dealer(edit self, take dealer: Dealer, take buffers: List<List<u8>>) {
   @dealer = dealer
-  @unsynced_bytes += buffer.size
-  @buffers.push(buffer)
+  @unsynced_bytes += buffers.sum(buffer => buffer.size)
+  @buffers.append(buffers)
   if @unsynced_bytes >= @limits.bytes_per_sync or @is_done() { sync_is_due.wake_all() }
   changed.wake_all()
 }
