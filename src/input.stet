@@ -23,6 +23,14 @@ pub fn open(path: Path?) -> Input fails Unreadable {
   }
 }
 
+// Says whether two inputs are one file or one pipe, whatever their names.
+pub fn Input.is_same_as(self, other: Input) -> Bool fails io.Error {
+  @identity() is some(own) and other.identity() is some(others) and own.is_same_file(others)
+}
+
+// A pipe on standard input can only be asked about by name.
+fn Input.identity(self) -> io.Stat? { @when_opened else io.stat("/dev/stdin") }
+
 // Reading stops at the size that a file had at first, so call this once it's all been read.
 pub fn Input.check_unchanged(self) fails Unreadable {
   (some(file), some(earlier)) = (@file, @when_opened) else return

@@ -5,9 +5,9 @@ import system
 import ./batch { Counts }
 import ./check_report
 import ./classifier { Classifier }
-import ./fastq
+import ./fastq { Mate }
 import ./faults { Fault }
-import ./input
+import ./input { Input }
 import ./output
 import ./panel
 import ./pipeline
@@ -29,7 +29,8 @@ data CheckOptions {
 }
 
 data SortOptions {
-  out: cli.File,  // the results go in DIR/sorted
+  out: cli.File,           // the results go in DIR/sorted
+  mates: cli.FileOrDash?,  // read 2 of each pair, in the same order as the reads
 
   // where barcode1's tag starts, if the tags are letters of the reads.
   // READ is 1 or 2, and positions count from 1
@@ -48,6 +49,7 @@ CheckOptions is cli.Cli { mismatches as "-m --mismatches N" }
 
 SortOptions is cli.Cli {
   out as "-o --out DIR",
+  mates as "--mates FILE",
   tag1 as "--tag1 READ:POSITION",
   tag2 as "--tag2 READ:POSITION",
   mismatches as "-m --mismatches N"
@@ -66,8 +68,8 @@ data Stop { exit_code: u8, message: Text }
 
 fn bad_input(message: Str) -> Stop { Stop { exit_code: exit_bad_input, message } }
 
-fn unreadable(reads: cli.FileOrDash, e: input.Unreadable) -> Stop {
-  bad_input("{reads.text()}: {e.reason}")
+fn unreadable(file: cli.FileOrDash, e: input.Unreadable) -> Stop {
+  bad_input("{file.text()}: {e.reason}")
 }
 
 // `files` has the reads, and then any mates.
@@ -155,11 +157,13 @@ fn choose_tolerance(plate: Sheet, asked: u8?, force: Bool) -> Tolerance {
 
 // Returns none if the tags are in the headers.
 fn choose_places(plate: Sheet, options: SortOptions) -> Places? {
+  claim if succeeds { are_places_for(plate, options, result) }
+
   if options.tag1 is none and options.tag2 is none { return none }
   (some(first), some(second)) =
     (options.tag1, options.tag2) else fail bad_input("give both --tag1 and --tag2, or neither")
 
-  if first.mate is :read2 or second.mate is :read2 {
+  if options.mates is none and (first.mate is :read2 or second.mate is :read2) {
     fail bad_input("a tag can only be in read 2 if you give --mates")
   }
 
@@ -170,16 +174,51 @@ fn choose_places(plate: Sheet, options: SortOptions) -> Places? {
   }
 }
 
-fn check_some_read_has_tags(reads: cli.FileOrDash, options: SortOptions, counts: Counts) {
+spec fn are_places_for(plate: Sheet, options: SortOptions, inside: Places?) -> Bool {
+  tags = inside else return options.tag1 is none and options.tag2 is none
+  options.tag1 == Position { mate: tags.first.mate, start: tags.first.start }
+    and options.tag2 == Position { mate: tags.second.mate, start: tags.second.start }
+    and tags.first.length == plate.length(:first)
+    and tags.second.length == plate.length(:second)
+}
+
+fn open_reads(files: [cli.FileOrDash]) -> (Input, Input?) {
+  claim if succeeds { (result.1 is not none) == (files.size > 1) }
+
+  first = input.open(files[0].path()) catch e { fail unreadable(files[0], e) }
+  mates = files.get(1) else return (first, none)
+  twice = bad_input("{files[0].text()} and {mates.text()} are the same input")
+  if files.all(file => file.path() is none) { fail twice }
+  second = input.open(mates.path()) catch e { fail unreadable(mates, e) }
+  is_same = first.is_same_as(second) catch e { fail bad_input(e.unquoted()) }
+  if is_same { fail twice }
+  (first, second)
+}
+
+fn check_unchanged(reads: Input, mates: Input?) {
+  reads.check_unchanged() catch e { fail Fault.unreadable(:read1, e) }
+  second = mates else return
+  second.check_unchanged() catch e { fail Fault.unreadable(:read2, e) }
+}
+
+fn check_some_read_has_tags(files: [cli.FileOrDash], options: SortOptions, counts: Counts) {
   if counts.untagged < counts.total() { return }
-  if counts.total() == 0 { fail bad_input("{reads.text()}: there are no reads") }
-  advice: Text = if options.tag1 is some(first) and options.tag2 is some(second) {
-    "They're all too short for the positions in --tag1 {first} and --tag2 {second}"
-  } else {
-    "A header should look like @read1 1:N:0:ATCACGTT+AGGCTATA"
+  if counts.total() == 0 {
+    fail bad_input("{names_of(files, Mate.all[..files.size])}: there are no reads")
   }
 
-  fail bad_input("{reads.text()}: the reads have no tags. {advice}")
+  (some(first), some(second)) = (options.tag1, options.tag2) else {
+    advice = "A header should look like @read1 1:N:0:ATCACGTT+AGGCTATA"
+    fail bad_input("{files[0].text()}: the reads have no tags. {advice}")
+  }
+
+  names = names_of(files, Mate.all.filter(mate => mate == first.mate or mate == second.mate))
+  reason = "They're all too short for the positions in --tag1 {first} and --tag2 {second}"
+  fail bad_input("{names}: the reads have no tags. {reason}")
+}
+
+fn names_of(files: [cli.FileOrDash], which: [Mate]) -> Text {
+  which.map(mate => files[Int(mate)].text()).join(" and ")
 }
 
 fn sort(sheet_file: cli.File, reads: cli.FileOrDash, options: SortOptions) -> u8 {
@@ -195,6 +234,11 @@ fn sort(sheet_file: cli.File, reads: cli.FileOrDash, options: SortOptions) -> u8
   // Unless the user asks for more, no read reaches a sample with two misread letters in a tag.
   claim before pipeline.sort_reads(_, sorter, _, _, _, _, _) {
     rules.only_takes_reads_within(sorter.sheet, sorter.tolerance, options.mismatches else 1)
+  }
+
+  // Mates are sorted if they were given, and the tags are looked for where the options say.
+  claim before pipeline.sort_reads(sheet_used, _, tags, _, second, _, _) {
+    (second is none) == (options.mates is none) and are_places_for(sheet_used, options, tags)
   }
 
   // The results only get their name once the sort has succeeded, and they're on the disk.
@@ -215,27 +259,34 @@ fn sort(sheet_file: cli.File, reads: cli.FileOrDash, options: SortOptions) -> u8
   plate = load_sheet(sheet_file)
   inside = choose_places(plate, options)
   classifier = Classifier(plate, choose_tolerance(plate, options.mismatches, options.force))
-  source = input.open(reads.path()) catch e { fail unreadable(reads, e) }
+  files: List<cli.FileOrDash> = if options.mates is some(second) {
+    [reads, second]
+  } else {
+    [reads]
+  }
+
+  (source, mates) = open_reads(files)
   sheet_stat = io.stat(sheet_file.path()) catch e { fail bad_input(e.unquoted()) }
-  inputs = [sheet_stat, source.when_opened].filter_map(stat => stat)
+  inputs = [sheet_stat, source.when_opened, mates?.when_opened].filter_map(stat => stat)
   report = output.save_folder(options.out.path(), inputs, folder => {
-    sizes = pipeline.sizes_for(plate, 1)
-    findings = pipeline.sort_reads(plate, classifier, inside, source, none, folder, sizes) catch e {
-      source.check_unchanged()  // A file that's changing may look damaged.
+    sizes = pipeline.sizes_for(plate, files.size)
+    findings = pipeline.sort_reads(
+      plate, classifier, inside, source, mates, folder, sizes,
+    ) catch e {
+      check_unchanged(source, mates)  // A file that's changing may look damaged.
       fail e
     }
 
-    source.check_unchanged()
-    check_some_read_has_tags(reads, options, findings.counts)
-    kind = sort_report.Kind { has_tags_inside: inside is not none }
+    check_unchanged(source, mates)
+    check_some_read_has_tags(files, options, findings.counts)
+    kind = sort_report.Kind { is_paired: mates is not none, has_tags_inside: inside is not none }
     text = sort_report.render(plate, classifier, findings, kind)
     io.save("{folder}/report.txt", text)
     text
   }) catch e {
     fail match e {
       Stop(stop) => stop
-      input.Unreadable(failure) => unreadable(reads, failure)
-      Fault(fault) => at_fault([reads], fault)
+      Fault(fault) => at_fault(files, fault)
       output.InputInTheWay(file) =>
         bad_input("{file.path} is an input, and sort would remove it. Move it first")
       io.Error(failure) => cannot_write(failure)

@@ -607,3 +607,189 @@ test "wrong positions are refused" with scenarios {
     expect outcome.stderr.contains(message)
   })
 }
+
+fn both_files(name: Str) -> (Text?, Text?) {
+  (read_file("{name}_R1.fastq"), read_file("{name}_R2.fastq"))
+}
+
+// The two files that have these pairs, which are numbered from 1.
+fn pairs_of(reads: [Text], mates: [Text], numbers: [Int]) -> (Text?, Text?) {
+  (numbers.map(n => reads[n - 1]).join(""), numbers.map(n => mates[n - 1]).join(""))
+}
+
+test "mates are sorted together, by read 1's header" with scenarios {
+  with_sheet(rice_and_maize, () => {
+    headers = [
+      ("p1 1:N:0:ATCACGTT+AGGCTATA", "p1 2:N:0:ATCACGTT+AGGCTATA"),
+      ("p2 1:N:0:CGATGTAN+GCCTCTAT", "p2 2:N:0:CGATGTAN+GCCTCTAT"),
+      ("p3 1:N:0:ATCACGTT+GCCTCTAT", "p3 2:N:0:ATCACGTT+GCCTCTAT"),
+      ("p4 1:N:0:ATCACGTT+AGGCTATA", "p4/2\tmate"),
+      ("p5 1:N:0:+", "p5 2:N:0:+"),
+      ("p6 1:N:0:ATCACGTT+", "p6 2:N:0:ATCACGTT+"),
+      ("p7/1", "p7/2 2:N:0:CGATGTAC+GCCTCTAT"),
+    ]
+    reads = headers.map(pair => record(pair.0, "ACGT"))
+    mates = headers.map(pair => record(pair.1, "TTGGCC"))
+    write_file("r1.fq", reads.join(""))
+    write_file("r2.fq", mates.join(""))
+    expect run_command("sort sheet.csv r1.fq --mates r2.fq --out run") == CommandResult {
+      stdout: """
+        Misread letters allowed: 1 in barcode1, 1 in barcode2
+
+        Read pairs             7  100.00%
+          in a sample          3   42.86%
+          undecided            4   57.14%
+            swapped            1   14.29%
+            tied               0    0.00%
+            unknown tag        1   14.29%
+            no tags in header  2   28.57%
+
+        Swapped barcode pairs (1 of 1)
+          ATCACGTT+GCCTCTAT  1  14.29%  rice + maize
+
+        Frequent unknown tags
+          ATCACGTT+NNNNNNNN  1  14.29%  rice + (unknown)
+
+        Samples
+          rice   2  28.57%
+          maize  1  14.29%
+
+        """,
+    }
+
+    expect both_files("run/sorted/rice") == pairs_of(reads, mates, [1, 4])
+    expect both_files("run/sorted/maize") == pairs_of(reads, mates, [2])
+    expect both_files("run/sorted/undecided") == pairs_of(reads, mates, [3, 5, 6, 7])
+    expect files_saved() == 7
+  })
+}
+
+fn rice_reads(mate: Int, numbers: [Int]) -> Text {
+  numbers.map(n => record("p{n} {mate}:N:0:ATCACGTT+AGGCTATA", "ACGT")).join("")
+}
+
+test "files that are out of step leave no results" with scenarios {
+  with_sheet(rice_and_maize, () => {
+    write_file("r1.fq", rice_reads(1, [1, 2, 3]))
+    write_file("r2.fq", rice_reads(2, [1, 3, 2]))
+    (start, tags) = ("the files are out of step at pair 2", "N:0:ATCACGTT+AGGCTATA")
+    expect run_command("sort sheet.csv r1.fq --mates r2.fq --out run --force")
+      == refused(2, "{start}: r1.fq has \"@p2 1:{tags}\", but r2.fq has \"@p3 2:{tags}\"")
+    for files in ["- --mates r2.fq", "r1.fq --mates -"] {
+      expect run_command("sort sheet.csv {files} --out run", input: rice_reads(1, [1]))
+        == refused(2, "{start}: - has ended")
+    }
+
+    expect files_saved() == 0
+  })
+}
+
+test "tags in read 2 are cut out, and undecided pairs can be sorted again" with scenarios {
+  with_sheet(rice_and_maize, () => {
+    tags = [
+      "ATCACGTTAGGCTATA", "ATCACGTAAGGCTNTA", "CGATGTACGCCTCTAT", "GACCTAGGAGACTTGA",
+      "CGATGTACAGGCTATA", "GACCTAGGAGACTTGA", "ATCACGTTAGGCTAT",
+    ]
+    name = "V300012345L1C001R001000000"
+    reads = List.filled_by(7, at => record("{name}{at + 1}/1", "ACGTAC"))
+    mates = List.filled_by(7, at => record("{name}{at + 1}/2", "TTGG{tags[at]}"))
+    cut = List.filled_by(7, at => record("{name}{at + 1}/2", "TTGG"))
+    write_file("r1.fq", reads.join(""))
+    write_file("r2.fq", mates.join(""))
+    options = "--tag1 2:5 --tag2 2:13"
+    expect run_command("sort sheet.csv r1.fq --mates r2.fq {options} --out run") == CommandResult {
+      stdout: """
+        Misread letters allowed: 1 in barcode1, 1 in barcode2
+
+        Read pairs              7  100.00%
+          in a sample           3   42.86%
+          undecided             4   57.14%
+            swapped             1   14.29%
+            tied                0    0.00%
+            unknown tag         2   28.57%
+            too short for tags  1   14.29%
+
+        Swapped barcode pairs (1 of 1)
+          CGATGTAC+AGGCTATA  1  14.29%  maize + rice
+
+        Frequent unknown tags
+          GACCTAGG+AGACTTGA  2  28.57%  (unknown) + (unknown)
+
+        Samples
+          rice   2  28.57%
+          maize  1  14.29%
+
+        """,
+    }
+
+    expect both_files("run/sorted/rice") == pairs_of(reads, cut, [1, 2])
+    expect both_files("run/sorted/undecided") == pairs_of(reads, mates, [4, 5, 6, 7])
+
+    write_file("mended.csv", "{rice_and_maize}soy,GACCTAGG,AGACTTGA\n")
+    undecided = "run/sorted/undecided_R1.fastq --mates run/sorted/undecided_R2.fastq"
+    expect run_command("sort mended.csv {undecided} {options} --out again") == CommandResult {
+      stdout: """
+        Misread letters allowed: 1 in barcode1, 1 in barcode2
+
+        Read pairs              4  100.00%
+          in a sample           2   50.00%
+          undecided             2   50.00%
+            swapped             1   25.00%
+            tied                0    0.00%
+            unknown tag         0    0.00%
+            too short for tags  1   25.00%
+
+        Swapped barcode pairs (1 of 1)
+          CGATGTAC+AGGCTATA  1  25.00%  maize + rice
+
+        Samples
+          rice   0   0.00%
+          maize  0   0.00%
+          soy    2  50.00%
+
+        """,
+    }
+
+    expect both_files("again/sorted/soy") == pairs_of(reads, cut, [4, 6])
+    expect both_files("again/sorted/rice") == pairs_of(reads, cut, [])
+
+    rice = "run/sorted/rice_R1.fastq --mates run/sorted/rice_R2.fastq"
+    reason = "They're all too short for the positions in --tag1 2:5 and --tag2 2:13"
+    expect run_command("sort sheet.csv {rice} {options} --out cut")
+      == refused(2, "run/sorted/rice_R2.fastq: the reads have no tags. {reason}")
+  })
+}
+
+test "either file is held to the rules on reads, and is named if it breaks one" with scenarios {
+  with_sheet(rice_and_maize, () => {
+    (good, left) = (rice_reads(1, [1, 2]), "run/sorted.unfinished/in")
+    packed = gzipped(good)
+    write_file("good", good)
+    write_file("cut", good.first_bytes(good.size - 8))
+    write_file("sum", packed[..packed.size - 8] + [0, 0, 0, 0] + packed.last_items(4))
+    write_file(left, good)
+    (name, problem) = each(
+      ("missing", ": no such file or folder"),
+      ("cut", ": line 5: the input ends in the middle of this read"),
+      ("sum", ": the gzip data doesn't match its checksum"),
+      (left, " is an input, and sort would remove it. Move it first"),
+    )
+    files = each("good --mates {name}", "{name} --mates good")
+    expect run_command("sort sheet.csv {files} -o run") == refused(2, "{name}{problem}")
+    expect read_file("run/sorted/report.txt") is none
+    if name == left { expect read_file(left) == good }
+  })
+}
+
+test "one input can't be its own mates, and two empty ones have no reads" with scenarios {
+  with_sheet(rice_and_maize, () => {
+    write_file("in", rice_reads(1, [1]))
+    write_file("empty", "")
+    expect run_command("sort sheet.csv in --mates ./in -o run")
+      == refused(2, "in and ./in are the same input")
+    expect run_command("sort sheet.csv - --mates - -o run")
+      == refused(2, "- and - are the same input")
+    expect run_command("sort sheet.csv empty --mates - -o run")
+      == refused(2, "empty and -: {no_reads}")
+  })
+}

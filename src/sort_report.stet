@@ -12,7 +12,7 @@ import ./sheet { Sheet, Side }
 const listed = 20
 
 // What kind of lane was sorted, which decides the names of some rows.
-pub data Kind { has_tags_inside: Bool }
+pub data Kind { is_paired: Bool, has_tags_inside: Bool }
 
 pub fn render(plate: Sheet, classifier: Classifier, findings: Findings, kind: Kind) -> Text {
   sections = [
@@ -43,7 +43,7 @@ fn summary(counts: Counts, kind: Kind) -> Text {
   untagged = if kind.has_tags_inside { "too short for tags" } else { "no tags in header" }
   total = counts.total()
   rows = [
-    counted("Reads", total, total),
+    counted(if kind.is_paired { "Read pairs" } else { "Reads" }, total, total),
     counted("  in a sample", total - counts.undecided(), total),
     counted("  undecided", counts.undecided(), total),
     counted("    swapped", counts.swapped, total),
