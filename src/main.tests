@@ -793,3 +793,45 @@ test "one input can't be its own mates, and two empty ones have no reads" with s
       == refused(2, "empty and -: {no_reads}")
   })
 }
+
+test "whatever fails, a paired lane's results are whole or absent" with scenarios {
+  set_time_limit(120s)
+  with_sheet("sample,barcode1,barcode2\nrice,ATCACGTT,AGGCTATA\n", () => {
+    write_file("r1.fq", rice_reads(1, [1, 2]))
+    write_file("r2.fq", rice_reads(2, [1, 2]))
+    check_all_or_nothing("sort sheet.csv r1.fq --mates r2.fq -o run")
+  })
+}
+
+test "whenever the mates change, a run sorts what's there or saves nothing" with scenarios {
+  set_time_limit(120s)
+  with_sheet("sample,barcode1,barcode2\nrice,ATCACGTT,AGGCTATA\n", () => {
+    first = rice_reads(2, [1, 2])
+    later = first.replace("ABCD", "FFFF")
+    write_file("r1.fq", rice_reads(1, [1, 2]))
+    write_file("r2.fq", first)
+
+    operation = each(1..=120)
+    (outcome, was_in_time) = sim.pause_at_file_operation(
+      operation,
+      1m,
+      () => run_command("sort sheet.csv r1.fq --mates r2.fq -o run"),
+      _ => {
+        scenarios.wait(1s)
+        write_file("r2.fq", later)
+        ["sorted", "sorted.unfinished"].all(
+          folder => (read_file("run/{folder}/rice_R1.fastq") else "") == ""
+        )
+      },
+    )
+
+    if operation == 120 { expect was_in_time is none }  // So no operation was left out.
+    if outcome.exit_code == 0 {
+      expect read_file("run/sorted/rice_R2.fastq")
+        == if was_in_time == true { later } else { first }
+    } else {
+      expect outcome == refused(2, "r2.fq: it changed while it was being read")
+      expect was_in_time is not none and files_saved() == 0
+    }
+  })
+}

@@ -283,3 +283,123 @@ fn fault_of_pairs(chunk_bytes: Size) -> Fault? {
   _ = sort_pairs(chunk_bytes) catch Fault(fault) { return fault }
   none
 }
+
+// A read's letters, and for each, whether it's part of a tag.
+type Marked = List<(Char, Bool)>
+
+fn add_marked(edit marked: Marked, text: Str, is_tag: Bool) {
+  for letter in text.chars { marked.push((letter, is_tag)) }
+}
+
+// Each quality says which position it came from.
+fn record_of(header: Str, marked: Marked, ending: Str, keeps_tags: Bool) -> Text {
+  var sequence = "", qualities = ""
+  for at, (letter, is_tag) in marked {
+    if is_tag and not keeps_tags { continue }
+    sequence.push_char(letter)
+    qualities.push_char(Char(u8(43 + at % 80)))
+  }
+
+  [header, sequence, "+x", qualities, ""].join(ending)
+}
+
+data Layout { first: Mate, second: Mate, is_second_earlier: Bool, gaps: (Few, Few) }
+
+// Returns the start of both reads, with the tags in them, and where those are.
+fn lay_out(layout: Layout, tags: (Text, Text)) -> (List<Marked>, Places) {
+  var reads: List<Marked> = [[], []], found = List<places.Place>()
+  var order: List<(Mate, Text, Int)> = [
+    (layout.first, tags.0, layout.gaps.0),
+    (layout.second, tags.1, layout.gaps.1),
+  ]
+  if layout.is_second_earlier { order.reverse() }
+  for (mate, tag, gap) in order {
+    add_marked(edit reads[Int(mate)], "T".repeat(gap - 1), false)
+    found.push(places.Place { mate, start: reads[Int(mate)].size, length: tag.size })
+    add_marked(edit reads[Int(mate)], tag, true)
+  }
+
+  if layout.is_second_earlier { found.reverse() }
+  (reads, Places.of(found[0], found[1]) else panic("one comes after the other"))
+}
+
+fn misread_in_place(edit rng: random.Rng, barcode: Str) -> Text {
+  "{misread(edit rng, barcode)}N".first_bytes(barcode.size)
+}
+
+// With no layout, the tags are in the headers.
+test "every pair lands where the plain version puts it, and loses only its tags" (
+  seed: u32,
+  sample_count: Few,
+  pair_count: u8,
+  layout: Layout?,
+  is_gzipped: (Bool, Bool),
+  chunk_bytes: ChunkBytes,
+  max_open_files: Few,
+  workers: Few,
+) with Fs, Disk, FileInfo, FileControl = FakeDisk.new() {
+  var rng = random.new(seed)
+  lengths = (1 + rng.below(6), 1 + rng.below(6))
+  tolerance = (rng.below((lengths.0 + 1) / 2), rng.below((lengths.1 + 1) / 2))
+  samples = List.filled_by(
+    sample_count,
+    _ => (letters(edit rng, "ACGT", lengths.0), letters(edit rng, "ACGT", lengths.1)),
+  )
+
+  var files: List<Text> = ["", ""], expected = Map<Text, Text>(), too_short = 0
+  for id in 0..pair_count {
+    source = rng.below(sample_count)
+    partner = if rng.below(4) == 0 { rng.below(sample_count) } else { source }
+    tags = (
+      misread_in_place(edit rng, samples[source].0),
+      misread_in_place(edit rng, samples[partner].1),
+    )
+    var reads: List<Marked> = if layout is some(inside) {
+      lay_out(inside, tags).0
+    } else {
+      [[], []]
+    }
+
+    is_short = rng.below(8) == 0 and reads[rng.below(2)].pop() is not none
+    place = if is_short { Place.undecided } else { plain_place(tags, samples, tolerance) }
+    pile = if place is :sample(at) { "s{at}" } else { "undecided" }
+    too_short += Int(is_short)
+    for at, edit marked in reads {
+      if not is_short {
+        add_marked(edit marked, letters(edit rng, "ACGT", rng.below(3 + 40 * at)), false)
+      }
+
+      in_header = if layout is none { "{tags.0}+{tags.1}" } else { "{samples[0].0}+{at}" }
+      (header, ending) =
+        ("@r{id}/{at + 1} N:0:{in_header}", if rng.below(8) == 0 { "\r\n" } else { "\n" })
+      files[at].add(record_of(header, marked, ending, true))
+      saved = record_of(header, marked, ending, place is not :sample(_))
+      expected.get_or_insert("{pile}_R{at + 1}.fastq", "").add(saved)
+    }
+  }
+
+  rows = List.filled_by(sample_count, at => "s{at},{samples[at].0},{samples[at].1}\n")
+  plate = sheet.parse("sample,barcode1,barcode2\n{rows.join("")}")
+  save_reads("in", files[0], is_gzipped.0)
+  save_reads("mates", files[1], is_gzipped.1)
+  io.make_folders("out")
+  sorter = Classifier(plate, Tolerance { first: u8(tolerance.0), second: u8(tolerance.1) })
+  inside = layout.map(given => lay_out(given, samples[0]).1)
+  sizes = Sizes {
+    ..small_sizes(chunk_bytes),
+    block_bytes: 256,
+    bytes_per_sync: 4096,
+    max_open_files,
+    workers,
+  }
+
+  found = sort_reads(plate, sorter, inside, input.open("in"), input.open("mates"), "out", sizes)
+
+  names = io.list_names("out")
+  expect names.size == 2 * (sample_count + 1) and expected.all((name, _) => names.has(name))
+  for name in names {
+    expect io.read_text("out/{name}") == (expected.get(name) else "")
+  }
+
+  expect found.counts.total() == pair_count and found.counts.untagged == too_short
+}
