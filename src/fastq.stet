@@ -76,7 +76,7 @@ pub type Chunker {
   history_bytes: Size,
   pending: Chunk = Chunk.of([]),
   pub readonly lines: Size = 0,  // how many whole lines are pending
-  wanted: Size,  // `chunk_bytes`, or more if that has turned out to be less than a record
+  wanted: Size,  // up to `chunk_bytes`, or more if that has turned out to be less than a record
 }
   // Whatever the input is, there's a limit to how much of it is gathered at once.
   claim @wanted <= max(@chunk_bytes, max_record_bytes)
@@ -169,7 +169,10 @@ pub fn Chunker.cut(edit self, count: Size) -> Chunk {
 
   var chunk = replace(edit @pending, rest)
   (chunk.end, chunk.is_last) = (cut, false)
-  (@lines, @wanted) = (@lines - lines, @chunk_bytes)
+  @lines -= lines
+
+  // What's left is copied at each cut. If the mates are far longer, that would be nearly all of it.
+  @wanted = min(size + @chunk_bytes.ceil_div(16), @chunk_bytes)
   chunk
 }
 
