@@ -45,6 +45,8 @@
   has tags, the pair has none. With `--tag1` and `--tag2`, only the names are compared.
 - Of a damaged read and a pair that's out of step, the earlier is reported. Within one pair, damage
   comes first.
+- One program may write both pipes, as long as one doesn't get more than about 4 MB of reads ahead
+  (1 MB of gzip data). Past that the two programs wait for each other, since memory is limited.
 - Two inputs are the same if they're one file or one pipe. Two pipes that carry one file aren't.
 - In a tag, case is ignored, and anything but A, C, G or T is unreadable and counts as misread. A tag
   that's too long is cut to its barcodes' length, and one that's too short is padded as unreadable.
@@ -61,8 +63,9 @@
 - A gzip file may have several members, and zeros or blanks after the last. Anything else there, or
   a wrong checksum, stops the run.
 - If the size or the time of a file of reads changes during a run, it stops and saves nothing.
-- sort uses up to eight cores, or fewer if `STET_CORES` says so. It syncs its output as it goes, and
-  with more than about 30 samples that syncs the whole file system, including what others wrote.
+- sort uses up to eight cores, or fewer if `STET_CORES` says so, but two pipes take at least two
+  threads. It syncs its output as it goes, and with more than about 30 files that syncs the whole
+  file system, including what others wrote.
 - sort refuses to start if `DIR/sorted` exists. It works in `DIR/sorted.unfinished`, which a killed
   run leaves behind and the next run removes. If the sheet or the reads are in there, it refuses to
   start, though it can't tell where a pipe's reads come from.

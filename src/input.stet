@@ -88,9 +88,8 @@ pub fn Input.start(
 ) -> (Cutter, Feeder?) fails Unreadable {
   claim if succeeds { result.0.given().is_empty() }
 
-  var reader = if @file is some(file) { file.reader() } else { io.stdin() }
-  _ = reader.fill(2) catch e { fail unreadable(e) }
-  if not reader.buffered().starts_with(members.magic) {
+  var reader = @reader()
+  if not starts_as_gzip(edit reader) {
     return (
       Cutter { source: :plain(reader, proof_only([])), chunker: Chunker(chunk_bytes, 0) },
       none,
@@ -99,13 +98,54 @@ pub fn Input.start(
 
   source = Source.gzipped(Expander())
   cutter = Cutter { source, chunker: Chunker(chunk_bytes, deflate.window_bytes) }
-  (cutter, Feeder { reader, splitting: Splitter(segment_bytes) })
+  (cutter, Feeder { reader, splitting: Splitter(segment_bytes), is_gzipped: true })
 }
 
-pub type Feeder { reader: io.Reader, splitting: Splitter }
-pub type Feed = segment(Segment) | end | failed(Unreadable)
+pub fn Input.is_stream(self) -> Bool { @when_opened?.kind is not some(:file) }
+
+// This reads nothing, and nor does its cutter. Whatever the input is, it comes from the feeder.
+pub fn Input.start_fed(
+  self,
+  chunk_bytes: fastq.ChunkSize,
+  segment_bytes: splitter.SegmentSize,
+) -> (Cutter, Feeder?) {
+  claim result.0.given().is_empty()
+
+  cutter = Cutter { source: :unknown, chunker: Chunker(chunk_bytes, deflate.window_bytes) }
+  (cutter, Feeder { reader: @reader(), splitting: Splitter(segment_bytes), is_gzipped: none })
+}
+
+fn Input.reader(self) -> io.Reader {
+  if @file is some(file) { file.reader() } else { io.stdin() }
+}
+
+fn starts_as_gzip(edit reader: io.Reader) -> Bool fails Unreadable {
+  _ = reader.fill(2) catch e { fail unreadable(e) }
+  reader.buffered().starts_with(members.magic)
+}
+
+pub type Feeder { reader: io.Reader, splitting: Splitter, is_gzipped: Bool? }
+pub type Feed = segment(Segment) | text(List<u8>) | end | failed(Unreadable)
 
 pub fn Feeder.next(edit self) -> Feed {
+  {
+    if @is_gzipped is none { @is_gzipped = starts_as_gzip(edit @reader) }
+    if @is_gzipped == true { @next_segment() } else { @next_text() }
+  } catch e {
+    :failed(e)
+  }
+}
+
+// This takes whatever has arrived, since no more may come until the other pipe is read.
+fn Feeder.next_text(edit self) -> Feed fails Unreadable {
+  size = @reader.fill(1) catch e { fail unreadable(e) }
+  if size == 0 { return :end }
+  text = copy @reader.buffered()
+  @reader.skip(size)
+  :text(text)
+}
+
+fn Feeder.next_segment(edit self) -> Feed fails Unreadable {
   edit reader = @reader
   next = @splitting.next((edit bytes, size) => {
     start = bytes.size
@@ -113,19 +153,22 @@ pub fn Feeder.next(edit self) -> Feed {
     end = read_into(edit reader, edit bytes, start, max(start, size))
     bytes.truncate(end)
     bytes.size >= size
-  }) catch e {
-    return :failed(e)
-  }
+  })
 
   if take next is some(segment) { :segment(segment) } else { :end }
 }
 
-// Beside a plain reader is all that has been taken from it.
-type Source = plain(io.Reader, ProofOnly<List<u8>>) | gzipped(Expander)
+// A source that isn't gzipped ends with all that has been taken from it.
+type Source =
+  | plain(io.Reader, ProofOnly<List<u8>>)
+  | gzipped(Expander)
+  | fed(List<u8>, ProofOnly<List<u8>>)  // It has what's left of the latest feed's text.
+  | unknown                             // The first feed will show whether it's gzipped.
 
 spec fn Source.given(self) -> [u8] {
   match self {
-    :plain(_, taken) => taken
+    :plain(_, taken) | :fed(_, taken) => taken
+    :unknown => []
     :gzipped(expanding) => expanding.output()
   }
 }
@@ -177,15 +220,9 @@ pub fn Cutter.fill(take self, edit spare: List<u8>, next_feed: fn() -> Feed?) ->
       continue
     }
 
-    :gzipped(expanding) = edit source else break
-    match take (next_feed() else return Cutter { source, chunker, supply: :waiting, in_chunks }) {
-      :segment(segment) => expanding.join(segment)
-      :failed(failure) => fail failure
-      :end => {
-        expanding.finish() catch problem { fail Unreadable { reason: problem.message } }
-        break
-      }
-    }
+    if source is :plain(_, _) { break }
+    feed = next_feed() else return Cutter { source, chunker, supply: :waiting, in_chunks }
+    if not source.take_feed(feed) { break }
   }
 
   Cutter { source, chunker, supply: :ended, in_chunks }
@@ -244,8 +281,51 @@ fn Source.fill(edit self, edit buffer: [u8], start: Size, limit: Size) -> Size f
       taken = proof_only(taken + buffer[start..end])
       end
     }
+    :fed(text, taken) => {
+      size = min(text.size, limit - start)
+      buffer[start..start + size].copy_from(text[..size])
+      text.remove_range(0, size)
+      taken = proof_only(taken + buffer[start..start + size])
+      start + size
+    }
+    :unknown => start
     :gzipped(expanding) => expanding.fill(edit buffer, start, limit) catch problem {
       fail Unreadable { reason: problem.message }
     }
   }
+}
+
+// Call this once `fill` has stopped short of its limit. It returns false at the input's end.
+fn Source.take_feed(edit self, take feed: Feed) -> Bool fails Unreadable {
+  proved require if self is :gzipped(expanding) { expanding.is_drained() }
+  claim if succeeds {
+    @given() == (old self).given() and (result or @is_all_checked())
+  }
+
+  claim if succeeds { result == (feed is not :end) }
+
+  if self is :unknown {
+    self = if feed is :segment(_) { :gzipped(Expander()) } else { :fed([], proof_only([])) }
+  }
+
+  match take feed {
+    :segment(segment) => {
+      :gzipped(expanding) = edit self else panic("a feeder only gives one kind of feed")
+      expanding.join(segment)
+    }
+    :text(more) => {
+      :fed(text, _) = edit self else panic("a feeder only gives one kind of feed")
+      text.append(more)
+    }
+    :failed(failure) => fail failure
+    :end => {
+      if self is :gzipped(expanding) {
+        expanding.finish() catch problem { fail Unreadable { reason: problem.message } }
+      }
+
+      return false
+    }
+  }
+
+  true
 }

@@ -79,23 +79,29 @@ pub fn sort_reads(
   names.push(sheet.undecided_name)
   files = PileFiles.create(folder, names, mates is not none, sizes.max_open_files)
 
-  (cutter, feeder) = start(reads, :read1, sizes)
+  // One program may be writing both pipes. So while one is waited for, the other has to be read.
+  has_two_pipes = reads.is_stream() and mates?.is_stream() == true
+  workers = if has_two_pipes { max(sizes.workers, 2) } else { sizes.workers }
+  (cutter, feeder) = start(reads, :read1, has_two_pipes, sizes)
   var mates_cutter: Cutter? = none, mates_feeder: Feeder? = none
-  if mates is some(source) { (mates_cutter, mates_feeder) = start(source, :read2, sizes) }
+  if mates is some(source) {
+    (mates_cutter, mates_feeder) = start(source, :read2, has_two_pipes, sizes)
+  }
+
   dealer = Dealer(plate, mates is not none, sizes.block_bytes)
 
   limits = schedule.Limits {
-    max_feeds: sizes.workers + 2,
-    low_feeds: sizes.workers / 2 + 1,
-    max_chunks: 2 * sizes.workers,
+    max_feeds: workers + 2,
+    low_feeds: workers / 2 + 1,
+    max_chunks: 2 * workers,
     bytes_per_sync: sizes.bytes_per_sync,
   }
 
   with Jobs = Schedule(feeder, mates_feeder, Lockstep(cutter, mates_cutter), dealer, limits) {
-    cores.each(sizes.workers + 1, thread => {
+    cores.each(workers + 1, thread => {
       claim if succeeds { work never failed }
 
-      if thread < sizes.workers { work(classifier, inside, files) } else { keep_syncing(files) }
+      if thread < workers { work(classifier, inside, files) } else { keep_syncing(files) }
     })
 
     dealt = Jobs.finish() else panic("only a failure stops the cores early")
@@ -106,7 +112,11 @@ pub fn sort_reads(
   }
 }
 
-fn start(source: Input, mate: Mate, sizes: Sizes) -> (Cutter, Feeder?) {
+fn start(source: Input, mate: Mate, is_fed: Bool, sizes: Sizes) -> (Cutter, Feeder?) {
+  if is_fed {
+    return source.start_fed(sizes.chunk_bytes, sizes.segment_bytes)
+  }
+
   source.start(sizes.chunk_bytes, sizes.segment_bytes) catch e { fail Fault.unreadable(mate, e) }
 }
 
@@ -136,7 +146,7 @@ fn keep_syncing(files: PileFiles) {
 
 fn split_and_read_ahead(mate: Mate, take feeder: Feeder) {
   var feed = feeder.next()
-  number = Jobs.reserve_feed(mate, if feed is :segment(_) { feeder } else { none })
+  number = Jobs.reserve_feed(mate, if feed is :segment(_) | :text(_) { feeder } else { none })
   if edit feed is :segment(segment) { segment.read_ahead() }
   Jobs.add_feed(mate, number, feed)
 }

@@ -32,7 +32,23 @@ pub const sync_is_due = tasks.Notify.new()
 pub data Limits { max_feeds: Size, low_feeds: Size, max_chunks: Size, bytes_per_sync: Size }
 
 // One file's feeder, and what it has given that the cutter hasn't taken yet.
-type Intake { feeder: Feeder?, feeds: InOrder<Feed> = InOrder() }
+type Intake { feeder: Feeder?, feeds: InOrder<Feed> = InOrder(), text_bytes: Size = 0 }
+
+// Plain text comes in pieces of any size, so a megabyte of it counts as one segment.
+fn Intake.segments(self) -> Size {
+  if @text_bytes > 0 { @text_bytes >> 20 } else { @feeds.size() }
+}
+
+fn Intake.fill(edit self, number: Size, take feed: Feed) {
+  if feed is :text(text) { @text_bytes += text.size }
+  @feeds.fill(number, feed)
+}
+
+fn Intake.pop(edit self) -> Feed? {
+  feed = try @feeds.pop()
+  if feed is :text(text) { @text_bytes -= text.size }
+  feed
+}
 
 pub type Schedule {
   limits: Limits,
@@ -95,7 +111,7 @@ fn feed_job(edit intakes: [Intake], limit: Size) -> Job? {
 
   for mate in Mate.all {
     edit intake = intakes[Int(mate)]
-    if intake.feeds.size() < limit and intake.feeder.take() is some(feeder) {
+    if intake.segments() < limit and intake.feeder.take() is some(feeder) {
       return :feed(mate, feeder)
     }
   }
@@ -120,13 +136,13 @@ pub fn Schedule.reserve_feed(edit self, mate: Mate, take feeder: Feeder?) -> Siz
 }
 
 pub fn Schedule.add_feed(edit self, mate: Mate, number: Size, take feed: Feed) {
-  @intakes[Int(mate)].feeds.fill(number, feed)
+  @intakes[Int(mate)].fill(number, feed)
   changed.wake_all()
 }
 
 pub fn Schedule.next_feed(edit self, mate: Mate) -> Feed? {
   changed.wake_all()
-  @intakes[Int(mate)].feeds.pop()
+  @intakes[Int(mate)].pop()
 }
 
 pub fn Schedule.return_cutter(edit self, take cut: Cut, take spares: List<List<u8>>) {
