@@ -1,5 +1,6 @@
 // The bytes of a FASTQ file or stream, which may be gzipped, and the chunks that they're cut into.
 import io
+import tasks
 import ./deflate
 import ./expander { Expander }
 import ./fastq { Chunk, Chunker }
@@ -112,7 +113,15 @@ pub fn Input.start_fed(
   claim result.0.given().is_empty()
 
   cutter = Cutter { source: :unknown, chunker: Chunker(chunk_bytes, deflate.window_bytes) }
-  (cutter, Feeder { reader: @reader(), splitting: Splitter(segment_bytes), is_gzipped: none })
+  (
+    cutter,
+    Feeder {
+      reader: @reader(),
+      splitting: Splitter(segment_bytes),
+      is_gzipped: none,
+      may_stall: true,
+    },
+  )
 }
 
 fn Input.reader(self) -> io.Reader {
@@ -124,7 +133,13 @@ fn starts_as_gzip(edit reader: io.Reader) -> Bool fails Unreadable {
   reader.buffered().starts_with(members.magic)
 }
 
-pub type Feeder { reader: io.Reader, splitting: Splitter, is_gzipped: Bool? }
+pub type Feeder {
+  reader: io.Reader,
+  splitting: Splitter,
+  is_gzipped: Bool?,
+  may_stall: Bool = false,
+}
+
 pub type Feed = segment(Segment) | text(List<u8>) | end | failed(Unreadable)
 
 pub fn Feeder.next(edit self) -> Feed {
@@ -146,8 +161,10 @@ fn Feeder.next_text(edit self) -> Feed fails Unreadable {
 }
 
 fn Feeder.next_segment(edit self) -> Feed fails Unreadable {
+  may_stall = @may_stall
   edit reader = @reader
   next = @splitting.next((edit bytes, size) => {
+    if may_stall { return read_until_stall(edit reader, edit bytes, size) }
     start = bytes.size
     bytes.grow_to(size, 0)
     end = read_into(edit reader, edit bytes, start, max(start, size))
@@ -156,6 +173,29 @@ fn Feeder.next_segment(edit self) -> Feed fails Unreadable {
   })
 
   if take next is some(segment) { :segment(segment) } else { :end }
+}
+
+// A pipe's writer may be waiting for us to use what we have, so a pause this long ends a segment.
+// That only costs a little time, since a segment can end anywhere.
+const stall = 20ms
+
+// Adds to `bytes` until it has this size, or returns false if the input ends or stalls.
+fn read_until_stall(edit reader: io.Reader, edit bytes: List<u8>, size: Size) -> Bool
+    fails Unreadable {
+  while bytes.size < size {
+    patience = if bytes.is_empty() { forever } else { stall }
+    arrived = tasks.limit_waits(patience, () => reader.fill(1)) catch e {
+      if e.reason is :busy and not bytes.is_empty() { return false }
+      fail unreadable(e)
+    }
+
+    if arrived == 0 { return false }
+    count = min(arrived, size - bytes.size)
+    bytes.extend(reader.buffered()[..count])
+    reader.skip(count)
+  }
+
+  true
 }
 
 // A source that isn't gzipped ends with all that has been taken from it.

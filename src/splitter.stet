@@ -23,6 +23,7 @@ const header_bytes = 600
 
 // Returns from one to three times `segment_bytes`, or what's left, or none at the end. The source
 // adds to a list until it has the given size, or else returns false because the input has ended.
+// It may also do that to end a segment early, if the list isn't empty.
 pub fn Splitter.next<E>(edit self, source: fn(edit List<u8>, Size) -> Bool fails E) -> Segment?
     fails E {
   // Some data has no blocks that can be found, such as what's stored without packing.

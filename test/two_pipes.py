@@ -53,6 +53,13 @@ for name, (reads, mates, step) in lanes.items():
             assert pathlib.Path(f"{out}/sorted/a_R1.fastq").read_bytes() == b"".join(reads)
             assert pathlib.Path(f"{out}/sorted/a_R2.fastq").read_bytes() == b"".join(mates)
 
+# All of these short reads pack into less than a segment, which can't wait for 20 MB of mates.
+reads, mates = records(2000, 10), records(2000, 5000)
+packer = zlib.compressobj(1, zlib.DEFLATED, 31)
+flushed = [packer.compress(read) + packer.flush(zlib.Z_SYNC_FLUSH) for read in reads]
+assert sort("flushed", [*flushed, packer.flush()], [*mates, b""]) == (0, "")
+assert pathlib.Path("flushed/sorted/a_R1.fastq").read_bytes() == b"".join(reads)
+
 [read] = records(1, 4)
 member = b"".join(pieces([read], 1, True))
 assert sort("cut", [read], [member[:-1]]) == (2, "barsort: r2: the gzip data is truncated\n")
