@@ -59,7 +59,8 @@ fn check_blank_lines(file: FileDealer, mate: Mate, next: Outcome) {
 
 fn has_text(outcome: Outcome, mate: Mate) -> Bool {
   match outcome {
-    :judged(next) => not next.read1.records.is_empty()
+    :judged(next) if mate is :read1 => not next.read1.records.is_empty()
+    :judged(next) => next.read2 is some(second) and not second.records.is_empty()
     :failed(:damaged(file, _)) => file == mate
     :failed(:ended(file, _)) => file != mate
     :failed(:not_mates(_, _, _)) => true

@@ -89,10 +89,8 @@ const all_bytes: List<u8> = List.filled_by(256, byte => u8(byte))
 // `out[..start]` has to end with the last `deflate.window_bytes` that were written, or all of them.
 pub fn Expander.fill(edit self, edit out: [u8], start: Size, limit: Size) -> Size fails Problem {
   require start <= limit, limit + overshoot <= out.size
-  claim if succeeds {
-    start <= result <= out.size and out[..start] == (old out)[..start]
-  }
-
+  claim out[..start] == (old out)[..start]
+  claim if succeeds { start <= result <= out.size }
   claim if succeeds { @output() == (old self).output() + out[start..result] }
   claim if succeeds and result < limit { @is_drained() }
 
@@ -109,7 +107,8 @@ pub fn Expander.fill(edit self, edit out: [u8], start: Size, limit: Size) -> Siz
 
 fn Expander.fill_from_part(edit self, edit out: [u8], at: Size, limit: Size) -> Size fails Problem {
   proved require at < limit, limit + overshoot <= out.size
-  claim if succeeds { at <= result <= out.size and out[..at] == (old out)[..at] }
+  claim out[..at] == (old out)[..at]
+  claim if succeeds { at <= result <= out.size }
   claim if succeeds { @output() == (old self).output() + out[at..result] }
 
   var end = at, is_done = true

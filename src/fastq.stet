@@ -107,7 +107,9 @@ pub inline fn Chunker.fill<E>(
   limit = @history_bytes + @wanted
   @make_room(limit + slack, edit spare)
   end = @pending.end
+  spec earlier = @pending.text()
   if end < limit { @pending.end = source(edit @pending.buffer, end, limit) }
+  prove @pending.text() == earlier + @pending.buffer[end..@pending.end]
   @lines += count_lines(@pending.buffer[end..@pending.end])
   @pending.end >= limit
 }
@@ -416,7 +418,7 @@ inline fn tag_places(bytes: [u8], start: Size, end: Size) -> (Size, Size)? {
 }
 
 // One column's tags are `letters[..size]`. The rest is room to copy a whole vector at a time.
-pub type Tags { length: Length, letters: List<u8> = [], size: Size = 0 }
+pub type Tags { pub readonly length: Length, letters: List<u8> = [], size: Size = 0 }
   claim @size <= @letters.size
 
 pub spec fn Tags.tidied(self) -> [u8] {

@@ -50,10 +50,8 @@ fn read_into(edit reader: io.Reader, edit buffer: [u8], start: Size, limit: Size
   require start <= limit <= buffer.size
   spec from = (old reader).position()
   claim never uses files except [files.read]
-  claim if succeeds {
-    start <= result <= limit and buffer[..start] == (old buffer)[..start]
-  }
-
+  claim buffer[..start] == (old buffer)[..start]
+  claim if succeeds { start <= result <= limit }
   claim if succeeds { reader.position() == from + result - start }
   claim every contents: List<u8> {
     if succeeds and io.holds(reader.name, contents) and from <= contents.size <= reader.end {
@@ -230,6 +228,8 @@ pub type Cutter {
 pub spec fn Cutter.given(self) -> [u8] { @source.given() }
 
 // Gzipped input has ended between members, and all of them were intact.
+pub spec fn Cutter.is_all_checked(self) -> Bool { @source.is_all_checked() }
+
 spec fn Source.is_all_checked(self) -> Bool {
   if self is :gzipped(expanding) { expanding.is_all_checked() }
 }
@@ -296,8 +296,7 @@ pub fn Cutter.cut(edit self, count: Size) -> Chunk {
 
 // A run can't succeed without this last chunk.
 pub fn Cutter.finish(take self) -> Chunk {
-  require @supply is :ended
-  claim @source.is_all_checked()
+  proved require @supply is :ended and @is_all_checked()
   claim @given().slice(@in_chunks.size, @given().size) is some(rest)
     and result.text() == rules.with_last_newline(rest)
   claim result.bytes_before == @in_chunks.size and result.is_last
@@ -308,10 +307,8 @@ pub fn Cutter.finish(take self) -> Chunk {
 
 fn Source.fill(edit self, edit buffer: [u8], start: Size, limit: Size) -> Size fails Unreadable {
   proved require start <= limit, limit + fastq.slack <= buffer.size
-  claim if succeeds {
-    start <= result <= buffer.size and buffer[..start] == (old buffer)[..start]
-  }
-
+  claim buffer[..start] == (old buffer)[..start]
+  claim if succeeds { start <= result <= buffer.size }
   claim if succeeds { @given() == (old self).given() + buffer[start..result] }
   claim if succeeds and result < limit and self is :gzipped(expanding) { expanding.is_drained() }
 

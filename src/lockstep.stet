@@ -125,6 +125,7 @@ fn Strand.stock(self) -> Stock {
 }
 
 fn Strand.cut(edit self, share: Share) -> Chunk {
+  proved require if share is :rest and self is :open(cutter) { cutter.supply is :ended }
   claim result.bytes_before == (old self).position() and @position() == result.bytes_through()
 
   if share is :records(count) and edit self is :open(cutter) { return cutter.cut(count) }

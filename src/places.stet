@@ -88,12 +88,33 @@ fn Places.add_line(self, edit out: List<u8>, line: [u8], mate: Mate) {
     (@second, @first)
   }
 
-  var done = 0
-  for place in [earlier, later] {
-    if place.mate != mate { continue }
-    out.extend(line[done..place.start])
-    done = place.end()
+  (a, b) = if earlier.mate == mate { (earlier.start, earlier.end()) } else { (0, 0) }
+  (c, d) = if later.mate == mate { (later.start, later.end()) } else { (b, b) }
+  out.extend(line[..a])
+  out.extend(line[b..c])
+  out.extend(line[d..])
+  proof around_gaps(line, self, mate, a, b, c, d, line.size)
+}
+
+// The tags are `a..b` and `c..d` of the line.
+proof fn around_gaps(
+  line: [u8],
+  inside: Places,
+  mate: Mate,
+  a: Size,
+  b: Size,
+  c: Size,
+  d: Size,
+  n: Size,
+) {
+  require a <= b <= c <= d <= line.size, n <= line.size
+  require every at in 0..line.size {
+    (rules.is_in_tag(inside.first, mate, at) or rules.is_in_tag(inside.second, mate, at))
+      == (a <= at < b or c <= at < d)
   }
 
-  out.extend(line[done..])
+  claim rules.outside_tags(line[..n], inside, mate)
+    == line[..min(a, n)] + line[min(b, n)..min(c, n)] + line[min(d, n)..n]
+
+  if n > 0 { around_gaps(line, inside, mate, a, b, c, d, n - 1) }
 }

@@ -109,6 +109,11 @@ fn without_tags(
   var out = List<u8>(), saved = List<Record>()
   out.reserve_exact(bytes.size)
   for at, record in records {
+    invariant saved.size == at and every k, each in saved {
+      each.start <= each.end <= out.size
+        and each.text(out) == rules.as_saved(records[k].text(bytes), verdicts[k], inside, mate)
+    }
+
     (start, text) = (out.size, bytes[record.start..record.end])
     if verdicts[at] is :sample(_) {
       inside.add_without_tags(edit out, text, mate)

@@ -2,6 +2,7 @@
 import ./barcode { Length, tag_at }
 import ./fastq { Parsed, Record, Tags }
 import ./places { Places }
+import ./plain_fastq { tidied }
 import ./rules
 
 // Each column's tags come one after another, tidied as `fastq.Parsed` says.
@@ -41,13 +42,48 @@ pub fn find_tags(
 
   var firsts = Tags(lengths.0), seconds = Tags(lengths.1), has_tags = List<Bool>()
   for at, record in parsed.records {
+    invariant firsts.length == lengths.0 and seconds.length == lengths.1
+    invariant firsts.tidied().size == at * lengths.0 and seconds.tidied().size == at * lengths.1
+    invariant has_tags.size == at and every k in 0..at {
+      has_tags[k]
+        == rules.pair_has_tags(inside, parsed.records[k].text(bytes), text_at(mates, mate_bytes, k))
+    }
+
+    invariant every k in 0..at {
+      tag_at(firsts.tidied(), lengths.0, k) == rules.tag_of_pair(
+        inside,
+        parsed.records[k].text(bytes),
+        text_at(mates, mate_bytes, k),
+        :first,
+        lengths.0,
+      )
+    }
+
+    invariant every k in 0..at {
+      tag_at(seconds.tidied(), lengths.1, k) == rules.tag_of_pair(
+        inside,
+        parsed.records[k].text(bytes),
+        text_at(mates, mate_bytes, k),
+        :second,
+        lengths.1,
+      )
+    }
+
     read2: [u8] = if mates.get(at) is some(mate) { mate_bytes[mate.start..mate.end] } else { [] }
     tags = wanted.tags_of(bytes[record.start..record.end], read2)
     (first, second) = tags else ([], [])
+    proof one_more_tag(firsts.tidied(), tidied(first, lengths.0), lengths.0, at)
+    proof one_more_tag(seconds.tidied(), tidied(second, lengths.1), lengths.1, at)
     firsts.add(first, 0, first.size)
     seconds.add(second, 0, second.size)
     has_tags.push(tags is not none)
   }
 
   Tagged { first: firsts.finish(), second: seconds.finish(), has_tags }
+}
+
+proof fn one_more_tag(tags: [u8], tag: [u8], length: Length, count: Size) {
+  require tags.size == count * length, tag.size == length
+  claim tag_at(tags + tag, length, count) == tag
+  claim every k in 0..count { tag_at(tags + tag, length, k) == tag_at(tags, length, k) }
 }
