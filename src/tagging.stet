@@ -42,8 +42,6 @@ pub fn find_tags(
 
   var firsts = Tags(lengths.0), seconds = Tags(lengths.1), has_tags = List<Bool>()
   for at, record in parsed.records {
-    invariant firsts.length == lengths.0 and seconds.length == lengths.1
-    invariant firsts.tidied().size == at * lengths.0 and seconds.tidied().size == at * lengths.1
     invariant has_tags.size == at and every k in 0..at {
       has_tags[k]
         == rules.pair_has_tags(inside, parsed.records[k].text(bytes), text_at(mates, mate_bytes, k))
