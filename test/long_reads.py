@@ -10,9 +10,9 @@ GOOD = b"@r 1:N:0:AAAA+CCCC\nACGT\n+\nIIII\n"
 pathlib.Path("sheet.csv").write_text("sample,barcode1,barcode2\na,AAAA,CCCC\n")
 
 
-def sort(out, pieces):
+def sort(out, pieces, *options):
     """Returns the exit code, the message, and whether all the pieces were taken."""
-    command = [os.environ["PROGRAM"], "sort", "sheet.csv", "-", "--out", out]
+    command = [os.environ["PROGRAM"], "sort", "sheet.csv", "-", "--out", out, *options]
     pipes = {"stdin": subprocess.PIPE, "stdout": subprocess.DEVNULL, "stderr": subprocess.PIPE}
     with subprocess.Popen(command, bufsize=0, **pipes) as run:
         took_all = True
@@ -44,3 +44,18 @@ for out, data in [("longest", reads), ("longest_packed", gzip.compress(reads, 1)
 
 outcome = sort("longer", [reads.replace(b"+r", b"+rr")])
 assert outcome[:2] == (2, TOO_LONG), outcome
+
+# Each file's longest read faces a short mate, and has many short reads after it.
+short = b"@r\nAAAACCCCG\n+\nIIIIIIIIF\n" * 100_000
+tagged = longest.replace(b"\nAAAAAAAA", b"\nAAAACCCC", 1)
+pathlib.Path("mates").write_bytes(short + tagged + short)
+paired = ["--mates", "mates", "--tag1", "2:1", "--tag2", "2:5"]
+assert sort("paired", [longest, short, short], *paired) == (0, "", True)
+assert pathlib.Path("paired/sorted/a_R1.fastq").read_bytes() == longest + short + short
+short_cut = b"@r\nG\n+\nF\n" * 100_000
+longest_cut = b"%s%s\n+r\n%s\n" % (header, letters[8:], letters[8:])
+assert pathlib.Path("paired/sorted/a_R2.fastq").read_bytes() == short_cut + longest_cut + short_cut
+
+pathlib.Path("mates").write_bytes(reads.replace(b"+r", b"+rr"))
+outcome = sort("longer_mate", [GOOD * 3], "--mates", "mates")
+assert outcome[:2] == (2, TOO_LONG.replace("-:", "mates:")), outcome
