@@ -45,8 +45,8 @@
   has tags, the pair has none. With `--tag1` and `--tag2`, only the names are compared.
 - Of a damaged read and a pair that's out of step, the earlier is reported. Within one pair, damage
   comes first.
-- One program may write both pipes, as long as one doesn't get more than about 4 MB of reads ahead
-  (1 MB of gzip data). Past that the two programs wait for each other, since memory is limited.
+- One program may write both pipes. sort reads ahead by at least 4 MB of plain reads, or about 1 MB
+  of gzip data. If the writer holds back more than that many reads' mates, each waits for the other.
 - Two inputs are the same if they're one file or one pipe. Two pipes that carry one file aren't.
 - In a tag, case is ignored, and anything but A, C, G or T is unreadable and counts as misread. A tag
   that's too long is cut to its barcodes' length, and one that's too short is padded as unreadable.

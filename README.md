@@ -21,8 +21,7 @@ allow, the more of their reads can reach yours.
 **sort** allows one misread letter in each column where that's safe, and else none, unless you give
 `--mismatches N`. It refuses samples that clash, unless you add `--force`. In `DIR/sorted` it writes
 a FASTQ file for each sample, `undecided.fastq` and `report.txt`, which it also prints. Reads keep
-their order, so for paired ends, sort each file into its own folder, and the mates stay in step. The
-example's report includes:
+their order. The example's report includes:
 
     Probably entered backward
       soy  10  33.33%  barcode2 may be AGACTTGA (reverse complement)
@@ -38,13 +37,27 @@ The report warns if a column's two closest barcodes are only one or two letters 
 warn of swaps that can't be seen: with samples A+X, B+Y and A+Y, a swap between the first two is a
 read of the third.
 
+**Paired ends.** `--mates FILE` gives read 2 of each pair. Each sample, and `undecided`, then gets
+`NAME_R1.fastq` and `NAME_R2.fastq`, and the report counts pairs. The nth reads of the two files must
+have the same name, which is the header up to its first space or tab, less a final `/1` or `/2`. The
+tags come from read 1's header, and if read 2's has tags too, they must be the same. If not, or if one
+file has fewer reads, the files are out of step, and sort names the first such pair.
+
+**Tags inside reads.** `--tag1 READ:POSITION` and `--tag2 READ:POSITION` say where the tags start,
+counting from 1, and tags in headers are then ignored. They're cut out of a sample's reads, along with
+their qualities. Undecided reads stay whole, including those that are too short for the tags.
+
+    out/barsort sort sheet.csv r1.fq.gz --mates r2.fq.gz --tag1 2:151 --tag2 2:161 --out run
+
 The exit code is 1 if samples clash, 2 for a bad option or input, and 3 if the output can't be written.
-If there are no reads, or none has tags, sort exits with 2 and saves nothing, even with `--force`.
+If there are no reads, or none has tags, or the files are out of step, sort exits with 2 and saves
+nothing, even with `--force`.
 
 ## Limits
 - Input that ends early, but between reads, can't be noticed. For gzip, that's only so if it also
   ends between members.
 - Nor can a backward entry whose true pair is another sample's. That sample gets the reads of both.
+- If one program writes both pipes, and gets megabytes ahead in one, it and sort wait for each other.
 
 ## Speed
 On four cores, a lane of 10 million reads (3.7 GB) from 384 samples takes about as long as the disk
@@ -55,6 +68,9 @@ needs to write and sync that much, which was 2.3 to 2.5 s. `bench/make_lane.py` 
 | plain | 2.5 s | 49 MB |
 | gzipped, with binned qualities (0.9 GB) | 2.7 s | 59 MB |
 | gzipped, with the full range of qualities (1.4 GB) | 3.2 s | 59 MB |
+
+A paired lane takes about as long as its two files would separately, and 80 to 110 MB. The files are
+cut into chunks at the same read, so neither piles up if the other's reads are longer.
 
 - Vector code compares 512 tags at a time with the whole barcode list. Against 384 barcodes of ten
   letters, a tag takes about 25 ns, where the plain rule takes 2,500 ns.
@@ -69,9 +85,10 @@ needs to write and sync that much, which was 2.3 to 2.5 s. `bench/make_lane.py` 
 **Where a read goes**
 - The vector code gives every tag the match that the plain rule gives it. That's a barcode exactly
   when it's within the tolerance and nearer than every other. An unreadable letter counts as misread.
-- A read's verdict follows from the two tags in its own header, each with its own column and
-  tolerance. It goes to a sample exactly when it has both of that sample's barcodes and no other
-  sample has both. It's a swap exactly when it has two valid barcodes that no sample has together.
+- A read's verdict follows from its own two tags, each with its own column and tolerance. They're the
+  letters at the given positions, or else those in read 1's header. It goes to a sample exactly when
+  it has both of that sample's barcodes and no other sample has both. It's a swap exactly when it has
+  two valid barcodes that no sample has together.
 - Even with `--force`, a sample never gets a read that fits another sample just as well.
 - If no samples clash, a read with no more misread letters than the tolerance reaches its own sample.
 - If a read with one sample's first barcode and another's second could land in a third, the sheet
@@ -94,11 +111,20 @@ needs to write and sync that much, which was 2.3 to 2.5 s. `bench/make_lane.py` 
 - The vector parser gives the plain one's records, tags and errors. A chunk that it accepts is whole
   records of four lines, one after another, and then nothing but blanks.
 - The schedule numbers the chunks as they're cut, and hands out their results once each, in that order.
-- Each pile is just the reads dealt so far whose verdict names it, whole and in order. Its blocks,
+- Each pile is just the reads dealt so far whose verdict names it, in order. Its blocks,
   including the last unfilled one, cover that with no gap or overlap. Dealing a chunk, or ending the
   run, only succeeds once each of its blocks has been written, at its offset in its pile's file.
 - The counts for each sample, each swapped pair and each kind of undecided read are those of the
-  verdicts, and they add up to the number of reads.
+  verdicts, and they add up to the number of reads or pairs.
+- A sample's read loses just the letters and the qualities at the tags' positions. An undecided read,
+  or one whose tags are in its header, loses nothing.
+
+**Mates**
+- A chunk of pairs is only accepted if it has as many reads from each file, and the nth of each have
+  the same name. Without `--tag1` and `--tag2`, two headers that both have tags have the same ones.
+- Two mates get one verdict, so the nth reads of each pile's two files are mates.
+- Dealing only finishes once both files have been dealt to their ends, with matching names throughout.
+  A sort can't succeed without that.
 
 **Ending a run**
 - Gzipped input only gets a last chunk if it ends between members, and every byte that was unpacked
@@ -113,8 +139,8 @@ They trust the standard library, including its CRC-32, and the disk.
 
 ## What's checked on every run
 A run stops, and saves nothing, unless each chunk that's dealt starts where the one before it ended,
-no chunk has two results, and the input's last chunk has been dealt. So it can't succeed without
-the gzip checks above. It also stops if the size or the time of the reads' file has changed.
+no chunk has two results, and each file's last chunk has been dealt. So it can't succeed without
+the gzip checks above. It also stops if the size or the time of either file has changed.
 
 ## What's only tested
 - That gzip data is cut into segments and unpacked rightly. The checksums can't notice the loss of a
@@ -123,6 +149,10 @@ the gzip checks above. It also stops if the size or the time of the reads' file 
 - Whole runs, from parsing to the files and the counts. They're compared with a separate plain
   version on generated inputs, and with another in Python on 400,000 reads from 1,536 samples.
   A small run is also simulated with faults, and with the cores in different orders.
+- Whole paired runs, with tags in headers or inside reads, against a plain version and with faults.
+  That files which are in step are accepted, and which pair and file a message names.
+- Reading `READ:POSITION`, refusing wrong options or one input given twice, and that two pipes'
+  bytes reach the chunks, even if one program writes both.
 - That samples which are said to clash really do. The proofs would allow a check that's too strict.
 - Whether a read that's neither a sample's nor a swap is counted as tied or as unknown.
 - Which damage the plain parser refuses, and that the first in the input is the one reported. That
