@@ -68,6 +68,7 @@ fn split_line(text: [u8]) -> ([u8], [u8]) {
 
 // Adds a record to `out`, without the letters and the qualities of the tags that are in it.
 pub fn Places.add_without_tags(self, edit out: List<u8>, record: [u8], mate: Mate) {
+  require @fit_in(record, mate)
   claim out == old out + rules.without_tags(record, self, mate)
 
   (header, after_header) = split_line(record)
@@ -77,6 +78,18 @@ pub fn Places.add_without_tags(self, edit out: List<u8>, record: [u8], mate: Mat
   @add_line(edit out, letters, mate)
   out.extend(plus)
   @add_line(edit out, qualities, mate)
+}
+
+// A read only goes to a sample if its tags fit, and the parser has matched the two lines' lengths.
+fn Places.fit_in(self, record: [u8], mate: Mate) -> Bool {
+  needed = max(@first.end_in(mate), @second.end_in(mate))
+  if needed == 0 { return true }
+  (letters, rest) = split_line(split_line(record).1)
+  needed <= min(letters.size, split_line(rest).1.size)
+}
+
+fn Place.end_in(self, mate: Mate) -> Int {
+  if @mate == mate { @end() } else { 0 }
 }
 
 fn Places.add_line(self, edit out: List<u8>, line: [u8], mate: Mate) {
