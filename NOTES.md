@@ -1,9 +1,11 @@
 # Notes
 
 ## Open questions
-- **Is a final `/1` or `/2` part of a header's tags?** The ticket only takes it off the name, and
-  asks for tags of the same text. So mates in the old style, `@r:ACGT+TTGA/1` and `@r:ACGT+TTGA/2`,
-  are refused as out of step. It could be left out of that comparison too.
+- **Should `--rescue` take swaps and ties too?** The ticket rescues "a read that would be undecided",
+  but rules 2 and 3 keep ties and swaps out of every sample, and it doesn't name them. So they stay
+  undecided, even if only the other tag is tied. Only reads with an unknown tag are rescued.
+- **Should rescued reads count toward "Probably entered backward"?** They aren't undecided, so they
+  don't. A sample whose other barcode is backward gets its reads by rescue, and isn't reported.
 
 ## Rules that must always hold
 1. Every read lands in exactly one sample or the undecided pile, in its order, just where a plain
@@ -21,12 +23,16 @@
 9. A run on gzipped reads only succeeds if every member matched its checksum and its size.
 10. If a swap between two listed samples could land in a third, I'm warned.
 11. Unless I ask for more, no read reaches a sample with more than one misread letter in either tag.
+    `--rescue` asks for more only in the column that it doesn't name.
 12. A run in which no read has tags never leaves results.
 13. Two mates always land in the same sample, or both in undecided, at the same place in its two
     files.
 14. Files that are out of step never leave results.
 15. A sample's read loses only its tags' letters and their qualities, and an undecided read loses
     nothing.
+16. A rescued read's tag in the chosen column matches its sample's barcode, and no other sample has
+    that barcode there.
+17. A read that reaches a sample without `--rescue` reaches the same one with it.
 
 ## Other rules
 - A barcode has 1 to 254 of A, C, G and T, in either case. The limit lets a distance fit in a byte.
@@ -43,6 +49,8 @@
   reads" or "no tags".
 - Mates' names and tags are compared byte for byte, so case counts there. If only read 2's header
   has tags, the pair has none. With `--tag1` and `--tag2`, only the names are compared.
+- One final `/1` or `/2` is left out of each mate's tags only to compare them. So a header that ends
+  in `:+/1` has tags.
 - Of a damaged read and a pair that's out of step, the earlier is reported. Within one pair, damage
   comes first.
 - One program may write both pipes. sort reads ahead by at least 4 MB of plain reads, or about 1 MB
@@ -51,11 +59,12 @@
 - In a tag, case is ignored, and anything but A, C, G or T is unreadable and counts as misread. A tag
   that's too long is cut to its barcodes' length, and one that's too short is padded as unreadable.
 - A tag with a tolerated misreading is a valid barcode, so it can be half of a swap.
-- Swaps, ties, unknown tags and reads with no tags all go to the undecided pile. A read
-  with one tied tag and one unknown tag is counted as unknown.
+- Swaps, ties, reads with no tags, and unknown tags that aren't rescued all go to the undecided pile.
+  A read with one tied tag and one unknown tag is counted as unknown, and is never rescued.
 - `--mismatches` has to be less than half of each column's length, even with `--force`.
 - With `--force`, the nearest barcode wins, whatever letters are unreadable. With barcodes `AAAAA`
-  and `ATTTA` and `--mismatches 2`, `ATTAA` goes to the second, but `ANNAA` to the first.
+  and `ATTTA` and `--mismatches 2`, `ATTAA` goes to the second, but `ANNAA` to the first. That
+  goes for a rescue too: if the nearest barcode is shared, the read stays undecided.
 - Two samples with the same pair of barcodes always clash. With `--force`, their reads are ties.
 - A FASTQ record has exactly four lines. A damaged one stops the run, and nothing is saved. A missing
   last newline is added, and blank lines at the end are ignored. Between records they're damage.
