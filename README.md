@@ -40,8 +40,9 @@ read of the third.
 **Paired ends.** `--mates FILE` gives read 2 of each pair. Each sample, and `undecided`, then gets
 `NAME_R1.fastq` and `NAME_R2.fastq`, and the report counts pairs. The nth reads of the two files must
 have the same name, which is the header up to its first space or tab, less a final `/1` or `/2`. The
-tags come from read 1's header, and if read 2's has tags too, they must be the same. If not, or if one
-file has fewer reads, the files are out of step, and sort names the first such pair.
+tags come from read 1's header, and if read 2's has tags too, they must be the same, again less a
+final `/1` or `/2`. If not, or if one file has fewer reads, the files are out of step, and sort names
+the first such pair.
 
 **Tags inside reads.** `--tag1 READ:POSITION` and `--tag2 READ:POSITION` say where the tags start,
 counting from 1, and tags in headers are then ignored. They're cut out of a sample's reads, along with
@@ -121,7 +122,8 @@ cut into chunks at the same read, so neither piles up if the other's reads are l
 
 **Mates**
 - A chunk of pairs is only accepted if it has as many reads from each file, and the nth of each have
-  the same name. Without `--tag1` and `--tag2`, two headers that both have tags have the same ones.
+  the same name. Without `--tag1` and `--tag2`, two headers that both have tags have the same ones,
+  apart from one final `/1` or `/2`.
 - Two mates get one verdict, so the nth reads of each pile's two files are mates.
 - Dealing only finishes once both files have been dealt to their ends, with matching names throughout.
   A sort can't succeed without that.

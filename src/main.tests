@@ -684,6 +684,44 @@ test "files that are out of step leave no results" with scenarios {
   })
 }
 
+test "a final /1 or /2 is left out when mates' tags are compared" with scenarios {
+  with_sheet(rice_and_maize, () => {
+    (rice, maize) = ("ATCACGTT+AGGCTATA", "CGATGTAC+GCCTCTAT")
+    reads = [record("p1:{rice}/1", "ACGT"), record("p2:{maize}/1", "ACGT")]
+    mates = [record("p1:{rice}/2", "ACGT"), record("p2:{maize}/2", "ACGT")]
+    write_file("r1.fq", reads.join(""))
+    write_file("r2.fq", mates.join(""))
+    expect run_command("sort sheet.csv r1.fq --mates r2.fq --out run") == CommandResult {
+      stdout: """
+        Misread letters allowed: 1 in barcode1, 1 in barcode2
+
+        Read pairs             2  100.00%
+          in a sample          2  100.00%
+          undecided            0    0.00%
+            swapped            0    0.00%
+            tied               0    0.00%
+            unknown tag        0    0.00%
+            no tags in header  0    0.00%
+
+        Samples
+          rice   1  50.00%
+          maize  1  50.00%
+
+        """,
+    }
+
+    expect both_files("run/sorted/rice") == pairs_of(reads, mates, [1])
+    expect both_files("run/sorted/maize") == pairs_of(reads, mates, [2])
+
+    (own, other) = ("p2 1:N:0:{maize}/1", "p2 2:N:0:CGATGTAC+GCCTCTAA/2")
+    write_file("r1.fq", record("p1 1:N:0:{rice}/1", "ACGT") + record(own, "ACGT"))
+    write_file("r2.fq", record("p1 2:N:0:{rice}/2", "ACGT") + record(other, "ACGT"))
+    reason = "r1.fq has \"@{own}\", but r2.fq has \"@{other}\""
+    expect run_command("sort sheet.csv r1.fq --mates r2.fq --out other")
+      == refused(2, "the files are out of step at pair 2: {reason}")
+  })
+}
+
 test "tags in read 2 are cut out, and undecided pairs can be sorted again" with scenarios {
   with_sheet(rice_and_maize, () => {
     tags = [

@@ -10,9 +10,14 @@ const ends_name = ascii_set(" \t")
 fn name_of(header: [u8]) -> [u8] {
   claim result == rules.name_of(header)
 
-  word = header[..header.find_in(ends_name) else header.size]
-  is_numbered = word.size >= 2 and word[word.size - 2] == '/' and word[word.size - 1] is '1' | '2'
-  if is_numbered { word[..word.size - 2] } else { word }
+  without_number(header[..header.find_in(ends_name) else header.size])
+}
+
+fn without_number(text: [u8]) -> [u8] {
+  claim result == rules.unnumbered(text)
+
+  is_numbered = text.size >= 2 and text[text.size - 2] == '/' and text[text.size - 1] is '1' | '2'
+  if is_numbered { text[..text.size - 2] } else { text }
 }
 
 fn agree(read1: [u8], read2: [u8], compares_tags: Bool) -> Bool {
@@ -23,7 +28,7 @@ fn agree(read1: [u8], read2: [u8], compares_tags: Bool) -> Bool {
   if not compares_tags { return true }
   (some(tags), some(others)) =
     (plain_fastq.tags_of(first), plain_fastq.tags_of(second)) else return true
-  tags == others
+  tags.0 == others.0 and without_number(tags.1) == without_number(others.1)
 }
 
 // Parses a chunk and that of its mates, or fails with the fault of the first pair that has one.

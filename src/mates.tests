@@ -18,6 +18,13 @@ test are_a_pair {
   "@r 1:N:0:AC+GT", "@r 2:N:0:AC+"     => false
   "@r 1:N:0:AC+GT", "@r 2:N:0:aC+GT"   => false
   "@r 1:N:0:AC+GT", "@r 2:N:0:AC+GTA"  => false
+  "@r:ACGT+TTGA/1", "@r:ACGT+TTGA/2"   => true
+  "@r :AC+GT/2\r", "@r :AC+GT"         => true
+  "@r :AC+/1", "@r :AC+/2"             => true
+  "@r :AC+GT/1", "@r :AC+GA/2"         => false
+  "@r :AC+GT/1", "@r :AC+GT/3"         => false
+  "@r :AC+GT/1/1", "@r :AC+GT/2"       => false
+  "@r :AC/1+GT", "@r :AC/2+GT"         => false
 }
 
 expect agree("@r 1:N:0:AC+GT\n\n+\n\n", "@r 2:N:0:TT+TT\n\n+\n\n", false)

@@ -148,10 +148,19 @@ pub spec fn tag_of_pair(
   tidied(if side is :first { first } else { second }, length)
 }
 
-// A name is the header up to its first space or tab, less one final /1 or /2.
+// One final /1 or /2 only says which mate a read is.
+pub spec fn unnumbered(text: [u8]) -> [u8] {
+  text.strip_suffix("/1") else text.strip_suffix("/2") else text
+}
+
+// A name is the header up to its first space or tab.
 pub spec fn name_of(header: [u8]) -> [u8] {
-  word = header[..header.find_where(byte => byte is ' ' | '\t') else header.size]
-  word.strip_suffix("/1") else word.strip_suffix("/2") else word
+  unnumbered(header[..header.find_where(byte => byte is ' ' | '\t') else header.size])
+}
+
+spec fn compared_tags(record: [u8]) -> ([u8], [u8])? {
+  (first, second) = try written_tags(record)
+  (first, unnumbered(second))
 }
 
 // Mates have the same name. If tags in headers count, and both have some, they're the same too.
@@ -160,7 +169,7 @@ pub spec fn are_mates(read1: [u8], read2: [u8], compares_tags: Bool) -> Bool {
 
   name_of(header_of(read1)) == name_of(header_of(read2))
     and if compares_tags and has_tags(read1) and has_tags(read2) {
-      written_tags(read1) == written_tags(read2)
+      compared_tags(read1) == compared_tags(read2)
     }
 }
 
