@@ -41,6 +41,7 @@ pub fn Batch.into_buffers(take self) -> List<List<u8>> {
 
 pub data Counts {
   by_sample: List<Int>,
+  rescued: Int = 0,  // These are among their samples' counts too.
   swapped: Int = 0,
   tied: Int = 0,
   unknown: Int = 0,
@@ -52,8 +53,10 @@ pub spec fn Counts.describes(self, reads: [Read]) -> Bool {
   opaque
 
   (every sample, count in @by_sample {
-    count == reads.count(each => each.verdict is :sample(given) and given == sample)
+    count
+      == reads.count(each => each.verdict is :sample(given) | :rescued(given) and given == sample)
   })
+    and @rescued == reads.count(each => each.verdict is :rescued(_))
     and @swapped == reads.count(each => each.verdict is :swap(_))
     and @tied == reads.count(each => each.verdict is :tie)
     and @unknown == reads.count(each => each.verdict is :unknown and each.has_tags)
@@ -80,6 +83,7 @@ pub fn Counts.add(edit self, other: Counts) {
   claim @is_sum_of(old self, other)
 
   for sample, count in other.by_sample { @by_sample[sample] += count }
+  @rescued += other.rescued
   @swapped += other.swapped
   @tied += other.tied
   @unknown += other.unknown
@@ -90,6 +94,7 @@ pub spec fn Counts.is_sum_of(self, a: Counts, b: Counts) -> Bool {
   @by_sample.size == a.by_sample.size == b.by_sample.size
     and (every at, count in @by_sample { count == a.by_sample[at] + b.by_sample[at] })
     and @by_sample.sum() == a.by_sample.sum() + b.by_sample.sum()
+    and @rescued == a.rescued + b.rescued
     and @swapped == a.swapped + b.swapped
     and @tied == a.tied + b.tied
     and @unknown == a.unknown + b.unknown
@@ -254,6 +259,10 @@ fn count_up(
     proof unfold counts.describes(reads[..at])
     match verdict {
       :sample(sample) => counts.by_sample[sample] += 1
+      :rescued(sample) => {
+        counts.by_sample[sample] += 1
+        counts.rescued += 1
+      }
       :swap(pair) => {
         counts.swapped += 1
         swaps.push(pair)

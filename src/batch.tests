@@ -32,3 +32,15 @@ test "a pair has one verdict, from read 1's header, and is counted once" {
   expect sorted.read2?.verdicts == sorted.read1.verdicts
   expect sorted.counts == Counts { by_sample: [0, 1], untagged: 1 }
 }
+
+test "a rescued read is counted for its sample, and not among the unknown tags" {
+  plate = sheet.parse("sample,barcode1,barcode2\na,AAAA,CCC\nb,AATT,GGG")
+  reads = ["AATT+TTT", "AATT+GGG", "AAAN+", "AAAA+GGG", "GGGG+CCC", "AATT"].map(read_with)
+  sorted = judge(Classifier(plate, Tolerance { first: 1, second: 1 }, :first), none, Chunks {
+    read1: fastq.Chunk.of(reads.join("")),
+  })
+
+  expect sorted.swaps == [(0, 1)] and sorted.unknown_tags == "GGGG+CCC".bytes
+  expect sorted.counts
+    == Counts { by_sample: [1, 2], rescued: 2, swapped: 1, unknown: 1, untagged: 1 }
+}

@@ -32,13 +32,13 @@ pub type Classifier {
   claim @matchers.0.column == @first and @matchers.1.column == @second
   claim every a, partner in @partners { partner.1 == @pairing.decide(:found(a), :found(partner.0)) }
 
-pub fn Classifier.new(sheet: Sheet, tolerance: Tolerance) -> Classifier {
-  claim result.sheet == sheet and result.tolerance == tolerance
+pub fn Classifier.new(sheet: Sheet, tolerance: Tolerance, rescue: Side? = none) -> Classifier {
+  claim result.sheet == sheet and result.tolerance == tolerance and result.pairing.rescue == rescue
 
   (first, second) = (Panel(sheet, :first), Panel(sheet, :second))
   pairs: List<Pair> =
     sheet.samples.map(sample => (first.place_of(sample.first), second.place_of(sample.second)))
-  paired = Pairing(pairs)
+  paired = Pairing(pairs, rescue)
   var seconds = List.filled(first.barcodes.size, Size(0))
   for (a, b) in pairs { seconds[a] = b }
   partners =
@@ -84,7 +84,7 @@ pub fn Classifier.classify(self, first_tags: [u8], second_tags: [u8]) -> List<Ve
   }
 
   claim every verdict in result {
-    if verdict is :sample(sample) { sample < @sheet.samples.size }
+    if verdict is :sample(sample) | :rescued(sample) { sample < @sheet.samples.size }
   }
 
   firsts = @matchers.0.match_tags(first_tags, @tolerance.first)

@@ -15,3 +15,24 @@ test verdict {
   :found(1), :unknown  => :unknown
   :unknown, :tie       => :unknown
 }
+
+// The first two samples share a first barcode, and the next two a second one.
+fn rescuing(side: Side, first: Match, second: Match) -> Verdict {
+  pairs: List<Pair> = [(0, 0), (0, 1), (1, 2), (2, 2), (3, 3), (3, 3)]
+  Pairing(pairs, side).decide(first, second)
+}
+
+test rescuing {
+  :first, :found(1), :unknown  => :rescued(2)
+  :second, :unknown, :found(1) => :rescued(1)
+  :first, :unknown, :found(1)  => :unknown
+  :second, :found(1), :unknown => :unknown
+  :first, :found(0), :unknown  => :unknown
+  :second, :unknown, :found(2) => :unknown
+  :first, :found(3), :unknown  => :unknown
+  :first, :tie, :unknown       => :unknown
+  :first, :found(1), :found(2) => :sample(2)
+  :first, :found(1), :found(0) => :swap((1, 0))
+  :first, :found(1), :tie      => :tie
+  :second, :tie, :found(1)     => :tie
+}

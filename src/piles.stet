@@ -95,7 +95,7 @@ fn empty_block(pile: Size, offset: Size, block_bytes: BlockSize, take bytes: Lis
 pub fn Piles.deal(edit self, bytes: [u8], records: [Record], verdicts: [Verdict]) -> List<Block> {
   require verdicts.size == records.size
   require every verdict in verdicts {
-    if verdict is :sample(sample) { sample < @filling.size - 1 }
+    if verdict is :sample(sample) | :rescued(sample) { sample < @filling.size - 1 }
   }
 
   claim @sample_count() == (old self).sample_count() and @given == old @given + result
@@ -159,7 +159,7 @@ spec fn Piles.has_added(self, before: Piles, pile: Size, bytes: [u8]) -> Bool {
 }
 
 inline fn Piles.pile_of(self, verdict: Verdict) -> Size {
-  if verdict is :sample(sample) { sample } else { @filling.size - 1 }
+  if verdict is :sample(sample) | :rescued(sample) { sample } else { @filling.size - 1 }
 }
 
 // The blocks don't fit in a core's cache, so a record's place is fetched this many records early.

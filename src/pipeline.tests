@@ -5,6 +5,7 @@ import random
 import system { FakeDisk }
 import ./samples { gzipped }
 import ./sharing { Tolerance }
+import ./sheet { Side }
 
 type Place = sample(Int) | swap | undecided
 
@@ -34,6 +35,24 @@ fn plain_place(tags: (Text, Text), samples: [(Text, Text)], tolerance: (Int, Int
   if samples.count(each => each == (first, second)) > 1 { :undecided } else { :sample(at) }
 }
 
+// Swaps and ties stay undecided, so the other tag mustn't be near any barcode.
+fn plain_rescue(
+  tags: (Text, Text),
+  samples: [(Text, Text)],
+  tolerance: (Int, Int),
+  rescue: Side?,
+) -> Int? {
+  if (try rescue) is :second {
+    turned = samples.map(each => (each.1, each.0))
+    return plain_rescue((tags.1, tags.0), turned, (tolerance.1, tolerance.0), :first)
+  }
+
+  good = try plain_barcode(tags.0, samples.map(each => each.0), tolerance.0)
+  if samples.count(each => each.0 == good) > 1 { return none }
+  if samples.any(each => plain_barcode(tags.1, [each.1], tolerance.1) is not none) { return none }
+  samples.find_where(each => each.0 == good)
+}
+
 fn letters(edit rng: random.Rng, from: Str, length: Int) -> Text {
   var text = ""
   for _ in 0..length { text.push_char(Char(from[rng.below(from.size)])) }
@@ -61,6 +80,7 @@ test "every read lands where the plain version puts it" (
   seed: u32,
   sample_count: Few,
   read_count: u8,
+  rescue: Side?,
   is_gzipped: Bool,
   segment_bytes: ChunkBytes,
   chunk_bytes: ChunkBytes,
@@ -77,7 +97,7 @@ test "every read lands where the plain version puts it" (
     _ => (letters(edit rng, "ACGT", lengths.0), letters(edit rng, "ACGT", lengths.1)),
   )
 
-  var reads = "", expected = Map<Text, Text>(), places = List<Place>()
+  var reads = "", expected = Map<Text, Text>(), places = List<Place>(), rescued = 0
   for id in 0..read_count {
     source = rng.below(sample_count)
     partner = if rng.below(4) == 0 { rng.below(sample_count) } else { source }
@@ -92,7 +112,11 @@ test "every read lands where the plain version puts it" (
     ]
     record = lines.join(if rng.below(8) == 0 { "\r\n" } else { "\n" })
 
-    place = plain_place(tags, samples, tolerance)
+    var place = plain_place(tags, samples, tolerance)
+    if place is :undecided and plain_rescue(tags, samples, tolerance, rescue) is some(at) {
+      (place, rescued) = (:sample(at), rescued + 1)
+    }
+
     expected.get_or_insert(if place is :sample(at) { "s{at}" } else { "undecided" }, "").add(record)
     places.push(place)
     reads.add(record)
@@ -102,7 +126,7 @@ test "every read lands where the plain version puts it" (
   plate = sheet.parse("sample,barcode1,barcode2\n{rows.join("")}")
   Fs.files["in"] = if is_gzipped { gzipped(reads) } else { reads.bytes }
   io.make_folders("out")
-  sorter = Classifier(plate, Tolerance { first: u8(tolerance.0), second: u8(tolerance.1) })
+  sorter = Classifier(plate, Tolerance { first: u8(tolerance.0), second: u8(tolerance.1) }, rescue)
   found = sort_reads(plate, sorter, none, input.open("in"), none, "out", Sizes {
     segment_bytes,
     chunk_bytes,
@@ -120,7 +144,7 @@ test "every read lands where the plain version puts it" (
     expect found.counts.by_sample[at] == places.count(place => place == :sample(at))
   }
 
-  expect found.counts.total() == read_count
+  expect found.counts.total() == read_count and found.counts.rescued == rescued
   expect found.counts.swapped == places.count(place => place is :swap)
   expect found.swaps.values().sum() == found.counts.swapped
 }
@@ -333,6 +357,7 @@ test "every pair lands where the plain version puts it, and loses only its tags"
   sample_count: Few,
   pair_count: u8,
   layout: Layout?,
+  rescue: Side?,
   is_gzipped: (Bool, Bool),
   chunk_bytes: ChunkBytes,
   max_open_files: Few,
@@ -346,7 +371,7 @@ test "every pair lands where the plain version puts it, and loses only its tags"
     _ => (letters(edit rng, "ACGT", lengths.0), letters(edit rng, "ACGT", lengths.1)),
   )
 
-  var files: List<Text> = ["", ""], expected = Map<Text, Text>(), too_short = 0
+  var files: List<Text> = ["", ""], expected = Map<Text, Text>(), too_short = 0, rescued = 0
   for id in 0..pair_count {
     source = rng.below(sample_count)
     partner = if rng.below(4) == 0 { rng.below(sample_count) } else { source }
@@ -361,7 +386,11 @@ test "every pair lands where the plain version puts it, and loses only its tags"
     }
 
     is_short = rng.below(8) == 0 and reads[rng.below(2)].pop() is not none
-    place = if is_short { Place.undecided } else { plain_place(tags, samples, tolerance) }
+    var place = if is_short { Place.undecided } else { plain_place(tags, samples, tolerance) }
+    if not is_short and plain_rescue(tags, samples, tolerance, rescue) is some(at) {
+      (place, rescued) = (:sample(at), rescued + 1)
+    }
+
     pile = if place is :sample(at) { "s{at}" } else { "undecided" }
     too_short += Int(is_short)
     for at, edit marked in reads {
@@ -383,7 +412,7 @@ test "every pair lands where the plain version puts it, and loses only its tags"
   save_reads("in", files[0], is_gzipped.0)
   save_reads("mates", files[1], is_gzipped.1)
   io.make_folders("out")
-  sorter = Classifier(plate, Tolerance { first: u8(tolerance.0), second: u8(tolerance.1) })
+  sorter = Classifier(plate, Tolerance { first: u8(tolerance.0), second: u8(tolerance.1) }, rescue)
   inside = layout.map(given => lay_out(given, samples[0]).1)
   sizes = Sizes {
     ..small_sizes(chunk_bytes),
@@ -402,4 +431,5 @@ test "every pair lands where the plain version puts it, and loses only its tags"
   }
 
   expect found.counts.total() == pair_count and found.counts.untagged == too_short
+  expect found.counts.rescued == rescued
 }

@@ -16,7 +16,7 @@ pub spec fn text_of(reads: [Read]) -> [u8] { reads.flat_map(each => each.text) }
 
 // The piles are the samples, in the sheet's order, and then the undecided one.
 pub spec fn pile_for(verdict: Verdict, sample_count: Int) -> Int {
-  if verdict is :sample(sample) { sample } else { sample_count }
+  if verdict is :sample(sample) | :rescued(sample) { sample } else { sample_count }
 }
 
 pub spec fn reads_in(reads: [Read], pile: Int, sample_count: Int) -> [Read] {
@@ -123,7 +123,7 @@ pub spec fn without_tags(record: [u8], inside: Places, mate: Mate) -> [u8] {
 
 // A sample's read loses the tags that are inside it, and an undecided one loses nothing.
 pub spec fn as_saved(record: [u8], verdict: Verdict, inside: Places?, mate: Mate) -> [u8] {
-  if verdict is :sample(_) and inside is some(tags) {
+  if verdict is :sample(_) | :rescued(_) and inside is some(tags) {
     without_tags(record, tags, mate)
   } else {
     record

@@ -115,7 +115,7 @@ fn without_tags(
     }
 
     (start, text) = (out.size, bytes[record.start..record.end])
-    if verdicts[at] is :sample(_) {
+    if verdicts[at] is :sample(_) | :rescued(_) {
       inside.add_without_tags(edit out, text, mate)
     } else {
       out.extend(text)
