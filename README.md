@@ -50,6 +50,15 @@ their qualities. Undecided reads stay whole, including those that are too short 
 
     out/barsort sort sheet.csv r1.fq.gz --mates r2.fq.gz --tag1 2:151 --tag2 2:161 --out run
 
+**One good tag.** If one tag fails on the instrument, `--rescue barcode1` or `--rescue barcode2` names
+the column to trust. A read whose other tag is unknown or empty then goes to a sample if its tag in
+that column matches, within the usual tolerance, a barcode that only that sample has there. It's that
+sample's read like any other, and the report's `rescued` row says how many there were. Swaps, ties,
+and reads with no tags or too short for them stay undecided.
+
+Warning: if the lane holds an unlisted sample with the same barcode in that column, `--rescue` takes
+its reads too.
+
 The exit code is 1 if samples clash, 2 for a bad option or input, and 3 if the output can't be written.
 If there are no reads, or none has tags, or the files are out of step, sort exits with 2 and saves
 nothing, even with `--force`.
@@ -58,6 +67,7 @@ nothing, even with `--force`.
 - Input that ends early, but between reads, can't be noticed. For gzip, that's only so if it also
   ends between members.
 - Nor can a backward entry whose true pair is another sample's. That sample gets the reads of both.
+- A backward barcode is only found from undecided reads, so not from those that `--rescue` takes.
 - If one program writes both pipes, and gets megabytes ahead in one, it and sort wait for each other.
 
 ## Speed

@@ -41,6 +41,11 @@ data SortOptions {
   // and else 0). "Safe" only covers the listed samples, so allowing more
   // may let in the reads of unlisted ones
   mismatches: u8?,
+
+  // barcode1 or barcode2. If a read's other tag is unknown, this one is
+  // enough, provided that only one sample has its barcode. An unlisted
+  // sample with the same barcode would have its reads taken too
+  rescue: Side?,
   force: Bool,  // sort even if some samples clash, and leave their ties undecided
 }
 
@@ -52,7 +57,8 @@ SortOptions is cli.Cli {
   mates as "--mates FILE",
   tag1 as "--tag1 READ:POSITION",
   tag2 as "--tag2 READ:POSITION",
-  mismatches as "-m --mismatches N"
+  mismatches as "-m --mismatches N",
+  rescue as "--rescue COLUMN"
 }
 
 // Only the cutter can say that the input has ended, which it does once any gzip data has been
@@ -258,7 +264,8 @@ fn sort(sheet_file: cli.File, reads: cli.FileOrDash, options: SortOptions) -> u8
 
   plate = load_sheet(sheet_file)
   inside = choose_places(plate, options)
-  classifier = Classifier(plate, choose_tolerance(plate, options.mismatches, options.force))
+  tolerance = choose_tolerance(plate, options.mismatches, options.force)
+  classifier = Classifier(plate, tolerance, options.rescue)
   files: List<cli.FileOrDash> = if options.mates is some(second) {
     [reads, second]
   } else {

@@ -8,6 +8,16 @@ pub table Side | column: Str {
   second       | "barcode2"
 }
 
+pub Side is Shown {
+  fn text(self) -> Text { @column }
+}
+
+pub Side is FromText {
+  misfit = "must be barcode1 or barcode2"
+
+  fn read(text: Str) -> Side? { Side.all.first_where(side => side.column == text) }
+}
+
 pub data Sample { name: Text, first: Barcode, second: Barcode }
 
 pub fn Sample.barcode(self, side: Side) -> read Barcode {

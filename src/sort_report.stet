@@ -17,7 +17,7 @@ pub data Kind { is_paired: Bool, has_tags_inside: Bool }
 pub fn render(plate: Sheet, classifier: Classifier, findings: Findings, kind: Kind) -> Text {
   sections = [
     heading(plate, classifier),
-    summary(findings.counts, kind),
+    summary(findings.counts, kind, classifier.pairing.rescue is not none),
     backward_barcodes(plate, classifier, findings),
     swaps(plate, classifier, findings),
     unknown_tags(plate, classifier, findings),
@@ -39,12 +39,16 @@ fn heading(plate: Sheet, classifier: Classifier) -> Text {
   lines.join("")
 }
 
-fn summary(counts: Counts, kind: Kind) -> Text {
+fn summary(counts: Counts, kind: Kind, rescues: Bool) -> Text {
   untagged = if kind.has_tags_inside { "too short for tags" } else { "no tags in header" }
   total = counts.total()
-  rows = [
+  var rows: List<List<Text>> = [
     counted(if kind.is_paired { "Read pairs" } else { "Reads" }, total, total),
     counted("  in a sample", total - counts.undecided(), total),
+  ]
+
+  if rescues { rows.push(counted("    rescued", counts.rescued, total)) }
+  rows += [
     counted("  undecided", counts.undecided(), total),
     counted("    swapped", counts.swapped, total),
     counted("    tied", counts.tied, total),
