@@ -54,10 +54,15 @@ entered = list(real)
 flipped = real[BACKWARD][1][::-1].translate(str.maketrans("ACGT", "TGCA"))
 entered[BACKWARD] = (real[BACKWARD][0], flipped)
 owners = {pair: f"plant{i}" for i, pair in enumerate(entered)}
-with open("sheet.csv", "w") as sheet:
-    sheet.write("sample,barcode1,barcode2\n")
-    sheet.writelines(f"{name},{first},{second}\n" for (first, second), name in owners.items())
 
+
+def write_sheet():
+    with open("sheet.csv", "w") as sheet:
+        sheet.write("sample,barcode1,barcode2\n")
+        sheet.writelines(f"{name},{first},{second}\n" for (first, second), name in owners.items())
+
+
+write_sheet()
 near_first = within_one_letter(pair[0] for pair in entered)
 near_second = within_one_letter(pair[1] for pair in entered)
 bodies = [f"{letters(150)}\n+\n{letters(150, '@+F:')}\n" for _ in range(100)]
@@ -84,9 +89,9 @@ with open("reads.fastq", "wb") as file:
     file.write(reads)
 
 
-def sort(source, out, **options):
+def sort(source, out, *flags, **options):
     few_files = functools.partial(resource.setrlimit, resource.RLIMIT_NOFILE, (256, 256))
-    command = [os.environ["PROGRAM"], "sort", "sheet.csv", source, "--out", out]
+    command = [os.environ["PROGRAM"], "sort", "sheet.csv", source, "--out", out, *flags]
     done = subprocess.run(command, stdout=subprocess.PIPE, preexec_fn=few_files, check=True, **options)
     assert len(os.listdir(f"{out}/sorted")) == len(owners) + 2
     for name in [*owners.values(), "undecided"]:
@@ -109,3 +114,22 @@ assert suspect.split()[0] == f"plant{BACKWARD}" and real[BACKWARD][1] in suspect
 # A gzipped pipe and one core give the same files and the same report.
 one_core = {**os.environ, "STET_CORES": "1"}
 assert sort("-", "from_pipe", input=gzip.compress(reads, 1), env=one_core) == report
+
+# Rescuing needs barcodes that aren't shared. Of these samples, half have their own first one.
+owners = {pair: name for i, (pair, name) in enumerate(owners.items()) if i % 4 == 0 or i % 12 == 1}
+piles, rescued = collections.defaultdict(list), 0
+write_sheet()
+users = collections.Counter(first for first, _ in owners)
+sole_users = {first: name for (first, _), name in owners.items() if users[first] == 1}
+near_first = within_one_letter(pair[0] for pair in owners)
+near_second = within_one_letter(pair[1] for pair in owners)
+for record in records:
+    first, second = record.split("\n")[0].split(":")[-1].split("+")
+    pair = (near_first.get(first), near_second.get(second))
+    is_rescued = pair[0] in sole_users and pair[1] is None
+    rescued += is_rescued
+    piles[sole_users[pair[0]] if is_rescued else owners.get(pair, "undecided")].append(record)
+
+report = sort("reads.fastq", "rescuing", "--rescue", "barcode1")
+rows = report.split("\n\n")[1].splitlines()
+assert rescued > 1000 and rows[2].split()[:2] == ["rescued", f"{rescued:,}"], report
