@@ -203,6 +203,8 @@ proof fn read_without_tags_is_untagged(
   inside: Places?,
 ) {
   require sorter.tolerance.first < sorter.first.length, is_judged(each, mate, sorter, inside)
+  require sorter.pairing.rescue is not some(:second)
+    or sorter.tolerance.second < sorter.second.length
   require not rules.pair_has_tags(inside, each.text, mate)
   claim each.verdict is :unknown and not each.has_tags
 
@@ -212,6 +214,15 @@ proof fn read_without_tags_is_untagged(
     rules.tag_of_pair(inside, each.text, mate, :first, sorter.first.length),
     sorter.tolerance.first,
   )
+
+  if sorter.pairing.rescue is some(:second) {
+    unfold rules.tag_of(each.text, :second, sorter.second.length)
+    matching.unreadable_tag_is_unknown(
+      sorter.second,
+      rules.tag_of_pair(inside, each.text, mate, :second, sorter.second.length),
+      sorter.tolerance.second,
+    )
+  }
 }
 
 pub proof fn reads_without_tags_are_untagged(
@@ -222,6 +233,8 @@ pub proof fn reads_without_tags_are_untagged(
   inside: Places?,
 ) {
   require sorter.tolerance.first < sorter.first.length, counts.describes(reads)
+  require sorter.pairing.rescue is not some(:second)
+    or sorter.tolerance.second < sorter.second.length
   require seconds.size == reads.size and every at, each in reads {
     is_judged(each, seconds[at], sorter, inside)
       and not rules.pair_has_tags(inside, each.text, seconds[at])

@@ -72,6 +72,22 @@ pub spec fn Classifier.plain_verdict(self, first: [u8], second: [u8]) -> Verdict
 pub spec fn Classifier.gives(self, verdict: Verdict, first: [u8], second: [u8]) -> Bool {
   verdict == @plain_verdict(first, second)
     and rules.is_right(verdict, @sheet, @tolerance, first, second)
+    and rules.is_right_on_rescue(verdict, @sheet, @tolerance, @pairing.rescue, first, second)
+}
+
+// A read that reaches a sample without a rescue reaches the same one with it.
+pub proof fn rescue_moves_no_read(
+  plain: Classifier,
+  rescuing: Classifier,
+  without: Verdict,
+  verdict: Verdict,
+  first: [u8],
+  second: [u8],
+) {
+  require plain.sheet == rescuing.sheet, plain.tolerance == rescuing.tolerance
+  require plain.pairing.rescue is none
+  require plain.gives(without, first, second), rescuing.gives(verdict, first, second)
+  claim if without is :sample(_) | :rescued(_) { verdict == without }
 }
 
 // Each list has the tags of one column, one after another.
@@ -94,6 +110,11 @@ pub fn Classifier.classify(self, first_tags: [u8], second_tags: [u8]) -> List<Ve
     @gives(verdict, tag_at(first_tags, @first.length, at), tag_at(second_tags, @second.length, at))
   } by {
     verdict_is_right(
+      self,
+      tag_at(first_tags, @first.length, at),
+      tag_at(second_tags, @second.length, at),
+    )
+    rescue_is_right(
       self,
       tag_at(first_tags, @first.length, at),
       tag_at(second_tags, @second.length, at),

@@ -229,17 +229,24 @@ fn names_of(files: [cli.FileOrDash], which: [Mate]) -> Text {
 
 fn sort(sheet_file: cli.File, reads: cli.FileOrDash, options: SortOptions) -> u8 {
   // Reads are judged by the sheet that was loaded, and by the tolerance that was asked for or else
-  // the default. Unless the user insists, they're only sorted if no two samples clash.
+  // the default. They're only rescued as the user asks. Unless the user insists, they're only
+  // sorted if no two samples clash.
   claim before pipeline.sort_reads(sheet_used, sorter, _, _, _, _, _) {
     (any load_sheet(_) returned loaded { loaded == sheet_used })
       and sorter.sheet == sheet_used
       and is_tolerance_for(sheet_used, options.mismatches, sorter.tolerance)
+      and sorter.pairing.rescue == options.rescue
       and (options.force or sharing.can_all_share(sheet_used, sorter.tolerance))
   }
 
   // Unless the user asks for more, no read reaches a sample with two misread letters in a tag.
   claim before pipeline.sort_reads(_, sorter, _, _, _, _, _) {
-    rules.only_takes_reads_within(sorter.sheet, sorter.tolerance, options.mismatches else 1)
+    rules.only_takes_reads_within(
+      sorter.sheet,
+      sorter.tolerance,
+      options.rescue,
+      options.mismatches else 1,
+    )
   }
 
   // Mates are sorted if they were given, and the tags are looked for where the options say.

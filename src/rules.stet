@@ -246,6 +246,56 @@ pub spec fn is_right(
     }
 }
 
+// The tag in the chosen column is read as a barcode that only this sample has there, and the other
+// tag is near no barcode at all.
+pub spec fn is_rescued_for(
+  sheet: Sheet,
+  tolerance: Tolerance,
+  rescue: Side?,
+  first: [u8],
+  second: [u8],
+  at: Int,
+) -> Bool {
+  match rescue {
+    none => false
+    some(:first) => names_only(sheet, :first, first, tolerance.first, at)
+      and is_unknown(sheet, :second, second, tolerance.second)
+    some(:second) => names_only(sheet, :second, second, tolerance.second, at)
+      and is_unknown(sheet, :first, first, tolerance.first)
+  }
+}
+
+pub spec fn names_only(sheet: Sheet, side: Side, tag: [u8], tolerance: Int, at: Int) -> Bool {
+  own = sheet.samples.get(at) else return false
+  is_read_as(sheet, side, tag, tolerance, own) and every place, other in sheet.samples {
+    place == at
+      or (if side is :first { other.first != own.first } else { other.second != own.second })
+  }
+}
+
+pub spec fn is_unknown(sheet: Sheet, side: Side, tag: [u8], tolerance: Int) -> Bool {
+  every sample in sheet.samples { misread(tag, sample, side) > tolerance }
+}
+
+pub spec fn is_right_on_rescue(
+  verdict: Verdict,
+  sheet: Sheet,
+  tolerance: Tolerance,
+  rescue: Side?,
+  first: [u8],
+  second: [u8],
+) -> Bool {
+  opaque
+
+  if verdict is :rescued(at) {
+    is_rescued_for(sheet, tolerance, rescue, first, second, at)
+  } else {
+    every at in 0..sheet.samples.size {
+      not is_rescued_for(sheet, tolerance, rescue, first, second, at)
+    }
+  }
+}
+
 // No tag can be within this many letters of two barcodes, and most of a tag has to be right.
 pub spec fn is_safe(sheet: Sheet, side: Side, tolerance: Int) -> Bool {
   2 * tolerance < sheet.length(side) and every a in sheet.samples {
@@ -260,13 +310,21 @@ pub spec fn default_tolerance(sheet: Sheet, side: Side) -> Int {
 }
 
 // No read that reaches a sample has more than `limit` misread letters in either tag. That goes for
-// any tags at all, including those of samples that aren't listed.
-pub spec fn only_takes_reads_within(sheet: Sheet, tolerance: Tolerance, limit: Int) -> Bool {
+// any tags at all, including those of samples that aren't listed. A rescue only excuses the tag in
+// the column that wasn't chosen.
+pub spec fn only_takes_reads_within(
+  sheet: Sheet,
+  tolerance: Tolerance,
+  rescue: Side?,
+  limit: Int,
+) -> Bool {
   every first: List<u8> {
     every second: List<u8> {
       every at, sample in sheet.samples {
-        if belongs_to(sheet, tolerance, first, second, at) {
-          misread(first, sample, :first) <= limit and misread(second, sample, :second) <= limit
+        if belongs_to(sheet, tolerance, first, second, at)
+            or is_rescued_for(sheet, tolerance, rescue, first, second, at) {
+          (misread(first, sample, :first) <= limit or rescue is some(:second))
+            and (misread(second, sample, :second) <= limit or rescue is some(:first))
         }
       }
     }
@@ -289,6 +347,31 @@ pub proof fn tie_is_never_assigned(
   spec b = sheet.samples[rival]
   claim misread(first, a, :first) + misread(second, a, :second)
     < misread(first, b, :first) + misread(second, b, :second)
+}
+
+// A rescued read is nearer to its sample than to any other in the chosen column, and its other tag
+// fits no sample. So it's never a swap or a tie, nor a read that another sample could have had.
+pub proof fn rescued_read_fits_no_other_sample(
+  sheet: Sheet,
+  tolerance: Tolerance,
+  side: Side,
+  first: [u8],
+  second: [u8],
+  chosen: Size,
+  rival: Size,
+) {
+  require chosen < sheet.samples.size, rival < sheet.samples.size, rival != chosen
+  require is_right_on_rescue(:rescued(chosen), sheet, tolerance, side, first, second)
+
+  spec tag = if side is :first { first } else { second }
+  spec own = sheet.samples[chosen]
+  spec other = sheet.samples[rival]
+  claim misread(tag, own, side) <= tolerance.of_side(side)
+  claim own.barcode(side) != other.barcode(side)
+  claim misread(tag, own, side) < misread(tag, other, side)
+  claim misread(first, other, :first) > tolerance.first
+    or misread(second, other, :second) > tolerance.second
+  claim not is_swap(sheet, tolerance, first, second)
 }
 
 // If no samples clash, a read with no more misread letters than the tolerance reaches its own.

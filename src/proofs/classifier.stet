@@ -92,3 +92,59 @@ proof fn verdict_is_right(sorter: Classifier, first: [u8], second: [u8]) {
 
   unfold rules.is_right(verdict, plate, tolerance, first, second)
 }
+
+proof fn unknown_is_near_none(panel: Panel, sheet: Sheet, side: Side, tag: [u8], tolerance: u8) {
+  require panel.is_column_of(sheet, side), tag.size == panel.length
+  claim rules.is_unknown(sheet, side, tag, tolerance)
+    == (match_tag(panel, tag, tolerance) is :unknown)
+}
+
+proof fn sole_user_is_named(sorter: Classifier, side: Side, tag: [u8], tolerance: u8, at: Int) {
+  require tag.size == sorter.panel(side).length
+  claim rules.names_only(sorter.sheet, side, tag, tolerance, at)
+    == (match_tag(sorter.panel(side), tag, tolerance) is :found(i)
+      and pairing.is_sole_user(sorter.pairing.pairs, side, i, at))
+
+  (plate, pairs) = (sorter.sheet, sorter.pairing.pairs)
+  found_is_read_as(sorter.panel(side), plate, side, tag, tolerance)
+  prove every i, one in plate.samples {
+    every j, other in plate.samples {
+      (one.first == other.first) == (pairs[i].0 == pairs[j].0)
+        and (one.second == other.second) == (pairs[i].1 == pairs[j].1)
+    }
+  }
+}
+
+proof fn rescue_is_right(sorter: Classifier, first: [u8], second: [u8]) {
+  require first.size == sorter.first.length, second.size == sorter.second.length
+  claim rules.is_right_on_rescue(
+    sorter.plain_verdict(first, second),
+    sorter.sheet,
+    sorter.tolerance,
+    sorter.pairing.rescue,
+    first,
+    second,
+  )
+
+  (plate, tolerance, rescue) = (sorter.sheet, sorter.tolerance, sorter.pairing.rescue)
+  a = match_tag(sorter.first, first, tolerance.first)
+  b = match_tag(sorter.second, second, tolerance.second)
+  unknown_is_near_none(sorter.first, plate, :first, first, tolerance.first)
+  unknown_is_near_none(sorter.second, plate, :second, second, tolerance.second)
+  prove every at in 0..plate.samples.size {
+    rules.is_rescued_for(plate, tolerance, rescue, first, second, at)
+      == sorter.pairing.rescues(a, b, at)
+  } by {
+    sole_user_is_named(sorter, :first, first, tolerance.first, at)
+    sole_user_is_named(sorter, :second, second, tolerance.second, at)
+  }
+
+  unfold rules.is_right_on_rescue(
+    sorter.plain_verdict(first, second),
+    plate,
+    tolerance,
+    rescue,
+    first,
+    second,
+  )
+}
