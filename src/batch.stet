@@ -208,7 +208,6 @@ proof fn read_without_tags_is_untagged(
   require not rules.pair_has_tags(inside, each.text, mate)
   claim each.verdict is :unknown and not each.has_tags
 
-  unfold rules.tag_of(each.text, :first, sorter.first.length)
   matching.unreadable_tag_is_unknown(
     sorter.first,
     rules.tag_of_pair(inside, each.text, mate, :first, sorter.first.length),
@@ -216,7 +215,6 @@ proof fn read_without_tags_is_untagged(
   )
 
   if sorter.pairing.rescue is some(:second) {
-    unfold rules.tag_of(each.text, :second, sorter.second.length)
     matching.unreadable_tag_is_unknown(
       sorter.second,
       rules.tag_of_pair(inside, each.text, mate, :second, sorter.second.length),

@@ -54,8 +54,6 @@ fn find_sole_users(pairs: [Pair], side: Side) -> Map<Size, Size> {
 
   var users = Map<Size, Size>()
   for sample, pair in pairs {
-    invariant are_sole_users(users, pairs, side, sample)
-
     barcode = barcode_of(pair, side)
     if pairs.count(each => barcode_of(each, side) == barcode) == 1 { users[barcode] = sample }
   }

@@ -107,12 +107,6 @@ proof fn sole_user_is_named(sorter: Classifier, side: Side, tag: [u8], tolerance
 
   (plate, pairs) = (sorter.sheet, sorter.pairing.pairs)
   found_is_read_as(sorter.panel(side), plate, side, tag, tolerance)
-  prove every i, one in plate.samples {
-    every j, other in plate.samples {
-      (one.first == other.first) == (pairs[i].0 == pairs[j].0)
-        and (one.second == other.second) == (pairs[i].1 == pairs[j].1)
-    }
-  }
 }
 
 proof fn rescue_is_right(sorter: Classifier, first: [u8], second: [u8]) {
@@ -129,6 +123,8 @@ proof fn rescue_is_right(sorter: Classifier, first: [u8], second: [u8]) {
   (plate, tolerance, rescue) = (sorter.sheet, sorter.tolerance, sorter.pairing.rescue)
   a = match_tag(sorter.first, first, tolerance.first)
   b = match_tag(sorter.second, second, tolerance.second)
+
+  // Either column may be the one that wasn't chosen.
   unknown_is_near_none(sorter.first, plate, :first, first, tolerance.first)
   unknown_is_near_none(sorter.second, plate, :second, second, tolerance.second)
   prove every at in 0..plate.samples.size {
@@ -138,13 +134,4 @@ proof fn rescue_is_right(sorter: Classifier, first: [u8], second: [u8]) {
     sole_user_is_named(sorter, :first, first, tolerance.first, at)
     sole_user_is_named(sorter, :second, second, tolerance.second, at)
   }
-
-  unfold rules.is_right_on_rescue(
-    sorter.plain_verdict(first, second),
-    plate,
-    tolerance,
-    rescue,
-    first,
-    second,
-  )
 }
