@@ -97,10 +97,14 @@ cut into chunks at the same read, so neither piles up if the other's reads are l
 - The vector code gives every tag the match that the plain rule gives it. That's a barcode exactly
   when it's within the tolerance and nearer than every other. An unreadable letter counts as misread.
 - A read's verdict follows from its own two tags, each with its own column and tolerance. They're the
-  letters at the given positions, or else those in read 1's header. It goes to a sample exactly when
-  it has both of that sample's barcodes and no other sample has both. It's a swap exactly when it has
-  two valid barcodes that no sample has together.
-- Even with `--force`, a sample never gets a read that fits another sample just as well.
+  letters at the given positions, or else those in read 1's header. Short of a rescue, it goes to a
+  sample exactly when it has both of that sample's barcodes and no other sample has both. It's a swap
+  exactly when it has two valid barcodes that no sample has together, with or without `--rescue`.
+- A read is rescued exactly when `--rescue` was given, its tag in that column matches a barcode that
+  only its sample has there, and its other tag is within the tolerance of no barcode.
+- A read that reaches a sample without `--rescue` reaches the same one with it.
+- Even with `--force`, a sample never gets a read that fits another sample just as well. For a rescued
+  read, that's judged in the chosen column alone.
 - If no samples clash, a read with no more misread letters than the tolerance reaches its own sample.
 - If a read with one sample's first barcode and another's second could land in a third, the sheet
   gets a warning. That both commands print it, and its numbers, are only tested.
@@ -113,6 +117,7 @@ cut into chunks at the same read, so neither piles up if the other's reads are l
   each column where that's safe, and none elsewhere. Without `--force`, it only sorts if no samples
   clash.
 - Unless you ask for more, no read reaches a sample with more than one misread letter in either tag.
+  With `--rescue`, that holds for the tag in the chosen column.
 - If two samples don't clash, no read is within the tolerance of both. Unless it stops with an error,
   check exits with 0 exactly when no samples clash. No run in the suggested split has a clash.
 
@@ -126,7 +131,8 @@ cut into chunks at the same read, so neither piles up if the other's reads are l
   including the last unfilled one, cover that with no gap or overlap. Dealing a chunk, or ending the
   run, only succeeds once each of its blocks has been written, at its offset in its pile's file.
 - The counts for each sample, each swapped pair and each kind of undecided read are those of the
-  verdicts, and they add up to the number of reads or pairs.
+  verdicts, and they add up to the number of reads or pairs. The count of rescued reads is right too,
+  and each is counted and saved as its sample's.
 - A sample's read loses just the letters and the qualities at the tags' positions. An undecided read,
   or one whose tags are in its header, loses nothing.
 
@@ -159,12 +165,13 @@ the gzip checks above. It also stops if the size or the time of either file has 
   whole member. It's compared with the standard library's on whole and damaged data, and tried on
   13 kinds of file that zlib makes.
 - Whole runs, from parsing to the files and the counts. They're compared with a separate plain
-  version on generated inputs, and with another in Python on 400,000 reads from 1,536 samples.
-  A small run is also simulated with faults, and with the cores in different orders.
+  version on generated inputs, and with another in Python on 400,000 reads from 1,536 samples, both
+  with and without `--rescue`. A small run is also simulated with faults, and with the cores in
+  different orders.
 - Whole paired runs, with tags in headers or inside reads, against a plain version and with faults.
   That files which are in step are accepted, and which pair and file a message names.
-- Reading `READ:POSITION`, refusing wrong options or one input given twice, and that two pipes'
-  bytes reach the chunks, even if one program writes both.
+- Reading `READ:POSITION` and `COLUMN`, refusing wrong options or one input given twice, and that two
+  pipes' bytes reach the chunks, even if one program writes both.
 - That samples which are said to clash really do. The proofs would allow a check that's too strict.
 - Whether a read that's neither a sample's nor a swap is counted as tied or as unknown.
 - Which damage the plain parser refuses, and that the first in the input is the one reported. That
@@ -173,6 +180,6 @@ the gzip checks above. It also stops if the size or the time of either file has 
   with 2 and removes its unfinished files.
 - The warning of close barcodes, and that a sheet with no unseen swaps gets no warning of them.
 - Reading the sheet, printing the right numbers and names in the reports, the counts of each unknown
-  tag, and finding backward barcodes.
+  tag, that rescued reads aren't among those, and finding backward barcodes.
 - That the results are whole or absent after a kill, a power cut or a disk fault, that earlier
   results and the inputs are kept, and that two runs into one folder don't mix.
