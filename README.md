@@ -92,14 +92,19 @@ cut into chunks at the same read, so neither piles up if the other's reads are l
 
 ## What's proved
 `src/rules.stet` says what a read is and where it belongs. The proofs are of the code that a run uses.
+A column's *tolerance* is how many misread letters it allows. Two samples *clash* if they have the
+same pair of barcodes, or if their barcodes in one column differ, but by no more than twice that.
 
 **Where a read goes**
-- The vector code gives every tag the match that the plain rule gives it. That's a barcode exactly
-  when it's within the tolerance and nearer than every other. An unreadable letter counts as misread.
-- A read's verdict follows from its own two tags, each with its own column and tolerance. They're the
-  letters at the given positions, or else those in read 1's header. Short of a rescue, it goes to a
-  sample exactly when it has both of that sample's barcodes and no other sample has both. It's a swap
-  exactly when it has two valid barcodes that no sample has together, with or without `--rescue`.
+- A read is judged by its own two tags, each with its own column and tolerance. They're the letters at
+  the given positions, or else whatever follows the last colon of read 1's header, split at the `+`.
+- A tag matches a barcode exactly when it's within the tolerance of it, and nearer to it than to any
+  other. An unreadable or missing letter counts as misread, and extra letters at the end are ignored.
+  The vector code gives the same matches as the plain rule.
+- Short of a rescue, a read goes to a sample exactly when it matches both of that sample's barcodes
+  and no other sample has both.
+- A read is a swap exactly when it matches two barcodes that no sample has together, with or without
+  `--rescue`.
 - A read is rescued exactly when `--rescue` was given, its tag in that column matches a barcode that
   only its sample has there, and its other tag is within the tolerance of no barcode.
 - A read that reaches a sample without `--rescue` reaches the same one with it.
@@ -121,17 +126,16 @@ cut into chunks at the same read, so neither piles up if the other's reads are l
 - If two samples don't clash, no read is within the tolerance of both. Unless it stops with an error,
   check exits with 0 exactly when no samples clash. No run in the suggested split has a clash.
 
-**Every read, once**
-- The chunks hold every byte that was read or unpacked, once and in order, with a last newline added
-  if it's missing. A plain file is read to its end, provided that it doesn't change meanwhile.
-- The vector parser gives the plain one's records, tags and errors. A chunk that it accepts is whole
-  records of four lines, one after another, and then nothing but blanks.
-- The schedule numbers the chunks as they're cut, and hands out their results once each, in that order.
-- Each pile is just the reads dealt so far whose verdict names it, in order. Its blocks,
-  including the last unfilled one, cover that with no gap or overlap. Dealing a chunk, or ending the
-  run, only succeeds once each of its blocks has been written, at its offset in its pile's file.
-- The counts for each sample, each swapped pair and each kind of undecided read are those of the
-  verdicts, and they add up to the number of reads or pairs. The count of rescued reads is right too,
+**Every read, once.** sort cuts its input into *chunks*, which the cores work on side by side.
+- Cutting keeps every byte that it's given, once and in order, and adds a last newline if that's
+  missing.
+- A chunk is only accepted if it's whole reads of four lines, and then nothing but blanks. The vector
+  parser finds the same reads, tags and errors as the plain one.
+- The chunks' results are passed on once each, in the input's order.
+- Each sample, and the undecided pile, is given just its own reads, in order. They're written in
+  pieces that leave no gap and don't overlap, and a step only succeeds once its pieces are written.
+- The counts for each sample, each swapped pair and each kind of undecided read match how the reads
+  were judged, and add up to the number of reads or pairs. The count of rescued reads is right too,
   and each is counted and saved as its sample's.
 - A sample's read loses just the letters and the qualities at the tags' positions. An undecided read,
   or one whose tags are in its header, loses nothing.
@@ -140,25 +144,28 @@ cut into chunks at the same read, so neither piles up if the other's reads are l
 - A chunk of pairs is only accepted if it has as many reads from each file, and the nth of each have
   the same name. Without `--tag1` and `--tag2`, two headers that both have tags have the same ones,
   apart from one final `/1` or `/2`.
-- Two mates get one verdict, so the nth reads of each pile's two files are mates.
-- Dealing only finishes once both files have been dealt to their ends, with matching names throughout.
-  A sort can't succeed without that.
+- Two mates always go to the same sample, or are both undecided. So the nth reads of its two files
+  are mates.
 
 **Ending a run**
-- Gzipped input only gets a last chunk if it ends between members, and every byte that was unpacked
-  is in a member that matched its checksum and its size. That holds wherever blocks were guessed.
+- Gzipped input only counts as ended if its last member is complete, and every byte that was unpacked
+  is in a member that matched its checksum and its size. That holds however the cores shared the work.
 - The results only get the name `sorted` after the sort has succeeded and the folder has been synced.
   They never get it if no read has tags.
 
-**Where the proofs stop.** They cover each step, but don't follow a value from one core to another.
-That the next core gets the chunk, the result or the failure that the last one handed in is only
-tested, apart from the checks below. They don't say that a run ends, or that good input is accepted.
-They trust the standard library, including its CRC-32, and the disk.
+**Where the proofs stop.** They cover each step, but not all that joins the steps. Apart from the
+checks below, it's only tested:
+- that the input is read to its end, and all of it reaches the chunks
+- that the next core gets the chunk, the result or the failure that the last one handed in
+- that each output file has the right name, including `_R1` or `_R2`.
+
+The proofs don't say that a run ends, or that good input is accepted. They trust the standard library,
+including its CRC-32, and the disk.
 
 ## What's checked on every run
-A run stops, and saves nothing, unless each chunk that's dealt starts where the one before it ended,
-no chunk has two results, and each file's last chunk has been dealt. So it can't succeed without
-the gzip checks above. It also stops if the size or the time of either file has changed.
+A run stops, and saves nothing, unless each chunk starts where the one before it ended, no chunk has
+two results, and each file's last chunk has been sorted. So it can't succeed without the gzip checks
+above, or with mates left over. It also stops if the size or the time of either file has changed.
 
 ## What's only tested
 - That gzip data is cut into segments and unpacked rightly. The checksums can't notice the loss of a
@@ -170,8 +177,8 @@ the gzip checks above. It also stops if the size or the time of either file has 
   different orders.
 - Whole paired runs, with tags in headers or inside reads, against a plain version and with faults.
   That files which are in step are accepted, and which pair and file a message names.
-- Reading `READ:POSITION` and `COLUMN`, refusing wrong options or one input given twice, and that two
-  pipes' bytes reach the chunks, even if one program writes both.
+- Reading `READ:POSITION` and `COLUMN`, refusing wrong options or one input given twice, and reading
+  two pipes that one program writes.
 - That samples which are said to clash really do. The proofs would allow a check that's too strict.
 - Whether a read that's neither a sample's nor a swap is counted as tied or as unknown.
 - Which damage the plain parser refuses, and that the first in the input is the one reported. That
