@@ -78,3 +78,76 @@ Each of these was run. All but the last two follow from README.md or NOTES.md.
   Pipes that open late or pause for 200 s, a socket, links, a failed write, a kill and a rerun, and
   two runs at once.
 - Sheets with a byte-order mark, quotes, Chinese names and names like `..`, and the options' limits.
+
+## 2027-01-08, of 4a7d26e
+This looked where the review above didn't, and uses its `sheet.csv`. The code is the same, so that
+review's bugs are still open. There are three more: good input that's refused, and two minor ones.
+None loses or misplaces a read.
+
+### Bugs
+**1. An input that's a link is refused if it's anywhere under `--out`.** Reads are often linked into
+a job's folder, as they're too large to copy. With any good reads in `store/lane.fq`:
+
+    cd job
+    ln -s ../store/lane.fq .
+    barsort sort sheet.csv lane.fq --out .
+
+- *Right:* the reads are sorted into `./sorted`. The user named the file and can read it, and neither
+  README.md nor NOTES.md rules it out. It works with `--out run`, or with `- < lane.fq`.
+- *Seen:* sort exits with 2 and says `lane.fq: access is denied`, after a line that tells the user to
+  edit `package.stet`. The release build does the same.
+- So it goes for a linked sheet, for linked mates, and for a linked folder, as in
+  `project/data/lane.fq --out project`. A link whose target is under `--out` too is accepted.
+
+**2. "Probably entered backward" breaks its rule if a flip is one letter from another sample's
+barcode** (minor). Rice's barcode2, reverse-complemented, is `TATAGCCT`. Give maize `TATAGCCA` for
+its barcode2, which check accepts. In both cases the third letter of that tag is unreadable.
+- *A backward sample is missed.* Give maize rice's barcode1 too, and sort 500 reads tagged
+  `ATCACGTT+TANAGCCT`. All are undecided, one letter from rice's flip and two from maize, and rice
+  gets none. So by NOTES.md rice is reported, with 500. The report has no such section.
+- *A sample is reported though no read fits.* With maize's own barcode1, sort 1,000 reads tagged
+  `CGATGTAC+TANAGCCA` and 20 tagged `ATCACGTT+TANAGCCA`. Those 20 are two letters from rice's flip,
+  and the tolerance is 1, so nothing should be reported. The report says
+  `rice  20  1.96%  barcode2 may be TATAGCCT`.
+- It's rare by chance. In 5,000 random plates, 5 samples were reported with too few fitting reads.
+
+**3. `--out run/.` is refused** (minor), whether or not `run` exists.
+- *Right:* it's the same folder as `run`. `.`, `run/`, `run/./x` and `run/..` all work.
+- *Seen:* sort exits with 3, and its message names no path or option: `(an invalid path, such as one
+  with a name that's empty, . or .., or contains a slash): the path or the operation is invalid`.
+- `--out new/../run` exits with 3 too if `new` doesn't exist, and speaks of `package.stet`.
+
+### For the owner to decide
+Each of these was run.
+1. **A backward entry's reads go to another sample even if its true pair is only near that one's.**
+   README.md's limit speaks of the same pair. With maize as `ATCACGTT,TATAGCCA`, it gets all of a
+   backward rice's reads, `ATCACGTT+TATAGCCT`. Neither command warns. Should check compare flips?
+2. **The suggested mend can be one that no read has.** Give maize the barcode2 `ATATCGGT`, and 1,000
+   reads. With 15 reads of `ATCACGTT+TATAGCCT` and 20 swaps, `ATCACGTT+ATATCGGT`, rice is told to
+   try `ATATCGGA`. Its other flip, which the 15 match exactly, isn't offered.
+3. **Read 1 and read 2 can be given the wrong way around.** `r2.fq --mates r1.fq` exits with 0, and
+   `rice_R1.fastq` holds the reads whose headers say `2:N:0`.
+4. **A repeated option replaces the earlier one without a word.** `--rescue barcode1 --rescue barcode2`
+   is accepted, and so are two `--mates` or two `--out`.
+5. **A plate's unused wells get its sheet refused.** With a `well` column, the row `A3,,,` gives "the
+   sample has no name", though other columns and empty rows are ignored.
+6. **Ditto marks drop a sample.** If two rows running have a bare `"` in a notes column, the second
+   is part of the first's note. That's valid CSV, and only check's count of samples shows it.
+7. **Text after the tags is ignored in single reads, but compared in mates.** With headers that end
+   in `AGGCTATA length=4` and `AGGCTATA length=3`, the files are "out of step".
+8. **Finished results inside `sorted.unfinished` are removed.** After `--out run/sorted.unfinished`,
+   a run with `--out run` deletes those results, and exits with 0. Rule 7 keeps earlier results.
+9. **A very large sheet takes minutes.** check takes 1 s on 96 × 96 barcodes, 16 s on 192 × 192, and
+   was stopped at 150 s on 384 × 384. SPEC.md only asks for hundreds of samples.
+
+### Tried, with nothing found
+- 1,500 random sheets against a Python model of what's printed: check's tolerances, clashes, split
+  and warning, and the report's table of swaps with its names and percentages.
+- 160 gzip files from a random encoder that writes what zlib never does: 15-bit codes, one code or
+  none, the longest distances, and empty blocks. A million reads as BGZF, from Go's packer at three
+  levels, and as one member each, all gave the same files as plain input.
+- Gzipped reads of up to 4 million letters, with mates of one letter. 36,864 samples with `--rescue`.
+- Six signals during a run, including a stop and a resume. Non-blocking standard input, pipes that
+  are opened in either order, and a sheet from a pipe.
+- A closed or full standard output, a limit of 20 open files, a umask, paths that aren't UTF-8,
+  `--out` through a link, and each way to spell an option.
