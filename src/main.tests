@@ -1061,13 +1061,87 @@ test "swaps and ties aren't rescued, and samples that clash are still refused" w
   })
 }
 
-test "a backward barcode is reported if its reads stay undecided, but not if they're rescued"
+test "a backward barcode is reported whether its reads stay undecided or are rescued"
     with scenarios {
   with_sheet(plants, () => {
     write_file("in.fq", reads_with("CCAATT+TGCAAC ".repeat(12)))
-    advice = "barcode2 may be TGCAAC (reverse complement)"
-    expect run_command("sort sheet.csv in.fq -o run --rescue barcode2").stdout.contains(advice)
-    rescuing = run_command("sort sheet.csv in.fq -o other --rescue barcode1").stdout
-    expect rescuing.contains("maize  12  100.00%") and not rescuing.contains("backward")
+    report = run_command("sort sheet.csv in.fq -o run --rescue {each("barcode1", "barcode2")}")
+    expect report.stdout.contains("maize  12  100.00%  barcode2 may be TGCAAC (reverse complement)")
+  })
+}
+
+// Sorts so many reads with each pair of tags, and returns the report.
+fn report_on(reads: [(Str, Int)], options: Str) -> Text {
+  write_file("in.fq", reads.map(((tags, count)) => reads_with(tags).repeat(count)).join(""))
+  outcome = run_command("sort sheet.csv in.fq {options}")
+  expect outcome.exit_code == 0
+  outcome.stdout
+}
+
+const rice_alone = "sample,barcode1,barcode2\nrice,ATCACGTT,AGGCTATA\n"
+
+test "a backward sample is reported even if a rescue gives its reads to another" with scenarios {
+  with_sheet("{rice_alone}maize,AACGTGAT,ATAGAGGC\n", () => {
+    reads = [("ATCACGTT+AGGCTATA", 3), ("ATCACGTT+GCCTCTAT", 12)]
+    expect report_on(reads, "--rescue barcode1 --out run") == """
+      Misread letters allowed: 1 in barcode1, 1 in barcode2
+
+      Reads                  15  100.00%
+        in a sample          15  100.00%
+          rescued            12   80.00%
+        undecided             0    0.00%
+          swapped             0    0.00%
+          tied                0    0.00%
+          unknown tag         0    0.00%
+          no tags in header   0    0.00%
+
+      Probably entered backward
+        maize  12  80.00%  barcode1 may be ATCACGTT (reverse complement), barcode2 may be GCCTCTAT (reverse complement)
+
+      Samples
+        rice   15  100.00%
+        maize   0    0.00%
+
+      """
+  })
+}
+
+test "what a sample got by rescue doesn't count against its flip, or as unknown tags"
+    with scenarios {
+  with_sheet(rice_and_maize, () => {
+    reads = [
+      ("ATCACGTT+TATAGCCT", 9),
+      ("ATCACGTT+TATNGCCT", 1),
+      ("ATCACGTT+GGGGGGGG", 7),
+      ("CGATGTAC+GCCTCTAT", 2),
+      ("GGGGGGGG+GGGGGGGG", 1),
+    ]
+    expect report_on(reads, "--rescue barcode1 --out run") == """
+      Misread letters allowed: 1 in barcode1, 1 in barcode2
+
+      Reads                  20  100.00%
+        in a sample          19   95.00%
+          rescued            17   85.00%
+        undecided             1    5.00%
+          swapped             0    0.00%
+          tied                0    0.00%
+          unknown tag         1    5.00%
+          no tags in header   0    0.00%
+
+      Probably entered backward
+        rice  10  50.00%  barcode2 may be TATAGCCT (reverse complement)
+
+      Frequent unknown tags
+        GGGGGGGG+GGGGGGGG  1  5.00%  (unknown) + (unknown)
+
+      Samples
+        rice   17  85.00%
+        maize   2  10.00%
+
+      """
+
+    // What it got by both tags still does.
+    as_many = [("ATCACGTT+TATAGCCT", 10), ("ATCACGTT+AGGCTATA", 10)]
+    expect not report_on(as_many, "--rescue barcode1 --out other").contains("backward")
   })
 }
