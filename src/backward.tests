@@ -103,3 +103,70 @@ test "a flip that fits exactly comes before one that's only near a larger sample
   expect suspects_in(plate, Tolerance { first: 1, second: 1 }, text)
     == only(0, :as_entered, :reverse_complement, 50) + only(1, :as_entered, :reverse_complement, 20)
 }
+
+data Lane { plate: Sheet, tolerance: Tolerance, tags: List<(Text, Text)>, untagged: Int }
+
+fn any_flip(edit rng: random.Rng, letters: Str) -> Text { Flip.all[rng.below(3)].apply(letters) }
+
+// It's often an earlier barcode of the column, a flip of one, or a letter away from either.
+fn any_barcode(edit rng: random.Rng, earlier: [Text], length: Int) -> Text {
+  var letters = List.filled_by(length, _ => "ACGT"[rng.below(4)])
+  if not earlier.is_empty() and rng.below(2) == 0 {
+    letters = any_flip(edit rng, earlier[rng.below(earlier.size)]).into_bytes()
+    if rng.below(3) > 0 { letters[rng.below(length)] = "ACGT"[rng.below(4)] }
+  }
+
+  letters.utf8_lossy()
+}
+
+fn any_tag(edit rng: random.Rng, entered: Str) -> Text {
+  letters = if rng.below(2) == 0 { any_flip(edit rng, entered) } else { "{entered}" }
+  misread(edit rng, letters, rng.below(5) / 2)
+}
+
+// The samples may clash, as with --force. Their reads may be flipped, swapped and misread.
+fn any_lane(seed: Int) -> Lane {
+  var rng = random.new(seed), firsts = List<Text>(), seconds = List<Text>()
+  var text = "sample,barcode1,barcode2\n"
+  lengths = (5 + rng.below(3), 5 + rng.below(3))
+  for at in 0..1 + rng.below(5) {
+    firsts.push(any_barcode(edit rng, firsts, lengths.0))
+    seconds.push(any_barcode(edit rng, seconds, lengths.1))
+    text.add("s{at},{firsts[at]},{seconds[at]}\n")
+  }
+
+  var tags = List<(Text, Text)>()
+  for _ in 0..rng.below(25) {
+    source = rng.below(firsts.size)
+    partner = if rng.below(4) == 0 { rng.below(firsts.size) } else { source }
+    pair = (any_tag(edit rng, firsts[source]), any_tag(edit rng, seconds[partner]))
+    tags.grow_by(1 + rng.below(14), pair)
+  }
+
+  rng.shuffle(edit tags)
+  tolerance = Tolerance { first: u8(rng.below(3)), second: u8(rng.below(3)) }
+
+  // The reads with no tags put 1% of an average sample's share on either side of ten.
+  Lane { plate: sheet.parse(text), tolerance, tags, untagged: rng.below(2000) * firsts.size }
+}
+
+fn Lane.suspects(self, rescue: Side?, capacity: u8, chunk_reads: Size) -> List<Suspect> {
+  classifier = Classifier(@plate, @tolerance, rescue)
+  var run = Findings(@plate, capacity)
+  run.counts.untagged = @untagged
+  for part in @tags.chunks(chunk_reads) {
+    text = part.map(tags => "@r:{tags.0}+{tags.1}\n\n+\n\n").join("")
+    run.add(batch.judge(classifier, none, Chunks { read1: fastq.Chunk.of(text) }))
+  }
+
+  find_suspects(@plate, classifier, run)
+}
+
+test "a rescue never changes who's called backward, even if the tally overflows" {
+  set_time_limit(120s)
+  lane = any_lane(each(0..150))
+  for capacity in [u8(8), 40] {
+    plain = lane.suspects(none, capacity, 500)
+    for rescue in Side.all { expect lane.suspects(rescue, capacity, 20) == plain }
+  }
+}

@@ -15,14 +15,14 @@ pub spec fn Findings.describes(self, reads: [Read]) -> Bool {
     and every pair: Pair { (@swaps.get(pair) else 0) == swaps_in(reads, pair) }
 }
 
-pub fn Findings.new(plate: Sheet) -> Findings {
+pub fn Findings.new(plate: Sheet, capacity: tally.Capacity = unknown_capacity) -> Findings {
   claim result.describes([])
 
   tags_size = plate.length(:first) + 1 + plate.length(:second)
   Findings {
     counts: Counts(plate.samples.size),
     swaps: Map(),
-    unknown: Tally(unknown_capacity, tags_size),
+    unknown: Tally(capacity, tags_size),
   }
 }
 
