@@ -1,11 +1,7 @@
 # Notes
 
 ## Open questions
-- **Should `--rescue` take swaps and ties too?** The ticket rescues "a read that would be undecided",
-  but rules 2 and 3 keep ties and swaps out of every sample, and it doesn't name them. So they stay
-  undecided, even if only the other tag is tied. Only reads with an unknown tag are rescued.
-- **Should rescued reads count toward "Probably entered backward"?** They aren't undecided, so they
-  don't. A sample whose other barcode is backward gets its reads by rescue, and isn't reported.
+None.
 
 ## Rules that must always hold
 1. Every read lands in exactly one sample or the undecided pile, in its order, just where a plain
@@ -33,6 +29,7 @@
 16. A rescued read's tag in the chosen column matches its sample's barcode, and no other sample has
     that barcode there.
 17. A read that reaches a sample without `--rescue` reaches the same one with it.
+18. "Probably entered backward" is the same with and without `--rescue`.
 
 ## Other rules
 - A barcode has 1 to 254 of A, C, G and T, in either case. The limit lets a distance fit in a byte.
@@ -60,7 +57,8 @@
   that's too long is cut to its barcodes' length, and one that's too short is padded as unreadable.
 - A tag with a tolerated misreading is a valid barcode, so it can be half of a swap.
 - Swaps, ties, reads with no tags, and unknown tags that aren't rescued all go to the undecided pile.
-  A read with one tied tag and one unknown tag is counted as unknown, and is never rescued.
+  A read with one tied tag and one unknown tag is counted as unknown. Neither it, nor a swap or a
+  tie, is ever rescued.
 - `--mismatches` has to be less than half of each column's length, even with `--force`.
 - With `--force`, the nearest barcode wins, whatever letters are unreadable. With barcodes `AAAAA`
   and `ATTTA` and `--mismatches 2`, `ATTAA` goes to the second, but `ANNAA` to the first. That

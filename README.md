@@ -54,7 +54,8 @@ their qualities. Undecided reads stay whole, including those that are too short 
 the column to trust. A read whose other tag is unknown or empty then goes to a sample if its tag in
 that column matches, within the usual tolerance, a barcode that only that sample has there. It's that
 sample's read like any other, and the report's `rescued` row says how many there were. Swaps, ties,
-and reads with no tags or too short for them stay undecided.
+and reads with no tags or too short for them stay undecided. "Probably entered backward" is just what
+it would be without the option, so it still warns of a sample whose reads another got by rescue.
 
 Warning: if the lane holds an unlisted sample with the same barcode in that column, `--rescue` takes
 its reads too.
@@ -67,7 +68,6 @@ nothing, even with `--force`.
 - Input that ends early, but between reads, can't be noticed. For gzip, that's only so if it also
   ends between members.
 - Nor can a backward entry whose true pair is another sample's. That sample gets the reads of both.
-- A backward barcode is only found from undecided reads, so not from those that `--rescue` takes.
 - If one program writes both pipes, and gets megabytes ahead in one, it and sort wait for each other.
 
 ## Speed

@@ -1,4 +1,6 @@
 // Finds the samples whose barcodes were probably entered backward.
+//
+// A rescue may give such a sample's reads to another, so rescued reads count as undecided here.
 import ./classifier { Classifier }
 import ./findings { Findings }
 import ./matching { Match }
@@ -54,23 +56,23 @@ pub fn find_suspects(plate: Sheet, classifier: Classifier, findings: Findings) -
 
   // Swaps and misread tags can fit by chance, so they have to come near a sample's share.
   beyond_chance = findings.counts.total() / plate.samples.size / 100
-  fitting = count_fitting(classifier, findings.unknown)
+  unknown = findings.unknown_before_rescue()
+  fitting = count_fitting(classifier, unknown)
 
   var best = Map<Size, Suspect>(), best_ranks = Map<Size, (Int, Int)>()
   for at, verdict in classifier.classify(first_tags, second_tags) {
     if verdict is :sample(_) { continue }
     guess = guesses[at]
     sample = plate.samples[guess.sample]
-    exact = findings.unknown.count(
-      "{guess.first.apply(sample.first)}+{guess.second.apply(sample.second)}"
-    )
+    exact = unknown.count("{guess.first.apply(sample.first)}+{guess.second.apply(sample.second)}")
 
     // A flipped barcode may happen to look like another sample's.
     swaps = if verdict is :swap(pair) { findings.swaps.get(pair) else 0 } else { 0 }
     own_pair = classifier.pairing.pairs[guess.sample]
     reads = swaps + (fitting.get((own_pair, guess.first, guess.second)) else 0)
 
-    needed = max(min_reads, findings.counts.by_sample[guess.sample] + 1)
+    got = findings.counts.by_sample[guess.sample] - findings.counts.rescued[guess.sample]
+    needed = max(min_reads, got + 1)
     if reads < needed or (exact < needed and reads < beyond_chance) { continue }
 
     // Reads that are only near a flip may be another sample's, so they just break ties.

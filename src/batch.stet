@@ -16,9 +16,7 @@ pub type Batch {
   pub readonly read2: Stretch?,
   pub readonly counts: Counts,
   pub readonly swaps: List<Pair>,
-
-  // The tags of the unknown and tied reads, as FIRST+SECOND, which takes `tags_size` bytes.
-  pub readonly unknown_tags: List<u8>,
+  pub readonly strays: Strays,
   pub readonly tags_size: Size,
 }
   claim if @read2 is some(second) { rules.are_paired(@read1.reads, second.reads) }
@@ -27,6 +25,12 @@ pub type Batch {
   claim every pair: Pair {
     @swaps.count(each => each == pair) == swaps_in(@read1.reads, pair)
   }
+
+// The tags of reads that didn't match a sample. Each read's are FIRST+SECOND, in `tags_size` bytes.
+pub data Strays {
+  unknown: List<u8> = [],  // Ties are among these.
+  unknown_or_rescued: List<u8> = [],
+}
 
 pub spec fn swaps_in(reads: [Read], pair: Pair) -> Int {
   reads.count(each => each.verdict == :swap(pair))
@@ -41,7 +45,7 @@ pub fn Batch.into_buffers(take self) -> List<List<u8>> {
 
 pub data Counts {
   by_sample: List<Int>,
-  rescued: Int = 0,  // These are among their samples' counts too.
+  rescued: List<Int>,  // by sample. These are in `by_sample` too.
   swapped: Int = 0,
   tied: Int = 0,
   unknown: Int = 0,
@@ -56,7 +60,11 @@ pub spec fn Counts.describes(self, reads: [Read]) -> Bool {
     count
       == reads.count(each => each.verdict is :sample(given) | :rescued(given) and given == sample)
   })
-    and @rescued == reads.count(each => each.verdict is :rescued(_))
+    and @rescued.size == @by_sample.size
+    and (every sample, count in @rescued {
+      count == reads.count(each => each.verdict is :rescued(given) and given == sample)
+    })
+    and @rescued.sum() == reads.count(each => each.verdict is :rescued(_))
     and @swapped == reads.count(each => each.verdict is :swap(_))
     and @tied == reads.count(each => each.verdict is :tie)
     and @unknown == reads.count(each => each.verdict is :unknown and each.has_tags)
@@ -67,7 +75,7 @@ pub spec fn Counts.describes(self, reads: [Read]) -> Bool {
 pub fn Counts.new(sample_count: Size) -> Counts {
   claim result.by_sample.size == sample_count and result.describes([])
 
-  Counts { by_sample: List.filled(sample_count, 0) }
+  Counts { by_sample: List.filled(sample_count, 0), rescued: List.filled(sample_count, 0) }
 }
 
 pub fn Counts.undecided(self) -> Int { @swapped + @tied + @unknown + @untagged }
@@ -79,11 +87,11 @@ pub fn Counts.total(self) -> Int {
 }
 
 pub fn Counts.add(edit self, other: Counts) {
-  require other.by_sample.size == @by_sample.size
+  require other.by_sample.size == @by_sample.size, other.rescued.size == @rescued.size
   claim @is_sum_of(old self, other)
 
   for sample, count in other.by_sample { @by_sample[sample] += count }
-  @rescued += other.rescued
+  for sample, count in other.rescued { @rescued[sample] += count }
   @swapped += other.swapped
   @tied += other.tied
   @unknown += other.unknown
@@ -94,7 +102,9 @@ pub spec fn Counts.is_sum_of(self, a: Counts, b: Counts) -> Bool {
   @by_sample.size == a.by_sample.size == b.by_sample.size
     and (every at, count in @by_sample { count == a.by_sample[at] + b.by_sample[at] })
     and @by_sample.sum() == a.by_sample.sum() + b.by_sample.sum()
-    and @rescued == a.rescued + b.rescued
+    and @rescued.size == a.rescued.size == b.rescued.size
+    and (every at, count in @rescued { count == a.rescued[at] + b.rescued[at] })
+    and @rescued.sum() == a.rescued.sum() + b.rescued.sum()
     and @swapped == a.swapped + b.swapped
     and @tied == a.tied + b.tied
     and @unknown == a.unknown + b.unknown
@@ -167,9 +177,9 @@ fn counted(
     and every at, each in read1.reads { each.has_tags == tags.has_tags[at] }
   claim result.read1 == read1 and result.read2 == read2
 
-  (counts, swaps, unknown_tags) = count_up(classifier, tags, read1.verdicts, read1.reads)
+  (counts, swaps, strays) = count_up(classifier, tags, read1.verdicts, read1.reads)
   tags_size = classifier.first.length + 1 + classifier.second.length
-  Batch { read1, read2, counts, swaps, unknown_tags, tags_size }
+  Batch { read1, read2, counts, swaps, strays, tags_size }
 }
 
 // The reads are those of the chunks, mates agree, and each read or pair is judged by its own tags.
@@ -245,13 +255,13 @@ pub proof fn reads_without_tags_are_untagged(
   }
 }
 
-// Returns the counts, the swaps and the unknown tags.
+// Returns the counts, the swaps and the stray tags.
 fn count_up(
   classifier: Classifier,
   tags: Tagged,
   verdicts: [Verdict],
   reads: ProofOnly<List<Read>>,
-) -> (Counts, List<Pair>, List<u8>) {
+) -> (Counts, List<Pair>, Strays) {
   proved require reads.size == verdicts.size == tags.has_tags.size and every at, each in reads {
     each.verdict == verdicts[at] and each.has_tags == tags.has_tags[at]
   }
@@ -263,7 +273,7 @@ fn count_up(
 
   var counts = Counts(classifier.pairing.pairs.size)
   var swaps = List<Pair>()
-  var unknown_tags = List<u8>()
+  var strays = Strays {}
   for at, verdict in verdicts {
     invariant counts.describes(reads[..at])
 
@@ -272,7 +282,8 @@ fn count_up(
       :sample(sample) => counts.by_sample[sample] += 1
       :rescued(sample) => {
         counts.by_sample[sample] += 1
-        counts.rescued += 1
+        counts.rescued[sample] += 1
+        add_tags(edit strays.unknown_or_rescued, classifier, tags, at)
       }
       :swap(pair) => {
         counts.swapped += 1
@@ -281,12 +292,17 @@ fn count_up(
       :unknown if not tags.has_tags[at] => counts.untagged += 1
       :tie | :unknown => {
         if verdict is :tie { counts.tied += 1 } else { counts.unknown += 1 }
-        unknown_tags.extend(tags.first.chunk(at, classifier.first.length))
-        unknown_tags.push('+')
-        unknown_tags.extend(tags.second.chunk(at, classifier.second.length))
+        add_tags(edit strays.unknown, classifier, tags, at)
+        add_tags(edit strays.unknown_or_rescued, classifier, tags, at)
       }
     }
   }
 
-  (counts, swaps, unknown_tags)
+  (counts, swaps, strays)
+}
+
+fn add_tags(edit list: List<u8>, classifier: Classifier, tags: Tagged, at: Size) {
+  list.extend(tags.first.chunk(at, classifier.first.length))
+  list.push('+')
+  list.extend(tags.second.chunk(at, classifier.second.length))
 }

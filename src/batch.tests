@@ -16,8 +16,9 @@ test "each read goes to one pile, and is counted once" {
   expect heaps.deal(sorted.read1.bytes, sorted.read1.records, sorted.read1.verdicts) == []
   expect heaps.finish().map(block => block.bytes.utf8_lossy())
     == [reads[2], reads[0] + reads[6], reads[1] + reads[3] + reads[4] + reads[5]]
-  expect sorted.swaps == [(0, 1)] and sorted.unknown_tags == "AAAT+CCCGGGG+CCC".bytes
-  expect sorted.counts == Counts { by_sample: [1, 2], swapped: 1, tied: 1, unknown: 1, untagged: 1 }
+  expect sorted.swaps == [(0, 1)] and sorted.strays.unknown == "AAAT+CCCGGGG+CCC".bytes
+  expect sorted.counts
+    == Counts { by_sample: [1, 2], rescued: [0, 0], swapped: 1, tied: 1, unknown: 1, untagged: 1 }
 }
 
 test "a pair has one verdict, from read 1's header, and is counted once" {
@@ -30,7 +31,7 @@ test "a pair has one verdict, from read 1's header, and is counted once" {
   sorted = judge(Classifier(plate, Tolerance { first: 0, second: 0 }), none, chunks)
   expect sorted.read1.verdicts == [:sample(1), :unknown]
   expect sorted.read2?.verdicts == sorted.read1.verdicts
-  expect sorted.counts == Counts { by_sample: [0, 1], untagged: 1 }
+  expect sorted.counts == Counts { by_sample: [0, 1], rescued: [0, 0], untagged: 1 }
 }
 
 test "a rescued read is counted for its sample, and not among the unknown tags" {
@@ -40,7 +41,8 @@ test "a rescued read is counted for its sample, and not among the unknown tags" 
     read1: fastq.Chunk.of(reads.join("")),
   })
 
-  expect sorted.swaps == [(0, 1)] and sorted.unknown_tags == "GGGG+CCC".bytes
+  expect sorted.swaps == [(0, 1)] and sorted.strays.unknown == "GGGG+CCC".bytes
+  expect sorted.strays.unknown_or_rescued == "AATT+TTTAAAN+NNNGGGG+CCC".bytes
   expect sorted.counts
-    == Counts { by_sample: [1, 2], rescued: 2, swapped: 1, unknown: 1, untagged: 1 }
+    == Counts { by_sample: [1, 2], rescued: [1, 1], swapped: 1, unknown: 1, untagged: 1 }
 }

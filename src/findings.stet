@@ -8,7 +8,19 @@ import ./tally { Tally }
 // This keeps the tally to a few megabytes, and its counts within 0.001% of the unknown reads.
 const unknown_capacity = 100_000
 
-pub data Findings { counts: Counts, swaps: Map<Pair, Int>, unknown: Tally }
+pub data Findings {
+  counts: Counts,
+  swaps: Map<Pair, Int>,
+  unknown: Tally,
+
+  // This would be the same as `unknown` until a read is rescued, so it's only kept from then on.
+  unknown_or_rescued: Tally? = none,
+}
+
+// What `unknown` would be if nothing had been rescued.
+pub fn Findings.unknown_before_rescue(self) -> read Tally {
+  if @unknown_or_rescued is some(both) { both } else { @unknown }
+}
 
 pub spec fn Findings.describes(self, reads: [Read]) -> Bool {
   @counts.describes(reads)
@@ -19,11 +31,7 @@ pub fn Findings.new(plate: Sheet, capacity: tally.Capacity = unknown_capacity) -
   claim result.describes([])
 
   tags_size = plate.length(:first) + 1 + plate.length(:second)
-  Findings {
-    counts: Counts(plate.samples.size),
-    swaps: Map(),
-    unknown: Tally(capacity, tags_size),
-  }
+  Findings { counts: Counts(plate.samples.size), swaps: Map(), unknown: Tally(capacity, tags_size) }
 }
 
 // Tags are added one at a time and in order, so the tally doesn't depend on where chunks end.
@@ -44,5 +52,13 @@ pub fn Findings.add(edit self, sorted: Batch) {
     @swaps.get_or_insert(swapped, 0) += 1
   }
 
-  for tags in sorted.unknown_tags.chunks(sorted.tags_size) { @unknown.add(tags) }
+  strays = sorted.strays
+  if @unknown_or_rescued is none and sorted.counts.rescued.sum() > 0 {
+    @unknown_or_rescued = copy @unknown
+  }
+
+  for tags in strays.unknown.chunks(sorted.tags_size) { @unknown.add(tags) }
+  if edit @unknown_or_rescued is some(both) {
+    for tags in strays.unknown_or_rescued.chunks(sorted.tags_size) { both.add(tags) }
+  }
 }

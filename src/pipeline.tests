@@ -144,7 +144,7 @@ test "every read lands where the plain version puts it" (
     expect found.counts.by_sample[at] == places.count(place => place == :sample(at))
   }
 
-  expect found.counts.total() == read_count and found.counts.rescued == rescued
+  expect found.counts.total() == read_count and found.counts.rescued.sum() == rescued
   expect found.counts.swapped == places.count(place => place is :swap)
   expect found.swaps.values().sum() == found.counts.swapped
 }
@@ -431,5 +431,5 @@ test "every pair lands where the plain version puts it, and loses only its tags"
   }
 
   expect found.counts.total() == pair_count and found.counts.untagged == too_short
-  expect found.counts.rescued == rescued
+  expect found.counts.rescued.sum() == rescued
 }

@@ -47,7 +47,10 @@ fn summary(counts: Counts, kind: Kind, rescues: Bool) -> Text {
     counted("  in a sample", total - counts.undecided(), total),
   ]
 
-  if rescues { rows.push(counted("    rescued", counts.rescued, total)) }
+  if rescues {
+    rows.push(counted("    rescued", counts.rescued.sum(), total))
+  }
+
   rows += [
     counted("  undecided", counts.undecided(), total),
     counted("    swapped", counts.swapped, total),
