@@ -30,6 +30,8 @@ None.
     that barcode there.
 17. A read that reaches a sample without `--rescue` reaches the same one with it.
 18. "Probably entered backward" is the same with and without `--rescue`.
+19. Two pipes from one program are sorted to their ends, however slowly it writes, if it stays within
+    the stated read-ahead.
 
 ## Other rules
 - A barcode has 1 to 254 of A, C, G and T, in either case. The limit lets a distance fit in a byte.
@@ -50,8 +52,9 @@ None.
   in `:+/1` has tags.
 - Of a damaged read and a pair that's out of step, the earlier is reported. Within one pair, damage
   comes first.
-- One program may write both pipes. sort reads ahead by at least 4 MB of plain reads, or about 1 MB
-  of gzip data. If the writer holds back more than that many reads' mates, each waits for the other.
+- One program may write both pipes. sort reads ahead by at least 4 MB of plain reads, or 1 MB of
+  gzip data, whatever the writer's pauses and the size of its writes. If the writer holds back more
+  than that many reads' mates, each may wait for the other.
 - Two inputs are the same if they're one file or one pipe. Two pipes that carry one file aren't.
 - In a tag, case is ignored, and anything but A, C, G or T is unreadable and counts as misread. A tag
   that's too long is cut to its barcodes' length, and one that's too short is padded as unreadable.

@@ -68,7 +68,8 @@ nothing, even with `--force`.
 - Input that ends early, but between reads, can't be noticed. For gzip, that's only so if it also
   ends between members.
 - Nor can a backward entry whose true pair is another sample's. That sample gets the reads of both.
-- If one program writes both pipes, and gets megabytes ahead in one, it and sort wait for each other.
+- If one program writes both pipes, it may get 4 MB of plain reads or 1 MB of gzip data ahead in one,
+  however slowly it writes. Beyond that, it and sort may wait for each other.
 
 ## Speed
 On four cores, a lane of 10 million reads (3.7 GB) from 384 samples takes about as long as the disk
@@ -178,7 +179,7 @@ above, or with mates left over. It also stops if the size or the time of either 
 - Whole paired runs, with tags in headers or inside reads, against a plain version and with faults.
   That files which are in step are accepted, and which pair and file a message names.
 - Reading `READ:POSITION` and `COLUMN`, refusing wrong options or one input given twice, and reading
-  two pipes that one program writes.
+  two pipes that one program writes, with any pauses and up to the limit on getting ahead.
 - That samples which are said to clash really do. The proofs would allow a check that's too strict.
 - Whether a read that's neither a sample's nor a swap is counted as tied or as unknown.
 - Which damage the plain parser refuses, and that the first in the input is the one reported. That

@@ -140,6 +140,18 @@ pub type Feeder {
 
 pub type Feed = segment(Segment) | text(List<u8>) | end | failed(Unreadable)
 
+// About how many bytes of text it stands for.
+pub fn Feed.weight(self) -> Size {
+  match self {
+    :segment(segment) => gzip_weight * segment.size()
+    :text(text) => text.size
+    :end | :failed(_) => 0
+  }
+}
+
+// Reads pack into about a quarter of their size.
+pub const gzip_weight = 4
+
 pub fn Feeder.next(edit self) -> Feed {
   {
     if @is_gzipped is none { @is_gzipped = starts_as_gzip(edit @reader) }

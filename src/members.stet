@@ -91,6 +91,8 @@ pub fn Segment.new(take bytes: List<u8>, guess: Size?) -> Segment {
   Segment { guess, stream: Stream { stage: :block_header, input: bytes, at: guess else 0 } }
 }
 
+pub fn Segment.size(self) -> Size { @stream.input.size }
+
 // A segment of tiny blocks would take far more memory as parts, so the rest is read in its turn.
 const max_parts_ahead = 1024
 

@@ -90,9 +90,10 @@ pub fn sort_reads(
 
   dealer = Dealer(plate, mates is not none, sizes.block_bytes)
 
+  segment_weight = input.gzip_weight * sizes.segment_bytes
   limits = schedule.Limits {
-    max_feeds: workers + 2,
-    low_feeds: workers / 2 + 1,
+    max_weight: (workers + 2) * segment_weight,
+    low_weight: (workers / 2 + 1) * segment_weight,
     max_chunks: 2 * workers,
     bytes_per_sync: sizes.bytes_per_sync,
   }
@@ -146,7 +147,8 @@ fn keep_syncing(files: PileFiles) {
 
 fn split_and_read_ahead(mate: Mate, take feeder: Feeder) {
   var feed = feeder.next()
-  number = Jobs.reserve_feed(mate, if feed is :segment(_) | :text(_) { feeder } else { none })
+  has_more = feed is :segment(_) | :text(_)
+  number = Jobs.reserve_feed(mate, feed.weight(), if has_more { feeder } else { none })
   if edit feed is :segment(segment) { segment.read_ahead() }
   Jobs.add_feed(mate, number, feed)
 }

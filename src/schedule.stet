@@ -27,26 +27,17 @@ pub type Job =
 pub const changed = tasks.Notify.new()
 pub const sync_is_due = tasks.Notify.new()
 
-// These limit the segments that are ahead of the cutter, and the chunks ahead of the dealer.
-// With fewer than `low_feeds` segments, the cutter is about to run out, and feeding it is urgent.
-pub data Limits { max_feeds: Size, low_feeds: Size, max_chunks: Size, bytes_per_sync: Size }
+// These limit the feeds that are ahead of the cutter, by their weight, and the chunks ahead of the
+// dealer. Below `low_weight`, the cutter is about to run out, and feeding it is urgent.
+pub data Limits { max_weight: Size, low_weight: Size, max_chunks: Size, bytes_per_sync: Size }
 
-// One file's feeder, and what it has given that the cutter hasn't taken yet.
-type Intake { feeder: Feeder?, feeds: InOrder<Feed> = InOrder(), text_bytes: Size = 0 }
-
-// Plain text comes in pieces of any size, so a megabyte of it counts as one segment.
-fn Intake.segments(self) -> Size {
-  if @text_bytes > 0 { @text_bytes >> 20 } else { @feeds.size() }
-}
-
-fn Intake.fill(edit self, number: Size, take feed: Feed) {
-  if feed is :text(text) { @text_bytes += text.size }
-  @feeds.fill(number, feed)
-}
+// One file's feeder, and what it has given that the cutter hasn't taken yet. A pipe's feeds are as
+// small as its writer makes them, so their number says nothing about how far ahead they are.
+type Intake { feeder: Feeder?, feeds: InOrder<Feed> = InOrder(), weight: Size = 0 }
 
 fn Intake.pop(edit self) -> Feed? {
   feed = try @feeds.pop()
-  if feed is :text(text) { @text_bytes -= text.size }
+  @weight -= feed.weight()
   feed
 }
 
@@ -97,13 +88,13 @@ pub fn Schedule.next_job(edit self) -> Job? {
 
   if @is_done() { return :stop }
   if @can_cut() and @cutter.take() is some(cutter) { return :cut(cutter, @buffers.take()) }
-  if feed_job(edit @intakes, @limits.low_feeds) is some(job) { return job }
+  if feed_job(edit @intakes, @limits.low_weight) is some(job) { return job }
   if @outcomes.is_ready() and @dealer.take() is some(dealer) {
     return :deal(dealer, @outcomes.pop() else panic("it's ready"))
   }
 
   if @to_judge.pop_front() is some((number, chunk)) { return :judge(number, chunk) }
-  feed_job(edit @intakes, @limits.max_feeds)
+  feed_job(edit @intakes, @limits.max_weight)
 }
 
 fn feed_job(edit intakes: [Intake], limit: Size) -> Job? {
@@ -111,9 +102,7 @@ fn feed_job(edit intakes: [Intake], limit: Size) -> Job? {
 
   for mate in Mate.all {
     edit intake = intakes[Int(mate)]
-    if intake.segments() < limit and intake.feeder.take() is some(feeder) {
-      return :feed(mate, feeder)
-    }
+    if intake.weight < limit and intake.feeder.take() is some(feeder) { return :feed(mate, feeder) }
   }
 
   none
@@ -129,14 +118,16 @@ fn Schedule.can_cut(self) -> Bool {
 fn Schedule.is_done(self) -> Bool { @has_ended and @outcomes.size() == 0 }
 
 // Takes the feeder back, unless the input has ended, and returns the number of its feed.
-pub fn Schedule.reserve_feed(edit self, mate: Mate, take feeder: Feeder?) -> Size {
-  @intakes[Int(mate)].feeder = feeder
+pub fn Schedule.reserve_feed(edit self, mate: Mate, weight: Size, take feeder: Feeder?) -> Size {
+  edit intake = @intakes[Int(mate)]
+  intake.feeder = feeder
+  intake.weight += weight
   changed.wake_all()
-  @intakes[Int(mate)].feeds.reserve()
+  intake.feeds.reserve()
 }
 
 pub fn Schedule.add_feed(edit self, mate: Mate, number: Size, take feed: Feed) {
-  @intakes[Int(mate)].fill(number, feed)
+  @intakes[Int(mate)].feeds.fill(number, feed)
   changed.wake_all()
 }
 

@@ -33,6 +33,7 @@ pub fn Splitter.next<E>(edit self, source: fn(edit List<u8>, Size) -> Bool fails
   bytes.reserve_exact(searched + 2 * step + header_bytes)
   while found is none and searched < 3 * @segment_bytes {
     if not source(edit bytes, searched + step + header_bytes) {
+      bytes.shrink_to_fit()  // Thousands of segments that ended early may be waiting at once.
       return if bytes.is_empty() { none } else { Segment(bytes, @guess.take()) }
     }
 
