@@ -13,8 +13,8 @@ None.
    is always matched to its own barcode.
 5. An unreadable letter never counts in favor of a barcode.
 6. Samples that I'm told can share a run can be told apart.
-7. A run that fails or is killed never leaves reads that look complete, and no run overwrites
-   earlier results or removes a file that it was given.
+7. A run that fails or is killed never leaves reads that look complete. However its paths are
+   spelled or linked, no run overwrites earlier results or removes a file that it was given.
 8. The report's counts match where the reads went, and add up to the number of reads.
 9. A run on gzipped reads only succeeds if every member matched its checksum and its size.
 10. If a swap between two listed samples could land in a third, I'm warned.
@@ -77,8 +77,9 @@ None.
   threads. It syncs its output as it goes, and with more than about 30 files that syncs the whole
   file system, including what others wrote.
 - sort refuses to start if `DIR/sorted` exists. It works in `DIR/sorted.unfinished`, which a killed
-  run leaves behind and the next run removes. If the sheet or the reads are in there, it refuses to
-  start, though it can't tell where a pipe's reads come from.
+  run leaves behind and the next run removes. If an input is in there, or is named through a link
+  that is, it refuses to start. It can't tell where a pipe's reads come from, or which links the
+  shell followed for `<`. Other links in there are removed, but not what they lead to.
 - A sample with no reads gets an empty file.
 - If only printing the report fails, sort exits with 3, and the results are whole.
 - check lists the first 50 clashes. Its split is safe, but may not have the fewest runs.

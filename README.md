@@ -33,6 +33,9 @@ their order. The example's report includes:
       GACCTAGG+AGACTTGA  10  33.33%  soy + (unknown)
       GGGGGGGG+GGGGGGGG   1   3.33%  (unknown) + (unknown)
 
+Any input may be a link, or be in a linked folder, wherever that leads. sort only writes and removes
+under `DIR`.
+
 The report warns if a column's two closest barcodes are only one or two letters apart. Both commands
 warn of swaps that can't be seen: with samples A+X, B+Y and A+Y, a swap between the first two is a
 read of the third.
@@ -191,3 +194,4 @@ above, or with mates left over. It also stops if the size or the time of either 
   tag, that rescued reads aren't among those, and finding backward barcodes.
 - That the results are whole or absent after a kill, a power cut or a disk fault, that earlier
   results and the inputs are kept, and that two runs into one folder don't mix.
+- That linked inputs are sorted, unless they or their links are in `sorted.unfinished`.

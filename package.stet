@@ -2,5 +2,7 @@ stet 55 sha384:26ddffcae810c9e652173bd82c143449b901fbec22662ef3d37be99e9c436ea6b
 
 // All that this program may access. If its code needs more, stet check says what to add.
 limits src/main.stet
-  may read args, /dev/stdin
+  // An input may be a link that leads anywhere, even from under --out, which `args` wouldn't allow.
+  may read anything
   may edit $--out
+  only src/links may use system.any_path

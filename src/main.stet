@@ -281,7 +281,11 @@ fn sort(sheet_file: cli.File, reads: cli.FileOrDash, options: SortOptions) -> u8
 
   (source, mates) = open_reads(files)
   sheet_stat = io.stat(sheet_file.path()) catch e { fail bad_input(e.unquoted()) }
-  inputs = [sheet_stat, source.when_opened, mates?.when_opened].filter_map(stat => stat)
+  inputs = output.Inputs {
+    files: [sheet_stat, source.when_opened, mates?.when_opened].filter_map(stat => stat),
+    paths: [sheet_file.path()] + files.filter_map(file => file.path()),
+  }
+
   report = output.save_folder(options.out.path(), inputs, folder => {
     sizes = pipeline.sizes_for(plate, files.size)
     findings = pipeline.sort_reads(

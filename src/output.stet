@@ -3,14 +3,18 @@ import cores
 import io
 import unix { Process }
 import ./fastq { Mate }
+import ./links
 import ./piles { Block }
+
+// The files that a run was given, and the paths of those that it was given by name.
+pub data Inputs { files: List<io.Stat>, paths: List<Path> }
 
 pub data InputInTheWay { path: Text }
 
 // Calls `fill` with an empty folder, which becomes `{out}/sorted` once all of it is on the disk.
 pub fn save_folder<T: Owned, E>(
   out: Path,
-  inputs: [io.Stat],
+  inputs: Inputs,
   fill: fn(Path) -> T fails E | io.Error,
 ) -> T fails E | io.Error | InputInTheWay {
   io.make_folders(out)
@@ -33,15 +37,21 @@ pub fn save_folder<T: Owned, E>(
 }
 
 // Files are compared by what they are, since a link or a descriptor can give one any name.
-fn remove_leftovers(path: Path, inputs: [io.Stat]) {
+fn remove_leftovers(path: Path, inputs: Inputs) {
   top = io.stat_no_follow(path) else return
   var leftovers: List<(Path, io.Stat)> = [(path, top)]
   if top.kind is :folder {
     for entry in io.walk(path, _ => true) { leftovers.push((entry.path, entry.stat)) }
   }
 
+  // A link that an input is named through is part of that input, wherever it leads.
+  var kept = copy inputs.files
+  if leftovers.any(((_, stat)) => stat.kind is :link) {
+    for input in inputs.paths { kept.append(links.on_the_way(input)) }
+  }
+
   for (place, stat) in leftovers {
-    if inputs.any(each => each.is_same_file(stat)) { fail InputInTheWay { path: place.display() } }
+    if kept.any(each => each.is_same_file(stat)) { fail InputInTheWay { path: place.display() } }
   }
 
   io.remove_tree(path)
