@@ -1145,3 +1145,13 @@ test "what a sample got by rescue doesn't count against its flip, or as unknown 
     expect not report_on(as_many, "--rescue barcode1 --out other").contains("backward")
   })
 }
+
+test "--out run/. is the same folder as run, whether or not that exists yet" with scenarios {
+  with_sheet(rice_and_maize, () => {
+    if each(false, true) { write_file("run/other", "") }
+    reads = [("ATCACGTT+AGGCTATA", 2), ("CGATGTAC+GCCTCTAT", 1)]
+    expect report_on(reads, "--out run/.") == report_on(reads, "--out plain")
+    expect run_command("sort sheet.csv in.fq --out run")
+      == refused(3, "run/sorted: it already exists")
+  })
+}
