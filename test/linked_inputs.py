@@ -87,7 +87,7 @@ def any_layout(seed):
 
     names = {each: f"../store/{each}" for each in CONTENTS} | {linked: spelled(rng, head, top / "job") + tail}
     before = snapshot(top)
-    outcome = sort(top, names, os.path.relpath(out, top / "job"))
+    outcome = sort(top, names, spelled(rng, out, top / "job") + rng.choice(["", "/", "/."]))
     after = snapshot(top)
     case = (seed, names[linked], outcome)
     assert (top / "job" / names[linked]).read_text() == CONTENTS[linked], case
