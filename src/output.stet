@@ -17,8 +17,7 @@ pub fn save_folder<T: Owned, E>(
   inputs: Inputs,
   fill: fn(Path) -> T fails E | io.Error,
 ) -> T fails E | io.Error | InputInTheWay {
-  io.make_folders(out)
-  _lock = io.lock("{out}/", 0s)
+  _lock = io.Folder.open_or_create(out).lock(0s)
   finished: Path = "{out}/sorted"
   if io.stat_no_follow(finished) is not none { fail io.error(finished, :exists) }
 
