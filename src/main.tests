@@ -1155,3 +1155,32 @@ test "--out run/. is the same folder as run, whether or not that exists yet" wit
       == refused(3, "run/sorted: it already exists")
   })
 }
+
+// Rice's barcode2, reverse-complemented, is TATAGCCT, which is one letter from maize's here.
+test "a swap only counts for a flip if its own tags fit" with scenarios {
+  with_sheet("{rice_alone}maize,CGATGTAC,TATAGCCA\n", () => {
+    (maize, two_off) = ("CGATGTAC+TANAGCCA", "ATCACGTT+TANAGCCA")
+    expect not report_on([(maize, 1000), (two_off, 20)], "--out large").contains("backward")
+    expect not report_on([(maize, 8), (two_off, 12)], "--out small").contains("backward")
+
+    reads = [("CGATGTAC+TATAGCCA", 3), ("ATCACGTT+TATAGCCT", 12), (two_off, 5)]
+    expect report_on(reads, "--out run").contains("""
+      Probably entered backward
+        rice  12  60.00%  barcode2 may be TATAGCCT (reverse complement)
+
+      Swapped barcode pairs (1 of 1)
+        ATCACGTT+TATAGCCA  17  85.00%  rice + maize
+      """)
+  })
+}
+
+test "undecided reads count for a flip, even if the flip itself would reach another sample"
+    with scenarios {
+  with_sheet("{rice_alone}maize,ATCACGTT,TATAGCCA\n", () => {
+    advice = "barcode2 may be TATAGCCT (reverse complement)"
+    expect report_on([("ATCACGTT+TANAGCCT", 500)], "--out large")
+      .contains("Probably entered backward\n  rice  500  100.00%  {advice}\n\n")
+    expect report_on([("ATCACGTT+TANAGCCT", 12), ("ATCACGTT+TATAGCCA", 4)], "--out run")
+      .contains("Probably entered backward\n  rice  12  75.00%  {advice}\n\n")
+  })
+}
