@@ -170,3 +170,49 @@ test "a rescue never changes who's called backward, even if the tally overflows"
     for rescue in Side.all { expect lane.suspects(rescue, capacity, 20) == plain }
   }
 }
+
+fn is_within(tag: Str, letters: Str, tolerance: Int) -> Bool {
+  List.filled_by(letters.size, at => tag.get(at) != letters[at]).count(is_wrong => is_wrong)
+    <= tolerance
+}
+
+// Every flip that the rules allow to be reported, from a look at each read in turn.
+fn Lane.plain_suspects(self) -> List<Suspect> {
+  text = @tags.map(tags => "@r:{tags.0}+{tags.1}\n\n+\n\n").join("")
+  chunks = Chunks { read1: fastq.Chunk.of(text) }
+  verdicts = batch.judge(Classifier(@plate, @tolerance), none, chunks).read1.verdicts
+  share = (@tags.size + @untagged) / @plate.samples.size
+  var allowed = List<Suspect>()
+  for sample, entered in @plate.samples {
+    needed = max(10, verdicts.count(verdict => verdict == :sample(sample)) + 1)
+    for first in Flip.all {
+      for second in Flip.all {
+        flipped = (first.apply(entered.first), second.apply(entered.second))
+        if flipped.0 == entered.first and flipped.1 == entered.second { continue }
+        var reads = 0, beyond_doubt = 0
+        for at, tags in @tags {
+          if verdicts[at] is :sample(_) { continue }
+          reads += Int(
+            is_within(tags.0, flipped.0, @tolerance.first)
+              and is_within(tags.1, flipped.1, @tolerance.second)
+          )
+          beyond_doubt += Int(tags == flipped and verdicts[at] is not :swap(_))
+        }
+
+        if beyond_doubt >= needed or (reads >= needed and reads >= share / 100) {
+          allowed.push(Suspect { sample, first, second, reads })
+        }
+      }
+    }
+  }
+
+  allowed
+}
+
+test "a sample is reported exactly when enough undecided reads fit a flip, and with just those" {
+  set_time_limit(120s)
+  lane = any_lane(each(0..300))
+  (reported, allowed) = (lane.suspects(none, 255, 50), lane.plain_suspects())
+  expect reported.all(suspect => allowed.has(suspect))
+  expect reported.map(suspect => suspect.sample) == Set.of(allowed.map(one => one.sample)).keys()
+}
