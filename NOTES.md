@@ -29,7 +29,8 @@ None.
 16. A rescued read's tag in the chosen column matches its sample's barcode, and no other sample has
     that barcode there.
 17. A read that reaches a sample without `--rescue` reaches the same one with it.
-18. "Probably entered backward" is the same with and without `--rescue`.
+18. "Probably entered backward" is the same with and without `--rescue`, and counts only reads that
+    fit the flip.
 19. Two pipes from one program are sorted to their ends, however slowly it writes, if it stays within
     the stated read-ahead.
 
@@ -91,7 +92,11 @@ None.
   swaps. No warning changes an exit code or where a read goes.
 - The report lists the 20 most frequent swaps, and the 20 most frequent unknown or tied tags. Past
   100,000 different unknown tags their counts may be a little low, and the report says by how much.
-- A sample is reported as backward if flipping one or both of its barcodes would match at least 10
-  undecided reads, within the tolerance, and more than the sample got. Swaps and misread tags can
-  fit by chance, so if it takes those to get there, the reads also have to reach 1% of an average
-  sample's share. A flip is a reversal or a reverse complement.
+- A flip reverses or reverse-complements one or both of a sample's barcodes, and has to change the
+  pair. An undecided or rescued read, swapped or not, fits it if its own two tags are within the
+  tolerance of the flipped pair. One read may fit several flips.
+- A sample is reported as backward if at least 10 reads fit a flip, and more than the sample got
+  without rescue. Swaps and misread tags can fit by chance, so if it takes those to get there, the
+  reads also have to reach 1% of an average sample's share.
+- Those counts may be low past 100,000 different tags. Swaps have 100,000 of their own, and unknown,
+  tied and rescued reads share the other.

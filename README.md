@@ -70,7 +70,10 @@ nothing, even with `--force`.
 ## Limits
 - Input that ends early, but between reads, can't be noticed. For gzip, that's only so if it also
   ends between members.
-- Nor can a backward entry whose true pair is another sample's. That sample gets the reads of both.
+- A backward entry goes unnoticed if its true pair is another sample's, or is merely within the
+  tolerance of it. That sample gets the reads of both, and only those that miss it can raise a warning.
+- Past 100,000 different tags among the undecided and rescued reads, the counts in "Probably entered
+  backward" may be low, by up to one for each 100,000 such reads. That can hide a very small sample.
 - If one program writes both pipes, it may get 4 MB of plain reads or 1 MB of gzip data ahead in one,
   however slowly it writes. Beyond that, it and sort may wait for each other.
 
@@ -191,7 +194,9 @@ above, or with mates left over. It also stops if the size or the time of either 
   with 2 and removes its unfinished files.
 - The warning of close barcodes, and that a sheet with no unseen swaps gets no warning of them.
 - Reading the sheet, printing the right numbers and names in the reports, the counts of each unknown
-  tag, that rescued reads aren't among those, and finding backward barcodes.
+  tag, and that rescued reads aren't among those.
+- Finding backward barcodes. It's compared with a plain count of the reads that fit each flip, and
+  with and without `--rescue`.
 - That the results are whole or absent after a kill, a power cut or a disk fault, that earlier
   results and the inputs are kept, and that two runs into one folder don't mix.
 - That linked inputs are sorted, unless they or their links are in `sorted.unfinished`.

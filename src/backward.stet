@@ -57,26 +57,28 @@ pub fn find_suspects(plate: Sheet, classifier: Classifier, findings: Findings) -
   // Swaps and misread tags can fit by chance, so they have to come near a sample's share.
   beyond_chance = findings.counts.total() / plate.samples.size / 100
   unknown = findings.unknown_before_rescue()
-  fitting = count_fitting(classifier, unknown)
+  fitting_unknown = count_fitting(classifier, unknown)
+  fitting_swaps = count_fitting(classifier, findings.swapped)
 
   var best = Map<Size, Suspect>(), best_ranks = Map<Size, (Int, Int)>()
   for at, verdict in classifier.classify(first_tags, second_tags) {
-    if verdict is :sample(_) { continue }
     guess = guesses[at]
     sample = plate.samples[guess.sample]
-    exact = unknown.count("{guess.first.apply(sample.first)}+{guess.second.apply(sample.second)}")
+    (first, second) = (guess.first.apply(sample.first), guess.second.apply(sample.second))
+    if first == sample.first and second == sample.second { continue }
 
-    // A flipped barcode may happen to look like another sample's.
-    swaps = if verdict is :swap(pair) { findings.swaps.get(pair) else 0 } else { 0 }
-    own_pair = classifier.pairing.pairs[guess.sample]
-    reads = swaps + (fitting.get((own_pair, guess.first, guess.second)) else 0)
+    flipped = (classifier.pairing.pairs[guess.sample], guess.first, guess.second)
+    exact = unknown.count("{first}+{second}")
+    swaps = fitting_swaps.get(flipped) else 0
+    reads = swaps + (fitting_unknown.get(flipped) else 0)
 
     got = findings.counts.by_sample[guess.sample] - findings.counts.rescued[guess.sample]
     needed = max(min_reads, got + 1)
     if reads < needed or (exact < needed and reads < beyond_chance) { continue }
 
-    // Reads that are only near a flip may be another sample's, so they just break ties.
-    rank = (exact + swaps, reads)
+    // Reads that are only near a flip may be another sample's, so they just break ties. But if the
+    // flip itself looks like a swap, its exact reads are among the swaps.
+    rank = (if verdict is :swap(_) { swaps } else { exact }, reads)
     if rank > (best_ranks.get(guess.sample) else (0, 0)) {
       best[guess.sample] = Suspect { ..guess, reads }
       best_ranks[guess.sample] = rank
@@ -86,19 +88,21 @@ pub fn find_suspects(plate: Sheet, classifier: Classifier, findings: Findings) -
   best.values()
 }
 
-// Counts the unknown and tied reads that would match a pair of barcodes if those were flipped.
-fn count_fitting(classifier: Classifier, unknown: Tally) -> Map<(Pair, Flip, Flip), Int> {
-  firsts = Flip.all.map(flip => match_flipped(classifier, unknown, :first, flip))
-  seconds = Flip.all.map(flip => match_flipped(classifier, unknown, :second, flip))
+// For each pair of barcodes and each way to flip them, counts the reads whose two tags are both
+// within the tolerance of that.
+fn count_fitting(classifier: Classifier, tally: Tally) -> Map<(Pair, Flip, Flip), Int> {
+  firsts = Flip.all.map(flip => near_flipped(classifier, tally, :first, flip))
+  seconds = Flip.all.map(flip => near_flipped(classifier, tally, :second, flip))
+  listed = Set.of(classifier.pairing.pairs)
 
   var fitting = Map<(Pair, Flip, Flip), Int>()
-  for at, count in unknown.counts {
-    as_entered = (firsts[Int(Flip.as_entered)][at], seconds[Int(Flip.as_entered)][at])
+  for at, count in tally.counts {
     for first in Flip.all {
       for second in Flip.all {
-        matches = (firsts[Int(first)][at], seconds[Int(second)][at])
-        if matches != as_entered and matches is (:found(a), :found(b)) {
-          fitting.get_or_insert(((a, b), first, second), 0) += count
+        for a in firsts[Int(first)][at] {
+          for b in seconds[Int(second)][at] {
+            if listed.has((a, b)) { fitting.get_or_insert(((a, b), first, second), 0) += count }
+          }
         }
       }
     }
@@ -107,14 +111,28 @@ fn count_fitting(classifier: Classifier, unknown: Tally) -> Map<(Pair, Flip, Fli
   fitting
 }
 
-// A flipped tag is just as near to a barcode as the tag is to the flipped barcode.
-fn match_flipped(classifier: Classifier, unknown: Tally, side: Side, flip: Flip) -> List<Match> {
+// For each of the tally's tags on one side, the barcodes whose flips it's within the tolerance of.
+// There's at most one, unless samples were sorted by force.
+fn near_flipped(classifier: Classifier, tally: Tally, side: Side, flip: Flip) -> List<List<Size>> {
   column = classifier.panel(side)
+  tolerance = classifier.tolerance.of_side(side)
   start = if side is :first { 0 } else { classifier.first.length + 1 }
+
+  // A flipped tag is just as near to a barcode as the tag is to the flipped barcode.
   var tags = List<u8>()
-  for place in 0..unknown.counts.size {
-    tags.extend(flip.of_letters(unknown.key(place)[start..][..column.length]))
+  for place in 0..tally.counts.size {
+    tags.extend(flip.of_letters(tally.key(place)[start..][..column.length]))
   }
 
-  Matcher(column).match_tags(tags, classifier.tolerance.of_side(side))
+  matches = Matcher(column).match_tags(tags, tolerance)
+  is_safe = tolerance <= column.safe_tolerance()
+  var searched = Map<List<u8>, List<Size>>()  // A search is slow, and a tag has many partners.
+  List.filled_by(matches.size, at => {
+    tag = tags.chunk(at, column.length)
+    match matches[at] {
+      :unknown => []
+      :found(place) if is_safe => [place]
+      else => searched.get_or_insert_by(tag, () => column.places_within(tag, tolerance))
+    }
+  })
 }

@@ -30,6 +30,7 @@ pub type Batch {
 pub data Strays {
   unknown: List<u8> = [],  // Ties are among these.
   unknown_or_rescued: List<u8> = [],
+  swapped: List<u8> = [],
 }
 
 pub spec fn swaps_in(reads: [Read], pair: Pair) -> Int {
@@ -288,6 +289,7 @@ fn count_up(
       :swap(pair) => {
         counts.swapped += 1
         swaps.push(pair)
+        add_tags(edit strays.swapped, classifier, tags, at)
       }
       :unknown if not tags.has_tags[at] => counts.untagged += 1
       :tie | :unknown => {

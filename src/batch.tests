@@ -17,6 +17,7 @@ test "each read goes to one pile, and is counted once" {
   expect heaps.finish().map(block => block.bytes.utf8_lossy())
     == [reads[2], reads[0] + reads[6], reads[1] + reads[3] + reads[4] + reads[5]]
   expect sorted.swaps == [(0, 1)] and sorted.strays.unknown == "AAAT+CCCGGGG+CCC".bytes
+  expect sorted.strays.swapped == "AAAA+GGG".bytes
   expect sorted.counts
     == Counts { by_sample: [1, 2], rescued: [0, 0], swapped: 1, tied: 1, unknown: 1, untagged: 1 }
 }

@@ -5,12 +5,13 @@ import ./rules { Read }
 import ./sheet { Sheet }
 import ./tally { Tally }
 
-// This keeps the tally to a few megabytes, and its counts within 0.001% of the unknown reads.
-const unknown_capacity = 100_000
+// This keeps a tally to a few megabytes, and its counts within 0.001% of the reads that it's given.
+const tally_capacity = 100_000
 
 pub data Findings {
   counts: Counts,
   swaps: Map<Pair, Int>,
+  swapped: Tally,  // the swaps again, by their tags as they were read
   unknown: Tally,
 
   // This would be the same as `unknown` until a read is rescued, so it's only kept from then on.
@@ -27,11 +28,16 @@ pub spec fn Findings.describes(self, reads: [Read]) -> Bool {
     and every pair: Pair { (@swaps.get(pair) else 0) == swaps_in(reads, pair) }
 }
 
-pub fn Findings.new(plate: Sheet, capacity: tally.Capacity = unknown_capacity) -> Findings {
+pub fn Findings.new(plate: Sheet, capacity: tally.Capacity = tally_capacity) -> Findings {
   claim result.describes([])
 
   tags_size = plate.length(:first) + 1 + plate.length(:second)
-  Findings { counts: Counts(plate.samples.size), swaps: Map(), unknown: Tally(capacity, tags_size) }
+  Findings {
+    counts: Counts(plate.samples.size),
+    swaps: Map(),
+    swapped: Tally(capacity, tags_size),
+    unknown: Tally(capacity, tags_size),
+  }
 }
 
 // Tags are added one at a time and in order, so the tally doesn't depend on where chunks end.
@@ -53,6 +59,7 @@ pub fn Findings.add(edit self, sorted: Batch) {
   }
 
   strays = sorted.strays
+  for tags in strays.swapped.chunks(sorted.tags_size) { @swapped.add(tags) }
   if @unknown_or_rescued is none and sorted.counts.rescued.sum() > 0 {
     @unknown_or_rescued = copy @unknown
   }

@@ -33,6 +33,17 @@ pub fn Panel.place_of(self, wanted: Barcode) -> Size {
   @barcodes.find(wanted) else panic("the panel has this barcode")
 }
 
+pub fn Panel.places_within(self, tag: [u8], tolerance: Int) -> List<Size> {
+  require tag.size == @length
+
+  var places = List<Size>()
+  for place, each in @barcodes {
+    if distance(tag, each) <= tolerance { places.push(place) }
+  }
+
+  places
+}
+
 // Two barcodes, by their places in a panel.
 pub data Closest { a: Size, b: Size, distance: Size }
 
