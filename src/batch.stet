@@ -17,7 +17,6 @@ pub type Batch {
   pub readonly counts: Counts,
   pub readonly swaps: List<Pair>,
   pub readonly strays: Strays,
-  pub readonly tags_size: Size,
 }
   claim if @read2 is some(second) { rules.are_paired(@read1.reads, second.reads) }
   // A pair is counted once.
@@ -26,7 +25,7 @@ pub type Batch {
     @swaps.count(each => each == pair) == swaps_in(@read1.reads, pair)
   }
 
-// The tags of reads that didn't match a sample. Each read's are FIRST+SECOND, in `tags_size` bytes.
+// The tags of reads that didn't match a sample, as FIRST+SECOND, one read's after another.
 pub data Strays {
   unknown: List<u8> = [],  // Ties are among these.
   unknown_or_rescued: List<u8> = [],
@@ -179,8 +178,7 @@ fn counted(
   claim result.read1 == read1 and result.read2 == read2
 
   (counts, swaps, strays) = count_up(classifier, tags, read1.verdicts, read1.reads)
-  tags_size = classifier.first.length + 1 + classifier.second.length
-  Batch { read1, read2, counts, swaps, strays, tags_size }
+  Batch { read1, read2, counts, swaps, strays }
 }
 
 // The reads are those of the chunks, mates agree, and each read or pair is judged by its own tags.

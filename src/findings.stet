@@ -59,13 +59,11 @@ pub fn Findings.add(edit self, sorted: Batch) {
   }
 
   strays = sorted.strays
-  for tags in strays.swapped.chunks(sorted.tags_size) { @swapped.add(tags) }
+  @swapped.add_all(strays.swapped)
   if @unknown_or_rescued is none and sorted.counts.rescued.sum() > 0 {
     @unknown_or_rescued = copy @unknown
   }
 
-  for tags in strays.unknown.chunks(sorted.tags_size) { @unknown.add(tags) }
-  if edit @unknown_or_rescued is some(both) {
-    for tags in strays.unknown_or_rescued.chunks(sorted.tags_size) { both.add(tags) }
-  }
+  @unknown.add_all(strays.unknown)
+  if edit @unknown_or_rescued is some(both) { both.add_all(strays.unknown_or_rescued) }
 }

@@ -5,20 +5,28 @@ import crc
 pub type Capacity = Int where 0 <= it < 1 << 30
 pub type TagsSize = Size where it > 0
 
+// `entry` is a key's place plus 1, or 0 if the slot is free.
+data Slot { entry: u32 = 0, hash: u32 = 0 }
+
 // This is a hash table whose keys lie side by side, since a Map takes three times the memory.
 pub type Tally {
   capacity: Capacity,
   tags_size: TagsSize,
   keys: List<u8> = [],
   pub readonly counts: List<Int> = [],
-  slots: List<u32>,  // an entry's place plus 1, or 0 if the slot is free
+  slots: List<Slot>,
 
   // No count is too high, or too low by more than this. It's 0 until the tally overflows.
   pub readonly max_shortfall: Int = 0,
 }
 
 pub fn Tally.new(capacity: Capacity, tags_size: TagsSize) -> Tally {
-  var tally = Tally { capacity, tags_size, slots: List.filled(capacity + capacity / 2 + 1, u32(0)) }
+  var tally = Tally {
+    capacity,
+    tags_size,
+    slots: List.filled(capacity + capacity / 2 + 1, Slot {}),
+  }
+
   tally.keys.reserve_exact(capacity * tags_size)
   tally.counts.reserve_exact(capacity)
   tally
@@ -28,22 +36,41 @@ pub fn Tally.new(capacity: Capacity, tags_size: TagsSize) -> Tally {
 pub fn Tally.key(self, place: Size) -> [u8] { @keys.chunk(place, @tags_size) }
 
 // Returns the slot that has these tags, or the free one where they belong.
-fn Tally.slot_of(self, tags: [u8]) -> Size {
-  var slot = Int(crc.crc32c(0, tags)) % @slots.size
-  while @slots[slot] != 0 and @key(@slots[slot] - 1) != tags { slot = (slot + 1) % @slots.size }
-  slot
+fn Tally.slot_of(self, tags: [u8], hash: u32) -> Size {
+  var at = @home_of(hash)
+  while @slots[at].entry != 0 {
+    if @slots[at].hash == hash and @key(@slots[at].entry - 1) == tags { break }
+    at = if at + 1 < @slots.size { at + 1 } else { 0 }
+  }
+
+  at
 }
 
-pub fn Tally.add(edit self, tags: [u8]) {
+fn Tally.home_of(self, hash: u32) -> Size { (Int(hash) * @slots.size) >> 32 }
+
+fn hash_of(tags: [u8]) -> u32 { crc.crc32c(0, tags) }
+
+// Adds each read's tags in turn. Hashing them all first lets their slots be fetched early.
+pub fn Tally.add_all(edit self, all: [u8]) {
+  require all.size % @tags_size == 0
+
+  hashes = List.filled_by(all.size / @tags_size, at => hash_of(all.chunk(at, @tags_size)))
+  for at, hash in hashes {
+    if hashes.get(at + 8) is some(later) { @slots.prefetch(@home_of(later)) }
+    @add(all.chunk(at, @tags_size), hash)
+  }
+}
+
+fn Tally.add(edit self, tags: [u8], hash: u32) {
   require tags.size == @tags_size
 
-  slot = @slot_of(tags)
-  if @slots[slot] != 0 {
-    @counts[@slots[slot] - 1] += 1
+  slot = @slot_of(tags, hash)
+  if @slots[slot].entry != 0 {
+    @counts[@slots[slot].entry - 1] += 1
   } else if @counts.size < @capacity {
     @keys.extend(tags)
     @counts.push(1)
-    @slots[slot] = u32(@counts.size)
+    @slots[slot] = Slot { entry: u32(@counts.size), hash }
   } else {
     // Forget this sighting, and one of every other. The adds that they came from pay for the pass.
     @forget_one_of_each()
@@ -52,15 +79,16 @@ pub fn Tally.add(edit self, tags: [u8]) {
 }
 
 fn Tally.forget_one_of_each(edit self) {
-  @slots.fill(0)
+  @slots.fill(Slot {})
   var kept: Size = 0
   for place in 0..@counts.size {
     if @counts[place] == 1 { continue }
     @keys.copy_items(place * @tags_size, kept * @tags_size, @tags_size)
     @counts[kept] = @counts[place] - 1
-    slot = @slot_of(@key(kept))
+    hash = hash_of(@key(kept))
+    slot = @slot_of(@key(kept), hash)
     kept += 1
-    @slots[slot] = u32(kept)
+    @slots[slot] = Slot { entry: u32(kept), hash }
   }
 
   @keys.truncate(kept * @tags_size)
@@ -68,7 +96,7 @@ fn Tally.forget_one_of_each(edit self) {
 }
 
 pub fn Tally.count(self, tags: [u8]) -> Int {
-  entry = @slots[@slot_of(tags)]
+  entry = @slots[@slot_of(tags, hash_of(tags))].entry
   if entry == 0 { 0 } else { @counts[entry - 1] }
 }
 

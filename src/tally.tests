@@ -5,7 +5,7 @@ test "a count is never too high, and is low by no more than it says" (
   capacity: Few,
 ) {
   var tally = Tally(capacity, 1)
-  for tag in seen { tally.add([tag]) }
+  tally.add_all(seen.map(tag => u8(tag)))
 
   expect tally.counts.size <= capacity
   expect tally.max_shortfall * (capacity + 1) <= seen.size
@@ -18,7 +18,7 @@ test "a count is never too high, and is low by no more than it says" (
 
 test "the most frequent come first, and equals are in alphabetical order" {
   var tally = Tally(9, 1)
-  for tag in "T G C G A C T T".words() { tally.add(tag) }
+  for tag in "T G C G A C T T".words() { tally.add_all(tag) }
   expect tally.most_frequent(3).map(((tag, count)) => "{tag.utf8_lossy()}{count}")
     == ["T3", "C2", "G2"]
 }
@@ -27,7 +27,7 @@ test "the counts are those of the same method with a Map" (seen: List<(Few, Few)
   var tally = Tally(capacity, 2), plain = Map<List<u8>, Int>()
   for (a, b) in seen {
     tags: List<u8> = [a, b % 2]
-    tally.add(tags)
+    tally.add_all(tags)
     if plain.has(tags) or plain.size < capacity {
       plain.increment(tags)
     } else {
