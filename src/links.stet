@@ -10,13 +10,10 @@ const max_links = 40
 pub fn on_the_way(path: Path) -> List<io.Stat> {
   var links = List<io.Stat>(), reached = "", rest = path.display()
   while not rest.is_empty() {
-    // `reached` goes through no link, so a `..` after it means just what it does to the system.
     (name, after) = rest.cut('/')
-    place = system.any_path("{reached}{name}")
-    if name != "" and io.stat_no_follow(place) is some(stat) and stat.kind is :link {
+    if name != "" and link_at(system.any_path("{reached}{name}")) is some((stat, target)) {
       if links.size == max_links { fail io.error(path, :invalid) }
       links.push(stat)
-      target = system.decode_file_name(file_details.link_target(place))
       if target.starts_with("/") { reached = "" }
       rest = "{target}/{after else ""}"
     } else {
@@ -26,4 +23,15 @@ pub fn on_the_way(path: Path) -> List<io.Stat> {
   }
 
   links
+}
+
+// The runtime won't show those in /proc, such as /proc/self. They're left for the system to follow.
+fn link_at(place: Path) -> (io.Stat, Text)? {
+  {
+    stat = try io.stat_no_follow(place)
+    if stat.kind is not :link { return none }
+    (stat, system.decode_file_name(file_details.link_target(place)))
+  } catch io.Error { reason: :denied, .. } {
+    return none
+  }
 }

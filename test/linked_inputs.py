@@ -26,7 +26,8 @@ def new_job():
 
 def sort(top, names, out):
     command = [os.environ["PROGRAM"], "sort", names["sheet"], names["reads"], "--mates", names["mates"]]
-    done = subprocess.run([*command, "--out", out], cwd=top / "job", capture_output=True)
+    piped = CONTENTS["reads"].encode()
+    done = subprocess.run([*command, "--out", out], cwd=top / "job", capture_output=True, input=piped)
     return done.returncode, os.fsdecode(done.stderr)
 
 
@@ -110,3 +111,11 @@ for name, code in [("sorted.unfinished/reads", 2), ("../store/reads", 0)]:
     before = snapshot(top / "store")
     assert sort(top, {each: f"../store/{each}" for each in CONTENTS} | {"reads": name}, ".")[0] == code
     assert (top / "job" / name).exists() and snapshot(top / "store") == before
+
+# A descriptor's name goes through links of the system's own, and may go on through a leftover one.
+for name, code in [("/dev/stdin", 0), ("/dev/fd/0", 0), ("/proc/self/cwd/sorted.unfinished/link", 2)]:
+    top = new_job()
+    (top / "job/sorted.unfinished").mkdir()
+    (top / "job/sorted.unfinished/link").symlink_to(top / "store/reads")
+    outcome = sort(top, {each: f"../store/{each}" for each in CONTENTS} | {"reads": name}, ".")
+    assert outcome[0] == code and (top / "job/sorted.unfinished/link").exists() == (code == 2), (name, outcome)
