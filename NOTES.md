@@ -1,7 +1,9 @@
 # Notes
 
 ## Open questions
-None.
+- **Does rule 7 cover results that were saved inside `sorted.unfinished`?** After
+  `--out run/sorted.unfinished`, a run with `--out run` removes them as leftovers. The ticket that
+  restated the rule also leaves this point of REVIEWS.md as it is, so they're still removed.
 
 ## Rules that must always hold
 1. Every read lands in exactly one sample or the undecided pile, in its order, just where a plain

@@ -71,7 +71,7 @@ nothing, even with `--force`.
 - Input that ends early, but between reads, can't be noticed. For gzip, that's only so if it also
   ends between members.
 - A backward entry goes unnoticed if its true pair is another sample's, or is merely within the
-  tolerance of it. That sample gets the reads of both, and only those that miss it can raise a warning.
+  tolerance of it. That sample gets the reads of both, and only those that miss it count as backward.
 - Past 100,000 different tags among the undecided and rescued reads, the counts in "Probably entered
   backward" may be low, by up to one for each 100,000 such reads. That can hide a very small sample.
 - If one program writes both pipes, it may get 4 MB of plain reads or 1 MB of gzip data ahead in one,
@@ -83,9 +83,11 @@ needs to write and sync that much, which was 2.3 to 2.5 s. `bench/make_lane.py` 
 
 | The lane | Time | Memory |
 |-|-|-|
-| plain | 2.5 s | 49 MB |
-| gzipped, with binned qualities (0.9 GB) | 2.7 s | 59 MB |
-| gzipped, with the full range of qualities (1.4 GB) | 3.2 s | 59 MB |
+| plain | 2.5 s | 53 MB |
+| gzipped, with binned qualities (0.9 GB) | 2.7 s | 63 MB |
+| gzipped, with the full range of qualities (1.4 GB) | 3.2 s | 63 MB |
+
+A lane that's nearly all rescued takes 5 to 20% longer, since those reads' tags are counted too.
 
 A paired lane takes about as long as its two files would separately, and 80 to 110 MB. The files are
 cut into chunks at the same read, so neither piles up if the other's reads are longer.
@@ -199,4 +201,5 @@ above, or with mates left over. It also stops if the size or the time of either 
   with and without `--rescue`.
 - That the results are whole or absent after a kill, a power cut or a disk fault, that earlier
   results and the inputs are kept, and that two runs into one folder don't mix.
-- That linked inputs are sorted, unless they or their links are in `sorted.unfinished`.
+- That linked inputs are sorted, unless they or their links are in `sorted.unfinished`, and that
+  `--out` means the same however it's spelled.
