@@ -1,10 +1,5 @@
 # Notes
 
-## Open questions
-- **Does rule 7 cover results that were saved inside `sorted.unfinished`?** After
-  `--out run/sorted.unfinished`, a run with `--out run` removes them as leftovers. The ticket that
-  restated the rule also leaves this point of REVIEWS.md as it is, so they're still removed.
-
 ## Rules that must always hold
 1. Every read lands in exactly one sample or the undecided pile, in its order, just where a plain
    version would put it.
@@ -16,7 +11,8 @@
 5. An unreadable letter never counts in favor of a barcode.
 6. Samples that I'm told can share a run can be told apart.
 7. A run that fails or is killed never leaves reads that look complete. However its paths are
-   spelled or linked, no run overwrites earlier results or removes a file that it was given.
+   spelled or linked, no run overwrites earlier results or removes a file that it was given. Results
+   inside `sorted.unfinished` count as leftovers, and not as earlier results.
 8. The report's counts match where the reads went, and add up to the number of reads.
 9. A run on gzipped reads only succeeds if every member matched its checksum and its size.
 10. If a swap between two listed samples could land in a third, I'm warned.

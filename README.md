@@ -34,7 +34,8 @@ their order. The example's report includes:
       GGGGGGGG+GGGGGGGG   1   3.33%  (unknown) + (unknown)
 
 Any input may be a link, or be in a linked folder, wherever that leads. sort only writes and removes
-under `DIR`.
+under `DIR`. `DIR/sorted.unfinished` is its own working folder, so anything that's saved there, even
+another run's results, is a leftover that the next run removes.
 
 The report warns if a column's two closest barcodes are only one or two letters apart. Both commands
 warn of swaps that can't be seen: with samples A+X, B+Y and A+Y, a swap between the first two is a
