@@ -71,6 +71,9 @@ nothing, even with `--force`.
 ## Limits
 - Input that ends early, but between reads, can't be noticed. For gzip, that's only so if it also
   ends between members.
+- Nothing notices if read 1 and read 2 are given the wrong way around.
+- `--rescue` takes a swap whose other tag is misread beyond the tolerance, since that tag is then
+  unknown. If the other column's tolerance is 0, one `N` is enough.
 - A backward entry goes unnoticed if its true pair is another sample's, or is merely within the
   tolerance of it. That sample gets the reads of both, and only those that miss it count as backward.
 - Past 100,000 different tags among the undecided and rescued reads, the counts in "Probably entered
