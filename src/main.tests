@@ -1184,3 +1184,142 @@ test "undecided reads count for a flip, even if the flip itself would reach anot
       .contains("Probably entered backward\n  rice  12  75.00%  {advice}\n\n")
   })
 }
+
+test "samples that check would split are sorted by force, with a rescue but no tie given out"
+    with scenarios {
+  with_sheet("{rice_and_maize}wheat,ATCACGAA,CTTCGCCT\nsoy,CGATGTAC,GCCTCTAT\n", () => {
+    expect run_command("check sheet.csv") == CommandResult {
+      exit_code: 1,
+      stdout: """
+        4 samples
+        barcode1: 3 different, safe with up to 0 misread letters
+          closest: ATCACGTT (rice) and ATCACGAA (wheat), 2 letters apart
+        barcode2: 3 different, safe with up to 3 misread letters
+          closest: AGGCTATA (rice) and CTTCGCCT (wheat), 7 letters apart
+
+        With 1 misread letter in each tag, these can't share a run:
+          rice and wheat: barcode1 ATCACGTT and ATCACGAA are 2 letters apart
+          maize and soy: both are CGATGTAC+GCCTCTAT
+
+        One safe way to split the samples:
+          run 1: rice, maize
+          run 2: wheat, soy
+
+        """,
+    }
+
+    reads = [
+      ("ATCACGTT+AGGCTATA", 2),
+      ("ATCACGTA+AGGCTATA", 3),
+      ("CGATGTAC+GCCTCTAT", 2),
+      ("ATCACGAN+CTTCGCCT", 1),
+      ("GGGGGGGG+CTTCGCCT", 1),
+      ("ATCACGTT+CTTCGCCT", 1),
+    ]
+    expect report_on(reads, "--mismatches 1 --force --rescue barcode2 --out run") == """
+      Misread letters allowed: 1 in barcode1, 1 in barcode2
+      Warning: barcode1 ATCACGTT (rice) and ATCACGAA (wheat) are only 2 letters apart
+
+      Reads                  10  100.00%
+        in a sample           4   40.00%
+          rescued             1   10.00%
+        undecided             6   60.00%
+          swapped             1   10.00%
+          tied                5   50.00%
+          unknown tag         0    0.00%
+          no tags in header   0    0.00%
+
+      Swapped barcode pairs (1 of 1)
+        ATCACGTT+CTTCGCCT  1  10.00%  rice + wheat
+
+      Frequent unknown tags
+        ATCACGTA+AGGCTATA  3  30.00%  (tie) + rice
+        CGATGTAC+GCCTCTAT  2  20.00%  maize and 1 more + maize and 1 more
+
+      Samples
+        rice   2  20.00%
+        maize  0   0.00%
+        wheat  2  20.00%
+        soy    0   0.00%
+
+      """
+
+    unforced = run_command("sort sheet.csv in.fq --out other")
+    expect unforced.exit_code == 1 and unforced.stdout == "" and unforced.stderr.contains("--force")
+  })
+}
+
+test "the flip that reads fit exactly is offered, though more are near another" with scenarios {
+  with_sheet(rice_and_maize, () => {
+    (exact, near) = ("TTGCACTA+AGGCTATA", "ATCACGTT+TANAGCCT")
+    reads = [(exact, 5), (near, 14), (exact, 5), ("CGATGTAC+GCCTCTAT", 1)]
+    expect report_on(reads, "--out run") == """
+      Misread letters allowed: 1 in barcode1, 1 in barcode2
+
+      Reads                  25  100.00%
+        in a sample           1    4.00%
+        undecided            24   96.00%
+          swapped             0    0.00%
+          tied                0    0.00%
+          unknown tag        24   96.00%
+          no tags in header   0    0.00%
+
+      Probably entered backward
+        rice  10  40.00%  barcode1 may be TTGCACTA (reversed)
+
+      Frequent unknown tags
+        ATCACGTT+TANAGCCT  14  56.00%  rice + (unknown)
+        TTGCACTA+AGGCTATA  10  40.00%  (unknown) + rice
+
+      Samples
+        rice   0  0.00%
+        maize  1  4.00%
+
+      """
+  })
+}
+
+test "a killed run's leftovers don't reach the next, here with an untidy sheet and tags"
+    with scenarios {
+  rows = "well,Barcode2,Sample,Barcode1\nA1,aggctata,水稻,atcacgtt\n,,,\nA2,GCCTCTAT,\"maize\",CGATGTAC\n"
+  with_sheet(rows, () => {
+    write_file("run/sorted.unfinished/maize.fastq", "left over\n")
+    maize = reads_with("CGATGTAC+GCCTCTAT")
+    others = reads_with("ATCACGTTAC+AGGCTATAGG ATCACGT+agg.tata ATCACG+AGGCTATA")
+    input = others + maize.trim_suffix("\n")
+    expect run_command("sort sheet.csv - --out run", input: input) == CommandResult {
+      stdout: """
+        Misread letters allowed: 1 in barcode1, 1 in barcode2
+
+        Reads                  4  100.00%
+          in a sample          3   75.00%
+          undecided            1   25.00%
+            swapped            0    0.00%
+            tied               0    0.00%
+            unknown tag        1   25.00%
+            no tags in header  0    0.00%
+
+        Frequent unknown tags
+          ATCACGNN+AGGCTATA  1  25.00%  (unknown) + 水稻
+
+        Samples
+          水稻   2  50.00%
+          maize  1  25.00%
+
+        """,
+    }
+
+    expect read_file("run/sorted/maize.fastq") == maize
+    expect read_file("run/sorted.unfinished/maize.fastq") is none
+  })
+}
+
+test "a damaged mate is reported before a later pair that's out of step" with scenarios {
+  with_sheet(rice_and_maize, () => {
+    damaged = rice_reads(2, [2]).replace("ABCD", "ABC")
+    write_file("r1.fq", rice_reads(1, [1, 2, 3]))
+    write_file("r2.fq", rice_reads(2, [1]) + damaged + rice_reads(2, [9]))
+    expect run_command("sort sheet.csv r1.fq --mates r2.fq --out run")
+      == refused(2, "r2.fq: line 8: the qualities aren't as long as the sequence")
+  })
+}
