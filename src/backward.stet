@@ -68,7 +68,7 @@ pub fn find_suspects(plate: Sheet, classifier: Classifier, findings: Findings) -
     if first == sample.first and second == sample.second { continue }
 
     flipped = (classifier.pairing.pairs[guess.sample], guess.first, guess.second)
-    exact = unknown.count("{first}+{second}")
+    exact = unknown.count(classifier.key_format().key_of(first, second))
     swaps = fitting_swaps.get(flipped) else 0
     reads = swaps + (fitting_unknown.get(flipped) else 0)
 
@@ -116,12 +116,12 @@ fn count_fitting(classifier: Classifier, tally: Tally) -> Map<(Pair, Flip, Flip)
 fn near_flipped(classifier: Classifier, tally: Tally, side: Side, flip: Flip) -> List<List<Size>> {
   column = classifier.panel(side)
   tolerance = classifier.tolerance.of_side(side)
-  start = if side is :first { 0 } else { classifier.first.length + 1 }
+  format = classifier.key_format()
 
   // A flipped tag is just as near to a barcode as the tag is to the flipped barcode.
   var tags = List<u8>()
   for place in 0..tally.counts.size {
-    tags.extend(flip.of_letters(tally.key(place)[start..][..column.length]))
+    tags.extend(flip.of_letters(format.tag_in(tally.key(place), side)))
   }
 
   matches = Matcher(column).match_tags(tags, tolerance)

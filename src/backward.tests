@@ -15,7 +15,7 @@ fn suspects(reads: [(Str, Int)]) -> List<Suspect> {
 
 fn suspects_in(plate: Sheet, tolerance: Tolerance, text: Str) -> List<Suspect> {
   classifier = Classifier(plate, tolerance)
-  var run = Findings(plate)
+  var run = Findings(classifier)
   run.add(batch.judge(classifier, none, Chunks { read1: fastq.Chunk.of(text) }))
   find_suspects(plate, classifier, run)
 }
@@ -152,7 +152,7 @@ fn any_lane(seed: Int) -> Lane {
 
 fn Lane.suspects(self, rescue: Side?, capacity: u8, chunk_reads: Size) -> List<Suspect> {
   classifier = Classifier(@plate, @tolerance, rescue)
-  var run = Findings(@plate, capacity)
+  var run = Findings(classifier, capacity)
   run.counts.untagged = @untagged
   for part in @tags.chunks(chunk_reads) {
     text = part.map(tags => "@r:{tags.0}+{tags.1}\n\n+\n\n").join("")

@@ -270,7 +270,7 @@ fn count_up(
     result.1.count(each => each == pair) == swaps_in(reads, pair)
   }
 
-  var counts = Counts(classifier.pairing.pairs.size)
+  var counts = Counts(classifier.sample_count())
   var swaps = List<Pair>()
   var strays = Strays {}
   for at, verdict in verdicts {
@@ -302,7 +302,7 @@ fn count_up(
 }
 
 fn add_tags(edit list: List<u8>, classifier: Classifier, tags: Tagged, at: Size) {
-  list.extend(tags.first.chunk(at, classifier.first.length))
-  list.push('+')
-  list.extend(tags.second.chunk(at, classifier.second.length))
+  format = classifier.key_format()
+  first = tags.first.chunk(at, format.first_length)
+  format.add_key(edit list, first, tags.second.chunk(at, format.second_length))
 }

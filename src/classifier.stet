@@ -8,6 +8,7 @@ import ./panel { Panel }
 import ./rules
 import ./sharing { Tolerance }
 import ./sheet { Sample, Sheet, Side }
+import ./tag_keys { KeyFormat }
 import ./tiles { Matcher }
 
 pub type Classifier {
@@ -55,8 +56,18 @@ pub fn Classifier.new(sheet: Sheet, tolerance: Tolerance, rescue: Side? = none) 
   }
 }
 
+pub fn Classifier.sample_count(self) -> Size {
+  claim result == @sheet.samples.size
+
+  @pairing.pairs.size
+}
+
 pub fn Classifier.panel(self, side: Side) -> read Panel {
   if side is :first { @first } else { @second }
+}
+
+pub fn Classifier.key_format(self) -> KeyFormat {
+  KeyFormat { first_length: @first.length, second_length: @second.length }
 }
 
 // Each tag is matched by the plain rule, with its own column and tolerance.

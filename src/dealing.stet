@@ -1,12 +1,12 @@
 // The last step that goes in order: adding up each chunk's findings, and dealing its reads.
 import ./batch { Batch }
+import ./classifier { Classifier }
 import ./fastq { Damaged, Mate }
 import ./faults { Fault }
 import ./file_dealer { FileDealer }
 import ./findings { Findings }
 import ./piles { Block, BlockSize }
 import ./rules
-import ./sheet { Sheet }
 
 // A failure waits its turn as a batch does, so that the one that's reported is the input's first.
 pub type Outcome = judged(Batch) | failed(Fault)
@@ -23,14 +23,15 @@ pub type Dealer {
   // Every read or pair so far has been counted once.
   claim @findings.describes(@read1.reads)
 
-pub fn Dealer.new(plate: Sheet, is_paired: Bool, block_bytes: BlockSize) -> Dealer {
-  claim result.read1.is_new(plate.samples.size) and is_paired == (result.read2 is not none)
-  claim if result.read2 is some(second) { second.is_new(plate.samples.size) }
+pub fn Dealer.new(classifier: Classifier, is_paired: Bool, block_bytes: BlockSize) -> Dealer {
+  spec samples = classifier.sheet.samples
+  claim result.read1.is_new(samples.size) and is_paired == (result.read2 is not none)
+  claim if result.read2 is some(second) { second.is_new(samples.size) }
 
   Dealer {
-    read1: FileDealer(plate.samples.size, block_bytes),
-    read2: if is_paired { FileDealer(plate.samples.size, block_bytes) } else { none },
-    findings: Findings(plate),
+    read1: FileDealer(classifier.sample_count(), block_bytes),
+    read2: if is_paired { FileDealer(classifier.sample_count(), block_bytes) } else { none },
+    findings: Findings(classifier),
   }
 }
 

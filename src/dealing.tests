@@ -1,6 +1,5 @@
 import sim
 import tasks
-import ./classifier { Classifier }
 import ./fastq { Chunk, Chunker }
 import ./lockstep { Chunks }
 import ./sharing { Tolerance }
@@ -27,7 +26,7 @@ fn three_chunks() -> List<Chunk> {
 fn deal_in(order: [Size]) -> Int {
   plate = sheet.parse("sample,barcode1,barcode2\na,A,C")
   sorter = Classifier(plate, Tolerance { first: 0, second: 0 })
-  var dealer = Dealer(plate, false, 16)
+  var dealer = Dealer(sorter, false, 16)
   for at in order {
     _ = dealer.deal(
       dealer.accept(:judged(batch.judge(sorter, none, Chunks { read1: three_chunks()[at] }))),

@@ -1,8 +1,8 @@
 // What a whole run adds up to.
 import ./batch { Batch, Counts, swaps_in }
+import ./classifier { Classifier }
 import ./pairing { Pair }
 import ./rules { Read }
-import ./sheet { Sheet }
 import ./tally { Tally }
 
 // This keeps a tally to a few megabytes, and its counts within 0.001% of the reads that it's given.
@@ -28,15 +28,15 @@ pub spec fn Findings.describes(self, reads: [Read]) -> Bool {
     and every pair: Pair { (@swaps.get(pair) else 0) == swaps_in(reads, pair) }
 }
 
-pub fn Findings.new(plate: Sheet, capacity: tally.Capacity = tally_capacity) -> Findings {
+pub fn Findings.new(classifier: Classifier, capacity: tally.Capacity = tally_capacity) -> Findings {
   claim result.describes([])
 
-  tags_size = plate.length(:first) + 1 + plate.length(:second)
+  key_size = classifier.key_format().key_size()
   Findings {
-    counts: Counts(plate.samples.size),
+    counts: Counts(classifier.sample_count()),
     swaps: Map(),
-    swapped: Tally(capacity, tags_size),
-    unknown: Tally(capacity, tags_size),
+    swapped: Tally(capacity, key_size),
+    unknown: Tally(capacity, key_size),
   }
 }
 

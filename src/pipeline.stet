@@ -88,7 +88,7 @@ pub fn sort_reads(
     (mates_cutter, mates_feeder) = start(source, :read2, has_two_pipes, sizes)
   }
 
-  dealer = Dealer(plate, mates is not none, sizes.block_bytes)
+  dealer = Dealer(classifier, mates is not none, sizes.block_bytes)
 
   segment_weight = input.gzip_weight * sizes.segment_bytes
   limits = schedule.Limits {

@@ -94,10 +94,9 @@ fn swaps(plate: Sheet, classifier: Classifier, findings: Findings) -> Text {
 
 fn unknown_tags(plate: Sheet, classifier: Classifier, findings: Findings) -> Text {
   total = findings.counts.total()
-  rows = findings.unknown.most_frequent(listed).map(((tags, count)) => {
-    first = meaning(plate, classifier, :first, tags[..classifier.first.length])
-    second = meaning(plate, classifier, :second, tags[classifier.first.length + 1..])
-    counted("  {tags.utf8_lossy()}", count, total) + ["{first} + {second}"]
+  rows = findings.unknown.most_frequent(listed).map(((key, count)) => {
+    meanings = Side.all.map(side => meaning(plate, classifier, key, side))
+    counted("  {key.utf8_lossy()}", count, total) + [meanings.join(" + ")]
   })
 
   if rows.is_empty() { return "" }
@@ -111,8 +110,9 @@ fn unknown_tags(plate: Sheet, classifier: Classifier, findings: Findings) -> Tex
   "Frequent unknown tags{caveat}\n{counted_table(rows)}"
 }
 
-// Says whose barcode one tag is, if anyone's.
-fn meaning(plate: Sheet, classifier: Classifier, side: Side, tag: [u8]) -> Text {
+// Says whose barcode one of a key's tags is, if anyone's.
+fn meaning(plate: Sheet, classifier: Classifier, key: [u8], side: Side) -> Text {
+  tag = classifier.key_format().tag_in(key, side)
   column = classifier.panel(side)
   match matching.match_tag(column, tag, classifier.tolerance.of_side(side)) {
     :found(place) => plate.users_of(side, column.barcodes[place])

@@ -3,7 +3,7 @@
 import crc
 
 pub type Capacity = Int where 0 <= it < 1 << 30
-pub type TagsSize = Size where it > 0
+pub type KeySize = Size where it > 0
 
 // `entry` is a key's place plus 1, or 0 if the slot is free.
 data Slot { entry: u32 = 0, hash: u32 = 0 }
@@ -11,7 +11,7 @@ data Slot { entry: u32 = 0, hash: u32 = 0 }
 // This is a hash table whose keys lie side by side, since a Map takes three times the memory.
 pub type Tally {
   capacity: Capacity,
-  tags_size: TagsSize,
+  key_size: KeySize,
   keys: List<u8> = [],
   pub readonly counts: List<Int> = [],
   slots: List<Slot>,
@@ -20,26 +20,22 @@ pub type Tally {
   pub readonly max_shortfall: Int = 0,
 }
 
-pub fn Tally.new(capacity: Capacity, tags_size: TagsSize) -> Tally {
-  var tally = Tally {
-    capacity,
-    tags_size,
-    slots: List.filled(capacity + capacity / 2 + 1, Slot {}),
-  }
+pub fn Tally.new(capacity: Capacity, key_size: KeySize) -> Tally {
+  var tally = Tally { capacity, key_size, slots: List.filled(capacity + capacity / 2 + 1, Slot {}) }
 
-  tally.keys.reserve_exact(capacity * tags_size)
+  tally.keys.reserve_exact(capacity * key_size)
   tally.counts.reserve_exact(capacity)
   tally
 }
 
-// The tags that `counts[place]` is for.
-pub fn Tally.key(self, place: Size) -> [u8] { @keys.chunk(place, @tags_size) }
+// The key that `counts[place]` is for.
+pub fn Tally.key(self, place: Size) -> [u8] { @keys.chunk(place, @key_size) }
 
-// Returns the slot that has these tags, or the free one where they belong.
-fn Tally.slot_of(self, tags: [u8], hash: u32) -> Size {
+// Returns the slot that has this key, or the free one where it belongs.
+fn Tally.slot_of(self, key: [u8], hash: u32) -> Size {
   var at = @home_of(hash)
   while @slots[at].entry != 0 {
-    if @slots[at].hash == hash and @key(@slots[at].entry - 1) == tags { break }
+    if @slots[at].hash == hash and @key(@slots[at].entry - 1) == key { break }
     at = if at + 1 < @slots.size { at + 1 } else { 0 }
   }
 
@@ -48,27 +44,27 @@ fn Tally.slot_of(self, tags: [u8], hash: u32) -> Size {
 
 fn Tally.home_of(self, hash: u32) -> Size { (Int(hash) * @slots.size) >> 32 }
 
-fn hash_of(tags: [u8]) -> u32 { crc.crc32c(0, tags) }
+fn hash_of(key: [u8]) -> u32 { crc.crc32c(0, key) }
 
-// Adds each read's tags in turn. Hashing them all first lets their slots be fetched early.
-pub fn Tally.add_all(edit self, all: [u8]) {
-  require all.size % @tags_size == 0
+// Adds each key in turn. Hashing them all first lets their slots be fetched early.
+pub fn Tally.add_all(edit self, keys: [u8]) {
+  require keys.size % @key_size == 0
 
-  hashes = List.filled_by(all.size / @tags_size, at => hash_of(all.chunk(at, @tags_size)))
+  hashes = List.filled_by(keys.size / @key_size, at => hash_of(keys.chunk(at, @key_size)))
   for at, hash in hashes {
     if hashes.get(at + 8) is some(later) { @slots.prefetch(@home_of(later)) }
-    @add(all.chunk(at, @tags_size), hash)
+    @add(keys.chunk(at, @key_size), hash)
   }
 }
 
-fn Tally.add(edit self, tags: [u8], hash: u32) {
-  require tags.size == @tags_size
+fn Tally.add(edit self, key: [u8], hash: u32) {
+  require key.size == @key_size
 
-  slot = @slot_of(tags, hash)
+  slot = @slot_of(key, hash)
   if @slots[slot].entry != 0 {
     @counts[@slots[slot].entry - 1] += 1
   } else if @counts.size < @capacity {
-    @keys.extend(tags)
+    @keys.extend(key)
     @counts.push(1)
     @slots[slot] = Slot { entry: u32(@counts.size), hash }
   } else {
@@ -83,7 +79,7 @@ fn Tally.forget_one_of_each(edit self) {
   var kept: Size = 0
   for place in 0..@counts.size {
     if @counts[place] == 1 { continue }
-    @keys.copy_items(place * @tags_size, kept * @tags_size, @tags_size)
+    @keys.copy_items(place * @key_size, kept * @key_size, @key_size)
     @counts[kept] = @counts[place] - 1
     hash = hash_of(@key(kept))
     slot = @slot_of(@key(kept), hash)
@@ -91,12 +87,12 @@ fn Tally.forget_one_of_each(edit self) {
     @slots[slot] = Slot { entry: u32(kept), hash }
   }
 
-  @keys.truncate(kept * @tags_size)
+  @keys.truncate(kept * @key_size)
   @counts.truncate(kept)
 }
 
-pub fn Tally.count(self, tags: [u8]) -> Int {
-  entry = @slots[@slot_of(tags, hash_of(tags))].entry
+pub fn Tally.count(self, key: [u8]) -> Int {
+  entry = @slots[@slot_of(key, hash_of(key))].entry
   if entry == 0 { 0 } else { @counts[entry - 1] }
 }
 
@@ -104,11 +100,11 @@ pub fn Tally.count(self, tags: [u8]) -> Int {
 pub fn Tally.most_frequent(self, limit: Size) -> List<(List<u8>, Int)> {
   var best = List<(List<u8>, Int)>()
   for place, count in @counts {
-    tags = @key(place)
+    key = @key(place)
     rank =
-      best.partition_point(((other, seen)) => seen > count or (seen == count and other.less(tags)))
+      best.partition_point(((other, seen)) => seen > count or (seen == count and other.less(key)))
     if rank < limit {
-      best.insert(rank, (copy tags, count))
+      best.insert(rank, (copy key, count))
       best.truncate(limit)
     }
   }
