@@ -56,9 +56,9 @@ pub fn find_suspects(plate: Sheet, classifier: Classifier, findings: Findings) -
 
   // Swaps and misread tags can fit by chance, so they have to come near a sample's share.
   beyond_chance = findings.counts.total() / plate.samples.size / 100
-  unknown = findings.unknown_before_rescue()
+  unknown = findings.tallies.unknown_before_rescue()
   fitting_unknown = count_fitting(classifier, unknown)
-  fitting_swaps = count_fitting(classifier, findings.swapped)
+  fitting_swaps = count_fitting(classifier, findings.tallies.swap_tags)
 
   var best = Map<Size, Suspect>(), best_ranks = Map<Size, (Int, Int)>()
   for at, verdict in classifier.classify(first_tags, second_tags) {

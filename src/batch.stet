@@ -8,6 +8,7 @@ import ./mates
 import ./pairing { Pair, Verdict }
 import ./places { Places }
 import ./rules { Read }
+import ./strays { Strays }
 import ./stretch { Stretch }
 import ./tagging { Tagged }
 
@@ -15,22 +16,15 @@ pub type Batch {
   pub readonly read1: Stretch,
   pub readonly read2: Stretch?,
   pub readonly counts: Counts,
-  pub readonly swaps: List<Pair>,
+  pub readonly swapped_barcodes: List<Pair>,  // the barcodes that each swap matched
   pub readonly strays: Strays,
 }
   claim if @read2 is some(second) { rules.are_paired(@read1.reads, second.reads) }
   // A pair is counted once.
   claim @counts.describes(@read1.reads)
   claim every pair: Pair {
-    @swaps.count(each => each == pair) == swaps_in(@read1.reads, pair)
+    @swapped_barcodes.count(each => each == pair) == swaps_in(@read1.reads, pair)
   }
-
-// The tags of reads that didn't match a sample, as FIRST+SECOND, one read's after another.
-pub data Strays {
-  unknown: List<u8> = [],  // Ties are among these.
-  unknown_or_rescued: List<u8> = [],
-  swapped: List<u8> = [],
-}
 
 pub spec fn swaps_in(reads: [Read], pair: Pair) -> Int {
   reads.count(each => each.verdict == :swap(pair))
@@ -177,8 +171,8 @@ fn counted(
     and every at, each in read1.reads { each.has_tags == tags.has_tags[at] }
   claim result.read1 == read1 and result.read2 == read2
 
-  (counts, swaps, strays) = count_up(classifier, tags, read1.verdicts, read1.reads)
-  Batch { read1, read2, counts, swaps, strays }
+  (counts, swapped_barcodes, strays) = count_up(classifier, tags, read1.verdicts, read1.reads)
+  Batch { read1, read2, counts, swapped_barcodes, strays }
 }
 
 // The reads are those of the chunks, mates agree, and each read or pair is judged by its own tags.
@@ -254,7 +248,7 @@ pub proof fn reads_without_tags_are_untagged(
   }
 }
 
-// Returns the counts, the swaps and the stray tags.
+// Returns the counts, the swapped barcodes and the strays.
 fn count_up(
   classifier: Classifier,
   tags: Tagged,
@@ -271,8 +265,8 @@ fn count_up(
   }
 
   var counts = Counts(classifier.sample_count())
-  var swaps = List<Pair>()
-  var strays = Strays {}
+  var swapped_barcodes = List<Pair>()
+  var strays = Strays(classifier.key_format())
   for at, verdict in verdicts {
     invariant counts.describes(reads[..at])
 
@@ -282,27 +276,20 @@ fn count_up(
       :rescued(sample) => {
         counts.by_sample[sample] += 1
         counts.rescued[sample] += 1
-        add_tags(edit strays.unknown_or_rescued, classifier, tags, at)
+        strays.add(:rescued, tags, at)
       }
       :swap(pair) => {
         counts.swapped += 1
-        swaps.push(pair)
-        add_tags(edit strays.swapped, classifier, tags, at)
+        swapped_barcodes.push(pair)
+        strays.add(:swap, tags, at)
       }
       :unknown if not tags.has_tags[at] => counts.untagged += 1
       :tie | :unknown => {
         if verdict is :tie { counts.tied += 1 } else { counts.unknown += 1 }
-        add_tags(edit strays.unknown, classifier, tags, at)
-        add_tags(edit strays.unknown_or_rescued, classifier, tags, at)
+        strays.add(:unknown, tags, at)
       }
     }
   }
 
-  (counts, swaps, strays)
-}
-
-fn add_tags(edit list: List<u8>, classifier: Classifier, tags: Tagged, at: Size) {
-  format = classifier.key_format()
-  first = tags.first.chunk(at, format.first_length)
-  format.add_key(edit list, first, tags.second.chunk(at, format.second_length))
+  (counts, swapped_barcodes, strays)
 }

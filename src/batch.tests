@@ -4,6 +4,10 @@ import ./sheet
 
 fn read_with(tags: Str) -> Text { "@r:{tags}\nACGT\n+\nIIII\n" }
 
+fn Batch.stray_tags(self, kinds: [strays.Kind]) -> List<Text> {
+  @strays.keys_where(kind => kinds.has(kind)).map(key => key.bytes.utf8_lossy())
+}
+
 test "each read goes to one pile, and is counted once" {
   plate = sheet.parse("sample,barcode1,barcode2\na,AAAA,CCC\nb,AATT,GGG")
   reads =
@@ -16,8 +20,9 @@ test "each read goes to one pile, and is counted once" {
   expect heaps.deal(sorted.read1.bytes, sorted.read1.records, sorted.read1.verdicts) == []
   expect heaps.finish().map(block => block.bytes.utf8_lossy())
     == [reads[2], reads[0] + reads[6], reads[1] + reads[3] + reads[4] + reads[5]]
-  expect sorted.swaps == [(0, 1)] and sorted.strays.unknown == "AAAT+CCCGGGG+CCC".bytes
-  expect sorted.strays.swapped == "AAAA+GGG".bytes
+  expect sorted.swapped_barcodes == [(0, 1)]
+    and sorted.stray_tags([:unknown]) == ["AAAT+CCC", "GGGG+CCC"]
+  expect sorted.stray_tags([:swap]) == ["AAAA+GGG"]
   expect sorted.counts
     == Counts { by_sample: [1, 2], rescued: [0, 0], swapped: 1, tied: 1, unknown: 1, untagged: 1 }
 }
@@ -42,8 +47,8 @@ test "a rescued read is counted for its sample, and not among the unknown tags" 
     read1: fastq.Chunk.of(reads.join("")),
   })
 
-  expect sorted.swaps == [(0, 1)] and sorted.strays.unknown == "GGGG+CCC".bytes
-  expect sorted.strays.unknown_or_rescued == "AATT+TTTAAAN+NNNGGGG+CCC".bytes
+  expect sorted.swapped_barcodes == [(0, 1)] and sorted.stray_tags([:unknown]) == ["GGGG+CCC"]
+  expect sorted.stray_tags([:unknown, :rescued]) == ["AATT+TTT", "AAAN+NNN", "GGGG+CCC"]
   expect sorted.counts
     == Counts { by_sample: [1, 2], rescued: [1, 1], swapped: 1, unknown: 1, untagged: 1 }
 }

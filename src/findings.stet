@@ -3,67 +3,47 @@ import ./batch { Batch, Counts, swaps_in }
 import ./classifier { Classifier }
 import ./pairing { Pair }
 import ./rules { Read }
-import ./tally { Tally }
+import ./strays { StrayTallies }
+import ./tally
 
 // This keeps a tally to a few megabytes, and its counts within 0.001% of the reads that it's given.
 const tally_capacity = 100_000
 
-pub data Findings {
-  counts: Counts,
-  swaps: Map<Pair, Int>,
-  swapped: Tally,  // the swaps again, by their tags as they were read
-  unknown: Tally,
-
-  // This would be the same as `unknown` until a read is rescued, so it's only kept from then on.
-  unknown_or_rescued: Tally? = none,
-}
-
-// What `unknown` would be if nothing had been rescued.
-pub fn Findings.unknown_before_rescue(self) -> read Tally {
-  if @unknown_or_rescued is some(both) { both } else { @unknown }
-}
+pub data Findings { counts: Counts, swaps_by_barcodes: Map<Pair, Int>, tallies: StrayTallies }
 
 pub spec fn Findings.describes(self, reads: [Read]) -> Bool {
-  @counts.describes(reads)
-    and every pair: Pair { (@swaps.get(pair) else 0) == swaps_in(reads, pair) }
+  @counts.describes(reads) and every pair: Pair {
+    (@swaps_by_barcodes.get(pair) else 0) == swaps_in(reads, pair)
+  }
 }
 
 pub fn Findings.new(classifier: Classifier, capacity: tally.Capacity = tally_capacity) -> Findings {
   claim result.describes([])
 
-  key_size = classifier.key_format().key_size()
   Findings {
     counts: Counts(classifier.sample_count()),
-    swaps: Map(),
-    swapped: Tally(capacity, key_size),
-    unknown: Tally(capacity, key_size),
+    swaps_by_barcodes: Map(),
+    tallies: StrayTallies(classifier.key_format(), capacity),
   }
 }
 
-// Tags are added one at a time and in order, so the tally doesn't depend on where chunks end.
 pub fn Findings.add(edit self, sorted: Batch) {
   claim @counts.is_sum_of(old @counts, sorted.counts)
   claim every pair: Pair {
-    (@swaps.get(pair) else 0)
-      == ((old @swaps).get(pair) else 0) + swaps_in(sorted.read1.reads, pair)
+    (@swaps_by_barcodes.get(pair) else 0)
+      == ((old @swaps_by_barcodes).get(pair) else 0) + swaps_in(sorted.read1.reads, pair)
   }
 
   @counts.add(sorted.counts)
-  for at, swapped in sorted.swaps {
+  for at, barcodes in sorted.swapped_barcodes {
     invariant every pair: Pair {
-      (@swaps.get(pair) else 0)
-        == ((old @swaps).get(pair) else 0) + sorted.swaps[..at].count(each => each == pair)
+      (@swaps_by_barcodes.get(pair) else 0)
+        == ((old @swaps_by_barcodes).get(pair) else 0)
+          + sorted.swapped_barcodes[..at].count(each => each == pair)
     }
 
-    @swaps.get_or_insert(swapped, 0) += 1
+    @swaps_by_barcodes.get_or_insert(barcodes, 0) += 1
   }
 
-  strays = sorted.strays
-  @swapped.add_all(strays.swapped)
-  if @unknown_or_rescued is none and sorted.counts.rescued.sum() > 0 {
-    @unknown_or_rescued = copy @unknown
-  }
-
-  @unknown.add_all(strays.unknown)
-  if edit @unknown_or_rescued is some(both) { both.add_all(strays.unknown_or_rescued) }
+  @tallies.add(sorted.strays)
 }

@@ -146,7 +146,7 @@ test "every read lands where the plain version puts it" (
 
   expect found.counts.total() == read_count and found.counts.rescued.sum() == rescued
   expect found.counts.swapped == places.count(place => place is :swap)
-  expect found.swaps.values().sum() == found.counts.swapped
+  expect found.swaps_by_barcodes.values().sum() == found.counts.swapped
 }
 
 fn small_sizes(chunk_bytes: Size) -> Sizes {

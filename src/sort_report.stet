@@ -79,9 +79,9 @@ fn backward_barcodes(plate: Sheet, classifier: Classifier, findings: Findings) -
 }
 
 fn swaps(plate: Sheet, classifier: Classifier, findings: Findings) -> Text {
-  if findings.swaps.is_empty() { return "" }
+  if findings.swaps_by_barcodes.is_empty() { return "" }
   total = findings.counts.total()
-  frequent = findings.swaps.entry_list().sorted_by(entry => (-entry.value, entry.key))
+  frequent = findings.swaps_by_barcodes.entry_list().sorted_by(entry => (-entry.value, entry.key))
   rows = frequent.first_items(listed).map(entry => {
     first = classifier.first.barcodes[entry.key.0]
     second = classifier.second.barcodes[entry.key.1]
@@ -94,13 +94,13 @@ fn swaps(plate: Sheet, classifier: Classifier, findings: Findings) -> Text {
 
 fn unknown_tags(plate: Sheet, classifier: Classifier, findings: Findings) -> Text {
   total = findings.counts.total()
-  rows = findings.unknown.most_frequent(listed).map(((key, count)) => {
+  rows = findings.tallies.unknown_tags.most_frequent(listed).map(((key, count)) => {
     meanings = Side.all.map(side => meaning(plate, classifier, key, side))
     counted("  {key.utf8_lossy()}", count, total) + [meanings.join(" + ")]
   })
 
   if rows.is_empty() { return "" }
-  shortfall = findings.unknown.max_shortfall
+  shortfall = findings.tallies.unknown_tags.max_shortfall
   caveat = if shortfall == 0 {
     ""
   } else {

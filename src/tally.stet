@@ -44,16 +44,16 @@ fn Tally.slot_of(self, key: [u8], hash: u32) -> Size {
 
 fn Tally.home_of(self, hash: u32) -> Size { (Int(hash) * @slots.size) >> 32 }
 
-fn hash_of(key: [u8]) -> u32 { crc.crc32c(0, key) }
+pub fn hash_of(key: [u8]) -> u32 { crc.crc32c(0, key) }
 
-// Adds each key in turn. Hashing them all first lets their slots be fetched early.
-pub fn Tally.add_all(edit self, keys: [u8]) {
-  require keys.size % @key_size == 0
+// A tally is filled by one core at a time, so its keys are hashed beforehand, by any core.
+pub data HashedKey { bytes: [u8], hash: u32 }
 
-  hashes = List.filled_by(keys.size / @key_size, at => hash_of(keys.chunk(at, @key_size)))
-  for at, hash in hashes {
-    if hashes.get(at + 8) is some(later) { @slots.prefetch(@home_of(later)) }
-    @add(keys.chunk(at, @key_size), hash)
+// Adds each key in turn, and fetches the slots of later ones meanwhile.
+pub fn Tally.add_all(edit self, keys: [HashedKey]) {
+  for at, key in keys {
+    if keys.get(at + 8) is some(later) { @slots.prefetch(@home_of(later.hash)) }
+    @add(key.bytes, key.hash)
   }
 }
 
