@@ -96,6 +96,12 @@ pub const slack = 1024
 pub spec fn Chunker.held(self) -> [u8] { @pending.text() }
 pub spec fn Chunker.position(self) -> Int { @pending.bytes_before }
 
+pub fn Chunker.is_at_start(self) -> Bool {
+  claim result == (@position() == 0 and @held().is_empty())
+
+  @pending.bytes_before == 0 and @pending.start == @pending.end
+}
+
 // Gets about `chunk_bytes` ready to cut. The source writes in a buffer from one place up to
 // another, and returns where it got to. If that's short of the limit, this returns false. It takes
 // `spare` for its buffer if it needs one.

@@ -79,63 +79,59 @@ fn read_into(edit reader: io.Reader, edit buffer: [u8], start: Size, limit: Size
   at
 }
 
-// Plain input goes straight to the cutter. Gzipped input reaches it as a feeder's segments.
-pub fn Input.start(
-  self,
+// How an input is read. If one program is writing both of a lane's pipes, either `may_stall` until
+// the other has been read.
+pub data Reading {
   chunk_bytes: fastq.ChunkSize,
   segment_bytes: splitter.SegmentSize,
-) -> (Cutter, Feeder?) fails Unreadable {
-  claim if succeeds { result.0.given().is_empty() }
+  may_stall: Bool = false,
+}
 
-  var reader = @reader()
-  if not starts_as_gzip(edit reader) {
-    return (
-      Cutter { source: :plain(reader, proof_only([])), chunker: Chunker(chunk_bytes, 0) },
-      none,
-    )
+// Returns the input's cutter, and its feeder if it needs one. A cutter only reads for itself if the
+// input is plain and can't stall. Of one that can, not even the first bytes are waited for here.
+// Keep the input until they're done, since dropping it closes its file.
+pub fn start_cutting(source: Input, reading: Reading) -> (Cutter, Feeder?) fails Unreadable {
+  claim if succeeds { result.0.given().is_empty() }
+  claim if reading.may_stall { succeeds }
+
+  var reader = source.reader()
+  if not reading.may_stall and format_of(edit reader) is :plain {
+    chunker = Chunker(reading.chunk_bytes, 0)
+    return (Cutter { source: :direct(reader, proof_only([])), chunker }, none)
   }
 
-  source = Source.gzipped(Expander())
-  cutter = Cutter { source, chunker: Chunker(chunk_bytes, deflate.window_bytes) }
-  (cutter, Feeder { reader, splitting: Splitter(segment_bytes), is_gzipped: true })
+  chunker = Chunker(reading.chunk_bytes, deflate.window_bytes)
+  cutter = Cutter { source: :relayed([], proof_only([])), chunker }
+  (cutter, Feeder(reader, reading.segment_bytes, reading.may_stall))
 }
 
 pub fn Input.is_stream(self) -> Bool { @when_opened?.kind is not some(:file) }
-
-// This reads nothing, and nor does its cutter. Whatever the input is, it comes from the feeder.
-pub fn Input.start_fed(
-  self,
-  chunk_bytes: fastq.ChunkSize,
-  segment_bytes: splitter.SegmentSize,
-) -> (Cutter, Feeder?) {
-  claim result.0.given().is_empty()
-
-  cutter = Cutter { source: :unknown, chunker: Chunker(chunk_bytes, deflate.window_bytes) }
-  (
-    cutter,
-    Feeder {
-      reader: @reader(),
-      splitting: Splitter(segment_bytes),
-      is_gzipped: none,
-      may_stall: true,
-    },
-  )
-}
 
 fn Input.reader(self) -> io.Reader {
   if @file is some(file) { file.reader() } else { io.stdin() }
 }
 
-fn starts_as_gzip(edit reader: io.Reader) -> Bool fails Unreadable {
+type Format = plain | gzip
+
+// Waits for the input's first two bytes, and leaves them to be read.
+fn format_of(edit reader: io.Reader) -> Format fails Unreadable {
   _ = reader.fill(2) catch e { fail unreadable(e) }
-  reader.buffered().starts_with(members.magic)
+  if reader.buffered().starts_with(members.magic) { :gzip } else { :plain }
 }
 
 pub type Feeder {
   reader: io.Reader,
   splitting: Splitter,
-  is_gzipped: Bool?,
-  may_stall: Bool = false,
+  may_stall: Bool,
+  format: Format? = none,  // none until the first feed
+}
+
+pub fn Feeder.new(
+  take reader: io.Reader,
+  segment_bytes: splitter.SegmentSize,
+  may_stall: Bool,
+) -> Feeder {
+  Feeder { reader, splitting: Splitter(segment_bytes), may_stall }
 }
 
 pub type Feed = segment(Segment) | text(List<u8>) | end | failed(Unreadable)
@@ -154,8 +150,8 @@ pub const gzip_weight = 4
 
 pub fn Feeder.next(edit self) -> Feed {
   {
-    if @is_gzipped is none { @is_gzipped = starts_as_gzip(edit @reader) }
-    if @is_gzipped == true { @next_segment() } else { @next_text() }
+    if @format is none { @format = format_of(edit @reader) }
+    if @format is some(:gzip) { @next_segment() } else { @next_text() }
   } catch e {
     :failed(e)
   }
@@ -208,18 +204,17 @@ fn read_until_stall(edit reader: io.Reader, edit bytes: List<u8>, size: Size) ->
   true
 }
 
-// A source that isn't gzipped ends with all that has been taken from it.
+// Where a cutter gets its bytes. Each `ProofOnly` is all that has been taken from that source.
 type Source =
-  | plain(io.Reader, ProofOnly<List<u8>>)
-  | gzipped(Expander)
-  | fed(List<u8>, ProofOnly<List<u8>>)  // It has what's left of the latest feed's text.
-  | unknown                             // The first feed will show whether it's gzipped.
+  | direct(io.Reader, ProofOnly<List<u8>>)  // the input itself
+  // what's left of a feeder's latest text, if any
+  | relayed(List<u8>, ProofOnly<List<u8>>)
+  | unpacked(Expander)  // a feeder's segments
 
 spec fn Source.given(self) -> [u8] {
   match self {
-    :plain(_, taken) | :fed(_, taken) => taken
-    :unknown => []
-    :gzipped(expanding) => expanding.output()
+    :direct(_, taken) | :relayed(_, taken) => taken
+    :unpacked(expanding) => expanding.output()
   }
 }
 
@@ -243,7 +238,7 @@ pub spec fn Cutter.given(self) -> [u8] { @source.given() }
 pub spec fn Cutter.is_all_checked(self) -> Bool { @source.is_all_checked() }
 
 spec fn Source.is_all_checked(self) -> Bool {
-  if self is :gzipped(expanding) { expanding.is_all_checked() }
+  if self is :unpacked(expanding) { expanding.is_all_checked() }
 }
 
 // Gets a chunk's worth ready to cut, if it can. `next_feed` returns none if the next isn't ready.
@@ -272,9 +267,9 @@ pub fn Cutter.fill(take self, edit spare: List<u8>, next_feed: fn() -> Feed?) ->
       continue
     }
 
-    if source is :plain(_, _) { break }
+    if source is :direct(_, _) { break }
     feed = next_feed() else return Cutter { source, chunker, supply: :waiting, in_chunks }
-    if not source.take_feed(feed) { break }
+    if not source.take_feed(feed, chunker.is_at_start()) { break }
   }
 
   Cutter { source, chunker, supply: :ended, in_chunks }
@@ -322,53 +317,50 @@ fn Source.fill(edit self, edit buffer: [u8], start: Size, limit: Size) -> Size f
   claim buffer[..start] == (old buffer)[..start]
   claim if succeeds { start <= result <= buffer.size }
   claim if succeeds { @given() == (old self).given() + buffer[start..result] }
-  claim if succeeds and result < limit and self is :gzipped(expanding) { expanding.is_drained() }
+  claim if succeeds and result < limit and self is :unpacked(expanding) { expanding.is_drained() }
 
   match edit self {
-    :plain(reader, taken) => {
+    :direct(reader, taken) => {
       end = read_into(edit reader, edit buffer, start, limit)
       taken = proof_only(taken + buffer[start..end])
       end
     }
-    :fed(text, taken) => {
+    :relayed(text, taken) => {
       size = min(text.size, limit - start)
       buffer[start..start + size].copy_from(text[..size])
       text.remove_range(0, size)
       taken = proof_only(taken + buffer[start..start + size])
       start + size
     }
-    :unknown => start
-    :gzipped(expanding) => expanding.fill(edit buffer, start, limit) catch problem {
+    :unpacked(expanding) => expanding.fill(edit buffer, start, limit) catch problem {
       fail Unreadable { reason: problem.message }
     }
   }
 }
 
 // Call this once `fill` has stopped short of its limit. It returns false at the input's end.
-fn Source.take_feed(edit self, take feed: Feed) -> Bool fails Unreadable {
-  proved require if self is :gzipped(expanding) { expanding.is_drained() }
+fn Source.take_feed(edit self, take feed: Feed, is_at_start: Bool) -> Bool fails Unreadable {
+  proved require if is_at_start { @given().is_empty() }
+  proved require if self is :unpacked(expanding) { expanding.is_drained() }
   claim if succeeds {
     @given() == (old self).given() and (result or @is_all_checked())
   }
 
   claim if succeeds { result == (feed is not :end) }
 
-  if self is :unknown {
-    self = if feed is :segment(_) { :gzipped(Expander()) } else { :fed([], proof_only([])) }
-  }
-
+  if feed is :segment(_) and is_at_start and self is :relayed(_, _) { self = :unpacked(Expander()) }
   match take feed {
     :segment(segment) => {
-      :gzipped(expanding) = edit self else panic("a feeder only gives one kind of feed")
+      :unpacked(expanding) = edit self else panic("a feeder only gives one kind of feed")
       expanding.join(segment)
     }
     :text(more) => {
-      :fed(text, _) = edit self else panic("a feeder only gives one kind of feed")
+      :relayed(text, _) = edit self else panic("a feeder only gives one kind of feed")
       text.append(more)
     }
     :failed(failure) => fail failure
     :end => {
-      if self is :gzipped(expanding) {
+      if self is :unpacked(expanding) {
         expanding.finish() catch problem { fail Unreadable { reason: problem.message } }
       }
 

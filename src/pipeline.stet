@@ -20,6 +20,9 @@ const max_workers = 8
 
 type Workers = Int where 1 <= it <= max_workers
 
+// This is several of a usual packer's blocks.
+const usual_segment_bytes = 256 << 10
+
 pub data Sizes {
   segment_bytes: splitter.SegmentSize,
   chunk_bytes: fastq.ChunkSize,
@@ -31,13 +34,36 @@ pub data Sizes {
 
 pub fn sizes_for(plate: Sheet, file_count: Size) -> Sizes {
   Sizes {
-    segment_bytes: 256 << 10,  // This is several of a usual packer's blocks.
-    chunk_bytes: 320 << 10,    // This fits in a core's cache, with room to spare.
+    segment_bytes: usual_segment_bytes,
+    chunk_bytes: 320 << 10,  // This fits in a core's cache, with room to spare.
     block_bytes: piles.block_size_for(file_count * plate.samples.size),
     max_open_files: output.spare_files(),
     bytes_per_sync: 32 << 20,
     workers: min(cores.count(), max_workers),
   }
+}
+
+// Returns how many threads take jobs, and how far each step may get ahead of the next.
+fn plan_work(sizes: Sizes, has_two_pipes: Bool) -> (Workers, schedule.Limits) {
+  // This is the read-ahead that README.md promises to a program that writes both pipes: 4 MB of
+  // plain reads, or 1 MB of gzip data.
+  claim if has_two_pipes and sizes.segment_bytes == usual_segment_bytes {
+    result.1.max_weight >= 4 << 20 and result.1.max_weight >= input.gzip_weight * (1 << 20)
+  }
+
+  // While one thread waits for one pipe, another has to read the other.
+  workers = if has_two_pipes { max(sizes.workers, 2) } else { sizes.workers }
+
+  // There's a segment ahead for each worker, and two to spare. Two workers just meet the promise.
+  segment_weight = input.gzip_weight * sizes.segment_bytes
+  limits = schedule.Limits {
+    max_weight: (workers + 2) * segment_weight,
+    low_weight: (workers / 2 + 1) * segment_weight,
+    max_chunks: 2 * workers,
+    bytes_per_sync: sizes.bytes_per_sync,
+  }
+
+  (workers, limits)
 }
 
 locked port Jobs = Schedule {
@@ -79,25 +105,21 @@ pub fn sort_reads(
   names.push(sheet.undecided_name)
   files = PileFiles.create(folder, names, mates is not none, sizes.max_open_files)
 
-  // One program may be writing both pipes. So while one is waited for, the other has to be read.
   has_two_pipes = reads.is_stream() and mates?.is_stream() == true
-  workers = if has_two_pipes { max(sizes.workers, 2) } else { sizes.workers }
-  (cutter, feeder) = start(reads, :read1, has_two_pipes, sizes)
+  reading = input.Reading {
+    chunk_bytes: sizes.chunk_bytes,
+    segment_bytes: sizes.segment_bytes,
+    may_stall: has_two_pipes,
+  }
+
+  (cutter, feeder) = start(reads, :read1, reading)
   var mates_cutter: Cutter? = none, mates_feeder: Feeder? = none
   if mates is some(source) {
-    (mates_cutter, mates_feeder) = start(source, :read2, has_two_pipes, sizes)
+    (mates_cutter, mates_feeder) = start(source, :read2, reading)
   }
 
   dealer = Dealer(classifier, mates is not none, sizes.block_bytes)
-
-  segment_weight = input.gzip_weight * sizes.segment_bytes
-  limits = schedule.Limits {
-    max_weight: (workers + 2) * segment_weight,
-    low_weight: (workers / 2 + 1) * segment_weight,
-    max_chunks: 2 * workers,
-    bytes_per_sync: sizes.bytes_per_sync,
-  }
-
+  (workers, limits) = plan_work(sizes, has_two_pipes)
   with Jobs = Schedule(feeder, mates_feeder, Lockstep(cutter, mates_cutter), dealer, limits) {
     cores.each(workers + 1, thread => {
       claim if succeeds { work never failed }
@@ -113,12 +135,8 @@ pub fn sort_reads(
   }
 }
 
-fn start(source: Input, mate: Mate, is_fed: Bool, sizes: Sizes) -> (Cutter, Feeder?) {
-  if is_fed {
-    return source.start_fed(sizes.chunk_bytes, sizes.segment_bytes)
-  }
-
-  source.start(sizes.chunk_bytes, sizes.segment_bytes) catch e { fail Fault.unreadable(mate, e) }
+fn start(source: Input, mate: Mate, reading: input.Reading) -> (Cutter, Feeder?) {
+  input.start_cutting(source, reading) catch e { fail Fault.unreadable(mate, e) }
 }
 
 spec fn are_written(blocks: Blocks) -> Bool {
