@@ -1,9 +1,11 @@
 // Cuts a lane's one or two files into chunks, so that mates are in chunks of the same number.
 //
 // Neither file gets more than a chunk ahead of the other, however long their reads are.
+import ./cutting { Cutter, Stock }
 import ./fastq { Chunk, Mate }
 import ./faults { Fault }
-import ./input { Cutter, Feed, Stock }
+import ./feeding { Feed }
+import ./input
 
 // If one has fewer reads, it's either its file's last or is damaged.
 pub data Chunks { read1: Chunk, read2: Chunk? = none }

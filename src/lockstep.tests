@@ -6,8 +6,8 @@ fn cut_up(reads: Str, mates: Str, chunk_bytes: Size) -> List<(Text, Text)> {
   io.save("1", reads)
   io.save("2", mates)
   (first, second) = (input.open("1"), input.open("2"))
-  reading = input.Reading { chunk_bytes, segment_bytes: 1 }
-  var both = Lockstep(input.start_cutting(first, reading).0, input.start_cutting(second, reading).0)
+  reading = cutting.Reading { chunk_bytes, segment_bytes: 1 }
+  var both = Lockstep(cutting.begin(first, reading).0, cutting.begin(second, reading).0)
   var texts = List<(Text, Text)>(), spares = List<List<u8>>()
   loop {
     match take both.next(edit spares, _ => none) {

@@ -5,6 +5,7 @@ import system
 import ./batch { Counts }
 import ./check_report
 import ./classifier { Classifier }
+import ./cutting
 import ./fastq { Mate }
 import ./faults { Fault }
 import ./input { Input }
@@ -63,7 +64,7 @@ SortOptions is cli.Cli {
 
 // Only the cutter can say that the input has ended, which it does once any gzip data has been
 // checked.
-claim never uses fastq.Chunker.finish except [input.Cutter.finish]
+claim never uses fastq.Chunker.finish except [cutting.Cutter.finish]
 
 const exit_unsafe: u8 = 1
 const exit_bad_input: u8 = 2

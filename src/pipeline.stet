@@ -2,11 +2,13 @@
 import cores
 import ./batch
 import ./classifier { Classifier }
+import ./cutting { Cutter, Reading }
 import ./dealing { Blocks, Dealer, Outcome }
 import ./fastq { Mate }
 import ./faults { Fault }
+import ./feeding { Feeder }
 import ./findings { Findings }
-import ./input { Cutter, Feeder, Input }
+import ./input { Input }
 import ./lockstep { Chunks, Lockstep }
 import ./output { PileFiles }
 import ./piles
@@ -48,14 +50,14 @@ fn plan_work(sizes: Sizes, has_two_pipes: Bool) -> (Workers, schedule.Limits) {
   // This is the read-ahead that README.md promises to a program that writes both pipes: 4 MB of
   // plain reads, or 1 MB of gzip data.
   claim if has_two_pipes and sizes.segment_bytes == usual_segment_bytes {
-    result.1.max_weight >= 4 << 20 and result.1.max_weight >= input.gzip_weight * (1 << 20)
+    result.1.max_weight >= 4 << 20 and result.1.max_weight >= feeding.gzip_weight * (1 << 20)
   }
 
   // While one thread waits for one pipe, another has to read the other.
   workers = if has_two_pipes { max(sizes.workers, 2) } else { sizes.workers }
 
   // There's a segment ahead for each worker, and two to spare. Two workers just meet the promise.
-  segment_weight = input.gzip_weight * sizes.segment_bytes
+  segment_weight = feeding.gzip_weight * sizes.segment_bytes
   limits = schedule.Limits {
     max_weight: (workers + 2) * segment_weight,
     low_weight: (workers / 2 + 1) * segment_weight,
@@ -106,7 +108,7 @@ pub fn sort_reads(
   files = PileFiles.create(folder, names, mates is not none, sizes.max_open_files)
 
   has_two_pipes = reads.is_stream() and mates?.is_stream() == true
-  reading = input.Reading {
+  reading = Reading {
     chunk_bytes: sizes.chunk_bytes,
     segment_bytes: sizes.segment_bytes,
     may_stall: has_two_pipes,
@@ -135,8 +137,8 @@ pub fn sort_reads(
   }
 }
 
-fn start(source: Input, mate: Mate, reading: input.Reading) -> (Cutter, Feeder?) {
-  input.start_cutting(source, reading) catch e { fail Fault.unreadable(mate, e) }
+fn start(source: Input, mate: Mate, reading: Reading) -> (Cutter, Feeder?) {
+  cutting.begin(source, reading) catch e { fail Fault.unreadable(mate, e) }
 }
 
 spec fn are_written(blocks: Blocks) -> Bool {

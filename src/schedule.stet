@@ -13,8 +13,8 @@ import tasks
 import ./dealing { Dealer, Outcome }
 import ./fastq { Mate }
 import ./faults { Fault }
+import ./feeding { Feed, Feeder }
 import ./in_order { InOrder }
-import ./input { Feed, Feeder }
 import ./lockstep { Chunks, Cut, Lockstep }
 
 pub type Job =
