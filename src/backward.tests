@@ -1,22 +1,24 @@
 import random
 import ./batch
 import ./fastq
+import ./fixtures { reads_with, repeated_reads, sheet_with }
 import ./lockstep { Chunks }
 import ./sharing { Tolerance }
 
-// The reverse of b's second barcode is one letter from a's, and c and d have the same pair.
-const rows = "a,AAACC,ACCCG\nb,CGCTA,TCCCA\nc,GTGAG,GGATT\nd,GTGAG,GGATT"
-
+// The reverse of s1's second barcode is one letter from s0's, and s2 and s3 have the same barcodes.
 fn suspects(reads: [(Str, Int)]) -> List<Suspect> {
-  plate = sheet.parse("sample,barcode1,barcode2\n{rows}")
-  text = reads.map(((tags, count)) => "@r:{tags}\n\n+\n\n".repeat(count)).join("")
-  suspects_in(plate, Tolerance { first: 1, second: 1 }, text)
+  plate = sheet_with("AAACC+ACCCG CGCTA+TCCCA GTGAG+GGATT GTGAG+GGATT")
+  suspects_in(plate, Tolerance { first: 1, second: 1 }, repeated_reads(reads))
+}
+
+fn judged(classifier: Classifier, text: Str) -> batch.Batch {
+  batch.judge(classifier, none, Chunks { read1: fastq.Chunk.of(text) })
 }
 
 fn suspects_in(plate: Sheet, tolerance: Tolerance, text: Str) -> List<Suspect> {
   classifier = Classifier(plate, tolerance)
   var run = Findings(classifier)
-  run.add(batch.judge(classifier, none, Chunks { read1: fastq.Chunk.of(text) }))
+  run.add(judged(classifier, text))
   find_suspects(plate, classifier, run)
 }
 
@@ -76,21 +78,19 @@ test "the report gives the mend, and just the reads that it would bring the samp
 ) {
   // However they're flipped, these barcodes are at least eight letters apart.
   (real_first, real_second) = ("TTAATGGCGGGA", "GGGGCAGTGATG")
-  with_others = "sample,barcode1,barcode2\nother,CCGTTGCCAACC,TAGAGCATAGTA\n"
-  mended = sheet.parse("{with_others}own,{real_first},{real_second}")
-  entered = sheet.parse("{with_others}own,{first.apply(real_first)},{second.apply(real_second)}")
+  other = "CCGTTGCCAACC+TAGAGCATAGTA"
+  mended = sheet_with("{other} {real_first}+{real_second}")
+  entered = sheet_with("{other} {first.apply(real_first)}+{second.apply(real_second)}")
 
   var rng = random.new(seed), text = ""
   for _ in 0..rng.below(100) {
     source = mended.samples[rng.below(2)]
     tags = [source.first, source.second].map(letters => misread(edit rng, letters, rng.below(4)))
-    text.add("@r:{tags.join("+")}\n\n+\n\n")
+    text.add(reads_with(tags.join("+")))
   }
 
   tolerance = Tolerance { first: allowed, second: allowed }
-  gained = batch.judge(Classifier(mended, tolerance), none, Chunks {
-    read1: fastq.Chunk.of(text),
-  }).counts.by_sample[1]
+  gained = judged(Classifier(mended, tolerance), text).counts.by_sample[1]
 
   is_backward = first is not :as_entered or second is not :as_entered
   expect suspects_in(entered, tolerance, text)
@@ -98,8 +98,8 @@ test "the report gives the mend, and just the reads that it would bring the samp
 }
 
 test "a flip that fits exactly comes before one that's only near a larger sample's reads" {
-  plate = sheet.parse("sample,barcode1,barcode2\nlarge,AAACC,ACCCG\nsmall,AAACC,TGGGA")
-  text = "@r:AAACC+CGGGT\n\n+\n\n".repeat(50) + "@r:AAACC+TCCCA\n\n+\n\n".repeat(20)
+  plate = sheet_with("AAACC+ACCCG AAACC+TGGGA")
+  text = repeated_reads([("AAACC+CGGGT", 50), ("AAACC+TCCCA", 20)])
   expect suspects_in(plate, Tolerance { first: 1, second: 1 }, text)
     == only(0, :as_entered, :reverse_complement, 50) + only(1, :as_entered, :reverse_complement, 20)
 }
@@ -127,14 +127,13 @@ fn any_tag(edit rng: random.Rng, entered: Str) -> Text {
 // The samples may clash, as with --force. Their reads may be flipped, swapped and misread.
 fn any_lane(seed: Int) -> Lane {
   var rng = random.new(seed), firsts = List<Text>(), seconds = List<Text>()
-  var text = "sample,barcode1,barcode2\n"
   lengths = (5 + rng.below(3), 5 + rng.below(3))
-  for at in 0..1 + rng.below(5) {
+  for _ in 0..1 + rng.below(5) {
     firsts.push(any_barcode(edit rng, firsts, lengths.0))
     seconds.push(any_barcode(edit rng, seconds, lengths.1))
-    text.add("s{at},{firsts[at]},{seconds[at]}\n")
   }
 
+  plate = sheet_with(List.filled_by(firsts.size, at => "{firsts[at]}+{seconds[at]}").join(" "))
   var tags = List<(Text, Text)>()
   for _ in 0..rng.below(25) {
     source = rng.below(firsts.size)
@@ -147,7 +146,7 @@ fn any_lane(seed: Int) -> Lane {
   tolerance = Tolerance { first: u8(rng.below(3)), second: u8(rng.below(3)) }
 
   // The reads with no tags put 1% of an average sample's share on either side of ten.
-  Lane { plate: sheet.parse(text), tolerance, tags, untagged: rng.below(2000) * firsts.size }
+  Lane { plate, tolerance, tags, untagged: rng.below(2000) * firsts.size }
 }
 
 fn Lane.suspects(self, rescue: Side?, capacity: u8, chunk_reads: Size) -> List<Suspect> {
@@ -155,8 +154,8 @@ fn Lane.suspects(self, rescue: Side?, capacity: u8, chunk_reads: Size) -> List<S
   var run = Findings(classifier, capacity)
   run.counts.untagged = @untagged
   for part in @tags.chunks(chunk_reads) {
-    text = part.map(tags => "@r:{tags.0}+{tags.1}\n\n+\n\n").join("")
-    run.add(batch.judge(classifier, none, Chunks { read1: fastq.Chunk.of(text) }))
+    text = part.map(tags => reads_with("{tags.0}+{tags.1}")).join("")
+    run.add(judged(classifier, text))
   }
 
   find_suspects(@plate, classifier, run)
@@ -178,9 +177,8 @@ fn is_within(tag: Str, letters: Str, tolerance: Int) -> Bool {
 
 // Every flip that the rules allow to be reported, from a look at each read in turn.
 fn Lane.plain_suspects(self) -> List<Suspect> {
-  text = @tags.map(tags => "@r:{tags.0}+{tags.1}\n\n+\n\n").join("")
-  chunks = Chunks { read1: fastq.Chunk.of(text) }
-  verdicts = batch.judge(Classifier(@plate, @tolerance), none, chunks).read1.verdicts
+  text = @tags.map(tags => reads_with("{tags.0}+{tags.1}")).join("")
+  verdicts = judged(Classifier(@plate, @tolerance), text).read1.verdicts
   share = (@tags.size + @untagged) / @plate.samples.size
   var allowed = List<Suspect>()
   for sample, entered in @plate.samples {

@@ -1,17 +1,15 @@
+import ./fixtures { reads_with, sheet_with }
 import ./piles
 import ./sharing { Tolerance }
-import ./sheet
-
-fn read_with(tags: Str) -> Text { "@r:{tags}\nACGT\n+\nIIII\n" }
 
 fn Batch.stray_tags(self, kinds: [strays.Kind]) -> List<Text> {
   @strays.keys_where(kind => kinds.has(kind)).map(key => key.bytes.utf8_lossy())
 }
 
 test "each read goes to one pile, and is counted once" {
-  plate = sheet.parse("sample,barcode1,barcode2\na,AAAA,CCC\nb,AATT,GGG")
+  plate = sheet_with("AAAA+CCC AATT+GGG")
   reads =
-    ["AATT+GGG", "AAAA+GGG", "AAAA+CCN", "AAAT+CCC", "GGGG+CCC", "7", "CATT+GGG"].map(read_with)
+    ["AATT+GGG", "AAAA+GGG", "AAAA+CCN", "AAAT+CCC", "GGGG+CCC", "7", "CATT+GGG"].map(reads_with)
   sorted = judge(Classifier(plate, Tolerance { first: 1, second: 1 }), none, Chunks {
     read1: fastq.Chunk.of(reads.join("")),
   })
@@ -28,7 +26,7 @@ test "each read goes to one pile, and is counted once" {
 }
 
 test "a pair has one verdict, from read 1's header, and is counted once" {
-  plate = sheet.parse("sample,barcode1,barcode2\na,AAAA,CCC\nb,AATT,GGG")
+  plate = sheet_with("AAAA+CCC AATT+GGG")
   chunks = Chunks {
     read1: Chunk.of("@p :AATT+GGG\nA\n+\nI\n@q\nA\n+\nI\n"),
     read2: Chunk.of("@p\nCC\n+\nII\n@q :AAAA+CCC\nCC\n+\nII\n"),
@@ -41,8 +39,8 @@ test "a pair has one verdict, from read 1's header, and is counted once" {
 }
 
 test "a rescued read is counted for its sample, and not among the unknown tags" {
-  plate = sheet.parse("sample,barcode1,barcode2\na,AAAA,CCC\nb,AATT,GGG")
-  reads = ["AATT+TTT", "AATT+GGG", "AAAN+", "AAAA+GGG", "GGGG+CCC", "AATT"].map(read_with)
+  plate = sheet_with("AAAA+CCC AATT+GGG")
+  reads = ["AATT+TTT", "AATT+GGG", "AAAN+", "AAAA+GGG", "GGGG+CCC", "AATT"].map(reads_with)
   sorted = judge(Classifier(plate, Tolerance { first: 1, second: 1 }, :first), none, Chunks {
     read1: fastq.Chunk.of(reads.join("")),
   })

@@ -1,18 +1,18 @@
 import sim
 import tasks
 import ./fastq { Chunk, Chunker }
+import ./fixtures { record, sheet_with }
 import ./lockstep { Chunks }
 import ./sharing { Tolerance }
-import ./sheet
 
-const record = "@r:A+C\n\n+\n\n"
+const one_read = record("r:A+C", "")
 
 // An input of two records has a chunk for each, and an empty last one.
 fn three_chunks() -> List<Chunk> {
-  var chunker = Chunker(record.size, 0), spare = List<u8>(), chunks = List<Chunk>()
+  var chunker = Chunker(one_read.size, 0), spare = List<u8>(), chunks = List<Chunk>()
   for _ in 0..2 {
     _ = chunker.fill(edit spare, (edit buffer, start, limit) => {
-      buffer[start..limit].copy_from(record)
+      buffer[start..limit].copy_from(one_read)
       limit
     })
 
@@ -24,7 +24,7 @@ fn three_chunks() -> List<Chunk> {
 
 // Deals some of those chunks, and returns how many reads were counted.
 fn deal_in(order: [Size]) -> Int {
-  plate = sheet.parse("sample,barcode1,barcode2\na,A,C")
+  plate = sheet_with("A+C")
   sorter = Classifier(plate, Tolerance { first: 0, second: 0 })
   var dealer = Dealer(sorter, false, 16)
   for at in order {

@@ -1,8 +1,8 @@
 // Compares the whole of unpacking with the standard library's, which shares no code with it.
 import codec
 import random
+import ./gzip_helpers { Unpacked, any_content, gzipped, plain_unpack, unpack_segments }
 import ./members { Segment }
-import ./samples { Unpacked, any_content, gzipped, plain_unpack }
 
 // Cuts the data anywhere, and guesses at random that blocks start there.
 fn unpack(packed: [u8], piece_size: Size, step: Size) -> Unpacked {
@@ -13,7 +13,7 @@ fn unpack(packed: [u8], piece_size: Size, step: Size) -> Unpacked {
     segments.push(Segment(packed[start..min(at + piece_size, packed.size)], guess))
   }
 
-  samples.unpack_segments(segments, step)
+  unpack_segments(segments, step)
 }
 
 // Gives a member some of the header's optional fields.

@@ -4,7 +4,8 @@ import server/scenarios {
   write_file,
 }
 import sim
-import ./samples { gzipped }
+import ./fixtures { reads_with, record, repeated_reads }
+import ./gzip_helpers { gzipped }
 
 const plants = """
   sample,barcode1,barcode2
@@ -101,10 +102,6 @@ test "a sheet that's missing or wrong is refused" with scenarios {
   })
 }
 
-fn reads_with(tags: Str) -> Text {
-  tags.words().map(each => "@r 1:N:0:{each}\nACGT\n+\nIIII\n").join("")
-}
-
 test "sort writes the reads by sample, and a report" with scenarios {
   with_sheet(plants, () => {
     write_file(
@@ -146,15 +143,14 @@ test "sort writes the reads by sample, and a report" with scenarios {
 // No two of these numbers are the same, so none can be printed in another's place.
 test "the report has each count on its own line" with scenarios {
   with_sheet("sample,barcode1,barcode2\nrice,AAAA,CCC\nsoy,AATT,GGG\n", () => {
-    kinds = [
-      ("AAAA+CCC ", 7),
-      ("AATT+GGG ", 6),
-      ("AAAA+GGG ", 2),
-      ("AAAT+CCC ", 3),
-      ("GGGG+CCC ", 4),
-      ("1 ", 5),
-    ]
-    input = reads_with(kinds.map(((tags, count)) => tags.repeat(count)).join(""))
+    input = repeated_reads([
+      ("AAAA+CCC", 7),
+      ("AATT+GGG", 6),
+      ("AAAA+GGG", 2),
+      ("AAAT+CCC", 3),
+      ("GGGG+CCC", 4),
+      ("1", 5),
+    ])
     expect run_command("sort sheet.csv - -o run -m 1 --force", input: input).stdout == """
       Misread letters allowed: 1 in barcode1, 1 in barcode2
       Warning: barcode1 AAAA (rice) and AATT (soy) are only 2 letters apart
@@ -373,7 +369,7 @@ test "an empty pipe isn't a success" with scenarios {
 
 test "a lane with no tags is refused, but one read with unknown tags is enough" with scenarios {
   with_sheet(rice_and_maize, () => {
-    untagged = [1, 2].map(n => "@V300012345L1C001R001000000{n}/1\nACGT\n+\nFFFF\n").join("")
+    untagged = [1, 2].map(n => record("V300012345L1C001R001000000{n}/1")).join("")
     write_file("in.fq", untagged)
     expect run_command("sort sheet.csv in.fq --out run --force") == refused(2, "in.fq: {no_tags}")
     expect read_file("run/sorted/undecided.fastq") is none
@@ -403,15 +399,15 @@ test "a lane with no tags is refused, but one read with unknown tags is enough" 
   })
 }
 
-table Header    | text: Str                              | has_tags: Bool {
-  name_only     | "@V300012345L1C001R001/1"              | false
-  sample_number | "@r 1:N:0:5"                           | false
-  one_tag       | "@r 1:N:0:ATCACGTT"                    | false
-  empty_tags    | "@A00123:456:HXYZ2DSX5:1:1101 1:N:0:+" | false
-  one_empty_tag | "@r 1:N:0:ATCACGTT+"                   | true
-  known         | "@r 1:N:0:ATCACGTT+AGGCTATA"           | true
-  swapped       | "@r 1:N:0:ATCACGTT+GCCTCTAT"           | true
-  unreadable    | "@r 1:N:0:NNNNNNNN+NNNNNNNN"           | true
+table Header    | text: Str                             | has_tags: Bool {
+  name_only     | "V300012345L1C001R001/1"              | false
+  sample_number | "r 1:N:0:5"                           | false
+  one_tag       | "r 1:N:0:ATCACGTT"                    | false
+  empty_tags    | "A00123:456:HXYZ2DSX5:1:1101 1:N:0:+" | false
+  one_empty_tag | "r 1:N:0:ATCACGTT+"                   | true
+  known         | "r 1:N:0:ATCACGTT+AGGCTATA"           | true
+  swapped       | "r 1:N:0:ATCACGTT+GCCTCTAT"           | true
+  unreadable    | "r 1:N:0:NNNNNNNN+NNNNNNNN"           | true
 }
 
 type Headers = List<Header> where it.size <= 3
@@ -425,7 +421,7 @@ test "a run leaves results exactly when nothing is damaged and some read has tag
   is_forced: Bool,
 ) with scenarios {
   with_sheet(rice_and_maize, () => {
-    reads = headers.map(header => "{header.text}\nACGT\n+\nIIII\n")
+    reads = headers.map(header => record(header.text))
     last: Text = match ending {
       :whole => ""
       :blank_lines => "\n \n"
@@ -538,10 +534,6 @@ fn maize_and_rice(folder: Str) -> Text? {
   (try read_file("{folder}/maize.fastq")) + try read_file("{folder}/rice.fastq")
 }
 
-fn record(header: Str, letters: Str) -> Text {
-  "@{header}\n{letters}\n+\n{"ABCDEFGHI".repeat(3).first_bytes(letters.size)}\n"
-}
-
 test "tags inside reads are judged in place of the headers', and cut out of a sample's reads"
     with scenarios {
   with_sheet("sample,barcode1,barcode2\nrice,ATCACGTT,AGGCTA\nmaize,CGATGTAC,GCCTCT\n", () => {
@@ -628,7 +620,7 @@ test "mates are sorted together, by read 1's header" with scenarios {
       ("p6 1:N:0:ATCACGTT+", "p6 2:N:0:ATCACGTT+"),
       ("p7/1", "p7/2 2:N:0:CGATGTAC+GCCTCTAT"),
     ]
-    reads = headers.map(pair => record(pair.0, "ACGT"))
+    reads = headers.map(pair => record(pair.0))
     mates = headers.map(pair => record(pair.1, "TTGGCC"))
     write_file("r1.fq", reads.join(""))
     write_file("r2.fq", mates.join(""))
@@ -665,7 +657,7 @@ test "mates are sorted together, by read 1's header" with scenarios {
 }
 
 fn rice_reads(mate: Int, numbers: [Int]) -> Text {
-  numbers.map(n => record("p{n} {mate}:N:0:ATCACGTT+AGGCTATA", "ACGT")).join("")
+  numbers.map(n => record("p{n} {mate}:N:0:ATCACGTT+AGGCTATA")).join("")
 }
 
 test "files that are out of step leave no results" with scenarios {
@@ -687,8 +679,8 @@ test "files that are out of step leave no results" with scenarios {
 test "a final /1 or /2 is left out when mates' tags are compared" with scenarios {
   with_sheet(rice_and_maize, () => {
     (rice, maize) = ("ATCACGTT+AGGCTATA", "CGATGTAC+GCCTCTAT")
-    reads = [record("p1:{rice}/1", "ACGT"), record("p2:{maize}/1", "ACGT")]
-    mates = [record("p1:{rice}/2", "ACGT"), record("p2:{maize}/2", "ACGT")]
+    reads = [record("p1:{rice}/1"), record("p2:{maize}/1")]
+    mates = [record("p1:{rice}/2"), record("p2:{maize}/2")]
     write_file("r1.fq", reads.join(""))
     write_file("r2.fq", mates.join(""))
     expect run_command("sort sheet.csv r1.fq --mates r2.fq --out run") == CommandResult {
@@ -714,8 +706,8 @@ test "a final /1 or /2 is left out when mates' tags are compared" with scenarios
     expect both_files("run/sorted/maize") == pairs_of(reads, mates, [2])
 
     (own, other) = ("p2 1:N:0:{maize}/1", "p2 2:N:0:CGATGTAC+GCCTCTAA/2")
-    write_file("r1.fq", record("p1 1:N:0:{rice}/1", "ACGT") + record(own, "ACGT"))
-    write_file("r2.fq", record("p1 2:N:0:{rice}/2", "ACGT") + record(other, "ACGT"))
+    write_file("r1.fq", record("p1 1:N:0:{rice}/1") + record(own))
+    write_file("r2.fq", record("p1 2:N:0:{rice}/2") + record(other))
     reason = "r1.fq has \"@{own}\", but r2.fq has \"@{other}\""
     expect run_command("sort sheet.csv r1.fq --mates r2.fq --out other")
       == refused(2, "the files are out of step at pair 2: {reason}")
@@ -879,8 +871,7 @@ test "one good tag rescues a read, however badly the other was read" with scenar
     rice = reads_with("ATCACGTT+AGGCTATA ATCACGTT+GGGGGGGG")
     dark = reads_with("CGATGTAN+NNNNNNNN")
     more_rice = reads_with("ATCACGTT+ atcacgta+AGGCTAGG")
-    lost =
-      reads_with("ATCACGNN+AGGCTATA ATCACGNN+AGGCTATA GGGGGGGG+GGGGGGGG") + record("r9", "ACGT")
+    lost = reads_with("ATCACGNN+AGGCTATA ATCACGNN+AGGCTATA GGGGGGGG+GGGGGGGG") + record("r9")
     maize = reads_with("CGATGTAC+GCCTCTAT")
     write_file("in.fq", rice + dark + more_rice + lost + maize)
     expect run_command("sort sheet.csv in.fq --rescue barcode1 --out run") == CommandResult {
@@ -1072,7 +1063,7 @@ test "a backward barcode is reported whether its reads stay undecided or are res
 
 // Sorts so many reads with each pair of tags, and returns the report.
 fn report_on(reads: [(Str, Int)], options: Str) -> Text {
-  write_file("in.fq", reads.map(((tags, count)) => reads_with(tags).repeat(count)).join(""))
+  write_file("in.fq", repeated_reads(reads))
   outcome = run_command("sort sheet.csv in.fq {options}")
   expect outcome.exit_code == 0
   outcome.stdout

@@ -1,7 +1,7 @@
-import ./sheet
+import ./fixtures { sheet_with }
 
 fn match_in_three(tag: Str, tolerance: u8) -> Match {
-  plate = sheet.parse("sample,barcode1,barcode2\na,AAAA,A\nb,AACC,A\nc,GGGG,A")
+  plate = sheet_with("AAAA+A AACC+A GGGG+A")
   match_tag(Panel(plate, :first), tag, tolerance)
 }
 

@@ -1,7 +1,8 @@
+import ./fixtures { sheet_with }
+
+// Only the first column matters here.
 fn sheet_of(barcodes: Str) -> Sheet {
-  var text = "sample,barcode1,barcode2\n"
-  for i, each in barcodes.words().list() { text.add("s{i},{each},A\n") }
-  sheet.parse(text) catch e { panic("{e.message}") }
+  sheet_with(barcodes.words().map(each => "{each}+A").join(" "))
 }
 
 fn panel_of(barcodes: Str) -> Panel { Panel(sheet_of(barcodes), :first) }

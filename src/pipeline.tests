@@ -3,7 +3,8 @@
 import io
 import random
 import system { FakeDisk }
-import ./samples { gzipped }
+import ./fixtures { random_letters, record, sheet_with }
+import ./gzip_helpers { gzipped }
 import ./sharing { Tolerance }
 import ./sheet { Side }
 
@@ -53,16 +54,14 @@ fn plain_rescue(
   samples.find_where(each => each.0 == good)
 }
 
-fn letters(edit rng: random.Rng, from: Str, length: Int) -> Text {
-  var text = ""
-  for _ in 0..length { text.push_char(Char(from[rng.below(from.size)])) }
-  text
-}
-
 fn misread(edit rng: random.Rng, barcode: Str) -> Text {
   var tag = ""
   for c in barcode.chars {
-    if rng.below(6) == 0 { tag.add(letters(edit rng, "ACGTN.g", 1)) } else { tag.push_char(c) }
+    if rng.below(6) == 0 {
+      tag.add(random_letters(edit rng, "ACGTN.g", 1))
+    } else {
+      tag.push_char(c)
+    }
   }
 
   match rng.below(10) {
@@ -94,7 +93,7 @@ test "every read lands where the plain version puts it" (
   tolerance = (rng.below((lengths.0 + 1) / 2), rng.below((lengths.1 + 1) / 2))
   samples = List.filled_by(
     sample_count,
-    _ => (letters(edit rng, "ACGT", lengths.0), letters(edit rng, "ACGT", lengths.1)),
+    _ => (random_letters(edit rng, "ACGT", lengths.0), random_letters(edit rng, "ACGT", lengths.1)),
   )
 
   var reads = "", expected = Map<Text, Text>(), places = List<Place>(), rescued = 0
@@ -105,25 +104,24 @@ test "every read lands where the plain version puts it" (
     size = rng.below(5)
     lines = [
       "@r{id} 1:N:0:{tags.0}+{tags.1}",
-      letters(edit rng, "ACGT", size),
+      random_letters(edit rng, "ACGT", size),
       "+",
-      letters(edit rng, "@+I", size),
+      random_letters(edit rng, "@+I", size),
       "",
     ]
-    record = lines.join(if rng.below(8) == 0 { "\r\n" } else { "\n" })
+    text = lines.join(if rng.below(8) == 0 { "\r\n" } else { "\n" })
 
     var place = plain_place(tags, samples, tolerance)
     if place is :undecided and plain_rescue(tags, samples, tolerance, rescue) is some(at) {
       (place, rescued) = (:sample(at), rescued + 1)
     }
 
-    expected.get_or_insert(if place is :sample(at) { "s{at}" } else { "undecided" }, "").add(record)
+    expected.get_or_insert(if place is :sample(at) { "s{at}" } else { "undecided" }, "").add(text)
     places.push(place)
-    reads.add(record)
+    reads.add(text)
   }
 
-  rows = List.filled_by(sample_count, at => "s{at},{samples[at].0},{samples[at].1}\n")
-  plate = sheet.parse("sample,barcode1,barcode2\n{rows.join("")}")
+  plate = sheet_with(samples.map(each => "{each.0}+{each.1}").join(" "))
   Fs.files["in"] = if is_gzipped { gzipped(reads) } else { reads.bytes }
   io.make_folders("out")
   sorter = Classifier(plate, Tolerance { first: u8(tolerance.0), second: u8(tolerance.1) }, rescue)
@@ -161,13 +159,11 @@ fn small_sizes(chunk_bytes: Size) -> Sizes {
 }
 
 fn sort_file(chunk_bytes: Size) -> Findings {
-  plate = sheet.parse("sample,barcode1,barcode2\na,AA,CC\nb,GG,TT")
+  plate = sheet_with("AA+CC GG+TT")
   io.make_folders("out")
   sorter = Classifier(plate, Tolerance { first: 0, second: 0 })
   sort_reads(plate, sorter, none, input.open("in"), none, "out", small_sizes(chunk_bytes))
 }
-
-fn read_with(tags: Str) -> Text { "@r:{tags}\nA\n+\nI\n" }
 
 fn first_damage(reads: Str, chunk_bytes: Size) -> fastq.Damaged? {
   io.save("in", reads)
@@ -177,14 +173,14 @@ fn first_damage(reads: Str, chunk_bytes: Size) -> fastq.Damaged? {
 
 test "wherever the chunks end, the first damage is the one reported"
     with Fs, Disk, FileInfo, FileControl = FakeDisk.new() {
-  good = read_with("AA+CC")
+  good = record("r:AA+CC", "A")
   expect first_damage("{good}{good}@r\nA\n-\nI\n{good}>r\n", each(1..40))
     == fastq.Damaged { line: 11, problem: :no_plus }
 }
 
 test "wherever the chunks end, blank lines may only come last"
     with Fs, Disk, FileInfo, FileControl = FakeDisk.new() {
-  (good, after) = (read_with("AA+CC"), each("", "@r\n", read_with("GG+TT")))
+  (good, after) = (record("r:AA+CC", "A"), each("", "@r\n", record("r:GG+TT", "A")))
   expect first_damage("{good}{"\n".repeat(8)}{after}", each(1..40))
     == if after == "" { none } else { fastq.Damaged { line: 5, problem: :no_header } }
 }
@@ -196,19 +192,19 @@ fn try_to_sort() -> Findings? {
 test "in any order of the cores, and whatever fails, a run that succeeds has every read"
     with Fs, Disk, FileInfo, FileControl = FakeDisk.new() {
   set_time_limit(120s)
-  (a, b, other) = (read_with("AA+CC"), read_with("GG+TT"), read_with("AA+TT"))
+  (a, b, other) = (record("r:AA+CC", "A"), record("r:GG+TT", "A"), record("r:AA+TT", "A"))
   reads = "{a}{b}{other}{b}{a}"
   io.save("in", if each(false, true) { gzipped(reads) } else { reads.bytes })
   found = simulate(try_to_sort) else return
 
   expect found.counts.by_sample == [2, 2] and found.counts.swapped == 1
-  expect ["a", "b", "undecided"].map(name => io.read_text("out/{name}.fastq"))
+  expect ["s0", "s1", "undecided"].map(name => io.read_text("out/{name}.fastq"))
     == [a + a, b + b, other]
 }
 
 // Sorts the files "in" and "mates".
 fn sort_pairs(chunk_bytes: Size) -> Findings {
-  plate = sheet.parse("sample,barcode1,barcode2\na,AA,CC\nb,GG,TT")
+  plate = sheet_with("AA+CC GG+TT")
   io.make_folders("out")
   sorter = Classifier(plate, Tolerance { first: 0, second: 0 })
   sort_reads(
@@ -234,14 +230,15 @@ test "in any order of the cores, and whatever fails, a run that succeeds has eve
     with Fs, Disk, FileInfo, FileControl = FakeDisk.new() {
   set_time_limit(120s)
   tags = ["AA+CC", "GG+TT", "AA+TT", "AA+CC"]
-  (reads, mates) = (tags.map(read_with), tags.map(each => "@r:{each}\nGGGGG\n+\nFFFFF\n"))
+  reads = tags.map(each => record("r:{each}", "A"))
+  mates = tags.map(each => record("r:{each}", "GGGGG"))
   save_reads("in", reads.join(""), each(false, true))
   save_reads("mates", mates.join(""), true)
   found = simulate(try_to_sort_pairs) else return
 
   expect found.counts.by_sample == [2, 1] and found.counts.swapped == 1
   for (end, given) in [("R1", reads), ("R2", mates)] {
-    expect ["a", "b", "undecided"].map(name => io.read_text("out/{name}_{end}.fastq"))
+    expect ["s0", "s1", "undecided"].map(name => io.read_text("out/{name}_{end}.fastq"))
       == [given[0] + given[3], given[1], given[2]]
   }
 }
@@ -252,18 +249,18 @@ type Flaw = other_name | other_tags | ended | ended_with_blanks | blank_lines | 
 fn flawed(letters: Str, pair: Int, flaw: Flaw) -> Text {
   var text = ""
   for number in 1..=5 {
-    record = "@r{number} :AA+CC\n{letters}\n+\n{letters}\n"
+    sound = record("r{number} :AA+CC", letters)
     text.add(
       if number != pair {
-        record
+        sound
       } else {
         match flaw {
-          :other_name => record.replace("@r", "@{letters}")
-          :other_tags => record.replace("+CC", "+{letters}")
+          :other_name => sound.replace("@r", "@{letters}")
+          :other_tags => sound.replace("+CC", "+{letters}")
           :ended => return text
           :ended_with_blanks => return text + "\n".repeat(50)
-          :blank_lines => "\n".repeat(50) + record
-          :no_plus => record.replace("\n+", "\n-")
+          :blank_lines => "\n".repeat(50) + sound
+          :no_plus => sound.replace("\n+", "\n-")
         }
       }
     )
@@ -368,7 +365,7 @@ test "every pair lands where the plain version puts it, and loses only its tags"
   tolerance = (rng.below((lengths.0 + 1) / 2), rng.below((lengths.1 + 1) / 2))
   samples = List.filled_by(
     sample_count,
-    _ => (letters(edit rng, "ACGT", lengths.0), letters(edit rng, "ACGT", lengths.1)),
+    _ => (random_letters(edit rng, "ACGT", lengths.0), random_letters(edit rng, "ACGT", lengths.1)),
   )
 
   var files: List<Text> = ["", ""], expected = Map<Text, Text>(), too_short = 0, rescued = 0
@@ -395,7 +392,7 @@ test "every pair lands where the plain version puts it, and loses only its tags"
     too_short += Int(is_short)
     for at, edit marked in reads {
       if not is_short {
-        add_marked(edit marked, letters(edit rng, "ACGT", rng.below(3 + 40 * at)), false)
+        add_marked(edit marked, random_letters(edit rng, "ACGT", rng.below(3 + 40 * at)), false)
       }
 
       in_header = if layout is none { "{tags.0}+{tags.1}" } else { "{samples[0].0}+{at}" }
@@ -407,8 +404,7 @@ test "every pair lands where the plain version puts it, and loses only its tags"
     }
   }
 
-  rows = List.filled_by(sample_count, at => "s{at},{samples[at].0},{samples[at].1}\n")
-  plate = sheet.parse("sample,barcode1,barcode2\n{rows.join("")}")
+  plate = sheet_with(samples.map(each => "{each.0}+{each.1}").join(" "))
   save_reads("in", files[0], is_gzipped.0)
   save_reads("mates", files[1], is_gzipped.1)
   io.make_folders("out")

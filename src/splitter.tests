@@ -1,5 +1,5 @@
 import random
-import ./samples { gzipped, plain_unpack, unpack_segments }
+import ./gzip_helpers { gzipped, plain_unpack, unpack_segments }
 
 fn split(packed: [u8], segment_bytes: SegmentSize) -> List<Segment> {
   var splitting = Splitter(segment_bytes), segments = List<Segment>(), at = 0

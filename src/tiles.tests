@@ -1,17 +1,10 @@
 import random
 import ./barcode
-import ./sheet
-
-fn random_letters(edit rng: random.Rng, length: Int) -> Text {
-  var letters = ""
-  for _ in 0..length { letters.add(["A", "C", "G", "T"][rng.below(4)]) }
-  letters
-}
+import ./fixtures { random_letters, sheet_with }
 
 fn random_panel(edit rng: random.Rng, length: Int, count: Int) -> Panel {
-  var text = "sample,barcode1,barcode2\n"
-  for i in 0..count { text.add("s{i},{random_letters(edit rng, length)},A\n") }
-  Panel(sheet.parse(text) catch e { panic("{e.message}") }, :first)
+  barcodes = List.filled_by(count, _ => "{random_letters(edit rng, "ACGT", length)}+A")
+  Panel(sheet_with(barcodes.join(" ")), :first)
 }
 
 // Each tag is one of the barcodes, with up to three letters misread or unreadable.

@@ -1,4 +1,4 @@
-// Inputs and helpers that several modules' tests use.
+// Packs and unpacks gzip data, for several modules' tests.
 import gzip
 import random
 import system
