@@ -8,7 +8,13 @@ import ./gzip_helpers { gzipped }
 import ./sharing { Tolerance }
 import ./sheet { Side }
 
-type Place = sample(Int) | swap | undecided
+with Fs, Disk, FileInfo, FileControl = FakeDisk.new()
+
+type Place = sample(Int) | rescued(Int) | swap | undecided
+
+fn Place.pile(self) -> Text {
+  if self is :sample(at) | :rescued(at) { "s{at}" } else { "undecided" }
+}
 
 // The barcode that's strictly nearest to the tag, if it's near enough.
 fn plain_barcode(tag: Str, barcodes: [Text], tolerance: Int) -> Text? {
@@ -71,6 +77,61 @@ fn misread(edit rng: random.Rng, barcode: Str) -> Text {
   }
 }
 
+// What a run judges its reads by.
+data Setup { samples: List<(Text, Text)>, tolerance: (Int, Int) = (0, 0), rescue: Side? = none }
+
+// Barcodes this short often clash, so the runs have ties, shared barcodes and repeated samples.
+fn any_setup(edit rng: random.Rng, sample_count: Size, rescue: Side?) -> Setup {
+  lengths = (1 + rng.below(6), 1 + rng.below(6))
+  tolerance = (rng.below((lengths.0 + 1) / 2), rng.below((lengths.1 + 1) / 2))
+  samples = List.filled_by(sample_count, _ => {
+    (random_letters(edit rng, "ACGT", lengths.0), random_letters(edit rng, "ACGT", lengths.1))
+  })
+
+  Setup { samples, tolerance, rescue }
+}
+
+// They're usually one sample's, and sometimes two samples'.
+fn Setup.any_barcodes(self, edit rng: random.Rng) -> (Text, Text) {
+  source = rng.below(@samples.size)
+  partner = if rng.below(4) == 0 { rng.below(@samples.size) } else { source }
+  (@samples[source].0, @samples[partner].1)
+}
+
+fn Setup.expected_place(self, tags: (Text, Text)) -> Place {
+  place = plain_place(tags, @samples, @tolerance)
+  if place is :undecided and plain_rescue(tags, @samples, @tolerance, @rescue) is some(at) {
+    return :rescued(at)
+  }
+
+  place
+}
+
+// Sorts the file "in", with the file "mates" if the lane is paired, into the folder "out".
+fn Setup.sort(self, is_paired: Bool, inside: Places?, sizes: Sizes) -> Findings {
+  plate = sheet_with(@samples.map(each => "{each.0}+{each.1}").join(" "))
+  tolerance = Tolerance { first: u8(@tolerance.0), second: u8(@tolerance.1) }
+  sorter = Classifier(plate, tolerance, @rescue)
+  io.make_folders("out")
+  mates: Input? = if is_paired { input.open("mates") } else { none }
+  sort_reads(plate, sorter, inside, input.open("in"), mates, "out", sizes)
+}
+
+fn small_sizes(chunk_bytes: Size) -> Sizes {
+  Sizes {
+    segment_bytes: 40,
+    chunk_bytes,
+    block_bytes: 16,
+    max_open_files: 1,
+    bytes_per_sync: 1,
+    workers: 3,
+  }
+}
+
+fn save_reads(path: Path, reads: Str, is_gzipped: Bool) {
+  io.save(path, if is_gzipped { gzipped(reads) } else { reads.bytes })
+}
+
 type Few = Int where 1 <= it <= 6
 type ChunkBytes = Int where 1 <= it <= 10_000
 
@@ -87,20 +148,13 @@ test "every read lands where the plain version puts it" (
   max_open_files: Few,
   bytes_per_sync: ChunkBytes,
   workers: Few,
-) with Fs, Disk, FileInfo, FileControl = FakeDisk.new() {
+) {
   var rng = random.new(seed)
-  lengths = (1 + rng.below(6), 1 + rng.below(6))
-  tolerance = (rng.below((lengths.0 + 1) / 2), rng.below((lengths.1 + 1) / 2))
-  samples = List.filled_by(
-    sample_count,
-    _ => (random_letters(edit rng, "ACGT", lengths.0), random_letters(edit rng, "ACGT", lengths.1)),
-  )
-
-  var reads = "", expected = Map<Text, Text>(), places = List<Place>(), rescued = 0
+  setup = any_setup(edit rng, sample_count, rescue)
+  var reads = "", expected = Map<Text, Text>(), places = List<Place>()
   for id in 0..read_count {
-    source = rng.below(sample_count)
-    partner = if rng.below(4) == 0 { rng.below(sample_count) } else { source }
-    tags = (misread(edit rng, samples[source].0), misread(edit rng, samples[partner].1))
+    (first, second) = setup.any_barcodes(edit rng)
+    tags = (misread(edit rng, first), misread(edit rng, second))
     size = rng.below(5)
     lines = [
       "@r{id} 1:N:0:{tags.0}+{tags.1}",
@@ -111,21 +165,14 @@ test "every read lands where the plain version puts it" (
     ]
     text = lines.join(if rng.below(8) == 0 { "\r\n" } else { "\n" })
 
-    var place = plain_place(tags, samples, tolerance)
-    if place is :undecided and plain_rescue(tags, samples, tolerance, rescue) is some(at) {
-      (place, rescued) = (:sample(at), rescued + 1)
-    }
-
-    expected.get_or_insert(if place is :sample(at) { "s{at}" } else { "undecided" }, "").add(text)
+    place = setup.expected_place(tags)
+    expected.get_or_insert(place.pile(), "").add(text)
     places.push(place)
     reads.add(text)
   }
 
-  plate = sheet_with(samples.map(each => "{each.0}+{each.1}").join(" "))
-  Fs.files["in"] = if is_gzipped { gzipped(reads) } else { reads.bytes }
-  io.make_folders("out")
-  sorter = Classifier(plate, Tolerance { first: u8(tolerance.0), second: u8(tolerance.1) }, rescue)
-  found = sort_reads(plate, sorter, none, input.open("in"), none, "out", Sizes {
+  save_reads("in", reads, is_gzipped)
+  found = setup.sort(is_paired: false, inside: none, sizes: Sizes {
     segment_bytes,
     chunk_bytes,
     block_bytes,
@@ -139,170 +186,13 @@ test "every read lands where the plain version puts it" (
   for at in 0..sample_count {
     name = "s{at}"
     expect io.read_text("out/{name}.fastq") == (expected.get(name) else "")
-    expect found.counts.by_sample[at] == places.count(place => place == :sample(at))
+    expect found.counts.by_sample[at] == places.count(place => place.pile() == name)
   }
 
-  expect found.counts.total() == read_count and found.counts.rescued.sum() == rescued
+  expect found.counts.total() == read_count
+  expect found.counts.rescued.sum() == places.count(place => place is :rescued(_))
   expect found.counts.swapped == places.count(place => place is :swap)
   expect found.swaps_by_barcodes.values().sum() == found.counts.swapped
-}
-
-fn small_sizes(chunk_bytes: Size) -> Sizes {
-  Sizes {
-    segment_bytes: 40,
-    chunk_bytes,
-    block_bytes: 16,
-    max_open_files: 1,
-    bytes_per_sync: 1,
-    workers: 3,
-  }
-}
-
-fn sort_file(chunk_bytes: Size) -> Findings {
-  plate = sheet_with("AA+CC GG+TT")
-  io.make_folders("out")
-  sorter = Classifier(plate, Tolerance { first: 0, second: 0 })
-  sort_reads(plate, sorter, none, input.open("in"), none, "out", small_sizes(chunk_bytes))
-}
-
-fn first_damage(reads: Str, chunk_bytes: Size) -> fastq.Damaged? {
-  io.save("in", reads)
-  _ = sort_file(chunk_bytes) catch Fault(:damaged(:read1, damage)) { return damage }
-  none
-}
-
-test "wherever the chunks end, the first damage is the one reported"
-    with Fs, Disk, FileInfo, FileControl = FakeDisk.new() {
-  good = record("r:AA+CC", "A")
-  expect first_damage("{good}{good}@r\nA\n-\nI\n{good}>r\n", each(1..40))
-    == fastq.Damaged { line: 11, problem: :no_plus }
-}
-
-test "wherever the chunks end, blank lines may only come last"
-    with Fs, Disk, FileInfo, FileControl = FakeDisk.new() {
-  (good, after) = (record("r:AA+CC", "A"), each("", "@r\n", record("r:GG+TT", "A")))
-  expect first_damage("{good}{"\n".repeat(8)}{after}", each(1..40))
-    == if after == "" { none } else { fastq.Damaged { line: 5, problem: :no_header } }
-}
-
-fn try_to_sort() -> Findings? {
-  sort_file(20) catch _ { return none }
-}
-
-test "in any order of the cores, and whatever fails, a run that succeeds has every read"
-    with Fs, Disk, FileInfo, FileControl = FakeDisk.new() {
-  set_time_limit(120s)
-  (a, b, other) = (record("r:AA+CC", "A"), record("r:GG+TT", "A"), record("r:AA+TT", "A"))
-  reads = "{a}{b}{other}{b}{a}"
-  io.save("in", if each(false, true) { gzipped(reads) } else { reads.bytes })
-  found = simulate(try_to_sort) else return
-
-  expect found.counts.by_sample == [2, 2] and found.counts.swapped == 1
-  expect ["s0", "s1", "undecided"].map(name => io.read_text("out/{name}.fastq"))
-    == [a + a, b + b, other]
-}
-
-// Sorts the files "in" and "mates".
-fn sort_pairs(chunk_bytes: Size) -> Findings {
-  plate = sheet_with("AA+CC GG+TT")
-  io.make_folders("out")
-  sorter = Classifier(plate, Tolerance { first: 0, second: 0 })
-  sort_reads(
-    plate,
-    sorter,
-    none,
-    input.open("in"),
-    input.open("mates"),
-    "out",
-    small_sizes(chunk_bytes),
-  )
-}
-
-fn try_to_sort_pairs() -> Findings? {
-  sort_pairs(30) catch _ { return none }
-}
-
-fn save_reads(path: Path, reads: Str, is_gzipped: Bool) {
-  io.save(path, if is_gzipped { gzipped(reads) } else { reads.bytes })
-}
-
-test "in any order of the cores, and whatever fails, a run that succeeds has every pair"
-    with Fs, Disk, FileInfo, FileControl = FakeDisk.new() {
-  set_time_limit(120s)
-  tags = ["AA+CC", "GG+TT", "AA+TT", "AA+CC"]
-  reads = tags.map(each => record("r:{each}", "A"))
-  mates = tags.map(each => record("r:{each}", "GGGGG"))
-  save_reads("in", reads.join(""), each(false, true))
-  save_reads("mates", mates.join(""), true)
-  found = simulate(try_to_sort_pairs) else return
-
-  expect found.counts.by_sample == [2, 1] and found.counts.swapped == 1
-  for (end, given) in [("R1", reads), ("R2", mates)] {
-    expect ["s0", "s1", "undecided"].map(name => io.read_text("out/{name}_{end}.fastq"))
-      == [given[0] + given[3], given[1], given[2]]
-  }
-}
-
-type Flaw = other_name | other_tags | ended | ended_with_blanks | blank_lines | no_plus
-
-// The file has five reads, and the flaw is at the one numbered `pair`.
-fn flawed(letters: Str, pair: Int, flaw: Flaw) -> Text {
-  var text = ""
-  for number in 1..=5 {
-    sound = record("r{number} :AA+CC", letters)
-    text.add(
-      if number != pair {
-        sound
-      } else {
-        match flaw {
-          :other_name => sound.replace("@r", "@{letters}")
-          :other_tags => sound.replace("+CC", "+{letters}")
-          :ended => return text
-          :ended_with_blanks => return text + "\n".repeat(50)
-          :blank_lines => "\n".repeat(50) + sound
-          :no_plus => sound.replace("\n+", "\n-")
-        }
-      }
-    )
-  }
-
-  text
-}
-
-type Early = Int where 1 <= it <= 4
-type SmallChunk = Int where 1 <= it <= 300
-
-test "wherever the chunks end, the first pair with a fault is the one reported" (
-  mate: Mate,
-  pair: Early,
-  flaw: Flaw,
-  later_flaw: Flaw,
-  is_gzipped: (Bool, Bool),
-  chunk_bytes: SmallChunk,
-) with Fs, Disk, FileInfo, FileControl = FakeDisk.new() {
-  (own, other) = (flawed("A", pair, flaw), flawed("GGGGGGGGG", pair + 1, later_flaw))
-  save_reads("in", if mate is :read1 { own } else { other }, is_gzipped.0)
-  save_reads("mates", if mate is :read1 { other } else { own }, is_gzipped.1)
-
-  good = "@r{pair} :AA+CC"
-  bad = if flaw is :other_name { "@A{pair} :AA+CC" } else { "@r{pair} :AA+A" }
-  expected: Fault = match flaw {
-    :other_name | :other_tags => if mate is :read1 {
-      :not_mates(pair, bad, good)
-    } else {
-      :not_mates(pair, good, bad)
-    }
-    :ended | :ended_with_blanks => :ended(mate, pair)
-    :blank_lines => :damaged(mate, fastq.Damaged { line: 4 * pair - 3, problem: :no_header })
-    :no_plus => :damaged(mate, fastq.Damaged { line: 4 * pair - 1, problem: :no_plus })
-  }
-
-  expect fault_of_pairs(chunk_bytes) == expected
-}
-
-fn fault_of_pairs(chunk_bytes: Size) -> Fault? {
-  _ = sort_pairs(chunk_bytes) catch Fault(fault) { return fault }
-  none
 }
 
 // A read's letters, and for each, whether it's part of a tag.
@@ -359,23 +249,13 @@ test "every pair lands where the plain version puts it, and loses only its tags"
   chunk_bytes: ChunkBytes,
   max_open_files: Few,
   workers: Few,
-) with Fs, Disk, FileInfo, FileControl = FakeDisk.new() {
+) {
   var rng = random.new(seed)
-  lengths = (1 + rng.below(6), 1 + rng.below(6))
-  tolerance = (rng.below((lengths.0 + 1) / 2), rng.below((lengths.1 + 1) / 2))
-  samples = List.filled_by(
-    sample_count,
-    _ => (random_letters(edit rng, "ACGT", lengths.0), random_letters(edit rng, "ACGT", lengths.1)),
-  )
-
+  setup = any_setup(edit rng, sample_count, rescue)
   var files: List<Text> = ["", ""], expected = Map<Text, Text>(), too_short = 0, rescued = 0
   for id in 0..pair_count {
-    source = rng.below(sample_count)
-    partner = if rng.below(4) == 0 { rng.below(sample_count) } else { source }
-    tags = (
-      misread_in_place(edit rng, samples[source].0),
-      misread_in_place(edit rng, samples[partner].1),
-    )
+    (first, second) = setup.any_barcodes(edit rng)
+    tags = (misread_in_place(edit rng, first), misread_in_place(edit rng, second))
     var reads: List<Marked> = if layout is some(inside) {
       lay_out(inside, tags).0
     } else {
@@ -383,33 +263,26 @@ test "every pair lands where the plain version puts it, and loses only its tags"
     }
 
     is_short = rng.below(8) == 0 and reads[rng.below(2)].pop() is not none
-    var place = if is_short { Place.undecided } else { plain_place(tags, samples, tolerance) }
-    if not is_short and plain_rescue(tags, samples, tolerance, rescue) is some(at) {
-      (place, rescued) = (:sample(at), rescued + 1)
-    }
-
-    pile = if place is :sample(at) { "s{at}" } else { "undecided" }
+    place = if is_short { Place.undecided } else { setup.expected_place(tags) }
+    rescued += Int(place is :rescued(_))
     too_short += Int(is_short)
     for at, edit marked in reads {
       if not is_short {
         add_marked(edit marked, random_letters(edit rng, "ACGT", rng.below(3 + 40 * at)), false)
       }
 
-      in_header = if layout is none { "{tags.0}+{tags.1}" } else { "{samples[0].0}+{at}" }
+      in_header = if layout is none { "{tags.0}+{tags.1}" } else { "{setup.samples[0].0}+{at}" }
       (header, ending) =
         ("@r{id}/{at + 1} N:0:{in_header}", if rng.below(8) == 0 { "\r\n" } else { "\n" })
       files[at].add(record_of(header, marked, ending, true))
-      saved = record_of(header, marked, ending, place is not :sample(_))
-      expected.get_or_insert("{pile}_R{at + 1}.fastq", "").add(saved)
+      saved = record_of(header, marked, ending, place is :swap | :undecided)
+      expected.get_or_insert("{place.pile()}_R{at + 1}.fastq", "").add(saved)
     }
   }
 
-  plate = sheet_with(samples.map(each => "{each.0}+{each.1}").join(" "))
   save_reads("in", files[0], is_gzipped.0)
   save_reads("mates", files[1], is_gzipped.1)
-  io.make_folders("out")
-  sorter = Classifier(plate, Tolerance { first: u8(tolerance.0), second: u8(tolerance.1) }, rescue)
-  inside = layout.map(given => lay_out(given, samples[0]).1)
+  inside = layout.map(given => lay_out(given, setup.samples[0]).1)
   sizes = Sizes {
     ..small_sizes(chunk_bytes),
     block_bytes: 256,
@@ -418,7 +291,7 @@ test "every pair lands where the plain version puts it, and loses only its tags"
     workers,
   }
 
-  found = sort_reads(plate, sorter, inside, input.open("in"), input.open("mates"), "out", sizes)
+  found = setup.sort(is_paired: true, inside: inside, sizes: sizes)
 
   names = io.list_names("out")
   expect names.size == 2 * (sample_count + 1) and expected.all((name, _) => names.has(name))
@@ -428,4 +301,116 @@ test "every pair lands where the plain version puts it, and loses only its tags"
 
   expect found.counts.total() == pair_count and found.counts.untagged == too_short
   expect found.counts.rescued.sum() == rescued
+}
+
+fn sort_two_samples(is_paired: Bool, chunk_bytes: Size) -> Findings {
+  Setup { samples: [("AA", "CC"), ("GG", "TT")] }.sort(is_paired, none, small_sizes(chunk_bytes))
+}
+
+fn first_fault(is_paired: Bool, chunk_bytes: Size) -> Fault? {
+  _ = sort_two_samples(is_paired, chunk_bytes) catch Fault(fault) { return fault }
+  none
+}
+
+test "wherever the chunks end, the first damage is the one reported" {
+  good = record("r:AA+CC", "A")
+  io.save("in", "{good}{good}@r\nA\n-\nI\n{good}>r\n")
+  expect first_fault(is_paired: false, chunk_bytes: each(1..40))
+    == :damaged(:read1, fastq.Damaged { line: 11, problem: :no_plus })
+}
+
+test "wherever the chunks end, blank lines may only come last" {
+  (good, after) = (record("r:AA+CC", "A"), each("", "@r\n", record("r:GG+TT", "A")))
+  io.save("in", "{good}{"\n".repeat(8)}{after}")
+  damage = fastq.Damaged { line: 5, problem: :no_header }
+  expect first_fault(is_paired: false, chunk_bytes: each(1..40))
+    == if after == "" { none } else { Fault.damaged(:read1, damage) }
+}
+
+fn try_to_sort(is_paired: Bool, chunk_bytes: Size) -> Findings? {
+  sort_two_samples(is_paired, chunk_bytes) catch _ { return none }
+}
+
+test "in any order of the cores, and whatever fails, a run that succeeds has every read" {
+  set_time_limit(120s)
+  (a, b, other) = (record("r:AA+CC", "A"), record("r:GG+TT", "A"), record("r:AA+TT", "A"))
+  save_reads("in", "{a}{b}{other}{b}{a}", each(false, true))
+  found = simulate(() => try_to_sort(is_paired: false, chunk_bytes: 20)) else return
+
+  expect found.counts.by_sample == [2, 2] and found.counts.swapped == 1
+  expect ["s0", "s1", "undecided"].map(name => io.read_text("out/{name}.fastq"))
+    == [a + a, b + b, other]
+}
+
+test "in any order of the cores, and whatever fails, a run that succeeds has every pair" {
+  set_time_limit(120s)
+  tags = ["AA+CC", "GG+TT", "AA+TT", "AA+CC"]
+  reads = tags.map(each => record("r:{each}", "A"))
+  mates = tags.map(each => record("r:{each}", "GGGGG"))
+  save_reads("in", reads.join(""), each(false, true))
+  save_reads("mates", mates.join(""), true)
+  found = simulate(() => try_to_sort(is_paired: true, chunk_bytes: 30)) else return
+
+  expect found.counts.by_sample == [2, 1] and found.counts.swapped == 1
+  for (end, given) in [("R1", reads), ("R2", mates)] {
+    expect ["s0", "s1", "undecided"].map(name => io.read_text("out/{name}_{end}.fastq"))
+      == [given[0] + given[3], given[1], given[2]]
+  }
+}
+
+type Flaw = other_name | other_tags | ended | ended_with_blanks | blank_lines | no_plus
+
+// The file has five reads, and the flaw is at the one numbered `pair`.
+fn flawed(letters: Str, pair: Int, flaw: Flaw) -> Text {
+  var text = ""
+  for number in 1..=5 {
+    sound = record("r{number} :AA+CC", letters)
+    text.add(
+      if number != pair {
+        sound
+      } else {
+        match flaw {
+          :other_name => sound.replace("@r", "@{letters}")
+          :other_tags => sound.replace("+CC", "+{letters}")
+          :ended => return text
+          :ended_with_blanks => return text + "\n".repeat(50)
+          :blank_lines => "\n".repeat(50) + sound
+          :no_plus => sound.replace("\n+", "\n-")
+        }
+      }
+    )
+  }
+
+  text
+}
+
+type Early = Int where 1 <= it <= 4
+type SmallChunk = Int where 1 <= it <= 300
+
+test "wherever the chunks end, the first pair with a fault is the one reported" (
+  mate: Mate,
+  pair: Early,
+  flaw: Flaw,
+  later_flaw: Flaw,
+  is_gzipped: (Bool, Bool),
+  chunk_bytes: SmallChunk,
+) {
+  (own, other) = (flawed("A", pair, flaw), flawed("GGGGGGGGG", pair + 1, later_flaw))
+  save_reads("in", if mate is :read1 { own } else { other }, is_gzipped.0)
+  save_reads("mates", if mate is :read1 { other } else { own }, is_gzipped.1)
+
+  good = "@r{pair} :AA+CC"
+  bad = if flaw is :other_name { "@A{pair} :AA+CC" } else { "@r{pair} :AA+A" }
+  expected: Fault = match flaw {
+    :other_name | :other_tags => if mate is :read1 {
+      :not_mates(pair, bad, good)
+    } else {
+      :not_mates(pair, good, bad)
+    }
+    :ended | :ended_with_blanks => :ended(mate, pair)
+    :blank_lines => :damaged(mate, fastq.Damaged { line: 4 * pair - 3, problem: :no_header })
+    :no_plus => :damaged(mate, fastq.Damaged { line: 4 * pair - 1, problem: :no_plus })
+  }
+
+  expect first_fault(is_paired: true, chunk_bytes: chunk_bytes) == expected
 }
