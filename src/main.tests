@@ -1,27 +1,51 @@
-// These tests run the real main on a simulated machine.
-import server/scenarios {
-  CommandResult, check_all_or_nothing, check_concurrent, main_host, read_file, run_command,
-  write_file,
-}
+// Helpers for the tests in end_to_end/, which run the real main on a simulated machine.
 import sim
+import server/scenarios { CommandResult, main_host, read_file, run_command, write_file }
 import ./fixtures { reads_with, record, repeated_reads }
 import ./gzip_helpers { gzipped }
 
-const plants = """
+pub const plants = """
   sample,barcode1,barcode2
   rice,AACCGG,ACACAC
   maize,CCAATT,GTTGCA
   wheat,GTGTAC,TGCATG
   """
 
-const rice_and_maize = "sample,barcode1,barcode2\nrice,ATCACGTT,AGGCTATA\nmaize,CGATGTAC,GCCTCTAT\n"
+pub const rice_alone = "sample,barcode1,barcode2\nrice,ATCACGTT,AGGCTATA\n"
+pub const rice_and_maize = "{rice_alone}maize,CGATGTAC,GCCTCTAT\n"
 
-fn with_sheet(text: Str, scene: fn()) {
+pub fn with_sheet(text: Str, scene: fn()) {
   scenarios.run(main, autostart: false, files: [("sheet.csv", text)], scene)
 }
 
-fn refused(exit_code: Int, message: Str) -> CommandResult {
+pub fn refused(exit_code: Int, message: Str) -> CommandResult {
   CommandResult { exit_code, stderr: "barsort: {message}\n" }
+}
+
+pub fn files_saved() -> Int {
+  main_host().edit_disk(disk => disk.files.count((path, _) => path.contains("run/")))
+}
+
+// Sorts so many reads with each pair of tags, and returns the report.
+pub fn report_on(reads: [(Str, Int)], options: Str) -> Text {
+  write_file("in.fq", repeated_reads(reads))
+  outcome = run_command("sort sheet.csv in.fq {options}")
+  expect outcome.exit_code == 0
+  outcome.stdout
+}
+
+// Reads with rice's tags, for one file of a paired lane. Mates have the same number.
+pub fn rice_reads(mate: Int, numbers: [Int]) -> Text {
+  numbers.map(n => record("p{n} {mate}:N:0:ATCACGTT+AGGCTATA")).join("")
+}
+
+pub fn both_files(name: Str) -> (Text?, Text?) {
+  (read_file("{name}_R1.fastq"), read_file("{name}_R2.fastq"))
+}
+
+// The two files that have these pairs, which are numbered from 1.
+pub fn pairs_of(reads: [Text], mates: [Text], numbers: [Int]) -> (Text?, Text?) {
+  (numbers.map(n => reads[n - 1]).join(""), numbers.map(n => mates[n - 1]).join(""))
 }
 
 test "check says how many misread letters are safe" with scenarios {
@@ -312,15 +336,6 @@ test "sort's warnings are on barcode1, barcode2 and swaps, in that order" with s
   })
 }
 
-test "the report says how to mend a barcode that was entered backward" with scenarios {
-  with_sheet(plants, () => {
-    input = reads_with("CCAATT+TGCAAC ".repeat(12))
-    expect run_command("sort sheet.csv - -o run", input: input).stdout.contains(
-      "Probably entered backward\n  maize  12  100.00%  barcode2 may be TGCAAC (reverse complement)\n\n"
-    )
-  })
-}
-
 test "samples that clash are only sorted by force, and a tie goes to neither" with scenarios {
   with_sheet("sample,barcode1,barcode2\nrice,AAAA,CCC\nsoy,AATT,CCC\n", () => {
     input = reads_with("AAAT+CCC AANA+CCC AANN+CCC")
@@ -338,22 +353,6 @@ test "samples that clash are only sorted by force, and a tie goes to neither" wi
         ?.contains("AAAT+CCC  1  33.33%  (tie) + rice and 1 more")
       == true
     expect read_file("run/sorted/undecided.fastq") == reads_with("AAAT+CCC AANN+CCC")
-  })
-}
-
-test "damaged reads leave no results, and earlier results are kept" with scenarios {
-  with_sheet(plants, () => {
-    good = reads_with("AACCGG+ACACAC")
-    write_file("cut.fq", "{good}@r\nAC\n")
-    expect run_command("sort sheet.csv cut.fq -o run")
-      == refused(2, "cut.fq: line 5: the input ends in the middle of this read")
-    expect run_command("sort sheet.csv no.fq -o run") == refused(2, "no.fq: no such file or folder")
-    expect read_file("run/sorted/rice.fastq") is none
-    expect read_file("run/sorted.unfinished/rice.fastq") is none
-
-    expect run_command("sort sheet.csv - -o run", input: good).exit_code == 0
-    expect run_command("sort sheet.csv - -o run") == refused(3, "run/sorted: it already exists")
-    expect read_file("run/sorted/rice.fastq") == good
   })
 }
 
@@ -453,16 +452,6 @@ test "a run leaves results exactly when nothing is damaged and some read has tag
   })
 }
 
-test "reads that a killed run left behind aren't removed by sorting them" with scenarios {
-  with_sheet(plants, () => {
-    (left, reads) = ("run/sorted.unfinished/undecided.fastq", reads_with("AACCGG+ACACAC"))
-    write_file(left, reads)
-    outcome = run_command("sort sheet.csv {left} -o run")
-    expect read_file(left) == reads
-    expect outcome == refused(2, "{left} is an input, and sort would remove it. Move it first")
-  })
-}
-
 test "gzipped reads are unpacked, and refused if they're cut short" with scenarios {
   with_sheet(plants, () => {
     good = reads_with("AACCGG+ACACAC")
@@ -471,22 +460,6 @@ test "gzipped reads are unpacked, and refused if they're cut short" with scenari
       == refused(2, "-: the gzip data is truncated")
     expect run_command("sort sheet.csv - -o run", input: joined).exit_code == 0
     expect read_file("run/sorted/rice.fastq") == good + good
-  })
-}
-
-test "whatever fails, the results are whole or absent" with scenarios {
-  set_time_limit(120s)
-  with_sheet(plants, () => {
-    write_file("in.fq", reads_with("AACCGG+ACACAC CCAATT+ACACAC"))
-    check_all_or_nothing("sort sheet.csv in.fq -o run")
-  })
-}
-
-test "two runs into one folder don't mix their reads" with scenarios {
-  with_sheet(plants, () => {
-    write_file("a.fq", reads_with("AACCGG+ACACAC"))
-    write_file("b.fq", reads_with("CCAATT+GTTGCA"))
-    check_concurrent("sort sheet.csv a.fq -o run", "sort sheet.csv b.fq -o run", busy: ["busy"])
   })
 }
 
@@ -577,10 +550,6 @@ test "tags inside reads are judged in place of the headers', and cut out of a sa
   })
 }
 
-fn files_saved() -> Int {
-  main_host().edit_disk(disk => disk.files.count((path, _) => path.contains("run/")))
-}
-
 test "wrong positions are refused" with scenarios {
   with_sheet(rice_and_maize, () => {
     write_file("in.fq", record("r 1:N:0:ATCACGTT+AGGCTATA", "ATCACGTTAGGCTATA"))
@@ -598,15 +567,6 @@ test "wrong positions are refused" with scenarios {
     expect outcome.exit_code == 2 and outcome.stdout == "" and files_saved() == 0
     expect outcome.stderr.contains(message)
   })
-}
-
-fn both_files(name: Str) -> (Text?, Text?) {
-  (read_file("{name}_R1.fastq"), read_file("{name}_R2.fastq"))
-}
-
-// The two files that have these pairs, which are numbered from 1.
-fn pairs_of(reads: [Text], mates: [Text], numbers: [Int]) -> (Text?, Text?) {
-  (numbers.map(n => reads[n - 1]).join(""), numbers.map(n => mates[n - 1]).join(""))
 }
 
 test "mates are sorted together, by read 1's header" with scenarios {
@@ -654,10 +614,6 @@ test "mates are sorted together, by read 1's header" with scenarios {
     expect both_files("run/sorted/undecided") == pairs_of(reads, mates, [3, 5, 6, 7])
     expect files_saved() == 7
   })
-}
-
-fn rice_reads(mate: Int, numbers: [Int]) -> Text {
-  numbers.map(n => record("p{n} {mate}:N:0:ATCACGTT+AGGCTATA")).join("")
 }
 
 test "files that are out of step leave no results" with scenarios {
@@ -824,18 +780,9 @@ test "one input can't be its own mates, and two empty ones have no reads" with s
   })
 }
 
-test "whatever fails, a paired lane's results are whole or absent" with scenarios {
-  set_time_limit(120s)
-  with_sheet("sample,barcode1,barcode2\nrice,ATCACGTT,AGGCTATA\n", () => {
-    write_file("r1.fq", rice_reads(1, [1, 2]))
-    write_file("r2.fq", rice_reads(2, [1, 2]))
-    check_all_or_nothing("sort sheet.csv r1.fq --mates r2.fq -o run")
-  })
-}
-
 test "whenever the mates change, a run sorts what's there or saves nothing" with scenarios {
   set_time_limit(120s)
-  with_sheet("sample,barcode1,barcode2\nrice,ATCACGTT,AGGCTATA\n", () => {
+  with_sheet(rice_alone, () => {
     first = rice_reads(2, [1, 2])
     later = first.replace("ABCD", "FFFF")
     write_file("r1.fq", rice_reads(1, [1, 2]))
@@ -1052,130 +999,6 @@ test "swaps and ties aren't rescued, and samples that clash are still refused" w
   })
 }
 
-test "a backward barcode is reported whether its reads stay undecided or are rescued"
-    with scenarios {
-  with_sheet(plants, () => {
-    write_file("in.fq", reads_with("CCAATT+TGCAAC ".repeat(12)))
-    report = run_command("sort sheet.csv in.fq -o run --rescue {each("barcode1", "barcode2")}")
-    expect report.stdout.contains("maize  12  100.00%  barcode2 may be TGCAAC (reverse complement)")
-  })
-}
-
-// Sorts so many reads with each pair of tags, and returns the report.
-fn report_on(reads: [(Str, Int)], options: Str) -> Text {
-  write_file("in.fq", repeated_reads(reads))
-  outcome = run_command("sort sheet.csv in.fq {options}")
-  expect outcome.exit_code == 0
-  outcome.stdout
-}
-
-const rice_alone = "sample,barcode1,barcode2\nrice,ATCACGTT,AGGCTATA\n"
-
-test "a backward sample is reported even if a rescue gives its reads to another" with scenarios {
-  with_sheet("{rice_alone}maize,AACGTGAT,ATAGAGGC\n", () => {
-    reads = [("ATCACGTT+AGGCTATA", 3), ("ATCACGTT+GCCTCTAT", 12)]
-    expect report_on(reads, "--rescue barcode1 --out run") == """
-      Misread letters allowed: 1 in barcode1, 1 in barcode2
-
-      Reads                  15  100.00%
-        in a sample          15  100.00%
-          rescued            12   80.00%
-        undecided             0    0.00%
-          swapped             0    0.00%
-          tied                0    0.00%
-          unknown tag         0    0.00%
-          no tags in header   0    0.00%
-
-      Probably entered backward
-        maize  12  80.00%  barcode1 may be ATCACGTT (reverse complement), barcode2 may be GCCTCTAT (reverse complement)
-
-      Samples
-        rice   15  100.00%
-        maize   0    0.00%
-
-      """
-  })
-}
-
-test "what a sample got by rescue doesn't count against its flip, or as unknown tags"
-    with scenarios {
-  with_sheet(rice_and_maize, () => {
-    reads = [
-      ("ATCACGTT+TATAGCCT", 9),
-      ("ATCACGTT+TATNGCCT", 1),
-      ("ATCACGTT+GGGGGGGG", 7),
-      ("CGATGTAC+GCCTCTAT", 2),
-      ("GGGGGGGG+GGGGGGGG", 1),
-    ]
-    expect report_on(reads, "--rescue barcode1 --out run") == """
-      Misread letters allowed: 1 in barcode1, 1 in barcode2
-
-      Reads                  20  100.00%
-        in a sample          19   95.00%
-          rescued            17   85.00%
-        undecided             1    5.00%
-          swapped             0    0.00%
-          tied                0    0.00%
-          unknown tag         1    5.00%
-          no tags in header   0    0.00%
-
-      Probably entered backward
-        rice  10  50.00%  barcode2 may be TATAGCCT (reverse complement)
-
-      Frequent unknown tags
-        GGGGGGGG+GGGGGGGG  1  5.00%  (unknown) + (unknown)
-
-      Samples
-        rice   17  85.00%
-        maize   2  10.00%
-
-      """
-
-    // What it got by both tags still does.
-    as_many = [("ATCACGTT+TATAGCCT", 10), ("ATCACGTT+AGGCTATA", 10)]
-    expect not report_on(as_many, "--rescue barcode1 --out other").contains("backward")
-  })
-}
-
-test "--out run/. is the same folder as run, whether or not that exists yet" with scenarios {
-  with_sheet(rice_and_maize, () => {
-    if each(false, true) { write_file("run/other", "") }
-    reads = [("ATCACGTT+AGGCTATA", 2), ("CGATGTAC+GCCTCTAT", 1)]
-    expect report_on(reads, "--out run/.") == report_on(reads, "--out plain")
-    expect run_command("sort sheet.csv in.fq --out run")
-      == refused(3, "run/sorted: it already exists")
-  })
-}
-
-// Rice's barcode2, reverse-complemented, is TATAGCCT, which is one letter from maize's here.
-test "a swap only counts for a flip if its own tags fit" with scenarios {
-  with_sheet("{rice_alone}maize,CGATGTAC,TATAGCCA\n", () => {
-    (maize, two_off) = ("CGATGTAC+TANAGCCA", "ATCACGTT+TANAGCCA")
-    expect not report_on([(maize, 1000), (two_off, 20)], "--out large").contains("backward")
-    expect not report_on([(maize, 8), (two_off, 12)], "--out small").contains("backward")
-
-    reads = [("CGATGTAC+TATAGCCA", 3), ("ATCACGTT+TATAGCCT", 12), (two_off, 5)]
-    expect report_on(reads, "--out run").contains("""
-      Probably entered backward
-        rice  12  60.00%  barcode2 may be TATAGCCT (reverse complement)
-
-      Swapped barcode pairs (1 of 1)
-        ATCACGTT+TATAGCCA  17  85.00%  rice + maize
-      """)
-  })
-}
-
-test "undecided reads count for a flip, even if the flip itself would reach another sample"
-    with scenarios {
-  with_sheet("{rice_alone}maize,ATCACGTT,TATAGCCA\n", () => {
-    advice = "barcode2 may be TATAGCCT (reverse complement)"
-    expect report_on([("ATCACGTT+TANAGCCT", 500)], "--out large")
-      .contains("Probably entered backward\n  rice  500  100.00%  {advice}\n\n")
-    expect report_on([("ATCACGTT+TANAGCCT", 12), ("ATCACGTT+TATAGCCA", 4)], "--out run")
-      .contains("Probably entered backward\n  rice  12  75.00%  {advice}\n\n")
-  })
-}
-
 test "samples that check would split are sorted by force, with a rescue but no tie given out"
     with scenarios {
   with_sheet("{rice_and_maize}wheat,ATCACGAA,CTTCGCCT\nsoy,CGATGTAC,GCCTCTAT\n", () => {
@@ -1237,71 +1060,6 @@ test "samples that check would split are sorted by force, with a rescue but no t
 
     unforced = run_command("sort sheet.csv in.fq --out other")
     expect unforced.exit_code == 1 and unforced.stdout == "" and unforced.stderr.contains("--force")
-  })
-}
-
-test "the flip that reads fit exactly is offered, though more are near another" with scenarios {
-  with_sheet(rice_and_maize, () => {
-    (exact, near) = ("TTGCACTA+AGGCTATA", "ATCACGTT+TANAGCCT")
-    reads = [(exact, 5), (near, 14), (exact, 5), ("CGATGTAC+GCCTCTAT", 1)]
-    expect report_on(reads, "--out run") == """
-      Misread letters allowed: 1 in barcode1, 1 in barcode2
-
-      Reads                  25  100.00%
-        in a sample           1    4.00%
-        undecided            24   96.00%
-          swapped             0    0.00%
-          tied                0    0.00%
-          unknown tag        24   96.00%
-          no tags in header   0    0.00%
-
-      Probably entered backward
-        rice  10  40.00%  barcode1 may be TTGCACTA (reversed)
-
-      Frequent unknown tags
-        ATCACGTT+TANAGCCT  14  56.00%  rice + (unknown)
-        TTGCACTA+AGGCTATA  10  40.00%  (unknown) + rice
-
-      Samples
-        rice   0  0.00%
-        maize  1  4.00%
-
-      """
-  })
-}
-
-test "a killed run's leftovers don't reach the next, here with an untidy sheet and tags"
-    with scenarios {
-  rows = "well,Barcode2,Sample,Barcode1\nA1,aggctata,水稻,atcacgtt\n,,,\nA2,GCCTCTAT,\"maize\",CGATGTAC\n"
-  with_sheet(rows, () => {
-    write_file("run/sorted.unfinished/maize.fastq", "left over\n")
-    maize = reads_with("CGATGTAC+GCCTCTAT")
-    others = reads_with("ATCACGTTAC+AGGCTATAGG ATCACGT+agg.tata ATCACG+AGGCTATA")
-    input = others + maize.trim_suffix("\n")
-    expect run_command("sort sheet.csv - --out run", input: input) == CommandResult {
-      stdout: """
-        Misread letters allowed: 1 in barcode1, 1 in barcode2
-
-        Reads                  4  100.00%
-          in a sample          3   75.00%
-          undecided            1   25.00%
-            swapped            0    0.00%
-            tied               0    0.00%
-            unknown tag        1   25.00%
-            no tags in header  0    0.00%
-
-        Frequent unknown tags
-          ATCACGNN+AGGCTATA  1  25.00%  (unknown) + 水稻
-
-        Samples
-          水稻   2  50.00%
-          maize  1  25.00%
-
-        """,
-    }
-
-    expect read_file("run/sorted/maize.fastq") == maize
-    expect read_file("run/sorted.unfinished/maize.fastq") is none
   })
 }
 
