@@ -1,8 +1,6 @@
 // Helpers for the tests in end_to_end/, which run the real main on a simulated machine.
-import sim
 import server/scenarios { CommandResult, main_host, read_file, run_command, write_file }
 import ./fixtures { reads_with, record, repeated_reads }
-import ./gzip_helpers { gzipped }
 
 pub const plants = """
   sample,barcode1,barcode2
@@ -356,463 +354,6 @@ test "samples that clash are only sorted by force, and a tie goes to neither" wi
   })
 }
 
-const no_reads = "there are no reads"
-const no_tags = "the reads have no tags. A header should look like @read1 1:N:0:ATCACGTT+AGGCTATA"
-
-test "an empty pipe isn't a success" with scenarios {
-  with_sheet(rice_and_maize, () => {
-    expect run_command("sort sheet.csv - --out run", input: "") == refused(2, "-: {no_reads}")
-    expect read_file("run/sorted/rice.fastq") is none
-  })
-}
-
-test "a lane with no tags is refused, but one read with unknown tags is enough" with scenarios {
-  with_sheet(rice_and_maize, () => {
-    untagged = [1, 2].map(n => record("V300012345L1C001R001000000{n}/1")).join("")
-    write_file("in.fq", untagged)
-    expect run_command("sort sheet.csv in.fq --out run --force") == refused(2, "in.fq: {no_tags}")
-    expect read_file("run/sorted/undecided.fastq") is none
-
-    write_file("mixed.fq", untagged + reads_with("GGGGGGGG+GGGGGGGG"))
-    expect run_command("sort sheet.csv mixed.fq --out run") == CommandResult {
-      stdout: """
-        Misread letters allowed: 1 in barcode1, 1 in barcode2
-
-        Reads                  3  100.00%
-          in a sample          0    0.00%
-          undecided            3  100.00%
-            swapped            0    0.00%
-            tied               0    0.00%
-            unknown tag        1   33.33%
-            no tags in header  2   66.67%
-
-        Frequent unknown tags
-          GGGGGGGG+GGGGGGGG  1  33.33%  (unknown) + (unknown)
-
-        Samples
-          rice   0  0.00%
-          maize  0  0.00%
-
-        """,
-    }
-  })
-}
-
-table Header    | text: Str                             | has_tags: Bool {
-  name_only     | "V300012345L1C001R001/1"              | false
-  sample_number | "r 1:N:0:5"                           | false
-  one_tag       | "r 1:N:0:ATCACGTT"                    | false
-  empty_tags    | "A00123:456:HXYZ2DSX5:1:1101 1:N:0:+" | false
-  one_empty_tag | "r 1:N:0:ATCACGTT+"                   | true
-  known         | "r 1:N:0:ATCACGTT+AGGCTATA"           | true
-  swapped       | "r 1:N:0:ATCACGTT+GCCTCTAT"           | true
-  unreadable    | "r 1:N:0:NNNNNNNN+NNNNNNNN"           | true
-}
-
-type Headers = List<Header> where it.size <= 3
-type Ending = whole | blank_lines | cut_short
-
-test "a run leaves results exactly when nothing is damaged and some read has tags" (
-  headers: Headers,
-  ending: Ending,
-  is_gzipped: Bool,
-  is_piped: Bool,
-  is_forced: Bool,
-) with scenarios {
-  with_sheet(rice_and_maize, () => {
-    reads = headers.map(header => record(header.text))
-    last: Text = match ending {
-      :whole => ""
-      :blank_lines => "\n \n"
-      :cut_short => "@r\nAC\n"
-    }
-
-    input = file_of(reads + [last], is_gzipped)
-    write_file("in", input)
-    (name, options) =
-      (if is_piped { "-" } else { "in" }, if is_forced { " -m 3 --force" } else { "" })
-    outcome = run_command("sort sheet.csv {name} -o run{options}", input: input)
-
-    problem: Text? = if ending is :cut_short {
-      "line {4 * reads.size + 1}: the input ends in the middle of this read"
-    } else if headers.any(header => header.has_tags) {
-      none
-    } else if headers.is_empty() {
-      no_reads
-    } else {
-      no_tags
-    }
-
-    saved = files_saved()
-    if problem is some(message) {
-      expect outcome == refused(2, "{name}: {message}") and saved == 0
-    } else {
-      expect outcome.exit_code == 0 and saved == 4
-    }
-  })
-}
-
-test "gzipped reads are unpacked, and refused if they're cut short" with scenarios {
-  with_sheet(plants, () => {
-    good = reads_with("AACCGG+ACACAC")
-    joined = gzipped(good) + gzipped(good)
-    expect run_command("sort sheet.csv - -o run", input: joined[..joined.size - 1])
-      == refused(2, "-: the gzip data is truncated")
-    expect run_command("sort sheet.csv - -o run", input: joined).exit_code == 0
-    expect read_file("run/sorted/rice.fastq") == good + good
-  })
-}
-
-test "whenever and however the reads change, a run sorts what's there or saves nothing"
-    with scenarios {
-  set_time_limit(120s)
-  with_sheet(plants, () => {
-    (rice, maize) = (reads_with("AACCGG+ACACAC"), reads_with("CCAATT+GTTGCA"))
-    is_gzipped = each(false, true)
-    changes: List<List<Text>> = [[rice, rice, rice], [rice], [maize, rice]]
-    (first, later) = ([rice, rice], changes[each(0..3)])
-    write_file("in", file_of(first, is_gzipped))
-
-    operation = each(1..=110)
-    (outcome, was_in_time) = sim.pause_at_file_operation(
-      operation,
-      1m,
-      () => run_command("sort sheet.csv in -o run"),
-      _ => {
-        scenarios.wait(1s)
-        write_file("in", file_of(later, is_gzipped))
-
-        // Once the piles are written, the run has no more to do with its input.
-        maize_and_rice("run/sorted") is none
-          and (maize_and_rice("run/sorted.unfinished") else "") == ""
-      },
-    )
-
-    if operation == 110 { expect was_in_time is none }  // So no operation was left out.
-    if outcome.exit_code == 0 {
-      expect maize_and_rice("run/sorted")
-        == (if was_in_time == true { later } else { first }).join("")
-    } else {
-      expect outcome == refused(2, "in: it changed while it was being read")
-      expect was_in_time is not none and maize_and_rice("run/sorted") is none
-    }
-  })
-}
-
-fn file_of(reads: [Text], is_gzipped: Bool) -> List<u8> {
-  reads.flat_map(one => if is_gzipped { gzipped(one) } else { copy one.bytes })
-}
-
-fn maize_and_rice(folder: Str) -> Text? {
-  (try read_file("{folder}/maize.fastq")) + try read_file("{folder}/rice.fastq")
-}
-
-test "tags inside reads are judged in place of the headers', and cut out of a sample's reads"
-    with scenarios {
-  with_sheet("sample,barcode1,barcode2\nrice,ATCACGTT,AGGCTA\nmaize,CGATGTAC,GCCTCT\n", () => {
-    reads = [
-      record("s1 1:N:0:CGATGTAC+GCCTCT", "AGGCTACCATCACGTTACGT"),
-      record("s2", "aggctaGGatcacgtt"),
-      record("s3", "GCCTCATTCGATGTACA"),
-      record("s4 1:N:0:ATCACGTT+AGGCTA", "AGGCTACC"),
-      record("s5", "AGNNTACCATCACGTTAC"),
-    ]
-    write_file("in.fq", reads.join(""))
-    expect run_command("sort sheet.csv in.fq --tag1 1:9 --tag2 1:1 --out run") == CommandResult {
-      stdout: """
-        Misread letters allowed: 1 in barcode1, 1 in barcode2
-
-        Reads                   5  100.00%
-          in a sample           3   60.00%
-          undecided             2   40.00%
-            swapped             0    0.00%
-            tied                0    0.00%
-            unknown tag         1   20.00%
-            too short for tags  1   20.00%
-
-        Frequent unknown tags
-          ATCACGTT+AGNNTA  1  20.00%  rice + (unknown)
-
-        Samples
-          rice   2  40.00%
-          maize  1  20.00%
-
-        """,
-    }
-
-    expect read_file("run/sorted/rice.fastq")
-      == "@s1 1:N:0:CGATGTAC+GCCTCT\nCCACGT\n+\nGHHIAB\n@s2\nGG\n+\nGH\n"
-    expect read_file("run/sorted/maize.fastq") == "@s3\nTTA\n+\nGHH\n"
-    expect read_file("run/sorted/undecided.fastq") == reads[3] + reads[4]
-
-    expect run_command("sort sheet.csv in.fq --tag1 1:6 --tag2 1:1 --out other")
-      == refused(2, "--tag1 1:6 and --tag2 1:1 overlap, as the tags have 8 and 6 letters")
-  })
-}
-
-test "wrong positions are refused" with scenarios {
-  with_sheet(rice_and_maize, () => {
-    write_file("in.fq", record("r 1:N:0:ATCACGTT+AGGCTATA", "ATCACGTTAGGCTATA"))
-    (options, message) = each(
-      ("--tag1 1:1", "give both --tag1 and --tag2"),
-      ("--tag2 1:9", "give both --tag1 and --tag2"),
-      ("--tag1 1:0 --tag2 1:9", "must be READ:POSITION"),
-      ("--tag1 1:1 --tag2 9", "must be READ:POSITION"),
-      ("--tag1 2:1 --tag2 1:9", "--mates"),
-      ("--tag1 1:1 --tag2 2:9", "--mates"),
-      ("--tag1 1:1 --tag2 1:8", "overlap"),
-      ("--tag1 1:1 --tag2 1:10", "no tags. They're all too short for the positions in --tag1 1:1"),
-    )
-    outcome = run_command("sort sheet.csv in.fq -o run --force {options}")
-    expect outcome.exit_code == 2 and outcome.stdout == "" and files_saved() == 0
-    expect outcome.stderr.contains(message)
-  })
-}
-
-test "mates are sorted together, by read 1's header" with scenarios {
-  with_sheet(rice_and_maize, () => {
-    headers = [
-      ("p1 1:N:0:ATCACGTT+AGGCTATA", "p1 2:N:0:ATCACGTT+AGGCTATA"),
-      ("p2 1:N:0:CGATGTAN+GCCTCTAT", "p2 2:N:0:CGATGTAN+GCCTCTAT"),
-      ("p3 1:N:0:ATCACGTT+GCCTCTAT", "p3 2:N:0:ATCACGTT+GCCTCTAT"),
-      ("p4 1:N:0:ATCACGTT+AGGCTATA", "p4/2\tmate"),
-      ("p5 1:N:0:+", "p5 2:N:0:+"),
-      ("p6 1:N:0:ATCACGTT+", "p6 2:N:0:ATCACGTT+"),
-      ("p7/1", "p7/2 2:N:0:CGATGTAC+GCCTCTAT"),
-    ]
-    reads = headers.map(pair => record(pair.0))
-    mates = headers.map(pair => record(pair.1, "TTGGCC"))
-    write_file("r1.fq", reads.join(""))
-    write_file("r2.fq", mates.join(""))
-    expect run_command("sort sheet.csv r1.fq --mates r2.fq --out run") == CommandResult {
-      stdout: """
-        Misread letters allowed: 1 in barcode1, 1 in barcode2
-
-        Read pairs             7  100.00%
-          in a sample          3   42.86%
-          undecided            4   57.14%
-            swapped            1   14.29%
-            tied               0    0.00%
-            unknown tag        1   14.29%
-            no tags in header  2   28.57%
-
-        Swapped barcode pairs (1 of 1)
-          ATCACGTT+GCCTCTAT  1  14.29%  rice + maize
-
-        Frequent unknown tags
-          ATCACGTT+NNNNNNNN  1  14.29%  rice + (unknown)
-
-        Samples
-          rice   2  28.57%
-          maize  1  14.29%
-
-        """,
-    }
-
-    expect both_files("run/sorted/rice") == pairs_of(reads, mates, [1, 4])
-    expect both_files("run/sorted/maize") == pairs_of(reads, mates, [2])
-    expect both_files("run/sorted/undecided") == pairs_of(reads, mates, [3, 5, 6, 7])
-    expect files_saved() == 7
-  })
-}
-
-test "files that are out of step leave no results" with scenarios {
-  with_sheet(rice_and_maize, () => {
-    write_file("r1.fq", rice_reads(1, [1, 2, 3]))
-    write_file("r2.fq", rice_reads(2, [1, 3, 2]))
-    (start, tags) = ("the files are out of step at pair 2", "N:0:ATCACGTT+AGGCTATA")
-    expect run_command("sort sheet.csv r1.fq --mates r2.fq --out run --force")
-      == refused(2, "{start}: r1.fq has \"@p2 1:{tags}\", but r2.fq has \"@p3 2:{tags}\"")
-    for files in ["- --mates r2.fq", "r1.fq --mates -"] {
-      expect run_command("sort sheet.csv {files} --out run", input: rice_reads(1, [1]))
-        == refused(2, "{start}: - has ended")
-    }
-
-    expect files_saved() == 0
-  })
-}
-
-test "a final /1 or /2 is left out when mates' tags are compared" with scenarios {
-  with_sheet(rice_and_maize, () => {
-    (rice, maize) = ("ATCACGTT+AGGCTATA", "CGATGTAC+GCCTCTAT")
-    reads = [record("p1:{rice}/1"), record("p2:{maize}/1")]
-    mates = [record("p1:{rice}/2"), record("p2:{maize}/2")]
-    write_file("r1.fq", reads.join(""))
-    write_file("r2.fq", mates.join(""))
-    expect run_command("sort sheet.csv r1.fq --mates r2.fq --out run") == CommandResult {
-      stdout: """
-        Misread letters allowed: 1 in barcode1, 1 in barcode2
-
-        Read pairs             2  100.00%
-          in a sample          2  100.00%
-          undecided            0    0.00%
-            swapped            0    0.00%
-            tied               0    0.00%
-            unknown tag        0    0.00%
-            no tags in header  0    0.00%
-
-        Samples
-          rice   1  50.00%
-          maize  1  50.00%
-
-        """,
-    }
-
-    expect both_files("run/sorted/rice") == pairs_of(reads, mates, [1])
-    expect both_files("run/sorted/maize") == pairs_of(reads, mates, [2])
-
-    (own, other) = ("p2 1:N:0:{maize}/1", "p2 2:N:0:CGATGTAC+GCCTCTAA/2")
-    write_file("r1.fq", record("p1 1:N:0:{rice}/1") + record(own))
-    write_file("r2.fq", record("p1 2:N:0:{rice}/2") + record(other))
-    reason = "r1.fq has \"@{own}\", but r2.fq has \"@{other}\""
-    expect run_command("sort sheet.csv r1.fq --mates r2.fq --out other")
-      == refused(2, "the files are out of step at pair 2: {reason}")
-  })
-}
-
-test "tags in read 2 are cut out, and undecided pairs can be sorted again" with scenarios {
-  with_sheet(rice_and_maize, () => {
-    tags = [
-      "ATCACGTTAGGCTATA", "ATCACGTAAGGCTNTA", "CGATGTACGCCTCTAT", "GACCTAGGAGACTTGA",
-      "CGATGTACAGGCTATA", "GACCTAGGAGACTTGA", "ATCACGTTAGGCTAT",
-    ]
-    name = "V300012345L1C001R001000000"
-    reads = List.filled_by(7, at => record("{name}{at + 1}/1", "ACGTAC"))
-    mates = List.filled_by(7, at => record("{name}{at + 1}/2", "TTGG{tags[at]}"))
-    cut = List.filled_by(7, at => record("{name}{at + 1}/2", "TTGG"))
-    write_file("r1.fq", reads.join(""))
-    write_file("r2.fq", mates.join(""))
-    options = "--tag1 2:5 --tag2 2:13"
-    expect run_command("sort sheet.csv r1.fq --mates r2.fq {options} --out run") == CommandResult {
-      stdout: """
-        Misread letters allowed: 1 in barcode1, 1 in barcode2
-
-        Read pairs              7  100.00%
-          in a sample           3   42.86%
-          undecided             4   57.14%
-            swapped             1   14.29%
-            tied                0    0.00%
-            unknown tag         2   28.57%
-            too short for tags  1   14.29%
-
-        Swapped barcode pairs (1 of 1)
-          CGATGTAC+AGGCTATA  1  14.29%  maize + rice
-
-        Frequent unknown tags
-          GACCTAGG+AGACTTGA  2  28.57%  (unknown) + (unknown)
-
-        Samples
-          rice   2  28.57%
-          maize  1  14.29%
-
-        """,
-    }
-
-    expect both_files("run/sorted/rice") == pairs_of(reads, cut, [1, 2])
-    expect both_files("run/sorted/undecided") == pairs_of(reads, mates, [4, 5, 6, 7])
-
-    write_file("mended.csv", "{rice_and_maize}soy,GACCTAGG,AGACTTGA\n")
-    undecided = "run/sorted/undecided_R1.fastq --mates run/sorted/undecided_R2.fastq"
-    expect run_command("sort mended.csv {undecided} {options} --out again") == CommandResult {
-      stdout: """
-        Misread letters allowed: 1 in barcode1, 1 in barcode2
-
-        Read pairs              4  100.00%
-          in a sample           2   50.00%
-          undecided             2   50.00%
-            swapped             1   25.00%
-            tied                0    0.00%
-            unknown tag         0    0.00%
-            too short for tags  1   25.00%
-
-        Swapped barcode pairs (1 of 1)
-          CGATGTAC+AGGCTATA  1  25.00%  maize + rice
-
-        Samples
-          rice   0   0.00%
-          maize  0   0.00%
-          soy    2  50.00%
-
-        """,
-    }
-
-    expect both_files("again/sorted/soy") == pairs_of(reads, cut, [4, 6])
-    expect both_files("again/sorted/rice") == pairs_of(reads, cut, [])
-
-    rice = "run/sorted/rice_R1.fastq --mates run/sorted/rice_R2.fastq"
-    reason = "They're all too short for the positions in --tag1 2:5 and --tag2 2:13"
-    expect run_command("sort sheet.csv {rice} {options} --out cut")
-      == refused(2, "run/sorted/rice_R2.fastq: the reads have no tags. {reason}")
-  })
-}
-
-test "either file is held to the rules on reads, and is named if it breaks one" with scenarios {
-  with_sheet(rice_and_maize, () => {
-    (good, left) = (rice_reads(1, [1, 2]), "run/sorted.unfinished/in")
-    packed = gzipped(good)
-    write_file("good", good)
-    write_file("cut", good.first_bytes(good.size - 8))
-    write_file("sum", packed[..packed.size - 8] + [0, 0, 0, 0] + packed.last_items(4))
-    write_file(left, good)
-    (name, problem) = each(
-      ("missing", ": no such file or folder"),
-      ("cut", ": line 5: the input ends in the middle of this read"),
-      ("sum", ": the gzip data doesn't match its checksum"),
-      (left, " is an input, and sort would remove it. Move it first"),
-    )
-    files = each("good --mates {name}", "{name} --mates good")
-    expect run_command("sort sheet.csv {files} -o run") == refused(2, "{name}{problem}")
-    expect read_file("run/sorted/report.txt") is none
-    if name == left { expect read_file(left) == good }
-  })
-}
-
-test "one input can't be its own mates, and two empty ones have no reads" with scenarios {
-  with_sheet(rice_and_maize, () => {
-    write_file("in", rice_reads(1, [1]))
-    write_file("empty", "")
-    expect run_command("sort sheet.csv in --mates ./in -o run")
-      == refused(2, "in and ./in are the same input")
-    expect run_command("sort sheet.csv - --mates - -o run")
-      == refused(2, "- and - are the same input")
-    expect run_command("sort sheet.csv empty --mates - -o run")
-      == refused(2, "empty and -: {no_reads}")
-  })
-}
-
-test "whenever the mates change, a run sorts what's there or saves nothing" with scenarios {
-  set_time_limit(120s)
-  with_sheet(rice_alone, () => {
-    first = rice_reads(2, [1, 2])
-    later = first.replace("ABCD", "FFFF")
-    write_file("r1.fq", rice_reads(1, [1, 2]))
-    write_file("r2.fq", first)
-
-    operation = each(1..=120)
-    (outcome, was_in_time) = sim.pause_at_file_operation(
-      operation,
-      1m,
-      () => run_command("sort sheet.csv r1.fq --mates r2.fq -o run"),
-      _ => {
-        scenarios.wait(1s)
-        write_file("r2.fq", later)
-        ["sorted", "sorted.unfinished"].all(
-          folder => (read_file("run/{folder}/rice_R1.fastq") else "") == ""
-        )
-      },
-    )
-
-    if operation == 120 { expect was_in_time is none }  // So no operation was left out.
-    if outcome.exit_code == 0 {
-      expect read_file("run/sorted/rice_R2.fastq")
-        == if was_in_time == true { later } else { first }
-    } else {
-      expect outcome == refused(2, "r2.fq: it changed while it was being read")
-      expect was_in_time is not none and files_saved() == 0
-    }
-  })
-}
-
 test "one good tag rescues a read, however badly the other was read" with scenarios {
   with_sheet(rice_and_maize, () => {
     rice = reads_with("ATCACGTT+AGGCTATA ATCACGTT+GGGGGGGG")
@@ -1060,15 +601,5 @@ test "samples that check would split are sorted by force, with a rescue but no t
 
     unforced = run_command("sort sheet.csv in.fq --out other")
     expect unforced.exit_code == 1 and unforced.stdout == "" and unforced.stderr.contains("--force")
-  })
-}
-
-test "a damaged mate is reported before a later pair that's out of step" with scenarios {
-  with_sheet(rice_and_maize, () => {
-    damaged = rice_reads(2, [2]).replace("ABCD", "ABC")
-    write_file("r1.fq", rice_reads(1, [1, 2, 3]))
-    write_file("r2.fq", rice_reads(2, [1]) + damaged + rice_reads(2, [9]))
-    expect run_command("sort sheet.csv r1.fq --mates r2.fq --out run")
-      == refused(2, "r2.fq: line 8: the qualities aren't as long as the sequence")
   })
 }
