@@ -3,9 +3,10 @@
 // A rescue may give such a sample's reads to another, so rescued reads count as undecided here.
 import ./classifier { Classifier }
 import ./findings { Findings }
-import ./matching { Match }
 import ./pairing { Pair }
-import ./sheet { Sheet, Side }
+import ./sheet { Sample, Sheet, Side }
+import ./strays { StrayTallies }
+import ./tag_keys { KeyFormat }
 import ./tally { Tally }
 import ./tiles { Matcher }
 
@@ -38,64 +39,97 @@ table complement(letter: u8) -> u8 {
 // `reads` is the number of undecided reads that match the sample's barcodes, once they're flipped.
 pub data Suspect { sample: Size, first: Flip, second: Flip, reads: Int }
 
+// One way to flip a sample's barcodes, and the reads that fit it.
+data Candidate {
+  first: Flip,
+  second: Flip,
+  barcodes: (Text, Text),  // as flipped
+  reads: Int,
+  swaps: Int,  // how many of those reads are swaps
+  exact: Int,  // how many of the others have no misread letter
+}
+
+pub fn find_suspects(plate: Sheet, classifier: Classifier, findings: Findings) -> List<Suspect> {
+  evidence = Evidence(classifier, findings.tallies)
+  average_share = findings.counts.total() / plate.samples.size
+  var suspects = List<Suspect>()
+  for sample, entered in plate.samples {
+    got = findings.counts.by_sample[sample] - findings.counts.rescued[sample]
+    candidates = evidence.candidates_for(entered, classifier.pairing.pairs[sample])
+    convincing = candidates.filter(each => each.is_convincing(got, average_share))
+    if convincing.max_by(each => each.rank(classifier)) is some(best) {
+      suspects.push(Suspect { sample, first: best.first, second: best.second, reads: best.reads })
+    }
+  }
+
+  suspects
+}
+
 // Fewer reads than this could be chance.
 const min_reads = 10
 
-pub fn find_suspects(plate: Sheet, classifier: Classifier, findings: Findings) -> List<Suspect> {
-  // Every way to flip every sample is classified, as if it were a read.
-  var guesses = List<Suspect>(), first_tags = List<u8>(), second_tags = List<u8>()
-  for at, sample in plate.samples {
-    for first in Flip.all {
-      for second in Flip.all {
-        guesses.push(Suspect { sample: at, first, second, reads: 0 })
-        first_tags.extend(first.apply(sample.first))
-        second_tags.extend(second.apply(sample.second))
-      }
-    }
-  }
+// `got` is how many reads the sample got without rescue.
+fn Candidate.is_convincing(self, got: Int, average_share: Int) -> Bool {
+  needed = max(min_reads, got + 1)
 
   // Swaps and misread tags can fit by chance, so they have to come near a sample's share.
-  beyond_chance = findings.counts.total() / plate.samples.size / 100
-  unknown = findings.tallies.unknown_before_rescue()
-  fitting_unknown = count_fitting(classifier, unknown)
-  fitting_swaps = count_fitting(classifier, findings.tallies.swap_tags)
+  @reads >= needed and (@exact >= needed or @reads >= average_share / 100)
+}
 
-  var best = Map<Size, Suspect>(), best_ranks = Map<Size, (Int, Int)>()
-  for at, verdict in classifier.classify(first_tags, second_tags) {
-    guess = guesses[at]
-    sample = plate.samples[guess.sample]
-    (first, second) = (guess.first.apply(sample.first), guess.second.apply(sample.second))
-    if first == sample.first and second == sample.second { continue }
+// Reads that are only near a flip may be another sample's, so they just break ties. But if the flip
+// itself looks like a swap, its exact reads are among the swaps.
+fn Candidate.rank(self, classifier: Classifier) -> (Int, Int) {
+  first = classifier.match_one(:first, @barcodes.0)
+  second = classifier.match_one(:second, @barcodes.1)
+  looks_like_swap = classifier.pairing.decide(first, second) is :swap(_)
+  (if looks_like_swap { @swaps } else { @exact }, @reads)
+}
 
-    flipped = (classifier.pairing.pairs[guess.sample], guess.first, guess.second)
-    exact = unknown.count(classifier.key_format().key_of(first, second))
-    swaps = fitting_swaps.get(flipped) else 0
-    reads = swaps + (fitting_unknown.get(flipped) else 0)
+// A run's strays, counted by the flips that they fit.
+type Evidence {
+  key_format: KeyFormat,
+  unknown_tags: read Tally,
+  fitting_unknown: FitCounts,
+  fitting_swaps: FitCounts,
+}
 
-    got = findings.counts.by_sample[guess.sample] - findings.counts.rescued[guess.sample]
-    needed = max(min_reads, got + 1)
-    if reads < needed or (exact < needed and reads < beyond_chance) { continue }
+type FitCounts = Map<(Pair, Flip, Flip), Int>
 
-    // Reads that are only near a flip may be another sample's, so they just break ties. But if the
-    // flip itself looks like a swap, its exact reads are among the swaps.
-    rank = (if verdict is :swap(_) { swaps } else { exact }, reads)
-    if rank > (best_ranks.get(guess.sample) else (0, 0)) {
-      best[guess.sample] = Suspect { ..guess, reads }
-      best_ranks[guess.sample] = rank
+fn Evidence.new(classifier: Classifier, tallies: StrayTallies) -> Evidence {
+  unknown_tags = tallies.unknown_before_rescue()
+  Evidence {
+    key_format: classifier.key_format(),
+    unknown_tags,
+    fitting_unknown: count_fitting(classifier, unknown_tags),
+    fitting_swaps: count_fitting(classifier, tallies.swap_tags),
+  }
+}
+
+// Returns each flip that changes the sample's barcodes, which have these `places` in their panels.
+fn Evidence.candidates_for(self, entered: Sample, places: Pair) -> List<Candidate> {
+  var candidates = List<Candidate>()
+  for first in Flip.all {
+    for second in Flip.all {
+      barcodes = (first.apply(entered.first), second.apply(entered.second))
+      if barcodes.0 == entered.first and barcodes.1 == entered.second { continue }
+      swaps = @fitting_swaps.get((places, first, second)) else 0
+      reads = swaps + (@fitting_unknown.get((places, first, second)) else 0)
+      exact = @unknown_tags.count(@key_format.key_of(barcodes.0, barcodes.1))
+      candidates.push(Candidate { first, second, barcodes, reads, swaps, exact })
     }
   }
 
-  best.values()
+  candidates
 }
 
 // For each pair of barcodes and each way to flip them, counts the reads whose two tags are both
 // within the tolerance of that.
-fn count_fitting(classifier: Classifier, tally: Tally) -> Map<(Pair, Flip, Flip), Int> {
+fn count_fitting(classifier: Classifier, tally: Tally) -> FitCounts {
   firsts = Flip.all.map(flip => near_flipped(classifier, tally, :first, flip))
   seconds = Flip.all.map(flip => near_flipped(classifier, tally, :second, flip))
   listed = Set.of(classifier.pairing.pairs)
 
-  var fitting = Map<(Pair, Flip, Flip), Int>()
+  var fitting: FitCounts = Map()
   for at, count in tally.counts {
     for first in Flip.all {
       for second in Flip.all {

@@ -66,6 +66,11 @@ pub fn Classifier.panel(self, side: Side) -> read Panel {
   if side is :first { @first } else { @second }
 }
 
+// For a single tag, the plain rule is quicker than a tile.
+pub fn Classifier.match_one(self, side: Side, tag: [u8]) -> Match {
+  match_tag(@panel(side), tag, @tolerance.of_side(side))
+}
+
 pub fn Classifier.key_format(self) -> KeyFormat {
   KeyFormat { first_length: @first.length, second_length: @second.length }
 }

@@ -5,7 +5,6 @@ import ./batch { Counts }
 import ./check_report
 import ./classifier { Classifier }
 import ./findings { Findings }
-import ./matching
 import ./sheet { Sheet, Side }
 
 // How many of the most frequent swaps and unknown tags are listed.
@@ -113,9 +112,8 @@ fn unknown_tags(plate: Sheet, classifier: Classifier, findings: Findings) -> Tex
 // Says whose barcode one of a key's tags is, if anyone's.
 fn meaning(plate: Sheet, classifier: Classifier, key: [u8], side: Side) -> Text {
   tag = classifier.key_format().tag_in(key, side)
-  column = classifier.panel(side)
-  match matching.match_tag(column, tag, classifier.tolerance.of_side(side)) {
-    :found(place) => plate.users_of(side, column.barcodes[place])
+  match classifier.match_one(side, tag) {
+    :found(place) => plate.users_of(side, classifier.panel(side).barcodes[place])
     :tie => "(tie)"
     :unknown => "(unknown)"
   }
