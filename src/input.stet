@@ -4,21 +4,25 @@ import ./members
 
 pub data Unreadable { reason: Text }
 
-// There's no file if it's standard input, and that can only be read in order.
-pub type Input { file: io.File?, pub readonly when_opened: io.Stat? }
+// Where an input is, and what it was when it was opened. Standard input has no path, and no stat
+// either unless it's a file.
+pub data Origin { path: Path?, stat: io.Stat? }
+
+// `name` is for messages. There's no file if it's a pipe on standard input, which can only be read
+// in order.
+pub type Input { pub readonly name: Text, pub readonly origin: Origin, file: io.File? }
 
 // Opens standard input if there's no path.
-pub fn open(path: Path?) -> Input fails Unreadable {
+pub fn open(name: Str, path: Path?) -> Input fails Unreadable {
   {
     file: io.File? = if path is some(named) { io.open(named) } else { io.open_stdin() }
-    when_opened = file?.stat()
-    Input { file, when_opened }
+    Input { name, origin: Origin { path, stat: file?.stat() }, file }
   } catch e {
     fail unreadable(e)
   }
 }
 
-pub fn Input.is_stream(self) -> Bool { @when_opened?.kind is not some(:file) }
+pub fn Input.is_stream(self) -> Bool { @origin.stat?.kind is not some(:file) }
 
 pub fn Input.reader(self) -> io.Reader {
   if @file is some(file) { file.reader() } else { io.stdin() }
@@ -30,11 +34,11 @@ pub fn Input.is_same_as(self, other: Input) -> Bool fails io.Error {
 }
 
 // A pipe on standard input can only be asked about by name.
-fn Input.identity(self) -> io.Stat? { @when_opened else io.stat("/dev/stdin") }
+fn Input.identity(self) -> io.Stat? { @origin.stat else io.stat("/dev/stdin") }
 
 // Reading stops at the size that a file had at first, so call this once it's all been read.
 pub fn Input.check_unchanged(self) fails Unreadable {
-  (some(file), some(earlier)) = (@file, @when_opened) else return
+  (some(file), some(earlier)) = (@file, @origin.stat) else return
   if earlier.kind is not :file { return }
   now = file.stat() catch e { fail unreadable(e) }
   if now.size != earlier.size or now.modified != earlier.modified {

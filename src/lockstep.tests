@@ -5,7 +5,7 @@ import system { FakeDisk }
 fn cut_up(reads: Str, mates: Str, chunk_bytes: Size) -> List<(Text, Text)> {
   io.save("1", reads)
   io.save("2", mates)
-  (first, second) = (input.open("1"), input.open("2"))
+  (first, second) = (input.open("reads", "1"), input.open("mates", "2"))
   reading = cutting.Reading { chunk_bytes, segment_bytes: 1 }
   var both = Lockstep(cutting.begin(first, reading).0, cutting.begin(second, reading).0)
   var texts = List<(Text, Text)>(), spares = List<List<u8>>()

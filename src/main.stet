@@ -2,13 +2,13 @@
 import cli
 import io
 import system
-import ./batch { Counts }
 import ./check_report
 import ./classifier { Classifier }
 import ./cutting
-import ./fastq { Mate }
+import ./fastq
 import ./faults { Fault }
-import ./input { Input }
+import ./input { Origin }
+import ./lanes { Lane }
 import ./output
 import ./panel
 import ./pipeline
@@ -74,26 +74,6 @@ const exit_cannot_write: u8 = 3
 data Stop { exit_code: u8, message: Text }
 
 fn bad_input(message: Str) -> Stop { Stop { exit_code: exit_bad_input, message } }
-
-fn unreadable(file: cli.FileOrDash, e: input.Unreadable) -> Stop {
-  bad_input("{file.text()}: {e.reason}")
-}
-
-// `files` has the reads, and then any mates.
-fn at_fault(files: [cli.FileOrDash], fault: Fault) -> Stop {
-  match fault {
-    :unreadable(mate, failure) => unreadable(files[Int(mate)], failure)
-    :damaged(mate, damage) =>
-      bad_input("{files[Int(mate)].text()}: line {damage.line}: {damage.problem.message}")
-    :not_mates(pair, first, second) =>
-      out_of_step(pair, "{files[0].text()} has \"{first}\", but {files[1].text()} has \"{second}\"")
-    :ended(mate, pair) => out_of_step(pair, "{files[Int(mate)].text()} has ended")
-  }
-}
-
-fn out_of_step(pair: Int, reason: Str) -> Stop {
-  bad_input("the files are out of step at pair {pair}: {reason}")
-}
 
 fn cannot_write(e: io.Error) -> Stop {
   Stop { exit_code: exit_cannot_write, message: e.unquoted() }
@@ -189,50 +169,11 @@ spec fn are_places_for(plate: Sheet, options: SortOptions, inside: Places?) -> B
     and tags.second.length == plate.length(:second)
 }
 
-fn open_reads(files: [cli.FileOrDash]) -> (Input, Input?) {
-  claim if succeeds { (result.1 is not none) == (files.size > 1) }
-
-  first = input.open(files[0].path()) catch e { fail unreadable(files[0], e) }
-  mates = files.get(1) else return (first, none)
-  twice = bad_input("{files[0].text()} and {mates.text()} are the same input")
-  if files.all(file => file.path() is none) { fail twice }
-  second = input.open(mates.path()) catch e { fail unreadable(mates, e) }
-  is_same = first.is_same_as(second) catch e { fail bad_input(e.unquoted()) }
-  if is_same { fail twice }
-  (first, second)
-}
-
-fn check_unchanged(reads: Input, mates: Input?) {
-  reads.check_unchanged() catch e { fail Fault.unreadable(:read1, e) }
-  second = mates else return
-  second.check_unchanged() catch e { fail Fault.unreadable(:read2, e) }
-}
-
-fn check_some_read_has_tags(files: [cli.FileOrDash], options: SortOptions, counts: Counts) {
-  if counts.untagged < counts.total() { return }
-  if counts.total() == 0 {
-    fail bad_input("{names_of(files, Mate.all[..files.size])}: there are no reads")
-  }
-
-  (some(first), some(second)) = (options.tag1, options.tag2) else {
-    advice = "A header should look like @read1 1:N:0:ATCACGTT+AGGCTATA"
-    fail bad_input("{files[0].text()}: the reads have no tags. {advice}")
-  }
-
-  names = names_of(files, Mate.all.filter(mate => mate == first.mate or mate == second.mate))
-  reason = "They're all too short for the positions in --tag1 {first} and --tag2 {second}"
-  fail bad_input("{names}: the reads have no tags. {reason}")
-}
-
-fn names_of(files: [cli.FileOrDash], which: [Mate]) -> Text {
-  which.map(mate => files[Int(mate)].text()).join(" and ")
-}
-
 fn sort(sheet_file: cli.File, reads: cli.FileOrDash, options: SortOptions) -> u8 {
   // Reads are judged by the sheet that was loaded, and by the tolerance that was asked for or else
   // the default. They're only rescued as the user asks. Unless the user insists, they're only
   // sorted if no two samples clash.
-  claim before pipeline.sort_reads(sheet_used, sorter, _, _, _, _, _) {
+  claim before pipeline.sort_reads(sheet_used, sorter, _, _, _, _) {
     (any load_sheet(_) returned loaded { loaded == sheet_used })
       and sorter.sheet == sheet_used
       and is_tolerance_for(sheet_used, options.mismatches, sorter.tolerance)
@@ -241,7 +182,7 @@ fn sort(sheet_file: cli.File, reads: cli.FileOrDash, options: SortOptions) -> u8
   }
 
   // Unless the user asks for more, no read reaches a sample with two misread letters in a tag.
-  claim before pipeline.sort_reads(_, sorter, _, _, _, _, _) {
+  claim before pipeline.sort_reads(_, sorter, _, _, _, _) {
     rules.only_takes_reads_within(
       sorter.sheet,
       sorter.tolerance,
@@ -251,8 +192,8 @@ fn sort(sheet_file: cli.File, reads: cli.FileOrDash, options: SortOptions) -> u8
   }
 
   // Mates are sorted if they were given, and the tags are looked for where the options say.
-  claim before pipeline.sort_reads(sheet_used, _, tags, _, second, _, _) {
-    (second is none) == (options.mates is none) and are_places_for(sheet_used, options, tags)
+  claim before pipeline.sort_reads(sheet_used, _, tags, files, _, _) {
+    (files.read2 is none) == (options.mates is none) and are_places_for(sheet_used, options, tags)
   }
 
   // The results only get their name once the sort has succeeded, and they're on the disk.
@@ -263,7 +204,7 @@ fn sort(sheet_file: cli.File, reads: cli.FileOrDash, options: SortOptions) -> u8
 
   // A run in which no read has tags never leaves results.
   claim before io.rename_new(_, _, _) {
-    any pipeline.sort_reads(_, _, _, _, _, _, _) returned found {
+    any pipeline.sort_reads(_, _, _, _, _, _) returned found {
       found.counts.untagged < found.counts.total()
     }
   }
@@ -274,46 +215,52 @@ fn sort(sheet_file: cli.File, reads: cli.FileOrDash, options: SortOptions) -> u8
   inside = choose_places(plate, options)
   tolerance = choose_tolerance(plate, options.mismatches, options.force)
   classifier = Classifier(plate, tolerance, options.rescue)
-  files: List<cli.FileOrDash> = if options.mates is some(second) {
-    [reads, second]
-  } else {
-    [reads]
-  }
+  lane = lanes.open(reads, options.mates) catch e { fail bad_input(e.message) }
+  inputs = [origin_of(sheet_file)] + lane.origins()
+  job = Job { plate, classifier, inside, lane }
+  print(save_results(job, options.out.path(), inputs))
+  0
+}
 
-  (source, mates) = open_reads(files)
-  sheet_stat = io.stat(sheet_file.path()) catch e { fail bad_input(e.unquoted()) }
-  inputs = output.Inputs {
-    files: [sheet_stat, source.when_opened, mates?.when_opened].filter_map(stat => stat),
-    paths: [sheet_file.path()] + files.filter_map(file => file.path()),
-  }
+// What sort's arguments have settled.
+data Job { plate: Sheet, classifier: Classifier, inside: Places?, lane: Lane }
 
-  report = output.save_folder(options.out.path(), inputs, folder => {
-    sizes = pipeline.sizes_for(plate, files.size)
-    findings = pipeline.sort_reads(
-      plate, classifier, inside, source, mates, folder, sizes,
-    ) catch e {
-      check_unchanged(source, mates)  // A file that's changing may look damaged.
-      fail e
-    }
+fn origin_of(file: cli.File) -> Origin {
+  stat = io.stat(file.path()) catch e { fail bad_input(e.unquoted()) }
+  Origin { path: file.path(), stat }
+}
 
-    check_unchanged(source, mates)
-    check_some_read_has_tags(files, options, findings.counts)
-    kind = sort_report.Kind { is_paired: mates is not none, has_tags_inside: inside is not none }
-    text = sort_report.render(plate, classifier, findings, kind)
-    io.save("{folder}/report.txt", text)
-    text
-  }) catch e {
+// Returns the report, or fails with what to tell the user.
+fn save_results(job: Job, out: Path, inputs: [Origin]) -> Text fails Stop {
+  output.save_folder(out, inputs, folder => job.fill(folder)) catch e {
     fail match e {
       Stop(stop) => stop
-      Fault(fault) => at_fault(files, fault)
+      Fault(fault) => bad_input(job.lane.describe(fault))
       output.InputInTheWay(file) =>
         bad_input("{file.path} is an input, and sort would remove it. Move it first")
       io.Error(failure) => cannot_write(failure)
     }
   }
+}
 
-  print(report)
-  0
+// Writes the sorted reads and the report in the folder, and returns the report.
+fn Job.fill(self, folder: Path) -> Text {
+  sizes = pipeline.sizes_for(@plate, @lane.mates().size)
+  findings = pipeline.sort_reads(@plate, @classifier, @inside, @lane, folder, sizes) catch e {
+    @lane.check_unchanged()  // A file that's changing may look damaged.
+    fail e
+  }
+
+  @lane.check_unchanged()
+  some_read_has_tags = findings.counts.untagged < findings.counts.total()
+  if not some_read_has_tags {
+    fail bad_input(@lane.describe_missing_tags(@inside, findings.counts))
+  }
+
+  kind = sort_report.Kind { is_paired: @lane.is_paired(), has_tags_inside: @inside is not none }
+  report = sort_report.render(@plate, @classifier, findings, kind)
+  io.save("{folder}/report.txt", report)
+  report
 }
 
 fn run(command: Command) -> u8 {

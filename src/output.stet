@@ -3,18 +3,16 @@ import cores
 import io
 import unix { Process }
 import ./fastq { Mate }
+import ./input { Origin }
 import ./links
 import ./piles { Block }
-
-// The files that a run was given, and the paths of those that it was given by name.
-pub data Inputs { files: List<io.Stat>, paths: List<Path> }
 
 pub data InputInTheWay { path: Text }
 
 // Calls `fill` with an empty folder, which becomes `{out}/sorted` once all of it is on the disk.
 pub fn save_folder<T: Owned, E>(
   out: Path,
-  inputs: Inputs,
+  inputs: [Origin],
   fill: fn(Path) -> T fails E | io.Error,
 ) -> T fails E | io.Error | InputInTheWay {
   _lock = io.Folder.open_or_create(out).lock(0s)
@@ -36,7 +34,7 @@ pub fn save_folder<T: Owned, E>(
 }
 
 // Files are compared by what they are, since a link or a descriptor can give one any name.
-fn remove_leftovers(path: Path, inputs: Inputs) {
+fn remove_leftovers(path: Path, inputs: [Origin]) {
   top = io.stat_no_follow(path) else return
   var leftovers: List<(Path, io.Stat)> = [(path, top)]
   if top.kind is :folder {
@@ -44,9 +42,11 @@ fn remove_leftovers(path: Path, inputs: Inputs) {
   }
 
   // A link that an input is named through is part of that input, wherever it leads.
-  var kept = copy inputs.files
+  var kept = inputs.filter_map(origin => origin.stat)
   if leftovers.any(((_, stat)) => stat.kind is :link) {
-    for input in inputs.paths { kept.append(links.on_the_way(input)) }
+    for origin in inputs {
+      if origin.path is some(named) { kept.append(links.on_the_way(named)) }
+    }
   }
 
   for (place, stat) in leftovers {

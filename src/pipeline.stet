@@ -8,7 +8,7 @@ import ./fastq { Mate }
 import ./faults { Fault }
 import ./feeding { Feeder }
 import ./findings { Findings }
-import ./input { Input }
+import ./lanes { Lane }
 import ./lockstep { Chunks, Lockstep }
 import ./output { PileFiles }
 import ./piles
@@ -85,8 +85,7 @@ pub fn sort_reads(
   plate: Sheet,
   classifier: Classifier,
   inside: Places?,
-  reads: Input,
-  mates: Input?,
+  lane: Lane,
   folder: Path,
   sizes: Sizes,
 ) -> Findings {
@@ -100,28 +99,19 @@ pub fn sort_reads(
   claim before work(sorter, tags, _) { sorter == classifier and tags == inside }
   claim before PileFiles.create(_, file_names, is_paired, _) {
     file_names == plate.samples.map(sample => sample.name) + [sheet.undecided_name]
-      and is_paired == (mates is not none)
+      and is_paired == (lane.read2 is not none)
   }
 
   var names = plate.samples.map(sample => sample.name)
   names.push(sheet.undecided_name)
-  files = PileFiles.create(folder, names, mates is not none, sizes.max_open_files)
+  files = PileFiles.create(folder, names, lane.is_paired(), sizes.max_open_files)
 
-  has_two_pipes = reads.is_stream() and mates?.is_stream() == true
-  reading = Reading {
-    chunk_bytes: sizes.chunk_bytes,
-    segment_bytes: sizes.segment_bytes,
-    may_stall: has_two_pipes,
-  }
-
-  (cutter, feeder) = start(reads, :read1, reading)
+  (cutter, feeder) = start(lane, :read1, sizes)
   var mates_cutter: Cutter? = none, mates_feeder: Feeder? = none
-  if mates is some(source) {
-    (mates_cutter, mates_feeder) = start(source, :read2, reading)
-  }
+  if lane.is_paired() { (mates_cutter, mates_feeder) = start(lane, :read2, sizes) }
 
-  dealer = Dealer(classifier, mates is not none, sizes.block_bytes)
-  (workers, limits) = plan_work(sizes, has_two_pipes)
+  dealer = Dealer(classifier, lane.is_paired(), sizes.block_bytes)
+  (workers, limits) = plan_work(sizes, lane.has_two_pipes())
   with Jobs = Schedule(feeder, mates_feeder, Lockstep(cutter, mates_cutter), dealer, limits) {
     cores.each(workers + 1, thread => {
       claim if succeeds { work never failed }
@@ -137,8 +127,14 @@ pub fn sort_reads(
   }
 }
 
-fn start(source: Input, mate: Mate, reading: Reading) -> (Cutter, Feeder?) {
-  cutting.begin(source, reading) catch e { fail Fault.unreadable(mate, e) }
+fn start(lane: Lane, mate: Mate, sizes: Sizes) -> (Cutter, Feeder?) {
+  reading = Reading {
+    chunk_bytes: sizes.chunk_bytes,
+    segment_bytes: sizes.segment_bytes,
+    may_stall: lane.has_two_pipes(),
+  }
+
+  cutting.begin(lane.file(mate), reading) catch e { fail Fault.unreadable(mate, e) }
 }
 
 spec fn are_written(blocks: Blocks) -> Bool {

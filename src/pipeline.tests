@@ -5,6 +5,7 @@ import random
 import system { FakeDisk }
 import ./fixtures { random_letters, record, sheet_with }
 import ./gzip_helpers { gzipped }
+import ./input { Input }
 import ./sharing { Tolerance }
 import ./sheet { Side }
 
@@ -113,8 +114,8 @@ fn Setup.sort(self, is_paired: Bool, inside: Places?, sizes: Sizes) -> Findings 
   tolerance = Tolerance { first: u8(@tolerance.0), second: u8(@tolerance.1) }
   sorter = Classifier(plate, tolerance, @rescue)
   io.make_folders("out")
-  mates: Input? = if is_paired { input.open("mates") } else { none }
-  sort_reads(plate, sorter, inside, input.open("in"), mates, "out", sizes)
+  read2: Input? = if is_paired { input.open("mates", "mates") } else { none }
+  sort_reads(plate, sorter, inside, Lane { read1: input.open("in", "in"), read2 }, "out", sizes)
 }
 
 fn small_sizes(chunk_bytes: Size) -> Sizes {

@@ -29,6 +29,8 @@ pub fn Position.with_length(self, length: Length) -> Place {
   Place { mate: @mate, start: @start, length }
 }
 
+pub fn Place.position(self) -> Position { Position { mate: @mate, start: @start } }
+
 pub fn Place.end(self) -> Int { @start + @length }
 
 // The places of the tags for barcode1 and barcode2.
