@@ -3,7 +3,7 @@
 // A rescue may give such a sample's reads to another, so rescued reads count as undecided here.
 import ./classifier { Classifier }
 import ./findings { Findings }
-import ./pairing { Pair }
+import ./sample_lookup { BarcodePair }
 import ./sheet { Sample, Sheet, Side }
 import ./strays { StrayTallies }
 import ./tag_keys { KeyFormat }
@@ -55,7 +55,7 @@ pub fn find_suspects(plate: Sheet, classifier: Classifier, findings: Findings) -
   var suspects = List<Suspect>()
   for sample, entered in plate.samples {
     got = findings.counts.by_sample[sample] - findings.counts.rescued[sample]
-    candidates = evidence.candidates_for(entered, classifier.pairing.pairs[sample])
+    candidates = evidence.candidates_for(entered, classifier.lookup.barcode_pairs[sample])
     convincing = candidates.filter(each => each.is_convincing(got, average_share))
     if convincing.max_by(each => each.rank(classifier)) is some(best) {
       suspects.push(Suspect { sample, first: best.first, second: best.second, reads: best.reads })
@@ -81,7 +81,7 @@ fn Candidate.is_convincing(self, got: Int, average_share: Int) -> Bool {
 fn Candidate.rank(self, classifier: Classifier) -> (Int, Int) {
   first = classifier.match_one(:first, @barcodes.0)
   second = classifier.match_one(:second, @barcodes.1)
-  looks_like_swap = classifier.pairing.decide(first, second) is :swap(_)
+  looks_like_swap = classifier.lookup.decide(first, second) is :swap(_)
   (if looks_like_swap { @swaps } else { @exact }, @reads)
 }
 
@@ -93,7 +93,7 @@ type Evidence {
   fitting_swaps: FitCounts,
 }
 
-type FitCounts = Map<(Pair, Flip, Flip), Int>
+type FitCounts = Map<(BarcodePair, Flip, Flip), Int>
 
 fn Evidence.new(classifier: Classifier, tallies: StrayTallies) -> Evidence {
   unknown_tags = tallies.unknown_before_rescue()
@@ -106,7 +106,7 @@ fn Evidence.new(classifier: Classifier, tallies: StrayTallies) -> Evidence {
 }
 
 // Returns each flip that changes the sample's barcodes, which have these `places` in their panels.
-fn Evidence.candidates_for(self, entered: Sample, places: Pair) -> List<Candidate> {
+fn Evidence.candidates_for(self, entered: Sample, places: BarcodePair) -> List<Candidate> {
   var candidates = List<Candidate>()
   for first in Flip.all {
     for second in Flip.all {
@@ -127,7 +127,7 @@ fn Evidence.candidates_for(self, entered: Sample, places: Pair) -> List<Candidat
 fn count_fitting(classifier: Classifier, tally: Tally) -> FitCounts {
   firsts = Flip.all.map(flip => near_flipped(classifier, tally, :first, flip))
   seconds = Flip.all.map(flip => near_flipped(classifier, tally, :second, flip))
-  listed = Set.of(classifier.pairing.pairs)
+  listed = Set.of(classifier.lookup.barcode_pairs)
 
   var fitting: FitCounts = Map()
   for at, count in tally.counts {

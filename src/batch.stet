@@ -5,9 +5,9 @@ import ./faults { Fault }
 import ./lockstep { Chunks }
 import ./matching
 import ./mates
-import ./pairing { Pair, Verdict }
 import ./places { Places }
 import ./rules { Read }
+import ./sample_lookup { BarcodePair, Verdict }
 import ./strays { Strays }
 import ./stretch { Stretch }
 import ./tagging { Tagged }
@@ -16,17 +16,17 @@ pub type Batch {
   pub readonly read1: Stretch,
   pub readonly read2: Stretch?,
   pub readonly counts: Counts,
-  pub readonly swapped_barcodes: List<Pair>,  // the barcodes that each swap matched
+  pub readonly swapped_barcodes: List<BarcodePair>,  // the barcodes that each swap matched
   pub readonly strays: Strays,
 }
-  claim if @read2 is some(second) { rules.are_paired(@read1.reads, second.reads) }
+  claim if @read2 is some(second) { rules.are_in_step(@read1.reads, second.reads) }
   // A pair is counted once.
   claim @counts.describes(@read1.reads)
-  claim every pair: Pair {
+  claim every pair: BarcodePair {
     @swapped_barcodes.count(each => each == pair) == swaps_in(@read1.reads, pair)
   }
 
-pub spec fn swaps_in(reads: [Read], pair: Pair) -> Int {
+pub spec fn swaps_in(reads: [Read], pair: BarcodePair) -> Int {
   reads.count(each => each.verdict == :swap(pair))
 }
 
@@ -120,7 +120,7 @@ pub fn judge(classifier: Classifier, inside: Places?, take chunks: Chunks) -> Ba
 
   Chunks { read1, read2 } = take chunks
   if take read2 is some(second) {
-    judge_pairs(classifier, inside, read1, second)
+    judge_mates(classifier, inside, read1, second)
   } else {
     judge_singles(classifier, inside, read1)
   }
@@ -140,7 +140,7 @@ fn judge_singles(classifier: Classifier, inside: Places?, take chunk: Chunk) -> 
   counted(classifier, tags, read1, none)
 }
 
-fn judge_pairs(
+fn judge_mates(
   classifier: Classifier,
   inside: Places?,
   take first: Chunk,
@@ -166,7 +166,7 @@ fn counted(
   take read1: Stretch,
   take read2: Stretch?,
 ) -> Batch {
-  proved require if read2 is some(second) { rules.are_paired(read1.reads, second.reads) }
+  proved require if read2 is some(second) { rules.are_in_step(read1.reads, second.reads) }
   proved require read1.reads.size == tags.has_tags.size
     and every at, each in read1.reads { each.has_tags == tags.has_tags[at] }
   claim result.read1 == read1 and result.read2 == read2
@@ -190,11 +190,11 @@ pub spec fn Batch.is_from(self, chunks: Chunks, classifier: Classifier, inside: 
 }
 
 spec fn is_judged(each: Read, mate: [u8], classifier: Classifier, inside: Places?) -> Bool {
-  each.has_tags == rules.pair_has_tags(inside, each.text, mate)
+  each.has_tags == rules.has_tags_to_judge(inside, each.text, mate)
     and classifier.gives(
       each.verdict,
-      rules.tag_of_pair(inside, each.text, mate, :first, classifier.first.length),
-      rules.tag_of_pair(inside, each.text, mate, :second, classifier.second.length),
+      rules.tag_to_judge(inside, each.text, mate, :first, classifier.first.length),
+      rules.tag_to_judge(inside, each.text, mate, :second, classifier.second.length),
     )
 }
 
@@ -206,21 +206,21 @@ proof fn read_without_tags_is_untagged(
   inside: Places?,
 ) {
   require sorter.tolerance.first < sorter.first.length, is_judged(each, mate, sorter, inside)
-  require sorter.pairing.rescue is not some(:second)
+  require sorter.lookup.rescue is not some(:second)
     or sorter.tolerance.second < sorter.second.length
-  require not rules.pair_has_tags(inside, each.text, mate)
+  require not rules.has_tags_to_judge(inside, each.text, mate)
   claim each.verdict is :unknown and not each.has_tags
 
   matching.unreadable_tag_is_unknown(
     sorter.first,
-    rules.tag_of_pair(inside, each.text, mate, :first, sorter.first.length),
+    rules.tag_to_judge(inside, each.text, mate, :first, sorter.first.length),
     sorter.tolerance.first,
   )
 
-  if sorter.pairing.rescue is some(:second) {
+  if sorter.lookup.rescue is some(:second) {
     matching.unreadable_tag_is_unknown(
       sorter.second,
-      rules.tag_of_pair(inside, each.text, mate, :second, sorter.second.length),
+      rules.tag_to_judge(inside, each.text, mate, :second, sorter.second.length),
       sorter.tolerance.second,
     )
   }
@@ -234,11 +234,11 @@ pub proof fn reads_without_tags_are_untagged(
   inside: Places?,
 ) {
   require sorter.tolerance.first < sorter.first.length, counts.describes(reads)
-  require sorter.pairing.rescue is not some(:second)
+  require sorter.lookup.rescue is not some(:second)
     or sorter.tolerance.second < sorter.second.length
   require seconds.size == reads.size and every at, each in reads {
     is_judged(each, seconds[at], sorter, inside)
-      and not rules.pair_has_tags(inside, each.text, seconds[at])
+      and not rules.has_tags_to_judge(inside, each.text, seconds[at])
   }
 
   claim counts.untagged == counts.total()
@@ -254,18 +254,18 @@ fn count_up(
   tags: Tagged,
   verdicts: [Verdict],
   reads: ProofOnly<List<Read>>,
-) -> (Counts, List<Pair>, Strays) {
+) -> (Counts, List<BarcodePair>, Strays) {
   proved require reads.size == verdicts.size == tags.has_tags.size and every at, each in reads {
     each.verdict == verdicts[at] and each.has_tags == tags.has_tags[at]
   }
 
   claim result.0.describes(reads)
-  claim every pair: Pair {
+  claim every pair: BarcodePair {
     result.1.count(each => each == pair) == swaps_in(reads, pair)
   }
 
   var counts = Counts(classifier.sample_count())
-  var swapped_barcodes = List<Pair>()
+  var swapped_barcodes = List<BarcodePair>()
   var strays = Strays(classifier.key_format())
   for at, verdict in verdicts {
     invariant counts.describes(reads[..at])

@@ -3,9 +3,9 @@ part proofs/classifier
 
 import ./barcode { distance, tag_at }
 import ./matching { Match, match_tag }
-import ./pairing { Pair, Pairing, Verdict }
 import ./panel { Panel }
 import ./rules
+import ./sample_lookup { BarcodePair, SampleLookup, Verdict }
 import ./sharing { Tolerance }
 import ./sheet { Sample, Sheet, Side }
 import ./tag_keys { KeyFormat }
@@ -16,50 +16,43 @@ pub type Classifier {
   pub readonly first: Panel,
   pub readonly second: Panel,
   pub readonly tolerance: Tolerance,
-  pub readonly pairing: Pairing,
+  pub readonly lookup: SampleLookup,
   matchers: (Matcher, Matcher),
 
   // For each first barcode, a second one that a sample pairs it with, and their verdict. That's
-  // nearly every read's, and is quicker to find here than in the pairing.
+  // nearly every read's, and is quicker to find here than in the lookup.
   partners: List<(Size, Verdict)>,
 }
   claim @first.is_column_of(@sheet, :first) and @second.is_column_of(@sheet, :second)
-  // Each sample's pair stands for the barcodes that the sheet gives it.
-  claim @pairing.pairs.size == @sheet.samples.size and every at, pair in @pairing.pairs {
-    @first.barcodes.get(pair.0) == @sheet.samples[at].first
-      and @second.barcodes.get(pair.1) == @sheet.samples[at].second
-  }
+  // Each sample's barcode pair stands for the barcodes that the sheet gives it.
+  claim @lookup.barcode_pairs.size == @sheet.samples.size
+    and every at, pair in @lookup.barcode_pairs {
+      @first.barcodes.get(pair.0) == @sheet.samples[at].first
+        and @second.barcodes.get(pair.1) == @sheet.samples[at].second
+    }
 
   claim @matchers.0.column == @first and @matchers.1.column == @second
-  claim every a, partner in @partners { partner.1 == @pairing.decide(:found(a), :found(partner.0)) }
+  claim every a, partner in @partners { partner.1 == @lookup.decide(:found(a), :found(partner.0)) }
 
 pub fn Classifier.new(sheet: Sheet, tolerance: Tolerance, rescue: Side? = none) -> Classifier {
-  claim result.sheet == sheet and result.tolerance == tolerance and result.pairing.rescue == rescue
+  claim result.sheet == sheet and result.tolerance == tolerance and result.lookup.rescue == rescue
 
   (first, second) = (Panel(sheet, :first), Panel(sheet, :second))
-  pairs: List<Pair> =
+  pairs: List<BarcodePair> =
     sheet.samples.map(sample => (first.place_of(sample.first), second.place_of(sample.second)))
-  paired = Pairing(pairs, rescue)
+  lookup = SampleLookup(pairs, rescue)
   var seconds = List.filled(first.barcodes.size, Size(0))
   for (a, b) in pairs { seconds[a] = b }
   partners =
-    List.filled_by(seconds.size, a => (seconds[a], paired.decide(:found(a), :found(seconds[a]))))
+    List.filled_by(seconds.size, a => (seconds[a], lookup.decide(:found(a), :found(seconds[a]))))
   matchers = (Matcher(first), Matcher(second))
-  Classifier {
-    sheet: proof_only(sheet),
-    first,
-    second,
-    tolerance,
-    pairing: paired,
-    matchers,
-    partners,
-  }
+  Classifier { sheet: proof_only(sheet), first, second, tolerance, lookup, matchers, partners }
 }
 
 pub fn Classifier.sample_count(self) -> Size {
   claim result == @sheet.samples.size
 
-  @pairing.pairs.size
+  @lookup.barcode_pairs.size
 }
 
 pub fn Classifier.panel(self, side: Side) -> read Panel {
@@ -78,7 +71,7 @@ pub fn Classifier.key_format(self) -> KeyFormat {
 // Each tag is matched by the plain rule, with its own column and tolerance.
 pub spec fn Classifier.plain_verdict(self, first: [u8], second: [u8]) -> Verdict {
   if first.size != @first.length or second.size != @second.length { return :unknown }
-  @pairing.decide(
+  @lookup.decide(
     match_tag(@first, first, @tolerance.first),
     match_tag(@second, second, @tolerance.second),
   )
@@ -88,7 +81,7 @@ pub spec fn Classifier.plain_verdict(self, first: [u8], second: [u8]) -> Verdict
 pub spec fn Classifier.gives(self, verdict: Verdict, first: [u8], second: [u8]) -> Bool {
   verdict == @plain_verdict(first, second)
     and rules.is_right(verdict, @sheet, @tolerance, first, second)
-    and rules.is_right_on_rescue(verdict, @sheet, @tolerance, @pairing.rescue, first, second)
+    and rules.is_right_on_rescue(verdict, @sheet, @tolerance, @lookup.rescue, first, second)
 }
 
 // A read that reaches a sample without a rescue reaches the same one with it.
@@ -101,7 +94,7 @@ pub proof fn rescue_moves_no_read(
   second: [u8],
 ) {
   require plain.sheet == rescuing.sheet, plain.tolerance == rescuing.tolerance
-  require plain.pairing.rescue is none
+  require plain.lookup.rescue is none
   require plain.gives(without, first, second), rescuing.gives(verdict, first, second)
   claim if without is :sample(_) | :rescued(_) { verdict == without }
 }
@@ -141,10 +134,10 @@ pub fn Classifier.classify(self, first_tags: [u8], second_tags: [u8]) -> List<Ve
 }
 
 inline fn Classifier.decide(self, first: Match, second: Match) -> Verdict {
-  claim result == @pairing.decide(first, second)
+  claim result == @lookup.decide(first, second)
 
   if first is :found(a) and second is :found(b) and @partners[a].0 == b { return @partners[a].1 }
-  @pairing.decide(first, second)
+  @lookup.decide(first, second)
 }
 
 test "each column has its own barcodes and tolerance" {

@@ -19,7 +19,7 @@ pub type Dealer {
   findings: Findings,
 }
   // The two files are in step so far, and mates have gone to the same pile.
-  claim if @read2 is some(second) { rules.are_paired(@read1.reads, second.reads) }
+  claim if @read2 is some(second) { rules.are_in_step(@read1.reads, second.reads) }
   // Every read or pair so far has been counted once.
   claim @findings.describes(@read1.reads)
 
@@ -108,7 +108,7 @@ pub fn Dealer.finish(take self) -> (Blocks, Findings) {
 
   // Both files have been dealt to their ends, and were in step all the way.
   claim if @read2 is some(second) {
-    second.is_finished_by(result.0.read2) and rules.are_paired(@read1.reads, second.reads)
+    second.is_finished_by(result.0.read2) and rules.are_in_step(@read1.reads, second.reads)
   } else {
     result.0.read2.is_empty()
   }

@@ -228,7 +228,7 @@ pub spec fn Record.text(self, bytes: [u8]) -> [u8] { bytes.slice(@start, @end) e
 
 // Returns the first line, without its LF or CR LF.
 pub fn first_line(text: [u8]) -> [u8] {
-  claim result == rules.header_of(text)
+  claim result == rules.first_line(text)
 
   line = text[..text.find('\n') else text.size]
   if line.last() == '\r' { line[..line.size - 1] } else { line }
@@ -343,7 +343,7 @@ inline fn read_record(bytes: [u8], start: Size, line: Int) -> (Size, Size) fails
   claim if succeeds { start < result.0 < result.1 <= bytes.size }
   claim if succeeds { rules.is_record(bytes[start..result.1]) }
   claim if succeeds {
-    rules.header_of(bytes[start..result.1]) == bytes[start..result.0]
+    rules.first_line(bytes[start..result.1]) == bytes[start..result.0]
   }
 
   cut_short = Damaged { line, problem: :cut_short }

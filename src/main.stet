@@ -177,7 +177,7 @@ fn sort(sheet_file: cli.File, reads: cli.FileOrDash, options: SortOptions) -> u8
     (any load_sheet(_) returned loaded { loaded == sheet_used })
       and sorter.sheet == sheet_used
       and is_tolerance_for(sheet_used, options.mismatches, sorter.tolerance)
-      and sorter.pairing.rescue == options.rescue
+      and sorter.lookup.rescue == options.rescue
       and (options.force or sharing.can_all_share(sheet_used, sorter.tolerance))
   }
 

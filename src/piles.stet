@@ -3,8 +3,8 @@
 // All but a file's last block have the same size, which is a power of two. The system then caches
 // each in one piece, and never has to send the same page to the disk twice.
 import ./fastq { Record }
-import ./pairing { Verdict }
 import ./rules
+import ./sample_lookup { Verdict }
 
 // Part of a pile's file. The piles are the samples, in the sheet's order, and then the undecided.
 pub data Block { pile: Size, offset: Size, bytes: List<u8> }

@@ -2,10 +2,10 @@
 //
 // None of this is compiled. The parser and the classifier are proved to follow it.
 import ./barcode { Length, differences }
-import ./pairing { Verdict }
 import ./fastq { Mate }
 import ./places { Place, Places }
 import ./plain_fastq { tidied }
+import ./sample_lookup { Verdict }
 import ./sharing { Tolerance }
 import ./sheet { Sample, Sheet, Side }
 
@@ -42,16 +42,17 @@ pub spec fn is_blank(text: [u8]) -> Bool {
   every byte in text { byte.is_space() }
 }
 
-pub spec fn header_of(record: [u8]) -> [u8] {
+// The first line, without its LF or CR LF. A record's is its header.
+pub spec fn first_line(text: [u8]) -> [u8] {
   opaque
 
-  line = record[..record.find('\n') else record.size]
+  line = text[..text.find('\n') else text.size]
   if line.last() == '\r' { line[..line.size - 1] } else { line }
 }
 
 // The tags follow the header's last colon, with a + between them. At most one may be empty.
 spec fn written_tags(record: [u8]) -> ([u8], [u8])? {
-  header = header_of(record)
+  header = first_line(record)
   tags = header[try header.find_last(':') + 1..]
   plus = try tags.find('+')
   if tags.size == 1 { return none }
@@ -86,7 +87,7 @@ pub spec fn after_line(text: [u8]) -> [u8] { text[whole_line(text).size..] }
 
 // A tag inside a read has to fit wholly in the letters, which are the record's second line.
 pub spec fn tag_inside(place: Place, read1: [u8], read2: [u8]) -> [u8]? {
-  letters = header_of(after_line(if place.mate is :read1 { read1 } else { read2 }))
+  letters = first_line(after_line(if place.mate is :read1 { read1 } else { read2 }))
   letters.slice(place.start, place.start + place.length)
 }
 
@@ -131,12 +132,12 @@ pub spec fn as_saved(record: [u8], verdict: Verdict, inside: Places?, mate: Mate
 }
 
 // A pair's tags are inside its reads, or else in read 1's header. A single read's `read2` is empty.
-pub spec fn pair_has_tags(inside: Places?, read1: [u8], read2: [u8]) -> Bool {
+pub spec fn has_tags_to_judge(inside: Places?, read1: [u8], read2: [u8]) -> Bool {
   tags = inside else return has_tags(read1)
   tags_inside(tags, read1, read2) is not none
 }
 
-pub spec fn tag_of_pair(
+pub spec fn tag_to_judge(
   inside: Places?,
   read1: [u8],
   read2: [u8],
@@ -167,14 +168,14 @@ spec fn compared_tags(record: [u8]) -> ([u8], [u8])? {
 pub spec fn are_mates(read1: [u8], read2: [u8], compares_tags: Bool) -> Bool {
   opaque
 
-  name_of(header_of(read1)) == name_of(header_of(read2))
+  name_of(first_line(read1)) == name_of(first_line(read2))
     and if compares_tags and has_tags(read1) and has_tags(read2) {
       compared_tags(read1) == compared_tags(read2)
     }
 }
 
 // The nth reads of the two lists have the same name, and go to the same pile.
-pub spec fn are_paired(firsts: [Read], seconds: [Read]) -> Bool {
+pub spec fn are_in_step(firsts: [Read], seconds: [Read]) -> Bool {
   firsts.size == seconds.size and every at, each in firsts {
     are_mates(each.text, seconds[at].text, false) and each.verdict == seconds[at].verdict
   }
@@ -182,8 +183,8 @@ pub spec fn are_paired(firsts: [Read], seconds: [Read]) -> Bool {
 
 // So the nth reads of each pile's two files are mates too.
 pub proof fn mates_stay_together(firsts: [Read], seconds: [Read], pile: Int, sample_count: Int) {
-  require are_paired(firsts, seconds)
-  claim are_paired(reads_in(firsts, pile, sample_count), reads_in(seconds, pile, sample_count))
+  require are_in_step(firsts, seconds)
+  claim are_in_step(reads_in(firsts, pile, sample_count), reads_in(seconds, pile, sample_count))
 
   if firsts.size > 0 {
     mates_stay_together(firsts[..firsts.size - 1], seconds[..seconds.size - 1], pile, sample_count)

@@ -16,7 +16,7 @@ pub data Kind { is_paired: Bool, has_tags_inside: Bool }
 pub fn render(plate: Sheet, classifier: Classifier, findings: Findings, kind: Kind) -> Text {
   sections = [
     heading(plate, classifier),
-    summary(findings.counts, kind, classifier.pairing.rescue is not none),
+    summary(findings.counts, kind, classifier.lookup.rescue is not none),
     backward_barcodes(plate, classifier, findings),
     swaps(plate, classifier, findings),
     unknown_tags(plate, classifier, findings),

@@ -1,8 +1,8 @@
 // One chunk's reads, once they have their verdicts and are ready to be dealt.
 import ./fastq { Chunk, Mate, Record }
-import ./pairing { Verdict }
 import ./places { Places }
 import ./rules { Read }
+import ./sample_lookup { Verdict }
 
 pub type Stretch {
   pub readonly start: Size,  // where the chunk is in its whole file

@@ -27,11 +27,11 @@ pub fn find_tags(
   claim result.first.size == count * lengths.0 and result.second.size == count * lengths.1
   claim result.has_tags.size == count and every at, record in parsed.records {
     (read1, read2) = (record.text(bytes), text_at(mates, mate_bytes, at))
-    result.has_tags[at] == rules.pair_has_tags(inside, read1, read2)
+    result.has_tags[at] == rules.has_tags_to_judge(inside, read1, read2)
       and tag_at(result.first, lengths.0, at)
-        == rules.tag_of_pair(inside, read1, read2, :first, lengths.0)
+        == rules.tag_to_judge(inside, read1, read2, :first, lengths.0)
       and tag_at(result.second, lengths.1, at)
-        == rules.tag_of_pair(inside, read1, read2, :second, lengths.1)
+        == rules.tag_to_judge(inside, read1, read2, :second, lengths.1)
   }
 
   wanted = inside else return Tagged {
@@ -43,12 +43,15 @@ pub fn find_tags(
   var firsts = Tags(lengths.0), seconds = Tags(lengths.1), has_tags = List<Bool>()
   for at, record in parsed.records {
     invariant has_tags.size == at and every k in 0..at {
-      has_tags[k]
-        == rules.pair_has_tags(inside, parsed.records[k].text(bytes), text_at(mates, mate_bytes, k))
+      has_tags[k] == rules.has_tags_to_judge(
+        inside,
+        parsed.records[k].text(bytes),
+        text_at(mates, mate_bytes, k),
+      )
     }
 
     invariant every k in 0..at {
-      tag_at(firsts.tidied(), lengths.0, k) == rules.tag_of_pair(
+      tag_at(firsts.tidied(), lengths.0, k) == rules.tag_to_judge(
         inside,
         parsed.records[k].text(bytes),
         text_at(mates, mate_bytes, k),
@@ -58,7 +61,7 @@ pub fn find_tags(
     }
 
     invariant every k in 0..at {
-      tag_at(seconds.tidied(), lengths.1, k) == rules.tag_of_pair(
+      tag_at(seconds.tidied(), lengths.1, k) == rules.tag_to_judge(
         inside,
         parsed.records[k].text(bytes),
         text_at(mates, mate_bytes, k),

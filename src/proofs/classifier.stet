@@ -34,7 +34,7 @@ proof fn nearest_is_read_as(
     == matching.is_sole_nearest(panel, tag, tolerance, place)
 }
 
-proof fn counted_once(pairs: [Pair], at: Size) {
+proof fn counted_once(pairs: [BarcodePair], at: Size) {
   require at < pairs.size
   claim (pairs.count(each => each == pairs[at]) == 1)
     == every place, other in pairs { place == at or other != pairs[at] }
@@ -50,7 +50,7 @@ proof fn verdict_is_right(sorter: Classifier, first: [u8], second: [u8]) {
     second,
   )
 
-  (plate, tolerance, pairs) = (sorter.sheet, sorter.tolerance, sorter.pairing.pairs)
+  (plate, tolerance, pairs) = (sorter.sheet, sorter.tolerance, sorter.lookup.barcode_pairs)
   a = match_tag(sorter.first, first, tolerance.first)
   b = match_tag(sorter.second, second, tolerance.second)
   verdict = sorter.plain_verdict(first, second)
@@ -103,9 +103,9 @@ proof fn sole_user_is_named(sorter: Classifier, side: Side, tag: [u8], tolerance
   require tag.size == sorter.panel(side).length
   claim rules.names_only(sorter.sheet, side, tag, tolerance, at)
     == (match_tag(sorter.panel(side), tag, tolerance) is :found(i)
-      and pairing.is_sole_user(sorter.pairing.pairs, side, i, at))
+      and sample_lookup.is_sole_user(sorter.lookup.barcode_pairs, side, i, at))
 
-  (plate, pairs) = (sorter.sheet, sorter.pairing.pairs)
+  (plate, pairs) = (sorter.sheet, sorter.lookup.barcode_pairs)
   found_is_read_as(sorter.panel(side), plate, side, tag, tolerance)
 }
 
@@ -115,12 +115,12 @@ proof fn rescue_is_right(sorter: Classifier, first: [u8], second: [u8]) {
     sorter.plain_verdict(first, second),
     sorter.sheet,
     sorter.tolerance,
-    sorter.pairing.rescue,
+    sorter.lookup.rescue,
     first,
     second,
   )
 
-  (plate, tolerance, rescue) = (sorter.sheet, sorter.tolerance, sorter.pairing.rescue)
+  (plate, tolerance, rescue) = (sorter.sheet, sorter.tolerance, sorter.lookup.rescue)
   a = match_tag(sorter.first, first, tolerance.first)
   b = match_tag(sorter.second, second, tolerance.second)
 
@@ -129,7 +129,7 @@ proof fn rescue_is_right(sorter: Classifier, first: [u8], second: [u8]) {
   unknown_is_near_none(sorter.second, plate, :second, second, tolerance.second)
   prove every at in 0..plate.samples.size {
     rules.is_rescued_for(plate, tolerance, rescue, first, second, at)
-      == sorter.pairing.rescues(a, b, at)
+      == sorter.lookup.rescues(a, b, at)
   } by {
     sole_user_is_named(sorter, :first, first, tolerance.first, at)
     sole_user_is_named(sorter, :second, second, tolerance.second, at)

@@ -48,13 +48,13 @@ proof fn four_lines(
   require after_first(bytes, start, '\n') == sequence, after_first(bytes, sequence, '\n') == plus
   require after_first(bytes, plus, '\n') == qualities, after_first(bytes, qualities, '\n') == end
   claim rules.is_record(bytes[start..end])
-  claim rules.header_of(bytes[start..end]) == bytes[start..end_of_line(bytes, start, sequence)]
+  claim rules.first_line(bytes[start..end]) == bytes[start..end_of_line(bytes, start, sequence)]
 
   one_line(bytes, sequence, plus)
 }
 
 proof fn own_tags(record: [u8], header: [u8], first_length: Length, second_length: Length) {
-  require rules.header_of(record) == header
+  require rules.first_line(record) == header
 
   spec tags = plain_fastq.tags_of(header)
   claim rules.has_tags(record) == (tags is not none)

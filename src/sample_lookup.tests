@@ -1,7 +1,7 @@
 // The first two samples share a barcode, and the last two share both.
 fn verdict(first: Match, second: Match) -> Verdict {
-  pairs: List<Pair> = [(0, 0), (0, 1), (1, 2), (2, 3), (2, 3)]
-  Pairing(pairs).decide(first, second)
+  pairs: List<BarcodePair> = [(0, 0), (0, 1), (1, 2), (2, 3), (2, 3)]
+  SampleLookup(pairs).decide(first, second)
 }
 
 test verdict {
@@ -18,8 +18,8 @@ test verdict {
 
 // The first two samples share a first barcode, and the next two a second one.
 fn rescuing(side: Side, first: Match, second: Match) -> Verdict {
-  pairs: List<Pair> = [(0, 0), (0, 1), (1, 2), (2, 2), (3, 3), (3, 3)]
-  Pairing(pairs, side).decide(first, second)
+  pairs: List<BarcodePair> = [(0, 0), (0, 1), (1, 2), (2, 2), (3, 3), (3, 3)]
+  SampleLookup(pairs, side).decide(first, second)
 }
 
 test rescuing {
