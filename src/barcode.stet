@@ -1,6 +1,6 @@
 // Barcodes, and how far a tag is from one.
 
-// The vector code counts mismatches in a byte, and keeps 255 for "nothing seen yet".
+// With this limit, a distance or a tolerance fits in a byte.
 pub const max_length = 254
 
 pub type Length = Int where 1 <= it <= max_length

@@ -1,7 +1,7 @@
 // Gives each read its verdict, from its two tags.
 part proofs/classifier
 
-import ./barcode { distance, tag_at }
+import ./barcode { tag_at }
 import ./matching { Match, match_tag }
 import ./panel { Panel }
 import ./rules

@@ -1,7 +1,7 @@
 // Turns the parts of gzip data into bytes, and checks each member's checksum and size.
 import crc
 import ./deflate { Token, distance_of, length_of }
-import ./members { Decoder, Part, Problem, Segment, phase_after, phase_before }
+import ./members { Decoder, Part, Problem, Segment, phase_after }
 
 // What a member unpacked to, and the checksum and the size that the data gave for it.
 pub spec data Member { bytes: List<u8>, checksum: u32, size: u32 }

@@ -39,15 +39,15 @@ test "tiles agree with the plain rule" (seed: u32, length: Small, count: Small, 
 }
 
 test "a winner or a tie is found anywhere in a long list of barcodes" {
-  block_size = 256
   var rng = random.new(1)
-  panel = random_panel(edit rng, 7, 2 * block_size + 40)
+  panel = random_panel(edit rng, 7, 552)
   tags = misread_tags(edit rng, panel, 300)
   matches = match_tags(panel, tags, 2)
   expect matches == match_one_by_one(panel, tags, 2)
-  expect matches.has(:tie) and matches.any(each => each is :found(i) and i >= 2 * block_size)
+  expect matches.has(:tie) and matches.any(each => each is :found(i) and i >= 512)
 
-  for i in [0, block_size - 1, block_size, 2 * block_size - 1, panel.barcodes.size - 1] {
+  // A place is worked out a bit at a time, so try some that are next to a power of two.
+  for i in [0, 255, 256, 511, panel.barcodes.size - 1] {
     expect match_tags(panel, panel.barcodes[i], 2) == [:found(i)]
   }
 }
