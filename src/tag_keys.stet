@@ -22,6 +22,9 @@ pub fn KeyFormat.key_of(self, first: [u8], second: [u8]) -> List<u8> {
 }
 
 pub fn KeyFormat.tag_in(self, key: [u8], side: Side) -> [u8] {
+  require key.size == @key_size()
+  claim result.size == if side is :first { @first_length } else { @second_length }
+
   if side is :first { key[..@first_length] } else { key[@first_length + 1..] }
 }
 
