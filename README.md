@@ -1,27 +1,50 @@
 # barsort
 
-Sorts sequencing reads into samples by their two barcodes, and checks beforehand which samples can
-safely share a run.
+barsort sorts sequencing reads into their samples, and checks beforehand which samples can safely
+share a run.
+
+A sequencer reads hundreds of samples mixed together, and the reads that it gives for one such mix are
+a *lane*. Each sample is marked with two short DNA *barcodes*. Each read has two *tags*, which are
+those barcodes as the machine read them, sometimes with a wrong or unreadable letter. barsort compares
+the tags with the barcodes, and puts every read in one sample's file or in the *undecided* pile.
+
+## An example
+Build the program from this folder. That takes a few minutes, since it runs the proofs and the tests.
 
     stet release -o out/barsort
+
+The samples are listed in a *sheet*, which is a CSV file with the columns `sample`, `barcode1` and
+`barcode2`. First check that they can be told apart:
+
     out/barsort check example/sheet.csv
+
+It prints:
+
+    4 samples
+    barcode1: 4 different, safe with up to 2 misread letters
+      closest: CGATGTAC (maize) and TTAGGCCA (wheat), 6 letters apart
+    barcode2: 4 different, safe with up to 2 misread letters
+      closest: GCCTCTAT (maize) and TCAAGTCT (soy), 5 letters apart
+
+    All the samples can share a run, with 1 misread letter in each tag.
+
+Then sort the reads. They're FASTQ, plain or gzipped, and come from a file or from `-` for standard
+input. Each header ends with the read's two tags, as in `@read1 1:N:0:ATCACGTT+AGGCTATA`.
+
     out/barsort sort example/sheet.csv example/reads.fastq --out tmp/run
 
-The sheet is CSV, with the columns `sample`, `barcode1` and `barcode2`. The reads are FASTQ, plain or
-gzipped, from a file or from `-`. Each header ends with the read's two tags, as in
-`@read1 1:N:0:ATCACGTT+AGGCTATA`.
+`tmp/run/sorted` now has a FASTQ file for each sample and `undecided.fastq`, with the reads in their
+original order. It also has `report.txt`, which sort prints too:
 
-**check** compares all the barcodes, and says how many misread letters each column can tolerate. If
-some samples can't be told apart with one misread letter in each tag (or `--mismatches N`), it names
-them, and suggests how to split the samples into runs.
+    Misread letters allowed: 1 in barcode1, 1 in barcode2
 
-"Safe" only covers the listed samples. If the lane holds others too, the more misread letters you
-allow, the more of their reads can reach yours.
-
-**sort** allows one misread letter in each column where that's safe, and else none, unless you give
-`--mismatches N`. It refuses samples that clash, unless you add `--force`. In `DIR/sorted` it writes
-a FASTQ file for each sample, `undecided.fastq` and `report.txt`, which it also prints. Reads keep
-their order. The example's report includes:
+    Reads                  30  100.00%
+      in a sample          17   56.67%
+      undecided            13   43.33%
+        swapped             2    6.67%
+        tied                0    0.00%
+        unknown tag        11   36.67%
+        no tags in header   0    0.00%
 
     Probably entered backward
       soy  10  33.33%  barcode2 may be AGACTTGA (reverse complement)
@@ -33,26 +56,54 @@ their order. The example's report includes:
       GACCTAGG+AGACTTGA  10  33.33%  soy + (unknown)
       GGGGGGGG+GGGGGGGG   1   3.33%  (unknown) + (unknown)
 
-Any input may be a link, or be in a linked folder, wherever that leads. sort only writes and removes
-under `DIR`. `DIR/sorted.unfinished` is its own working folder, so anything that's saved there, even
-another run's results, is a leftover that the next run removes.
+    Samples
+      rice   8  26.67%
+      maize  5  16.67%
+      wheat  4  13.33%
+      soy    0   0.00%
+
+Soy got no reads because its second barcode was entered backward, and the report says how to mend it.
+
+## How reads are judged
+Each tag is compared with the barcodes in its own column of the sheet. A column's *tolerance* is how
+many misread letters it allows. A tag *matches* the barcode that's nearest to it, if that's within the
+tolerance, and a read goes to the sample whose two barcodes it matches. Otherwise it's undecided:
+
+- It's a *swap* if it matches two barcodes that no sample has together.
+- It's a *tie* if a tag is just as near to two barcodes, or two samples have both of its barcodes.
+- It has an *unknown* tag if one is within the tolerance of no barcode.
+- It may have no tags at all.
+
+A tolerance is *safe* if no tag can be within it of two barcodes. Two samples *clash* if they have the
+same two barcodes, or if their barcodes in one column differ, but by no more than twice the tolerance.
+
+**check** gives each column's largest safe tolerance. If some samples clash with one misread letter in
+each tag (or `--mismatches N`), it names them, and suggests how to split the samples into runs.
+
+**sort** allows one misread letter in each column where that's safe, and else none, unless you give
+`--mismatches N`. It refuses samples that clash, unless you add `--force`.
+
+"Safe" only covers the listed samples. If the lane holds others too, the more misread letters you
+allow, the more of their reads can reach yours.
 
 The report warns if a column's two closest barcodes are only one or two letters apart. Both commands
 warn of swaps that can't be seen: with samples A+X, B+Y and A+Y, a swap between the first two is a
 read of the third.
 
-**Paired ends.** `--mates FILE` gives read 2 of each pair. Each sample, and `undecided`, then gets
-`NAME_R1.fastq` and `NAME_R2.fastq`, and the report counts pairs. The nth reads of the two files must
-have the same name, which is the header up to its first space or tab, less a final `/1` or `/2`. The
-tags come from read 1's header, and if read 2's has tags too, they must be the same, again less a
-final `/1` or `/2`. If not, or if one file has fewer reads, the files are out of step, and sort names
-the first such pair.
+## Other kinds of lane
+**Paired ends.** A fragment that's read from both ends gives a *pair* of reads, or *mates*, in two
+files. Give read 1's file as the reads, and read 2's as `--mates FILE`.
+
+Each sample, and `undecided`, then gets `NAME_R1.fastq` and `NAME_R2.fastq`, and the report counts
+pairs. The nth reads of the two files must have the same name, which is the header up to its first
+space or tab, less a final `/1` or `/2`. The tags come from read 1's header, and if read 2's has
+tags too, they must be the same, again less a final `/1` or `/2`. If not, or if one file has fewer
+reads, the files are out of step, and sort names the first such pair.
 
 **Tags inside reads.** `--tag1 READ:POSITION` and `--tag2 READ:POSITION` say where the tags start,
 counting from 1, and tags in headers are then ignored. They're cut out of a sample's reads, along with
-their qualities. Undecided reads stay whole, including those that are too short for the tags.
-
-    out/barsort sort sheet.csv r1.fq.gz --mates r2.fq.gz --tag1 2:151 --tag2 2:161 --out run
+their qualities. Undecided reads stay whole, including those that are too short for the tags. If
+read 2 has two tags of ten letters after its first 150, give `--tag1 2:151 --tag2 2:161`.
 
 **One good tag.** If one tag fails on the instrument, `--rescue barcode1` or `--rescue barcode2` names
 the column to trust. A read whose other tag is unknown or empty then goes to a sample if its tag in
@@ -63,6 +114,14 @@ it would be without the option, so it still warns of a sample whose reads anothe
 
 Warning: if the lane holds an unlisted sample with the same barcode in that column, `--rescue` takes
 its reads too.
+
+## The output folder and exit codes
+With `--out DIR`, sort only writes and removes under `DIR`, and refuses to start if `DIR/sorted`
+exists. `DIR/sorted.unfinished` is its own working folder, which a killed run leaves behind. Anything
+that's saved there, even another run's results, is a leftover that the next run removes.
+
+Any input may be a link, or be in a linked folder, wherever that leads. But if an input is in the
+working folder, or is named through a link that is, sort refuses to start.
 
 The exit code is 1 if samples clash, 2 for a bad option or input, and 3 if the output can't be written.
 If there are no reads, or none has tags, or the files are out of step, sort exits with 2 and saves
@@ -105,8 +164,6 @@ cut into chunks at the same read, so neither piles up if the other's reads are l
 
 ## What's proved
 `src/rules.stet` says what a read is and where it belongs. The proofs are of the code that a run uses.
-A column's *tolerance* is how many misread letters it allows. Two samples *clash* if they have the
-same pair of barcodes, or if their barcodes in one column differ, but by no more than twice that.
 
 **Where a read goes**
 - A read is judged by its own two tags, each with its own column and tolerance. They're the letters at
@@ -125,7 +182,7 @@ same pair of barcodes, or if their barcodes in one column differ, but by no more
   read, that's judged in the chosen column alone.
 - If no samples clash, a read with no more misread letters than the tolerance reaches its own sample.
 - If a read with one sample's first barcode and another's second could land in a third, the sheet
-  gets a warning. That both commands print it, and its numbers, are only tested.
+  gets a warning.
 
 **The tolerance**
 - The safe tolerance is the largest at which no two barcodes of a column are within twice that many
@@ -166,12 +223,6 @@ same pair of barcodes, or if their barcodes in one column differ, but by no more
 - The results only get the name `sorted` after the sort has succeeded and the folder has been synced.
   They never get it if no read has tags.
 
-**Where the proofs stop.** They cover each step, but not all that joins the steps. Apart from the
-checks below, it's only tested:
-- that the input is read to its end, and all of it reaches the chunks
-- that the next core gets the chunk, the result or the failure that the last one handed in
-- that each output file has the right name, including `_R1` or `_R2`.
-
 The proofs don't say that a run ends, or that good input is accepted. They trust the standard library,
 including its CRC-32, and the disk.
 
@@ -181,29 +232,49 @@ two results, and each file's last chunk has been sorted. So it can't succeed wit
 above, or with mates left over. It also stops if the size or the time of either file has changed.
 
 ## What's only tested
-- That gzip data is cut into segments and unpacked rightly. The checksums can't notice the loss of a
-  whole member. It's compared with the standard library's on whole and damaged data, and tried on
+**Whole runs.** The proofs cover each step, but not all that joins the steps. Only tests show that:
+- The input is read to its end, and all of it reaches the chunks.
+- The next core gets the chunk, the result or the failure that the last one handed in.
+- Each output file has the right name, including `_R1` or `_R2`.
+
+For that, single and paired runs are compared with a separate plain version on generated inputs, with
+tags in headers or inside pairs. Another version, in Python, checks 400,000 reads from 1,536 samples.
+Both try `--rescue` too. Small runs are also simulated with faults, and with the cores in different
+orders.
+
+**The input**
+- Gzip data is cut into segments and unpacked rightly. The checksums can't notice the loss of a whole
+  member. Unpacking is compared with the standard library's on whole and damaged data, and tried on
   13 kinds of file that zlib makes.
-- Whole runs, from parsing to the files and the counts. They're compared with a separate plain
-  version on generated inputs, and with another in Python on 400,000 reads from 1,536 samples, both
-  with and without `--rescue`. A small run is also simulated with faults, and with the cores in
-  different orders.
-- Whole paired runs, with tags in headers or inside reads, against a plain version and with faults.
-  That files which are in step are accepted, and which pair and file a message names.
-- Reading `READ:POSITION` and `COLUMN`, refusing wrong options or one input given twice, and reading
-  two pipes that one program writes, with any pauses and up to the limit on getting ahead.
-- That samples which are said to clash really do. The proofs would allow a check that's too strict.
-- Whether a read that's neither a sample's nor a swap is counted as tied or as unknown.
-- Which damage the plain parser refuses, and that the first in the input is the one reported. That
-  a read of 64 MB is sorted, and that one which never ends is refused.
-- That one read with tags is enough for a run, and that a run with none prints no report, exits
-  with 2 and removes its unfinished files.
-- The warning of close barcodes, and that a sheet with no unseen swaps gets no warning of them.
-- Reading the sheet, printing the right numbers and names in the reports, the counts of each unknown
-  tag, and that rescued reads aren't among those.
-- Finding backward barcodes. It's compared with a plain count of the reads that fit each flip, and
-  with and without `--rescue`.
-- That the results are whole or absent after a kill, a power cut or a disk fault, that earlier
-  results and the inputs are kept, and that two runs into one folder don't mix.
-- That linked inputs are sorted, unless they or their links are in `sorted.unfinished`, and that
-  `--out` means the same however it's spelled.
+- The sheet and the options are read rightly. Wrong options, and one input given twice, are refused.
+- The plain parser refuses each kind of damage, and the first in the input is the one reported. A read
+  of 64 MB is sorted, and one that never ends is refused.
+- Files that are in step are accepted, and a message names the right pair and file.
+- Two pipes that one program writes are read, with any pauses and up to the limit on getting ahead.
+- One read with tags is enough for a run. A run with none prints no report, exits with 2 and removes
+  its unfinished files.
+
+**The reports**
+- Samples that are said to clash really do. The proofs would allow a check that's too strict.
+- A read that's neither a sample's nor a swap is rightly counted as tied or as unknown.
+- Close barcodes get their warning. Both commands print the warning of unseen swaps, with the right
+  numbers, and only for a sheet that has such swaps.
+- The reports print the right numbers and names. Each unknown tag is counted rightly, and rescued
+  reads aren't among those.
+- Backward barcodes are found. The search is compared with a plain count of the reads that fit each
+  backward spelling, and with and without `--rescue`.
+
+**The output folder**
+- The results are whole or absent after a kill, a power cut or a disk fault. Earlier results and the
+  inputs are kept, and two runs into one folder don't mix.
+- Linked inputs are sorted, unless they or their links are in `sorted.unfinished`, and `--out` means
+  the same however it's spelled.
+
+## Working on the code
+`src/main.stet` has the commands. `src/pipeline.stet` takes a lane through feeding, cutting, judging
+(`batch.stet`) and dealing, and `src/schedule.stet` says how the cores share those steps. A module's
+tests are beside it, those of whole commands are in `src/end_to_end`, and the scripts in `test` run the
+built program. NOTES.md has the rules that must always hold. A change has to pass these:
+
+    stet prove --thorough
+    stet test --thorough --scripts
