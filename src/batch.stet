@@ -109,6 +109,7 @@ pub proof fn counts_add_up(sum: Counts, a: Counts, earlier: [Read], b: Counts, l
   require sum.is_sum_of(a, b), a.describes(earlier), b.describes(later)
   claim sum.describes(earlier + later)
 
+  // Each count of the joined reads is the sum of that count in the two parts.
   unfold a.describes(earlier)
   unfold b.describes(later)
   unfold sum.describes(earlier + later)

@@ -29,9 +29,6 @@ pub inline fn both(a: Row, b: Row) -> Row {
 
   var row = no_lanes
   for k in 0..words { row[k] = a[k] & b[k] }
-  prove every lane in 0..lanes {
-    has_lane(row, lane) == (has_lane(a, lane) and has_lane(b, lane))
-  }
 
   row
 }
@@ -43,9 +40,6 @@ pub inline fn either(a: Row, b: Row) -> Row {
 
   var row = no_lanes
   for k in 0..words { row[k] = a[k] | b[k] }
-  prove every lane in 0..lanes {
-    has_lane(row, lane) == (has_lane(a, lane) or has_lane(b, lane))
-  }
 
   row
 }

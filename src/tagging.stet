@@ -50,6 +50,7 @@ pub fn find_tags(
       )
     }
 
+    // Each column's list has the tags of the reads so far.
     invariant every k in 0..at {
       tag_at(firsts.tidied(), lengths.0, k) == rules.tag_to_judge(
         inside,

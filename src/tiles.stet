@@ -150,6 +150,8 @@ simd fn fill_table(tile: [u8], length: Length, edit table: [Misses]) {
         place = 2 * (pair - 4 * eighth)
         left = wrong_letters(letters, place)
         right = if 2 * pair + 1 < length { wrong_letters(letters, place + 1) } else { [0; 4] }
+
+        // No tag gets the padding of an odd length wrong.
         prove marks_wrong(right, tile, length, word, 2 * pair + 1)
 
         // The xor and the and of two masks are the two bits of their sum.

@@ -73,6 +73,8 @@ proof fn pair_has_misses(
   claim has_misses(a ^ b, a & b, tile, length, word, 16 * pair + code)
 
   rows.bits_of(a, b)
+
+  // A row's number gives back its two letters, and where they are.
   prove (16 * pair + code) / 16 == pair and (16 * pair + code) % 16 == code
   prove (16 * pair + code) % 4 == code % 4
   unfold has_misses(a ^ b, a & b, tile, length, word, 16 * pair + code)
