@@ -70,7 +70,8 @@ many misread letters it allows. A tag *matches* the barcode that's nearest to it
 tolerance, and a read goes to the sample whose two barcodes it matches. Otherwise it's undecided:
 
 - It's a *swap* if it matches two barcodes that no sample has together.
-- It's a *tie* if a tag is just as near to two barcodes, or two samples have both of its barcodes.
+- It's a *tie* if a tag's two nearest barcodes are equally near and within the tolerance, or if two
+  samples have both of the barcodes that it matches.
 - It has an *unknown* tag if one is within the tolerance of no barcode.
 - It may have no tags at all.
 
@@ -137,8 +138,9 @@ nothing, even with `--force`.
   tolerance of it. That sample gets the reads of both, and only those that miss it count as backward.
 - Past 100,000 different tags among the undecided and rescued reads, the counts in "Probably entered
   backward" may be low, by up to one for each 100,000 such reads. That can hide a very small sample.
-- If one program writes both pipes, it may get 4 MB of plain reads or 1 MB of gzip data ahead in one,
-  however slowly it writes. Beyond that, it and sort may wait for each other.
+- Reads and mates may both come from pipes. If one program writes both, it may get 4 MB of plain reads
+  or 1 MB of gzip data ahead in one, however slowly it writes. Beyond that read-ahead, it and sort may
+  wait for each other.
 
 ## Speed
 On four cores, a lane of 10 million reads (3.7 GB) from 384 samples takes about as long as the disk
